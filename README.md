@@ -1,0 +1,3 @@
+# Gauge Drift Histories
+
+An HTTP service for a calibration laboratory. SPEC.md says what it's for.

@@ -1,0 +1,48 @@
+// The stored data, and the rules that every change has to follow. The tables are private, so the
+// routes can read them only through access.stet.
+part access
+
+import error
+import server/saved_state { Tx }
+import server/store
+
+pub type Name = Text
+  where not it.is_blank() and it.char_count() <= 120, "must be 1 to 120 characters"
+
+// A reference that the laboratory measures tools against.
+pub data Standard { name: Name }
+
+pub data NameIndex { name: store.Index<Text> }
+
+pub NameIndex is store.Indexes<Text, Standard> {
+  fn add_keys(edit self, _id: Text, standard: Standard) { @name.add_unique(standard.name) }
+}
+
+pub type State { standards: store.Table<Text, Standard, store.InMemory, NameIndex> = store.Table() }
+pub State is store.Tables
+
+pub const database = saved_state.Database<State>.new()
+
+pub State is saved_state.Stored {
+  keeps_members = true
+
+  // This runs after every change. If a rule is broken, nothing is saved.
+  fn rules(before: State, after: State, edit tx: Tx) {
+    State { standards } = after
+
+    is_untouched = standards.all_changes(before.standards, (_, _, _) => false)
+    tx.guard_rule("only staff record anything", is_staff(tx.role) or is_untouched)
+
+    is_fixed = standards.all_old_rows(before.standards, _ => false)
+    kept_is_fixed = tx.keeps_rule("what is registered never changes", is_fixed)
+    proved require kept_is_fixed
+  }
+}
+
+pub fn State.add_standard(edit self, id: Str, take standard: Standard) {
+  if @standards.has_conflict(id, standard) {
+    fail error.conflict("another standard has that name", code: "taken")
+  }
+
+  @standards.insert(id, standard)
+}

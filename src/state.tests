@@ -1,0 +1,29 @@
+// These tests break each rule in `State.rules` on purpose. The routes never do, so nothing else
+// would notice if a rule were weakened or removed.
+
+fn sample_state() -> State {
+  var state = State {}
+  state.add_standard("blocks", Standard { name: "Blocks" })
+  state
+}
+
+// Returns the name of the rule that this edit of the sample breaks, if any.
+fn broken_rule(role: Role, make_edit: fn(edit State)) -> Text? {
+  before = sample_state()
+  var after = copy before, tx = saved_state.fake_tx("someone", Moment.epoch(), role.rank)
+  make_edit(edit after)
+  saved_state.run_rules(before, after, edit tx)
+  tx.broken_rule.map(rule => "{rule}")
+}
+
+test "only staff record anything" {
+  ring = Standard { name: "Ring" }
+  expect broken_rule(:technician, state => state.standards.put("ring", ring)) is none
+  expect broken_rule(:customer, state => state.standards.put("ring", ring))
+    == "only staff record anything"
+}
+
+test "what is registered never changes" {
+  rule = "what is registered never changes"
+  expect broken_rule(:manager, state => state.standards.remove("blocks")) == rule
+}
