@@ -3,8 +3,10 @@
 part access
 
 import error
+import server/http { Staff }
 import server/saved_state { Tx }
 import server/store
+import ./paging { Wanted }
 
 pub type Name = Text
   where not it.is_blank() and it.char_count() <= 120, "must be 1 to 120 characters"
