@@ -28,3 +28,12 @@ pub fn State.standards_page<T: Owned>(
 ) -> store.Page<T> {
   @standards.all().page(wanted.cursor, wanted.limit, (id, standard) => view(id, standard))
 }
+
+pub fn State.models_page<T: Owned>(
+  self,
+  _: Staff<Text>,
+  wanted: Wanted,
+  view: fn(Str, Model) -> T,
+) -> store.Page<T> {
+  @models.all().page(wanted.cursor, wanted.limit, (id, model) => view(id, model))
+}

@@ -77,3 +77,25 @@ test "a standard needs a login and a name of its own, and survives a crash" with
     expect boss.post("/standards", `{"name":"Blocks"}`).text_at("error") == "taken"
   })
 }
+
+const micrometer = `{"name":"Micrometer","unit":"um","interval_days":365,"max_interval_days":1000,`
+  + `"points":[{"name":"5 mm","tolerance":100},{"name":"25 mm","tolerance":200}]}`
+
+test "a model has distinct points, whole tolerances and intervals that agree" with scenarios {
+  with_server(() => {
+    boss = log_in("boss")
+    for (good, bad) in [
+      ("25 mm", "5 mm"),
+      (":200", ":0"),
+      (":200", ":200.5"),
+      (":365", ":1001"),
+      (`{"name":"5 mm","tolerance":100},{"name":"25 mm","tolerance":200}`, ""),
+    ] {
+      expect boss.post("/models", micrometer.replace(good, bad)).status() == 400
+    }
+
+    expect boss.post("/models", micrometer).status() == 201
+    expect boss.post("/models", micrometer).text_at("error") == "taken"
+    expect boss.get("/models").int_at("items.0.points.1.tolerance") == 200
+  })
+}

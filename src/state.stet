@@ -6,21 +6,29 @@ import error
 import server/http { Staff }
 import server/saved_state { Tx }
 import server/store
+import ./model { Model, Name }
 import ./paging { Wanted }
-
-pub type Name = Text
-  where not it.is_blank() and it.char_count() <= 120, "must be 1 to 120 characters"
 
 // A reference that the laboratory measures tools against.
 pub data Standard { name: Name }
 
-pub data NameIndex { name: store.Index<Text> }
+pub data StandardIndexes { name: store.Index<Text> }
 
-pub NameIndex is store.Indexes<Text, Standard> {
+pub StandardIndexes is store.Indexes<Text, Standard> {
   fn add_keys(edit self, _id: Text, standard: Standard) { @name.add_unique(standard.name) }
 }
 
-pub type State { standards: store.Table<Text, Standard, store.InMemory, NameIndex> = store.Table() }
+pub data ModelIndexes { name: store.Index<Text> }
+
+pub ModelIndexes is store.Indexes<Text, Model> {
+  fn add_keys(edit self, _id: Text, model: Model) { @name.add_unique(model.name) }
+}
+
+pub type State {
+  standards: store.Table<Text, Standard, store.InMemory, StandardIndexes> = store.Table(),
+  models: store.Table<Text, Model, store.InMemory, ModelIndexes> = store.Table(),
+}
+
 pub State is store.Tables
 
 pub const database = saved_state.Database<State>.new()
@@ -30,12 +38,14 @@ pub State is saved_state.Stored {
 
   // This runs after every change. If a rule is broken, nothing is saved.
   fn rules(before: State, after: State, edit tx: Tx) {
-    State { standards } = after
+    State { standards, models } = after
 
     is_untouched = standards.all_changes(before.standards, (_, _, _) => false)
+      and models.all_changes(before.models, (_, _, _) => false)
     tx.guard_rule("only staff record anything", is_staff(tx.role) or is_untouched)
 
     is_fixed = standards.all_old_rows(before.standards, _ => false)
+      and models.all_old_rows(before.models, _ => false)
     kept_is_fixed = tx.keeps_rule("what is registered never changes", is_fixed)
     proved require kept_is_fixed
   }
@@ -47,4 +57,12 @@ pub fn State.add_standard(edit self, id: Str, take standard: Standard) {
   }
 
   @standards.insert(id, standard)
+}
+
+pub fn State.add_model(edit self, id: Str, take model: Model) {
+  if @models.has_conflict(id, model) {
+    fail error.conflict("another model has that name", code: "taken")
+  }
+
+  @models.insert(id, model)
 }

@@ -1,9 +1,18 @@
 // These tests break each rule in `State.rules` on purpose. The routes never do, so nothing else
 // would notice if a rule were weakened or removed.
 
+const gauge: Model = Model {
+  name: "Gauge",
+  unit: "um",
+  points: [model.TestPoint { name: "zero", tolerance: 100 }],
+  interval_days: 100,
+  max_interval_days: 1000,
+}
+
 fn sample_state() -> State {
   var state = State {}
   state.add_standard("blocks", Standard { name: "Blocks" })
+  state.add_model("gauge", gauge)
   state
 }
 
@@ -26,4 +35,6 @@ test "only staff record anything" {
 test "what is registered never changes" {
   rule = "what is registered never changes"
   expect broken_rule(:manager, state => state.standards.remove("blocks")) == rule
+  changed = Model { ..gauge, unit: "mm" }
+  expect broken_rule(:manager, state => state.models.put("gauge", changed)) == rule
 }
