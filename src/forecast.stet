@@ -34,11 +34,11 @@ pub fn forecast(own: [Span], others: [Span]) -> Forecast? {
   }
 
   borrowed = if own.size < enough_spans { others } else { others[..0] }
-  sample = try (own.first() else borrowed.first())
+  point_count = try (own.first()?.points.size else borrowed.first()?.points.size)
   Forecast {
     own_spans: own.size,
     borrowed_tools: borrowed.size,
-    points: List.filled_by(sample.points.size, at => trend_at(at, own, borrowed)),
+    points: List.filled_by(point_count, at => trend_at(at, own, borrowed)),
   }
 }
 
