@@ -18,6 +18,47 @@ pub fn check_is_manager(caller: Staff<Text>) {
   if caller.role < Role.manager.rank { fail error.forbidden("only a manager may do that") }
 }
 
+// ## What a tool's owner sees, and staff too
+
+// A tool that the caller may see. Anything about a tool is read with one of these.
+pub check VisibleTool { pub readonly id: Text, pub readonly tool: Tool }
+
+fn visible_to(caller: SignedIn<Text>, id: Str, tool: Tool) -> VisibleTool? {
+  claim (result is not none) == (caller.role >= 1 or tool.customer == caller.id)
+
+  if is_staff(caller.role) or tool.customer == caller.id { VisibleTool { id, tool } } else { none }
+}
+
+// Another customer's tool gets 404, as if it didn't exist.
+pub fn State.tool_for(self, caller: SignedIn<Text>, id: Str) -> VisibleTool {
+  claim succeeds == (@tools.row(id) is some(it) and (caller.role >= 1 or it.customer == caller.id))
+  claim if succeeds { result.id == id and @tools.row(id) == result.tool }
+
+  error.found(visible_to(caller, id, error.found(@tools.get(id))))
+}
+
+// Staff may ask for one customer's tools, or for everyone's. A customer gets their own.
+pub fn State.tools_page<T: Owned>(
+  self,
+  caller: SignedIn<Text>,
+  customer: Text?,
+  wanted: Wanted,
+  view: fn(VisibleTool) -> T,
+) -> store.Page<T> {
+  owner: Text? = if is_staff(caller.role) { customer } else { caller.id }
+  Wanted { cursor, limit } = wanted
+  match owner {
+    none => @tools.all().page(cursor, limit, (id, tool) => view(try visible_to(caller, id, tool)))
+    some(owner_id) => @tools
+      .all_with_key(it => it.customer, owner_id)
+      .page(cursor, limit, (id, tool) => view(try visible_to(caller, id, tool)))
+  }
+}
+
+pub fn State.model_of(self, visible: VisibleTool) -> Model {
+  @models.get(visible.tool.model) else panic("a tool's model is never removed")
+}
+
 // ## What staff see
 
 pub fn State.standards_page<T: Owned>(

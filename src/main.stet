@@ -12,10 +12,12 @@ import server/saved_state
 import ./accounts
 import ./catalog
 import ./state { database, Role }
+import ./tools
 
 fn add_routes(edit router: http.Router<Text>) {
   accounts.add_routes(edit router)
   catalog.add_routes(edit router)
+  tools.add_routes(edit router)
   router.health("/healthz", () => true)
 }
 

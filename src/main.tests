@@ -1,6 +1,8 @@
 // These tests run the real server on a simulated network, disk and clock.
 import json
-import server/scenarios { TestClient, anonymous, as_user, kill, start }
+import server/access_test { Customer }
+import server/request_search
+import server/scenarios { Reply, TestClient, anonymous, as_user, kill, start }
 
 fn with_server(scenario: fn()) {
   scenarios.run(main, settings: ["MANAGER_NAME=boss", "MANAGER_PASSWORD=boss password"], scenario)
@@ -98,4 +100,87 @@ test "a model has distinct points, whole tolerances and intervals that agree" wi
     expect boss.post("/models", micrometer).text_at("error") == "taken"
     expect boss.get("/models").int_at("items.0.points.1.tolerance") == 200
   })
+}
+
+// ## Tools
+
+// A laboratory with a technician, one customer, one standard and the micrometer's model.
+data Lab { tess: TestClient, owner: TestClient, customer: Text, standard: Text, model: Text }
+
+fn open_lab(customer_name: Str = "acme") -> Lab {
+  boss = log_in("boss")
+  _ = add_account(boss, "tess-{customer_name}", "technician")
+  customer = add_account(boss, customer_name, "customer")
+  tess = log_in("tess-{customer_name}")
+  Lab {
+    tess,
+    owner: log_in(customer_name),
+    customer,
+    standard: tess.post("/standards", "\{\"name\":\"Blocks {customer_name}\"}").text_at("id"),
+    model: tess.post("/models", micrometer.replace("Micrometer", "Micrometer {customer_name}"))
+      .text_at("id"),
+  }
+}
+
+fn Lab.register(self, serial: Str, interval_days: Int? = none) -> Reply {
+  body = json.object().put("customer", @customer).put("model", @model).put("serial", serial)
+  @tess.post("/tools", body.put("interval_days", interval_days).finish())
+}
+
+// Registers a tool, and returns its path.
+fn Lab.add_tool(self, serial: Str) -> Text { "/tools/{@register(serial).text_at("id")}" }
+
+test "a tool is registered once, to a customer and a model that exist" with scenarios {
+  with_server(() => {
+    lab = open_lab()
+    expect lab.register("1").int_at("interval_days") == 365
+    expect lab.register("2", 90).int_at("interval_days") == 90
+    expect lab.register("1").text_at("error") == "taken"
+    expect lab.register("3", 1001).text_at("field") == "interval_days"
+    expect Lab { ..lab, model: "nothing" }.register("3").text_at("field") == "model"
+    expect Lab { ..lab, customer: "nobody" }.register("3").text_at("field") == "customer"
+    manager = lab.tess.get("/accounts").text_at("items.0.id")
+    expect Lab { ..lab, customer: manager }.register("3").text_at("field") == "customer"
+  })
+}
+
+test "a customer sees their own tools, and staff see everyone's" with scenarios {
+  with_server(() => {
+    (acme, bolt) = (open_lab("acme"), open_lab("bolt"))
+    tool = acme.add_tool("A1")
+    _ = bolt.add_tool("B1")
+
+    expect acme.owner.get(tool).text_at("serial") == "A1"
+    expect bolt.owner.get(tool).status() == 404
+    expect not bolt.owner.get("/tools?customer={acme.customer}").contains("A1")
+    expect acme.owner.get("/tools").int_at("items.size") == 1
+    expect acme.tess.get("/tools").int_at("items.size") == 2
+    expect acme.tess.get("/tools?customer={bolt.customer}").text_at("items.0.serial") == "B1"
+  })
+}
+
+// ## Every route
+
+// The next tests find each route by themselves. If one can't make a request work, send it here.
+fn set_up_customer(name: Str) -> Customer {
+  lab = open_lab(name)
+  _ = lab.add_tool("{name}'s tool")
+  spare = log_in(name)
+  Customer {
+    people: [lab.owner],
+    staff: [log_in("boss"), lab.tess],
+    staff_only: ["/accounts/*", "/standards/*", "/models", "POST /tools"],
+    leavers: [(spare, spare.new_request("POST", "/logout", ""))],
+  }
+}
+
+test "each route keeps customers apart" with scenarios {
+  set_time_limit(5m)
+  access_test.run(with_server, set_up_customer)
+}
+
+// This sends thousands of generated requests, and fails if one breaks a rule in state.stet, causes
+// a panic or gets a 500.
+test "no sequence of requests breaks a rule" (seed: request_search.Seed) with scenarios {
+  request_search.run(with_server, seed, set_up_customer)
 }

@@ -13,6 +13,7 @@ fn sample_state() -> State {
   var state = State {}
   state.add_standard("blocks", Standard { name: "Blocks" })
   state.add_model("gauge", gauge)
+  state.add_tool("tool", "acme", "gauge", "1", none)
   state
 }
 
@@ -37,4 +38,7 @@ test "what is registered never changes" {
   expect broken_rule(:manager, state => state.standards.remove("blocks")) == rule
   changed = Model { ..gauge, unit: "mm" }
   expect broken_rule(:manager, state => state.models.put("gauge", changed)) == rule
+  expect broken_rule(:manager, state => {
+    _ = state.tools.update("tool", tool => { tool.customer = "rival" })
+  }) == rule
 }
