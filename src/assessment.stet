@@ -1,0 +1,29 @@
+// What the laboratory concludes from a visit. It's worked out once, as the visit is posted, so
+// nothing that's learned later changes what a customer was told.
+import ./drift { Span, Visit }
+import ./forecast { Forecast, max_own_spans }
+import ./interval { Intervals, Recommendation }
+
+pub data Assessment { span: Span?, forecast: Forecast?, interval: Recommendation }
+
+// What's known before the visit. `own_spans` has the latest first.
+pub data Background {
+  intervals: Intervals,
+  last_visit: Visit?,
+  own_spans: List<Span>,
+  others_spans: List<Span>,
+}
+
+pub fn assess(visit: Visit, known: Background) -> Assessment {
+  span = if known.last_visit is some(last) { drift.span_between(last, visit) } else { none }
+
+  var own = copy known.own_spans
+  if span is some(latest) { own.insert(0, latest) }
+  expected = forecast.forecast(own.first_items(max_own_spans), known.others_spans)
+
+  Assessment {
+    interval: interval.recommend(known.intervals, visit.readings, span?.days, expected),
+    span,
+    forecast: expected,
+  }
+}
