@@ -59,6 +59,17 @@ pub fn State.model_of(self, visible: VisibleTool) -> Model {
   @models.get(visible.tool.model) else panic("a tool's model is never removed")
 }
 
+// The latest first.
+pub fn State.calibrations_page<T: Owned>(
+  self,
+  visible: VisibleTool,
+  wanted: Wanted,
+  view: fn(Calibration) -> T,
+) -> store.Page<T> {
+  rows = @calibrations.all().under(visible.id).reversed()
+  rows.page(wanted.cursor, wanted.limit, (_, calibration) => view(calibration))
+}
+
 // ## What staff see
 
 pub fn State.standards_page<T: Owned>(

@@ -10,6 +10,7 @@ import server/http
 import server/members
 import server/saved_state
 import ./accounts
+import ./calibrations
 import ./catalog
 import ./state { database, Role }
 import ./tools
@@ -18,6 +19,7 @@ fn add_routes(edit router: http.Router<Text>) {
   accounts.add_routes(edit router)
   catalog.add_routes(edit router)
   tools.add_routes(edit router)
+  calibrations.add_routes(edit router)
   router.health("/healthz", () => true)
 }
 

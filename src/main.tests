@@ -159,17 +159,112 @@ test "a customer sees their own tools, and staff see everyone's" with scenarios 
   })
 }
 
+// ## Calibrations
+
+// The tool is off by these amounts at 5 mm, where it passes up to 95, and is exact at 25 mm.
+fn Lab.body(self, date: Str, as_found: Int, as_left: Int) -> Text {
+  `{"date":"`
+    + date
+    + `","standard":"`
+    + @standard
+    + `","readings":[`
+    + `{"point":"25 mm","as_found":0,"as_left":0,"uncertainty":5},`
+    + `{"point":"5 mm","as_found":`
+    + "{as_found}"
+    + `,"as_left":`
+    + "{as_left}"
+    + `,"uncertainty":5}]}`
+}
+
+fn Lab.calibrate(self, tool: Str, date: Str, as_found: Int, as_left: Int) -> Reply {
+  @tess.post("{tool}/calibrations", @body(date, as_found, as_left))
+}
+
+test "a certificate separates drift from adjustment, and recommends an interval" with scenarios {
+  with_server(() => {
+    lab = open_lab()
+    tool = lab.add_tool("1")
+    first = lab.calibrate(tool, "2025-01-01", 80, -10)
+    expect first.json_at("readings.0.drift") == "null"
+      and first.int_at("readings.0.adjustment") == -90
+    expect first.text_at("recommendation.limited_by") == "no_history"
+
+    second = lab.calibrate(tool, "2026-01-01", 60, 15)
+    expect second.int_at("readings.0.drift") == 70 and second.int_at("readings.0.adjustment") == -45
+    expect second.json_at("readings.0.forecast_per_year.high") == "80.000"
+    expect second.text_at("recommendation.due") == "2027-01-01"
+
+    listed = lab.owner.get("{tool}/calibrations")
+    expect listed.json_at("items.0") == second.body and listed.json_at("items.1") == first.body
+  })
+}
+
+test "a calibration is refused unless it's whole, in order and from staff" with scenarios {
+  with_server(() => {
+    lab = open_lab()
+    tool = lab.add_tool("1")
+    body = lab.body("2027-03-02", 7, 8)
+    for (good, bad) in [
+      (":7,", ":7.5,"),
+      (":7,", ":1000000001,"),
+      (`"as_left":8,`, ""),
+      (`"uncertainty":5`, `"uncertainty":-5`),
+      ("25 mm", "5 mm"),
+      ("25 mm", "50 mm"),
+      (`{"point":"25 mm","as_found":0,"as_left":0,"uncertainty":5},`, ""),
+      (lab.standard, "nothing"),
+      ("2027-03-02", "2027-03-03"),
+    ] {
+      expect lab.tess.post("{tool}/calibrations", body.replace(good, bad)).status() == 400
+    }
+
+    expect lab.owner.post("{tool}/calibrations", body).status() == 403
+    expect lab.tess.post("/tools/nothing/calibrations", body).status() == 404
+    expect lab.tess.post("{tool}/calibrations", body).status() == 201
+    for date in ["2027-03-01", "2027-03-02"] {
+      expect lab.calibrate(tool, date, 0, 0).text_at("error") == "out_of_order"
+    }
+  })
+}
+
+test "a new tool borrows one span from each tool of its model, and none from the future"
+    with scenarios {
+  with_server(() => {
+    (lab, elsewhere) = (open_lab(), open_lab("bolt"))
+    (worn, other_model) = (lab.add_tool("1"), elsewhere.add_tool("1"))
+    for (date, as_found) in [
+      ("2021-01-01", 0),
+      ("2022-01-01", 20),
+      ("2023-01-01", 180),
+      ("2026-01-01", 0),
+    ] {
+      _ = lab.calibrate(worn, date, as_found, 0)
+      _ = elsewhere.calibrate(other_model, date, 0, 0)
+    }
+
+    new = lab.calibrate(lab.add_tool("2"), "2025-01-01", 0, 0)
+    expect new.int_at("recommendation.borrowed_tools") == 1
+    expect new.json_at("readings.0.forecast_per_year.likely") == "180.000"
+    expect new.int_at("recommendation.interval_days") == 182
+  })
+}
+
 // ## Every route
 
 // The next tests find each route by themselves. If one can't make a request work, send it here.
 fn set_up_customer(name: Str) -> Customer {
   lab = open_lab(name)
-  _ = lab.add_tool("{name}'s tool")
+  tool = lab.add_tool("{name}'s tool")
+  _ = lab.calibrate(tool, "2025-01-01", 0, 0)
+  _ = lab.calibrate(tool, "2026-01-01", 120, 0)
+  repaired =
+    lab.body("2026-06-01", 0, 0).replace(`"readings"`, `"adjusted_between":true,"readings"`)
+  _ = lab.tess.post("{tool}/calibrations", repaired)
   spare = log_in(name)
   Customer {
     people: [lab.owner],
     staff: [log_in("boss"), lab.tess],
-    staff_only: ["/accounts/*", "/standards/*", "/models", "POST /tools"],
+    staff_only: ["/accounts/*", "/standards/*", "/models", "POST /tools/*"],
     leavers: [(spare, spare.new_request("POST", "/logout", ""))],
   }
 }

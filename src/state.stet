@@ -1,13 +1,19 @@
 // The stored data, and the rules that every change has to follow. The tables are private, so the
 // routes can read them only through access.stet.
-part access
+part access, recording
 
 import error
+import time { Date }
 import server/http { SignedIn, Staff }
 import server/saved_state { Tx }
 import server/store
+import ./assessment { Assessment, Background }
+import ./drift { Span, Visit }
+import ./forecast { max_borrowed_tools, max_own_spans }
+import ./interval { Intervals }
 import ./model { IntervalDays, Model, Name }
 import ./paging { Wanted }
+import ./reading { arrived_in_tolerance, left_in_tolerance }
 
 // A reference that the laboratory measures tools against.
 pub data Standard { name: Name }
@@ -36,10 +42,42 @@ pub ToolIndexes is store.Indexes<Text, Tool> {
   }
 }
 
+pub data Calibration {
+  id: Text,
+  model: Text,
+  standard: Text,
+  technician: Text,
+  posted_at: Moment,
+  visit: Visit,
+  assessment: Assessment,
+}
+
+// A tool that left out of tolerance mustn't be used, so it has no date to be used until.
+pub fn Calibration.due(self) -> Date? {
+  claim (result is not none) == left_in_tolerance(@visit.readings)
+
+  if not left_in_tolerance(@visit.readings) { return none }
+  @visit.date.plus_days(@assessment.interval.days) else panic("a visit isn't in the future")
+}
+
+// A tool's id, and the calibration's place in its history, counting from 1.
+type CalibrationKey = (Text, Int)
+
+// `with_span` finds the calibrations that other tools of a model can borrow from.
+pub data CalibrationIndexes { with_span: store.Index<(Text, Date)> }
+
+pub CalibrationIndexes is store.Indexes<CalibrationKey, Calibration> {
+  fn add_keys(edit self, _key: CalibrationKey, it: Calibration) {
+    if it.assessment.span is not none { @with_span.add((it.model, it.visit.date)) }
+  }
+}
+
 pub type State {
   standards: store.Table<Text, Standard, store.InMemory, StandardIndexes> = store.Table(),
   models: store.Table<Text, Model, store.InMemory, ModelIndexes> = store.Table(),
   tools: store.Table<Text, Tool, store.InMemory, ToolIndexes> = store.Table(),
+  calibrations: store.Table<CalibrationKey, Calibration, store.InMemory, CalibrationIndexes> =
+    store.Table(),
 }
 
 pub State is store.Tables
@@ -51,11 +89,12 @@ pub State is saved_state.Stored {
 
   // This runs after every change. If a rule is broken, nothing is saved.
   fn rules(before: State, after: State, edit tx: Tx) {
-    State { standards, models, tools } = after
+    State { standards, models, tools, calibrations } = after
 
     is_untouched = standards.all_changes(before.standards, (_, _, _) => false)
       and models.all_changes(before.models, (_, _, _) => false)
       and tools.all_changes(before.tools, (_, _, _) => false)
+      and calibrations.all_changes(before.calibrations, (_, _, _) => false)
     tx.guard_rule("only staff record anything", is_staff(tx.role) or is_untouched)
 
     is_fixed = standards.all_old_rows(before.standards, _ => false)
@@ -63,7 +102,20 @@ pub State is saved_state.Stored {
       and tools.all_old_rows(before.tools, _ => false)
     kept_is_fixed = tx.keeps_rule("what is registered never changes", is_fixed)
     proved require kept_is_fixed
+
+    is_kept = calibrations.all_old_rows(before.calibrations, _ => false)
+    kept_is_kept = tx.keeps_rule("a calibration is never lost or rewritten", is_kept)
+    proved require kept_is_kept
   }
+}
+
+fn State.latest(self, tool_id: Str) -> Calibration? {
+  @calibrations.get((tool_id, @calibrations.count_under(tool_id)))
+}
+
+// The interval that's in force, or none if there's no such tool.
+fn State.interval_of(self, tool_id: Str) -> IntervalDays? {
+  @latest(tool_id)?.assessment.interval.days else @tools.get(tool_id)?.first_interval_days
 }
 
 pub fn State.add_standard(edit self, id: Str, take standard: Standard) {

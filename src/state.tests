@@ -1,6 +1,8 @@
 // These tests break each rule in `State.rules` on purpose. The routes never do, so nothing else
 // would notice if a rule were weakened or removed.
 
+import ./samples { visit }
+
 const gauge: Model = Model {
   name: "Gauge",
   unit: "um",
@@ -14,6 +16,8 @@ fn sample_state() -> State {
   state.add_standard("blocks", Standard { name: "Blocks" })
   state.add_model("gauge", gauge)
   state.add_tool("tool", "acme", "gauge", "1", none)
+  var tx = saved_state.fake_tx("tess", Moment.epoch())
+  _ = state.add_calibration(edit tx, "tool", "blocks", visit(0, 50, 10))
   state
 }
 
@@ -40,5 +44,13 @@ test "what is registered never changes" {
   expect broken_rule(:manager, state => state.models.put("gauge", changed)) == rule
   expect broken_rule(:manager, state => {
     _ = state.tools.update("tool", tool => { tool.customer = "rival" })
+  }) == rule
+}
+
+test "a calibration is never lost or rewritten" {
+  rule = "a calibration is never lost or rewritten"
+  expect broken_rule(:manager, state => state.calibrations.remove(("tool", 1))) == rule
+  expect broken_rule(:manager, state => {
+    _ = state.calibrations.update(("tool", 1), it => { it.visit = visit(0, 0, 0) })
   }) == rule
 }

@@ -1,0 +1,92 @@
+// The routes for posting a tool's calibrations and reading them back.
+import error
+import json { Json }
+import time { Date }
+import server/http { Created, Reply, Request, Response, SignedIn, Staff }
+import server/verbs { Verbs }
+import ./certificate { Certificate }
+import ./drift { Visit }
+import ./model { Model, Name }
+import ./paging { Listing, Wanted }
+import ./reading { Deviation, Reading, Uncertainty }
+import ./state { database }
+
+pub fn add_routes(edit router: http.Router<Text>) {
+  router.write("POST /tools/:id/calibrations", post)
+  router.read("GET /tools/:id/calibrations", list)
+}
+
+// `as_left` has no default, since an adjustment that was left out would be taken for drift.
+data NewReading is Json {
+  point: Name,
+  as_found: Deviation,
+  as_left: Deviation,
+  uncertainty: Uncertainty,
+}
+
+data NewCalibration is Json {
+  date: Date,
+  standard: Text,
+  readings: List<NewReading>,
+  adjusted_between: Bool = false,
+}
+
+fn post(caller: Staff<Text>, request: Request, id: Str, new: NewCalibration) -> Response {
+  database.write(request, caller, (state, tx) => {
+    tool = state.tool_for(http.caller_of_staff(caller), id)
+
+    // It may already be tomorrow where the laboratory is.
+    if time.days_between(time.date(tx.now), new.date) > 1 {
+      fail error.with_field(error.bad_request("it's in the future"), "date")
+    }
+
+    its_model = state.model_of(tool)
+    visit = Visit {
+      date: new.date,
+      readings: in_model_order(its_model, new.readings),
+      adjusted_between: new.adjusted_between,
+    }
+
+    Created(certificate.of(its_model, state.add_calibration(edit tx, id, new.standard, visit)))
+      .respond()
+  })
+}
+
+// Fails unless there's exactly one reading for each of the model's points.
+fn in_model_order(its_model: Model, posted: [NewReading]) -> List<Reading> {
+  claim if succeeds {
+    result.size == its_model.points.size and every at, point in its_model.points {
+      result[at].tolerance == point.tolerance
+        and any it in posted { it.point == point.name and is_copy(result[at], it) }
+    }
+  }
+
+  if posted.size != its_model.points.size { fail wrong_points() }
+
+  var readings = List<Reading>()
+  for point in its_model.points {
+    found = posted.first_where(it => it.point == point.name) else fail wrong_points()
+    NewReading { as_found, as_left, uncertainty, .. } = found
+    readings.push(Reading { as_found, as_left, uncertainty, tolerance: point.tolerance })
+  }
+
+  readings
+}
+
+spec fn is_copy(kept: Reading, posted: NewReading) -> Bool {
+  kept.as_found == posted.as_found
+    and kept.as_left == posted.as_left
+    and kept.uncertainty == posted.uncertainty
+}
+
+fn wrong_points() -> error.Error {
+  error.with_field(error.bad_request("give one for each of the model's points"), "readings")
+}
+
+fn list(caller: SignedIn<Text>, request: Request, id: Str, wanted: Wanted) -> Listing<Certificate> {
+  database.read(request, state => {
+    tool = state.tool_for(caller, id)
+    its_model = state.model_of(tool)
+    paging.listing(state.calibrations_page(tool, wanted, it => certificate.of(its_model, it)))
+  })
+}
