@@ -59,6 +59,16 @@ pub fn State.model_of(self, visible: VisibleTool) -> Model {
   @models.get(visible.tool.model) else panic("a tool's model is never removed")
 }
 
+// Where a tool stands now. A tool that's never been calibrated has no `latest`.
+pub data Standing { interval_days: IntervalDays, latest: Calibration? }
+
+pub fn State.standing_of(self, visible: VisibleTool) -> Standing {
+  Standing {
+    interval_days: @interval_of(visible.id) else panic("a tool is never removed"),
+    latest: @latest(visible.id),
+  }
+}
+
 // The latest first.
 pub fn State.calibrations_page<T: Owned>(
   self,

@@ -1,8 +1,9 @@
 // These tests run the real server on a simulated network, disk and clock.
 import json
+import tasks
 import server/access_test { Customer }
 import server/request_search
-import server/scenarios { Reply, TestClient, anonymous, as_user, kill, start }
+import server/scenarios { Reply, TestClient, anonymous, as_user, day, kill, start, wait }
 
 fn with_server(scenario: fn()) {
   scenarios.run(main, settings: ["MANAGER_NAME=boss", "MANAGER_PASSWORD=boss password"], scenario)
@@ -246,6 +247,77 @@ test "a new tool borrows one span from each tool of its model, and none from the
     expect new.int_at("recommendation.borrowed_tools") == 1
     expect new.json_at("readings.0.forecast_per_year.likely") == "180.000"
     expect new.int_at("recommendation.interval_days") == 182
+  })
+}
+
+test "a tool is in service through its due date, unless it left out of tolerance" with scenarios {
+  with_server(() => {
+    lab = open_lab()
+    (tool, broken) = (lab.add_tool("1"), lab.add_tool("2"))
+    expect lab.owner.get(tool).text_at("status") == "uncalibrated"
+
+    _ = lab.calibrate(tool, "2026-03-01", 0, 95)
+    _ = lab.calibrate(broken, "2026-03-01", 0, 96)
+    expect lab.owner.get(tool).text_at("due") == "2027-03-01"
+    expect lab.owner.get(tool).text_at("status") == "in_service"
+    expect lab.owner.get(broken).json_at("due") == "null"
+    expect lab.owner.get(broken).text_at("status") == "do_not_use"
+
+    wait(day)
+    expect lab.owner.get(tool).text_at("status") == "overdue"
+  })
+}
+
+test "a failed tool's interval isn't lengthened, then or by other tools' results" with scenarios {
+  with_server(() => {
+    lab = open_lab()
+    (failed, passed) = (lab.add_tool("1"), lab.add_tool("2"))
+
+    // Both wear by one unit in four years, which takes the first over the limit.
+    for (tool, at_first) in [(failed, 95), (passed, 94)] {
+      _ = lab.calibrate(tool, "2020-01-01", 0, at_first)
+      _ = lab.calibrate(tool, "2024-01-01", at_first + 1, 0)
+    }
+
+    expect lab.owner.get(failed).int_at("interval_days") == 365
+    expect lab.owner.get(passed).int_at("interval_days") == 1000
+  })
+}
+
+test "when two technicians post the same visit at once, it's saved once" with scenarios {
+  with_server(() => {
+    lab = open_lab()
+    tool = lab.add_tool("1")
+    posters = [lab.tess, log_in("boss")]
+    statuses = simulate(only: [], () => tasks.map_index(2, i => {
+      posters[i].post("{tool}/calibrations", lab.body("2026-01-01", i, 0)).status()
+    }))
+
+    expect statuses.sorted() == [201, 409]
+    expect lab.owner.get("{tool}/calibrations").int_at("items.size") == 1
+  })
+}
+
+fn Lab.calibrate_with_key(self, tool: Str) -> Reply {
+  @tess.with_header("idempotency-key", tool).post("{tool}/calibrations", @body("2026-01-01", 9, 0))
+}
+
+// This runs many times, each with a different crash, power loss or disk fault.
+test "whatever fails, an accepted calibration is kept and a retry doesn't repeat it"
+    with scenarios {
+  with_server(() => {
+    lab = open_lab()
+    paths = [lab.add_tool("1"), lab.add_tool("2")]
+    replies = simulate(() => tasks.map_index(2, i => lab.calibrate_with_key(paths[i])))
+
+    for i, tool in paths {
+      if replies[i].end is :status(201) {
+        expect lab.owner.get("{tool}/calibrations").json_at("items.0") == replies[i].body
+      }
+
+      expect lab.calibrate_with_key(tool).status() == 201
+      expect lab.owner.get("{tool}/calibrations").int_at("items.size") == 1
+    }
   })
 }
 

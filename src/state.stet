@@ -106,7 +106,40 @@ pub State is saved_state.Stored {
     is_kept = calibrations.all_old_rows(before.calibrations, _ => false)
     kept_is_kept = tx.keeps_rule("a calibration is never lost or rewritten", is_kept)
     proved require kept_is_kept
+
+    not_lengthened = calibrations.all_changes(before.calibrations, ((tool_id, _), _, added) => {
+      new = added else return true
+      arrived_in_tolerance(new.visit.readings)
+        or (before.interval_of(tool_id) is some(was)
+          and after.interval_of(tool_id) is some(now)
+          and now <= was)
+    })
+
+    kept_not_lengthened =
+      tx.keeps_rule("a tool that failed never gets a longer interval", not_lengthened)
+    proved require kept_not_lengthened
+
+    only_wear = calibrations.all_changes(before.calibrations, ((tool_id, _), _, added) => {
+      new = added else return true
+      span = new.assessment.span else return true
+      before.latest(tool_id) is some(last) and is_only_wear(span, last.visit, new.visit)
+    })
+
+    kept_only_wear = tx.keeps_rule("an adjustment is never counted as drift", only_wear)
+    proved require kept_only_wear
   }
+}
+
+// Whether the drift accounts for just what the recorded adjustment doesn't, from one arrival to the
+// next. This is kept apart from drift.stet, which it checks.
+fn is_only_wear(span: Span, earlier: Visit, later: Visit) -> Bool {
+  not later.adjusted_between
+    and span.points.size == earlier.readings.size
+    and span.points.size == later.readings.size
+    and every at, point in span.points {
+      was = earlier.readings[at]
+      was.as_found + (was.as_left - was.as_found) + point.drift == later.readings[at].as_found
+    }
 }
 
 fn State.latest(self, tool_id: Str) -> Calibration? {

@@ -54,3 +54,36 @@ test "a calibration is never lost or rewritten" {
     _ = state.calibrations.update(("tool", 1), it => { it.visit = visit(0, 0, 0) })
   }) == rule
 }
+
+// Adds a second calibration as the routes would, and then tampers with it.
+fn add_tampered(edit state: State, as_found: reading.Deviation, tamper: fn(edit Calibration)) {
+  var tx = saved_state.fake_tx("tess", Moment.epoch())
+  var added = state.add_calibration(edit tx, "tool", "blocks", visit(100, as_found, 0))
+  tamper(edit added)
+  state.calibrations.put(("tool", 2), added)
+}
+
+fn rule_on_interval(as_found: reading.Deviation, days: IntervalDays) -> Text? {
+  broken_rule(:technician, state => {
+    add_tampered(edit state, as_found, it => { it.assessment.interval.days = days })
+  })
+}
+
+test "a tool that failed never gets a longer interval" {
+  expect rule_on_interval(95, 101) is none and rule_on_interval(96, 100) is none
+  expect rule_on_interval(96, 101) == "a tool that failed never gets a longer interval"
+}
+
+test "an adjustment is never counted as drift" {
+  rule = "an adjustment is never counted as drift"
+
+  // It arrived at 50 and left at 10, so measuring from one arrival to the next gives -20.
+  wrong = Span { days: 100, points: [drift.Movement { drift: -20, uncertainty: 10 }] }
+  expect broken_rule(:technician, state => {
+    add_tampered(edit state, 30, it => { it.assessment.span = wrong })
+  }) == rule
+
+  expect broken_rule(:technician, state => {
+    add_tampered(edit state, 30, it => { it.visit.adjusted_between = true })
+  }) == rule
+}

@@ -1,16 +1,30 @@
 // The routes for customers' tools.
 import error
 import json { Json }
+import time { Date }
 import server/http { Created, Reply, Request, Response, SignedIn, Staff }
 import server/verbs { Verbs }
 import ./model { IntervalDays, Name }
 import ./paging { Listing, Wanted }
-import ./state { database, Role, State, Tool, VisibleTool }
+import ./reading
+import ./state { Calibration, database, Role, State, Tool, VisibleTool }
 
 pub fn add_routes(edit router: http.Router<Text>) {
   router.write("POST /tools", add)
   router.read("GET /tools", list)
   router.read("GET /tools/:id", show)
+}
+
+type Status = uncalibrated | in_service | overdue | do_not_use
+
+fn status(latest: Calibration?, today: Date) -> Status {
+  claim (result is :do_not_use)
+    == (latest is some(it) and not reading.left_in_tolerance(it.visit.readings))
+  claim (result is :in_service) == (latest?.due() is some(due) and today <= due)
+
+  calibration = latest else return :uncalibrated
+  due = calibration.due() else return :do_not_use
+  if today <= due { :in_service } else { :overdue }
 }
 
 data ToolView {
@@ -19,20 +33,27 @@ data ToolView {
   model: Text,
   model_name: Text,
   serial: Text,
+  status: Status,
   interval_days: Int,
+  last_calibrated: Date?,
+  due: Date?,
 }
 
 ToolView is Json { writes_null = true }
 
-fn view(state: State, visible: VisibleTool) -> ToolView {
-  Tool { customer, model, serial, first_interval_days } = visible.tool
+fn view(state: State, visible: VisibleTool, now: Moment) -> ToolView {
+  Tool { customer, model, serial, .. } = visible.tool
+  standing = state.standing_of(visible)
   ToolView {
     id: visible.id,
     customer,
     model,
     model_name: state.model_of(visible).name,
     serial,
-    interval_days: first_interval_days,
+    status: status(standing.latest, time.date(now)),
+    interval_days: standing.interval_days,
+    last_calibrated: standing.latest?.visit.date,
+    due: standing.latest?.due(),
   }
 }
 
@@ -46,7 +67,7 @@ fn add(caller: Staff<Text>, request: Request, new: NewTool) -> Response {
 
     id = tx.new_id()
     state.add_tool(id, new.customer, new.model, new.serial, new.interval_days)
-    Created(view(state, state.tool_for(http.caller_of_staff(caller), id))).respond()
+    Created(view(state, state.tool_for(http.caller_of_staff(caller), id), tx.now)).respond()
   })
 }
 
@@ -58,11 +79,15 @@ fn list(
   filter: Filter,
   wanted: Wanted,
 ) -> Listing<ToolView> {
+  now = Clock.now()
   database.read(request, state => {
-    paging.listing(state.tools_page(caller, filter.customer, wanted, tool => view(state, tool)))
+    paging.listing(
+      state.tools_page(caller, filter.customer, wanted, tool => view(state, tool, now))
+    )
   })
 }
 
 fn show(caller: SignedIn<Text>, request: Request, id: Str) -> ToolView {
-  database.read(request, state => view(state, state.tool_for(caller, id)))
+  now = Clock.now()
+  database.read(request, state => view(state, state.tool_for(caller, id), now))
 }
