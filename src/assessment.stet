@@ -1,10 +1,16 @@
 // What the laboratory concludes from a visit. It's worked out once, as the visit is posted, so
 // nothing that's learned later changes what a customer was told.
 import ./drift { Span, Visit }
+import ./failure { WrongPeriod }
 import ./forecast { Forecast, max_own_spans }
 import ./interval { Intervals, Recommendation }
 
-pub data Assessment { span: Span?, forecast: Forecast?, interval: Recommendation }
+pub data Assessment {
+  span: Span?,
+  forecast: Forecast?,
+  interval: Recommendation,
+  wrong_period: WrongPeriod?,
+}
 
 // What's known before the visit. `own_spans` has the latest first.
 pub data Background {
@@ -25,5 +31,6 @@ pub fn assess(visit: Visit, known: Background) -> Assessment {
     interval: interval.recommend(known.intervals, visit.readings, span?.days, expected),
     span,
     forecast: expected,
+    wrong_period: failure.wrong_period(known.last_visit, visit),
   }
 }

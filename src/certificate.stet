@@ -1,6 +1,7 @@
 // A calibration as it's shown to a customer.
 import json { Json }
 import time { Date }
+import ./failure { WrongPeriod }
 import ./forecast { Trend }
 import ./interval { Limit }
 import ./model { Model }
@@ -17,6 +18,7 @@ pub data Certificate {
   adjusted_between: Bool,
   readings: List<Line>,
   recommendation: Advice,
+  wrong_period: WrongPeriod?,
 }
 
 pub Certificate is Json { writes_null = true }
@@ -67,6 +69,7 @@ pub fn of(its_model: Model, calibration: Calibration) -> Certificate {
       own_spans: assessment.forecast?.own_spans else 0,
       borrowed_tools: assessment.forecast?.borrowed_tools else 0,
     },
+    wrong_period: assessment.wrong_period,
   }
 }
 

@@ -268,6 +268,21 @@ test "a tool is in service through its due date, unless it left out of tolerance
   })
 }
 
+test "a customer is told when their failed tool was likely wrong" with scenarios {
+  with_server(() => {
+    lab = open_lab()
+    tool = lab.add_tool("1")
+    _ = lab.calibrate(tool, "2025-01-01", 0, 0)
+    _ = lab.calibrate(tool, "2026-01-01", 190, 0)
+
+    listed = lab.owner.get("{tool}/calibrations")
+    expect listed.json_at("items.0.wrong_period")
+      == `{"possibly_from":"2025-01-01","likely_from":"2025-07-02","through":"2026-01-01",`
+        + `"basis":"steady_drift"}`
+    expect listed.json_at("items.1.wrong_period") == "null"
+  })
+}
+
 test "a failed tool's interval isn't lengthened, then or by other tools' results" with scenarios {
   with_server(() => {
     lab = open_lab()

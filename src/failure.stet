@@ -1,0 +1,73 @@
+// When a tool that arrived out of tolerance was wrong.
+import json { Json }
+import time { Date }
+import ./drift { SpanDays, Visit }
+import ./reading { Deviation, Reading, arrived_in_tolerance, left_in_tolerance }
+
+pub type Basis = steady_drift | left_out_of_tolerance | adjusted_between | no_earlier_calibration
+
+// It may have been wrong ever since `possibly_from`, and probably was since `likely_from`. Those
+// are none if it was never seen before.
+pub data WrongPeriod { possibly_from: Date?, likely_from: Date?, through: Date, basis: Basis }
+pub WrongPeriod is Json { writes_null = true }
+
+pub fn wrong_period(last: Visit?, visit: Visit) -> WrongPeriod? {
+  require if last is some(it) { drift.can_follow(it, visit) }
+
+  claim (result is none) == arrived_in_tolerance(visit.readings)
+  claim if result is some(it) { it.through == visit.date and it.possibly_from == last?.date }
+
+  // The likely period begins between the two visits.
+  claim if result is some(it) and last is some(earlier) {
+    it.likely_from is some(from)
+      and time.days_between(earlier.date, from) >= 0
+      and time.days_between(from, visit.date) > 0
+  }
+
+  if arrived_in_tolerance(visit.readings) { return none }
+
+  unknown = WrongPeriod {
+    possibly_from: last?.date,
+    likely_from: last?.date,
+    through: visit.date,
+    basis: :no_earlier_calibration,
+  }
+
+  earlier = last else return unknown
+  if not left_in_tolerance(earlier.readings) {
+    return WrongPeriod { ..unknown, basis: :left_out_of_tolerance }
+  }
+
+  if visit.adjusted_between { return WrongPeriod { ..unknown, basis: :adjusted_between } }
+
+  days = time.days_between(earlier.date, visit.date)
+  var good_days = days - 1
+  for at, now in visit.readings {
+    if not now.passes_as_found() {
+      good_days = min(good_days, days_still_passing(earlier.readings[at].as_left, now, days))
+    }
+  }
+
+  likely_from = earlier.date.plus_days(good_days) else panic("it's between two dates")
+  WrongPeriod { ..unknown, likely_from, basis: :steady_drift }
+}
+
+// If the error moved at a steady rate from `start` to the failed reading `now`, returns the last
+// day on which it still passed, or 0 if it never did.
+fn days_still_passing(start: Deviation, now: Reading, days: SpanDays) -> Int {
+  require not now.passes_as_found()
+
+  claim 0 <= result < days
+  claim result == 0 or passes_on_day(start, now, days, result)
+  claim result == 0 or not passes_on_day(start, now, days, result + 1)
+
+  if not reading.passes(start, now.uncertainty, now.tolerance) { return 0 }
+
+  // Mirror a tool that reads low, so that the error rises to its limit.
+  (from, to) = if now.as_found < 0 { (-start, -now.as_found) } else { (start, now.as_found) }
+  (now.tolerance - now.uncertainty - from) * days / (to - from)
+}
+
+spec fn passes_on_day(start: Int, now: Reading, days: Int, day: Int) -> Bool {
+  (start * days + (now.as_found - start) * day).abs() <= (now.tolerance - now.uncertainty) * days
+}
