@@ -69,6 +69,11 @@ pub fn State.standing_of(self, visible: VisibleTool) -> Standing {
   }
 }
 
+// The earliest first.
+pub fn State.calibrations_of(self, visible: VisibleTool) -> List<Calibration> {
+  @calibrations.all().under(visible.id).values()
+}
+
 // The latest first.
 pub fn State.calibrations_page<T: Owned>(
   self,

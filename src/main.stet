@@ -12,6 +12,7 @@ import server/saved_state
 import ./accounts
 import ./calibrations
 import ./catalog
+import ./history
 import ./state { database, Role }
 import ./tools
 
@@ -20,6 +21,7 @@ fn add_routes(edit router: http.Router<Text>) {
   catalog.add_routes(edit router)
   tools.add_routes(edit router)
   calibrations.add_routes(edit router)
+  history.add_routes(edit router)
   router.health("/healthz", () => true)
 }
 

@@ -181,6 +181,12 @@ fn Lab.calibrate(self, tool: Str, date: Str, as_found: Int, as_left: Int) -> Rep
   @tess.post("{tool}/calibrations", @body(date, as_found, as_left))
 }
 
+// The tool was adjusted somewhere else since its last visit.
+fn Lab.calibrate_repaired(self, tool: Str, date: Str, as_found: Int, as_left: Int) -> Reply {
+  body = @body(date, as_found, as_left).replace(`"readings"`, `"adjusted_between":true,"readings"`)
+  @tess.post("{tool}/calibrations", body)
+}
+
 test "a certificate separates drift from adjustment, and recommends an interval" with scenarios {
   with_server(() => {
     lab = open_lab()
@@ -336,6 +342,35 @@ test "whatever fails, an accepted calibration is kept and a retry doesn't repeat
   })
 }
 
+// ## Drift histories
+
+// One field from each visit in the tool's history at 5 mm.
+fn Lab.history(self, tool: Str, field: Str) -> List<Text> {
+  reply = @owner.get("{tool}/drift")
+  List.filled_by(
+    reply.int_at("points.0.visits.size"),
+    i => reply.json_at("points.0.visits.{i}.{field}"),
+  )
+}
+
+test "a history adds up wear and adjustment separately" with scenarios {
+  with_server(() => {
+    lab = open_lab()
+    tool = lab.add_tool("1")
+    expect lab.history(tool, "drift").is_empty()
+
+    _ = lab.calibrate(tool, "2022-01-01", 50, 0)
+    _ = lab.calibrate(tool, "2023-01-01", 20, 20)
+    _ = lab.calibrate(tool, "2024-01-01", 45, -5)
+    _ = lab.calibrate_repaired(tool, "2025-01-01", -80, 0)
+    _ = lab.calibrate(tool, "2026-01-01", 15, 15)
+    expect lab.history(tool, "drift") == ["null", "20", "25", "null", "15"]
+    expect lab.history(tool, "total_drift") == ["0", "20", "45", "45", "60"]
+    expect lab.history(tool, "total_adjustment") == ["-50", "-50", "-100", "-20", "-20"]
+    expect lab.owner.get("{tool}/drift").int_at("points.1.visits.4.total_drift") == 0
+  })
+}
+
 // ## Every route
 
 // The next tests find each route by themselves. If one can't make a request work, send it here.
@@ -344,9 +379,7 @@ fn set_up_customer(name: Str) -> Customer {
   tool = lab.add_tool("{name}'s tool")
   _ = lab.calibrate(tool, "2025-01-01", 0, 0)
   _ = lab.calibrate(tool, "2026-01-01", 120, 0)
-  repaired =
-    lab.body("2026-06-01", 0, 0).replace(`"readings"`, `"adjusted_between":true,"readings"`)
-  _ = lab.tess.post("{tool}/calibrations", repaired)
+  _ = lab.calibrate_repaired(tool, "2026-06-01", 0, 0)
   spare = log_in(name)
   Customer {
     people: [lab.owner],
