@@ -104,3 +104,13 @@ pub fn State.models_page<T: Owned>(
 ) -> store.Page<T> {
   @models.all().page(wanted.cursor, wanted.limit, (id, model) => view(id, model))
 }
+
+pub fn State.withdrawals_page<T: Owned>(
+  self,
+  _: Staff<Text>,
+  visible: VisibleTool,
+  wanted: Wanted,
+  view: fn(Withdrawal) -> T,
+) -> store.Page<T> {
+  @withdrawals.all().under(visible.id).page(wanted.cursor, wanted.limit, (_, it) => view(it))
+}

@@ -1,4 +1,4 @@
-// The routes for posting a tool's calibrations and reading them back.
+// The routes for posting a tool's calibrations, reading them back and withdrawing a mistake.
 import error
 import json { Json }
 import time { Date }
@@ -9,11 +9,13 @@ import ./drift { Visit }
 import ./model { Model, Name }
 import ./paging { Listing, Wanted }
 import ./reading { Deviation, Reading, Uncertainty }
-import ./state { database }
+import ./state { database, Reason, Withdrawal }
 
 pub fn add_routes(edit router: http.Router<Text>) {
   router.write("POST /tools/:id/calibrations", post)
   router.read("GET /tools/:id/calibrations", list)
+  router.write("POST /tools/:id/withdrawals", withdraw)
+  router.read("GET /tools/:id/withdrawals", list_withdrawals)
 }
 
 // `as_left` has no default, since an adjustment that was left out would be taken for drift.
@@ -88,5 +90,36 @@ fn list(caller: SignedIn<Text>, request: Request, id: Str, wanted: Wanted) -> Li
     tool = state.tool_for(caller, id)
     its_model = state.model_of(tool)
     paging.listing(state.calibrations_page(tool, wanted, it => certificate.of(its_model, it)))
+  })
+}
+
+data NewWithdrawal is Json { calibration: Text, reason: Reason }
+data WithdrawalView is Json { reason: Text, by: Text, at: Moment, calibration: Certificate }
+
+fn withdrawal_view(its_model: Model, withdrawal: Withdrawal) -> WithdrawalView {
+  Withdrawal { reason, by, at, calibration } = withdrawal
+  WithdrawalView { reason, by, at, calibration: certificate.of(its_model, calibration) }
+}
+
+fn withdraw(caller: Staff<Text>, request: Request, id: Str, new: NewWithdrawal) -> Response {
+  database.write(request, caller, (state, tx) => {
+    its_model = state.model_of(state.tool_for(http.caller_of_staff(caller), id))
+    withdrawal = state.withdraw(tx, id, new.calibration, new.reason)
+    Created(withdrawal_view(its_model, withdrawal)).respond()
+  })
+}
+
+fn list_withdrawals(
+  caller: Staff<Text>,
+  request: Request,
+  id: Str,
+  wanted: Wanted,
+) -> Listing<WithdrawalView> {
+  database.read(request, state => {
+    tool = state.tool_for(http.caller_of_staff(caller), id)
+    its_model = state.model_of(tool)
+    paging.listing(
+      state.withdrawals_page(caller, tool, wanted, it => withdrawal_view(its_model, it))
+    )
   })
 }

@@ -12,6 +12,8 @@ pub data Certificate {
   id: Text,
   date: Date,
   standard: Text,
+  technician: Text,
+  posted_at: Moment,
   unit: Text,
   arrived_in_tolerance: Bool,
   left_in_tolerance: Bool,
@@ -52,11 +54,13 @@ pub data Advice {
 pub Advice is Json { writes_null = true }
 
 pub fn of(its_model: Model, calibration: Calibration) -> Certificate {
-  Calibration { id, standard, visit, assessment, .. } = calibration
+  Calibration { id, standard, technician, posted_at, visit, assessment, .. } = calibration
   Certificate {
     id,
     date: visit.date,
     standard,
+    technician,
+    posted_at,
     unit: its_model.unit,
     arrived_in_tolerance: arrived_in_tolerance(visit.readings),
     left_in_tolerance: left_in_tolerance(visit.readings),

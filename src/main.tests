@@ -113,13 +113,17 @@ fn open_lab(customer_name: Str = "acme") -> Lab {
   _ = add_account(boss, "tess-{customer_name}", "technician")
   customer = add_account(boss, customer_name, "customer")
   tess = log_in("tess-{customer_name}")
+
+  // The access test knows a customer's data by their name in it, and a history only has the unit.
+  its_model = micrometer
+    .replace("Micrometer", "Micrometer {customer_name}")
+    .replace(`"um"`, "\"um of {customer_name}\"")
   Lab {
     tess,
     owner: log_in(customer_name),
     customer,
     standard: tess.post("/standards", "\{\"name\":\"Blocks {customer_name}\"}").text_at("id"),
-    model: tess.post("/models", micrometer.replace("Micrometer", "Micrometer {customer_name}"))
-      .text_at("id"),
+    model: tess.post("/models", its_model).text_at("id"),
   }
 }
 
@@ -168,7 +172,7 @@ fn Lab.body(self, date: Str, as_found: Int, as_left: Int) -> Text {
     + date
     + `","standard":"`
     + @standard
-    + `","readings":[`
+    + `","adjusted_between":false,"readings":[`
     + `{"point":"25 mm","as_found":0,"as_left":0,"uncertainty":5},`
     + `{"point":"5 mm","as_found":`
     + "{as_found}"
@@ -183,7 +187,7 @@ fn Lab.calibrate(self, tool: Str, date: Str, as_found: Int, as_left: Int) -> Rep
 
 // The tool was adjusted somewhere else since its last visit.
 fn Lab.calibrate_repaired(self, tool: Str, date: Str, as_found: Int, as_left: Int) -> Reply {
-  body = @body(date, as_found, as_left).replace(`"readings"`, `"adjusted_between":true,"readings"`)
+  body = @body(date, as_found, as_left).replace("false", "true")
   @tess.post("{tool}/calibrations", body)
 }
 
@@ -371,6 +375,42 @@ test "a history adds up wear and adjustment separately" with scenarios {
   })
 }
 
+// ## Withdrawals
+
+fn Lab.withdraw(self, tool: Str, posted: Reply) -> Reply {
+  body = json.object().put("calibration", posted.text_at("id")).put("reason", "a typing mistake")
+  @tess.post("{tool}/withdrawals", body.finish())
+}
+
+test "a mistake is withdrawn, kept on record, and posted again" with scenarios {
+  with_server(() => {
+    lab = open_lab()
+    tool = lab.add_tool("1")
+    first = lab.calibrate(tool, "2025-01-01", 0, 0)
+    mistake = lab.calibrate(tool, "2026-01-01", 900, 0)
+    expect lab.withdraw(tool, first).text_at("error") == "not_latest"
+    expect lab.withdraw(tool, mistake).status() == 201
+    expect lab.owner.get(tool).text_at("due") == "2026-01-01"
+
+    expect lab.calibrate(tool, "2026-01-01", 90, 0).int_at("readings.0.drift") == 90
+    expect lab.withdraw(tool, mistake).text_at("error") == "not_latest"
+    expect lab.calibrate(tool, "2027-01-01", 80, 0).int_at("readings.0.drift") == 80
+    expect lab.tess.get("{tool}/withdrawals").json_at("items.0.calibration") == mistake.body
+  })
+}
+
+test "an adjustment at a withdrawn calibration isn't counted as drift" with scenarios {
+  with_server(() => {
+    lab = open_lab()
+    tool = lab.add_tool("1")
+    _ = lab.calibrate(tool, "2024-01-01", 0, 0)
+    _ = lab.withdraw(tool, lab.calibrate(tool, "2025-01-01", 10, -60))
+    _ = lab.calibrate(tool, "2026-01-01", -50, 0)
+    _ = lab.calibrate(tool, "2027-01-01", 10, 0)
+    expect lab.history(tool, "drift") == ["null", "null", "10"]
+  })
+}
+
 // ## Every route
 
 // The next tests find each route by themselves. If one can't make a request work, send it here.
@@ -380,11 +420,14 @@ fn set_up_customer(name: Str) -> Customer {
   _ = lab.calibrate(tool, "2025-01-01", 0, 0)
   _ = lab.calibrate(tool, "2026-01-01", 120, 0)
   _ = lab.calibrate_repaired(tool, "2026-06-01", 0, 0)
+  _ = lab.withdraw(tool, lab.calibrate(tool, "2026-07-01", 0, 0))
   spare = log_in(name)
   Customer {
     people: [lab.owner],
     staff: [log_in("boss"), lab.tess],
-    staff_only: ["/accounts/*", "/standards/*", "/models", "POST /tools/*"],
+    staff_only: [
+      "/accounts/*", "/standards/*", "/models", "POST /tools/*", "/tools/:id/withdrawals",
+    ],
     leavers: [(spare, spare.new_request("POST", "/logout", ""))],
   }
 }

@@ -1,4 +1,4 @@
-// Adding to a tool's history.
+// Adding to a tool's history, and taking a mistake out of it.
 part of state
 
 // A whole history is sent in one reply. This is nineteen years of weekly checks.
@@ -9,7 +9,7 @@ pub fn State.add_calibration(
   edit tx: Tx,
   tool_id: Str,
   standard: Str,
-  visit: Visit,
+  posted: Visit,
 ) -> Calibration {
   tool = error.found(@tools.get(tool_id))
   if not @standards.has(standard) {
@@ -17,7 +17,7 @@ pub fn State.add_calibration(
   }
 
   last_visit = @latest(tool_id)?.visit
-  if last_visit is some(last) and visit.date <= last.date {
+  if last_visit is some(last) and posted.date <= last.date {
     fail error.conflict("the tool has a calibration on or after that date", code: "out_of_order")
   }
 
@@ -25,6 +25,11 @@ pub fn State.add_calibration(
   if count >= max_calibrations {
     fail error.conflict("the tool has too many calibrations", code: "history_full")
   }
+
+  // A withdrawn visit may really have happened, and whatever was adjusted at it is now unrecorded.
+  skips_a_visit =
+    last_visit is some(last) and @has_withdrawal_between(tool_id, last.date, posted.date)
+  visit = Visit { ..posted, adjusted_between: posted.adjusted_between or skips_a_visit }
 
   known = Background {
     intervals: Intervals {
@@ -49,6 +54,23 @@ pub fn State.add_calibration(
 
   @calibrations.insert((tool_id, count + 1), calibration)
   calibration
+}
+
+// Only the latest calibration can be withdrawn, since each was assessed against the one before.
+pub fn State.withdraw(edit self, tx: Tx, tool_id: Str, id: Str, reason: Reason) -> Withdrawal {
+  calibration = error.found(@latest(tool_id))
+  if calibration.id != id {
+    fail error.conflict("only a tool's latest calibration can be withdrawn", code: "not_latest")
+  }
+
+  withdrawal = Withdrawal { calibration, reason, by: tx.user_id, at: tx.now }
+  @withdrawals.insert((tool_id, calibration.visit.date, id), withdrawal)
+  @calibrations.remove((tool_id, @calibrations.count_under(tool_id)))
+  withdrawal
+}
+
+fn State.has_withdrawal_between(self, tool_id: Str, after: Date, before: Date) -> Bool {
+  @withdrawals.all().after((tool_id, after)).before((tool_id, before)).count() > 0
 }
 
 // The latest first.

@@ -72,12 +72,22 @@ pub CalibrationIndexes is store.Indexes<CalibrationKey, Calibration> {
   }
 }
 
+pub type Reason = Text
+  where not it.is_blank() and it.char_count() <= 1000, "must be 1 to 1,000 characters"
+
+// A calibration that was posted by mistake. It's no longer part of its tool's history.
+pub data Withdrawal { calibration: Calibration, reason: Reason, by: Text, at: Moment }
+
+// A tool's id, and the calibration's date and id.
+type WithdrawalKey = (Text, Date, Text)
+
 pub type State {
   standards: store.Table<Text, Standard, store.InMemory, StandardIndexes> = store.Table(),
   models: store.Table<Text, Model, store.InMemory, ModelIndexes> = store.Table(),
   tools: store.Table<Text, Tool, store.InMemory, ToolIndexes> = store.Table(),
   calibrations: store.Table<CalibrationKey, Calibration, store.InMemory, CalibrationIndexes> =
     store.Table(),
+  withdrawals: store.Table<WithdrawalKey, Withdrawal> = store.Table(),
 }
 
 pub State is store.Tables
@@ -89,12 +99,13 @@ pub State is saved_state.Stored {
 
   // This runs after every change. If a rule is broken, nothing is saved.
   fn rules(before: State, after: State, edit tx: Tx) {
-    State { standards, models, tools, calibrations } = after
+    State { standards, models, tools, calibrations, withdrawals } = after
 
     is_untouched = standards.all_changes(before.standards, (_, _, _) => false)
       and models.all_changes(before.models, (_, _, _) => false)
       and tools.all_changes(before.tools, (_, _, _) => false)
       and calibrations.all_changes(before.calibrations, (_, _, _) => false)
+      and withdrawals.all_changes(before.withdrawals, (_, _, _) => false)
     tx.guard_rule("only staff record anything", is_staff(tx.role) or is_untouched)
 
     is_fixed = standards.all_old_rows(before.standards, _ => false)
@@ -103,7 +114,12 @@ pub State is saved_state.Stored {
     kept_is_fixed = tx.keeps_rule("what is registered never changes", is_fixed)
     proved require kept_is_fixed
 
-    is_kept = calibrations.all_old_rows(before.calibrations, _ => false)
+    is_kept = withdrawals.all_old_rows(before.withdrawals, _ => false)
+      and calibrations.all_changes(before.calibrations, ((tool_id, _), had, has) => {
+        was = had else return true
+        has is none and withdrawals.get((tool_id, was.visit.date, was.id))?.calibration == was
+      })
+
     kept_is_kept = tx.keeps_rule("a calibration is never lost or rewritten", is_kept)
     proved require kept_is_kept
 

@@ -47,8 +47,21 @@ test "what is registered never changes" {
   }) == rule
 }
 
+fn withdraw_latest(edit state: State) {
+  id = state.latest("tool")?.id else panic("the sample has a calibration")
+  _ = state.withdraw(saved_state.fake_tx("tess", Moment.epoch()), "tool", id, "a mistake")
+}
+
 test "a calibration is never lost or rewritten" {
   rule = "a calibration is never lost or rewritten"
+  expect broken_rule(:technician, state => withdraw_latest(edit state)) is none
+  expect broken_rule(:technician, state => {
+    withdraw_latest(edit state)
+    for key in state.withdrawals.all().keys() {
+      _ = state.withdrawals.update(key, it => { it.calibration.visit = visit(0, 0, 0) })
+    }
+  }) == rule
+
   expect broken_rule(:manager, state => state.calibrations.remove(("tool", 1))) == rule
   expect broken_rule(:manager, state => {
     _ = state.calibrations.update(("tool", 1), it => { it.visit = visit(0, 0, 0) })
