@@ -1,0 +1,118 @@
+// Noticing when many tools shift together. Tools wear independently, so if most of those that were
+// measured against one standard leave their forecasts the same way, the standard is suspect.
+import time { Date }
+import ./drift { Span }
+import ./forecast { Forecast, unit_per_day }
+
+pub const min_tools = 5
+pub const max_days = 90
+
+pub type Direction = up | down
+
+// The ways in which a tool left its forecast, at any test point. It can be both, as when a
+// standard's scale is off and the points are on either side of zero.
+pub data Departure { up: Bool, down: Bool }
+
+// Compares a span with the forecast that was made at its start. Only what the measurements'
+// uncertainty can't explain counts.
+pub fn departure(expected: Forecast, span: Span) -> Departure {
+  require expected.points.size == span.points.size
+
+  var found = Departure { up: false, down: false }
+  for at, moved in span.points {
+    trend = expected.points[at]
+    if i128(moved.drift - moved.uncertainty) * unit_per_day > i128(trend.high) * span.days {
+      found.up = true
+    }
+
+    if i128(moved.drift + moved.uncertainty) * unit_per_day < i128(trend.low) * span.days {
+      found.down = true
+    }
+  }
+
+  found
+}
+
+// A calibration against the standard, of a tool that had a forecast.
+pub data Comparison { tool: Text, date: Date, departure: Departure }
+
+fn Comparison.went(self, direction: Direction) -> Bool {
+  match direction {
+    :up => @departure.up
+    :down => @departure.down
+  }
+}
+
+pub data Shift {
+  direction: Direction,
+  from: Date,
+  through: Date,
+  tools_shifted: Size,
+  tools_compared: Size,
+}
+
+// A shift is a run of up to `max_days` days, which begins and ends with a tool going one way, and
+// in which at least `min_tools` tools did, and two thirds of those compared. Runs that overlap are
+// joined. `comparisons` are in order of date.
+pub fn find_shifts(comparisons: [Comparison]) -> List<Shift> {
+  days = comparisons.chunks_by(it => it.date).list()
+  var shifts = List<Shift>()
+  for direction in Direction.all {
+    for (first, last) in joined_runs(days, direction) {
+      var tally = Tally {}
+      for day in days[first..last + 1] { tally.add(day, direction) }
+      shifts.push(Shift {
+        direction,
+        from: days[first][0].date,
+        through: days[last][0].date,
+        tools_shifted: tally.shifted.size,
+        tools_compared: tally.compared.size,
+      })
+    }
+  }
+
+  shifts.sorted_by(shift => shift.from)
+}
+
+// Returns the positions of each shift's first and last days.
+fn joined_runs(days: [[Comparison]], direction: Direction) -> List<(Int, Int)> {
+  var runs = List<(Int, Int)>()
+  for first in 0..days.size {
+    last = first + (longest_run(days[first..], direction) else continue)
+    if edit runs.last() is some(run) and first <= run.1 {
+      run.1 = max(run.1, last)
+    } else {
+      runs.push((first, last))
+    }
+  }
+
+  runs
+}
+
+// Returns the position of the last day that ends a run from the first of `days`.
+fn longest_run(days: [[Comparison]], direction: Direction) -> Int? {
+  if not days[0].any(it => it.went(direction)) { return none }
+
+  var tally = Tally {}, last: Int? = none
+  for at, day in days {
+    if time.days_between(days[0][0].date, day[0].date) >= max_days { break }
+    tally.add(day, direction)
+    if tally.is_shift() and day.any(it => it.went(direction)) { last = at }
+  }
+
+  last
+}
+
+// A tool counts once, however often it's checked.
+type Tally { compared: Set<Text> = Set(), shifted: Set<Text> = Set() }
+
+fn Tally.add(edit self, day: [Comparison], direction: Direction) {
+  for comparison in day {
+    @compared.add(comparison.tool)
+    if comparison.went(direction) { @shifted.add(comparison.tool) }
+  }
+}
+
+fn Tally.is_shift(self) -> Bool {
+  @shifted.size >= min_tools and @shifted.size * 3 >= @compared.size * 2
+}
