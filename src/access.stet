@@ -114,3 +114,41 @@ pub fn State.withdrawals_page<T: Owned>(
 ) -> store.Page<T> {
   @withdrawals.all().under(visible.id).page(wanted.cursor, wanted.limit, (_, it) => view(it))
 }
+
+pub fn State.all_standards(self, _: Staff<Text>) -> List<(Text, Standard)> {
+  @standards.all().to_list()
+}
+
+// The calibrations against a standard, in order of date. `view` is also given the tool's id.
+pub fn State.uses_page<T: Owned>(
+  self,
+  _: Staff<Text>,
+  standard: Str,
+  from: Date,
+  through: Date,
+  wanted: Wanted,
+  view: fn(Str, Calibration) -> T,
+) -> store.Page<T> {
+  if not @standards.has(standard) { fail error.not_found() }
+  rows = @calibrations.all_by(it => it.standard).from((standard, from)).through((standard, through))
+  rows.page(wanted.cursor, wanted.limit, ((tool, _), calibration) => view(tool, calibration))
+}
+
+// Those of them that could be compared with a forecast.
+pub fn State.comparisons(
+  self,
+  _: Staff<Text>,
+  standard: Str,
+  from: Date,
+  through: Date,
+) -> List<Comparison> {
+  var found = List<Comparison>()
+  rows = @calibrations.all_by(it => it.standard).from((standard, from)).through((standard, through))
+  for row in rows {
+    calibration = row.value()
+    departure = calibration.assessment.departure else continue
+    found.push(Comparison { tool: row.key().0, date: calibration.visit.date, departure })
+  }
+
+  found
+}

@@ -4,18 +4,21 @@ import ./drift { Span, Visit }
 import ./failure { WrongPeriod }
 import ./forecast { Forecast, max_own_spans }
 import ./interval { Intervals, Recommendation }
+import ./shift { Departure }
 
 pub data Assessment {
   span: Span?,
   forecast: Forecast?,
   interval: Recommendation,
   wrong_period: WrongPeriod?,
+  departure: Departure?,  // This is none unless there was a forecast to compare the span with.
 }
 
 // What's known before the visit. `own_spans` has the latest first.
 pub data Background {
   intervals: Intervals,
   last_visit: Visit?,
+  last_forecast: Forecast?,
   own_spans: List<Span>,
   others_spans: List<Span>,
 }
@@ -27,10 +30,17 @@ pub fn assess(visit: Visit, known: Background) -> Assessment {
   if span is some(latest) { own.insert(0, latest) }
   expected = forecast.forecast(own.first_items(max_own_spans), known.others_spans)
 
+  departure: Departure? = if known.last_forecast is some(last) and span is some(seen) {
+    shift.departure(last, seen)
+  } else {
+    none
+  }
+
   Assessment {
     interval: interval.recommend(known.intervals, visit.readings, span?.days, expected),
     span,
     forecast: expected,
     wrong_period: failure.wrong_period(known.last_visit, visit),
+    departure,
   }
 }

@@ -10,6 +10,7 @@ fn follow(wear: Int, noise: [Int], others: [Span] = []) -> (List<Bool>, Int) {
   var known = Background {
     intervals: Intervals { current: 365, first: 365, longest: 1000 },
     last_visit: none,
+    last_forecast: none,
     own_spans: [],
     others_spans: others,
   }

@@ -13,6 +13,7 @@ import ./accounts
 import ./calibrations
 import ./catalog
 import ./history
+import ./standard_watch
 import ./state { database, Role }
 import ./tools
 
@@ -22,6 +23,7 @@ fn add_routes(edit router: http.Router<Text>) {
   tools.add_routes(edit router)
   calibrations.add_routes(edit router)
   history.add_routes(edit router)
+  standard_watch.add_routes(edit router)
   router.health("/healthz", () => true)
 }
 

@@ -411,11 +411,53 @@ test "an adjustment at a withdrawn calibration isn't counted as drift" with scen
   })
 }
 
+// ## Shifts
+
+test "tools that jump together point to their standard, and tools that wear together don't"
+    with scenarios {
+  with_server(() => {
+    lab = open_lab()
+    faulty = Lab {
+      ..lab,
+      standard: lab.tess.post("/standards", `{"name":"Dropped"}`).text_at("id"),
+    }
+
+    paths = List.filled_by(10, i => lab.add_tool("{i}"))
+    for (date, as_found) in [("2023-01-01", 0), ("2024-01-01", 30), ("2025-01-01", 30)] {
+      for tool in paths { _ = lab.calibrate(tool, date, as_found, 0) }
+    }
+
+    // Half are measured against each standard, and they're posted out of order.
+    for i in 0..5 { _ = lab.calibrate(paths[i], "2026-01-0{5 - i}", 30, 0) }
+    expect lab.tess.get("/shifts").int_at("items.size") == 0
+    jumps = List.filled_by(5, i => faulty.calibrate(paths[5 + i], "2026-01-0{5 - i}", -20, 0))
+
+    found = lab.tess.get("/shifts")
+    expect found.int_at("items.size") == 1 and found.text_at("items.0.standard") == faulty.standard
+    expect found.text_at("items.0.direction") == "down"
+      and found.int_at("items.0.tools_shifted") == 5
+    expect found.text_at("items.0.from") == "2026-01-01"
+      and found.text_at("items.0.through") == "2026-01-05"
+    expect lab.tess.get("/shifts?from=2026-01-02").int_at("items.size") == 0
+
+    uses =
+      lab.tess.get("/standards/{faulty.standard}/calibrations?from=2026-01-02&through=2026-01-04")
+    expect uses.int_at("items.size") == 3
+      and uses.text_at("items.0.calibration") == jumps[3].text_at("id")
+    expect lab.tess.get("/standards/nothing/calibrations").status() == 404
+
+    _ = lab.withdraw(paths[5], jumps[0])
+    expect lab.tess.get("/shifts").int_at("items.size") == 0
+  })
+}
+
 // ## Every route
 
 // The next tests find each route by themselves. If one can't make a request work, send it here.
 fn set_up_customer(name: Str) -> Customer {
   lab = open_lab(name)
+  same = json.object().put("old_password", "{name} password").put("new_password", "{name} password")
+  _ = lab.owner.post("/password", same.finish())
   tool = lab.add_tool("{name}'s tool")
   _ = lab.calibrate(tool, "2025-01-01", 0, 0)
   _ = lab.calibrate(tool, "2026-01-01", 120, 0)
@@ -423,10 +465,11 @@ fn set_up_customer(name: Str) -> Customer {
   _ = lab.withdraw(tool, lab.calibrate(tool, "2026-07-01", 0, 0))
   spare = log_in(name)
   Customer {
-    people: [lab.owner],
+    people: [log_in(name)],
     staff: [log_in("boss"), lab.tess],
     staff_only: [
-      "/accounts/*", "/standards/*", "/models", "POST /tools/*", "/tools/:id/withdrawals",
+      "/accounts/*", "/standards/*", "/models", "/shifts", "POST /tools/*",
+      "/tools/:id/withdrawals",
     ],
     leavers: [(spare, spare.new_request("POST", "/logout", ""))],
   }

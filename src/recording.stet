@@ -16,7 +16,8 @@ pub fn State.add_calibration(
     fail error.with_field(error.bad_request("no standard has that id"), "standard")
   }
 
-  last_visit = @latest(tool_id)?.visit
+  latest = @latest(tool_id)
+  last_visit = latest?.visit
   if last_visit is some(last) and posted.date <= last.date {
     fail error.conflict("the tool has a calibration on or after that date", code: "out_of_order")
   }
@@ -38,6 +39,7 @@ pub fn State.add_calibration(
       longest: @models.get(tool.model)?.max_interval_days else panic("a model is never removed"),
     },
     last_visit,
+    last_forecast: latest?.assessment.forecast,
     own_spans: @own_spans(tool_id),
     others_spans: @others_spans(tool_id, tool.model, visit.date),
   }

@@ -1,5 +1,6 @@
 // Noticing when many tools shift together. Tools wear independently, so if most of those that were
 // measured against one standard leave their forecasts the same way, the standard is suspect.
+import json { Json }
 import time { Date }
 import ./drift { Span }
 import ./forecast { Forecast, unit_per_day }
@@ -11,7 +12,7 @@ pub type Direction = up | down
 
 // The ways in which a tool left its forecast, at any test point. It can be both, as when a
 // standard's scale is off and the points are on either side of zero.
-pub data Departure { up: Bool, down: Bool }
+pub data Departure is Json { up: Bool, down: Bool }
 
 // Compares a span with the forecast that was made at its start. Only what the measurements'
 // uncertainty can't explain counts.

@@ -14,6 +14,7 @@ import ./interval { Intervals }
 import ./model { IntervalDays, Model, Name }
 import ./paging { Wanted }
 import ./reading { arrived_in_tolerance, left_in_tolerance }
+import ./shift { Comparison }
 
 // A reference that the laboratory measures tools against.
 pub data Standard { name: Name }
@@ -64,10 +65,14 @@ pub fn Calibration.due(self) -> Date? {
 type CalibrationKey = (Text, Int)
 
 // `with_span` finds the calibrations that other tools of a model can borrow from.
-pub data CalibrationIndexes { with_span: store.Index<(Text, Date)> }
+pub data CalibrationIndexes {
+  standard: store.Index<(Text, Date)>,
+  with_span: store.Index<(Text, Date)>,
+}
 
 pub CalibrationIndexes is store.Indexes<CalibrationKey, Calibration> {
   fn add_keys(edit self, _key: CalibrationKey, it: Calibration) {
+    @standard.add((it.standard, it.visit.date))
     if it.assessment.span is not none { @with_span.add((it.model, it.visit.date)) }
   }
 }
