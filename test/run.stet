@@ -1,10 +1,12 @@
-// A check of the built server, for what a simulation can't show: real sockets and files.
+// A check of the built server, for what a simulation can't show: real sockets and files, and the
+// longest history of the largest model.
 //
 // It runs in an empty folder, with the program's path in PROGRAM, a free port in PORT, and its
 // address in URL.
 import exec
 import json { Json }
 import settings
+import time { Date }
 import unix
 import web
 
@@ -12,7 +14,47 @@ data Login is Json { name: Text, password: Text }
 data Session is Json { token: Text }
 data Made is Json { id: Text }
 
+data Point is Json { name: Text, tolerance: Int }
+data Reading is Json { point: Text, as_found: Int, as_left: Int, uncertainty: Int }
+data Calibration is Json { date: Date, standard: Text, readings: List<Reading> }
+data Listing is Json { items: List<Made> }
+data Entry is Json { total_drift: Int }
+data PointHistory is Json { visits: List<Entry> }
+data History is Json { points: List<PointHistory> }
+
 const password = "a long password"
+const most_points = 50
+const most_calibrations = 1000
+const most_units = 1_000_000_000
+
+fn point_name(at: Int) -> Text { at.zero_pad(120) }
+
+// Returns the id of a tool of the largest model.
+fn add_tool(api: web.Client) -> Text {
+  account = json.object().put("name", "acme").put("password", password).put("role", "customer")
+  customer = api.post_json<Made>("/accounts", account.finish()).id
+  points = List.filled_by(most_points, at => Point { name: point_name(at), tolerance: most_units })
+  model = json.object()
+    .put("name", "Largest")
+    .put("unit", "nm")
+    .put("points", points)
+    .put("interval_days", 36_500)
+    .put("max_interval_days", 36_500)
+  model_id = api.post_json<Made>("/models", model.finish()).id
+  tool = json.object().put("customer", customer).put("model", model_id).put("serial", "1")
+  api.post_json<Made>("/tools", tool.finish()).id
+}
+
+// Every point wears from one end of its range to the other in a day.
+fn calibration(standard: Str, day: Int) -> Calibration {
+  Calibration {
+    date: Date.of(2000, 1, 1)?.plus_days(day) else panic("that's a date"),
+    standard,
+    readings: List.filled_by(most_points, at => {
+      Reading { point: point_name(at), as_found: most_units, as_left: -most_units, uncertainty: 0 }
+    }),
+  }
+}
 
 // Starts the server, and waits until it says that it's ready.
 fn start() -> exec.Child {
@@ -37,7 +79,29 @@ fn main() {
   var api = web.Client { site: web.site(url) }, server = start()
   token = api.post_json<Session>("/login", json.encode(Login { name: "boss", password })).token
   api.auth = web.bearer_from_secret(copy token, url)
-  _ = api.post_json<Made>("/standards", `{"name":"Blocks"}`)
+  standard = api.post_json<Made>("/standards", `{"name":"Blocks"}`).id
+  tool = add_tool(api)
+  for day in 0..most_calibrations {
+    _ = api.post_json<Made>("/tools/{tool}/calibrations", json.encode(calibration(standard, day)))
+  }
+
+  // They're really on the disk.
+  _ = exec.stop(server, :kill, 0s)
+  server = start()
+  history = api.get_json<History>("/tools/{tool}/drift")
+  total = history.points[most_points - 1].visits[most_calibrations - 1].total_drift
+  if total != (most_calibrations - 1) * 2 * most_units { panic("the history is wrong") }
+  if api.get_json<Listing>("/tools/{tool}/calibrations?limit=200").items.is_empty() {
+    panic("the certificates are lost")
+  }
+
+  if not api.get_json<Listing>("/shifts").items.is_empty() { panic("one tool made a shift") }
+
+  one_more = json.encode(calibration(standard, most_calibrations))
+  request = web.Request { method: "POST", body: :json(one_more) }
+  if api.send("/tools/{tool}/calibrations", request).status() != 409 {
+    panic("a full history took another calibration")
+  }
 
   // On Windows, :term is a kill.
   stopped = exec.stop(server, :term, 10s)
