@@ -53,13 +53,16 @@ pub fn wrong_period(last: Visit?, visit: Visit) -> WrongPeriod? {
 }
 
 // If the error moved at a steady rate from `start` to the failed reading `now`, returns the last
-// day on which it still passed, or 0 if it never did.
+// day on which it still passed, or 0 if it didn't pass to begin with.
 fn days_still_passing(start: Deviation, now: Reading, days: SpanDays) -> Int {
   require not now.passes_as_found()
 
   claim 0 <= result < days
-  claim result == 0 or passes_on_day(start, now, days, result)
-  claim result == 0 or not passes_on_day(start, now, days, result + 1)
+  claim if passes_on_day(start, now, days, 0) {
+    passes_on_day(start, now, days, result) and not passes_on_day(start, now, days, result + 1)
+  } else {
+    result == 0
+  }
 
   if not reading.passes(start, now.uncertainty, now.tolerance) { return 0 }
 
