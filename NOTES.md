@@ -18,3 +18,55 @@
 4. A tool that left out of tolerance is never shown as fit for use.
 5. A customer sees only their own tools, and only the laboratory's staff record anything.
 6. A calibration that was accepted is never lost or rewritten.
+
+## Other rules
+**Accounts and registering**
+- Nobody signs up. A manager adds accounts, and can disable any but a manager's. A customer is one
+  account. There's no way yet to reset a forgotten password.
+- Standards, models and tools can't be edited or removed. Standards' and models' names are unique,
+  and so is a serial number within a customer and a model.
+- A model has 1 to 50 test points, each with a tolerance that's the same on both sides. Amounts go
+  up to a billion units, and intervals from 1 to 36,500 days.
+
+**Calibrations**
+- A calibration has one reading for each point. Its uncertainty applies both as found and as left.
+- A tool's calibrations are posted in order of date, at most one a day and 1,000 in all. The date may
+  be as late as tomorrow in UTC.
+- A *span* is the time between two of a tool's calibrations. `adjusted_between` says that the tool
+  was or may have been adjusted elsewhere, and that span's drift is then unknown.
+- Only the latest calibration can be withdrawn, which restores the interval and status from before
+  it. A span with a withdrawn date inside it counts as `adjusted_between`. Other tools' certificates
+  that borrowed from a withdrawn calibration stay as they are.
+- A tool is `uncalibrated`, `in_service` through its due date in UTC, `overdue`, or `do_not_use`.
+
+**Forecasts**
+- A point's likely rate is its total drift over the total time, in the tool's latest 8 spans. The
+  range around it is twice the spans' mean distance from that rate, or what their uncertainty leaves
+  open if that's more.
+- A tool with fewer than 3 spans borrows the latest span, up to its own date, from each of up to 50
+  other tools of its model. They weigh as much as the spans that it lacks, and one span each at most.
+- Those tools may be other customers'. A certificate shows their number and the resulting rates, but
+  not which they are.
+- The range is widened to include the tool's own rate, and the wear that its latest span certainly had.
+
+**Intervals**
+- The interval is the time until any point would stop passing at either end of its range, and at
+  least a day.
+- After a pass it may return to the tool's first interval, or grow to one and a half times the span
+  just ended, but not past the model's maximum.
+- It stays as it was if there's no forecast, or if the tool left out of tolerance.
+
+**When a failed tool was wrong**
+- `possibly_from` is the calibration before. `likely_from` is the last day on which every failed
+  point would have passed, had it drifted steadily.
+- Both are the calibration before if that one left out of tolerance or the span is
+  `adjusted_between`. Both are null if there was none.
+
+**Shifts**
+- A tool *departs* up or down if, at any point, its drift is outside the forecast from its last
+  calibration by more than the two readings' uncertainty. With no such forecast, it isn't compared.
+- A shift is up to 90 days, beginning and ending with a departure, in which at least 5 tools measured
+  against one standard departed the same way, and they're at least two thirds of those compared.
+  Overlapping shifts are joined, so the period may be wider than the fault, and its share lower.
+- Tools that were measured against a faulty standard can show as an opposite shift when they're next
+  measured against a sound one.
