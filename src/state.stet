@@ -1,6 +1,6 @@
 // The stored data, and the rules that every change has to follow. The tables are private, so the
 // routes can read them only through access.stet.
-part access, recording
+part access, recording, valid
 
 import error
 import time { Date }
@@ -148,6 +148,21 @@ pub State is saved_state.Stored {
 
     kept_only_wear = tx.keeps_rule("an adjustment is never counted as drift", only_wear)
     proved require kept_only_wear
+
+    in_order = calibrations.all_changes(before.calibrations, ((tool_id, number), _, added) => {
+      new = added else return not calibrations.has((tool_id, number + 1))
+      number == 1
+        or (number > 1
+          and calibrations.get((tool_id, number - 1)) is some(last)
+          and last.visit.date < new.visit.date)
+    })
+
+    tx.guard_rule("a tool's calibrations have no gaps and are in order of date", in_order)
+
+    if not tx.skips_proof {
+      proved require if before.is_valid() { after.is_valid() }
+      proved require if before.is_valid() { in_order }
+    }
   }
 }
 
@@ -164,11 +179,27 @@ fn is_only_wear(span: Span, earlier: Visit, later: Visit) -> Bool {
 }
 
 fn State.latest(self, tool_id: Str) -> Calibration? {
+  claim result == @saved(tool_id, @saved_count(tool_id))
+
+  // The rules rely on this function, so it's also held to the dates: none of the tool's is later.
+  claim if @is_valid() {
+    every number: Int {
+      if @saved(tool_id, number) is some(other) {
+        result is some(it) and (other == it or other.visit.date < it.visit.date)
+      }
+    }
+  }
+
   @calibrations.get((tool_id, @calibrations.count_under(tool_id)))
 }
 
 // The interval that's in force, or none if there's no such tool.
 fn State.interval_of(self, tool_id: Str) -> IntervalDays? {
+  claim result == match @saved(tool_id, @saved_count(tool_id)) {
+    some(last) => last.assessment.interval.days
+    none => @tools.row(tool_id)?.first_interval_days
+  }
+
   @latest(tool_id)?.assessment.interval.days else @tools.get(tool_id)?.first_interval_days
 }
 

@@ -100,3 +100,25 @@ test "an adjustment is never counted as drift" {
     add_tampered(edit state, 30, it => { it.visit.adjusted_between = true })
   }) == rule
 }
+
+// Saves a copy of the first calibration at this place and day.
+fn put_copy(edit state: State, number: Int, on_day: Int) {
+  var again = state.calibrations.get(("tool", 1)) else panic("the sample has a calibration")
+  again.visit = Visit { ..visit(on_day, 0, 0), adjusted_between: true }
+  state.calibrations.put(("tool", number), again)
+}
+
+test "a tool's calibrations have no gaps and are in order of date" {
+  rule = "a tool's calibrations have no gaps and are in order of date"
+  expect broken_rule(:technician, state => put_copy(edit state, 2, 1)) is none
+
+  (number, on_day) = each((3, 1), (0, -1), (2, 0), (2, -1))
+  expect broken_rule(:technician, state => put_copy(edit state, number, on_day)) == rule
+
+  // The first is withdrawn, and the second stays.
+  expect broken_rule(:technician, state => {
+    second = Calibration { ..state.latest("tool") else panic("it has one"), visit: visit(1, 0, 0) }
+    withdraw_latest(edit state)
+    state.calibrations.put(("tool", 2), second)
+  }) == rule
+}
