@@ -24,18 +24,25 @@ pub fn can_follow(earlier: Visit, later: Visit) -> Bool {
   time.days_between(earlier.date, later.date) > 0 and earlier.readings.size == later.readings.size
 }
 
+// The drift runs from how the tool left to how it arrived. There's none just when it may have been
+// adjusted in between.
+pub spec fn is_span_of(found: Span?, earlier: Visit, later: Visit) -> Bool {
+  span = found else return later.adjusted_between
+  not later.adjusted_between
+    and span.days == time.days_between(earlier.date, later.date)
+    and span.points.size == earlier.readings.size
+    and span.points.size == later.readings.size
+    and every at, point in span.points {
+      point.drift == later.readings[at].as_found - earlier.readings[at].as_left
+        and point.uncertainty == earlier.readings[at].uncertainty + later.readings[at].uncertainty
+    }
+}
+
 // Returns none if the wear can't be told from an adjustment.
 pub fn span_between(earlier: Visit, later: Visit) -> Span? {
   require can_follow(earlier, later)
 
-  claim (result is none) == later.adjusted_between
-  claim if result is some(span) {
-    span.days == time.days_between(earlier.date, later.date)
-      and span.points.size == later.readings.size
-      and every at, point in span.points {
-        point.drift == later.readings[at].as_found - earlier.readings[at].as_left
-      }
-  }
+  claim is_span_of(result, earlier, later)
 
   if later.adjusted_between { return none }
 

@@ -11,6 +11,33 @@ pub fn State.add_calibration(
   standard: Str,
   posted: Visit,
 ) -> Calibration {
+  spec count_before = old @saved_count(tool_id)
+  spec previous = old @saved(tool_id, count_before)
+
+  // What's saved is what was posted, and what's returned.
+  claim if succeeds {
+    @saved(tool_id, count_before + 1) == result
+      and @calibrations.differs_only_at(old @calibrations, (tool_id, count_before + 1))
+      and result.standard == standard
+      and result.visit.date == posted.date
+      and result.visit.readings == posted.readings
+  }
+
+  // Its drift is only given up for a reason.
+  claim if succeeds {
+    result.visit.adjusted_between
+      == (posted.adjusted_between
+        or (previous is some(last)
+          and @was_withdrawn_between(tool_id, last.visit.date, posted.date)))
+  }
+
+  // A calibration that's in order is never refused.
+  claim succeeds
+    == (@tools.row(tool_id) is not none
+      and @standards.row(standard) is not none
+      and count_before < 1000
+      and if previous is some(last) { last.visit.date < posted.date })
+
   tool = error.found(@tools.get(tool_id))
   if not @standards.has(standard) {
     fail error.with_field(error.bad_request("no standard has that id"), "standard")
@@ -72,7 +99,10 @@ pub fn State.withdraw(edit self, tx: Tx, tool_id: Str, id: Str, reason: Reason) 
 }
 
 fn State.has_withdrawal_between(self, tool_id: Str, after: Date, before: Date) -> Bool {
-  @withdrawals.all().after((tool_id, after)).before((tool_id, before)).count() > 0
+  claim result == @was_withdrawn_between(tool_id, after, before)
+
+  // A tool has few withdrawals, and a proof can't follow a range of keys that's cut by dates.
+  @withdrawals.keys_in(:under(tool_id)).any(((_, date, _)) => after < date < before)
 }
 
 // The latest first.

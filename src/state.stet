@@ -143,11 +143,23 @@ pub State is saved_state.Stored {
     only_wear = calibrations.all_changes(before.calibrations, ((tool_id, _), _, added) => {
       new = added else return true
       span = new.assessment.span else return true
-      before.latest(tool_id) is some(last) and is_only_wear(span, last.visit, new.visit)
+      before.latest(tool_id) is some(last)
+        and is_only_wear(span, last.visit, new.visit)
+        and not before.has_withdrawal_between(tool_id, last.visit.date, new.visit.date)
     })
 
     kept_only_wear = tx.keeps_rule("an adjustment is never counted as drift", only_wear)
     proved require kept_only_wear
+
+    all_wear = calibrations.all_changes(before.calibrations, ((tool_id, _), _, added) => {
+      new = added else return true
+      new.assessment.span is not none
+        or new.visit.adjusted_between
+        or before.latest(tool_id) is none
+    })
+
+    kept_all_wear = tx.keeps_rule("drift that can be known is never left out", all_wear)
+    proved require kept_all_wear
 
     in_order = calibrations.all_changes(before.calibrations, ((tool_id, number), _, added) => {
       new = added else return not calibrations.has((tool_id, number + 1))
@@ -170,6 +182,7 @@ pub State is saved_state.Stored {
 // next. This is kept apart from drift.stet, which it checks.
 fn is_only_wear(span: Span, earlier: Visit, later: Visit) -> Bool {
   not later.adjusted_between
+    and span.days == time.days_between(earlier.date, later.date)
     and span.points.size == earlier.readings.size
     and span.points.size == later.readings.size
     and every at, point in span.points {

@@ -24,8 +24,13 @@ fn sample_state() -> State {
 // Returns the name of the rule that this edit of the sample breaks, if any.
 fn broken_rule(role: Role, make_edit: fn(edit State)) -> Text? {
   before = sample_state()
-  var after = copy before, tx = saved_state.fake_tx("someone", Moment.epoch(), role.rank)
+  var after = copy before
   make_edit(edit after)
+  rule_broken_by(role, before, after)
+}
+
+fn rule_broken_by(role: Role, before: State, after: State) -> Text? {
+  var tx = saved_state.fake_tx("someone", Moment.epoch(), role.rank)
   saved_state.run_rules(before, after, edit tx)
   tx.broken_rule.map(rule => "{rule}")
 }
@@ -99,6 +104,34 @@ test "an adjustment is never counted as drift" {
   expect broken_rule(:technician, state => {
     add_tampered(edit state, 30, it => { it.visit.adjusted_between = true })
   }) == rule
+
+  too_long = Span { days: 101, points: [drift.Movement { drift: 20, uncertainty: 10 }] }
+  expect broken_rule(:technician, state => {
+    add_tampered(edit state, 30, it => { it.assessment.span = too_long })
+  }) == rule
+}
+
+test "nor is an adjustment at a withdrawn visit" {
+  (withdrawn_on, is_inside) = each((1, true), (99, true), (100, false), (101, false))
+  var before = sample_state(), tx = saved_state.fake_tx("tess", Moment.epoch())
+  _ = before.add_calibration(edit tx, "tool", "blocks", visit(withdrawn_on, 20, -60))
+  withdraw_latest(edit before)
+
+  var after = copy before
+  add_tampered(edit after, 30, it => {
+    expect it.visit.adjusted_between == is_inside
+    it.visit.adjusted_between = false
+    it.assessment.span = drift.span_between(visit(0, 50, 10), it.visit)
+  })
+
+  expect rule_broken_by(:technician, before, after)
+    == if is_inside { some("an adjustment is never counted as drift") } else { none }
+}
+
+test "drift that can be known is never left out" {
+  expect broken_rule(:technician, state => {
+    add_tampered(edit state, 30, it => { it.assessment.span = none })
+  }) == "drift that can be known is never left out"
 }
 
 // Saves a copy of the first calibration at this place and day.
@@ -117,7 +150,9 @@ test "a tool's calibrations have no gaps and are in order of date" {
 
   // The first is withdrawn, and the second stays.
   expect broken_rule(:technician, state => {
-    second = Calibration { ..state.latest("tool") else panic("it has one"), visit: visit(1, 0, 0) }
+    put_copy(edit state, 2, 1)
+    second = state.latest("tool") else panic("it was just put")
+    state.calibrations.remove(("tool", 2))
     withdraw_latest(edit state)
     state.calibrations.put(("tool", 2), second)
   }) == rule

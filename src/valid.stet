@@ -2,7 +2,9 @@
 // these true, so claims about reading the rows can rely on them. None of this runs.
 part of state
 
-pub spec fn State.is_valid(self) -> Bool { @is_numbered() and @is_in_date_order() }
+pub spec fn State.is_valid(self) -> Bool {
+  @is_numbered() and @is_in_date_order() and @has_true_spans()
+}
 
 pub proof fn new_state_is_valid() { claim State {}.is_valid() }
 
@@ -12,6 +14,14 @@ pub spec fn State.saved(self, tool_id: Str, number: Int) -> Calibration? {
 }
 
 pub spec fn State.saved_count(self, tool_id: Str) -> Int { @calibrations.count_in(:under(tool_id)) }
+
+pub spec fn State.was_withdrawn_between(self, tool_id: Str, after: Date, before: Date) -> Bool {
+  any date: Date {
+    any id: Text {
+      after < date < before and @withdrawals.row((tool_id, date, id)) is not none
+    }
+  }
+}
 
 // A tool's calibrations are numbered from 1, without gaps.
 spec fn State.is_numbered(self) -> Bool {
@@ -30,6 +40,24 @@ spec fn State.is_in_date_order(self) -> Bool {
             and @saved(tool_id, first) is some(earlier)
             and @saved(tool_id, second) is some(later) {
           earlier.visit.date < later.visit.date
+        }
+      }
+    }
+  }
+}
+
+// Each span runs from the calibration before its own, and no withdrawn visit falls inside it, even
+// one that was withdrawn later.
+spec fn State.has_true_spans(self) -> Bool {
+  every tool_id: Text {
+    every number: Int {
+      if @saved(tool_id, number) is some(later) {
+        if number > 1 and @saved(tool_id, number - 1) is some(earlier) {
+          drift.is_span_of(later.assessment.span, earlier.visit, later.visit)
+            and (later.visit.adjusted_between
+              or not @was_withdrawn_between(tool_id, earlier.visit.date, later.visit.date))
+        } else {
+          later.assessment.span is none
         }
       }
     }
