@@ -56,6 +56,8 @@ pub fn State.tools_page<T: Owned>(
 }
 
 pub fn State.model_of(self, visible: VisibleTool) -> Model {
+  claim @models.row(visible.tool.model) == result
+
   @models.get(visible.tool.model) else panic("a tool's model is never removed")
 }
 
@@ -71,7 +73,12 @@ pub fn State.standing_of(self, visible: VisibleTool) -> Standing {
 
 // The earliest first.
 pub fn State.calibrations_of(self, visible: VisibleTool) -> List<Calibration> {
-  @calibrations.all().under(visible.id).values()
+  claim result.size == @saved_count(visible.id)
+  claim every at, calibration in result { @saved(visible.id, at + 1) == calibration }
+
+  List.filled_by(@calibrations.count_under(visible.id), at => {
+    @calibrations.get((visible.id, at + 1)) else panic("they're numbered without gaps")
+  })
 }
 
 // The latest first.
