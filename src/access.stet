@@ -82,14 +82,17 @@ pub fn State.calibrations_of(self, visible: VisibleTool) -> List<Calibration> {
 }
 
 // The latest first.
-pub fn State.calibrations_page<T: Owned>(
+pub fn State.calibrations_page(
   self,
   visible: VisibleTool,
   wanted: Wanted,
-  view: fn(Calibration) -> T,
-) -> store.Page<T> {
+) -> store.Page<Calibration> {
+  claim every item in result.items { @is_saved_for(visible.id, item) }
+
   rows = @calibrations.all().under(visible.id).reversed()
-  rows.page(wanted.cursor, wanted.limit, (_, calibration) => view(calibration))
+
+  // Each becomes a certificate, which can be several times as large.
+  rows.page(wanted.cursor, wanted.limit, (_, calibration) => calibration, max_bytes: 256 << 10)
 }
 
 // ## What staff see

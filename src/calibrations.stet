@@ -9,7 +9,7 @@ import ./drift { Visit }
 import ./model { Model, Name }
 import ./paging { Listing, Wanted }
 import ./reading { Deviation, Reading, Uncertainty }
-import ./state { database, Reason, Withdrawal }
+import ./state { Calibration, database, Reason, State, VisibleTool, Withdrawal }
 
 pub fn add_routes(edit router: http.Router<Text>) {
   router.write("POST /tools/:id/calibrations", post)
@@ -86,11 +86,19 @@ fn wrong_points() -> error.Error {
 }
 
 fn list(caller: SignedIn<Text>, request: Request, id: Str, wanted: Wanted) -> Listing<Certificate> {
-  database.read(request, state => {
-    tool = state.tool_for(caller, id)
-    its_model = state.model_of(tool)
-    paging.listing(state.calibrations_page(tool, wanted, it => certificate.of(its_model, it)))
-  })
+  database.read(request, state => certificates(state, state.tool_for(caller, id), wanted))
+}
+
+fn certificates(state: State, tool: VisibleTool, wanted: Wanted) -> Listing<Certificate> {
+  claim every item in result.items {
+    any saved: Calibration {
+      state.is_saved_for(tool.id, saved) and item.shows(state.model_of(tool), saved)
+    }
+  }
+
+  its_model = state.model_of(tool)
+  page = state.calibrations_page(tool, wanted)
+  Listing { items: page.items.map(it => certificate.of(its_model, it)), next: page.next }
 }
 
 data NewWithdrawal is Json { calibration: Text, reason: Reason }

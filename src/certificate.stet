@@ -54,6 +54,14 @@ pub data Advice {
 pub Advice is Json { writes_null = true }
 
 pub fn of(its_model: Model, calibration: Calibration) -> Certificate {
+  claim result.shows(its_model, calibration)
+
+  // Going by the certificate alone, no point that fails is hidden under an overall pass, and a tool
+  // that left out of tolerance has no date to be used until.
+  claim result.arrived_in_tolerance == every it in result.readings { it.passes_as_found }
+  claim result.left_in_tolerance == every it in result.readings { it.passes_as_left }
+  claim (result.recommendation.due is not none) == result.left_in_tolerance
+
   Calibration { id, standard, technician, posted_at, visit, assessment, .. } = calibration
   Certificate {
     id,
@@ -78,8 +86,7 @@ pub fn of(its_model: Model, calibration: Calibration) -> Certificate {
 }
 
 fn line(its_model: Model, calibration: Calibration, at: Size) -> Line {
-  claim result.passes_as_found == (result.as_found.abs() + result.uncertainty <= result.tolerance)
-  claim result.passes_as_left == (result.as_left.abs() + result.uncertainty <= result.tolerance)
+  claim result.shows(its_model, calibration, at)
 
   reading = calibration.visit.readings[at]
   Line {
@@ -102,4 +109,57 @@ fn per_year(trend: Trend) -> PerYear {
     likely: Units.units(trend.likely),
     high: Units.units(trend.high),
   }
+}
+
+// ## What a certificate has to say
+// These work out each verdict afresh, so they don't share a mistake with the code above.
+
+pub spec fn Certificate.shows(self, its_model: Model, calibration: Calibration) -> Bool {
+  Calibration { id, standard, technician, posted_at, visit, assessment, .. } = calibration
+  @id == id
+    and @date == visit.date
+    and @standard == standard
+    and @technician == technician
+    and @posted_at == posted_at
+    and @unit == its_model.unit
+    and @adjusted_between == visit.adjusted_between
+    and @wrong_period == assessment.wrong_period
+    and @arrived_in_tolerance
+      == every it in visit.readings { it.as_found.abs() + it.uncertainty <= it.tolerance }
+    and @left_in_tolerance
+      == every it in visit.readings { it.as_left.abs() + it.uncertainty <= it.tolerance }
+    and @readings.size == visit.readings.size
+    and every at, it in @readings { it.shows(its_model, calibration, at) }
+    and @recommendation.shows(calibration)
+}
+
+spec fn Line.shows(self, its_model: Model, calibration: Calibration, at: Int) -> Bool {
+  calibration.visit.readings.get(at) is some(reading)
+    and its_model.points.get(at)?.name == @point
+    and @tolerance == reading.tolerance
+    and @uncertainty == reading.uncertainty
+    and @as_found == reading.as_found
+    and @as_left == reading.as_left
+    and @passes_as_found == (@as_found.abs() + @uncertainty <= @tolerance)
+    and @passes_as_left == (@as_left.abs() + @uncertainty <= @tolerance)
+    and @adjustment == @as_left - @as_found
+    and @drift == calibration.assessment.span?.points.get(at)?.drift
+    and match calibration.assessment.forecast?.points.get(at) {
+      none => @forecast_per_year is none
+      some(trend) => @forecast_per_year is some(it)
+        and it.low.units == trend.low
+        and it.likely.units == trend.likely
+        and it.high.units == trend.high
+    }
+}
+
+spec fn Advice.shows(self, calibration: Calibration) -> Bool {
+  made = calibration.assessment
+  @interval_days == made.interval.days
+    and @limited_by == made.interval.limited_by
+    and @own_spans == (made.forecast?.own_spans else 0)
+    and @borrowed_tools == (made.forecast?.borrowed_tools else 0)
+    and if @due is some(due) {
+      time.days_between(calibration.visit.date, due) == @interval_days
+    }
 }

@@ -56,6 +56,9 @@ pub data Calibration {
 // A tool that left out of tolerance mustn't be used, so it has no date to be used until.
 pub fn Calibration.due(self) -> Date? {
   claim (result is not none) == left_in_tolerance(@visit.readings)
+  claim if result is some(due) {
+    time.days_between(@visit.date, due) == @assessment.interval.days
+  }
 
   if not left_in_tolerance(@visit.readings) { return none }
   @visit.date.plus_days(@assessment.interval.days) else panic("a visit isn't in the future")

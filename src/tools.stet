@@ -42,6 +42,10 @@ data ToolView {
 ToolView is Json { writes_null = true }
 
 fn view(state: State, visible: VisibleTool, now: Moment) -> ToolView {
+  claim if state.registered(visible.id) == visible.tool {
+    result.shows(state, visible.id, time.date(now))
+  }
+
   Tool { customer, model, serial, .. } = visible.tool
   standing = state.standing_of(visible)
   ToolView {
@@ -55,6 +59,35 @@ fn view(state: State, visible: VisibleTool, now: Moment) -> ToolView {
     last_calibrated: standing.latest?.visit.date,
     due: standing.latest?.due(),
   }
+}
+
+// Whether this is how the tool stands today, going by its own saved rows.
+spec fn ToolView.shows(self, state: State, id: Str, today: Date) -> Bool {
+  tool = state.registered(id) else return false
+  @id == id
+    and @customer == tool.customer
+    and @model == tool.model
+    and @serial == tool.serial
+    and match state.saved(id, state.saved_count(id)) {
+      some(latest) => @follows_from(latest, today)
+      none => @status is :uncalibrated
+        and @interval_days == tool.first_interval_days
+        and @last_calibrated is none
+        and @due is none
+    }
+}
+
+spec fn ToolView.follows_from(self, latest: Calibration, today: Date) -> Bool {
+  is_fit = every it in latest.visit.readings { it.as_left.abs() + it.uncertainty <= it.tolerance }
+  @last_calibrated == latest.visit.date
+    and @interval_days == latest.assessment.interval.days
+    and if is_fit {
+      @due is some(due)
+        and time.days_between(latest.visit.date, due) == @interval_days
+        and @status == if today <= due { :in_service } else { :overdue }
+    } else {
+      @due is none and @status is :do_not_use
+    }
 }
 
 data NewTool is Json { customer: Text, model: Text, serial: Name, interval_days: IntervalDays? }

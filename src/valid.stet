@@ -8,12 +8,20 @@ pub spec fn State.is_valid(self) -> Bool {
 
 pub proof fn new_state_is_valid() { claim State {}.is_valid() }
 
+pub spec fn State.registered(self, tool_id: Str) -> Tool? { @tools.row(tool_id) }
+
 // The calibration at this place in a tool's history.
 pub spec fn State.saved(self, tool_id: Str, number: Int) -> Calibration? {
   @calibrations.row((tool_id, number))
 }
 
 pub spec fn State.saved_count(self, tool_id: Str) -> Int { @calibrations.count_in(:under(tool_id)) }
+
+pub spec fn State.is_saved_for(self, tool_id: Str, calibration: Calibration) -> Bool {
+  any key: CalibrationKey {
+    @calibrations.row(key) is some(it) and key.0 == tool_id and identical(it, calibration)
+  }
+}
 
 pub spec fn State.was_withdrawn_between(self, tool_id: Str, after: Date, before: Date) -> Bool {
   any date: Date {
