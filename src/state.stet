@@ -131,6 +131,16 @@ pub State is saved_state.Stored {
     kept_is_kept = tx.keeps_rule("a calibration is never lost or rewritten", is_kept)
     proved require kept_is_kept
 
+    fits_model = calibrations.all_changes(before.calibrations, ((tool_id, _), _, added) => {
+      new = added else return true
+      tools.get(tool_id)?.model == new.model
+        and models.get(new.model) is some(its_model)
+        and has_tolerances_of(new.visit, its_model)
+    })
+
+    kept_fits_model = tx.keeps_rule("a tool is judged by its own model's tolerances", fits_model)
+    proved require kept_fits_model
+
     not_lengthened = calibrations.all_changes(before.calibrations, ((tool_id, _), _, added) => {
       new = added else return true
       arrived_in_tolerance(new.visit.readings)
@@ -179,6 +189,11 @@ pub State is saved_state.Stored {
       proved require if before.is_valid() { in_order }
     }
   }
+}
+
+fn has_tolerances_of(visit: Visit, its_model: Model) -> Bool {
+  visit.readings.size == its_model.points.size
+    and every at, reading in visit.readings { reading.tolerance == its_model.points[at].tolerance }
 }
 
 // Whether the drift accounts for just what the recorded adjustment doesn't, from one arrival to the

@@ -81,6 +81,18 @@ fn add_tampered(edit state: State, as_found: reading.Deviation, tamper: fn(edit 
   state.calibrations.put(("tool", 2), added)
 }
 
+test "a tool is judged by its own model's tolerances" {
+  mistake = each(0..3)
+  expect broken_rule(:technician, state => {
+    state.add_model("twin", Model { ..gauge, name: "Twin" })
+    add_tampered(edit state, 30, it => match mistake {
+      0 => it.visit.readings[0].tolerance = 101
+      1 => it.visit.readings.clear()
+      else => it.model = "twin"
+    })
+  }) == "a tool is judged by its own model's tolerances"
+}
+
 fn rule_on_interval(as_found: reading.Deviation, days: IntervalDays) -> Text? {
   broken_rule(:technician, state => {
     add_tampered(edit state, as_found, it => { it.assessment.interval.days = days })

@@ -3,7 +3,10 @@
 part of state
 
 pub spec fn State.is_valid(self) -> Bool {
-  @is_numbered() and @is_in_date_order() and @has_true_spans()
+  @is_numbered()
+    and @is_in_date_order()
+    and @has_true_spans()
+    and @has_no_longer_interval_after_failing()
 }
 
 pub proof fn new_state_is_valid() { claim State {}.is_valid() }
@@ -66,6 +69,22 @@ spec fn State.has_true_spans(self) -> Bool {
               or not @was_withdrawn_between(tool_id, earlier.visit.date, later.visit.date))
         } else {
           later.assessment.span is none
+        }
+      }
+    }
+  }
+}
+
+// Unlike the rule in state.stet, this doesn't go through `latest` or `interval_of`.
+spec fn State.has_no_longer_interval_after_failing(self) -> Bool {
+  every tool_id: Text {
+    every number: Int {
+      if @saved(tool_id, number) is some(it) and not arrived_in_tolerance(it.visit.readings) {
+        if number > 1 and @saved(tool_id, number - 1) is some(earlier) {
+          it.assessment.interval.days <= earlier.assessment.interval.days
+        } else {
+          @registered(tool_id) is some(tool)
+            and it.assessment.interval.days <= tool.first_interval_days
         }
       }
     }
