@@ -4,6 +4,7 @@ import ./drift { Span, Visit }
 import ./failure { WrongPeriod }
 import ./forecast { Forecast, max_own_spans }
 import ./interval { Intervals, Recommendation }
+import ./reading { arrived_in_tolerance }
 import ./shift { Departure }
 
 pub data Assessment {
@@ -24,6 +25,29 @@ pub data Background {
 }
 
 pub fn assess(visit: Visit, known: Background) -> Assessment {
+  claim if known.last_visit is some(last) {
+    drift.is_span_of(result.span, last, visit)
+  } else {
+    result.span is none
+  }
+
+  claim result.wrong_period == failure.wrong_period(known.last_visit, visit)
+
+  // The forecast is from the span that has just ended, and those before it, up to 8 in all.
+  spec all_own = if result.span is some(span) { [span] + known.own_spans } else { known.own_spans }
+  claim result.forecast == forecast.forecast(all_own.first_items(8), known.others_spans)
+  claim result.interval
+    == interval.recommend(known.intervals, visit.readings, result.span?.days, result.forecast)
+
+  claim arrived_in_tolerance(visit.readings) or result.interval.days <= known.intervals.current
+
+  // A span is compared with the forecast from before it, and not with one that it's a part of.
+  claim if known.last_forecast is some(last) and result.span is some(span) {
+    result.departure == shift.departure(last, span)
+  } else {
+    result.departure is none
+  }
+
   span = if known.last_visit is some(last) { drift.span_between(last, visit) } else { none }
 
   var own = copy known.own_spans

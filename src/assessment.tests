@@ -1,6 +1,6 @@
 // These follow a simulated tool whose true wear is known, to see whether the advice is any good.
 import ./drift { Movement }
-import ./reading { Deviation, arrived_in_tolerance }
+import ./reading { Deviation }
 import ./samples { visit }
 
 // Brings a tool back each time that it's due, and adjusts it to zero. It wears by `wear` units in a

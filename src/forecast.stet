@@ -24,7 +24,8 @@ pub fn forecast(own: [Span], others: [Span]) -> Forecast? {
 
   claim (result is none) == (own.is_empty() and others.is_empty())
   claim if result is some(it) {
-    it.borrowed_tools == if own.size < enough_spans { others.size } else { 0 }
+    it.own_spans == own.size
+      and it.borrowed_tools == if own.size < enough_spans { others.size } else { 0 }
   }
 
   // However well the other tools hold, they don't hide the wear that this one has just shown.

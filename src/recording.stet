@@ -15,12 +15,17 @@ pub fn State.add_calibration(
   spec previous = old @saved(tool_id, count_before)
 
   // What's saved is what was posted, and what's returned.
+  claim identical(self, State { ..old self, calibrations: @calibrations })
   claim if succeeds {
     @saved(tool_id, count_before + 1) == result
       and @calibrations.differs_only_at(old @calibrations, (tool_id, count_before + 1))
       and result.standard == standard
       and result.visit.date == posted.date
       and result.visit.readings == posted.readings
+  }
+
+  claim if succeeds {
+    result.assessment == assessment.assess(result.visit, old @background(tool_id, posted.date))
   }
 
   // Its drift is only given up for a reason.
@@ -38,13 +43,14 @@ pub fn State.add_calibration(
       and count_before < 1000
       and if previous is some(last) { last.visit.date < posted.date })
 
+  claim if succeeds and old @is_valid() { @is_valid() }
+
   tool = error.found(@tools.get(tool_id))
   if not @standards.has(standard) {
     fail error.with_field(error.bad_request("no standard has that id"), "standard")
   }
 
-  latest = @latest(tool_id)
-  last_visit = latest?.visit
+  last_visit = @latest(tool_id)?.visit
   if last_visit is some(last) and posted.date <= last.date {
     fail error.conflict("the tool has a calibration on or after that date", code: "out_of_order")
   }
@@ -59,18 +65,6 @@ pub fn State.add_calibration(
     last_visit is some(last) and @has_withdrawal_between(tool_id, last.date, posted.date)
   visit = Visit { ..posted, adjusted_between: posted.adjusted_between or skips_a_visit }
 
-  known = Background {
-    intervals: Intervals {
-      current: @interval_of(tool_id) else panic("the tool was just found"),
-      first: tool.first_interval_days,
-      longest: @models.get(tool.model)?.max_interval_days else panic("a model is never removed"),
-    },
-    last_visit,
-    last_forecast: latest?.assessment.forecast,
-    own_spans: @own_spans(tool_id),
-    others_spans: @others_spans(tool_id, tool.model, visit.date),
-  }
-
   calibration = Calibration {
     id: tx.new_id(),
     model: tool.model,
@@ -78,10 +72,11 @@ pub fn State.add_calibration(
     technician: tx.user_id,
     posted_at: tx.now,
     visit,
-    assessment: assessment.assess(visit, known),
+    assessment: assessment.assess(visit, @background(tool_id, visit.date)),
   }
 
   @calibrations.insert((tool_id, count + 1), calibration)
+  proof adding_keeps_valid(old self, self, tool_id, calibration)
   calibration
 }
 
@@ -103,35 +98,4 @@ fn State.has_withdrawal_between(self, tool_id: Str, after: Date, before: Date) -
 
   // A tool has few withdrawals, and a proof can't follow a range of keys that's cut by dates.
   @withdrawals.keys_in(:under(tool_id)).any(((_, date, _)) => after < date < before)
-}
-
-// The latest first.
-fn State.own_spans(self, tool_id: Str) -> List<Span> {
-  var spans = List<Span>()
-  for row in @calibrations.all().under(tool_id).reversed() {
-    if spans.size == max_own_spans { break }
-    if row.value().assessment.span is some(span) { spans.push(span) }
-  }
-
-  spans
-}
-
-// One span from each of the model's other tools that were calibrated most recently, up to `date`.
-// Taking only one keeps a tool that's checked often from speaking for the whole model.
-fn State.others_spans(self, tool_id: Str, model_id: Str, date: Date) -> List<Span> {
-  var spans = List<Span>(), seen = Set<Text>()
-  seen.add(tool_id)
-  for row in @calibrations
-      .all_by(it => it.with_span)
-      .under(model_id)
-      .through((model_id, date))
-      .reversed() {
-    if spans.size == max_borrowed_tools { break }
-    (other, _) = row.key()
-    if seen.has(other) { continue }
-    seen.add(other)
-    spans.push(row.value().assessment.span else panic("the index only has rows with a span"))
-  }
-
-  spans
 }

@@ -1,6 +1,6 @@
 // The stored data, and the rules that every change has to follow. The tables are private, so the
 // routes can read them only through access.stet.
-part access, recording, valid
+part access, background, recording, valid
 
 import error
 import time { Date }
@@ -67,16 +67,19 @@ pub fn Calibration.due(self) -> Date? {
 // A tool's id, and the calibration's place in its history, counting from 1.
 type CalibrationKey = (Text, Int)
 
-// `with_span` finds the calibrations that other tools of a model can borrow from.
+// `with_span` finds the calibrations that other tools of a model can borrow from. It has the
+// date as a day's number, since a proof doesn't know the order of dates in a key.
 pub data CalibrationIndexes {
   standard: store.Index<(Text, Date)>,
-  with_span: store.Index<(Text, Date)>,
+  with_span: store.Index<(Text, Int)>,
 }
 
 pub CalibrationIndexes is store.Indexes<CalibrationKey, Calibration> {
   fn add_keys(edit self, _key: CalibrationKey, it: Calibration) {
     @standard.add((it.standard, it.visit.date))
-    if it.assessment.span is not none { @with_span.add((it.model, it.visit.date)) }
+    if it.assessment.span is not none {
+      @with_span.add((it.model, Int(it.visit.date.day_number())))
+    }
   }
 }
 

@@ -1,7 +1,8 @@
 // These tests break each rule in `State.rules` on purpose. The routes never do, so nothing else
 // would notice if a rule were weakened or removed.
 
-import ./samples { visit }
+import random
+import ./samples { day, visit }
 
 const gauge: Model = Model {
   name: "Gauge",
@@ -168,4 +169,60 @@ test "a tool's calibrations have no gaps and are in order of date" {
     withdraw_latest(edit state)
     state.calibrations.put(("tool", 2), second)
   }) == rule
+}
+
+// ## Gathering spans
+
+// Tools of two models, with a few calibrations each on days that often tie. Some of those have no
+// span, and some are withdrawn.
+fn busy_state(seed: u64, tool_count: Int) -> State {
+  var state = sample_state()
+  var rng = random.new(seed)
+  var tx = saved_state.fake_tx("tess", Moment.epoch())
+  state.add_model("twin", Model { ..gauge, name: "Twin" })
+  for i in 0..tool_count {
+    id = "tool {i}"
+    state.add_tool(id, "acme", if rng.below(8) == 0 { "twin" } else { "gauge" }, id, none)
+    for nth in 0..rng.below(3) + 2 {
+      posted = Visit {
+        ..visit(nth * 5 + rng.below(5), rng.below(90), 0),
+        adjusted_between: rng.below(8) == 0,
+      }
+
+      added = state.add_calibration(edit tx, id, "blocks", posted)
+      if rng.below(10) == 0 { _ = state.withdraw(tx, id, added.id, "a mistake") }
+    }
+  }
+
+  state
+}
+
+// The latest span up to this date from each other tool of the model, the latest first.
+fn all_on_offer(state: State, tool_id: Str, date: Date) -> List<Span> {
+  var found = List<(Date, Text, Span)>()
+  for (id, tool) in state.tools.all().to_list() {
+    if id == tool_id or tool.model != state.tools.get(tool_id)?.model { continue }
+    history = state.calibrations.all().under(id).values()
+    last = history.last_where(it => it.visit.date <= date and it.assessment.span is not none)
+      else continue
+    found.push((last.visit.date, id, last.assessment.span else panic("it has one")))
+  }
+
+  found.sorted_by(it => (it.0, it.1[..])).reversed().map(it => it.2)
+}
+
+test "a tool borrows the spans that a plain search finds" (seed: u64) {
+  state = busy_state(seed, 6)
+  for on_day in [0, 7, 12, 20] {
+    expect state.background("tool 0", day(on_day)).others_spans
+      == all_on_offer(state, "tool 0", day(on_day))
+  }
+}
+
+test "of more than fifty tools, it borrows from those that were calibrated last" {
+  state = busy_state(1, 100)
+  date = day(each(12, 20))
+  on_offer = all_on_offer(state, "tool", date)
+  expect on_offer.size > 50
+  expect state.background("tool", date).others_spans == on_offer[..50]
 }

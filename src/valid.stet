@@ -90,3 +90,28 @@ spec fn State.has_no_longer_interval_after_failing(self) -> Bool {
     }
   }
 }
+
+// All of the above stays true when a calibration that follows on from a tool's last one is added.
+proof fn adding_keeps_valid(before: State, after: State, tool_id: Str, new: Calibration) {
+  spec count = before.saved_count(tool_id)
+
+  require identical(after, State { ..before, calibrations: after.calibrations })
+  require 0 <= count < 1000 and after.saved_count(tool_id) == count + 1
+  require after.calibrations.differs_only_at(before.calibrations, (tool_id, count + 1))
+  require after.saved(tool_id, count + 1) == new
+  require if before.saved(tool_id, count) is some(last) {
+    last.visit.date < new.visit.date
+      and drift.is_span_of(new.assessment.span, last.visit, new.visit)
+      and (new.visit.adjusted_between
+        or not before.was_withdrawn_between(tool_id, last.visit.date, new.visit.date))
+      and (arrived_in_tolerance(new.visit.readings)
+        or new.assessment.interval.days <= last.assessment.interval.days)
+  } else {
+    new.assessment.span is none
+      and before.registered(tool_id) is some(tool)
+      and (arrived_in_tolerance(new.visit.readings)
+        or new.assessment.interval.days <= tool.first_interval_days)
+  }
+
+  claim if before.is_valid() { after.is_valid() }
+}

@@ -1,0 +1,104 @@
+// Gathering what a visit is assessed against. This is the only place where one tool's rows are read
+// on behalf of another.
+part of state
+
+fn State.background(self, tool_id: Str, date: Date) -> Background {
+  spec count = @saved_count(tool_id)
+
+  // All but `others_spans` comes from the tool's own rows and its model.
+  claim result.last_visit == @saved(tool_id, count)?.visit
+  claim result.last_forecast == @saved(tool_id, count)?.assessment.forecast
+  claim result.own_spans == @spans_through(tool_id, count).first_items(8)
+  claim @registered(tool_id) is some(tool)
+    and @interval_of(tool_id) == result.intervals.current
+    and result.intervals.first == tool.first_interval_days
+    and @models.row(tool.model)?.max_interval_days == result.intervals.longest
+
+  claim if @registered(tool_id) is some(tool) {
+    keys = @lenders(tool_id, tool.model, date)
+    result.others_spans.size == keys.size and every at, key in keys {
+      @calibrations.row(key)?.assessment.span == result.others_spans[at]
+    }
+  }
+
+  tool = @tools.get(tool_id) else panic("the caller has found the tool")
+  latest = @latest(tool_id)
+  Background {
+    intervals: Intervals {
+      current: @interval_of(tool_id) else panic("the tool was just found"),
+      first: tool.first_interval_days,
+      longest: @models.get(tool.model)?.max_interval_days else panic("a model is never removed"),
+    },
+    last_visit: latest?.visit,
+    last_forecast: latest?.assessment.forecast,
+    own_spans: @own_spans(tool_id),
+    others_spans: @lenders(tool_id, tool.model, date).map(key => {
+      @calibrations.get(key)?.assessment.span else panic("the index only has rows with a span")
+    }),
+  }
+}
+
+// The spans of a tool's calibrations up to this number, the latest first.
+spec fn State.spans_through(self, tool_id: Str, number: Int) -> [Span] {
+  if not 1 <= number <= Int.max_value() { return [] }
+  earlier = @spans_through(tool_id, number - 1)
+  if @saved(tool_id, number)?.assessment.span is some(span) { [span] + earlier } else { earlier }
+}
+
+fn State.own_spans(self, tool_id: Str) -> List<Span> {
+  claim result == @spans_through(tool_id, @saved_count(tool_id)).first_items(8)
+
+  var spans = List<Span>(), number = @calibrations.count_under(tool_id)
+  while number > 0 and spans.size < max_own_spans {
+    invariant spans.size <= 8
+    invariant spans + @spans_through(tool_id, number)
+      == @spans_through(tool_id, @saved_count(tool_id))
+
+    if @calibrations.get((tool_id, number))?.assessment.span is some(span) { spans.push(span) }
+    number -= 1
+  }
+
+  spans
+}
+
+// The calibrations to borrow a span from: one for each of the model's other tools that were
+// calibrated most recently, up to `date`. Taking only one keeps a tool that's checked often from
+// speaking for the whole model.
+fn State.lenders(self, tool_id: Str, model_id: Str, date: Date) -> List<CalibrationKey> {
+  // That they're the latest, and that none is passed over, is only tested.
+  claim result.size <= 50 and are_of_different_tools(result)
+  claim every key in result { key.0 != tool_id and @can_lend(key, model_id, date) }
+
+  var keys = List<CalibrationKey>(), seen = Set<Text>()
+  seen.add(tool_id)
+  for row in @calibrations
+      .all_by(it => it.with_span)
+      .under(model_id)
+      .through((model_id, Int(date.day_number())))
+      .reversed() {
+    invariant seen.has(tool_id) and are_of_different_tools(keys)
+    invariant every it in keys { seen.has(it.0) and it.0 != tool_id }
+    invariant every it in keys { @can_lend(it, model_id, date) }
+
+    if keys.size == max_borrowed_tools { break }
+    key = row.key()
+    if seen.has(key.0) { continue }
+    seen.add(key.0)
+    keys.push(key)
+  }
+
+  keys
+}
+
+spec fn are_of_different_tools(keys: [CalibrationKey]) -> Bool {
+  every j in 0..keys.size {
+    every i in 0..j { keys[i].0 != keys[j].0 }
+  }
+}
+
+spec fn State.can_lend(self, key: CalibrationKey, model_id: Str, date: Date) -> Bool {
+  @calibrations.row(key) is some(it)
+    and it.model == model_id
+    and it.assessment.span is not none
+    and it.visit.date.day_number() <= date.day_number()
+}
