@@ -24,6 +24,21 @@ pub fn wrong_period(last: Visit?, visit: Visit) -> WrongPeriod? {
       and time.days_between(from, visit.date) > 0
   }
 
+  claim if result is some(it) {
+    match last {
+      none => it.basis is :no_earlier_calibration and it.likely_from is none
+      some(earlier) => if not left_in_tolerance(earlier.readings) {
+        it.basis is :left_out_of_tolerance and it.likely_from == earlier.date
+      } else if visit.adjusted_between {
+        it.basis is :adjusted_between and it.likely_from == earlier.date
+      } else {
+        it.basis is :steady_drift
+          and it.likely_from is some(from)
+          and is_last_good_day(earlier, visit, time.days_between(earlier.date, from))
+      }
+    }
+  }
+
   if arrived_in_tolerance(visit.readings) { return none }
 
   unknown = WrongPeriod {
@@ -40,16 +55,42 @@ pub fn wrong_period(last: Visit?, visit: Visit) -> WrongPeriod? {
 
   if visit.adjusted_between { return WrongPeriod { ..unknown, basis: :adjusted_between } }
 
-  days = time.days_between(earlier.date, visit.date)
+  good_days = last_good_day(earlier, visit)
+  likely_from = earlier.date.plus_days(good_days) else panic("it's between two dates")
+  WrongPeriod { ..unknown, likely_from, basis: :steady_drift }
+}
+
+// The first point to fail decides: every point that failed was still passing up to this day of the
+// span, and one of them wasn't on the next. It's day 0 if one didn't pass to begin with.
+spec fn is_last_good_day(earlier: Visit, later: Visit, day: Int) -> Bool {
+  days = time.days_between(earlier.date, later.date)
+  earlier.readings.size == later.readings.size
+    and every at, now in later.readings {
+      day == 0
+        or now.passes_as_found()
+        or passes_through(earlier.readings[at].as_left, now, days, day)
+    }
+    and any at, now in later.readings {
+      not now.passes_as_found()
+        and not passes_through(earlier.readings[at].as_left, now, days, day + 1)
+    }
+}
+
+fn last_good_day(earlier: Visit, later: Visit) -> Int {
+  require drift.can_follow(earlier, later), not arrived_in_tolerance(later.readings)
+
+  claim 0 <= result < time.days_between(earlier.date, later.date)
+  claim is_last_good_day(earlier, later, result)
+
+  days = time.days_between(earlier.date, later.date)
   var good_days = days - 1
-  for at, now in visit.readings {
+  for at, now in later.readings {
     if not now.passes_as_found() {
       good_days = min(good_days, days_still_passing(earlier.readings[at].as_left, now, days))
     }
   }
 
-  likely_from = earlier.date.plus_days(good_days) else panic("it's between two dates")
-  WrongPeriod { ..unknown, likely_from, basis: :steady_drift }
+  good_days
 }
 
 // If the error moved at a steady rate from `start` to the failed reading `now`, returns the last
@@ -64,6 +105,9 @@ fn days_still_passing(start: Deviation, now: Reading, days: SpanDays) -> Int {
     result == 0
   }
 
+  claim result == 0 or passes_through(start, now, days, result)
+  claim not passes_through(start, now, days, result + 1)
+
   if not reading.passes(start, now.uncertainty, now.tolerance) { return 0 }
 
   // Mirror a tool that reads low, so that the error rises to its limit.
@@ -73,4 +117,8 @@ fn days_still_passing(start: Deviation, now: Reading, days: SpanDays) -> Int {
 
 spec fn passes_on_day(start: Int, now: Reading, days: Int, day: Int) -> Bool {
   (start * days + (now.as_found - start) * day).abs() <= (now.tolerance - now.uncertainty) * days
+}
+
+spec fn passes_through(start: Int, now: Reading, days: Int, last_day: Int) -> Bool {
+  every day in 0..=last_day { passes_on_day(start, now, days, day) }
 }

@@ -19,6 +19,15 @@ pub data Departure is Json { up: Bool, down: Bool }
 pub fn departure(expected: Forecast, span: Span) -> Departure {
   require expected.points.size == span.points.size
 
+  // It went up if even the least drift that the readings allow is over the forecast's highest.
+  claim result.up == any at, it in span.points {
+    (it.drift - it.uncertainty) * 365_000 > expected.points[at].high * span.days
+  }
+
+  claim result.down == any at, it in span.points {
+    (it.drift + it.uncertainty) * 365_000 < expected.points[at].low * span.days
+  }
+
   var found = Departure { up: false, down: false }
   for at, moved in span.points {
     trend = expected.points[at]
@@ -32,6 +41,18 @@ pub fn departure(expected: Forecast, span: Span) -> Departure {
   }
 
   found
+}
+
+// A tool that wore as forecast never casts doubt on a standard, however its measurements erred
+// within their uncertainty. `wear` is how far it really moved at each point.
+pub proof fn expected_wear_is_no_departure(expected: Forecast, span: Span, wear: [Int]) {
+  require expected.points.size == span.points.size, wear.size == span.points.size
+  require every at, it in span.points { (it.drift - wear[at]).abs() <= it.uncertainty }
+  require every at, trend in expected.points {
+    trend.low * span.days <= wear[at] * unit_per_day <= trend.high * span.days
+  }
+
+  claim departure(expected, span) == Departure { up: false, down: false }
 }
 
 // A calibration against the standard, of a tool that had a forecast.
