@@ -34,6 +34,14 @@ pub fn forecast(own: [Span], others: [Span]) -> Forecast? {
       and every at, trend in it.points { trend.allows(latest.points[at], latest.days) }
   }
 
+  // With nothing to borrow, the likely rate is the tool's total drift over its total time, and with
+  // no spans of its own, it's the other tools'.
+  claim if result is some(it) and (it.borrowed_tools == 0 or own.is_empty()) {
+    every at, trend in it.points {
+      trend.likely == mean_rate(at, if own.is_empty() { others } else { own })
+    }
+  }
+
   borrowed = if own.size < enough_spans { others } else { others[..0] }
   point_count = try (own.first()?.points.size else borrowed.first()?.points.size)
   Forecast {
@@ -49,8 +57,18 @@ spec fn Trend.allows(self, moved: Movement, days: Int) -> Bool {
     and @low * days <= (moved.drift + moved.uncertainty) * unit_per_day
 }
 
+spec fn mean_rate(at: Int, spans: [Span]) -> Int {
+  drift = spans.sum(span => span.points.get(at)?.drift else 0)
+  drift * 365_000 / max(spans.sum(span => span.days), 1)
+}
+
 fn trend_at(at: Size, own: [Span], borrowed: [Span]) -> Trend {
   claim if own.first() is some(latest) { result.allows(latest.points[at], latest.days) }
+  claim if own.is_empty() {
+    result.likely == mean_rate(at, borrowed)
+  } else if borrowed.is_empty() {
+    result.likely == mean_rate(at, own)
+  }
 
   latest = own.first() else return pooled(at, borrowed)
   mine = pooled(at, own)
@@ -77,6 +95,8 @@ fn trend_at(at: Size, own: [Span], borrowed: [Span]) -> Trend {
 // it, or what the measurements' uncertainty leaves open if that's more.
 fn pooled(at: Size, spans: [Span]) -> Trend {
   require not spans.is_empty()
+
+  claim result.likely == mean_rate(at, spans)
 
   days = spans.sum(span => span.days)
   likely = spans.sum(span => span.points[at].drift) * unit_per_day / days

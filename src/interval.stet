@@ -42,6 +42,20 @@ pub fn recommend(
       and any at, reading in readings { not still_passes(reading, it.points[at], result.days + 1) }
   }
 
+  // It grows no faster than the tool has earned, and only the forecast holds it below that.
+  spec grown = max(max(intervals.current, intervals.first), (observed_days else 0) * 3 / 2)
+  spec allowed = if arrived_in_tolerance(readings) {
+    min(grown, intervals.longest)
+  } else {
+    intervals.current
+  }
+
+  claim if expected is none or not left_in_tolerance(readings) {
+    result.days == intervals.current
+  } else {
+    result.days == allowed or (result.days < allowed and result.limited_by is :forecast_drift)
+  }
+
   if not left_in_tolerance(readings) {
     return Recommendation { days: intervals.current, limited_by: :left_out_of_tolerance }
   }
