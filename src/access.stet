@@ -38,20 +38,19 @@ pub fn State.tool_for(self, caller: SignedIn<Text>, id: Str) -> VisibleTool {
 }
 
 // Staff may ask for one customer's tools, or for everyone's. A customer gets their own.
-pub fn State.tools_page<T: Owned>(
+pub fn State.tool_ids_page(
   self,
   caller: SignedIn<Text>,
   customer: Text?,
   wanted: Wanted,
-  view: fn(VisibleTool) -> T,
-) -> store.Page<T> {
+) -> store.Page<Text> {
   owner: Text? = if is_staff(caller.role) { customer } else { caller.id }
   Wanted { cursor, limit } = wanted
   match owner {
-    none => @tools.all().page(cursor, limit, (id, tool) => view(try visible_to(caller, id, tool)))
+    none => @tools.all().page(cursor, limit, (id, tool) => visible_to(caller, id, tool)?.id)
     some(owner_id) => @tools
       .all_with_key(it => it.customer, owner_id)
-      .page(cursor, limit, (id, tool) => view(try visible_to(caller, id, tool)))
+      .page(cursor, limit, (id, tool) => visible_to(caller, id, tool)?.id)
   }
 }
 
@@ -65,6 +64,12 @@ pub fn State.model_of(self, visible: VisibleTool) -> Model {
 pub data Standing { interval_days: IntervalDays, latest: Calibration? }
 
 pub fn State.standing_of(self, visible: VisibleTool) -> Standing {
+  claim identical(result.latest, @last_saved(visible.id))
+  claim match result.latest {
+    some(it) => result.interval_days == it.assessment.interval.days
+    none => @registered(visible.id)?.first_interval_days == result.interval_days
+  }
+
   Standing {
     interval_days: @interval_of(visible.id) else panic("a tool is never removed"),
     latest: @latest(visible.id),

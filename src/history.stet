@@ -7,12 +7,12 @@ import ./state { Calibration, database, State, VisibleTool }
 
 pub fn add_routes(edit router: http.Router<Text>) { router.read("GET /tools/:id/drift", show) }
 
-data History is Json { unit: Text, points: List<PointHistory> }
-data PointHistory is Json { point: Text, tolerance: Int, visits: List<Entry> }
+pub data History is Json { unit: Text, points: List<PointHistory> }
+pub data PointHistory is Json { point: Text, tolerance: Int, visits: List<Entry> }
 
 // `total_drift` is how far the tool would have moved since its first visit, had it never been
 // adjusted. It leaves out any span whose `drift` is unknown.
-data Entry {
+pub data Entry {
   date: Date,
   as_found: Int,
   as_left: Int,
@@ -23,10 +23,14 @@ data Entry {
   total_adjustment: Int,
 }
 
-Entry is Json { writes_null = true }
+pub Entry is Json { writes_null = true }
 
 fn show(caller: SignedIn<Text>, request: Request, id: Str) -> History {
-  database.read(request, state => history_of(state, state.tool_for(caller, id)))
+  database.read(request, state => reply(state, caller, id))
+}
+
+pub fn reply(state: State, caller: SignedIn<Text>, id: Str) -> History {
+  history_of(state, state.tool_for(caller, id))
 }
 
 fn history_of(state: State, tool: VisibleTool) -> History {

@@ -13,6 +13,7 @@ import ./accounts
 import ./calibrations
 import ./catalog
 import ./history
+import ./privacy
 import ./standard_watch
 import ./state { database, Role }
 import ./tools

@@ -4,10 +4,10 @@ import json { Json }
 import time { Date }
 import server/http { Created, Reply, Request, Response, SignedIn, Staff }
 import server/verbs { Verbs }
-import ./model { IntervalDays, Name }
+import ./model { IntervalDays, Model, Name }
 import ./paging { Listing, Wanted }
 import ./reading
-import ./state { Calibration, database, Role, State, Tool, VisibleTool }
+import ./state { Calibration, database, Role, Standing, State, Tool, VisibleTool }
 
 pub fn add_routes(edit router: http.Router<Text>) {
   router.write("POST /tools", add)
@@ -15,7 +15,7 @@ pub fn add_routes(edit router: http.Router<Text>) {
   router.read("GET /tools/:id", show)
 }
 
-type Status = uncalibrated | in_service | overdue | do_not_use
+pub type Status = uncalibrated | in_service | overdue | do_not_use
 
 fn status(latest: Calibration?, today: Date) -> Status {
   claim (result is :do_not_use)
@@ -27,7 +27,7 @@ fn status(latest: Calibration?, today: Date) -> Status {
   if today <= due { :in_service } else { :overdue }
 }
 
-data ToolView {
+pub data ToolView {
   id: Text,
   customer: Text,
   model: Text,
@@ -39,20 +39,24 @@ data ToolView {
   due: Date?,
 }
 
-ToolView is Json { writes_null = true }
+pub ToolView is Json { writes_null = true }
 
 fn view(state: State, visible: VisibleTool, now: Moment) -> ToolView {
   claim if state.registered(visible.id) == visible.tool {
     result.shows(state, visible.id, time.date(now))
   }
 
+  view_of(visible, state.model_of(visible), state.standing_of(visible), now)
+}
+
+// This isn't given the State, so it has nothing of any other tool's to show.
+fn view_of(visible: VisibleTool, its_model: Model, standing: Standing, now: Moment) -> ToolView {
   Tool { customer, model, serial, .. } = visible.tool
-  standing = state.standing_of(visible)
   ToolView {
     id: visible.id,
     customer,
     model,
-    model_name: state.model_of(visible).name,
+    model_name: its_model.name,
     serial,
     status: status(standing.latest, time.date(now)),
     interval_days: standing.interval_days,
@@ -68,7 +72,7 @@ spec fn ToolView.shows(self, state: State, id: Str, today: Date) -> Bool {
     and @customer == tool.customer
     and @model == tool.model
     and @serial == tool.serial
-    and match state.saved(id, state.saved_count(id)) {
+    and match state.last_saved(id) {
       some(latest) => @follows_from(latest, today)
       none => @status is :uncalibrated
         and @interval_days == tool.first_interval_days
@@ -113,14 +117,34 @@ fn list(
   wanted: Wanted,
 ) -> Listing<ToolView> {
   now = Clock.now()
-  database.read(request, state => {
-    paging.listing(
-      state.tools_page(caller, filter.customer, wanted, tool => view(state, tool, now))
-    )
-  })
+  database.read(request, state => listing(state, caller, filter, wanted, now))
+}
+
+fn listing(
+  state: State,
+  caller: SignedIn<Text>,
+  filter: Filter,
+  wanted: Wanted,
+  now: Moment,
+) -> Listing<ToolView> {
+  claim if succeeds {
+    every it in result.items {
+      it.shows(state, it.id, time.date(now)) and (caller.role >= 1 or it.customer == caller.id)
+    }
+  }
+
+  page = state.tool_ids_page(caller, filter.customer, wanted)
+  Listing { items: page.items.map(id => reply(state, caller, id, now)), next: page.next }
 }
 
 fn show(caller: SignedIn<Text>, request: Request, id: Str) -> ToolView {
   now = Clock.now()
-  database.read(request, state => view(state, state.tool_for(caller, id), now))
+  database.read(request, state => reply(state, caller, id, now))
+}
+
+pub fn reply(state: State, caller: SignedIn<Text>, id: Str, now: Moment) -> ToolView {
+  claim if succeeds { result.shows(state, id, time.date(now)) }
+  claim if succeeds { caller.role >= 1 or result.customer == caller.id }
+
+  view(state, state.tool_for(caller, id), now)
 }

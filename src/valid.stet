@@ -20,6 +20,11 @@ pub spec fn State.saved(self, tool_id: Str, number: Int) -> Calibration? {
 
 pub spec fn State.saved_count(self, tool_id: Str) -> Int { @calibrations.count_in(:under(tool_id)) }
 
+pub spec fn State.last_saved(self, tool_id: Str) -> Calibration? {
+  count = @saved_count(tool_id)
+  if 0 <= count <= Int.max_value() { @saved(tool_id, count) } else { none }
+}
+
 pub spec fn State.is_saved_for(self, tool_id: Str, calibration: Calibration) -> Bool {
   any key: CalibrationKey {
     @calibrations.row(key) is some(it) and key.0 == tool_id and identical(it, calibration)
@@ -30,6 +35,18 @@ pub spec fn State.was_withdrawn_between(self, tool_id: Str, after: Date, before:
   any date: Date {
     any id: Text {
       after < date < before and @withdrawals.row((tool_id, date, id)) is not none
+    }
+  }
+}
+
+// Whether two states have the same models, and the same tools and calibrations for this customer.
+// Anything else may differ, including which other tools exist.
+pub spec fn State.agrees_for(self, other: State, customer: Str) -> Bool {
+  identical(@models, other.models) and every id: Text {
+    if @registered(id)?.customer == customer or other.registered(id)?.customer == customer {
+      identical(@registered(id), other.registered(id))
+        and @saved_count(id) == other.saved_count(id)
+        and every number: Int { identical(@saved(id, number), other.saved(id, number)) }
     }
   }
 }
