@@ -4,6 +4,7 @@ import tasks
 import server/access_test { Customer }
 import server/request_search
 import server/scenarios { Reply, TestClient, anonymous, as_user, day, kill, start, wait }
+import server/two_worlds
 
 fn with_server(scenario: fn()) {
   scenarios.run(main, settings: ["MANAGER_NAME=boss", "MANAGER_PASSWORD=boss password"], scenario)
@@ -449,6 +450,70 @@ test "tools that jump together point to their standard, and tools that wear toge
     _ = lab.withdraw(paths[5], jumps[0])
     expect lab.tess.get("/shifts").int_at("items.size") == 0
   })
+}
+
+// ## Other customers' tools
+// These play a scene twice, and fail if Bolt is sent anything different on any route.
+
+// A second customer of the same laboratory, with the same model and standard.
+fn Lab.for_customer(self, name: Str) -> Lab {
+  customer = add_account(log_in("boss"), name, "customer")
+  Lab { ..self, customer, owner: log_in(name) }
+}
+
+// Gives Bolt two tools, so that both lists have a second page. One of them fails.
+fn add_bolts_tools(edit worlds: two_worlds.Worlds, bolt: Lab) {
+  tool = bolt.add_tool("1")
+  _ = bolt.add_tool("2")
+  _ = bolt.calibrate(tool, "2024-01-01", 0, 0)
+  _ = bolt.calibrate(tool, "2025-01-01", 120, 0)
+  worlds.also_get(["/tools?limit=1", "{tool}/calibrations?limit=1"])
+}
+
+test "a customer can't tell that another has tools which have nothing to lend" with scenarios {
+  two_worlds.run(with_server, worlds => {
+    (acme, elsewhere) = (open_lab(), open_lab("cogs"))
+    bolt = acme.for_customer("bolt")
+    _ = worlds.secretly(owner: acme.owner, outsiders: [bolt.owner, anonymous()], () => {
+      // Its spans are unknown, too late or withdrawn.
+      tool = acme.add_tool("1")
+      _ = acme.calibrate(tool, "2021-01-01", 0, 0)
+      _ = acme.calibrate_repaired(tool, "2022-01-01", 70, 0)
+      _ = acme.withdraw(tool, acme.calibrate(tool, "2023-01-01", 70, 0))
+      _ = acme.calibrate_repaired(tool, "2023-01-01", 0, 0)
+      _ = acme.calibrate(tool, "2025-01-02", 70, 0)
+
+      other_model = Lab { ..acme, model: elsewhere.model }.add_tool("1")
+      _ = acme.calibrate(other_model, "2021-01-01", 0, 0)
+      _ = acme.calibrate(other_model, "2022-01-01", 70, 0)
+      acme.register("2")
+    })
+
+    add_bolts_tools(edit worlds, bolt)
+  })
+}
+
+test "a borrowed span says nothing else about the tool that it came from" with scenarios {
+  two_worlds.run(with_server, worlds => {
+    acme = open_lab()
+    bolt = acme.for_customer("bolt")
+
+    // Each wears by 30 in a year, but only the second fails.
+    _ = worlds.secretly_either(
+      owner: acme.owner,
+      outsiders: [bolt.owner],
+      () => wear_by_thirty(acme, "sound", 2021, from: 0),
+      () => wear_by_thirty(acme, "faulty", 2022, from: 80),
+    )
+
+    add_bolts_tools(edit worlds, bolt)
+  })
+}
+
+fn wear_by_thirty(lab: Lab, serial: Str, year: Int, from: Int) -> Reply {
+  tool = lab.add_tool(serial)
+  _ = lab.calibrate(tool, "{year}-01-01", 0, from)
+  lab.calibrate(tool, "{year + 1}-01-01", from + 30, 0)
 }
 
 // ## Every route

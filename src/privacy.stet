@@ -5,9 +5,15 @@
 // claim that each item shows the caller's own rows, and main.tests compares whole pages.
 import error
 import server/http { SignedIn }
+import ./assessment { Background }
+import ./certificate { Certificate }
+import ./drift { Visit }
 import ./history
-import ./state { State }
+import ./model { Model }
+import ./state { Calibration, State }
 import ./tools
+
+// ## Reading
 
 type Outcome<T> = replied(T) | refused(error.Error)
 
@@ -48,4 +54,44 @@ pub fn others_change_no_history(
 
   (first, second) = (history_outcome(one, caller, id), history_outcome(other, caller, id))
   proof_only(identical(first, second))
+}
+
+// ## Posting
+// `State.add_calibration` claims that what it accepts and saves follows from the tool's own rows
+// and a Background. Other tools reach that through `others_spans`, and through the last forecast
+// and interval, which may have borrowed from them. These proofs let all three differ.
+
+pub fn borrowing_changes_only_advice(
+  its_model: Model,
+  posted: Calibration,
+  known: Background,
+  other: Background,
+) -> ProofOnly<Bool> {
+  claim if known.last_visit == other.last_visit { result }
+
+  first = Calibration { ..posted, assessment: assessment.assess(posted.visit, known) }
+  second = Calibration { ..posted, assessment: assessment.assess(posted.visit, other) }
+  (shown, other_shown) = (certificate.of(its_model, first), certificate.of(its_model, second))
+
+  // The span is all of an assessment that a drift history shows.
+  proof_only(
+    first.assessment.span == second.assessment.span and agree_but_for_advice(shown, other_shown)
+  )
+}
+
+// Any field that's added to a certificate is compared too.
+spec fn agree_but_for_advice(first: Certificate, second: Certificate) -> Bool {
+  first == Certificate { ..second, readings: first.readings, recommendation: first.recommendation }
+    and first.readings.size == second.readings.size
+    and every at, line in first.readings {
+      line == certificate.Line { ..second.readings[at], forecast_per_year: line.forecast_per_year }
+    }
+}
+
+pub fn long_history_borrows_nothing(visit: Visit, known: Background, other: Background) -> Bool {
+  claim if known.last_visit == other.last_visit and known.own_spans == other.own_spans { result }
+
+  (first, second) = (assessment.assess(visit, known), assessment.assess(visit, other))
+  made = first.forecast else return true
+  made.own_spans < 3 or second.forecast == made
 }
