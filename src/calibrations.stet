@@ -43,15 +43,24 @@ fn post(caller: Staff<Text>, request: Request, id: Str, new: NewCalibration) -> 
     }
 
     its_model = state.model_of(tool)
-    visit = Visit {
-      date: new.date,
-      readings: in_model_order(its_model, new.readings),
-      adjusted_between: new.adjusted_between,
-    }
-
+    visit = visit_of(its_model, new)
     Created(certificate.of(its_model, state.add_calibration(edit tx, id, new.standard, visit)))
       .respond()
   })
+}
+
+fn visit_of(its_model: Model, new: NewCalibration) -> Visit {
+  claim if succeeds {
+    result.date == new.date
+      and result.adjusted_between == new.adjusted_between
+      and result.readings == in_model_order(its_model, new.readings)
+  }
+
+  Visit {
+    date: new.date,
+    readings: in_model_order(its_model, new.readings),
+    adjusted_between: new.adjusted_between,
+  }
 }
 
 // Fails unless there's exactly one reading for each of the model's points.
@@ -62,6 +71,11 @@ fn in_model_order(its_model: Model, posted: [NewReading]) -> List<Reading> {
         and any it in posted { it.point == point.name and is_copy(result[at], it) }
     }
   }
+
+  claim succeeds
+    == (posted.size == its_model.points.size and every point in its_model.points {
+      any it in posted { it.point == point.name }
+    })
 
   if posted.size != its_model.points.size { fail wrong_points() }
 

@@ -117,7 +117,8 @@ pub State is saved_state.Stored {
       and tools.all_changes(before.tools, (_, _, _) => false)
       and calibrations.all_changes(before.calibrations, (_, _, _) => false)
       and withdrawals.all_changes(before.withdrawals, (_, _, _) => false)
-    tx.guard_rule("only staff record anything", is_staff(tx.role) or is_untouched)
+    kept_only_staff = tx.keeps_rule("only staff record anything", is_staff(tx.role) or is_untouched)
+    proved require kept_only_staff
 
     is_fixed = standards.all_old_rows(before.standards, _ => false)
       and models.all_old_rows(before.models, _ => false)
@@ -133,6 +134,14 @@ pub State is saved_state.Stored {
 
     kept_is_kept = tx.keeps_rule("a calibration is never lost or rewritten", is_kept)
     proved require kept_is_kept
+
+    is_signed = calibrations.all_new_values(
+      before.calibrations,
+      it => it.technician,
+      id => id == tx.user_id,
+    ) and withdrawals.all_new_values(before.withdrawals, it => it.by, id => id == tx.user_id)
+    kept_is_signed = tx.keeps_rule("a record names whoever made it", is_signed)
+    proved require kept_is_signed
 
     fits_model = calibrations.all_changes(before.calibrations, ((tool_id, _), _, added) => {
       new = added else return true

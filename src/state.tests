@@ -31,7 +31,7 @@ fn broken_rule(role: Role, make_edit: fn(edit State)) -> Text? {
 }
 
 fn rule_broken_by(role: Role, before: State, after: State) -> Text? {
-  var tx = saved_state.fake_tx("someone", Moment.epoch(), role.rank)
+  var tx = saved_state.fake_tx("tess", Moment.epoch(), role.rank)
   saved_state.run_rules(before, after, edit tx)
   tx.broken_rule.map(rule => "{rule}")
 }
@@ -41,6 +41,18 @@ test "only staff record anything" {
   expect broken_rule(:technician, state => state.standards.put("ring", ring)) is none
   expect broken_rule(:customer, state => state.standards.put("ring", ring))
     == "only staff record anything"
+
+  other_table = each(0..4)
+  expect broken_rule(:customer, state => match other_table {
+    0 => state.add_model("twin", Model { ..gauge, name: "Twin" })
+    1 => state.add_tool("another", "acme", "gauge", "2", none)
+    2 => put_copy(edit state, 2, 1)
+    else => {
+      calibration = state.latest("tool") else panic("the sample has a calibration")
+      withdrawal = Withdrawal { calibration, reason: "no reason", by: "tess", at: Moment.epoch() }
+      state.withdrawals.put(("tool", day(0), "id"), withdrawal)
+    }
+  }) == "only staff record anything"
 }
 
 test "what is registered never changes" {
@@ -71,6 +83,32 @@ test "a calibration is never lost or rewritten" {
   expect broken_rule(:manager, state => state.calibrations.remove(("tool", 1))) == rule
   expect broken_rule(:manager, state => {
     _ = state.calibrations.update(("tool", 1), it => { it.visit = visit(0, 0, 0) })
+  }) == rule
+}
+
+test "nor is one that was withdrawn" {
+  var before = sample_state()
+  withdraw_latest(edit before)
+  var after = copy before
+  key = before.withdrawals.all().keys()[0]
+  if each(true, false) {
+    after.withdrawals.remove(key)
+  } else {
+    _ = after.withdrawals.update(key, it => { it.reason = "another reason" })
+  }
+
+  expect rule_broken_by(:manager, before, after) == "a calibration is never lost or rewritten"
+}
+
+test "a record names whoever made it" {
+  rule = "a record names whoever made it"
+  expect broken_rule(:technician, state => {
+    add_tampered(edit state, 30, it => { it.technician = "boss" })
+  }) == rule
+
+  expect broken_rule(:technician, state => {
+    id = state.latest("tool")?.id else panic("the sample has a calibration")
+    _ = state.withdraw(saved_state.fake_tx("boss", Moment.epoch()), "tool", id, "a mistake")
   }) == rule
 }
 
