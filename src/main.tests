@@ -5,6 +5,7 @@ import server/access_test { Customer }
 import server/request_search
 import server/scenarios { Reply, TestClient, anonymous, as_user, day, kill, start, wait }
 import server/two_worlds
+import ./samples
 
 fn with_server(scenario: fn()) {
   scenarios.run(main, settings: ["MANAGER_NAME=boss", "MANAGER_PASSWORD=boss password"], scenario)
@@ -412,6 +413,152 @@ test "an adjustment at a withdrawn calibration isn't counted as drift" with scen
   })
 }
 
+test "a withdrawal and the next calibration at once leave no drift from the withdrawn one"
+    with scenarios {
+  with_server(() => {
+    lab = open_lab()
+    (tool, boss) = (lab.add_tool("1"), Lab { ..lab, tess: log_in("boss") })
+    _ = lab.calibrate(tool, "2024-01-01", 0, 0)
+    doubtful = lab.calibrate(tool, "2025-01-01", 10, -60)
+    statuses = simulate(only: [], () => tasks.map_index(2, i => {
+      reply = if i == 0 {
+        boss.withdraw(tool, doubtful)
+      } else {
+        lab.calibrate(tool, "2026-01-01", -50, 0)
+      }
+
+      reply.status()
+    }))
+
+    if statuses[0] == 201 {
+      expect statuses[1] == 201 and lab.history(tool, "drift") == ["null", "null"]
+    } else {
+      expect statuses == [409, 201] and lab.history(tool, "drift") == ["null", "10", "10"]
+    }
+  })
+}
+
+// ## Against a plain list
+// The proofs end at the value that a handler returns, and don't say that a list is complete. This
+// follows one tool through the real routes.
+
+// These are on either side of the limit of 95.
+table Level | units: Int {
+  too_low   | -96
+  small     | 20
+  at_limit  | 95
+  too_high  | 96
+}
+
+// How many days after the tool's latest calibration a visit is.
+type Gap = Int where -1 <= it <= 3
+type Action = post(Gap, Level, Level) | post_repaired(Gap, Level, Level) | withdraw | crash
+type Actions = List<Action> where it.size <= 12
+
+data PlainVisit { on_day: Int, as_left: Int, drift: Int?, interval_days: Int, reply: Reply }
+data PlainTool { visits: List<PlainVisit> = [], withdrawn_days: List<Int> = [] }
+
+fn PlainTool.post(
+  edit self,
+  lab: Lab,
+  tool: Str,
+  gap: Gap,
+  found: Int,
+  left: Int,
+  is_repaired: Bool,
+) {
+  last = @visits.last()
+  on_day = (last?.on_day else 0) + gap
+  date = "{samples.day(on_day)}"
+  reply = if is_repaired {
+    lab.calibrate_repaired(tool, date, found, left)
+  } else {
+    lab.calibrate(tool, date, found, left)
+  }
+
+  is_in_order = last is none or gap > 0
+  expect reply.status() == if is_in_order { 201 } else { 409 }
+  if not is_in_order { return }
+
+  drift: Int? = if last is some(it)
+      and not is_repaired
+      and not @withdrawn_days.any(other => it.on_day < other < on_day) {
+    found - it.as_left
+  } else {
+    none
+  }
+
+  has_failed = found.abs() > 95
+  interval_days = reply.int_at("recommendation.interval_days")
+  expect reply.json_at("readings.0.drift") == json.encode(drift)
+  expect reply.json_at("arrived_in_tolerance") == "{not has_failed}"
+  expect reply.json_at("left_in_tolerance") == "{left.abs() <= 95}"
+  expect (reply.json_at("wrong_period") != "null") == has_failed
+  expect not has_failed or interval_days <= (last?.interval_days else 365)
+  @visits.push(PlainVisit { on_day, as_left: left, drift, interval_days, reply })
+}
+
+// Reads them two at a time.
+fn Lab.all_certificates(self, tool: Str) -> List<Text> {
+  var found = List<Text>(), cursor = ""
+  loop {
+    page = @owner.get("{tool}/calibrations?limit=2&cursor={cursor}")
+    for i in 0..page.int_at("items.size") { found.push(page.json_at("items.{i}")) }
+    if page.json_at("next") == "null" { return found }
+    cursor = page.text_at("next")
+  }
+}
+
+fn check_against_plain_list(actions: [Action]) {
+  lab = open_lab()
+  tool = lab.add_tool("1")
+  var plain = PlainTool {}
+  for action in actions {
+    match action {
+      :post(gap, found, left) => plain.post(lab, tool, gap, found.units, left.units, false)
+      :post_repaired(gap, found, left) => plain.post(lab, tool, gap, found.units, left.units, true)
+      :withdraw => if plain.visits.pop() is some(last) {
+        expect lab.withdraw(tool, last.reply).status() == 201
+        plain.withdrawn_days.push(last.on_day)
+      }
+      :crash => {
+        kill()
+        start([])
+      }
+    }
+
+    (last, shown) = (plain.visits.last(), lab.owner.get(tool))
+    expect shown.int_at("interval_days") == (last?.interval_days else 365)
+    expect (shown.text_at("status") == "do_not_use") == (last is some(it) and it.as_left.abs() > 95)
+    expect lab.all_certificates(tool) == plain.visits.reversed().map(it => it.reply.body)
+    expect lab.history(tool, "drift") == plain.visits.map(it => json.encode(it.drift))
+    expect lab.tess.get("{tool}/withdrawals").int_at("items.size") == plain.withdrawn_days.size
+  }
+}
+
+test "a tool's history agrees with a plain list" (actions: Actions) with scenarios {
+  with_server(() => check_against_plain_list(actions))
+}
+
+test "so does one with withdrawals inside a span, at its ends and after it" with scenarios {
+  step = Action.post(2, :too_high, :small)
+  with_server(() => check_against_plain_list([
+    step,
+    step,
+    step,
+    :withdraw,
+    :withdraw,
+    step,
+    :post(3, :at_limit, :too_low),
+    :crash,
+    :withdraw,
+    :post(1, :small, :at_limit),
+    :post(1, :too_low, :small),
+    step,
+    step,
+  ]))
+}
+
 // ## Shifts
 
 test "tools that jump together point to their standard, and tools that wear together don't"
@@ -448,6 +595,18 @@ test "tools that jump together point to their standard, and tools that wear toge
     expect lab.tess.get("/standards/nothing/calibrations").status() == 404
 
     _ = lab.withdraw(paths[5], jumps[0])
+    expect lab.tess.get("/shifts").int_at("items.size") == 0
+  })
+}
+
+test "one tool that keeps leaving its forecast doesn't make a standard suspect" with scenarios {
+  with_server(() => {
+    lab = open_lab()
+    tool = lab.add_tool("1")
+    for i in 1..=8 { _ = lab.calibrate(tool, "2026-01-0{i}", 10.pow(i), 0) }
+
+    uses = lab.tess.get("/standards/{lab.standard}/calibrations")
+    for i in 2..8 { expect uses.json_at("items.{i}.departure.up") == "true" }
     expect lab.tess.get("/shifts").int_at("items.size") == 0
   })
 }
