@@ -50,7 +50,6 @@ fn State.own_spans(self, tool_id: Str) -> List<Span> {
 
   var spans = List<Span>(), number = @calibrations.count_under(tool_id)
   while number > 0 and spans.size < max_own_spans {
-    invariant spans.size <= 8
     invariant spans + @spans_through(tool_id, number)
       == @spans_through(tool_id, @saved_count(tool_id))
 
