@@ -33,9 +33,16 @@ fn State.background(self, tool_id: Str, date: Date) -> Background {
     last_forecast: latest?.assessment.forecast,
     own_spans: @own_spans(tool_id),
     others_spans: @lenders(tool_id, tool.model, date).map(key => {
-      @calibrations.get(key)?.assessment.span else panic("the index only has rows with a span")
+      @span_at(key) else panic("the index only has rows with a span")
     }),
   }
+}
+
+// This doesn't copy the rest of the calibration.
+fn State.span_at(self, key: CalibrationKey) -> Span? {
+  claim result == @calibrations.row(key)?.assessment.span
+
+  try @calibrations.read(key, it => copy it.assessment.span)
 }
 
 // The spans of a tool's calibrations up to this number, the latest first.
@@ -53,7 +60,7 @@ fn State.own_spans(self, tool_id: Str) -> List<Span> {
     invariant spans + @spans_through(tool_id, number)
       == @spans_through(tool_id, @saved_count(tool_id))
 
-    if @calibrations.get((tool_id, number))?.assessment.span is some(span) { spans.push(span) }
+    if @span_at((tool_id, number)) is some(span) { spans.push(span) }
     number -= 1
   }
 
