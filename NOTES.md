@@ -9,6 +9,9 @@
   without the tool being seen again.
 - **Should a shift against a standard change past results?** It's only reported to the laboratory,
   since it takes a check of the standard to tell whether the standard or the tools moved.
+- **May a tool borrow from just one other customer's tool?** It may, and a new tool's forecast then
+  shows that one tool's rate of wear, though not which it is or whose. Needing several lenders would
+  hide that, but would leave rare models with no forecast.
 
 ## Rules that must always hold
 1. An adjustment is never counted as drift.
@@ -16,8 +19,12 @@
    units.
 3. A tool that arrived out of tolerance never has its interval lengthened.
 4. A tool that left out of tolerance is never shown as fit for use.
-5. A customer sees only their own tools, and only the laboratory's staff record anything.
-6. A calibration that was accepted is never lost or rewritten.
+5. A customer sees only their own tools. Other customers' tools reach them only through what a
+   forecast borrows, and the intervals that follow from it.
+6. Only the laboratory's staff record anything, and a calibration or withdrawal names who made it.
+7. A calibration that was accepted is never lost or rewritten.
+8. A tool's calibrations have no gaps, are in order of date, and use its own model's tolerances.
+9. Drift that can be known is never left out.
 
 ## Other rules
 **Accounts and registering**

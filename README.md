@@ -67,28 +67,59 @@ has an `error` code and a `message`. A write can be safely retried with an `idem
 
 ## What's proved
 
-These hold for every input, trusting the store and sign-in libraries.
+These hold for every input, trusting the store, sign-in and JSON libraries. None says that a request
+can't panic.
 
+**Of what's saved,** whichever route saves it. Each is also checked on every write.
+- **Order.** A tool's calibrations are numbered without gaps and are in order of date, so the one
+  that's taken as its latest really is.
+- **Drift.** It's the change from how the tool last left to how it arrived. Every calibration after
+  the first has it, unless it's marked `adjusted_between`. One with a withdrawn visit inside its span
+  is always marked.
+- **Intervals.** A calibration that arrived out of tolerance never has a longer interval than the
+  tool had before it. Withdrawing that calibration does restore the earlier one.
+- **Records.** Only staff record anything, and a calibration or a withdrawal names whoever made it.
+  Each reading has its model's tolerance. No route edits a calibration, or removes one without
+  keeping it as a withdrawal.
+
+**Of how a calibration is assessed**
 - **Passing.** A reading passes exactly when its error plus its uncertainty fits within tolerance.
-- **Drift.** Every drift that's saved is the change from how the tool last left to how it arrived,
-  and none is saved across an adjustment marked as unrecorded. Marking one after a withdrawal, and
-  adding up a history's totals, are only tested.
-- **Intervals.** No route can save a calibration that arrived out of tolerance and leave its tool
-  with a longer interval. For this rule and the last, finding a tool's latest calibration is only
-  tested.
+- **Forecasts.** A forecast is given exactly the tool's latest 8 spans. It borrows only while there
+  are fewer than 3, and then one each from up to 50 other tools of the model, none dated later. Its
+  range always allows for the tool's latest wear. Where all its spans are the tool's own, or all are
+  borrowed, its likely rate is their drift over their time.
 - **Recommendations.** If a tool left in tolerance, has a forecast and gets more than one day, it
-  still passes at the end of its interval at both ends of the forecast's range. That range always
-  allows for the tool's latest wear, whatever it borrows. Gathering the spans to forecast from is
-  only tested, and so is whether the forecasts are good ones, on simulated tools.
-- **Fitness.** A calibration that left out of tolerance has no due date, and its status is
-  `do_not_use`.
-- **Wrong periods.** A visit has one exactly when the tool arrived out of tolerance, and it begins
-  between that visit and the one before. Its exact first day is proved for one test point, and
-  choosing the earliest point is only tested.
-- **Records.** No route edits a calibration, or removes one without keeping it as a withdrawal.
-- **Privacy.** Looking a tool up succeeds only for its owner and for staff. That no route shows
-  anything else to another customer is only tested, on every route.
+  still passes at the end of its interval at both ends of the forecast's range. An interval grows no
+  faster than NOTES.md allows, and is only cut short where one more day would be too many.
+- **Wrong periods.** A visit has one exactly when the tool arrived out of tolerance. Its basis and
+  dates are those in NOTES.md, and under steady drift the first of the failed points to cross its
+  limit sets `likely_from`.
+- **Departures.** A tool departs exactly when its drift is outside its last forecast by more than the
+  uncertainty. So one that wore as forecast, and was measured to within that, never does.
 
-That only staff record anything is checked on every write. Finding shifts is only tested, against a
-plain search. So are accounts, simultaneous posts, and keeping calibrations through crashes and disk
-faults.
+**Of what a customer reads**
+- **Certificates.** Each one that's listed shows a saved calibration of that tool: its readings,
+  drift, adjustment, forecast, interval, due date and wrong period. Its two overall verdicts pass
+  exactly when every point does.
+- **Fitness.** A tool's status, interval and due date follow from its latest calibration. If that
+  left out of tolerance, it has no due date and is `do_not_use`.
+- **Drift histories.** Each point has all of the tool's visits, in order, with the right running
+  totals. Where no span's drift is unknown, the two totals make up the tool's whole change.
+- **Privacy.** Other customers' tools make no difference to the reply or the refusal from
+  `/tools/:id` and `/tools/:id/drift`, given the caller's own rows. Every tool that's listed is the
+  caller's own. When a calibration is posted, other tools can only affect its forecast, its
+  recommendation and its departure, and so the tool's interval and when it's due. From its third span
+  they don't affect the forecast, but an interval may still grow from one that borrowed.
+
+**Where the proofs stop**
+- They end at the functions that a handler calls. That it passes them the real caller and what was
+  posted, and sends what they return, is only tested.
+- That a list is complete and in order is only tested, and so is that its pages and cursors say
+  nothing of other customers. Timing isn't checked at all.
+- That the borrowed spans are the latest ones, and that none is passed over, is only tested against a
+  plain search. The width of a forecast's range, how own and borrowed spans are blended, and whether
+  the advice is any good are only tested too, on examples and simulated tools.
+- Finding shifts among the departures is only tested, against a plain search. So are accounts, the
+  staff's lists, simultaneous requests, and keeping calibrations through crashes and disk faults.
+- The proofs about a whole history start from an empty store. Rows that an earlier release saved
+  aren't checked again.
