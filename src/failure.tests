@@ -38,3 +38,10 @@ test "a measurement too uncertain to pass puts the whole time in doubt" {
   vague = Reading { as_found: 0, as_left: 0, uncertainty: 101, tolerance: 100 }
   expect likely(visit(0, 0, 0), Visit { date: day(200), readings: [vague] }).0 == day(0)
 }
+
+test "a tool that was left at one limit isn't wrong until it crosses the other" {
+  // It left passing. With the later, larger uncertainty, it passes from day 1 to day 189.
+  side = each(1, -1)
+  failed = Reading { as_found: side * -105, as_left: 0, uncertainty: 6, tolerance: 100 }
+  expect likely(visit(0, 0, side * 95), Visit { date: day(200), readings: [failed] }).0 == day(189)
+}
