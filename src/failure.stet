@@ -61,7 +61,7 @@ pub fn wrong_period(last: Visit?, visit: Visit) -> WrongPeriod? {
 }
 
 // The first point to fail decides: every point that failed was still passing up to this day of the
-// span, and one of them wasn't on the next. It's day 0 if one didn't pass to begin with.
+// span, and on the next, one of them was beyond the limit that it failed at.
 spec fn is_last_good_day(earlier: Visit, later: Visit, day: Int) -> Bool {
   days = time.days_between(earlier.date, later.date)
   earlier.readings.size == later.readings.size
@@ -71,8 +71,7 @@ spec fn is_last_good_day(earlier: Visit, later: Visit, day: Int) -> Bool {
         or passes_through(earlier.readings[at].as_left, now, days, day)
     }
     and any at, now in later.readings {
-      not now.passes_as_found()
-        and not passes_through(earlier.readings[at].as_left, now, days, day + 1)
+      not now.passes_as_found() and has_crossed(earlier.readings[at].as_left, now, days, day + 1)
     }
 }
 
@@ -106,7 +105,7 @@ fn days_still_passing(start: Deviation, now: Reading, days: SpanDays) -> Int {
   }
 
   claim result == 0 or passes_through(start, now, days, result)
-  claim not passes_through(start, now, days, result + 1)
+  claim has_crossed(start, now, days, result + 1)
 
   if not reading.passes(start, now.uncertainty, now.tolerance) { return 0 }
 
@@ -121,4 +120,12 @@ spec fn passes_on_day(start: Int, now: Reading, days: Int, day: Int) -> Bool {
 
 spec fn passes_through(start: Int, now: Reading, days: Int, last_day: Int) -> Bool {
   every day in 0..=last_day { passes_on_day(start, now, days, day) }
+}
+
+// Whether the error is beyond the limit on the side where it was found. An uncertainty that's over
+// the tolerance leaves no room on either side.
+spec fn has_crossed(start: Int, now: Reading, days: Int, day: Int) -> Bool {
+  limit = (now.tolerance - now.uncertainty) * days
+  error = start * days + (now.as_found - start) * day
+  limit < 0 or if now.as_found < 0 { error < -limit } else { error > limit }
 }
