@@ -64,8 +64,9 @@
 - It stays as it was if there's no forecast, or if the tool left out of tolerance.
 
 **When a failed tool was wrong**
-- `possibly_from` is the calibration before. `likely_from` is the last day on which every failed
-  point would have passed, had it drifted steadily.
+- `possibly_from` is the calibration before. `likely_from` is the last day before any failed point
+  would have crossed the limit that it was found beyond, had it drifted steadily. That limit is the
+  tolerance less the failed reading's uncertainty, and one below zero is crossed from the start.
 - Both are the calibration before if that one left out of tolerance or the span is
   `adjusted_between`. Both are null if there was none.
 

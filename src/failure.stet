@@ -60,15 +60,15 @@ pub fn wrong_period(last: Visit?, visit: Visit) -> WrongPeriod? {
   WrongPeriod { ..unknown, likely_from, basis: :steady_drift }
 }
 
-// The first point to fail decides: every point that failed was still passing up to this day of the
-// span, and on the next, one of them was beyond the limit that it failed at.
+// The first point to fail decides: up to this day of the span, no point was beyond the limit that
+// it failed at, and on the next, one was. It's day 0 if one was beyond it from the start.
 spec fn is_last_good_day(earlier: Visit, later: Visit, day: Int) -> Bool {
   days = time.days_between(earlier.date, later.date)
   earlier.readings.size == later.readings.size
     and every at, now in later.readings {
       day == 0
         or now.passes_as_found()
-        or passes_through(earlier.readings[at].as_left, now, days, day)
+        or holds_through(earlier.readings[at].as_left, now, days, day)
     }
     and any at, now in later.readings {
       not now.passes_as_found() and has_crossed(earlier.readings[at].as_left, now, days, day + 1)
@@ -93,33 +93,32 @@ fn last_good_day(earlier: Visit, later: Visit) -> Int {
 }
 
 // If the error moved at a steady rate from `start` to the failed reading `now`, returns the last
-// day on which it still passed, or 0 if it didn't pass to begin with.
+// day before it crossed the limit on that side, or 0 if it was beyond that to begin with.
 fn days_still_passing(start: Deviation, now: Reading, days: SpanDays) -> Int {
   require not now.passes_as_found()
 
   claim 0 <= result < days
   claim if passes_on_day(start, now, days, 0) {
     passes_on_day(start, now, days, result) and not passes_on_day(start, now, days, result + 1)
-  } else {
-    result == 0
   }
 
-  claim result == 0 or passes_through(start, now, days, result)
+  claim result == 0 or holds_through(start, now, days, result)
   claim has_crossed(start, now, days, result + 1)
-
-  if not reading.passes(start, now.uncertainty, now.tolerance) { return 0 }
 
   // Mirror a tool that reads low, so that the error rises to its limit.
   (from, to) = if now.as_found < 0 { (-start, -now.as_found) } else { (start, now.as_found) }
-  (now.tolerance - now.uncertainty - from) * days / (to - from)
+  limit = now.tolerance - now.uncertainty
+  if limit < 0 or from > limit { return 0 }
+
+  (limit - from) * days / (to - from)
 }
 
 spec fn passes_on_day(start: Int, now: Reading, days: Int, day: Int) -> Bool {
   (start * days + (now.as_found - start) * day).abs() <= (now.tolerance - now.uncertainty) * days
 }
 
-spec fn passes_through(start: Int, now: Reading, days: Int, last_day: Int) -> Bool {
-  every day in 0..=last_day { passes_on_day(start, now, days, day) }
+spec fn holds_through(start: Int, now: Reading, days: Int, last_day: Int) -> Bool {
+  every day in 0..=last_day { not has_crossed(start, now, days, day) }
 }
 
 // Whether the error is beyond the limit on the side where it was found. An uncertainty that's over
