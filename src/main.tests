@@ -311,6 +311,29 @@ test "a failed tool's interval isn't lengthened, then or by other tools' results
   })
 }
 
+test "nor by checking it again the next day, but only once it has held for long enough"
+    with scenarios {
+  with_server(() => {
+    lab = open_lab()
+    tool = lab.add_tool("1")
+    _ = lab.calibrate(tool, "2024-01-01", 0, 0)
+    _ = lab.calibrate(tool, "2024-12-31", 90, 70)
+    failed = lab.calibrate(tool, "2025-03-16", 96, 0)
+    expect failed.int_at("recommendation.interval_days") == 91
+
+    // It passes again, straight after its adjustment or a repair.
+    again = if each(true, false) {
+      lab.calibrate(tool, "2025-03-17", 0, 0)
+    } else {
+      lab.calibrate_repaired(tool, "2025-03-17", 0, 0)
+    }
+
+    expect again.int_at("recommendation.interval_days") == 91
+    expect lab.calibrate(tool, "2025-03-18", 0, 0).int_at("recommendation.interval_days") == 91
+    expect lab.calibrate(tool, "2025-06-16", 20, 0).int_at("recommendation.interval_days") == 135
+  })
+}
+
 test "when two technicians post the same visit at once, it's saved once" with scenarios {
   with_server(() => {
     lab = open_lab()
