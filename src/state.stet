@@ -165,6 +165,18 @@ pub State is saved_state.Stored {
       tx.keeps_rule("a tool that failed never gets a longer interval", not_lengthened)
     proved require kept_not_lengthened
 
+    is_earned = calibrations.all_changes(before.calibrations, ((tool_id, _), _, added) => {
+      new = added else return true
+      at_failure = before.interval_at_failure(tool_id) else return true
+      days = new.assessment.interval.days
+      days <= at_failure
+        or (before.interval_of(tool_id) is some(was) and days <= was)
+        or (new.assessment.span is some(held) and 2 * days <= 3 * held.days)
+    })
+
+    kept_is_earned = tx.keeps_rule("after a failure, a longer interval has to be earned", is_earned)
+    proved require kept_is_earned
+
     only_wear = calibrations.all_changes(before.calibrations, ((tool_id, _), _, added) => {
       new = added else return true
       span = new.assessment.span else return true
@@ -244,6 +256,38 @@ fn State.interval_of(self, tool_id: Str) -> IntervalDays? {
   }
 
   @latest(tool_id)?.assessment.interval.days else @tools.get(tool_id)?.first_interval_days
+}
+
+// The interval from the latest calibration that arrived out of tolerance, or none if none did.
+fn State.interval_at_failure(self, tool_id: Str) -> IntervalDays? {
+  claim result == @interval_at_failure_through(tool_id, @saved_count(tool_id))
+
+  var number = @calibrations.count_under(tool_id)
+  while number > 0 {
+    invariant @interval_at_failure_through(tool_id, number)
+      == @interval_at_failure_through(tool_id, @saved_count(tool_id))
+
+    if @calibrations.read((tool_id, number), it => it.interval_if_failed()) is some(some(days)) {
+      return days
+    }
+
+    number -= 1
+  }
+
+  none
+}
+
+fn Calibration.interval_if_failed(self) -> IntervalDays? {
+  if arrived_in_tolerance(@visit.readings) { none } else { @assessment.interval.days }
+}
+
+spec fn State.interval_at_failure_through(self, tool_id: Str, number: Int) -> IntervalDays? {
+  if not 1 <= number <= Int.max_value() { return none }
+  if @saved(tool_id, number) is some(it) and not arrived_in_tolerance(it.visit.readings) {
+    return it.assessment.interval.days
+  }
+
+  @interval_at_failure_through(tool_id, number - 1)
 }
 
 pub fn State.add_standard(edit self, id: Str, take standard: Standard) {

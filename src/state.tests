@@ -143,6 +143,25 @@ test "a tool that failed never gets a longer interval" {
   expect rule_on_interval(96, 101) == "a tool that failed never gets a longer interval"
 }
 
+test "after a failure, a longer interval has to be earned" {
+  var before = sample_state(), tx = saved_state.fake_tx("tess", Moment.epoch())
+  add_tampered(edit before, 96, it => { it.assessment.interval.days = 60 })
+
+  // A pass in between doesn't clear the failure, whether it had a shorter interval or a longer one.
+  (in_force, held_for, most) = each((20, 1, 60), (70, 1, 70), (20, 50, 75))
+  var passed = before.add_calibration(edit tx, "tool", "blocks", visit(200, 0, 0))
+  passed.assessment.interval.days = in_force
+  before.calibrations.put(("tool", 3), passed)
+
+  var after = copy before
+  var added = after.add_calibration(edit tx, "tool", "blocks", visit(200 + held_for, 0, 0))
+  too_many = each(0, 1)
+  added.assessment.interval.days = most + too_many
+  after.calibrations.put(("tool", 4), added)
+  expect rule_broken_by(:technician, before, after)
+    == if too_many > 0 { some("after a failure, a longer interval has to be earned") } else { none }
+}
+
 test "an adjustment is never counted as drift" {
   rule = "an adjustment is never counted as drift"
 
