@@ -1,6 +1,9 @@
 # Notes
 
 ## Open questions
+- **Does "never has its interval lengthened" mean for the rest of the tool's life?** It's taken to
+  mean until the tool has earned it: a later pass may give one and a half times the span that it has
+  just held for. Read strictly, one knock would cap a tool's interval for good.
 - **Is a doubtful reading "out of tolerance"?** An error may be inside the tolerance while error plus
   uncertainty isn't. That reading doesn't pass, so the tool is treated as having arrived out of
   tolerance, which is the safer choice.
@@ -17,7 +20,8 @@
 1. An adjustment is never counted as drift.
 2. A reading passes only if its error plus its uncertainty fits within tolerance, compared in whole
    units.
-3. A tool that arrived out of tolerance never has its interval lengthened.
+3. A tool that arrived out of tolerance never has its interval lengthened, then or by a later
+   calibration, until it has earned a longer one by holding in use.
 4. A tool that left out of tolerance is never shown as fit for use.
 5. A customer sees only their own tools. Other customers' tools reach them only through what a
    forecast borrows, and the intervals that follow from it.
@@ -60,7 +64,8 @@
 - The interval is the time until any point would stop passing at either end of its range, and at
   least a day.
 - After a pass it may return to the tool's first interval, or grow to one and a half times the span
-  just ended, but not past the model's maximum.
+  just ended, but not past the model's maximum. A tool that has ever failed can only return as far
+  as the interval from its latest failure, and has to grow from there.
 - It stays as it was if there's no forecast, or if the tool left out of tolerance.
 
 **When a failed tool was wrong**

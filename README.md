@@ -77,7 +77,8 @@ can't panic.
   the first has it, unless it's marked `adjusted_between`. One with a withdrawn visit inside its span
   is always marked.
 - **Intervals.** A calibration that arrived out of tolerance never has a longer interval than the
-  tool had before it. Withdrawing that calibration does restore the earlier one.
+  tool had before it. A later one can't lengthen it past what the latest failure gave, except to
+  at most one and a half times the span that has just ended. A withdrawn failure doesn't count.
 - **Records.** Only staff record anything, and a calibration or a withdrawal names whoever made it.
   Each reading has its model's tolerance. No route edits a calibration, or removes one without
   keeping it as a withdrawal.

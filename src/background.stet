@@ -13,6 +13,7 @@ fn State.background(self, tool_id: Str, date: Date) -> Background {
     and @interval_of(tool_id) == result.intervals.current
     and result.intervals.first == tool.first_interval_days
     and @models.row(tool.model)?.max_interval_days == result.intervals.longest
+    and result.intervals.at_failure == @interval_at_failure(tool_id)
 
   claim if @registered(tool_id) is some(tool) {
     keys = @lenders(tool_id, tool.model, date)
@@ -28,6 +29,7 @@ fn State.background(self, tool_id: Str, date: Date) -> Background {
       current: @interval_of(tool_id) else panic("the tool was just found"),
       first: tool.first_interval_days,
       longest: @models.get(tool.model)?.max_interval_days else panic("a model is never removed"),
+      at_failure: @interval_at_failure(tool_id),
     },
     last_visit: latest?.visit,
     last_forecast: latest?.assessment.forecast,

@@ -6,7 +6,13 @@ import ./reading { Reading, arrived_in_tolerance, left_in_tolerance }
 
 // The intervals that a tool has as it arrives: the one in force, the one that it was registered
 // with, and its model's longest.
-pub data Intervals { current: IntervalDays, first: IntervalDays, longest: IntervalDays }
+pub data Intervals {
+  current: IntervalDays,
+  first: IntervalDays,
+  longest: IntervalDays,
+  // The one that it was given when it last arrived out of tolerance, if it ever has.
+  at_failure: IntervalDays? = none,
+}
 
 // What kept an interval from being longer.
 pub type Limit =
@@ -43,7 +49,8 @@ pub fn recommend(
   }
 
   // It grows no faster than the tool has earned, and only the forecast holds it below that.
-  spec grown = max(max(intervals.current, intervals.first), (observed_days else 0) * 3 / 2)
+  spec restored = min(intervals.first, intervals.at_failure else intervals.first)
+  spec grown = max(max(intervals.current, restored), (observed_days else 0) * 3 / 2)
   spec allowed = if arrived_in_tolerance(readings) {
     min(grown, intervals.longest)
   } else {
@@ -71,20 +78,22 @@ pub fn recommend(
   Recommendation { days: max(days, 1), limited_by: :forecast_drift }
 }
 
-// An interval may return to what it first was, or grow to half as much again as the tool has just
-// been seen to hold for. So checking a tool often doesn't earn it a long interval.
+// An interval may return to what it first was, though not past what a failure left it at, or grow
+// to half as much again as the tool has just been seen to hold for. So checking a tool often
+// doesn't earn it a long interval.
 fn longest_allowed(
   intervals: Intervals,
   arrived_well: Bool,
   observed_days: SpanDays?,
 ) -> Recommendation {
-  Intervals { current, first, longest } = intervals
+  Intervals { current, first, longest, at_failure } = intervals
   if not arrived_well {
     return Recommendation { days: current, limited_by: :arrived_out_of_tolerance }
   }
 
   earned = if observed_days is some(days) { days * 3 / 2 } else { 0 }
-  grown = max(max(current, first), earned)
+  restored = if at_failure is some(days) { min(first, days) } else { first }
+  grown = max(max(current, restored), earned)
   if grown >= longest {
     return Recommendation { days: longest, limited_by: :model_maximum }
   }
