@@ -5,6 +5,7 @@ import server/access_test { Customer }
 import server/request_search
 import server/scenarios { Reply, TestClient, anonymous, as_user, day, kill, start, wait }
 import server/two_worlds
+import ./model
 import ./samples
 
 fn with_server(scenario: fn()) {
@@ -630,6 +631,46 @@ test "one tool that keeps leaving its forecast doesn't make a standard suspect" 
 
     uses = lab.tess.get("/standards/{lab.standard}/calibrations")
     for i in 2..8 { expect uses.json_at("items.{i}.departure.up") == "true" }
+    expect lab.tess.get("/shifts").int_at("items.size") == 0
+  })
+}
+
+// Returns the laboratory with a new model, which has five test points.
+fn Lab.with_five_points(self, name: Str) -> Lab {
+  body = json.object()
+    .put("name", name)
+    .put("unit", "um")
+    .put("points", List.filled_by(5, at => model.TestPoint { name: "{at}", tolerance: 100 }))
+    .put("interval_days", 365)
+    .put("max_interval_days", 1000)
+  Lab { ..self, model: @tess.post("/models", body.finish()).text_at("id") }
+}
+
+data PostedReading is json.Json { point: Text, as_found: Int, as_left: Int, uncertainty: Int }
+
+// Adds a tool that holds still for a year, and then moves by these amounts at its five points.
+fn Lab.add_moved_tool(self, serial: Str, moves: [Int]) {
+  tool = @add_tool(serial)
+  for year in 2024..=2026 {
+    readings = List.filled_by(5, at => {
+      as_found = if year == 2026 { moves[at] } else { 0 }
+      PostedReading { point: "{at}", as_found, as_left: 0, uncertainty: 5 }
+    })
+
+    body = json.object().put("date", "{year}-01-01").put("standard", @standard)
+    expect @tess.post("{tool}/calibrations", body.put("readings", readings).finish()).status()
+      == 201
+  }
+}
+
+test "tools of a model that each move at a different point haven't shifted together"
+    with scenarios {
+  with_server(() => {
+    lab = open_lab().with_five_points("Caliper")
+    for i in 0..5 {
+      lab.add_moved_tool("{i}", List.filled_by(5, at => if at == i { 50 } else { 0 }))
+    }
+
     expect lab.tess.get("/shifts").int_at("items.size") == 0
   })
 }
