@@ -1,5 +1,6 @@
 // These tests run the real server on a simulated network, disk and clock.
 import json
+import random
 import tasks
 import server/access_test { Customer }
 import server/request_search
@@ -673,6 +674,44 @@ test "tools of a model that each move at a different point haven't shifted toget
 
     expect lab.tess.get("/shifts").int_at("items.size") == 0
   })
+}
+
+// A faulty standard moves the tools of a model at the same point, and chance moves them anywhere.
+test "a shift is reported just when enough tools moved with the others of their model" (seed: u64)
+    with scenarios {
+  with_server(() => {
+    var rng = random.new(seed), up = 0, down = 0
+    lab = open_lab()
+    (fault, chance) = (50 * rng.below(3) - 50, 2 + rng.below(2))
+    for name in ["Caliper", "Dial"] {
+      (of_model, faulty_point) = (lab.with_five_points(name), rng.below(5))
+      var moved = List<List<Int>>()
+      for i in 0..4 {
+        var moves = List.filled(5, 0)
+        for edit it in moves {
+          if rng.below(chance) == 0 { it = 100 * rng.below(2) - 50 }
+        }
+
+        if fault != 0 and rng.below(4) > 0 { moves[faulty_point] = fault }
+        of_model.add_moved_tool("{i}", moves)
+        moved.push(moves)
+      }
+
+      up += most_at_one_point(moved, 50)
+      down += most_at_one_point(moved, -50)
+    }
+
+    // Two thirds of eight tools is six.
+    expected = [("up", up), ("down", down)].filter(it => it.1 >= 6).map(it => "{it.0} {it.1}")
+    found = lab.tess.get("/shifts")
+    expect expected == List.filled_by(found.int_at("items.size"), i => {
+      "{found.text_at("items.{i}.direction")} {found.int_at("items.{i}.tools_shifted")}"
+    })
+  })
+}
+
+fn most_at_one_point(moved: [List<Int>], by: Int) -> Int {
+  List.filled_by(5, at => moved.count(moves => moves[at] == by)).max() else panic("there are five")
 }
 
 // ## Other customers' tools
