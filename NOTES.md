@@ -81,5 +81,7 @@
 - A shift is up to 90 days, beginning and ending with a departure, in which at least 5 tools measured
   against one standard departed the same way, and they're at least two thirds of those compared.
   Overlapping shifts are joined, so the period may be wider than the fault, and its share lower.
+- Of one model's tools, only those that departed at the same test point count, taking the point that
+  has the most. Different models' counts are added.
 - Tools that were measured against a faulty standard can show as an opposite shift when they're next
   measured against a sound one.

@@ -161,8 +161,20 @@ pub fn State.comparisons(
   rows = @calibrations.all_by(it => it.standard).from((standard, from)).through((standard, through))
   for row in rows {
     calibration = row.value()
-    departure = calibration.assessment.departure else continue
-    found.push(Comparison { tool: row.key().0, date: calibration.visit.date, departure })
+    if calibration.assessment.departure is none { continue }
+
+    // What's saved doesn't say which points departed, so compare them with the same forecast again.
+    (tool, number) = row.key()
+    expected = @calibrations.get((tool, number - 1))?.assessment.forecast
+      else panic("a departure is from the last calibration's forecast")
+    span = calibration.assessment.span else panic("a departure is of a span")
+    found.push(Comparison {
+      tool,
+      model: calibration.model,
+      date: calibration.visit.date,
+      up: shift.departed_points(expected, span, :up),
+      down: shift.departed_points(expected, span, :down),
+    })
   }
 
   found

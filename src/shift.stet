@@ -2,8 +2,8 @@
 // measured against one standard leave their forecasts the same way, the standard is suspect.
 import json { Json }
 import time { Date }
-import ./drift { Span }
-import ./forecast { Forecast, unit_per_day }
+import ./drift { Movement, Span, SpanDays }
+import ./forecast { Forecast, Trend, unit_per_day }
 
 pub const min_tools = 5
 pub const max_days = 90
@@ -28,19 +28,35 @@ pub fn departure(expected: Forecast, span: Span) -> Departure {
     (it.drift + it.uncertainty) * 365_000 < expected.points[at].low * span.days
   }
 
-  var found = Departure { up: false, down: false }
-  for at, moved in span.points {
-    trend = expected.points[at]
-    if i128(moved.drift - moved.uncertainty) * unit_per_day > i128(trend.high) * span.days {
-      found.up = true
-    }
+  Departure {
+    up: not departed_points(expected, span, :up).is_empty(),
+    down: not departed_points(expected, span, :down).is_empty(),
+  }
+}
 
-    if i128(moved.drift + moved.uncertainty) * unit_per_day < i128(trend.low) * span.days {
-      found.down = true
-    }
+// The positions of the test points that went this way.
+pub fn departed_points(expected: Forecast, span: Span, direction: Direction) -> List<Int> {
+  require expected.points.size == span.points.size
+
+  claim every at: Int {
+    result.has(at)
+      == (0 <= at < span.points.size
+        and goes(direction, expected.points[at], span.points[at], span.days))
+  }
+
+  var found = List<Int>()
+  for at, moved in span.points {
+    if goes(direction, expected.points[at], moved, span.days) { found.push(at) }
   }
 
   found
+}
+
+fn goes(direction: Direction, trend: Trend, moved: Movement, days: SpanDays) -> Bool {
+  match direction {
+    :up => i128(moved.drift - moved.uncertainty) * unit_per_day > i128(trend.high) * days
+    :down => i128(moved.drift + moved.uncertainty) * unit_per_day < i128(trend.low) * days
+  }
 }
 
 // A tool that wore as forecast never casts doubt on a standard, however its measurements erred
@@ -55,14 +71,19 @@ pub proof fn expected_wear_is_no_departure(expected: Forecast, span: Span, wear:
   claim departure(expected, span) == Departure { up: false, down: false }
 }
 
-// A calibration against the standard, of a tool that had a forecast.
-pub data Comparison { tool: Text, date: Date, departure: Departure }
+// A calibration against the standard, of a tool that had a forecast. `up` and `down` are the test
+// points that departed each way.
+pub data Comparison { tool: Text, model: Text, date: Date, up: List<Int>, down: List<Int> }
+
+fn Comparison.points_that_went(self, direction: Direction) -> [Int] {
+  match direction {
+    :up => @up
+    :down => @down
+  }
+}
 
 fn Comparison.went(self, direction: Direction) -> Bool {
-  match direction {
-    :up => @departure.up
-    :down => @departure.down
-  }
+  not @points_that_went(direction).is_empty()
 }
 
 pub data Shift {
@@ -74,8 +95,8 @@ pub data Shift {
 }
 
 // A shift is a run of up to `max_days` days, which begins and ends with a tool going one way, and
-// in which at least `min_tools` tools did, and two thirds of those compared. Runs that overlap are
-// joined. `comparisons` are in order of date.
+// in which at least `min_tools` tools did so together, and two thirds of those compared. Runs that
+// overlap are joined. `comparisons` are in order of date.
 pub fn find_shifts(comparisons: [Comparison]) -> List<Shift> {
   days = comparisons.chunks_by(it => it.date).list()
   var shifts = List<Shift>()
@@ -87,7 +108,7 @@ pub fn find_shifts(comparisons: [Comparison]) -> List<Shift> {
         direction,
         from: days[first][0].date,
         through: days[last][0].date,
-        tools_shifted: tally.shifted.size,
+        tools_shifted: tally.shifted,
         tools_compared: tally.compared.size,
       })
     }
@@ -125,16 +146,28 @@ fn longest_run(days: [[Comparison]], direction: Direction) -> Int? {
   last
 }
 
-// A tool counts once, however often it's checked.
-type Tally { compared: Set<Text> = Set(), shifted: Set<Text> = Set() }
+// A tool counts once, however often it's checked. Of each model's tools, only those that departed
+// at its commonest point count as shifted, since among many points some depart by chance. Different
+// models' points can't be matched up, so their counts are added.
+type Tally { compared: Set<Text> = Set(), models: Map<Text, ModelTally> = Map(), shifted: Size = 0 }
+
+type ModelTally { tools_by_point: Map<Int, Set<Text>> = Map(), most: Size = 0 }
 
 fn Tally.add(edit self, day: [Comparison], direction: Direction) {
   for comparison in day {
     @compared.add(comparison.tool)
-    if comparison.went(direction) { @shifted.add(comparison.tool) }
+    if not comparison.went(direction) { continue }
+
+    edit of_model = @models.get_or_insert(comparison.model, ModelTally {})
+    for point in comparison.points_that_went(direction) {
+      edit tools = of_model.tools_by_point.get_or_insert(point, Set())
+      tools.add(comparison.tool)
+      if tools.size > of_model.most {
+        of_model.most += 1
+        @shifted += 1
+      }
+    }
   }
 }
 
-fn Tally.is_shift(self) -> Bool {
-  @shifted.size >= min_tools and @shifted.size * 3 >= @compared.size * 2
-}
+fn Tally.is_shift(self) -> Bool { @shifted >= min_tools and @shifted * 3 >= @compared.size * 2 }

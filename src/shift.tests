@@ -1,6 +1,4 @@
 import random
-import ./drift { Movement }
-import ./forecast { Trend }
 import ./samples { day }
 
 test "a tool departs only by more than its forecast and its uncertainty allow" {
@@ -16,11 +14,13 @@ test "a tool departs only by more than its forecast and its uncertainty allow" {
   expect departure(expected, span) == Departure { up, down }
 }
 
-fn seen(tool: Int, on_day: Int, went: Direction?) -> Comparison {
+fn seen(tool: Int, on_day: Int, went: Direction?, points: [Int] = [0]) -> Comparison {
   Comparison {
     tool: "{tool}",
+    model: "{tool % 3}",
     date: day(on_day),
-    departure: Departure { up: went == :up, down: went == :down },
+    up: if went == :up { copy points } else { [] },
+    down: if went == :down { copy points } else { [] },
   }
 }
 
@@ -45,6 +45,12 @@ test "one tool that's checked often isn't many tools, and nor are tools that dis
   expect find_shifts(List.filled_by(20, i => seen(i, i, Direction.all[i % 2]))).is_empty()
 }
 
+test "tools of one model have to agree on a point, and those of different models needn't" {
+  expect find_shifts(List.filled_by(5, i => seen(3 * i, 0, :up, [i]))).is_empty()
+  expect find_shifts(List.filled_by(5, i => seen(3 * i, 0, :up, [i, 9])))[0].tools_shifted == 5
+  expect find_shifts(List.filled_by(5, i => seen(i, 0, :up, [i % 3])))[0].tools_shifted == 5
+}
+
 test "a long shift is reported once, and a later one separately" {
   found = shifts_among(List.filled_by(30, i => i * 10) + List.filled(5, 500))
   expect found.map(it => (it.from, it.through, it.tools_shifted))
@@ -57,12 +63,17 @@ test "a day's shift stands out in a busy laboratory" {
     == [(:down, day(30), day(30))]
 }
 
+fn went_up(all: [Comparison], model: Str, point: Int) -> Int {
+  Set.of(all.filter(it => it.model == model and it.up.has(point)).map(it => it.tool)).size
+}
+
 // Says whether a date is in a shift by trying every pair of dates, as NOTES.md words the rule.
 fn is_in_shift(all: [Comparison], date: Date) -> Bool {
-  ends = all.filter(it => it.departure.up).map(it => it.date)
+  ends = all.filter(it => not it.up.is_empty()).map(it => it.date)
   ends.any(from => ends.any(through => {
     inside = all.filter(it => from <= it.date <= through)
-    shifted = Set.of(inside.filter(it => it.departure.up).map(it => it.tool)).size
+    shifted =
+      ["0", "1", "2"].sum(model => max(went_up(inside, model, 0), went_up(inside, model, 1)))
     compared = Set.of(inside.map(it => it.tool)).size
     from <= date <= through
       and time.days_between(from, through) < 90
@@ -73,11 +84,9 @@ fn is_in_shift(all: [Comparison], date: Date) -> Bool {
 
 test "the shifts are those that a plain search finds" (seed: u64) {
   var rng = random.new(seed)
+  choices: List<List<Int>> = [[], [], [0], [0], [1], [0, 1], [0, 1]]
   all = List
-    .filled_by(
-      30,
-      _ => seen(rng.below(15), rng.below(40) * 10, if rng.below(3) > 0 { :up } else { none }),
-    )
+    .filled_by(30, _ => seen(rng.below(15), rng.below(40) * 10, :up, choices[rng.below(7)]))
     .sorted_by(it => it.date)
   found = find_shifts(all)
   for it in all {
