@@ -4,6 +4,29 @@
 - **Does "never has its interval lengthened" mean for the rest of the tool's life?** It's taken to
   mean until the tool has earned it: a later pass may give one and a half times the span that it has
   just held for. Read strictly, one knock would cap a tool's interval for good.
+- **Should a withdrawal say whether the visit really happened?** It doesn't, and that errs both ways.
+  A withdrawn failure no longer counts, so its tool gets its longer interval back, and `do_not_use`
+  can become `in_service` until the visit is posted again. Yet its date counts as a possible
+  adjustment, so correcting a date by one day, or withdrawing a post to the wrong tool, loses that
+  span's drift for good. A failed tool may then keep an interval that the drift would have cut. If
+  staff said which kind of mistake it was, both could be avoided.
+- **Should a customer be told of a withdrawal?** Their certificate just leaves their list.
+- **Should a tool with no earlier forecast count towards a shift?** It doesn't, so a faulty standard
+  goes unnoticed while a model's first tools are having their second calibrations. They could be
+  compared with the model's other tools instead, though those may have met the same fault.
+- **Can different models' test points be matched up?** Nothing says which part of a standard a point
+  uses, so their departures are added together. A standard that serves many models, each with many
+  points and few tools, can then be reported through chance alone. Matching points by name would
+  stop that, but would miss a fault if they're named differently.
+- **Should a very short span be used for a forecast?** It is, and its uncertainty swamps it. If a
+  tool's only span is one day, its interval can fall from a year to days, and so can that of a new
+  tool that only has such a span to borrow. Leaving these out would need a least length.
+- **How is a manager removed, or a forgotten password reset?** Neither can be done, so a manager who
+  leaves keeps full access, and a customer who's locked out can't reach their tools. Allowing either
+  lets a manager take over or shut out someone else's account.
+- **Are `A-17` and `a-17 ` the same serial number?** Serial numbers and the names of standards and
+  models are compared exactly, so a tool that's registered under both has two histories. Ignoring
+  case and outer spaces would stop that, unless some maker's numbers differ only by case.
 - **Is a doubtful reading "out of tolerance"?** An error may be inside the tolerance while error plus
   uncertainty isn't. That reading doesn't pass, so the tool is treated as having arrived out of
   tolerance, which is the safer choice.
@@ -33,16 +56,16 @@
 ## Other rules
 **Accounts and registering**
 - Nobody signs up. A manager adds accounts, and can disable any but a manager's. A customer is one
-  account. There's no way yet to reset a forgotten password.
+  account.
 - Standards, models and tools can't be edited or removed. Standards' and models' names are unique,
   and so is a serial number within a customer and a model.
 - A model has 1 to 50 test points, each with a tolerance that's the same on both sides. Amounts go
-  up to a billion units, and intervals from 1 to 36,500 days.
+  up to a billion units, and intervals from 1 to 36,500 days. A request's body is at most 64 KiB.
 
 **Calibrations**
 - A calibration has one reading for each point. Its uncertainty applies both as found and as left.
 - A tool's calibrations are posted in order of date, at most one a day and 1,000 in all. The date may
-  be as late as tomorrow in UTC.
+  be as late as tomorrow in UTC, and as early as the year 0.
 - A *span* is the time between two of a tool's calibrations. `adjusted_between` says that the tool
   was or may have been adjusted elsewhere, and that span's drift is then unknown.
 - Only the latest calibration can be withdrawn, which restores the interval and status from before

@@ -114,13 +114,15 @@ can't panic.
 
 **Where the proofs stop**
 - They end at the functions that a handler calls. That it passes them the real caller and what was
-  posted, and sends what they return, is only tested.
+  posted, and sends what they return, is only tested. So is that a tool goes to the customer who was
+  named, and that a withdrawal takes the calibration that was named.
 - That a list is complete and in order is only tested, and so is that its pages and cursors say
   nothing of other customers. Timing isn't checked at all.
 - That the borrowed spans are the latest ones, and that none is passed over, is only tested against a
   plain search. The width of a forecast's range, how own and borrowed spans are blended, and whether
   the advice is any good are only tested too, on examples and simulated tools.
-- Finding shifts among the departures is only tested, against a plain search. So are accounts, the
-  staff's lists, simultaneous requests, and keeping calibrations through crashes and disk faults.
+- Finding shifts, and the points at which their tools departed, is only tested, against a plain
+  search. Nothing limits how often chance alone makes one. Accounts, the staff's lists, simultaneous
+  requests, and keeping calibrations through crashes and disk faults are only tested too.
 - The proofs about a whole history start from an empty store. Rows that an earlier release saved
   aren't checked again.
