@@ -195,6 +195,29 @@ fn Lab.calibrate_repaired(self, tool: Str, date: Str, as_found: Int, as_left: In
   @tess.post("{tool}/calibrations", body)
 }
 
+// Registers a tool of a new model with one point, so that it has no other tool to borrow from.
+// Returns the laboratory with that model, and the tool's path.
+fn Lab.add_gauge(self, model_name: Str) -> (Lab, Text) {
+  body = json.object()
+    .put("name", model_name)
+    .put("unit", "um")
+    .put("points", [model.TestPoint { name: "zero", tolerance: 100 }])
+    .put("interval_days", 365)
+    .put("max_interval_days", 1095)
+  lab = Lab { ..self, model: @tess.post("/models", body.finish()).text_at("id") }
+  tool = lab.add_tool("1")
+  (lab, tool)
+}
+
+data PostedReading is json.Json { point: Text, as_found: Int, as_left: Int, uncertainty: Int }
+
+// A gauge passes up to 90.
+fn Lab.calibrate_gauge(self, tool: Str, date: Str, as_found: Int, as_left: Int) -> Reply {
+  readings = [PostedReading { point: "zero", as_found, as_left, uncertainty: 10 }]
+  body = json.object().put("date", date).put("standard", @standard).put("readings", readings)
+  @tess.post("{tool}/calibrations", body.finish())
+}
+
 test "a certificate separates drift from adjustment, and recommends an interval" with scenarios {
   with_server(() => {
     lab = open_lab()
@@ -404,8 +427,10 @@ test "a history adds up wear and adjustment separately" with scenarios {
 
 // ## Withdrawals
 
-fn Lab.withdraw(self, tool: Str, posted: Reply) -> Reply {
-  body = json.object().put("calibration", posted.text_at("id")).put("reason", "a typing mistake")
+fn Lab.withdraw(self, tool: Str, posted: Reply, no_visit: Bool = false) -> Reply {
+  var body =
+    json.object().put("calibration", posted.text_at("id")).put("reason", "a typing mistake")
+  if no_visit { body = body.put("no_visit", true) }
   @tess.post("{tool}/withdrawals", body.finish())
 }
 
@@ -435,6 +460,35 @@ test "an adjustment at a withdrawn calibration isn't counted as drift" with scen
     _ = lab.calibrate(tool, "2026-01-01", -50, 0)
     _ = lab.calibrate(tool, "2027-01-01", 10, 0)
     expect lab.history(tool, "drift") == ["null", "null", "10"]
+  })
+}
+
+test "correcting a date keeps the tool's wear, if it wasn't here on the wrong one" with scenarios {
+  with_server(() => {
+    (lab, tool) = open_lab().add_gauge("Gauge")
+    _ = lab.calibrate_gauge(tool, "2025-01-01", 0, 0)
+    withdrawal = lab.withdraw(tool, lab.calibrate_gauge(tool, "2025-12-31", 400, 0), no_visit: true)
+    expect withdrawal.status() == 201 and withdrawal.json_at("no_visit") == "true"
+    expect lab.tess.get("{tool}/withdrawals").json_at("items.0") == withdrawal.body
+
+    corrected = lab.calibrate_gauge(tool, "2026-01-01", 400, 0)
+    expect corrected.json_at("readings.0.drift") == "400"
+    expect corrected.json_at("adjusted_between") == "false"
+    expect corrected.int_at("recommendation.interval_days") == 78
+    expect corrected.text_at("wrong_period.likely_from") == "2025-03-24"
+  })
+}
+
+test "a withdrawal that doesn't say so is taken for a real visit" with scenarios {
+  with_server(() => {
+    (lab, tool) = open_lab().add_gauge("Gauge")
+    _ = lab.calibrate_gauge(tool, "2025-01-01", 0, 0)
+    _ = lab.withdraw(tool, lab.calibrate_gauge(tool, "2025-12-31", 400, 0))
+
+    next = lab.calibrate_gauge(tool, "2026-01-01", 400, 0)
+    expect next.json_at("readings.0.drift") == "null" and next.json_at("adjusted_between") == "true"
+    expect next.int_at("recommendation.interval_days") == 365
+    expect lab.tess.get("{tool}/withdrawals").json_at("items.0.no_visit") == "false"
   })
 }
 
@@ -646,8 +700,6 @@ fn Lab.with_five_points(self, name: Str) -> Lab {
     .put("max_interval_days", 1000)
   Lab { ..self, model: @tess.post("/models", body.finish()).text_at("id") }
 }
-
-data PostedReading is json.Json { point: Text, as_found: Int, as_left: Int, uncertainty: Int }
 
 // Adds a tool that holds still for a year, and then moves by these amounts at its five points.
 fn Lab.add_moved_tool(self, serial: Str, moves: [Int]) {
