@@ -115,18 +115,25 @@ fn certificates(state: State, tool: VisibleTool, wanted: Wanted) -> Listing<Cert
   Listing { items: page.items.map(it => certificate.of(its_model, it)), next: page.next }
 }
 
-data NewWithdrawal is Json { calibration: Text, reason: Reason }
-data WithdrawalView is Json { reason: Text, by: Text, at: Moment, calibration: Certificate }
+data NewWithdrawal is Json { calibration: Text, reason: Reason, no_visit: Bool = false }
+
+data WithdrawalView is Json {
+  reason: Text,
+  no_visit: Bool,
+  by: Text,
+  at: Moment,
+  calibration: Certificate,
+}
 
 fn withdrawal_view(its_model: Model, withdrawal: Withdrawal) -> WithdrawalView {
-  Withdrawal { reason, by, at, calibration } = withdrawal
-  WithdrawalView { reason, by, at, calibration: certificate.of(its_model, calibration) }
+  Withdrawal { reason, no_visit, by, at, calibration } = withdrawal
+  WithdrawalView { reason, no_visit, by, at, calibration: certificate.of(its_model, calibration) }
 }
 
 fn withdraw(caller: Staff<Text>, request: Request, id: Str, new: NewWithdrawal) -> Response {
   database.write(request, caller, (state, tx) => {
     its_model = state.model_of(state.tool_for(http.caller_of_staff(caller), id))
-    withdrawal = state.withdraw(tx, id, new.calibration, new.reason)
+    withdrawal = state.withdraw(tx, id, new.calibration, new.reason, new.no_visit)
     Created(withdrawal_view(its_model, withdrawal)).respond()
   })
 }

@@ -531,11 +531,23 @@ table Level | units: Int {
 
 // How many days after the tool's latest calibration a visit is.
 type Gap = Int where -1 <= it <= 3
-type Action = post(Gap, Level, Level) | post_repaired(Gap, Level, Level) | withdraw | crash
+
+type Action =
+  | post(Gap, Level, Level)
+  | post_repaired(Gap, Level, Level)
+  | withdraw
+  | withdraw_no_visit
+  | crash
+
 type Actions = List<Action> where it.size <= 12
 
 data PlainVisit { on_day: Int, as_left: Int, drift: Int?, interval_days: Int, reply: Reply }
-data PlainTool { visits: List<PlainVisit> = [], withdrawn_days: List<Int> = [] }
+
+data PlainTool {
+  visits: List<PlainVisit> = [],
+  withdrawn_visits: List<PlainVisit> = [],  // These really happened.
+  withdrawal_count: Int = 0,
+}
 
 fn PlainTool.post(
   edit self,
@@ -561,7 +573,7 @@ fn PlainTool.post(
 
   drift: Int? = if last is some(it)
       and not is_repaired
-      and not @withdrawn_days.any(other => it.on_day < other < on_day) {
+      and not @withdrawn_visits.any(other => it.on_day < other.on_day < on_day) {
     found - it.as_left
   } else {
     none
@@ -596,9 +608,10 @@ fn check_against_plain_list(actions: [Action]) {
     match action {
       :post(gap, found, left) => plain.post(lab, tool, gap, found.units, left.units, false)
       :post_repaired(gap, found, left) => plain.post(lab, tool, gap, found.units, left.units, true)
-      :withdraw => if plain.visits.pop() is some(last) {
-        expect lab.withdraw(tool, last.reply).status() == 201
-        plain.withdrawn_days.push(last.on_day)
+      :withdraw | :withdraw_no_visit => if plain.visits.pop() is some(last) {
+        expect lab.withdraw(tool, last.reply, action is :withdraw_no_visit).status() == 201
+        plain.withdrawal_count += 1
+        if action is :withdraw { plain.withdrawn_visits.push(last) }
       }
       :crash => {
         kill()
@@ -611,7 +624,7 @@ fn check_against_plain_list(actions: [Action]) {
     expect (shown.text_at("status") == "do_not_use") == (last is some(it) and it.as_left.abs() > 95)
     expect lab.all_certificates(tool) == plain.visits.reversed().map(it => it.reply.body)
     expect lab.history(tool, "drift") == plain.visits.map(it => json.encode(it.drift))
-    expect lab.tess.get("{tool}/withdrawals").int_at("items.size") == plain.withdrawn_days.size
+    expect lab.tess.get("{tool}/withdrawals").int_at("items.size") == plain.withdrawal_count
   }
 }
 
@@ -636,6 +649,49 @@ test "so does one with withdrawals inside a span, at its ends and after it" with
     step,
     step,
   ]))
+}
+
+// How many times 40 days it is after the tool's latest calibration, and how it was found and left.
+type Posting = (Periods, Level, Level)
+type Periods = Int where 1 <= it <= 4
+data Round { mistakes: List<Posting> where it.size <= 2, real: Posting, is_withdrawn: Bool }
+type Rounds = List<Round> where it.size <= 6
+
+test "what's withdrawn as no visit makes no difference to any later certificate" (rounds: Rounds)
+    with scenarios {
+  with_server(() => {
+    lab = open_lab()
+    (tool, twin) = (lab.add_gauge("Mistaken").1, lab.add_gauge("Twin").1)
+    var last_day = 0
+    for round in rounds {
+      var mistaken_day = last_day, posted = List<Reply>()
+      for (gap, found, left) in round.mistakes {
+        mistaken_day += 40 * gap
+        posted.push(
+          lab.calibrate_gauge(tool, "{samples.day(mistaken_day)}", found.units, left.units)
+        )
+      }
+
+      for it in reverse posted {
+        expect lab.withdraw(tool, it, no_visit: true).status() == 201
+      }
+
+      (gap, found, left) = round.real
+      date = "{samples.day(last_day + 40 * gap)}"
+      made = lab.calibrate_gauge(tool, date, found.units, left.units)
+      expected = lab.calibrate_gauge(twin, date, found.units, left.units)
+      for field in ["adjusted_between", "readings", "recommendation", "wrong_period"] {
+        expect made.json_at(field) == expected.json_at(field)
+      }
+
+      if round.is_withdrawn {
+        expect lab.withdraw(tool, made).status() == 201
+        expect lab.withdraw(twin, expected).status() == 201
+      } else {
+        last_day += 40 * gap
+      }
+    }
+  })
 }
 
 // ## Shifts

@@ -32,8 +32,7 @@ pub fn State.add_calibration(
   claim if succeeds {
     result.visit.adjusted_between
       == (posted.adjusted_between
-        or (previous is some(last)
-          and @was_withdrawn_between(tool_id, last.visit.date, posted.date)))
+        or (previous is some(last) and @had_withdrawn_visit(tool_id, last.visit.date, posted.date)))
   }
 
   // A calibration that's in order is never refused.
@@ -61,8 +60,7 @@ pub fn State.add_calibration(
   }
 
   // A withdrawn visit may really have happened, and whatever was adjusted at it is now unrecorded.
-  skips_a_visit =
-    last_visit is some(last) and @has_withdrawal_between(tool_id, last.date, posted.date)
+  skips_a_visit = last_visit is some(last) and @skips_visit(tool_id, last.date, posted.date)
   visit = Visit { ..posted, adjusted_between: posted.adjusted_between or skips_a_visit }
 
   calibration = Calibration {
@@ -81,20 +79,35 @@ pub fn State.add_calibration(
 }
 
 // Only the latest calibration can be withdrawn, since each was assessed against the one before.
-pub fn State.withdraw(edit self, tx: Tx, tool_id: Str, id: Str, reason: Reason) -> Withdrawal {
+pub fn State.withdraw(
+  edit self,
+  tx: Tx,
+  tool_id: Str,
+  id: Str,
+  reason: Reason,
+  no_visit: Bool,
+) -> Withdrawal {
+  // The calibration that was named is kept as a withdrawal, with what was said of it.
+  claim if succeeds {
+    result.calibration.id == id
+      and old @last_saved(tool_id) == result.calibration
+      and result.no_visit == no_visit
+      and @withdrawals.row((tool_id, result.calibration.visit.date, id)) == result
+  }
+
   calibration = error.found(@latest(tool_id))
   if calibration.id != id {
     fail error.conflict("only a tool's latest calibration can be withdrawn", code: "not_latest")
   }
 
-  withdrawal = Withdrawal { calibration, reason, by: tx.user_id, at: tx.now }
+  withdrawal = Withdrawal { calibration, reason, by: tx.user_id, at: tx.now, no_visit }
   @withdrawals.insert((tool_id, calibration.visit.date, id), withdrawal)
   @calibrations.remove((tool_id, @calibrations.count_under(tool_id)))
   withdrawal
 }
 
-fn State.has_withdrawal_between(self, tool_id: Str, after: Date, before: Date) -> Bool {
-  claim result == @was_withdrawn_between(tool_id, after, before)
+fn State.skips_visit(self, tool_id: Str, after: Date, before: Date) -> Bool {
+  claim result == @had_withdrawn_visit(tool_id, after, before)
 
   // A tool has few withdrawals, and a proof can't follow a range of keys that's cut by dates.
   @withdrawals.keys_in(:under(tool_id)).any(((_, date, _)) => after < date < before)

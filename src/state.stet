@@ -87,7 +87,14 @@ pub type Reason = Text
   where not it.is_blank() and it.char_count() <= 1000, "must be 1 to 1,000 characters"
 
 // A calibration that was posted by mistake. It's no longer part of its tool's history.
-pub data Withdrawal { calibration: Calibration, reason: Reason, by: Text, at: Moment }
+pub data Withdrawal {
+  calibration: Calibration,
+  reason: Reason,
+  by: Text,
+  at: Moment,
+  // The tool wasn't here on that date. Otherwise the visit is taken to have really happened.
+  no_visit: Bool = false,
+}
 
 // A tool's id, and the calibration's date and id.
 type WithdrawalKey = (Text, Date, Text)
@@ -182,7 +189,7 @@ pub State is saved_state.Stored {
       span = new.assessment.span else return true
       before.latest(tool_id) is some(last)
         and is_only_wear(span, last.visit, new.visit)
-        and not before.has_withdrawal_between(tool_id, last.visit.date, new.visit.date)
+        and not before.skips_visit(tool_id, last.visit.date, new.visit.date)
     })
 
     kept_only_wear = tx.keeps_rule("an adjustment is never counted as drift", only_wear)

@@ -65,9 +65,9 @@ test "what is registered never changes" {
   }) == rule
 }
 
-fn withdraw_latest(edit state: State) {
+fn withdraw_latest(edit state: State, no_visit: Bool = false) {
   id = state.latest("tool")?.id else panic("the sample has a calibration")
-  _ = state.withdraw(saved_state.fake_tx("tess", Moment.epoch()), "tool", id, "a mistake")
+  _ = state.withdraw(saved_state.fake_tx("tess", Moment.epoch()), "tool", id, "a mistake", no_visit)
 }
 
 test "a calibration is never lost or rewritten" {
@@ -108,7 +108,7 @@ test "a record names whoever made it" {
 
   expect broken_rule(:technician, state => {
     id = state.latest("tool")?.id else panic("the sample has a calibration")
-    _ = state.withdraw(saved_state.fake_tx("boss", Moment.epoch()), "tool", id, "a mistake")
+    _ = state.withdraw(saved_state.fake_tx("boss", Moment.epoch()), "tool", id, "a mistake", false)
   }) == rule
 }
 
@@ -182,10 +182,17 @@ test "an adjustment is never counted as drift" {
 }
 
 test "nor is an adjustment at a withdrawn visit" {
-  (withdrawn_on, is_inside) = each((1, true), (99, true), (100, false), (101, false))
+  (withdrawn_on, no_visit, is_inside) = each(
+    (1, false, true),
+    (99, false, true),
+    (100, false, false),
+    (101, false, false),
+    (50, true, false),
+  )
+
   var before = sample_state(), tx = saved_state.fake_tx("tess", Moment.epoch())
   _ = before.add_calibration(edit tx, "tool", "blocks", visit(withdrawn_on, 20, -60))
-  withdraw_latest(edit before)
+  withdraw_latest(edit before, no_visit)
 
   var after = copy before
   add_tampered(edit after, 30, it => {
@@ -247,7 +254,7 @@ fn busy_state(seed: u64, tool_count: Int) -> State {
       }
 
       added = state.add_calibration(edit tx, id, "blocks", posted)
-      if rng.below(10) == 0 { _ = state.withdraw(tx, id, added.id, "a mistake") }
+      if rng.below(10) == 0 { _ = state.withdraw(tx, id, added.id, "a mistake", false) }
     }
   }
 

@@ -31,10 +31,13 @@ pub spec fn State.is_saved_for(self, tool_id: Str, calibration: Calibration) -> 
   }
 }
 
-pub spec fn State.was_withdrawn_between(self, tool_id: Str, after: Date, before: Date) -> Bool {
+// Whether the tool was here between these dates, for a calibration that has been withdrawn.
+pub spec fn State.had_withdrawn_visit(self, tool_id: Str, after: Date, before: Date) -> Bool {
   any date: Date {
     any id: Text {
-      after < date < before and @withdrawals.row((tool_id, date, id)) is not none
+      after < date < before
+        and @withdrawals.row((tool_id, date, id)) is some(it)
+        and not it.no_visit
     }
   }
 }
@@ -83,7 +86,7 @@ spec fn State.has_true_spans(self) -> Bool {
         if number > 1 and @saved(tool_id, number - 1) is some(earlier) {
           drift.is_span_of(later.assessment.span, earlier.visit, later.visit)
             and (later.visit.adjusted_between
-              or not @was_withdrawn_between(tool_id, earlier.visit.date, later.visit.date))
+              or not @had_withdrawn_visit(tool_id, earlier.visit.date, later.visit.date))
         } else {
           later.assessment.span is none
         }
@@ -120,7 +123,7 @@ proof fn adding_keeps_valid(before: State, after: State, tool_id: Str, new: Cali
     last.visit.date < new.visit.date
       and drift.is_span_of(new.assessment.span, last.visit, new.visit)
       and (new.visit.adjusted_between
-        or not before.was_withdrawn_between(tool_id, last.visit.date, new.visit.date))
+        or not before.had_withdrawn_visit(tool_id, last.visit.date, new.visit.date))
       and (arrived_in_tolerance(new.visit.readings)
         or new.assessment.interval.days <= last.assessment.interval.days)
   } else {
