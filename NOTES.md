@@ -4,12 +4,6 @@
 - **Does "never has its interval lengthened" mean for the rest of the tool's life?** It's taken to
   mean until the tool has earned it: a later pass may give one and a half times the span that it has
   just held for. Read strictly, one knock would cap a tool's interval for good.
-- **Should a withdrawal say whether the visit really happened?** It doesn't, and that errs both ways.
-  A withdrawn failure no longer counts, so its tool gets its longer interval back, and `do_not_use`
-  can become `in_service` until the visit is posted again. Yet its date counts as a possible
-  adjustment, so correcting a date by one day, or withdrawing a post to the wrong tool, loses that
-  span's drift for good. A failed tool may then keep an interval that the drift would have cut. If
-  staff said which kind of mistake it was, both could be avoided.
 - **Should a customer be told of a withdrawal?** Their certificate just leaves their list.
 - **Should a tool with no earlier forecast count towards a shift?** It doesn't, so a faulty standard
   goes unnoticed while a model's first tools are having their second calibrations. They could be
@@ -52,6 +46,7 @@
 7. A calibration that was accepted is never lost or rewritten.
 8. A tool's calibrations have no gaps, are in order of date, and use its own model's tolerances.
 9. Drift that can be known is never left out.
+10. A calibration withdrawn as `no_visit` makes no difference to any later certificate of that tool.
 
 ## Other rules
 **Accounts and registering**
@@ -69,8 +64,9 @@
 - A *span* is the time between two of a tool's calibrations. `adjusted_between` says that the tool
   was or may have been adjusted elsewhere, and that span's drift is then unknown.
 - Only the latest calibration can be withdrawn, which restores the interval and status from before
-  it. A span with a withdrawn date inside it counts as `adjusted_between`. Other tools' certificates
-  that borrowed from a withdrawn calibration stay as they are.
+  it. Other tools' certificates that borrowed from a withdrawn calibration stay as they are.
+- A withdrawal with `no_visit` says that the tool wasn't here on that date. Any other is a *withdrawn
+  visit*, and a span with one inside it counts as `adjusted_between`.
 - A tool is `uncalibrated`, `in_service` through its due date in UTC, `overdue`, or `do_not_use`.
 
 **Forecasts**

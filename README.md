@@ -55,8 +55,8 @@ Staff are technicians and managers. An owner is the customer whose tool it is.
 | `POST /tools/:id/calibrations` | staff | `date`, `standard`, `readings`, and optionally `adjusted_between` |
 | `GET /tools/:id/calibrations` | owner, staff | Certificates, latest first, with `recommendation` and `wrong_period` |
 | `GET /tools/:id/drift` | owner, staff | Each point's history, with running totals of drift and adjustment |
-| `POST /tools/:id/withdrawals` | staff | The latest `calibration`'s id, and a `reason` |
-| `GET /tools/:id/withdrawals` | staff | What was withdrawn, by whom and why |
+| `POST /tools/:id/withdrawals` | staff | The latest `calibration`'s id, a `reason`, and `no_visit` if the tool wasn't here on that date |
+| `GET /tools/:id/withdrawals` | staff | What was withdrawn, by whom and why, with `no_visit` |
 | `GET /shifts` | staff | Suspect standards, among calibrations dated `?from=` to `?through=` |
 | `GET /standards/:id/calibrations` | staff | What was measured against it, `?from=` to `?through=` |
 | `GET /healthz` | anyone | |
@@ -75,7 +75,7 @@ can't panic.
   that's taken as its latest really is.
 - **Drift.** It's the change from how the tool last left to how it arrived. Every calibration after
   the first has it, unless it's marked `adjusted_between`. One with a withdrawn visit inside its span
-  is always marked.
+  is always marked. A withdrawal with `no_visit` isn't such a visit, and never causes that mark.
 - **Intervals.** A calibration that arrived out of tolerance never has a longer interval than the
   tool had before it. A later one can't lengthen it past what the latest failure gave, except to
   at most one and a half times the span that has just ended. A withdrawn failure doesn't count.
@@ -115,7 +115,9 @@ can't panic.
 **Where the proofs stop**
 - They end at the functions that a handler calls. That it passes them the real caller and what was
   posted, and sends what they return, is only tested. So is that a tool goes to the customer who was
-  named, and that a withdrawal takes the calibration that was named.
+  named.
+- That a calibration withdrawn as `no_visit` changes nothing else on a later certificate is only
+  tested, against a twin tool without the mistake.
 - That a list is complete and in order is only tested, and so is that its pages and cursors say
   nothing of other customers. Timing isn't checked at all.
 - That the borrowed spans are the latest ones, and that none is passed over, is only tested against a

@@ -59,7 +59,7 @@ pub fn State.add_calibration(
     fail error.conflict("the tool has too many calibrations", code: "history_full")
   }
 
-  // A withdrawn visit may really have happened, and whatever was adjusted at it is now unrecorded.
+  // Whatever was adjusted at a withdrawn visit is now unrecorded.
   skips_a_visit = last_visit is some(last) and @skips_visit(tool_id, last.date, posted.date)
   visit = Visit { ..posted, adjusted_between: posted.adjusted_between or skips_a_visit }
 
@@ -110,5 +110,6 @@ fn State.skips_visit(self, tool_id: Str, after: Date, before: Date) -> Bool {
   claim result == @had_withdrawn_visit(tool_id, after, before)
 
   // A tool has few withdrawals, and a proof can't follow a range of keys that's cut by dates.
-  @withdrawals.keys_in(:under(tool_id)).any(((_, date, _)) => after < date < before)
+  @withdrawals.keys_in(:under(tool_id))
+    .any(key => after < key.1 < before and @withdrawals.read(key, it => it.no_visit) == false)
 }
