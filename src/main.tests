@@ -492,6 +492,54 @@ test "a withdrawal that doesn't say so is taken for a real visit" with scenarios
   })
 }
 
+// The status and the due date that its owner sees, which are the same alone and in the list.
+fn Lab.fitness(self, tool: Str) -> Text {
+  shown = @owner.get(tool)
+  expect @owner.get("/tools").contains(shown.body)
+  "{shown.text_at("status")} {shown.json_at("due").trim_chars("\"")}"
+}
+
+test "a withdrawal doesn't put a tool that left out of tolerance back in service" with scenarios {
+  with_server(() => {
+    // Today is 2027-03-01.
+    (lab, tool) = open_lab().add_gauge("Gauge")
+    _ = lab.calibrate_gauge(tool, "2027-01-30", 0, 0)
+    _ = lab.withdraw(tool, lab.calibrate_gauge(tool, "2027-03-01", 400, 400))
+    expect lab.fitness(tool) == "do_not_use null"
+
+    kill()
+    start([])
+    expect lab.fitness(tool) == "do_not_use null"
+    expect lab.calibrate_gauge(tool, "2027-02-28", 0, 0).status() == 201
+    expect lab.fitness(tool) == "do_not_use null"
+    expect lab.calibrate_gauge(tool, "2027-03-01", 0, 0).status() == 201
+    expect lab.fitness(tool) == "in_service 2028-02-29"
+  })
+}
+
+test "unless the tool wasn't here on that date" with scenarios {
+  with_server(() => {
+    (lab, tool) = open_lab().add_gauge("Gauge")
+    _ = lab.calibrate_gauge(tool, "2027-01-30", 0, 0)
+    _ = lab.withdraw(tool, lab.calibrate_gauge(tool, "2027-03-01", 400, 400), no_visit: true)
+    expect lab.fitness(tool) == "in_service 2028-01-30"
+  })
+}
+
+test "nor does withdrawing its only calibration, or the one that cleared it" with scenarios {
+  with_server(() => {
+    (lab, tool) = open_lab().add_gauge("Gauge")
+    other = lab.add_tool("2")
+    _ = lab.withdraw(tool, lab.calibrate_gauge(tool, "2027-01-30", 400, 400))
+    expect lab.fitness(tool) == "do_not_use null" and lab.fitness(other) == "uncalibrated null"
+
+    cleared = lab.calibrate_gauge(tool, each("2027-01-30", "2027-02-10"), 0, 0)
+    expect lab.fitness(tool).starts_with("in_service")
+    expect lab.withdraw(tool, cleared, no_visit: each(true, false)).status() == 201
+    expect lab.fitness(tool) == "do_not_use null"
+  })
+}
+
 test "a withdrawal and the next calibration at once leave no drift from the withdrawn one"
     with scenarios {
   with_server(() => {
