@@ -669,7 +669,12 @@ fn check_against_plain_list(actions: [Action]) {
 
     (last, shown) = (plain.visits.last(), lab.owner.get(tool))
     expect shown.int_at("interval_days") == (last?.interval_days else 365)
-    expect (shown.text_at("status") == "do_not_use") == (last is some(it) and it.as_left.abs() > 95)
+    is_unfit = (last is some(it) and it.as_left.abs() > 95) or plain.withdrawn_visits.any(gone => {
+      gone.as_left.abs() > 95 and plain.visits.all(kept => kept.on_day < gone.on_day)
+    })
+
+    expect (shown.text_at("status") == "do_not_use") == is_unfit
+    expect (shown.json_at("due") == "null") == (is_unfit or last is none)
     expect lab.all_certificates(tool) == plain.visits.reversed().map(it => it.reply.body)
     expect lab.history(tool, "drift") == plain.visits.map(it => json.encode(it.drift))
     expect lab.tess.get("{tool}/withdrawals").int_at("items.size") == plain.withdrawal_count

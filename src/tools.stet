@@ -68,24 +68,25 @@ fn view_of(visible: VisibleTool, its_model: Model, standing: Standing, now: Mome
 // Whether this is how the tool stands today, going by its own saved rows.
 spec fn ToolView.shows(self, state: State, id: Str, today: Date) -> Bool {
   tool = state.registered(id) else return false
+  is_barred = state.has_unfit_withdrawal(id)
   @id == id
     and @customer == tool.customer
     and @model == tool.model
     and @serial == tool.serial
     and match state.last_saved(id) {
-      some(latest) => @follows_from(latest, today)
-      none => @status is :uncalibrated
+      some(latest) => @follows_from(latest, is_barred, today)
+      none => @status == (if is_barred { :do_not_use } else { :uncalibrated })
         and @interval_days == tool.first_interval_days
         and @last_calibrated is none
         and @due is none
     }
 }
 
-spec fn ToolView.follows_from(self, latest: Calibration, today: Date) -> Bool {
+spec fn ToolView.follows_from(self, latest: Calibration, is_barred: Bool, today: Date) -> Bool {
   is_fit = every it in latest.visit.readings { it.as_left.abs() + it.uncertainty <= it.tolerance }
   @last_calibrated == latest.visit.date
     and @interval_days == latest.assessment.interval.days
-    and if is_fit {
+    and if is_fit and not is_barred {
       @due is some(due)
         and time.days_between(latest.visit.date, due) == @interval_days
         and @status == if today <= due { :in_service } else { :overdue }
@@ -145,6 +146,18 @@ fn show(caller: SignedIn<Text>, request: Request, id: Str) -> ToolView {
 pub fn reply(state: State, caller: SignedIn<Text>, id: Str, now: Moment) -> ToolView {
   claim if succeeds { result.shows(state, id, time.date(now)) }
   claim if succeeds { caller.role >= 1 or result.customer == caller.id }
+
+  // Once a tool has left out of tolerance, it isn't to be used until a calibration says so.
+  claim if succeeds and state.is_valid() {
+    every date: Date {
+      if state.left_unfit_on(id, date) {
+        (result.status is :do_not_use and result.due is none)
+          or (state.last_saved(id) is some(it)
+            and date <= it.visit.date
+            and reading.left_in_tolerance(it.visit.readings))
+      }
+    }
+  }
 
   view(state, state.tool_for(caller, id), now)
 }

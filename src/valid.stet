@@ -42,6 +42,31 @@ pub spec fn State.had_withdrawn_visit(self, tool_id: Str, after: Date, before: D
   }
 }
 
+// Whether the tool really left out of tolerance on this date, even if that has been withdrawn.
+pub spec fn State.left_unfit_on(self, tool_id: Str, date: Date) -> Bool {
+  @withdrew_unfit_on(tool_id, date) or any number: Int {
+    @saved(tool_id, number) is some(it)
+      and it.visit.date == date
+      and not left_in_tolerance(it.visit.readings)
+  }
+}
+
+spec fn State.withdrew_unfit_on(self, tool_id: Str, date: Date) -> Bool {
+  any id: Text {
+    @withdrawals.row((tool_id, date, id)) is some(it)
+      and not it.no_visit
+      and not left_in_tolerance(it.calibration.visit.readings)
+  }
+}
+
+// Whether the tool left out of tolerance at a withdrawn visit that's after all of its calibrations.
+pub spec fn State.has_unfit_withdrawal(self, tool_id: Str) -> Bool {
+  any date: Date {
+    @withdrew_unfit_on(tool_id, date)
+      and if @last_saved(tool_id) is some(last) { last.visit.date < date }
+  }
+}
+
 // Whether two states have the same models, and the same tools and calibrations for this customer.
 // Anything else may differ, including which other tools exist.
 pub spec fn State.agrees_for(self, other: State, customer: Str) -> Bool {
