@@ -39,7 +39,8 @@
    units.
 3. A tool that arrived out of tolerance never has its interval lengthened, then or by a later
    calibration, until it has earned a longer one by holding in use.
-4. A tool that left out of tolerance is never shown as fit for use.
+4. A tool that really left out of tolerance is never shown as fit for use until a calibration of
+   that date or later says so.
 5. A customer sees only their own tools. Other customers' tools reach them only through what a
    forecast borrows, and the intervals that follow from it.
 6. Only the laboratory's staff record anything, and a calibration or withdrawal names who made it.
@@ -63,11 +64,14 @@
   be as late as tomorrow in UTC, and as early as the year 0.
 - A *span* is the time between two of a tool's calibrations. `adjusted_between` says that the tool
   was or may have been adjusted elsewhere, and that span's drift is then unknown.
-- Only the latest calibration can be withdrawn, which restores the interval and status from before
-  it. Other tools' certificates that borrowed from a withdrawn calibration stay as they are.
+- Only the latest calibration can be withdrawn, which restores the interval from before it. Other
+  tools' certificates that borrowed from a withdrawn calibration stay as they are.
 - A withdrawal with `no_visit` says that the tool wasn't here on that date. Any other is a *withdrawn
   visit*, and a span with one inside it counts as `adjusted_between`.
 - A tool is `uncalibrated`, `in_service` through its due date in UTC, `overdue`, or `do_not_use`.
+- It's `do_not_use`, with no due date, if its latest calibration left it out of tolerance, or if a
+  withdrawn visit did and is dated after every calibration that it still has, if any. Its
+  `last_calibrated` and its earlier certificates, with their own due dates, don't show that visit.
 
 **Forecasts**
 - A point's likely rate is its total drift over the total time, in the tool's latest 8 spans. The

@@ -102,8 +102,9 @@ can't panic.
 - **Certificates.** Each one that's listed shows a saved calibration of that tool: its readings,
   drift, adjustment, forecast, interval, due date and wrong period. Its two overall verdicts pass
   exactly when every point does.
-- **Fitness.** A tool's status, interval and due date follow from its latest calibration. If that
-  left out of tolerance, it has no due date and is `do_not_use`.
+- **Fitness.** A tool's status, interval and due date follow from its latest calibration. It has no
+  due date and is `do_not_use` just when that, or a withdrawn visit that's dated after it, left it
+  out of tolerance. So it stays that way until a calibration of that date or later passes it.
 - **Drift histories.** Each point has all of the tool's visits, in order, with the right running
   totals. Where no span's drift is unknown, the two totals make up the tool's whole change.
 - **Privacy.** Other customers' tools make no difference to the reply or the refusal from

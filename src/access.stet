@@ -61,7 +61,16 @@ pub fn State.model_of(self, visible: VisibleTool) -> Model {
 }
 
 // Where a tool stands now. A tool that's never been calibrated has no `latest`.
-pub data Standing { interval_days: IntervalDays, latest: Calibration? }
+pub data Standing {
+  interval_days: IntervalDays,
+  latest: Calibration?,
+  // It has since left out of tolerance, at a visit that was withdrawn.
+  is_barred: Bool,
+}
+
+pub fn Standing.due(self) -> Date? {
+  if @is_barred { none } else { @latest?.due() }
+}
 
 pub fn State.standing_of(self, visible: VisibleTool) -> Standing {
   claim identical(result.latest, @last_saved(visible.id))
@@ -70,9 +79,13 @@ pub fn State.standing_of(self, visible: VisibleTool) -> Standing {
     none => @registered(visible.id)?.first_interval_days == result.interval_days
   }
 
+  claim result.is_barred == @has_unfit_withdrawal(visible.id)
+
+  latest = @latest(visible.id)
   Standing {
     interval_days: @interval_of(visible.id) else panic("a tool is never removed"),
-    latest: @latest(visible.id),
+    is_barred: @has_unfit_withdrawal_after(visible.id, latest?.visit.date),
+    latest,
   }
 }
 

@@ -113,3 +113,19 @@ fn State.skips_visit(self, tool_id: Str, after: Date, before: Date) -> Bool {
   @withdrawals.keys_in(:under(tool_id))
     .any(key => after < key.1 < before and @withdrawals.read(key, it => it.no_visit) == false)
 }
+
+// With no date, any of the tool's withdrawals counts.
+fn State.has_unfit_withdrawal_after(self, tool_id: Str, after: Date?) -> Bool {
+  claim result == any date: Date {
+    @withdrew_unfit_on(tool_id, date) and if after is some(it) { it < date }
+  }
+
+  @withdrawals.keys_in(:under(tool_id)).any(key => {
+    if after is some(last) and key.1 <= last { return false }
+    @withdrawals.read(key, it => it.left_unfit()) == true
+  })
+}
+
+fn Withdrawal.left_unfit(self) -> Bool {
+  not @no_visit and not left_in_tolerance(@calibration.visit.readings)
+}

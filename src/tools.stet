@@ -17,12 +17,14 @@ pub fn add_routes(edit router: http.Router<Text>) {
 
 pub type Status = uncalibrated | in_service | overdue | do_not_use
 
-fn status(latest: Calibration?, today: Date) -> Status {
+fn status(standing: Standing, today: Date) -> Status {
   claim (result is :do_not_use)
-    == (latest is some(it) and not reading.left_in_tolerance(it.visit.readings))
-  claim (result is :in_service) == (latest?.due() is some(due) and today <= due)
+    == (standing.is_barred
+      or (standing.latest is some(it) and not reading.left_in_tolerance(it.visit.readings)))
+  claim (result is :in_service) == (standing.due() is some(due) and today <= due)
 
-  calibration = latest else return :uncalibrated
+  if standing.is_barred { return :do_not_use }
+  calibration = standing.latest else return :uncalibrated
   due = calibration.due() else return :do_not_use
   if today <= due { :in_service } else { :overdue }
 }
@@ -58,10 +60,10 @@ fn view_of(visible: VisibleTool, its_model: Model, standing: Standing, now: Mome
     model,
     model_name: its_model.name,
     serial,
-    status: status(standing.latest, time.date(now)),
+    status: status(standing, time.date(now)),
     interval_days: standing.interval_days,
     last_calibrated: standing.latest?.visit.date,
-    due: standing.latest?.due(),
+    due: standing.due(),
   }
 }
 

@@ -67,14 +67,17 @@ pub spec fn State.has_unfit_withdrawal(self, tool_id: Str) -> Bool {
   }
 }
 
-// Whether two states have the same models, and the same tools and calibrations for this customer.
-// Anything else may differ, including which other tools exist.
+// Whether two states have the same models, and the same tools, calibrations and withdrawals for
+// this customer. Anything else may differ, including which other tools exist.
 pub spec fn State.agrees_for(self, other: State, customer: Str) -> Bool {
   identical(@models, other.models) and every id: Text {
     if @registered(id)?.customer == customer or other.registered(id)?.customer == customer {
       identical(@registered(id), other.registered(id))
         and @saved_count(id) == other.saved_count(id)
         and every number: Int { identical(@saved(id, number), other.saved(id, number)) }
+        and every key: WithdrawalKey {
+          if key.0 == id { identical(@withdrawals.row(key), other.withdrawals.row(key)) }
+        }
     }
   }
 }
