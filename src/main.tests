@@ -287,6 +287,48 @@ test "a new tool borrows one span from each tool of its model, and none from the
   })
 }
 
+test "a quick recheck that shows no wear cuts neither its tool's interval nor the next tool's"
+    with scenarios {
+  with_server(() => {
+    (lab, tool) = open_lab().add_gauge("Gauge")
+    _ = lab.calibrate_gauge(tool, "2025-01-01", 0, 0)
+    again = lab.calibrate_gauge(tool, "2025-01-02", 0, 0)
+    expect again.int_at("recommendation.interval_days") == 365
+    expect again.text_at("recommendation.limited_by") == "no_history"
+    expect again.int_at("recommendation.own_spans") == 0
+    expect again.json_at("readings.0.forecast_per_year") == "null"
+    expect again.json_at("readings.0.drift") == "0" and lab.history(tool, "drift") == ["null", "0"]
+
+    new = lab.calibrate_gauge(lab.add_tool("2"), "2025-06-01", 0, 0)
+    expect new.int_at("recommendation.borrowed_tools") == 0
+    expect new.int_at("recommendation.interval_days") == 365
+
+    // A later forecast tests the same span afresh.
+    expect lab.calibrate_gauge(tool, "2026-01-01", 0, 0).int_at("recommendation.own_spans") == 2
+  })
+}
+
+test "a span counts from a quarter of the interval, or once its drift is over its uncertainty"
+    with scenarios {
+  with_server(() => {
+    lab = open_lab()
+    for (date, as_found, own_spans, days) in [
+      ("2025-04-02", 0, 0, 365),
+      ("2025-04-03", 0, 1, 365),
+      ("2025-01-02", 20, 0, 365),
+      ("2025-01-02", 21, 1, 2),
+      ("2025-01-02", -20, 0, 365),
+      ("2025-01-02", -21, 1, 2),
+    ] {
+      tool = lab.add_gauge("{as_found} on {date}").1
+      _ = lab.calibrate_gauge(tool, "2025-01-01", 0, 0)
+      second = lab.calibrate_gauge(tool, date, as_found, 0)
+      expect second.int_at("recommendation.own_spans") == own_spans
+      expect second.int_at("recommendation.interval_days") == days
+    }
+  })
+}
+
 test "a tool is in service through its due date, unless it left out of tolerance" with scenarios {
   with_server(() => {
     lab = open_lab()
