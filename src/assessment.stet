@@ -33,13 +33,24 @@ pub fn assess(visit: Visit, known: Background) -> Assessment {
 
   claim result.wrong_period == failure.wrong_period(known.last_visit, visit)
 
-  // The forecast is from the span that has just ended, and those before it, up to 8 in all.
+  // The forecast is from the span that has just ended, and those before it, up to 8 in all. These
+  // and the other tools' are each set aside if they say too little.
   spec all_own = if result.span is some(span) { [span] + known.own_spans } else { known.own_spans }
-  claim result.forecast == forecast.forecast(all_own.first_items(8), known.others_spans)
+  spec recent = all_own.first_items(8)
+  spec uses_own = says_enough(recent, known.intervals.current)
+  spec uses_others = says_enough(known.others_spans, known.intervals.current)
+  claim result.forecast == forecast.forecast(
+    if uses_own { recent } else { recent[..0] },
+    if uses_others { known.others_spans } else { known.others_spans[..0] },
+  )
+
   claim result.interval
     == interval.recommend(known.intervals, visit.readings, result.span?.days, result.forecast)
 
   claim arrived_in_tolerance(visit.readings) or result.interval.days <= known.intervals.current
+
+  // Quick checks that found no wear never cost a tool any of its interval.
+  claim if result.interval.days < known.intervals.current { uses_own or uses_others }
 
   // A span is compared with the forecast from before it, and not with one that it's a part of.
   claim if known.last_forecast is some(last) and result.span is some(span) {
@@ -66,5 +77,12 @@ pub fn assess(visit: Visit, known: Background) -> Assessment {
     forecast: expected,
     wrong_period: failure.wrong_period(known.last_visit, visit),
     departure,
+  }
+}
+
+// Whether the spans cover a quarter of the interval, or show wear that measuring can't account for.
+spec fn says_enough(spans: [Span], interval_days: Int) -> Bool {
+  4 * spans.sum(span => span.days) >= interval_days or any span in spans {
+    any point in span.points { not -point.uncertainty <= point.drift <= point.uncertainty }
   }
 }

@@ -53,3 +53,47 @@ test "borrowing saves a new tool of a fast-wearing model from failing its first 
   expect follow(500, [0, 0]).0 == [true, false]
   expect follow(500, [0, 0], [other]).0 == [true, true]
 }
+
+// ## Quick rechecks
+
+// A span of a tool with two test points, which only moved at the second.
+fn span_of(days: drift.SpanDays, moved: drift.Drift = 0) -> Span {
+  Span {
+    days,
+    points: [Movement { drift: 0, uncertainty: 10 }, Movement { drift: moved, uncertainty: 10 }],
+  }
+}
+
+// The numbers of its own spans and of other tools' that a tool's forecast uses. It arrives with an
+// interval of 100 days, and this visit adds no span.
+fn spans_used(own_spans: [Span], others_spans: [Span]) -> (Int, Int) {
+  known = Background {
+    intervals: Intervals { current: 100, first: 365, longest: 1000 },
+    last_visit: none,
+    last_forecast: none,
+    own_spans,
+    others_spans,
+  }
+
+  one_point = visit(0, 0, 0)
+  made = assess(Visit { ..one_point, readings: one_point.readings + one_point.readings }, known)
+  (made.forecast?.own_spans else 0, made.forecast?.borrowed_tools else 0)
+}
+
+test "own and borrowed spans are each set aside as a whole, and apart from each other" {
+  (spans, count) = each(
+    ([span_of(12), span_of(12, -10)], 0),
+    ([span_of(12), span_of(13)], 2),
+    ([span_of(1), span_of(1, -11)], 2),
+  )
+
+  expect spans_used(spans, [span_of(1)]) == (count, 0)
+  expect spans_used(spans, [span_of(365)]) == (count, 1)
+  expect spans_used([span_of(1)], spans) == (0, count)
+  expect spans_used([span_of(365)], spans) == (1, count)
+}
+
+test "a tool whose spans are set aside borrows, and doesn't reach back past its latest eight" {
+  expect spans_used(List.filled(8, span_of(1)) + [span_of(365)], [span_of(365)]) == (0, 1)
+  expect spans_used(List.filled(7, span_of(1)) + [span_of(365)], [span_of(365)]) == (8, 0)
+}
