@@ -12,9 +12,6 @@
   uses, so their departures are added together. A standard that serves many models, each with many
   points and few tools, can then be reported through chance alone. Matching points by name would
   stop that, but would miss a fault if they're named differently.
-- **Should a very short span be used for a forecast?** It is, and its uncertainty swamps it. If a
-  tool's only span is one day, its interval can fall from a year to days, and so can that of a new
-  tool that only has such a span to borrow. Leaving these out would need a least length.
 - **How is a manager removed, or a forgotten password reset?** Neither can be done, so a manager who
   leaves keeps full access, and a customer who's locked out can't reach their tools. Allowing either
   lets a manager take over or shut out someone else's account.
@@ -79,6 +76,8 @@
   open if that's more.
 - A tool with fewer than 3 spans borrows the latest span, up to its own date, from each of up to 50
   other tools of its model. They weigh as much as the spans that it lacks, and one span each at most.
+- Spans that README.md's rule on quick rechecks sets aside aren't replaced by older ones, or by other
+  lenders'. A tool whose own are set aside borrows as if it had none.
 - Those tools may be other customers'. A certificate shows their number and the resulting rates, but
   not which they are.
 - The range is widened to include the tool's own rate, and the wear that its latest span certainly had.

@@ -65,6 +65,23 @@ Errors, tolerances and uncertainties are whole numbers of the model's unit, so c
 Lists other than `/shifts` come as `items` and `next`, and take `?limit=` and `?cursor=`. A refusal
 has an `error` code and a `message`. A write can be safely retried with an `idempotency-key` header.
 
+## Quick rechecks
+
+A few days without wear say little about a year. So the own spans that a forecast would use are set
+aside if both of these hold:
+- Together they come to less than a quarter of the interval that the tool arrived with.
+- None has a drift, at any point, that's larger in size than its two readings' uncertainties added.
+
+The spans that it would borrow get the same test, separately. The forecast is made as if spans set
+aside weren't there, so `own_spans` or `borrowed_tools` is 0, and with neither the interval stays as
+it was. Their drift still shows on certificates and in histories, and later forecasts test them
+afresh.
+
+**The limit:** spans that miss either test are all used, however little they say. With a tolerance
+of 100 and uncertainties of 10, a tool that moves by 20 overnight keeps its 365 days, and one that
+moves by 21 gets 2. A new tool that has only that span to borrow gets 2 as well. Spans without
+wear that add up to a quarter, such as fifty lenders' two-day rechecks, can shorten an interval too.
+
 ## What's proved
 
 These hold for every input, trusting the store, sign-in and JSON libraries. None says that a request
@@ -85,10 +102,12 @@ can't panic.
 
 **Of how a calibration is assessed**
 - **Passing.** A reading passes exactly when its error plus its uncertainty fits within tolerance.
-- **Forecasts.** A forecast is given exactly the tool's latest 8 spans. It borrows only while there
-  are fewer than 3, and then one each from up to 50 other tools of the model, none dated later. Its
-  range always allows for the tool's latest wear. Where all its spans are the tool's own, or all are
-  borrowed, its likely rate is their drift over their time.
+- **Forecasts.** A forecast is given exactly the tool's latest 8 spans. It borrows only while it has
+  fewer than 3, and then one each from up to 50 other tools of the model, none dated later. Either
+  group is set aside exactly when the rule on quick rechecks says so, and if both are, the interval
+  doesn't fall. If it uses the tool's own spans, its range allows for the latest one's wear. Where
+  all its spans are the tool's own, or all are borrowed, its likely rate is their drift over their
+  time.
 - **Recommendations.** If a tool left in tolerance, has a forecast and gets more than one day, it
   still passes at the end of its interval at both ends of the forecast's range. An interval grows no
   faster than NOTES.md allows, and is only cut short where one more day would be too many.
@@ -111,7 +130,8 @@ can't panic.
   `/tools/:id` and `/tools/:id/drift`, given the caller's own rows. Every tool that's listed is the
   caller's own. When a calibration is posted, other tools can only affect its forecast, its
   recommendation and its departure, and so the tool's interval and when it's due. From its third span
-  they don't affect the forecast, but an interval may still grow from one that borrowed.
+  they don't affect the forecast, unless its own are set aside. But an interval may still grow from
+  one that borrowed, and that interval decides whether they are.
 
 **Where the proofs stop**
 - They end at the functions that a handler calls. That it passes them the real caller and what was

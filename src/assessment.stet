@@ -4,6 +4,7 @@ import ./drift { Span, Visit }
 import ./failure { WrongPeriod }
 import ./forecast { Forecast, max_own_spans }
 import ./interval { Intervals, Recommendation }
+import ./model { IntervalDays }
 import ./reading { arrived_in_tolerance }
 import ./shift { Departure }
 
@@ -63,7 +64,10 @@ pub fn assess(visit: Visit, known: Background) -> Assessment {
 
   var own = copy known.own_spans
   if span is some(latest) { own.insert(0, latest) }
-  expected = forecast.forecast(own.first_items(max_own_spans), known.others_spans)
+  expected = forecast.forecast(
+    usable(own.first_items(max_own_spans), known.intervals.current),
+    usable(known.others_spans, known.intervals.current),
+  )
 
   departure: Departure? = if known.last_forecast is some(last) and span is some(seen) {
     shift.departure(last, seen)
@@ -78,6 +82,16 @@ pub fn assess(visit: Visit, known: Background) -> Assessment {
     wrong_period: failure.wrong_period(known.last_visit, visit),
     departure,
   }
+}
+
+// Returns all of the spans or none. A few days without wear say little about a whole interval, and
+// their uncertainty would be taken for a fast rate.
+fn usable(spans: [Span], interval_days: IntervalDays) -> [Span] {
+  claim result == if says_enough(spans, interval_days) { spans } else { spans[..0] }
+
+  is_brief = 4 * spans.sum(span => span.days) < interval_days
+  is_still = spans.all(span => span.points.all(it => it.drift.abs() <= it.uncertainty))
+  if is_brief and is_still { spans[..0] } else { spans }
 }
 
 // Whether the spans cover a quarter of the interval, or show wear that measuring can't account for.

@@ -555,7 +555,7 @@ test "a withdrawal doesn't put a tool that left out of tolerance back in service
     expect lab.calibrate_gauge(tool, "2027-02-28", 0, 0).status() == 201
     expect lab.fitness(tool) == "do_not_use null"
     expect lab.calibrate_gauge(tool, "2027-03-01", 0, 0).status() == 201
-    expect lab.fitness(tool) == "in_service 2027-06-02"
+    expect lab.fitness(tool) == "in_service 2028-02-29"
   })
 }
 

@@ -93,5 +93,9 @@ pub fn long_history_borrows_nothing(visit: Visit, known: Background, other: Back
 
   (first, second) = (assessment.assess(visit, known), assessment.assess(visit, other))
   made = first.forecast else return true
-  made.own_spans < 3 or second.forecast == made
+
+  // Whether its own spans are set aside depends on its interval, which may have borrowed.
+  may_set_aside =
+    known.intervals.current < other.intervals.current and (second.forecast?.own_spans else 0) == 0
+  made.own_spans < 3 or second.forecast == made or may_set_aside
 }
