@@ -153,6 +153,26 @@ test "a tool is registered once, to a customer and a model that exist" with scen
   })
 }
 
+// A second customer of the same laboratory, with the same model and standard.
+fn Lab.for_customer(self, name: Str) -> Lab {
+  customer = add_account(log_in("boss"), name, "customer")
+  Lab { ..self, customer, owner: log_in(name) }
+}
+
+test "a serial number isn't new for its case or outer spaces, and is kept as typed" with scenarios {
+  with_server(() => {
+    lab = open_lab()
+    expect lab.register("A-17").status() == 201
+    again = lab.register("a-17 ")
+    expect again.status() == 409 and again.text_at("error") == "taken"
+    expect lab.register("A -17").status() == 201
+
+    bolt = lab.for_customer("bolt")
+    expect bolt.owner.get(bolt.add_tool("a-17 ")).text_at("serial") == "a-17 "
+    expect lab.add_gauge("Gauge").0.register("a-17 ").status() == 201
+  })
+}
+
 test "a customer sees their own tools, and staff see everyone's" with scenarios {
   with_server(() => {
     (acme, bolt) = (open_lab("acme"), open_lab("bolt"))
@@ -919,12 +939,6 @@ fn most_at_one_point(moved: [List<Int>], by: Int) -> Int {
 
 // ## Other customers' tools
 // These play a scene twice, and fail if Bolt is sent anything different on any route.
-
-// A second customer of the same laboratory, with the same model and standard.
-fn Lab.for_customer(self, name: Str) -> Lab {
-  customer = add_account(log_in("boss"), name, "customer")
-  Lab { ..self, customer, owner: log_in(name) }
-}
 
 // Gives Bolt two tools, so that both lists have a second page. One of them fails.
 fn add_bolts_tools(edit worlds: two_worlds.Worlds, bolt: Lab) {
