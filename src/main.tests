@@ -173,6 +173,18 @@ test "a serial number isn't new for its case or outer spaces, and is kept as typ
   })
 }
 
+test "when two technicians register the same tool at once, it's saved once" with scenarios {
+  with_server(() => {
+    lab = open_lab()
+    labs = [lab, Lab { ..lab, tess: log_in("boss") }]
+    statuses = simulate(only: [], () => tasks.map_index(2, i => {
+      labs[i].register(["A-17", " a-17"][i]).status()
+    }))
+
+    expect statuses.sorted() == [201, 409]
+  })
+}
+
 test "a customer sees their own tools, and staff see everyone's" with scenarios {
   with_server(() => {
     (acme, bolt) = (open_lab("acme"), open_lab("bolt"))

@@ -34,12 +34,23 @@ pub ModelIndexes is store.Indexes<Text, Model> {
 // `customer` is the id of its owner's account.
 pub data Tool { customer: Text, model: Text, serial: Name, first_interval_days: IntervalDays }
 
-pub data ToolIndexes { customer: store.Index<Text>, serial: store.Index<(Text, Text, Text)> }
+// The same for any two registrations of one tool, however its serial number was typed.
+fn Tool.identity(self) -> (Text, Text, Text) {
+  (@customer, @model, @serial.trim_chars(" ").lower_ascii())
+}
+
+// `identity` isn't unique, since an earlier release let some tools be registered twice.
+pub data ToolIndexes {
+  customer: store.Index<Text>,
+  serial: store.Index<(Text, Text, Text)>,
+  identity: store.Index<(Text, Text, Text)>,
+}
 
 pub ToolIndexes is store.Indexes<Text, Tool> {
   fn add_keys(edit self, _id: Text, tool: Tool) {
     @customer.add(tool.customer)
     @serial.add_unique((tool.customer, tool.model, tool.serial))
+    @identity.add(tool.identity())
   }
 }
 
@@ -132,6 +143,14 @@ pub State is saved_state.Stored {
       and tools.all_old_rows(before.tools, _ => false)
     kept_is_fixed = tx.keeps_rule("what is registered never changes", is_fixed)
     proved require kept_is_fixed
+
+    is_new = tools.all_changes(before.tools, (_, _, added) => {
+      new = added else return true
+      tools.count_by(it => it.identity, new.identity()) == 1
+    })
+
+    kept_is_new = tx.keeps_rule("a tool is registered only once", is_new)
+    proved require kept_is_new
 
     is_kept = withdrawals.all_old_rows(before.withdrawals, _ => false)
       and calibrations.all_changes(before.calibrations, ((tool_id, _), had, has) => {

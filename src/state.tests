@@ -65,6 +65,77 @@ test "what is registered never changes" {
   }) == rule
 }
 
+// Saves a tool without asking whether its serial number is taken.
+fn put_tool(edit state: State, id: Str, serial: Name) {
+  state.tools.put(id, Tool { customer: "acme", model: "gauge", serial, first_interval_days: 100 })
+}
+
+test "a tool is registered only once" {
+  rule = "a tool is registered only once"
+  expect broken_rule(:technician, state => put_tool(edit state, "new", "2")) is none
+  expect broken_rule(:technician, state => put_tool(edit state, "new", each("1", " 1 "))) == rule
+  expect broken_rule(:technician, state => {
+    put_tool(edit state, "new", "a")
+    put_tool(edit state, "newer", "A")
+  }) == rule
+}
+
+test "tools that were registered twice before that rule still work" {
+  var before = sample_state(), tx = saved_state.fake_tx("tess", Moment.epoch())
+  put_tool(edit before, "twin", "1 ")
+
+  var after = copy before
+  for id in ["tool", "twin"] {
+    _ = after.add_calibration(edit tx, id, "blocks", visit(9, 0, 0))
+  }
+
+  after.add_tool("new", "acme", "gauge", "2", none)
+  expect rule_broken_by(:technician, before, after) is none
+  expect after.add_tool("third", "acme", "gauge", " 1", none) fails error.Error { status: 409, .. }
+}
+
+// No two of these are the same serial number. Only A to Z have a case, and a tab isn't a space.
+const serials: List<Text> = [
+  "az-1",
+  "az -1",
+  "az  -1",
+  "az-1\t",
+  "\taz-1",
+  "az-1\u{a0}",
+  "é1",
+  "É1",
+]
+
+// Has some of its letters in capitals, and some spaces at either end.
+fn as_typed(serial: Str, edit rng: random.Rng) -> Text {
+  var typed = " ".repeat(rng.below(3))
+  for letter in serial.chars {
+    typed.add(if rng.below(2) == 0 { "{letter}".upper_ascii() } else { "{letter}" })
+  }
+
+  typed + " ".repeat(rng.below(3))
+}
+
+test "a serial number is taken just when its customer has it for that model" (seed: u64) {
+  var state = sample_state(), rng = random.new(seed), known = Set<(Text, Text, Int)>()
+  state.add_model("twin", Model { ..gauge, name: "Twin" })
+  for i in 0..30 {
+    (customer, model_id) = (["acme", "bolt"][rng.below(2)], ["gauge", "twin"][rng.below(2)])
+    which = rng.below(serials.size)
+    typed = as_typed(serials[which], edit rng)
+    if known.has((customer, model_id, which)) {
+      expect state.add_tool("{i}", customer, model_id, typed, none) fails error.Error {
+        status: 409,
+        ..,
+      }
+    } else {
+      state.add_tool("{i}", customer, model_id, typed, none)
+      expect state.tools.get("{i}")?.serial == typed
+      known.add((customer, model_id, which))
+    }
+  }
+}
+
 fn withdraw_latest(edit state: State, no_visit: Bool = false) {
   id = state.latest("tool")?.id else panic("the sample has a calibration")
   _ = state.withdraw(saved_state.fake_tx("tess", Moment.epoch()), "tool", id, "a mistake", no_visit)
