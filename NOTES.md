@@ -15,9 +15,6 @@
 - **How is a manager removed, or a forgotten password reset?** Neither can be done, so a manager who
   leaves keeps full access, and a customer who's locked out can't reach their tools. Allowing either
   lets a manager take over or shut out someone else's account.
-- **Are `A-17` and `a-17 ` the same serial number?** Serial numbers and the names of standards and
-  models are compared exactly, so a tool that's registered under both has two histories. Ignoring
-  case and outer spaces would stop that, unless some maker's numbers differ only by case.
 - **Is a doubtful reading "out of tolerance"?** An error may be inside the tolerance while error plus
   uncertainty isn't. That reading doesn't pass, so the tool is treated as having arrived out of
   tolerance, which is the safer choice.
@@ -51,7 +48,10 @@
 - Nobody signs up. A manager adds accounts, and can disable any but a manager's. A customer is one
   account.
 - Standards, models and tools can't be edited or removed. Standards' and models' names are unique,
-  and so is a serial number within a customer and a model.
+  and are compared exactly.
+- A serial number is `taken` if it differs from one of that customer and model only in the case of A
+  to Z, or in spaces at either end. A tab or a no-break space isn't a space. It's kept as typed, and
+  tools that an earlier release registered twice stay as two.
 - A model has 1 to 50 test points, each with a tolerance that's the same on both sides. Amounts go
   up to a billion units, and intervals from 1 to 36,500 days. A request's body is at most 64 KiB.
 

@@ -99,6 +99,8 @@ can't panic.
 - **Records.** Only staff record anything, and a calibration or a withdrawal names whoever made it.
   Each reading has its model's tolerance. No route edits a calibration, or removes one without
   keeping it as a withdrawal.
+- **Serial numbers.** A new tool's serial number matches no other of its customer and model. That
+  the match ignores just the case of A to Z and outer spaces is only tested.
 
 **Of how a calibration is assessed**
 - **Passing.** A reading passes exactly when its error plus its uncertainty fits within tolerance.

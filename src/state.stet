@@ -40,16 +40,11 @@ fn Tool.identity(self) -> (Text, Text, Text) {
 }
 
 // `identity` isn't unique, since an earlier release let some tools be registered twice.
-pub data ToolIndexes {
-  customer: store.Index<Text>,
-  serial: store.Index<(Text, Text, Text)>,
-  identity: store.Index<(Text, Text, Text)>,
-}
+pub data ToolIndexes { customer: store.Index<Text>, identity: store.Index<(Text, Text, Text)> }
 
 pub ToolIndexes is store.Indexes<Text, Tool> {
   fn add_keys(edit self, _id: Text, tool: Tool) {
     @customer.add(tool.customer)
-    @serial.add_unique((tool.customer, tool.model, tool.serial))
     @identity.add(tool.identity())
   }
 }
@@ -348,7 +343,7 @@ pub fn State.add_tool(
   }
 
   tool = Tool { customer, model: model_id, serial, first_interval_days }
-  if @tools.has_conflict(id, tool) {
+  if @tools.count_by(it => it.identity, tool.identity()) > 0 {
     fail error.conflict("that tool is already registered", code: "taken")
   }
 
