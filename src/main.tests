@@ -69,6 +69,60 @@ test "a customer replaces the password that the manager gave them" with scenario
   })
 }
 
+fn try_password(name: Str, password: Str) -> Int {
+  anonymous()
+    .post("/login", json.object().put("name", name).put("password", password).finish())
+    .status()
+}
+
+fn set_disabled(by: TestClient, id: Str, disabled: Bool) -> Int {
+  by.put("/accounts/{id}/disabled", json.object().put("disabled", disabled).finish()).status()
+}
+
+fn set_password(by: TestClient, id: Str, password: Str) -> Int {
+  by.put("/accounts/{id}/password", json.object().put("password", password).finish()).status()
+}
+
+fn first_account(boss: TestClient) -> Text { boss.get("/accounts").text_at("items.0.id") }
+
+test "a manager shuts out another, but not themselves" with scenarios {
+  with_server(() => {
+    boss = log_in("boss")
+    (boss_id, ben_id) = (first_account(boss), add_account(boss, "ben", "manager"))
+    ben = log_in("ben")
+    expect set_disabled(boss, ben_id, true) == 204
+    expect ben.get("/accounts").status() == 401
+    expect set_disabled(boss, boss_id, true) == 403
+    expect set_disabled(boss, "nobody", true) == 404
+    expect set_disabled(boss, ben_id, false) == 204
+
+    // The settings that added the first manager don't let them back in.
+    expect set_disabled(log_in("ben"), boss_id, true) == 204
+    kill()
+    start([])
+    expect try_password("boss", "boss password") == 403
+  })
+}
+
+test "a manager lets a customer back in with a new password" with scenarios {
+  with_server(() => {
+    boss = log_in("boss")
+    id = add_account(boss, "acme", "customer")
+    acme = log_in("acme")
+    expect set_password(boss, id, "short") == 400 and acme.get("/tools").status() == 200
+    expect set_password(boss, "nobody", "a new password") == 404
+
+    expect set_password(boss, id, "a new password") == 204
+    expect acme.get("/tools").status() == 401
+    expect try_password("acme", "acme password") == 401
+    expect try_password("acme", "a new password") == 200
+
+    expect set_disabled(boss, id, true) == 204 and set_password(boss, id, "a third password") == 204
+    expect try_password("acme", "a third password") == 403
+    expect set_disabled(boss, id, false) == 204 and try_password("acme", "a third password") == 200
+  })
+}
+
 // ## Standards and models
 
 test "a standard needs a login and a name of its own, and survives a crash" with scenarios {
