@@ -123,6 +123,77 @@ test "a manager lets a customer back in with a new password" with scenarios {
   })
 }
 
+test "each role may disable, enable and set the password of just the accounts that it should"
+    with scenarios {
+  with_server(() => {
+    boss = log_in("boss")
+    (role, other_role) = (each(Role.all), each(Role.all))
+    (own_id, other_id) =
+      (add_account(boss, "ann", role.name), add_account(boss, "bob", other_role.name))
+    (ann, bob) = (log_in("ann"), log_in("bob"))
+
+    expect set_password(ann, own_id, "a new password") == 403
+    expect set_disabled(ann, own_id, true) == 403 and set_disabled(ann, own_id, false) == 403
+    expect ann.get("/tools").status() == 200 and try_password("ann", "ann password") == 200
+
+    may_reset = role is :manager and other_role is :customer
+    expect set_password(ann, other_id, "a new password") == if may_reset { 204 } else { 403 }
+    expect bob.get("/tools").status() == if may_reset { 401 } else { 200 }
+    expect try_password("bob", "a new password") == if may_reset { 200 } else { 401 }
+
+    password = if may_reset { "a new password" } else { "bob password" }
+    expect set_disabled(ann, other_id, true) == if role is :manager { 204 } else { 403 }
+    expect try_password("bob", password) == if role is :manager { 403 } else { 200 }
+    expect set_disabled(boss, other_id, true) == 204
+    expect set_disabled(ann, other_id, false) == if role is :manager { 204 } else { 403 }
+    expect try_password("bob", password) == if role is :manager { 200 } else { 403 }
+  })
+}
+
+test "when each manager disables the next at once, one is left" with scenarios {
+  with_server(() => {
+    names = ["boss", "ben", "bea"].first_items(each(2, 3)).map(name => "{name}")
+    boss = log_in("boss")
+    ids = [first_account(boss)].map(id => "{id}")
+      + names[1..].map(name => add_account(boss, name, "manager"))
+    managers = names.map(name => log_in(name))
+    statuses = simulate(only: [], () => tasks.map_index(names.size, i => {
+      set_disabled(managers[i], ids[(i + 1) % names.size], true)
+    }))
+
+    // Whoever is refused had already been shut out, before or during their request.
+    is_enabled = names.map(name => try_password(name, "{name} password") == 200)
+    expect is_enabled.has(true) and statuses.has(204)
+    for i, status in statuses {
+      expect is_enabled[(i + 1) % names.size] == (status != 204)
+      expect status == 204 or (status is 401 | 403 and not is_enabled[i])
+    }
+  })
+}
+
+test "the old password is no way back in, even if it's used during the reset" with scenarios {
+  with_server(() => {
+    boss = log_in("boss")
+    id = add_account(boss, "acme", "customer")
+    thief = log_in("acme")
+    replies = simulate(only: [], () => tasks.map_index(3, i => match i {
+      0 => boss.put("/accounts/{id}/password", `{"password":"a new password"}`)
+      1 => anonymous().post("/login", "name=acme&password=acme+password", :form)
+      else => thief.post(
+        "/password",
+        `{"old_password":"acme password","new_password":"a stolen password"}`,
+      )
+    }))
+
+    expect replies[0].status() == 204 and try_password("acme", "a new password") == 200
+    for reply in replies[1..] {
+      if reply.status() == 200 {
+        expect as_user("acme").with_login(reply).get("/tools").status() == 401
+      }
+    }
+  })
+}
+
 // ## Standards and models
 
 test "a standard needs a login and a name of its own, and survives a crash" with scenarios {
