@@ -12,9 +12,6 @@
   uses, so their departures are added together. A standard that serves many models, each with many
   points and few tools, can then be reported through chance alone. Matching points by name would
   stop that, but would miss a fault if they're named differently.
-- **How is a manager removed, or a forgotten password reset?** Neither can be done, so a manager who
-  leaves keeps full access, and a customer who's locked out can't reach their tools. Allowing either
-  lets a manager take over or shut out someone else's account.
 - **Is a doubtful reading "out of tolerance"?** An error may be inside the tolerance while error plus
   uncertainty isn't. That reading doesn't pass, so the tool is treated as having arrived out of
   tolerance, which is the safer choice.
@@ -42,11 +39,13 @@
 8. A tool's calibrations have no gaps, are in order of date, and use its own model's tolerances.
 9. Drift that can be known is never left out.
 10. A calibration withdrawn as `no_visit` makes no difference to any later certificate of that tool.
+11. One manager is always enabled, even if two disable each other at once.
 
 ## Other rules
 **Accounts and registering**
-- Nobody signs up. A manager adds accounts, and can disable any but a manager's. A customer is one
-  account.
+- Nobody signs up. A manager adds accounts. A customer is one account.
+- A manager can set a customer's password, and so could log in as them, but never a member of
+  staff's. Staff who forget theirs need a new account.
 - Standards, models and tools can't be edited or removed. Standards' and models' names are unique,
   and are compared exactly.
 - A serial number is `taken` if it differs from one of that customer and model only in the case of A

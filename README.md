@@ -46,7 +46,8 @@ Staff are technicians and managers. An owner is the customer whose tool it is.
 | `POST /logout` | signed in | |
 | `POST /password` | signed in | `old_password`, `new_password`. Gives a new `token` |
 | `POST /accounts` | manager | `name`, `password`, `role` (`customer`, `technician` or `manager`) |
-| `PUT /accounts/:id/disabled` | manager | `disabled` |
+| `PUT /accounts/:id/disabled` | manager | `disabled`, for any account but their own |
+| `PUT /accounts/:id/password` | manager | `password`, for a customer's account. Ends its sessions, and doesn't enable it |
 | `POST /standards` | staff | `name` |
 | `POST /models` | staff | `name`, `unit`, `points`, `interval_days`, `max_interval_days` |
 | `GET /accounts`, `/standards`, `/models` | staff | Lists |
@@ -147,7 +148,9 @@ can't panic.
   plain search. The width of a forecast's range, how own and borrowed spans are blended, and whether
   the advice is any good are only tested too, on examples and simulated tools.
 - Finding shifts, and the points at which their tools departed, is only tested, against a plain
-  search. Nothing limits how often chance alone makes one. Accounts, the staff's lists, simultaneous
+  search. Nothing limits how often chance alone makes one. The staff's lists, simultaneous
   requests, and keeping calibrations through crashes and disk faults are only tested too.
+- Accounts are only tested, including who may disable one or set its password, and that one manager
+  is always left.
 - The proofs about a whole history start from an empty store. Rows that an earlier release saved
   aren't checked again.

@@ -18,6 +18,7 @@ pub fn add_routes(edit router: http.Router<Text>) {
     group.write("POST /login", log_in)
     group.write("POST /password", change_password)
     group.write("POST /accounts", add)
+    group.write("PUT /accounts/:id/password", set_password)
   })
 }
 
@@ -73,12 +74,41 @@ data Disabled is Json { disabled: Bool }
 fn set_disabled(caller: Staff<Text>, request: Request, id: Str, wanted: Disabled) -> Response {
   state.check_is_manager(caller)
   database.write(request, caller, (_, tx) => {
-    if wanted.disabled {
-      members.disable(edit tx, id, members.as_staff(caller), database)
-    } else {
-      members.enable(edit tx, id, members.as_staff(caller), database)
+    // This always leaves an enabled manager, since the store refuses a write whose caller was
+    // disabled while it waited.
+    if id == tx.user_id {
+      fail error.forbidden("you can't disable or enable your own account")
     }
 
+    // `as_staff` wouldn't cover another manager.
+    permission = members.allowed_by_app()
+    if wanted.disabled {
+      members.disable(edit tx, id, permission, database)
+    } else {
+      members.enable(edit tx, id, permission, database)
+    }
+
+    http.empty(204)
+  })
+}
+
+data NewPassword is Json { password: Text }
+
+fn set_password(
+  caller: Staff<Text>,
+  request: Request,
+  id: Str,
+  later: http.Later<NewPassword>,
+) -> Response {
+  state.check_is_manager(caller)
+  password = members.hash_password(later.read().password, database)
+  database.write(request, caller, (_, tx) => {
+    // With a member of staff's password, a manager could record under their name.
+    if error.found(tx.members.get(id)).role != Role.customer.rank {
+      fail error.forbidden("only a customer's password can be set")
+    }
+
+    members.set_password(edit tx, id, password, members.as_staff(caller), database)
     http.empty(204)
   })
 }

@@ -123,6 +123,16 @@ test "a manager lets a customer back in with a new password" with scenarios {
   })
 }
 
+test "a customer who kept guessing can log in as soon as their password is set" with scenarios {
+  with_server(() => {
+    boss = log_in("boss")
+    id = add_account(boss, "acme", "customer")
+    for i in 0..15 { expect try_password("acme", "wrong guess {i}") == 401 }
+    expect set_password(boss, id, "a new password") == 204
+    expect try_password("acme", "a new password") == 200
+  })
+}
+
 test "each role may disable, enable and set the password of just the accounts that it should"
     with scenarios {
   with_server(() => {
@@ -1139,6 +1149,11 @@ fn set_up_customer(name: Str) -> Customer {
   lab = open_lab(name)
   same = json.object().put("old_password", "{name} password").put("new_password", "{name} password")
   _ = lab.owner.post("/password", same.finish())
+
+  // The tests send this again, which would sign the customer out if it were their own account.
+  boss = log_in("boss")
+  _ = set_password(boss, add_account(boss, "forgetful-{name}", "customer"), "a new password")
+
   tool = lab.add_tool("{name}'s tool")
   _ = lab.calibrate(tool, "2025-01-01", 0, 0)
   _ = lab.calibrate(tool, "2026-01-01", 120, 0)
@@ -1147,7 +1162,7 @@ fn set_up_customer(name: Str) -> Customer {
   spare = log_in(name)
   Customer {
     people: [log_in(name)],
-    staff: [log_in("boss"), lab.tess],
+    staff: [boss, lab.tess],
     staff_only: [
       "/accounts/*", "/standards/*", "/models", "/shifts", "POST /tools/*",
       "/tools/:id/withdrawals",
