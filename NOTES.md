@@ -1,28 +1,15 @@
 # Notes
 
 ## Open questions
-- **Does "never has its interval lengthened" mean for the rest of the tool's life?** It's taken to
-  mean until the tool has earned it: a later pass may give one and a half times the span that it has
-  just held for. Read strictly, one knock would cap a tool's interval for good.
-- **Should a customer be told of a withdrawal?** Their certificate just leaves their list.
-- **Should a tool with no earlier forecast count towards a shift?** It doesn't, so a faulty standard
-  goes unnoticed while a model's first tools are having their second calibrations. They could be
-  compared with the model's other tools instead, though those may have met the same fault.
-- **Can different models' test points be matched up?** Nothing says which part of a standard a point
-  uses, so their departures are added together. A standard that serves many models, each with many
-  points and few tools, can then be reported through chance alone. Matching points by name would
-  stop that, but would miss a fault if they're named differently.
-- **Is a doubtful reading "out of tolerance"?** An error may be inside the tolerance while error plus
-  uncertainty isn't. That reading doesn't pass, so the tool is treated as having arrived out of
-  tolerance, which is the safer choice.
-- **When may a recommended interval change?** It's settled when a calibration is posted, as on a
-  certificate. If it followed other tools' later results, a failed tool's interval could grow
-  without the tool being seen again.
-- **Should a shift against a standard change past results?** It's only reported to the laboratory,
-  since it takes a check of the standard to tell whether the standard or the tools moved.
-- **May a tool borrow from just one other customer's tool?** It may, and a new tool's forecast then
-  shows that one tool's rate of wear, though not which it is or whose. Needing several lenders would
-  hide that, but would leave rare models with no forecast.
+- **Should staff be able to correct a withdrawal's `no_visit`?** They can't, and withdrawals from
+  before it existed all count as visits. If a failure was posted to the wrong tool or date and
+  withdrawn without it, that tool is `do_not_use` until it has a calibration of that date or later.
+- **What if one date is withdrawn twice, once as a visit and once as `no_visit`?** It counts as a
+  visit, which is the safer choice. Otherwise a `no_visit` calibration would change later
+  certificates, against rule 10.
+- **Should a failure that was withdrawn for its date keep the tool out of use?** With `no_visit` the
+  tool is back in service at once, as the owner asked, though it did leave out of tolerance on some
+  other day. Nothing tells that from a post to the wrong tool, so post the right date straight away.
 
 ## Rules that must always hold
 1. An adjustment is never counted as drift.
@@ -56,6 +43,8 @@
 
 **Calibrations**
 - A calibration has one reading for each point. Its uncertainty applies both as found and as left.
+- A doubtful reading, whose error is inside the tolerance while error plus uncertainty isn't, is out
+  of tolerance.
 - A tool's calibrations are posted in order of date, at most one a day and 1,000 in all. The date may
   be as late as tomorrow in UTC, and as early as the year 0.
 - A *span* is the time between two of a tool's calibrations. `adjusted_between` says that the tool
@@ -64,6 +53,7 @@
   tools' certificates that borrowed from a withdrawn calibration stay as they are.
 - A withdrawal with `no_visit` says that the tool wasn't here on that date. Any other is a *withdrawn
   visit*, and a span with one inside it counts as `adjusted_between`.
+- Customers aren't shown withdrawals. The certificate just leaves their list.
 - A tool is `uncalibrated`, `in_service` through its due date in UTC, `overdue`, or `do_not_use`.
 - It's `do_not_use`, with no due date, if its latest calibration left it out of tolerance, or if a
   withdrawn visit did and is dated after every calibration that it still has, if any. Its
@@ -78,15 +68,16 @@
 - Spans that README.md's rule on quick rechecks sets aside aren't replaced by older ones, or by other
   lenders'. A tool whose own are set aside borrows as if it had none.
 - Those tools may be other customers'. A certificate shows their number and the resulting rates, but
-  not which they are.
+  not which they are. One lender is enough, so a new tool's forecast can show that one tool's rate.
 - The range is widened to include the tool's own rate, and the wear that its latest span certainly had.
 
 **Intervals**
+- An interval is fixed when its calibration is posted. Other tools' later results don't change it.
 - The interval is the time until any point would stop passing at either end of its range, and at
   least a day.
 - After a pass it may return to the tool's first interval, or grow to one and a half times the span
   just ended, but not past the model's maximum. A tool that has ever failed can only return as far
-  as the interval from its latest failure, and has to grow from there.
+  as the interval from its latest failure, and may earn a longer one by growing from there.
 - It stays as it was if there's no forecast, or if the tool left out of tolerance.
 
 **When a failed tool was wrong**
@@ -97,6 +88,7 @@
   `adjusted_between`. Both are null if there was none.
 
 **Shifts**
+- A shift is only reported to the laboratory, and by itself changes no result.
 - A tool *departs* up or down if, at any point, its drift is outside the forecast from its last
   calibration by more than the two readings' uncertainty. With no such forecast, it isn't compared.
 - A shift is up to 90 days, beginning and ending with a departure, in which at least 5 tools measured

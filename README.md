@@ -83,6 +83,15 @@ of 100 and uncertainties of 10, a tool that moves by 20 overnight keeps its 365 
 moves by 21 gets 2. A new tool that has only that span to borrow gets 2 as well. Spans without
 wear that add up to a quarter, such as fifty lenders' two-day rechecks, can shorten an interval too.
 
+## Limits of shift reports
+
+- **False reports with many models.** Nothing says which part of a standard a test point uses, so
+  different models' departures are added together. A standard that serves many models, each with
+  many points and few tools, can be reported through chance alone.
+- **No comparison without an earlier forecast.** A tool only counts if its last calibration had one.
+  So a faulty standard goes unnoticed while a model's first tools are having their second
+  calibrations, or after a quick recheck that left a tool with no forecast.
+
 ## What's proved
 
 These hold for every input, trusting the store, sign-in and JSON libraries. None says that a request
