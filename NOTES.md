@@ -51,8 +51,8 @@
   was or may have been adjusted elsewhere, and that span's drift is then unknown.
 - Only the latest calibration can be withdrawn, which restores the interval from before it. Other
   tools' certificates that borrowed from a withdrawn calibration stay as they are.
-- A withdrawal with `no_visit` says that the tool wasn't here on that date. Any other is a *withdrawn
-  visit*, and a span with one inside it counts as `adjusted_between`.
+- A withdrawal with `no_visit` says that the tool wasn't here on that date. Any other is a
+  *withdrawn visit*, and a span with one inside it counts as `adjusted_between`.
 - Customers aren't shown withdrawals. The certificate just leaves their list.
 - A tool is `uncalibrated`, `in_service` through its due date in UTC, `overdue`, or `do_not_use`.
 - It's `do_not_use`, with no due date, if its latest calibration left it out of tolerance, or if a
@@ -65,10 +65,10 @@
   open if that's more.
 - A tool with fewer than 3 spans borrows the latest span, up to its own date, from each of up to 50
   other tools of its model. They weigh as much as the spans that it lacks, and one span each at most.
-- Spans that README.md's rule on quick rechecks sets aside aren't replaced by older ones, or by other
-  lenders'. A tool whose own are set aside borrows as if it had none.
 - Those tools may be other customers'. A certificate shows their number and the resulting rates, but
   not which they are. One lender is enough, so a new tool's forecast can show that one tool's rate.
+- Spans that README.md's rule on quick rechecks sets aside aren't replaced by older ones, or by
+  other lenders'. A tool whose own are set aside borrows as if it had none.
 - The range is widened to include the tool's own rate, and the wear that its latest span certainly had.
 
 **Intervals**

@@ -82,6 +82,7 @@ afresh.
 of 100 and uncertainties of 10, a tool that moves by 20 overnight keeps its 365 days, and one that
 moves by 21 gets 2. A new tool that has only that span to borrow gets 2 as well. Spans without
 wear that add up to a quarter, such as fifty lenders' two-day rechecks, can shorten an interval too.
+And eight quick rechecks in a row push a tool's longer spans out of its forecast.
 
 ## Limits of shift reports
 
@@ -135,7 +136,7 @@ can't panic.
   exactly when every point does.
 - **Fitness.** A tool's status, interval and due date follow from its latest calibration. It has no
   due date and is `do_not_use` just when that, or a withdrawn visit that's dated after it, left it
-  out of tolerance. So it stays that way until a calibration of that date or later passes it.
+  out of tolerance. It stays so until a calibration of that date or later leaves it in tolerance.
 - **Drift histories.** Each point has all of the tool's visits, in order, with the right running
   totals. Where no span's drift is unknown, the two totals make up the tool's whole change.
 - **Privacy.** Other customers' tools make no difference to the reply or the refusal from
