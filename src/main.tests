@@ -181,6 +181,26 @@ test "when each manager disables the next at once, one is left" with scenarios {
   })
 }
 
+// The sign-in library is all that refuses this, so the race above mustn't be left to find it.
+test "a manager who's shut out midway through a request can't finish it" with scenarios {
+  with_server(() => {
+    boss = log_in("boss")
+    (boss_id, ben_id) = (first_account(boss), add_account(boss, "ben", "manager"))
+
+    // After a longer wait, the library says that nothing was done and to try again.
+    (sending_time, refusal) = each((500ms, 401), (4s, 503))
+    ben = log_in("ben").with_slow_body(sending_time)
+    statuses = tasks.map_index(2, i => {
+      if i == 0 { return set_disabled(ben, boss_id, true) }
+      wait(100ms)
+      set_disabled(boss, ben_id, true)
+    })
+
+    expect statuses == [refusal, 204] and set_disabled(ben.with_slow_body(0s), boss_id, true) == 401
+    expect boss.get("/accounts").status() == 200
+  })
+}
+
 test "the old password is no way back in, even if it's used during the reset" with scenarios {
   with_server(() => {
     boss = log_in("boss")
