@@ -103,7 +103,7 @@ can't panic.
   that's taken as its latest really is.
 - **Drift.** It's the change from how the tool last left to how it arrived. Every calibration after
   the first has it, unless it's marked `adjusted_between`. One with a withdrawn visit inside its span
-  is always marked. A withdrawal with `no_visit` isn't such a visit, and never causes that mark.
+  is always marked. A withdrawal with `no_visit` isn't such a visit.
 - **Intervals.** A calibration that arrived out of tolerance never has a longer interval than the
   tool had before it. A later one can't lengthen it past what the latest failure gave, except to
   at most one and a half times the span that has just ended. A withdrawn failure doesn't count.
@@ -115,6 +115,8 @@ can't panic.
 
 **Of how a calibration is assessed**
 - **Passing.** A reading passes exactly when its error plus its uncertainty fits within tolerance.
+- **Unknown drift.** It's marked `adjusted_between` only if it was posted so, or its span has a
+  withdrawn visit inside it. So a withdrawal with `no_visit` never costs it its drift.
 - **Forecasts.** A forecast is given exactly the tool's latest 8 spans. It borrows only while it has
   fewer than 3, and then one each from up to 50 other tools of the model, none dated later. Either
   group is set aside exactly when the rule on quick rechecks says so, and if both are, the interval
