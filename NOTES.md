@@ -1,32 +1,39 @@
 # Notes
 
 ## Open questions
-- **Should staff be able to correct a withdrawal's `no_visit`?** They can't, and withdrawals from
-  before it existed all count as visits. If a failure was posted to the wrong tool or date and
-  withdrawn without it, that tool is `do_not_use` until it has a calibration of that date or later.
-- **What if one date is withdrawn twice, once as a visit and once as `no_visit`?** It counts as a
-  visit, which is the safer choice. Otherwise a `no_visit` calibration would change later
-  certificates, against rule 10.
-- **Should a failure that was withdrawn for its date keep the tool out of use?** With `no_visit` the
-  tool is back in service at once, as the owner asked, though it did leave out of tolerance on some
-  other day. Nothing tells that from a post to the wrong tool, so post the right date straight away.
+- **Should a lift take back an interval that was given during the recall?** A calibration that's
+  posted while an earlier failure is recalled can get the interval from before that failure. After a
+  lift it stays as issued, as the owner asked, so the tool keeps that interval without having earned
+  it, and its next calibration starts from there.
+- **Should a tool be `do_not_use` again if the calibration that cleared it is recalled?** It's
+  `recalled`, with no due date, since `do_not_use` still goes by its latest calibration.
+- **Should a standard's list of calibrations hide the `departure` of a tainted span?** It's shown as
+  measured, like drift, even if it was posted during the recall. Only `/shifts` leaves it out.
 
 ## Rules that must always hold
 1. An adjustment is never counted as drift.
 2. A reading passes only if its error plus its uncertainty fits within tolerance, compared in whole
    units.
 3. A tool that arrived out of tolerance never has its interval lengthened, then or by a later
-   calibration, until it has earned a longer one by holding in use.
-4. A tool that really left out of tolerance is never shown as fit for use until a calibration of
-   that date or later says so.
+   calibration, until it has earned a longer one by holding in use. A failure doesn't count once
+   it's withdrawn, or while it's recalled.
+4. A tool that really left out of tolerance is never shown as fit for use until a sound calibration
+   of that date or later says so.
 5. A customer sees only their own tools. Other customers' tools reach them only through what a
    forecast borrows, and the intervals that follow from it.
-6. Only the laboratory's staff record anything, and a calibration or withdrawal names who made it.
+6. Only the laboratory's staff record anything, and only a manager makes or lifts a recall. A
+   calibration, a withdrawal, a recall or a lift names who made it.
 7. A calibration that was accepted is never lost or rewritten.
 8. A tool's calibrations have no gaps, are in order of date, and use its own model's tolerances.
 9. Drift that can be known is never left out.
 10. A calibration withdrawn as `no_visit` makes no difference to any later certificate of that tool.
 11. One manager is always enabled, even if two disable each other at once.
+12. Nothing rests on a recalled calibration: no tool is shown as fit for use on its word, and no
+    later forecast, for any tool, uses its readings.
+13. Making or lifting a recall changes nothing on an issued certificate but `recalled`.
+14. A customer sees which of their own calibrations and tools are recalled, and never a recall
+    itself or its reason.
+15. A recall is never removed, and never changed except by being lifted, once.
 
 ## Other rules
 **Accounts and registering**
@@ -53,13 +60,34 @@
   tools' certificates that borrowed from a withdrawn calibration stay as they are.
 - A withdrawal with `no_visit` says that the tool wasn't here on that date. Any other is a
   *withdrawn visit*, and a span with one inside it counts as `adjusted_between`.
+- A withdrawal's `no_visit` can't be corrected, and those from before it existed count as visits. So
+  a failure that was posted to the wrong tool or date, and withdrawn without it, leaves that tool
+  `do_not_use` until it has a calibration of that date or later.
+- A date that's withdrawn twice, once as a visit and once as `no_visit`, counts as a visit.
+- A failure that's withdrawn as `no_visit` stops keeping its tool out of use at once, even if only
+  its date was wrong. So post the right date straight away.
 - Customers aren't shown withdrawals. The certificate just leaves their list.
-- A tool is `uncalibrated`, `in_service` through its due date in UTC, `overdue`, or `do_not_use`.
+- A tool is `uncalibrated`, `in_service` through its due date in UTC, `overdue`, `recalled` or
+  `do_not_use`. A blank `?status=` filters nothing.
 - It's `do_not_use`, with no due date, if its latest calibration left it out of tolerance, or if a
   withdrawn visit did and is dated after every calibration that it still has, if any. Its
   `last_calibrated` and its earlier certificates, with their own due dates, don't show that visit.
 
+**Recalls**
+- A recall covers one standard `from` one date `through` another, which may be the same or in the
+  future. Recalls may overlap, and have a reason like a withdrawal's.
+- A calibration is *recalled* while an unlifted recall covers its standard and date, whichever was
+  posted first, and even if it's withdrawn. Any other is *sound*. A span is *tainted* if either end
+  is recalled, whether or not its drift is known.
+- A tool is `recalled`, with no due date, if its latest calibration is, or if a withdrawn visit is
+  and is dated after every calibration that it still has, if any. `do_not_use` comes first.
+- A calibration is assessed by what's recalled when it's posted, which may include itself.
+- After a lift, all is as if that recall had never been made, except that certificates issued
+  meanwhile stay as they are.
+
 **Forecasts**
+- Tainted spans, own or borrowed, are passed over like those of unknown drift, so older ones take
+  their place. The rule on quick rechecks applies to what's left.
 - A point's likely rate is its total drift over the total time, in the tool's latest 8 spans. The
   range around it is twice the spans' mean distance from that rate, or what their uncertainty leaves
   open if that's more.
@@ -73,11 +101,14 @@
 
 **Intervals**
 - An interval is fixed when its calibration is posted. Other tools' later results don't change it.
+- A tool's interval, which is also the one that it next arrives with, is that of its latest sound
+  calibration, or else its first interval.
 - The interval is the time until any point would stop passing at either end of its range, and at
   least a day.
 - After a pass it may return to the tool's first interval, or grow to one and a half times the span
   just ended, but not past the model's maximum. A tool that has ever failed can only return as far
   as the interval from its latest failure, and may earn a longer one by growing from there.
+- A recalled failure counts no more than a withdrawn one, and a tainted span earns no growth.
 - It stays as it was if there's no forecast, or if the tool left out of tolerance.
 
 **When a failed tool was wrong**
@@ -86,15 +117,18 @@
   tolerance less the failed reading's uncertainty, and one below zero is crossed from the start.
 - Both are the calibration before if that one left out of tolerance or the span is
   `adjusted_between`. Both are null if there was none.
+- Before any of that, a failure that ends a tainted span has the basis `recalled`, and both are the
+  latest sound calibration before it, or null. A tool's first calibration ends no span.
 
 **Shifts**
 - A shift is only reported to the laboratory, and by itself changes no result.
 - A tool *departs* up or down if, at any point, its drift is outside the forecast from its last
   calibration by more than the two readings' uncertainty. With no such forecast, it isn't compared.
+- Nor is a span that's tainted now, whenever it was posted.
 - A shift is up to 90 days, beginning and ending with a departure, in which at least 5 tools measured
   against one standard departed the same way, and they're at least two thirds of those compared.
   Overlapping shifts are joined, so the period may be wider than the fault, and its share lower.
 - Of one model's tools, only those that departed at the same test point count, taking the point that
   has the most. Different models' counts are added.
 - Tools that were measured against a faulty standard can show as an opposite shift when they're next
-  measured against a sound one.
+  measured against a good one. Recalling the fault takes both out of the report.
