@@ -143,6 +143,16 @@ pub fn State.withdrawals_page<T: Owned>(
   @withdrawals.all().under(visible.id).page(wanted.cursor, wanted.limit, (_, it) => view(it))
 }
 
+// The newest first.
+pub fn State.recalls_page<T: Owned>(
+  self,
+  _: Staff<Text>,
+  wanted: Wanted,
+  view: fn(Str, Recall) -> T,
+) -> store.Page<T> {
+  @recalls.all().reversed().page(wanted.cursor, wanted.limit, (id, recall) => view(id, recall))
+}
+
 pub fn State.all_standards(self, _: Staff<Text>) -> List<(Text, Standard)> {
   @standards.all().to_list()
 }

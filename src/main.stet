@@ -14,6 +14,7 @@ import ./calibrations
 import ./catalog
 import ./history
 import ./privacy
+import ./recalls
 import ./standard_watch
 import ./state { database, Role }
 import ./tools
@@ -25,6 +26,7 @@ fn add_routes(edit router: http.Router<Text>) {
   calibrations.add_routes(edit router)
   history.add_routes(edit router)
   standard_watch.add_routes(edit router)
+  recalls.add_routes(edit router)
   router.health("/healthz", () => true)
 }
 

@@ -794,6 +794,67 @@ test "a withdrawal and the next calibration at once leave no drift from the with
   })
 }
 
+// ## Recalls
+
+// The same laboratory, working with a new standard.
+fn Lab.with_standard(self, name: Str) -> Lab {
+  body = json.object().put("name", name).finish()
+  Lab { ..self, standard: @tess.post("/standards", body).text_at("id") }
+}
+
+fn Lab.recall_body(self, from: Str = "2025-01-01", through: Str = "2025-03-31") -> Text {
+  json.object()
+    .put("standard", @standard)
+    .put("from", from)
+    .put("through", through)
+    .put("reason", "it was dropped")
+    .finish()
+}
+
+test "a manager recalls a standard, and staff list the recalls, newest first" with scenarios {
+  with_server(() => {
+    (lab, boss) = (open_lab(), log_in("boss"))
+    first = boss.post("/recalls", lab.recall_body())
+    expect first.status() == 201 and first.text_at("standard") == lab.standard
+    expect first.text_at("from") == "2025-01-01" and first.text_at("through") == "2025-03-31"
+    expect first.text_at("reason") == "it was dropped"
+    expect first.text_at("by") == first_account(boss)
+    expect first.text_at("at").starts_with("2027-03-01T09")
+
+    // One may overlap another, reach into the future, or be of a single day.
+    second = boss.post("/recalls", lab.recall_body("0000-01-01", "9999-12-31"))
+    third = boss.post("/recalls", lab.recall_body("2030-01-01", "2030-01-01"))
+    kill()
+    start([])
+    page = lab.tess.get("/recalls?limit=2")
+    expect page.json_at("items") == "[{third.body},{second.body}]"
+    rest = lab.tess.get("/recalls?cursor={page.text_at("next")}")
+    expect rest.json_at("items") == "[{first.body}]" and rest.json_at("next") == "null"
+  })
+}
+
+test "a recall is refused unless it's whole, in order and from a manager" with scenarios {
+  with_server(() => {
+    (lab, boss) = (open_lab(), log_in("boss"))
+    body = lab.recall_body()
+    for (good, bad) in [
+      ("it was dropped", " "),
+      ("it was dropped", "x".repeat(1001)),
+      (lab.standard, "nothing"),
+      ("2025-03-31", "2024-12-31"),
+      (`"from":"2025-01-01",`, ""),
+    ] {
+      expect boss.post("/recalls", body.replace(good, bad)).status() == 400
+      expect lab.tess.post("/recalls", body.replace(good, bad)).status() == 403
+    }
+
+    expect lab.tess.post("/recalls", body).status() == 403
+    expect lab.owner.post("/recalls", body).status() == 403
+    expect lab.owner.get("/recalls").status() == 403
+    expect lab.tess.get("/recalls").int_at("items.size") == 0
+  })
+}
+
 // ## Against a plain list
 // The proofs end at the value that a handler returns, and don't say that a list is complete. This
 // follows one tool through the real routes.
@@ -982,11 +1043,7 @@ test "tools that jump together point to their standard, and tools that wear toge
     with scenarios {
   with_server(() => {
     lab = open_lab()
-    faulty = Lab {
-      ..lab,
-      standard: lab.tess.post("/standards", `{"name":"Dropped"}`).text_at("id"),
-    }
-
+    faulty = lab.with_standard("Dropped")
     paths = List.filled_by(10, i => lab.add_tool("{i}"))
     for (date, as_found) in [("2023-01-01", 0), ("2024-01-01", 30), ("2025-01-01", 30)] {
       for tool in paths { _ = lab.calibrate(tool, date, as_found, 0) }
@@ -1179,13 +1236,14 @@ fn set_up_customer(name: Str) -> Customer {
   _ = lab.calibrate(tool, "2026-01-01", 120, 0)
   _ = lab.calibrate_repaired(tool, "2026-06-01", 0, 0)
   _ = lab.withdraw(tool, lab.calibrate(tool, "2026-07-01", 0, 0))
+  _ = boss.post("/recalls", lab.recall_body("2026-01-01", "2026-01-01"))
   spare = log_in(name)
   Customer {
     people: [log_in(name)],
     staff: [boss, lab.tess],
     staff_only: [
       "/accounts/*", "/standards/*", "/models", "/shifts", "POST /tools/*",
-      "/tools/:id/withdrawals",
+      "/tools/:id/withdrawals", "/recalls/*",
     ],
     leavers: [(spare, spare.new_request("POST", "/logout", ""))],
   }

@@ -1,6 +1,6 @@
 // The stored data, and the rules that every change has to follow. The tables are private, so the
 // routes can read them only through access.stet.
-part access, background, recording, valid
+part access, background, recalling, recording, valid
 
 import error
 import time { Date }
@@ -105,6 +105,9 @@ pub data Withdrawal {
 // A tool's id, and the calibration's date and id.
 type WithdrawalKey = (Text, Date, Text)
 
+// A standard was faulty from one date through another.
+pub data Recall { standard: Text, from: Date, through: Date, reason: Reason, by: Text, at: Moment }
+
 pub type State {
   standards: store.Table<Text, Standard, store.InMemory, StandardIndexes> = store.Table(),
   models: store.Table<Text, Model, store.InMemory, ModelIndexes> = store.Table(),
@@ -112,6 +115,7 @@ pub type State {
   calibrations: store.Table<CalibrationKey, Calibration, store.InMemory, CalibrationIndexes> =
     store.Table(),
   withdrawals: store.Table<WithdrawalKey, Withdrawal> = store.Table(),
+  recalls: store.Table<Text, Recall> = store.Table(),
 }
 
 pub State is store.Tables
@@ -123,7 +127,7 @@ pub State is saved_state.Stored {
 
   // This runs after every change. If a rule is broken, nothing is saved.
   fn rules(before: State, after: State, edit tx: Tx) {
-    State { standards, models, tools, calibrations, withdrawals } = after
+    State { standards, models, tools, calibrations, withdrawals, recalls } = after
 
     is_untouched = standards.all_changes(before.standards, (_, _, _) => false)
       and models.all_changes(before.models, (_, _, _) => false)
@@ -132,6 +136,10 @@ pub State is saved_state.Stored {
       and withdrawals.all_changes(before.withdrawals, (_, _, _) => false)
     kept_only_staff = tx.keeps_rule("only staff record anything", is_staff(tx.role) or is_untouched)
     proved require kept_only_staff
+
+    by_manager = recalls.all_changes(before.recalls, (_, _, _) => tx.role >= Role.manager.rank)
+    kept_by_manager = tx.keeps_rule("only a manager makes or lifts a recall", by_manager)
+    proved require kept_by_manager
 
     is_fixed = standards.all_old_rows(before.standards, _ => false)
       and models.all_old_rows(before.models, _ => false)
@@ -156,11 +164,17 @@ pub State is saved_state.Stored {
     kept_is_kept = tx.keeps_rule("a calibration is never lost or rewritten", is_kept)
     proved require kept_is_kept
 
+    recall_stays = recalls.all_old_rows(before.recalls, _ => false)
+    kept_recall_stays = tx.keeps_rule("a recall is never lost or rewritten", recall_stays)
+    proved require kept_recall_stays
+
     is_signed = calibrations.all_new_values(
       before.calibrations,
       it => it.technician,
       id => id == tx.user_id,
-    ) and withdrawals.all_new_values(before.withdrawals, it => it.by, id => id == tx.user_id)
+    )
+      and withdrawals.all_new_values(before.withdrawals, it => it.by, id => id == tx.user_id)
+      and recalls.all_new_values(before.recalls, it => it.by, id => id == tx.user_id)
     kept_is_signed = tx.keeps_rule("a record names whoever made it", is_signed)
     proved require kept_is_signed
 

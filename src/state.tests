@@ -306,6 +306,34 @@ test "a tool's calibrations have no gaps and are in order of date" {
   }) == rule
 }
 
+// ## Recalls
+
+fn recall_blocks(edit state: State, from_day: Int, through_day: Int, by: Str = "tess") {
+  tx = saved_state.fake_tx(by, Moment.epoch())
+  _ = state.add_recall(tx, "recall", "blocks", day(from_day), day(through_day), "dropped")
+}
+
+test "only a manager makes a recall, and under their own name" {
+  expect broken_rule(:manager, state => recall_blocks(edit state, 0, 9)) is none
+  expect broken_rule(each(Role.customer, Role.technician), state => recall_blocks(edit state, 0, 9))
+    == "only a manager makes or lifts a recall"
+  expect broken_rule(:manager, state => recall_blocks(edit state, 0, 9, by: "boss"))
+    == "a record names whoever made it"
+}
+
+test "a recall is never lost or rewritten" {
+  var before = sample_state()
+  recall_blocks(edit before, 0, 9)
+  var after = copy before
+  if each(true, false) {
+    after.recalls.remove("recall")
+  } else {
+    _ = after.recalls.update("recall", it => { it.through = day(8) })
+  }
+
+  expect rule_broken_by(:manager, before, after) == "a recall is never lost or rewritten"
+}
+
 // ## Gathering spans
 
 // Tools of two models, with a few calibrations each on days that often tie. Some of those have no
