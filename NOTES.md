@@ -83,7 +83,7 @@
   and is dated after every calibration that it still has, if any. `do_not_use` comes first.
 - A calibration is assessed by what's recalled when it's posted, which may include itself.
 - After a lift, all is as if that recall had never been made, except that certificates issued
-  meanwhile stay as they are.
+  meanwhile stay as they are. A second lift gets `already_lifted`.
 
 **Forecasts**
 - Tainted spans, own or borrowed, are passed over like those of unknown drift, so older ones take

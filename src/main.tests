@@ -819,7 +819,7 @@ test "a manager recalls a standard, and staff list the recalls, newest first" wi
     expect first.text_at("from") == "2025-01-01" and first.text_at("through") == "2025-03-31"
     expect first.text_at("reason") == "it was dropped"
     expect first.text_at("by") == first_account(boss)
-    expect first.text_at("at").starts_with("2027-03-01T09")
+    expect first.text_at("at").starts_with("2027-03-01T09") and first.json_at("lifted") == "null"
 
     // One may overlap another, reach into the future, or be of a single day.
     second = boss.post("/recalls", lab.recall_body("0000-01-01", "9999-12-31"))
@@ -852,6 +852,45 @@ test "a recall is refused unless it's whole, in order and from a manager" with s
     expect lab.owner.post("/recalls", body).status() == 403
     expect lab.owner.get("/recalls").status() == 403
     expect lab.tess.get("/recalls").int_at("items.size") == 0
+  })
+}
+
+fn lift(by: TestClient, recall: Reply, reason: Str = "it was fine") -> Reply {
+  by.post("/recalls/{recall.text_at("id")}/lift", json.object().put("reason", reason).finish())
+}
+
+test "a manager lifts a recall once, and it's kept with who did and why" with scenarios {
+  with_server(() => {
+    (lab, boss) = (open_lab(), log_in("boss"))
+    ben_id = add_account(boss, "ben", "manager")
+    recall = boss.post("/recalls", lab.recall_body())
+    expect lift(lab.tess, recall).status() == 403 and lift(lab.owner, recall).status() == 403
+    expect lift(boss, recall, " ").status() == 400
+    expect boss.post("/recalls/nothing/lift", `{"reason":"it was fine"}`).status() == 404
+    expect lab.tess.get("/recalls").json_at("items.0") == recall.body
+
+    wait(1h)
+    lifted = lift(log_in("ben"), recall)
+    expect lifted.status() == 200 and lifted.text_at("lifted.reason") == "it was fine"
+    expect lifted.text_at("lifted.by") == ben_id
+    expect lifted.text_at("lifted.at").starts_with("2027-03-01T10")
+    expect lifted.body.replace(lifted.json_at("lifted"), "null") == recall.body
+
+    expect lift(boss, recall, "another reason").status() == 409
+    expect lab.tess.get("/recalls").json_at("items") == "[{lifted.body}]"
+  })
+}
+
+test "when two managers lift a recall at once, one of them does" with scenarios {
+  with_server(() => {
+    (lab, boss) = (open_lab(), log_in("boss"))
+    _ = add_account(boss, "ben", "manager")
+    recall = boss.post("/recalls", lab.recall_body())
+    managers = [boss, log_in("ben")]
+    replies = simulate(only: [], () => tasks.map_index(2, i => lift(managers[i], recall, "{i}")))
+
+    expect replies.map(it => it.status()).sorted() == [200, 409]
+    expect replies.any(it => it.body == lab.tess.get("/recalls").json_at("items.0"))
   })
 }
 
@@ -1237,6 +1276,7 @@ fn set_up_customer(name: Str) -> Customer {
   _ = lab.calibrate_repaired(tool, "2026-06-01", 0, 0)
   _ = lab.withdraw(tool, lab.calibrate(tool, "2026-07-01", 0, 0))
   _ = boss.post("/recalls", lab.recall_body("2026-01-01", "2026-01-01"))
+  _ = lift(boss, boss.post("/recalls", lab.recall_body()))
   spare = log_in(name)
   Customer {
     people: [log_in(name)],

@@ -30,3 +30,22 @@ pub fn State.add_recall(
   @recalls.insert(id, recall)
   recall
 }
+
+pub fn State.lift_recall(edit self, tx: Tx, id: Str, reason: Reason) -> Recall {
+  claim identical(self, State { ..old self, recalls: @recalls })
+  claim succeeds == (old @recalls.row(id) is some(it) and it.lifted is none)
+  claim if succeeds {
+    @recalls.row(id) == result
+      and @recalls.differs_only_at(old @recalls, id)
+      and result.lifted == Lift { reason, by: tx.user_id, at: tx.now }
+  }
+
+  var recall = error.found(@recalls.get(id))
+  if recall.lifted is not none {
+    fail error.conflict("that recall has already been lifted", code: "already_lifted")
+  }
+
+  recall.lifted = Lift { reason, by: tx.user_id, at: tx.now }
+  @recalls.put(id, recall)
+  recall
+}

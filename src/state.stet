@@ -106,7 +106,18 @@ pub data Withdrawal {
 type WithdrawalKey = (Text, Date, Text)
 
 // A standard was faulty from one date through another.
-pub data Recall { standard: Text, from: Date, through: Date, reason: Reason, by: Text, at: Moment }
+pub data Recall {
+  standard: Text,
+  from: Date,
+  through: Date,
+  reason: Reason,
+  by: Text,
+  at: Moment,
+  lifted: Lift? = none,
+}
+
+// Undoes a recall that was a mistake.
+pub data Lift { reason: Reason, by: Text, at: Moment }
 
 pub type State {
   standards: store.Table<Text, Standard, store.InMemory, StandardIndexes> = store.Table(),
@@ -164,7 +175,11 @@ pub State is saved_state.Stored {
     kept_is_kept = tx.keeps_rule("a calibration is never lost or rewritten", is_kept)
     proved require kept_is_kept
 
-    recall_stays = recalls.all_old_rows(before.recalls, _ => false)
+    recall_stays = recalls.all_changes(before.recalls, (_, had, has) => {
+      was = had else return true
+      was.lifted is none and has is some(now) and now == Recall { ..was, lifted: now.lifted }
+    })
+
     kept_recall_stays = tx.keeps_rule("a recall is never lost or rewritten", recall_stays)
     proved require kept_recall_stays
 
@@ -175,6 +190,11 @@ pub State is saved_state.Stored {
     )
       and withdrawals.all_new_values(before.withdrawals, it => it.by, id => id == tx.user_id)
       and recalls.all_new_values(before.recalls, it => it.by, id => id == tx.user_id)
+      and recalls.all_new_values(
+        before.recalls,
+        it => it.lifted,
+        lifted => { (lifted else return true).by == tx.user_id },
+      )
     kept_is_signed = tx.keeps_rule("a record names whoever made it", is_signed)
     proved require kept_is_signed
 

@@ -321,14 +321,46 @@ test "only a manager makes a recall, and under their own name" {
     == "a record names whoever made it"
 }
 
+fn lift(edit state: State, by: Str = "tess") {
+  _ = state.lift_recall(saved_state.fake_tx(by, Moment.epoch()), "recall", "a mistake")
+}
+
+test "the same goes for lifting one" {
+  (role, by, rule) = each<(Role, Text, Text?)>(
+    (Role.manager, "tess", none),
+    (Role.manager, "boss", "a record names whoever made it"),
+    (Role.technician, "tess", "only a manager makes or lifts a recall"),
+  )
+
+  var before = sample_state()
+  recall_blocks(edit before, 0, 9)
+  var after = copy before
+  lift(edit after, by)
+  expect rule_broken_by(role, before, after) == rule
+}
+
 test "a recall is never lost or rewritten" {
   var before = sample_state()
   recall_blocks(edit before, 0, 9)
   var after = copy before
+  if each(true, false) { lift(edit after) }
   if each(true, false) {
     after.recalls.remove("recall")
   } else {
     _ = after.recalls.update("recall", it => { it.through = day(8) })
+  }
+
+  expect rule_broken_by(:manager, before, after) == "a recall is never lost or rewritten"
+}
+
+test "nor is its lift" {
+  var before = sample_state()
+  recall_blocks(edit before, 0, 9)
+  lift(edit before)
+  var after = copy before
+  _ = after.recalls.update("recall", it => { it.lifted = none })
+  if each(true, false) {
+    _ = after.lift_recall(saved_state.fake_tx("tess", Moment.epoch()), "recall", "another reason")
   }
 
   expect rule_broken_by(:manager, before, after) == "a recall is never lost or rewritten"
