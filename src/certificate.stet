@@ -14,6 +14,7 @@ pub data Certificate {
   standard: Text,
   technician: Text,
   posted_at: Moment,
+  recalled: Bool,
   unit: Text,
   arrived_in_tolerance: Bool,
   left_in_tolerance: Bool,
@@ -53,8 +54,8 @@ pub data Advice {
 
 pub Advice is Json { writes_null = true }
 
-pub fn of(its_model: Model, calibration: Calibration) -> Certificate {
-  claim result.shows(its_model, calibration)
+pub fn of(its_model: Model, calibration: Calibration, recalled: Bool) -> Certificate {
+  claim result.shows(its_model, calibration) and result.recalled == recalled
 
   // Going by the certificate alone, no point that fails is hidden under an overall pass, and a tool
   // that left out of tolerance has no date to be used until.
@@ -69,6 +70,7 @@ pub fn of(its_model: Model, calibration: Calibration) -> Certificate {
     standard,
     technician,
     posted_at,
+    recalled,
     unit: its_model.unit,
     arrived_in_tolerance: arrived_in_tolerance(visit.readings),
     left_in_tolerance: left_in_tolerance(visit.readings),

@@ -14,6 +14,7 @@ pub data PointHistory is Json { point: Text, tolerance: Int, visits: List<Entry>
 // adjusted. It leaves out any span whose `drift` is unknown.
 pub data Entry {
   date: Date,
+  recalled: Bool,
   as_found: Int,
   as_left: Int,
   uncertainty: Int,
@@ -45,7 +46,9 @@ fn history_of(state: State, tool: VisibleTool) -> History {
       and adds_up(it.visits)
       and accounts_for_all(it.visits)
       and every i, entry in it.visits {
-        state.saved(tool.id, i + 1) is some(saved) and entry.shows(saved, at)
+        state.saved(tool.id, i + 1) is some(saved)
+          and entry.shows(saved, at)
+          and entry.recalled == state.has_recall_of(saved.standard, saved.visit.date)
       }
   }
 
@@ -64,12 +67,13 @@ fn history_of(state: State, tool: VisibleTool) -> History {
   }
 
   (its_model, calibrations) = (state.model_of(tool), state.calibrations_of(tool))
+  recalled = calibrations.map(it => state.is_recalled(it))
   points = List.filled_by(its_model.points.size, at => {
     point = its_model.points[at]
     PointHistory {
       point: point.name,
       tolerance: point.tolerance,
-      visits: entries(calibrations, at),
+      visits: entries(calibrations, recalled, at),
     }
   })
 
@@ -109,18 +113,23 @@ spec fn accounts_for_all(visits: [Entry]) -> Bool {
   }
 }
 
-fn entries(calibrations: [Calibration], at: Size) -> List<Entry> {
+fn entries(calibrations: [Calibration], recalled: [Bool], at: Size) -> List<Entry> {
+  require recalled.size == calibrations.size
+
   claim result.size == calibrations.size and adds_up(result) and accounts_for_all(result)
-  claim every i, entry in result { entry.shows(calibrations[i], at) }
+  claim every i, entry in result {
+    entry.shows(calibrations[i], at) and entry.recalled == recalled[i]
+  }
 
   var found = List<Entry>(), total_drift = 0, total_adjustment = 0
-  for calibration in calibrations {
+  for i, calibration in calibrations {
     reading = calibration.visit.readings[at]
     drift: Int? = calibration.assessment.span?.points[at].drift
     if drift is some(known) { total_drift += known }
     total_adjustment += reading.adjustment()
     found.push(Entry {
       date: calibration.visit.date,
+      recalled: recalled[i],
       as_found: reading.as_found,
       as_left: reading.as_left,
       uncertainty: reading.uncertainty,

@@ -894,6 +894,79 @@ test "when two managers lift a recall at once, one of them does" with scenarios 
   })
 }
 
+// A laboratory with a gauge's model and two standards. It's `a` with the first, and `b` with the
+// second, which is the one that gets recalled.
+data Bench { boss: TestClient, a: Lab, b: Lab, tool: Text }
+
+fn open_bench() -> Bench {
+  (a, tool) = open_lab().add_gauge("Gauge")
+  Bench { boss: log_in("boss"), b: a.with_standard("B"), a, tool }
+}
+
+// Its tool has had two calibrations against A, and then failed against B.
+fn usual_bench() -> Bench {
+  bench = open_bench()
+  Bench { a, b, tool, .. } = bench
+  _ = a.calibrate_gauge(tool, "2023-01-01", 0, 0)
+  expect days_of(a.calibrate_gauge(tool, "2024-01-01", 10, 0)) == 547
+  expect days_of(b.calibrate_gauge(tool, "2025-01-01", 200, 0)) == 111
+  bench
+}
+
+fn days_of(certificate: Reply) -> Int { certificate.int_at("recommendation.interval_days") }
+
+fn Bench.recall(self, from: Str = "2025-01-01", through: Str = "2025-03-31") -> Reply {
+  @boss.post("/recalls", @b.recall_body(from, through))
+}
+
+// One field from each item of a list.
+fn column(list: Reply, field: Str) -> List<Text> {
+  List.filled_by(list.int_at("items.size"), i => list.json_at("items.{i}.{field}").trim_chars("\""))
+}
+
+test "a recall marks what was issued, and changes nothing else on it" with scenarios {
+  with_server(() => {
+    bench = usual_bench()
+    Bench { boss, a, b, tool } = bench
+    paths = ["{tool}/calibrations", "{tool}/drift", "/standards/{b.standard}/calibrations"]
+    issued = paths.map(path => a.tess.get(path).body)
+    recall = bench.recall()
+    for i, path in paths {
+      expect a.tess.get(path).body.replace(`"recalled":true`, `"recalled":false`) == issued[i]
+    }
+
+    listed = a.owner.get("{tool}/calibrations")
+    expect column(listed, "recalled") == ["true", "false", "false"]
+    expect listed.int_at("items.0.readings.0.drift") == 200
+    expect listed.int_at("items.0.recommendation.interval_days") == 111
+    expect listed.text_at("items.0.recommendation.due") == "2025-04-22"
+    expect a.history(tool, "recalled") == ["false", "false", "true"]
+    expect column(a.tess.get(paths[2]), "recalled") == ["true"]
+
+    _ = lift(boss, recall)
+    expect paths.map(path => a.tess.get(path).body) == issued
+  })
+}
+
+test "a recall covers its own standard and dates, even in what's posted afterwards" with scenarios {
+  with_server(() => {
+    bench = open_bench()
+    _ = bench.recall()
+    for (lab, date, is_recalled) in [
+      (bench.b, "2024-12-31", false),
+      (bench.b, "2025-01-01", true),
+      (bench.b, "2025-03-31", true),
+      (bench.b, "2025-04-01", false),
+      (bench.a, "2025-02-01", false),
+    ] {
+      tool = lab.add_tool(date)
+      posted = lab.calibrate_gauge(tool, date, 0, 0)
+      expect posted.status() == 201 and posted.json_at("recalled") == "{is_recalled}"
+      expect lab.withdraw(tool, posted).json_at("calibration") == posted.body
+    }
+  })
+}
+
 // ## Against a plain list
 // The proofs end at the value that a handler returns, and don't say that a list is complete. This
 // follows one tool through the real routes.
@@ -1276,10 +1349,13 @@ fn set_up_customer(name: Str) -> Customer {
   _ = lab.calibrate_repaired(tool, "2026-06-01", 0, 0)
   _ = lab.withdraw(tool, lab.calibrate(tool, "2026-07-01", 0, 0))
   _ = boss.post("/recalls", lab.recall_body("2026-01-01", "2026-01-01"))
-  _ = lift(boss, boss.post("/recalls", lab.recall_body()))
   spare = log_in(name)
+  owner = log_in(name)
+
+  // A lift only works once, so the access test needs it to come last.
+  _ = lift(boss, boss.post("/recalls", lab.recall_body()))
   Customer {
-    people: [log_in(name)],
+    people: [owner],
     staff: [boss, lab.tess],
     staff_only: [
       "/accounts/*", "/standards/*", "/models", "/shifts", "POST /tools/*",

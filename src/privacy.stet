@@ -1,5 +1,6 @@
 // Proves that other customers' tools make no difference to what a customer reads, except through
-// the forecast that was saved with a calibration. Nothing calls this code.
+// the forecast that was saved with a calibration. Nor do the recalls, except by which of the
+// customer's own calibrations they cover. Nothing calls this code.
 //
 // A proof can't compare two runs of a list, so `tools.listing` and `calibrations.certificates`
 // claim that each item shows the caller's own rows, and main.tests compares whole pages.
@@ -64,6 +65,7 @@ pub fn others_change_no_history(
 pub fn borrowing_changes_only_advice(
   its_model: Model,
   posted: Calibration,
+  recalled: Bool,
   known: Background,
   other: Background,
 ) -> ProofOnly<Bool> {
@@ -71,7 +73,8 @@ pub fn borrowing_changes_only_advice(
 
   first = Calibration { ..posted, assessment: assessment.assess(posted.visit, known) }
   second = Calibration { ..posted, assessment: assessment.assess(posted.visit, other) }
-  (shown, other_shown) = (certificate.of(its_model, first), certificate.of(its_model, second))
+  shown = certificate.of(its_model, first, recalled)
+  other_shown = certificate.of(its_model, second, recalled)
 
   // The span is all of an assessment that a drift history shows.
   proof_only(

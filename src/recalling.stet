@@ -1,4 +1,5 @@
-// Recalling a standard that was faulty for a time.
+// Recalling a standard that was faulty for a time. A recall is only ever looked up, and is never
+// written into a calibration, so lifting it has nothing to undo.
 part of state
 
 pub fn State.add_recall(
@@ -48,4 +49,21 @@ pub fn State.lift_recall(edit self, tx: Tx, id: Str, reason: Reason) -> Recall {
   recall.lifted = Lift { reason, by: tx.user_id, at: tx.now }
   @recalls.put(id, recall)
   recall
+}
+
+// This is all that a customer may learn of the recalls.
+pub fn State.is_recalled(self, calibration: Calibration) -> Bool {
+  claim result == @has_recall_of(calibration.standard, calibration.visit.date)
+
+  @is_recalled_on(calibration.standard, calibration.visit.date)
+}
+
+fn State.is_recalled_on(self, standard: Str, date: Date) -> Bool {
+  claim result == @has_recall_of(standard, date)
+
+  @recalls
+    .all_by(it => it.in_force)
+    .under(standard)
+    .from((standard, Int(date.day_number())))
+    .any(row => row.read(it => it.from <= date))
 }

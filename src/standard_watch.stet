@@ -52,7 +52,7 @@ fn list_shifts(caller: Staff<Text>, request: Request, dates: Dates) -> Shifts {
   })
 }
 
-data Use { tool: Text, calibration: Text, date: Date, departure: Departure? }
+data Use { tool: Text, calibration: Text, date: Date, recalled: Bool, departure: Departure? }
 Use is Json { writes_null = true }
 
 fn list_uses(
@@ -64,7 +64,13 @@ fn list_uses(
 ) -> Listing<Use> {
   database.read(request, state => {
     paging.listing(state.uses_page(caller, id, dates.from, dates.through, wanted, (tool, it) => {
-      Use { tool, calibration: it.id, date: it.visit.date, departure: it.assessment.departure }
+      Use {
+        tool,
+        calibration: it.id,
+        date: it.visit.date,
+        recalled: state.is_recalled(it),
+        departure: it.assessment.departure,
+      }
     }))
   })
 }

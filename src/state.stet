@@ -119,6 +119,16 @@ pub data Recall {
 // Undoes a recall that was a mistake.
 pub data Lift { reason: Reason, by: Text, at: Moment }
 
+// The recalls that aren't lifted, by standard and by the number of their last day. So a recent date
+// is checked without reading those that ended before it.
+pub data RecallIndexes { in_force: store.Index<(Text, Int)> }
+
+pub RecallIndexes is store.Indexes<Text, Recall> {
+  fn add_keys(edit self, _id: Text, it: Recall) {
+    if it.lifted is none { @in_force.add((it.standard, Int(it.through.day_number()))) }
+  }
+}
+
 pub type State {
   standards: store.Table<Text, Standard, store.InMemory, StandardIndexes> = store.Table(),
   models: store.Table<Text, Model, store.InMemory, ModelIndexes> = store.Table(),
@@ -126,7 +136,7 @@ pub type State {
   calibrations: store.Table<CalibrationKey, Calibration, store.InMemory, CalibrationIndexes> =
     store.Table(),
   withdrawals: store.Table<WithdrawalKey, Withdrawal> = store.Table(),
-  recalls: store.Table<Text, Recall> = store.Table(),
+  recalls: store.Table<Text, Recall, store.InMemory, RecallIndexes> = store.Table(),
 }
 
 pub State is store.Tables

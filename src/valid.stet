@@ -67,8 +67,19 @@ pub spec fn State.has_unfit_withdrawal(self, tool_id: Str) -> Bool {
   }
 }
 
+// Whether a recall that isn't lifted covers this standard and date.
+pub spec fn State.has_recall_of(self, standard: Str, date: Date) -> Bool {
+  any id: Text {
+    @recalls.row(id) is some(it)
+      and it.lifted is none
+      and it.standard == standard
+      and it.from <= date <= it.through
+  }
+}
+
 // Whether two states have the same models, and the same tools, calibrations and withdrawals for
-// this customer. Anything else may differ, including which other tools exist.
+// this customer, of which the same are recalled. Anything else may differ, including which other
+// tools exist and what the recalls say.
 pub spec fn State.agrees_for(self, other: State, customer: Str) -> Bool {
   identical(@models, other.models) and every id: Text {
     if @registered(id)?.customer == customer or other.registered(id)?.customer == customer {
@@ -78,8 +89,15 @@ pub spec fn State.agrees_for(self, other: State, customer: Str) -> Bool {
         and every key: WithdrawalKey {
           if key.0 == id { identical(@withdrawals.row(key), other.withdrawals.row(key)) }
         }
+        and every number: Int {
+          if @saved(id, number) is some(it) { @agrees_on_recall(other, it) }
+        }
     }
   }
+}
+
+spec fn State.agrees_on_recall(self, other: State, it: Calibration) -> Bool {
+  @has_recall_of(it.standard, it.visit.date) == other.has_recall_of(it.standard, it.visit.date)
 }
 
 // A tool's calibrations are numbered from 1, without gaps.
