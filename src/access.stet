@@ -66,10 +66,12 @@ pub data Standing {
   latest: Calibration?,
   // It has since left out of tolerance, at a visit that was withdrawn.
   is_barred: Bool,
+  // Its latest calibration is recalled, or a withdrawn visit since then is.
+  is_recalled: Bool,
 }
 
 pub fn Standing.due(self) -> Date? {
-  if @is_barred { none } else { @latest?.due() }
+  if @is_barred or @is_recalled { none } else { @latest?.due() }
 }
 
 pub fn State.standing_of(self, visible: VisibleTool) -> Standing {
@@ -80,11 +82,14 @@ pub fn State.standing_of(self, visible: VisibleTool) -> Standing {
   }
 
   claim result.is_barred == @has_unfit_withdrawal(visible.id)
+  claim result.is_recalled == @is_tool_recalled(visible.id)
 
   latest = @latest(visible.id)
   Standing {
     interval_days: @interval_of(visible.id) else panic("a tool is never removed"),
     is_barred: @has_unfit_withdrawal_after(visible.id, latest?.visit.date),
+    is_recalled: (latest is some(it) and @is_recalled(it))
+      or @has_recalled_withdrawal_after(visible.id, latest?.visit.date),
     latest,
   }
 }

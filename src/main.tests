@@ -962,8 +962,69 @@ test "a recall covers its own standard and dates, even in what's posted afterwar
       tool = lab.add_tool(date)
       posted = lab.calibrate_gauge(tool, date, 0, 0)
       expect posted.status() == 201 and posted.json_at("recalled") == "{is_recalled}"
+      expect lab.owner.get(tool).text_at("status")
+        == if is_recalled { "recalled" } else { "overdue" }
       expect lab.withdraw(tool, posted).json_at("calibration") == posted.body
+      expect lab.fitness(tool) == if is_recalled { "recalled null" } else { "uncalibrated null" }
     }
+
+    unfit = bench.b.calibrate_gauge(bench.tool, "2025-02-01", 200, 200)
+    expect unfit.json_at("recalled") == "true" and bench.a.fitness(bench.tool) == "do_not_use null"
+    _ = bench.b.withdraw(bench.tool, unfit)
+    expect bench.a.fitness(bench.tool) == "do_not_use null"
+  })
+}
+
+test "a tool is recalled until the last recall that covers it is lifted" with scenarios {
+  with_server(() => {
+    bench = usual_bench()
+    Bench { boss, a, tool, .. } = bench
+    (first, second) = (bench.recall(), bench.recall("2024-12-01", "2025-01-01"))
+    first_lifted = lift(boss, first)
+    expect a.fitness(tool) == "recalled null"
+
+    second_lifted = lift(boss, second)
+    expect a.fitness(tool) == "overdue 2025-04-22"
+    expect a.owner.get(tool).int_at("interval_days") == 111
+    expect column(a.owner.get("{tool}/calibrations"), "recalled") == ["false", "false", "false"]
+    expect lift(boss, first).status() == 409 and lift(boss, second).status() == 409
+    expect a.tess.get("/recalls").json_at("items") == "[{second_lifted.body},{first_lifted.body}]"
+  })
+}
+
+fn Lab.withdraw_latest(self, tool: Str, no_visit: Bool = false) {
+  id = @tess.get("{tool}/calibrations").text_at("items.0.id")
+  body = json.object().put("calibration", id).put("reason", "a mistake").put("no_visit", no_visit)
+  expect @tess.post("{tool}/withdrawals", body.finish()).status() == 201
+}
+
+test "withdrawing a recalled calibration doesn't clear its tool, unless it was no visit"
+    with scenarios {
+  with_server(() => {
+    bench = usual_bench()
+    Bench { a, tool, .. } = bench
+    _ = bench.recall()
+    no_visit = each(false, true)
+    a.withdraw_latest(tool, no_visit)
+    expect a.fitness(tool) == if no_visit { "overdue 2025-07-01" } else { "recalled null" }
+
+    // It takes a sound calibration of that date or later.
+    _ = a.calibrate_gauge(tool, "2024-12-31", 0, 0)
+    expect (a.fitness(tool) == "recalled null") == not no_visit
+    _ = a.calibrate_gauge(tool, "2025-01-01", 0, 0)
+    expect a.fitness(tool) == "overdue 2026-07-02"
+  })
+}
+
+test "a calibration that's posted as the recall is made is recalled" with scenarios {
+  with_server(() => {
+    bench = open_bench()
+    statuses = simulate(only: [], () => tasks.map_index(2, i => {
+      if i == 0 { return bench.recall().status() }
+      bench.b.calibrate_gauge(bench.tool, "2025-02-01", 0, 0).status()
+    }))
+
+    expect statuses == [201, 201] and bench.a.fitness(bench.tool) == "recalled null"
   })
 }
 

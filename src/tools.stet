@@ -15,7 +15,7 @@ pub fn add_routes(edit router: http.Router<Text>) {
   router.read("GET /tools/:id", show)
 }
 
-pub type Status = uncalibrated | in_service | overdue | do_not_use
+pub type Status = uncalibrated | in_service | overdue | recalled | do_not_use
 
 fn status(standing: Standing, today: Date) -> Status {
   claim (result is :do_not_use)
@@ -24,8 +24,10 @@ fn status(standing: Standing, today: Date) -> Status {
   claim (result is :in_service) == (standing.due() is some(due) and today <= due)
 
   if standing.is_barred { return :do_not_use }
-  calibration = standing.latest else return :uncalibrated
+  calibration = standing.latest
+    else return if standing.is_recalled { :recalled } else { :uncalibrated }
   due = calibration.due() else return :do_not_use
+  if standing.is_recalled { return :recalled }
   if today <= due { :in_service } else { :overdue }
 }
 
@@ -71,29 +73,39 @@ fn view_of(visible: VisibleTool, its_model: Model, standing: Standing, now: Mome
 spec fn ToolView.shows(self, state: State, id: Str, today: Date) -> Bool {
   tool = state.registered(id) else return false
   is_barred = state.has_unfit_withdrawal(id)
+  is_recalled = state.is_tool_recalled(id)
   @id == id
     and @customer == tool.customer
     and @model == tool.model
     and @serial == tool.serial
     and match state.last_saved(id) {
-      some(latest) => @follows_from(latest, is_barred, today)
-      none => @status == (if is_barred { :do_not_use } else { :uncalibrated })
+      some(latest) => @follows_from(latest, is_barred, is_recalled, today)
+      none => @status
+          == (if is_barred { :do_not_use } else if is_recalled { :recalled } else { :uncalibrated })
         and @interval_days == tool.first_interval_days
         and @last_calibrated is none
         and @due is none
     }
 }
 
-spec fn ToolView.follows_from(self, latest: Calibration, is_barred: Bool, today: Date) -> Bool {
+spec fn ToolView.follows_from(
+  self,
+  latest: Calibration,
+  is_barred: Bool,
+  is_recalled: Bool,
+  today: Date,
+) -> Bool {
   is_fit = every it in latest.visit.readings { it.as_left.abs() + it.uncertainty <= it.tolerance }
   @last_calibrated == latest.visit.date
     and @interval_days == latest.assessment.interval.days
-    and if is_fit and not is_barred {
+    and if is_barred or not is_fit {
+      @due is none and @status is :do_not_use
+    } else if is_recalled {
+      @due is none and @status is :recalled
+    } else {
       @due is some(due)
         and time.days_between(latest.visit.date, due) == @interval_days
         and @status == if today <= due { :in_service } else { :overdue }
-    } else {
-      @due is none and @status is :do_not_use
     }
 }
 
@@ -159,6 +171,11 @@ pub fn reply(state: State, caller: SignedIn<Text>, id: Str, now: Moment) -> Tool
             and reading.left_in_tolerance(it.visit.readings))
       }
     }
+  }
+
+  // It's only ever shown as fit, or as fit until some date, on the word of a sound calibration.
+  claim if succeeds and (result.status is :in_service | :overdue or result.due is not none) {
+    state.last_saved(id) is some(it) and not state.has_recall_of(it.standard, it.visit.date)
   }
 
   view(state, state.tool_for(caller, id), now)

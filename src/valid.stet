@@ -77,6 +77,23 @@ pub spec fn State.has_recall_of(self, standard: Str, date: Date) -> Bool {
   }
 }
 
+spec fn State.withdrew_recalled_on(self, tool_id: Str, date: Date) -> Bool {
+  any id: Text {
+    @withdrawals.row((tool_id, date, id)) is some(it)
+      and not it.no_visit
+      and @has_recall_of(it.calibration.standard, it.calibration.visit.date)
+  }
+}
+
+// Whether the tool's latest calibration is recalled, or a withdrawn visit that's after all of them.
+pub spec fn State.is_tool_recalled(self, tool_id: Str) -> Bool {
+  (@last_saved(tool_id) is some(it) and @has_recall_of(it.standard, it.visit.date))
+    or any date: Date {
+      @withdrew_recalled_on(tool_id, date)
+        and if @last_saved(tool_id) is some(last) { last.visit.date < date }
+    }
+}
+
 // Whether two states have the same models, and the same tools, calibrations and withdrawals for
 // this customer, of which the same are recalled. Anything else may differ, including which other
 // tools exist and what the recalls say.
@@ -91,6 +108,11 @@ pub spec fn State.agrees_for(self, other: State, customer: Str) -> Bool {
         }
         and every number: Int {
           if @saved(id, number) is some(it) { @agrees_on_recall(other, it) }
+        }
+        and every key: WithdrawalKey {
+          if key.0 == id and @withdrawals.row(key) is some(it) {
+            @agrees_on_recall(other, it.calibration)
+          }
         }
     }
   }
