@@ -76,11 +76,7 @@ pub fn Standing.due(self) -> Date? {
 
 pub fn State.standing_of(self, visible: VisibleTool) -> Standing {
   claim identical(result.latest, @last_saved(visible.id))
-  claim match result.latest {
-    some(it) => result.interval_days == it.assessment.interval.days
-    none => @registered(visible.id)?.first_interval_days == result.interval_days
-  }
-
+  claim @has_interval(visible.id, result.interval_days)
   claim result.is_barred == @has_unfit_withdrawal(visible.id)
   claim result.is_recalled == @is_tool_recalled(visible.id)
 

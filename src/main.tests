@@ -975,6 +975,26 @@ test "a recall covers its own standard and dates, even in what's posted afterwar
   })
 }
 
+test "a recalled tool has the interval of its latest sound calibration, or its first"
+    with scenarios {
+  with_server(() => {
+    bench = usual_bench()
+    Bench { boss, a, tool, .. } = bench
+    _ = bench.recall()
+    if each(false, true) {
+      kill()
+      start([])
+    }
+
+    shown = a.owner.get(tool)
+    expect a.fitness(tool) == "recalled null" and shown.int_at("interval_days") == 547
+    expect shown.text_at("last_calibrated") == "2025-01-01"
+
+    _ = boss.post("/recalls", a.recall_body("2023-01-01", "2024-01-01"))
+    expect a.owner.get(tool).int_at("interval_days") == 365
+  })
+}
+
 test "a tool is recalled until the last recall that covers it is lifted" with scenarios {
   with_server(() => {
     bench = usual_bench()

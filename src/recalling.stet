@@ -58,6 +58,13 @@ pub fn State.is_recalled(self, calibration: Calibration) -> Bool {
   @is_recalled_on(calibration.standard, calibration.visit.date)
 }
 
+// This doesn't copy the calibration.
+fn State.is_recalled_at(self, tool_id: Str, number: Int) -> Bool {
+  claim result == @has_recall_at(tool_id, number)
+
+  @calibrations.read((tool_id, number), it => @is_recalled(it)) == true
+}
+
 fn State.is_recalled_on(self, standard: Str, date: Date) -> Bool {
   claim result == @has_recall_of(standard, date)
 
@@ -66,6 +73,15 @@ fn State.is_recalled_on(self, standard: Str, date: Date) -> Bool {
     .under(standard)
     .from((standard, Int(date.day_number())))
     .any(row => row.read(it => it.from <= date))
+}
+
+// Returns the number of the tool's latest sound calibration, or 0 if it has none.
+fn State.latest_sound(self, tool_id: Str) -> Int {
+  claim @is_latest_sound(tool_id, result)
+
+  var number = @calibrations.count_under(tool_id)
+  while number > 0 and @is_recalled_at(tool_id, number) { number -= 1 }
+  number
 }
 
 // With no date, any of the tool's withdrawals counts.

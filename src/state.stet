@@ -223,7 +223,8 @@ pub State is saved_state.Stored {
       arrived_in_tolerance(new.visit.readings)
         or (before.interval_of(tool_id) is some(was)
           and after.interval_of(tool_id) is some(now)
-          and now <= was)
+          and now <= was
+          and new.assessment.interval.days <= was)
     })
 
     kept_not_lengthened =
@@ -315,15 +316,14 @@ fn State.latest(self, tool_id: Str) -> Calibration? {
 
 // The interval that's in force, or none if there's no such tool.
 fn State.interval_of(self, tool_id: Str) -> IntervalDays? {
-  claim result == match @saved(tool_id, @saved_count(tool_id)) {
-    some(last) => last.assessment.interval.days
-    none => @tools.row(tool_id)?.first_interval_days
-  }
+  claim result == @interval_from(tool_id, @latest_sound(tool_id))
 
-  @latest(tool_id)?.assessment.interval.days else @tools.get(tool_id)?.first_interval_days
+  @calibrations.read((tool_id, @latest_sound(tool_id)), it => it.assessment.interval.days)
+    else @tools.get(tool_id)?.first_interval_days
 }
 
-// The interval from the latest calibration that arrived out of tolerance, or none if none did.
+// The interval from the latest sound calibration that arrived out of tolerance, or none if none
+// did.
 fn State.interval_at_failure(self, tool_id: Str) -> IntervalDays? {
   claim result == @interval_at_failure_through(tool_id, @saved_count(tool_id))
 
@@ -332,7 +332,8 @@ fn State.interval_at_failure(self, tool_id: Str) -> IntervalDays? {
     invariant @interval_at_failure_through(tool_id, number)
       == @interval_at_failure_through(tool_id, @saved_count(tool_id))
 
-    if @calibrations.read((tool_id, number), it => it.interval_if_failed()) is some(some(days)) {
+    if @calibrations.read((tool_id, number), it => it.interval_if_failed()) is some(some(days))
+        and not @is_recalled_at(tool_id, number) {
       return days
     }
 
@@ -348,7 +349,9 @@ fn Calibration.interval_if_failed(self) -> IntervalDays? {
 
 spec fn State.interval_at_failure_through(self, tool_id: Str, number: Int) -> IntervalDays? {
   if not 1 <= number <= Int.max_value() { return none }
-  if @saved(tool_id, number) is some(it) and not arrived_in_tolerance(it.visit.readings) {
+  if @saved(tool_id, number) is some(it)
+      and not arrived_in_tolerance(it.visit.readings)
+      and not @has_recall_at(tool_id, number) {
     return it.assessment.interval.days
   }
 

@@ -366,6 +366,28 @@ test "nor is its lift" {
   expect rule_broken_by(:manager, before, after) == "a recall is never lost or rewritten"
 }
 
+test "a failure is held to the interval that it arrived with, even if it's recalled" {
+  var before = sample_state()
+  recall_blocks(edit before, 100, 100)
+  var after = copy before
+  add_tampered(edit after, 96, it => { it.assessment.interval.days = 101 })
+  expect rule_broken_by(:technician, before, after)
+    == "a tool that failed never gets a longer interval"
+}
+
+test "a recalled failure no longer holds an interval back, and a sound one before it does" {
+  var state = sample_state(), tx = saved_state.fake_tx("tess", Moment.epoch())
+  sound = state.add_calibration(edit tx, "tool", "blocks", visit(100, 120, 0)).assessment.interval
+  later = state.add_calibration(edit tx, "tool", "blocks", visit(200, 300, 0)).assessment.interval
+  expect later.days < sound.days < 100
+
+  (from_day, expected) = each<(Int, IntervalDays?)>((200, sound.days), (100, none))
+  recall_blocks(edit state, from_day, 200)
+  expect state.interval_at_failure("tool") == expected
+  lift(edit state)
+  expect state.interval_at_failure("tool") == later.days
+}
+
 // ## Gathering spans
 
 // Tools of two models, with a few calibrations each on days that often tie. Some of those have no

@@ -78,6 +78,7 @@ spec fn ToolView.shows(self, state: State, id: Str, today: Date) -> Bool {
     and @customer == tool.customer
     and @model == tool.model
     and @serial == tool.serial
+    and state.has_interval(id, @interval_days)
     and match state.last_saved(id) {
       some(latest) => @follows_from(latest, is_barred, is_recalled, today)
       none => @status
@@ -97,13 +98,13 @@ spec fn ToolView.follows_from(
 ) -> Bool {
   is_fit = every it in latest.visit.readings { it.as_left.abs() + it.uncertainty <= it.tolerance }
   @last_calibrated == latest.visit.date
-    and @interval_days == latest.assessment.interval.days
     and if is_barred or not is_fit {
       @due is none and @status is :do_not_use
     } else if is_recalled {
       @due is none and @status is :recalled
     } else {
       @due is some(due)
+        and @interval_days == latest.assessment.interval.days
         and time.days_between(latest.visit.date, due) == @interval_days
         and @status == if today <= due { :in_service } else { :overdue }
     }

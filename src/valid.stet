@@ -77,6 +77,31 @@ pub spec fn State.has_recall_of(self, standard: Str, date: Date) -> Bool {
   }
 }
 
+spec fn State.has_recall_at(self, tool_id: Str, number: Int) -> Bool {
+  @saved(tool_id, number) is some(it) and @has_recall_of(it.standard, it.visit.date)
+}
+
+// Whether this is the number of the tool's latest sound calibration, or is 0 and it has none.
+spec fn State.is_latest_sound(self, tool_id: Str, number: Int) -> Bool {
+  0 <= number <= @saved_count(tool_id)
+    and (number == 0 or not @has_recall_at(tool_id, number))
+    and every later: Int {
+      if number < later <= @saved_count(tool_id) { @has_recall_at(tool_id, later) }
+    }
+}
+
+// The interval from this calibration, or for number 0 the tool's first.
+spec fn State.interval_from(self, tool_id: Str, number: Int) -> IntervalDays? {
+  @saved(tool_id, number)?.assessment.interval.days else @registered(tool_id)?.first_interval_days
+}
+
+// Whether this is the interval that's in force.
+pub spec fn State.has_interval(self, tool_id: Str, days: Int) -> Bool {
+  any number: Int {
+    @is_latest_sound(tool_id, number) and @interval_from(tool_id, number) == days
+  }
+}
+
 spec fn State.withdrew_recalled_on(self, tool_id: Str, date: Date) -> Bool {
   any id: Text {
     @withdrawals.row((tool_id, date, id)) is some(it)
@@ -168,14 +193,30 @@ spec fn State.has_no_longer_interval_after_failing(self) -> Bool {
   every tool_id: Text {
     every number: Int {
       if @saved(tool_id, number) is some(it) and not arrived_in_tolerance(it.visit.readings) {
-        if number > 1 and @saved(tool_id, number - 1) is some(earlier) {
-          it.assessment.interval.days <= earlier.assessment.interval.days
-        } else {
-          @registered(tool_id) is some(tool)
-            and it.assessment.interval.days <= tool.first_interval_days
-        }
+        @may_have_arrived_with(tool_id, number, it.assessment.interval.days)
       }
     }
+  }
+}
+
+// Whether the tool had at least this interval before this calibration, passing over only those that
+// a recall has covered. What's saved doesn't say which recalls were in force at the time.
+spec fn State.may_have_arrived_with(self, tool_id: Str, number: Int, days: Int) -> Bool {
+  any earlier: Int {
+    0 <= earlier < number
+      and @interval_from(tool_id, earlier) is some(had)
+      and days <= had
+      and every between: Int {
+        if earlier < between < number { @was_ever_recalled(tool_id, between) }
+      }
+  }
+}
+
+spec fn State.was_ever_recalled(self, tool_id: Str, number: Int) -> Bool {
+  @saved(tool_id, number) is some(saved) and any id: Text {
+    @recalls.row(id) is some(it)
+      and it.standard == saved.standard
+      and it.from <= saved.visit.date <= it.through
   }
 }
 
@@ -192,14 +233,12 @@ proof fn adding_keeps_valid(before: State, after: State, tool_id: Str, new: Cali
       and drift.is_span_of(new.assessment.span, last.visit, new.visit)
       and (new.visit.adjusted_between
         or not before.had_withdrawn_visit(tool_id, last.visit.date, new.visit.date))
-      and (arrived_in_tolerance(new.visit.readings)
-        or new.assessment.interval.days <= last.assessment.interval.days)
   } else {
     new.assessment.span is none
-      and before.registered(tool_id) is some(tool)
-      and (arrived_in_tolerance(new.visit.readings)
-        or new.assessment.interval.days <= tool.first_interval_days)
   }
+
+  require arrived_in_tolerance(new.visit.readings)
+    or before.may_have_arrived_with(tool_id, count + 1, new.assessment.interval.days)
 
   claim if before.is_valid() { after.is_valid() }
 }
