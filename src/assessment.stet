@@ -1,7 +1,7 @@
 // What the laboratory concludes from a visit. It's worked out once, as the visit is posted, so
 // nothing that's learned later changes what a customer was told.
 import ./drift { Span, Visit }
-import ./failure { WrongPeriod }
+import ./failure { Taint, WrongPeriod }
 import ./forecast { Forecast, max_own_spans }
 import ./interval { Intervals, Recommendation }
 import ./model { IntervalDays }
@@ -16,13 +16,14 @@ pub data Assessment {
   departure: Departure?,  // This is none unless there was a forecast to compare the span with.
 }
 
-// What's known before the visit. `own_spans` has the latest first.
+// What's known before the visit. `own_spans` has the latest first, and none that's tainted.
 pub data Background {
   intervals: Intervals,
   last_visit: Visit?,
   last_forecast: Forecast?,
   own_spans: List<Span>,
   others_spans: List<Span>,
+  taint: Taint? = none,
 }
 
 pub fn assess(visit: Visit, known: Background) -> Assessment {
@@ -32,11 +33,14 @@ pub fn assess(visit: Visit, known: Background) -> Assessment {
     result.span is none
   }
 
-  claim result.wrong_period == failure.wrong_period(known.last_visit, visit)
+  claim result.wrong_period == failure.wrong_period(known.last_visit, visit, known.taint)
+
+  // A tainted span is kept as it was measured, but gives no forecast and earns no growth.
+  spec ended = if known.taint is none { result.span } else { none }
 
   // The forecast is from the span that has just ended, and those before it, up to 8 in all. These
   // and the other tools' are each set aside if they say too little.
-  spec all_own = if result.span is some(span) { [span] + known.own_spans } else { known.own_spans }
+  spec all_own = if ended is some(span) { [span] + known.own_spans } else { known.own_spans }
   spec recent = all_own.first_items(8)
   spec uses_own = says_enough(recent, known.intervals.current)
   spec uses_others = says_enough(known.others_spans, known.intervals.current)
@@ -46,14 +50,15 @@ pub fn assess(visit: Visit, known: Background) -> Assessment {
   )
 
   claim result.interval
-    == interval.recommend(known.intervals, visit.readings, result.span?.days, result.forecast)
+    == interval.recommend(known.intervals, visit.readings, ended?.days, result.forecast)
 
   claim arrived_in_tolerance(visit.readings) or result.interval.days <= known.intervals.current
 
   // Quick checks that found no wear never cost a tool any of its interval.
   claim if result.interval.days < known.intervals.current { uses_own or uses_others }
 
-  // A span is compared with the forecast from before it, and not with one that it's a part of.
+  // A span is compared with the forecast from before it, and not with one that it's a part of. A
+  // tainted one is too, since its recall may be lifted.
   claim if known.last_forecast is some(last) and result.span is some(span) {
     result.departure == shift.departure(last, span)
   } else {
@@ -62,8 +67,9 @@ pub fn assess(visit: Visit, known: Background) -> Assessment {
 
   span = if known.last_visit is some(last) { drift.span_between(last, visit) } else { none }
 
+  trusted = if known.taint is none { span } else { none }
   var own = copy known.own_spans
-  if span is some(latest) { own.insert(0, latest) }
+  if trusted is some(latest) { own.insert(0, latest) }
   expected = forecast.forecast(
     usable(own.first_items(max_own_spans), known.intervals.current),
     usable(known.others_spans, known.intervals.current),
@@ -76,10 +82,10 @@ pub fn assess(visit: Visit, known: Background) -> Assessment {
   }
 
   Assessment {
-    interval: interval.recommend(known.intervals, visit.readings, span?.days, expected),
+    interval: interval.recommend(known.intervals, visit.readings, trusted?.days, expected),
     span,
     forecast: expected,
-    wrong_period: failure.wrong_period(known.last_visit, visit),
+    wrong_period: failure.wrong_period(known.last_visit, visit, known.taint),
     departure,
   }
 }

@@ -2,10 +2,11 @@
 // on behalf of another.
 part of state
 
-fn State.background(self, tool_id: Str, date: Date) -> Background {
+fn State.background(self, tool_id: Str, standard: Str, date: Date) -> Background {
   spec count = @saved_count(tool_id)
 
-  // All but `others_spans` comes from the tool's own rows and its model.
+  // All but `others_spans` comes from the tool's own rows, which of them are recalled, and its
+  // model.
   claim result.last_visit == @saved(tool_id, count)?.visit
   claim result.last_forecast == @saved(tool_id, count)?.assessment.forecast
   claim result.own_spans == @spans_through(tool_id, count).first_items(8)
@@ -14,6 +15,13 @@ fn State.background(self, tool_id: Str, date: Date) -> Background {
     and result.intervals.first == tool.first_interval_days
     and @models.row(tool.model)?.max_interval_days == result.intervals.longest
     and result.intervals.at_failure == @interval_at_failure(tool_id)
+
+  claim (result.taint is not none)
+    == (@saved(tool_id, count) is not none
+      and (@has_recall_at(tool_id, count) or @has_recall_of(standard, date)))
+  claim if result.taint is some(it) {
+    it.last_sound == @saved(tool_id, @latest_sound(tool_id))?.visit.date
+  }
 
   claim if @registered(tool_id) is some(tool) {
     keys = @lenders(tool_id, tool.model, date)
@@ -24,6 +32,12 @@ fn State.background(self, tool_id: Str, date: Date) -> Background {
 
   tool = @tools.get(tool_id) else panic("the caller has found the tool")
   latest = @latest(tool_id)
+  taint: Taint? = if latest is some(it) and (@is_recalled(it) or @is_recalled_on(standard, date)) {
+    Taint { last_sound: @calibrations.get((tool_id, @latest_sound(tool_id)))?.visit.date }
+  } else {
+    none
+  }
+
   Background {
     intervals: Intervals {
       current: @interval_of(tool_id) else panic("the tool was just found"),
@@ -37,6 +51,7 @@ fn State.background(self, tool_id: Str, date: Date) -> Background {
     others_spans: @lenders(tool_id, tool.model, date).map(key => {
       @span_at(key) else panic("the index only has rows with a span")
     }),
+    taint,
   }
 }
 
@@ -47,11 +62,12 @@ fn State.span_at(self, key: CalibrationKey) -> Span? {
   try @calibrations.read(key, it => copy it.assessment.span)
 }
 
-// The spans of a tool's calibrations up to this number, the latest first.
+// The untainted spans of a tool's calibrations up to this number, the latest first.
 spec fn State.spans_through(self, tool_id: Str, number: Int) -> [Span] {
   if not 1 <= number <= Int.max_value() { return [] }
   earlier = @spans_through(tool_id, number - 1)
-  if @saved(tool_id, number)?.assessment.span is some(span) { [span] + earlier } else { earlier }
+  span = @saved(tool_id, number)?.assessment.span else return earlier
+  if @has_recall_in_span(tool_id, number) { earlier } else { [span] + earlier }
 }
 
 fn State.own_spans(self, tool_id: Str) -> List<Span> {
@@ -62,7 +78,10 @@ fn State.own_spans(self, tool_id: Str) -> List<Span> {
     invariant spans + @spans_through(tool_id, number)
       == @spans_through(tool_id, @saved_count(tool_id))
 
-    if @span_at((tool_id, number)) is some(span) { spans.push(span) }
+    if not @is_tainted(tool_id, number) and @span_at((tool_id, number)) is some(span) {
+      spans.push(span)
+    }
+
     number -= 1
   }
 

@@ -4,27 +4,43 @@ import time { Date }
 import ./drift { SpanDays, Visit }
 import ./reading { Deviation, Reading, arrived_in_tolerance, left_in_tolerance }
 
-pub type Basis = steady_drift | left_out_of_tolerance | adjusted_between | no_earlier_calibration
+pub type Basis =
+  | steady_drift
+  | left_out_of_tolerance
+  | adjusted_between
+  | no_earlier_calibration
+  | recalled
 
 // It may have been wrong ever since `possibly_from`, and probably was since `likely_from`. Those
 // are none if it was never seen before.
 pub data WrongPeriod { possibly_from: Date?, likely_from: Date?, through: Date, basis: Basis }
 pub WrongPeriod is Json { writes_null = true }
 
-pub fn wrong_period(last: Visit?, visit: Visit) -> WrongPeriod? {
+// The span that a visit ends has a recalled calibration at either end. `last_sound` is the date of
+// the latest one before the visit that isn't recalled.
+pub data Taint { last_sound: Date? }
+
+pub fn wrong_period(last: Visit?, visit: Visit, taint: Taint? = none) -> WrongPeriod? {
   require if last is some(it) { drift.can_follow(it, visit) }
 
   claim (result is none) == arrived_in_tolerance(visit.readings)
-  claim if result is some(it) { it.through == visit.date and it.possibly_from == last?.date }
+  claim if result is some(it) { it.through == visit.date }
+  claim if result is some(it) {
+    match taint {
+      none => it.possibly_from == last?.date
+      some(Taint { last_sound }) =>
+        it.basis is :recalled and it.possibly_from == last_sound and it.likely_from == last_sound
+    }
+  }
 
-  // The likely period begins between the two visits.
-  claim if result is some(it) and last is some(earlier) {
+  // With no taint, the likely period begins between the two visits.
+  claim if result is some(it) and taint is none and last is some(earlier) {
     it.likely_from is some(from)
       and time.days_between(earlier.date, from) >= 0
       and time.days_between(from, visit.date) > 0
   }
 
-  claim if result is some(it) {
+  claim if result is some(it) and taint is none {
     match last {
       none => it.basis is :no_earlier_calibration and it.likely_from is none
       some(earlier) => if not left_in_tolerance(earlier.readings) {
@@ -40,6 +56,14 @@ pub fn wrong_period(last: Visit?, visit: Visit) -> WrongPeriod? {
   }
 
   if arrived_in_tolerance(visit.readings) { return none }
+  if taint is some(Taint { last_sound: from }) {
+    return WrongPeriod {
+      possibly_from: from,
+      likely_from: from,
+      through: visit.date,
+      basis: :recalled,
+    }
+  }
 
   unknown = WrongPeriod {
     possibly_from: last?.date,

@@ -45,3 +45,16 @@ test "a tool that was left at one limit isn't wrong until it crosses the other" 
   failed = Reading { as_found: side * -105, as_left: 0, uncertainty: 6, tolerance: 100 }
   expect likely(visit(0, 0, side * 95), Visit { date: day(200), readings: [failed] }).0 == day(189)
 }
+
+test "a taint comes before any other basis, and reaches back to the last sound calibration" {
+  (last, last_sound) = (visit(100, 0, each(0, 96)), each(some(day(0)), none))
+  failed = Visit { ..visit(200, 190, 0), adjusted_between: each(false, true) }
+  expect wrong_period(last, failed, Taint { last_sound }) == WrongPeriod {
+    possibly_from: last_sound,
+    likely_from: last_sound,
+    through: day(200),
+    basis: :recalled,
+  }
+
+  expect wrong_period(last, visit(200, 0, 0), Taint { last_sound }) is none
+}

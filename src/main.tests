@@ -1048,6 +1048,66 @@ test "a calibration that's posted as the recall is made is recalled" with scenar
   })
 }
 
+test "the next calibration goes by the tool's sound history" with scenarios {
+  with_server(() => {
+    bench = usual_bench()
+    Bench { boss, a, tool, .. } = bench
+    recall = bench.recall()
+    next = a.calibrate_gauge(tool, "2025-05-01", -190, 0)
+    expect next.int_at("readings.0.drift") == -190 and next.int_at("recommendation.own_spans") == 1
+    expect next.json_at("readings.0.forecast_per_year.likely") == "10.000" and days_of(next) == 547
+    expect next.text_at("recommendation.limited_by") == "arrived_out_of_tolerance"
+    expect next.json_at("wrong_period")
+      == `{"possibly_from":"2024-01-01","likely_from":"2024-01-01","through":"2025-05-01",`
+        + `"basis":"recalled"}`
+    expect a.fitness(tool) == "overdue 2026-10-30"
+
+    // It stays as it was issued.
+    _ = lift(boss, recall)
+    expect a.owner.get("{tool}/calibrations").json_at("items.0") == next.body
+  })
+}
+
+test "but by all of it, if there's no recall or it was lifted" with scenarios {
+  with_server(() => {
+    bench = usual_bench()
+    if each(false, true) { _ = lift(bench.boss, bench.recall()) }
+    next = bench.a.calibrate_gauge(bench.tool, "2025-05-01", -190, 0)
+    expect next.int_at("recommendation.own_spans") == 3 and days_of(next) == 63
+    expect next.text_at("wrong_period.basis") == "steady_drift"
+  })
+}
+
+test "a tainted span earns no growth, whichever end is recalled" with scenarios {
+  with_server(() => {
+    bench = usual_bench()
+    Bench { a, b, tool, .. } = bench
+    lab = if each(true, false) {
+      _ = bench.recall()
+      a
+    } else {
+      a.withdraw_latest(tool, no_visit: true)
+      _ = bench.recall("2026-06-01", "2026-06-01")
+      b
+    }
+
+    next = lab.calibrate_gauge(tool, "2026-06-01", -50, 0)
+    expect days_of(next) == 547 and next.text_at("recommendation.limited_by") == "gradual_growth"
+    expect next.int_at("recommendation.own_spans") == 1
+  })
+}
+
+test "a failure with no sound calibration before it may always have been wrong" with scenarios {
+  with_server(() => {
+    bench = open_bench()
+    _ = bench.recall()
+    first = bench.b.calibrate_gauge(bench.tool, "2025-01-01", 200, 0)
+    expect first.text_at("wrong_period.basis") == "no_earlier_calibration"
+    expect bench.a.calibrate_gauge(bench.tool, "2025-05-01", 200, 0).json_at("wrong_period")
+      == `{"possibly_from":null,"likely_from":null,"through":"2025-05-01","basis":"recalled"}`
+  })
+}
+
 // ## Against a plain list
 // The proofs end at the value that a handler returns, and don't say that a list is complete. This
 // follows one tool through the real routes.

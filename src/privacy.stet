@@ -69,7 +69,7 @@ pub fn borrowing_changes_only_advice(
   known: Background,
   other: Background,
 ) -> ProofOnly<Bool> {
-  claim if known.last_visit == other.last_visit { result }
+  claim if known.last_visit == other.last_visit and known.taint == other.taint { result }
 
   first = Calibration { ..posted, assessment: assessment.assess(posted.visit, known) }
   second = Calibration { ..posted, assessment: assessment.assess(posted.visit, other) }
@@ -92,7 +92,11 @@ spec fn agree_but_for_advice(first: Certificate, second: Certificate) -> Bool {
 }
 
 pub fn long_history_borrows_nothing(visit: Visit, known: Background, other: Background) -> Bool {
-  claim if known.last_visit == other.last_visit and known.own_spans == other.own_spans { result }
+  claim if known.last_visit == other.last_visit
+      and known.own_spans == other.own_spans
+      and known.taint == other.taint {
+    result
+  }
 
   (first, second) = (assessment.assess(visit, known), assessment.assess(visit, other))
   made = first.forecast else return true

@@ -58,6 +58,13 @@ pub fn State.is_recalled(self, calibration: Calibration) -> Bool {
   @is_recalled_on(calibration.standard, calibration.visit.date)
 }
 
+// Whether either end is recalled, of the span that this calibration ends.
+fn State.is_tainted(self, tool_id: Str, number: Int) -> Bool {
+  claim result == @has_recall_in_span(tool_id, number)
+
+  number > 1 and (@is_recalled_at(tool_id, number) or @is_recalled_at(tool_id, number - 1))
+}
+
 // This doesn't copy the calibration.
 fn State.is_recalled_at(self, tool_id: Str, number: Int) -> Bool {
   claim result == @has_recall_at(tool_id, number)

@@ -25,7 +25,8 @@ pub fn State.add_calibration(
   }
 
   claim if succeeds {
-    result.assessment == assessment.assess(result.visit, old @background(tool_id, posted.date))
+    result.assessment
+      == assessment.assess(result.visit, old @background(tool_id, standard, posted.date))
   }
 
   // Its drift is only given up for a reason.
@@ -70,7 +71,7 @@ pub fn State.add_calibration(
     technician: tx.user_id,
     posted_at: tx.now,
     visit,
-    assessment: assessment.assess(visit, @background(tool_id, visit.date)),
+    assessment: assessment.assess(visit, @background(tool_id, standard, visit.date)),
   }
 
   @calibrations.insert((tool_id, count + 1), calibration)

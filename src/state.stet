@@ -9,6 +9,7 @@ import server/saved_state { Tx }
 import server/store
 import ./assessment { Assessment, Background }
 import ./drift { Span, Visit }
+import ./failure { Taint }
 import ./forecast { max_borrowed_tools, max_own_spans }
 import ./interval { Intervals }
 import ./model { IntervalDays, Model, Name }
@@ -231,13 +232,15 @@ pub State is saved_state.Stored {
       tx.keeps_rule("a tool that failed never gets a longer interval", not_lengthened)
     proved require kept_not_lengthened
 
-    is_earned = calibrations.all_changes(before.calibrations, ((tool_id, _), _, added) => {
+    is_earned = calibrations.all_changes(before.calibrations, ((tool_id, number), _, added) => {
       new = added else return true
       at_failure = before.interval_at_failure(tool_id) else return true
       days = new.assessment.interval.days
       days <= at_failure
         or (before.interval_of(tool_id) is some(was) and days <= was)
-        or (new.assessment.span is some(held) and 2 * days <= 3 * held.days)
+        or (new.assessment.span is some(held)
+          and 2 * days <= 3 * held.days
+          and not after.is_tainted(tool_id, number))
     })
 
     kept_is_earned = tx.keeps_rule("after a failure, a longer interval has to be earned", is_earned)

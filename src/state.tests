@@ -388,6 +388,20 @@ test "a recalled failure no longer holds an interval back, and a sound one befor
   expect state.interval_at_failure("tool") == later.days
 }
 
+test "a tainted span doesn't earn a failed tool a longer interval" {
+  var before = sample_state(), tx = saved_state.fake_tx("tess", Moment.epoch())
+  add_tampered(edit before, 96, it => { it.assessment.interval.days = 60 })
+  is_tainted = each(false, true)
+  if is_tainted { recall_blocks(edit before, 200, 200) }
+
+  var after = copy before
+  var added = after.add_calibration(edit tx, "tool", "blocks", visit(200, 0, 0))
+  added.assessment.interval.days = 61
+  after.calibrations.put(("tool", 3), added)
+  expect rule_broken_by(:technician, before, after)
+    == if is_tainted { some("after a failure, a longer interval has to be earned") } else { none }
+}
+
 // ## Gathering spans
 
 // Tools of two models, with a few calibrations each on days that often tie. Some of those have no
@@ -431,7 +445,7 @@ fn all_on_offer(state: State, tool_id: Str, date: Date) -> List<Span> {
 test "a tool borrows the spans that a plain search finds" (seed: u64) {
   state = busy_state(seed, 6)
   for on_day in [0, 7, 12, 20] {
-    expect state.background("tool 0", day(on_day)).others_spans
+    expect state.background("tool 0", "blocks", day(on_day)).others_spans
       == all_on_offer(state, "tool 0", day(on_day))
   }
 }
@@ -441,5 +455,5 @@ test "of more than fifty tools, it borrows from those that were calibrated last"
   date = day(each(12, 20))
   on_offer = all_on_offer(state, "tool", date)
   expect on_offer.size > 50
-  expect state.background("tool", date).others_spans == on_offer[..50]
+  expect state.background("tool", "blocks", date).others_spans == on_offer[..50]
 }

@@ -81,6 +81,10 @@ spec fn State.has_recall_at(self, tool_id: Str, number: Int) -> Bool {
   @saved(tool_id, number) is some(it) and @has_recall_of(it.standard, it.visit.date)
 }
 
+spec fn State.has_recall_in_span(self, tool_id: Str, number: Int) -> Bool {
+  number > 1 and (@has_recall_at(tool_id, number - 1) or @has_recall_at(tool_id, number))
+}
+
 // Whether this is the number of the tool's latest sound calibration, or is 0 and it has none.
 spec fn State.is_latest_sound(self, tool_id: Str, number: Int) -> Bool {
   0 <= number <= @saved_count(tool_id)
