@@ -89,8 +89,8 @@ fn State.own_spans(self, tool_id: Str) -> List<Span> {
 }
 
 // The calibrations to borrow a span from: one for each of the model's other tools that were
-// calibrated most recently, up to `date`. Taking only one keeps a tool that's checked often from
-// speaking for the whole model.
+// calibrated most recently, up to `date`, passing over tainted spans. Taking only one keeps a tool
+// that's checked often from speaking for the whole model.
 fn State.lenders(self, tool_id: Str, model_id: Str, date: Date) -> List<CalibrationKey> {
   // That they're the latest, and that none is passed over, is only tested.
   claim result.size <= 50 and are_of_different_tools(result)
@@ -109,7 +109,7 @@ fn State.lenders(self, tool_id: Str, model_id: Str, date: Date) -> List<Calibrat
 
     if keys.size == max_borrowed_tools { break }
     key = row.key()
-    if seen.has(key.0) { continue }
+    if seen.has(key.0) or @is_tainted(key.0, key.1) { continue }
     seen.add(key.0)
     keys.push(key)
   }
@@ -127,5 +127,6 @@ spec fn State.can_lend(self, key: CalibrationKey, model_id: Str, date: Date) -> 
   @calibrations.row(key) is some(it)
     and it.model == model_id
     and it.assessment.span is not none
+    and not @has_recall_in_span(key.0, key.1)
     and it.visit.date.day_number() <= date.day_number()
 }

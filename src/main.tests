@@ -1108,6 +1108,32 @@ test "a failure with no sound calibration before it may always have been wrong" 
   })
 }
 
+test "a new tool borrows an older span in place of a tainted one" with scenarios {
+  with_server(() => {
+    bench = usual_bench()
+    (is_recalled, likely, days) = each((true, "10.000", 365), (false, "199.453", 149))
+    if is_recalled { _ = bench.recall() }
+    new = bench.a.calibrate_gauge(bench.a.add_tool("2"), "2025-05-01", 0, 0)
+    expect new.int_at("recommendation.borrowed_tools") == 1 and days_of(new) == days
+    expect new.json_at("readings.0.forecast_per_year.likely") == likely
+  })
+}
+
+test "the rule on quick rechecks applies to the spans that are left" with scenarios {
+  with_server(() => {
+    bench = open_bench()
+    Bench { a, b, tool, .. } = bench
+    _ = a.calibrate_gauge(tool, "2024-01-01", 0, 0)
+    _ = a.calibrate_gauge(tool, "2024-01-02", 0, 0)
+    _ = b.calibrate_gauge(tool, "2025-01-01", 80, 0)
+    _ = bench.recall()
+    for it in [tool, a.add_tool("2")] {
+      next = a.calibrate_gauge(it, "2025-05-01", 0, 0)
+      expect next.text_at("recommendation.limited_by") == "no_history" and days_of(next) == 365
+    }
+  })
+}
+
 // ## Against a plain list
 // The proofs end at the value that a handler returns, and don't say that a list is complete. This
 // follows one tool through the real routes.

@@ -405,12 +405,13 @@ test "a tainted span doesn't earn a failed tool a longer interval" {
 // ## Gathering spans
 
 // Tools of two models, with a few calibrations each on days that often tie. Some of those have no
-// span, and some are withdrawn.
+// span, some are withdrawn, and a few are against a second standard.
 fn busy_state(seed: u64, tool_count: Int) -> State {
   var state = sample_state()
   var rng = random.new(seed)
   var tx = saved_state.fake_tx("tess", Moment.epoch())
   state.add_model("twin", Model { ..gauge, name: "Twin" })
+  state.add_standard("ring", Standard { name: "Ring" })
   for i in 0..tool_count {
     id = "tool {i}"
     state.add_tool(id, "acme", if rng.below(8) == 0 { "twin" } else { "gauge" }, id, none)
@@ -420,7 +421,12 @@ fn busy_state(seed: u64, tool_count: Int) -> State {
         adjusted_between: rng.below(8) == 0,
       }
 
-      added = state.add_calibration(edit tx, id, "blocks", posted)
+      added = state.add_calibration(
+        edit tx,
+        id,
+        if rng.below(3) == 0 { "ring" } else { "blocks" },
+        posted,
+      )
       if rng.below(10) == 0 { _ = state.withdraw(tx, id, added.id, "a mistake", false) }
     }
   }
@@ -428,14 +434,40 @@ fn busy_state(seed: u64, tool_count: Int) -> State {
   state
 }
 
-// The latest span up to this date from each other tool of the model, the latest first.
+// Short recalls of either standard, which may overlap. Some are lifted.
+fn add_recalls(edit state: State, seed: u64) {
+  var rng = random.new(seed)
+  tx = saved_state.fake_tx("tess", Moment.epoch())
+  for i in 0..rng.below(6) + 1 {
+    (standard, from) = (["blocks", "ring"][rng.below(2)], rng.below(20))
+    _ = state.add_recall(tx, "{i}", standard, day(from), day(from + rng.below(6)), "dropped")
+    if rng.below(4) == 0 { _ = state.lift_recall(tx, "{i}", "a mistake") }
+  }
+}
+
+// A tool's calibrations that end an untainted span of known drift, the earliest first.
+fn with_good_spans(state: State, tool_id: Str) -> List<Calibration> {
+  history = state.calibrations.all().under(tool_id).values()
+  in_force = state.recalls.all().values().filter(it => it.lifted is none)
+  is_sound = history.map(it => not in_force.any(recall => {
+    recall.standard == it.standard and recall.from <= it.visit.date <= recall.through
+  }))
+
+  var found = List<Calibration>()
+  for at, it in history {
+    if it.assessment.span is not none and is_sound[at - 1] and is_sound[at] { found.push(it) }
+  }
+
+  found
+}
+
+// The latest such span up to this date from each other tool of the model, the latest first.
 fn all_on_offer(state: State, tool_id: Str, date: Date) -> List<Span> {
   var found = List<(Date, Text, Span)>()
   for (id, tool) in state.tools.all().to_list() {
     if id == tool_id or tool.model != state.tools.get(tool_id)?.model { continue }
-    history = state.calibrations.all().under(id).values()
-    last = history.last_where(it => it.visit.date <= date and it.assessment.span is not none)
-      else continue
+    history = with_good_spans(state, id)
+    last = history.last_where(it => it.visit.date <= date) else continue
     found.push((last.visit.date, id, last.assessment.span else panic("it has one")))
   }
 
@@ -443,7 +475,8 @@ fn all_on_offer(state: State, tool_id: Str, date: Date) -> List<Span> {
 }
 
 test "a tool borrows the spans that a plain search finds" (seed: u64) {
-  state = busy_state(seed, 6)
+  var state = busy_state(seed, 6)
+  if each(false, true) { add_recalls(edit state, seed) }
   for on_day in [0, 7, 12, 20] {
     expect state.background("tool 0", "blocks", day(on_day)).others_spans
       == all_on_offer(state, "tool 0", day(on_day))
@@ -451,9 +484,50 @@ test "a tool borrows the spans that a plain search finds" (seed: u64) {
 }
 
 test "of more than fifty tools, it borrows from those that were calibrated last" {
-  state = busy_state(1, 100)
+  var state = busy_state(1, 100)
+  if each(false, true) { recall_blocks(edit state, 11, 12) }
   date = day(each(12, 20))
   on_offer = all_on_offer(state, "tool", date)
   expect on_offer.size > 50
   expect state.background("tool", "blocks", date).others_spans == on_offer[..50]
+}
+
+test "older spans take the place of tainted ones, up to eight" {
+  var state = sample_state(), tx = saved_state.fake_tx("tess", Moment.epoch())
+  for i in 1..=14 {
+    _ = state.add_calibration(edit tx, "tool", "blocks", visit(100 * i, i, 0))
+  }
+
+  recall_blocks(edit state, 1000, 1200)
+  expect state.background("tool", "blocks", day(1500)).own_spans.map(it => it.points[0].drift)
+    == [14, 9, 8, 7, 6, 5, 4, 3]
+}
+
+// Four tools are calibrated by turns, and a third of the time against a standard that's recalled.
+// `fault_seed` decides what that one reads. Returns what's concluded from the other calibrations.
+fn sound_conclusions(
+  seed: u64,
+  fault_seed: u64,
+) -> List<(forecast.Forecast?, interval.Recommendation, failure.WrongPeriod?)> {
+  var state = sample_state(), tx = saved_state.fake_tx("tess", Moment.epoch())
+  var rng = random.new(seed), fault = random.new(fault_seed), sound = List<Assessment>()
+  state.add_standard("ring", Standard { name: "Ring" })
+  recall_blocks(edit state, 0, 9999)
+  for i in 0..4 { state.add_tool("{i}", "acme", "gauge", "serial {i}", none) }
+  for turn in 0..30 {
+    (id, on_day) = ("{rng.below(4)}", 20 * turn)
+    if rng.below(3) == 0 {
+      posted = visit(on_day, fault.below(400) - 200, fault.below(240) - 120)
+      _ = state.add_calibration(edit tx, id, "blocks", posted)
+    } else {
+      posted = visit(on_day, rng.below(220) - 110, rng.below(200) - 100)
+      sound.push(state.add_calibration(edit tx, id, "ring", posted).assessment)
+    }
+  }
+
+  sound.map(it => (it.forecast, it.interval, it.wrong_period))
+}
+
+test "what a recalled standard read makes no difference to any tool's advice" (seed: u64) {
+  expect sound_conclusions(seed, 1) == sound_conclusions(seed, 2)
 }
