@@ -173,7 +173,7 @@ pub fn State.uses_page<T: Owned>(
   rows.page(wanted.cursor, wanted.limit, ((tool, _), calibration) => view(tool, calibration))
 }
 
-// Those of them that could be compared with a forecast.
+// Those of them that could be compared with a forecast, and whose spans aren't tainted.
 pub fn State.comparisons(
   self,
   _: Staff<Text>,
@@ -185,10 +185,10 @@ pub fn State.comparisons(
   rows = @calibrations.all_by(it => it.standard).from((standard, from)).through((standard, through))
   for row in rows {
     calibration = row.value()
-    if calibration.assessment.departure is none { continue }
+    (tool, number) = row.key()
+    if calibration.assessment.departure is none or @is_tainted(tool, number) { continue }
 
     // What's saved doesn't say which points departed, so compare them with the same forecast again.
-    (tool, number) = row.key()
     expected = @calibrations.get((tool, number - 1))?.assessment.forecast
       else panic("a departure is from the last calibration's forecast")
     span = calibration.assessment.span else panic("a departure is of a span")

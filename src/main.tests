@@ -1364,6 +1364,68 @@ test "one tool that keeps leaving its forecast doesn't make a standard suspect" 
   })
 }
 
+fn Lab.shifts(self) -> List<Text> {
+  found = @tess.get("/shifts")
+  List.filled_by(found.int_at("items.size"), i => {
+    ["standard_name", "direction", "from", "through", "tools_shifted", "tools_compared"]
+      .map(field => found.json_at("items.{i}.{field}").replace("\"", ""))
+      .join(" ")
+  })
+}
+
+// Gives five tools the usual tool's history, and then the opposite failure against A.
+fn Bench.add_fault_and_echo(self) {
+  paths = List.filled_by(5, i => @a.add_tool("serial {i}"))
+  for (lab, date, as_found) in [
+    (@a, "2023-01-01", 0),
+    (@a, "2024-01-01", 10),
+    (@b, "2025-01-01", 200),
+    (@a, "2025-05-01", -190),
+  ] {
+    for tool in paths {
+      expect lab.calibrate_gauge(tool, date, as_found, 0).status() == 201
+    }
+  }
+}
+
+test "a recalled fault leaves the report with its echo, until the recall is lifted" with scenarios {
+  with_server(() => {
+    bench = open_bench()
+    both: List<Text> = [
+      "B up 2025-01-01 2025-01-01 5 5",
+      "Blocks acme down 2025-05-01 2025-05-01 5 5",
+    ]
+    recall = if each(true, false) {
+      bench.add_fault_and_echo()
+      expect bench.a.shifts() == both
+      bench.recall()
+    } else {
+      early = bench.recall()
+      bench.add_fault_and_echo()
+      early
+    }
+
+    expect bench.a.shifts().is_empty()
+    _ = lift(bench.boss, recall)
+    expect bench.a.shifts() == both
+  })
+}
+
+test "tools with tainted spans don't hide a shift among the others" with scenarios {
+  with_server(() => {
+    bench = open_bench()
+    Bench { a, b, .. } = bench
+    paths = List.filled_by(8, i => a.add_tool("serial {i}"))
+    for tool in paths { _ = a.calibrate_gauge(tool, "2024-01-01", 0, 0) }
+    for i, tool in paths { _ = [a, b][i / 5].calibrate_gauge(tool, "2025-01-01", 0, 0) }
+    for i, tool in paths { _ = a.calibrate_gauge(tool, "2026-01-01", [80, 0][i / 5], 0) }
+    expect a.shifts().is_empty()
+
+    _ = bench.recall()
+    expect a.shifts() == ["Blocks acme up 2026-01-01 2026-01-01 5 5"]
+  })
+}
+
 // Returns the laboratory with a new model, which has five test points.
 fn Lab.with_five_points(self, name: Str) -> Lab {
   body = json.object()

@@ -29,7 +29,7 @@ data ShiftView is Json {
 
 data Shifts is Json { items: List<ShiftView> }
 
-// Shifts are found afresh each time, so late postings and withdrawals are taken into account.
+// Shifts are found afresh each time, so late postings, withdrawals and recalls all count.
 fn list_shifts(caller: Staff<Text>, request: Request, dates: Dates) -> Shifts {
   database.read(request, state => {
     var items = List<ShiftView>()
