@@ -43,15 +43,26 @@ pub fn State.tool_ids_page(
   caller: SignedIn<Text>,
   customer: Text?,
   wanted: Wanted,
+  matches: fn(VisibleTool) -> Bool,
 ) -> store.Page<Text> {
   owner: Text? = if is_staff(caller.role) { customer } else { caller.id }
   Wanted { cursor, limit } = wanted
   match owner {
-    none => @tools.all().page(cursor, limit, (id, tool) => visible_to(caller, id, tool)?.id)
+    none => @tools.all().page(cursor, limit, (id, tool) => id_if_listed(caller, id, tool, matches))
     some(owner_id) => @tools
       .all_with_key(it => it.customer, owner_id)
-      .page(cursor, limit, (id, tool) => visible_to(caller, id, tool)?.id)
+      .page(cursor, limit, (id, tool) => id_if_listed(caller, id, tool, matches))
   }
+}
+
+fn id_if_listed(
+  caller: SignedIn<Text>,
+  id: Str,
+  tool: Tool,
+  matches: fn(VisibleTool) -> Bool,
+) -> Text? {
+  visible = try visible_to(caller, id, tool)
+  if matches(visible) { visible.id } else { none }
 }
 
 pub fn State.model_of(self, visible: VisibleTool) -> Model {

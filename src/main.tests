@@ -995,6 +995,61 @@ test "a recalled tool has the interval of its latest sound calibration, or its f
   })
 }
 
+test "a customer finds their own recalled tools, and nobody else's" with scenarios {
+  with_server(() => {
+    bench = usual_bench()
+    (a, bolt) = (bench.a, bench.a.for_customer("bolt"))
+    _ = bench.recall()
+    expect a.owner.get("/tools?status=recalled").json_at("items")
+      == "[{a.owner.get(bench.tool).body}]"
+    expect a.owner.get("/tools?status=overdue").int_at("items.size") == 0
+    for query in ["status=recalled", "status=overdue", "status=recalled&customer={a.customer}"] {
+      expect bolt.owner.get("/tools?{query}").int_at("items.size") == 0
+    }
+
+    for query in ["status=lost", "status=recalled,overdue", "status=recalled&status=overdue"] {
+      expect a.owner.get("/tools?{query}").status() == 400
+    }
+  })
+}
+
+// Reads the tools one at a time, and expects no page to be empty.
+fn serials(client: TestClient, query: Str) -> List<Text> {
+  var found = List<Text>(), cursor = ""
+  loop {
+    page = client.get("/tools?{query}&limit=1&cursor={cursor}")
+    found.push(page.text_at("items.0.serial"))
+    if page.json_at("next") == "null" { return found }
+    cursor = page.text_at("next")
+  }
+}
+
+test "tools are listed by any one status, with a customer and in pages" with scenarios {
+  with_server(() => {
+    bench = open_bench()
+    (acme, bolt) = (bench.a, bench.a.for_customer("bolt"))
+    _ = bench.recall()
+    for (lab, name) in [(acme, "A1"), (bolt, "B1"), (acme, "A2")] {
+      faulty = Lab { ..lab, standard: bench.b.standard }
+      _ = lab.add_tool("{name} uncalibrated")
+      _ = lab.calibrate_gauge(lab.add_tool("{name} in_service"), "2027-01-01", 0, 0)
+      _ = lab.calibrate_gauge(lab.add_tool("{name} overdue"), "2025-01-01", 0, 0)
+      _ = faulty.calibrate_gauge(lab.add_tool("{name} recalled"), "2025-01-01", 0, 0)
+      _ = faulty.calibrate_gauge(lab.add_tool("{name} do_not_use"), "2025-01-01", 200, 200)
+    }
+
+    for status in tools.Status.all.map(it => it.name) {
+      query = "status={status}"
+      spare: List<Text> = if status == "uncalibrated" { ["1"] } else { [] }  // The bench's own.
+      expect serials(acme.owner, query) == spare + ["A1 {status}", "A2 {status}"]
+      expect serials(acme.tess, "{query}&customer={bolt.customer}") == ["B1 {status}"]
+      expect serials(acme.tess, query) == spare + ["A1 {status}", "B1 {status}", "A2 {status}"]
+    }
+
+    expect serials(acme.owner, "status=").size == 11
+  })
+}
+
 test "a tool is recalled until the last recall that covers it is lifted" with scenarios {
   with_server(() => {
     bench = usual_bench()

@@ -124,7 +124,7 @@ fn add(caller: Staff<Text>, request: Request, new: NewTool) -> Response {
   })
 }
 
-data Filter is http.Query { customer: Text? }
+data Filter is http.Query { customer: Text?, status: Status? }
 
 fn list(
   caller: SignedIn<Text>,
@@ -149,7 +149,10 @@ fn listing(
     }
   }
 
-  page = state.tool_ids_page(caller, filter.customer, wanted)
+  page = state.tool_ids_page(caller, filter.customer, wanted, tool => {
+    filter.status is none or filter.status == status(state.standing_of(tool), time.date(now))
+  })
+
   Listing { items: page.items.map(id => reply(state, caller, id, now)), next: page.next }
 }
 
