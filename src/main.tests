@@ -1209,16 +1209,46 @@ type Action =
   | post_repaired(Gap, Level, Level)
   | withdraw
   | withdraw_no_visit
+  | recall(Gap, Gap)
+  | lift_oldest
   | crash
 
 type Actions = List<Action> where it.size <= 12
 
 data PlainVisit { on_day: Int, as_left: Int, drift: Int?, interval_days: Int, reply: Reply }
+data PlainRecall { from_day: Int, through_day: Int, reply: Reply }
 
 data PlainTool {
   visits: List<PlainVisit> = [],
   withdrawn_visits: List<PlainVisit> = [],  // These really happened.
   withdrawal_count: Int = 0,
+  recalls: List<PlainRecall> = [],  // These aren't lifted.
+}
+
+fn PlainTool.is_recalled(self, on_day: Int) -> Bool {
+  @recalls.any(it => it.from_day <= on_day <= it.through_day)
+}
+
+fn PlainTool.last_sound(self) -> PlainVisit? {
+  @visits.last_where(it => not @is_recalled(it.on_day))
+}
+
+// The recall reaches this far before and after the tool's latest calibration.
+fn PlainTool.recall(edit self, lab: Lab, before: Gap, after: Gap) {
+  last_day = @visits.last()?.on_day else 0
+  (from_day, through_day) = (last_day - before, last_day + after)
+  body = lab.recall_body("{samples.day(from_day)}", "{samples.day(through_day)}")
+  reply = log_in("boss").post("/recalls", body)
+  expect reply.status() == if from_day <= through_day { 201 } else { 400 }
+  if from_day <= through_day { @recalls.push(PlainRecall { from_day, through_day, reply }) }
+}
+
+// It's as it was issued, but for `recalled`.
+fn PlainTool.certificate(self, visit: PlainVisit) -> Text {
+  visit.reply.body.replace(
+    `"recalled":` + visit.reply.json_at("recalled"),
+    `"recalled":` + "{@is_recalled(visit.on_day)}",
+  )
 }
 
 fn PlainTool.post(
@@ -1257,7 +1287,15 @@ fn PlainTool.post(
   expect reply.json_at("arrived_in_tolerance") == "{not has_failed}"
   expect reply.json_at("left_in_tolerance") == "{left.abs() <= 95}"
   expect (reply.json_at("wrong_period") != "null") == has_failed
-  expect not has_failed or interval_days <= (last?.interval_days else 365)
+  expect not has_failed or interval_days <= (@last_sound()?.interval_days else 365)
+  expect reply.json_at("recalled") == "{@is_recalled(on_day)}"
+  if has_failed and last is some(it) {
+    is_tainted = @is_recalled(it.on_day) or @is_recalled(on_day)
+    expect (reply.text_at("wrong_period.basis") == "recalled") == is_tainted
+    expect reply.json_at("wrong_period.possibly_from")
+      == json.encode(@last_sound().map(sound => samples.day(sound.on_day)))
+  }
+
   @visits.push(PlainVisit { on_day, as_left: left, drift, interval_days, reply })
 }
 
@@ -1285,6 +1323,10 @@ fn check_against_plain_list(actions: [Action]) {
         plain.withdrawal_count += 1
         if action is :withdraw { plain.withdrawn_visits.push(last) }
       }
+      :recall(before, after) => plain.recall(lab, before, after)
+      :lift_oldest => if not plain.recalls.is_empty() {
+        expect lift(log_in("boss"), plain.recalls.remove(0).reply).status() == 200
+      }
       :crash => {
         kill()
         start([])
@@ -1292,14 +1334,23 @@ fn check_against_plain_list(actions: [Action]) {
     }
 
     (last, shown) = (plain.visits.last(), lab.owner.get(tool))
-    expect shown.int_at("interval_days") == (last?.interval_days else 365)
+    expect shown.int_at("interval_days") == (plain.last_sound()?.interval_days else 365)
     is_unfit = (last is some(it) and it.as_left.abs() > 95) or plain.withdrawn_visits.any(gone => {
       gone.as_left.abs() > 95 and plain.visits.all(kept => kept.on_day < gone.on_day)
     })
 
-    expect (shown.text_at("status") == "do_not_use") == is_unfit
-    expect (shown.json_at("due") == "null") == (is_unfit or last is none)
-    expect lab.all_certificates(tool) == plain.visits.reversed().map(it => it.reply.body)
+    is_recalled = (last is some(it) and plain.is_recalled(it.on_day))
+      or plain.withdrawn_visits.any(gone => {
+        plain.is_recalled(gone.on_day) and plain.visits.all(kept => kept.on_day < gone.on_day)
+      })
+
+    status = shown.text_at("status")
+    expect (status == "do_not_use") == is_unfit
+    expect (status == "recalled") == (is_recalled and not is_unfit)
+    expect (shown.json_at("due") == "null") == (is_unfit or is_recalled or last is none)
+    expect lab.owner.get("/tools?status={status}").json_at("items") == "[{shown.body}]"
+    expect lab.all_certificates(tool) == plain.visits.reversed().map(it => plain.certificate(it))
+    expect lab.history(tool, "recalled") == plain.visits.map(it => "{plain.is_recalled(it.on_day)}")
     expect lab.history(tool, "drift") == plain.visits.map(it => json.encode(it.drift))
     expect lab.tess.get("{tool}/withdrawals").int_at("items.size") == plain.withdrawal_count
   }
@@ -1324,6 +1375,25 @@ test "so does one with withdrawals inside a span, at its ends and after it" with
     :post(1, :small, :at_limit),
     :post(1, :too_low, :small),
     step,
+    step,
+  ]))
+}
+
+test "and one with recalls that overlap, outlast a withdrawal and are lifted" with scenarios {
+  step = Action.post(2, :too_high, :small)
+  with_server(() => check_against_plain_list([
+    step,
+    step,
+    :recall(0, 2),
+    step,
+    :recall(2, -1),
+    :withdraw,
+    :crash,
+    :post(3, :too_low, :too_low),
+    :withdraw_no_visit,
+    :lift_oldest,
+    step,
+    :lift_oldest,
     step,
   ]))
 }
@@ -1606,6 +1676,26 @@ test "a borrowed span says nothing else about the tool that it came from" with s
     )
 
     add_bolts_tools(edit worlds, bolt)
+  })
+}
+
+test "a customer learns nothing of a recall but which of their own calibrations it covers"
+    with scenarios {
+  two_worlds.run(with_server, worlds => {
+    (acme, boss) = (open_lab(), log_in("boss"))
+    bolt = acme.for_customer("bolt")
+    _ = acme.calibrate(acme.add_tool("1"), "2025-02-01", 0, 0)
+
+    // Both cover Bolt's second calibration, and only one covers Acme's.
+    _ = worlds.secretly_either(
+      owner: boss,
+      outsiders: [bolt.owner],
+      () => boss.post("/recalls", acme.recall_body("2025-01-01", "2025-01-01")),
+      () => boss.post("/recalls", acme.recall_body("2024-06-01").replace("dropped", "rusty")),
+    )
+
+    add_bolts_tools(edit worlds, bolt)
+    worlds.also_get(["/tools?status=recalled&limit=1", "/tools?status=uncalibrated&limit=1"])
   })
 }
 

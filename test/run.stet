@@ -18,7 +18,7 @@ data Point is Json { name: Text, tolerance: Int }
 data Reading is Json { point: Text, as_found: Int, as_left: Int, uncertainty: Int }
 data Calibration is Json { date: Date, standard: Text, readings: List<Reading> }
 data Listing is Json { items: List<Made> }
-data Entry is Json { total_drift: Int }
+data Entry is Json { total_drift: Int, recalled: Bool }
 data PointHistory is Json { visits: List<Entry> }
 data History is Json { points: List<PointHistory> }
 
@@ -56,6 +56,15 @@ fn calibration(standard: Str, day: Int) -> Calibration {
   }
 }
 
+fn recall_from(api: web.Client, standard: Str, day: Int) {
+  recall = json.object()
+    .put("standard", standard)
+    .put("from", calibration(standard, day).date)
+    .put("through", "9999-12-31")
+    .put("reason", "x".repeat(1000))
+  _ = api.post_json<Made>("/recalls", recall.finish())
+}
+
 // Starts the server, and waits until it says that it's ready.
 fn start() -> exec.Child {
   program = settings.program("PROGRAM") else panic("PROGRAM isn't set")
@@ -82,6 +91,8 @@ fn main() {
   standard = api.post_json<Made>("/standards", `{"name":"Blocks"}`).id
   tool = add_tool(api)
   for day in 0..most_calibrations {
+    // Each post from here on has to look further back for a sound calibration.
+    if day == most_calibrations / 2 { recall_from(api, standard, day) }
     _ = api.post_json<Made>("/tools/{tool}/calibrations", json.encode(calibration(standard, day)))
   }
 
@@ -91,6 +102,14 @@ fn main() {
   history = api.get_json<History>("/tools/{tool}/drift")
   total = history.points[most_points - 1].visits[most_calibrations - 1].total_drift
   if total != (most_calibrations - 1) * 2 * most_units { panic("the history is wrong") }
+  if history.points[0].visits.count(it => it.recalled) != most_calibrations / 2 {
+    panic("the wrong calibrations are recalled")
+  }
+
+  if api.get_json<Listing>("/tools?status=recalled").items.size != 1 {
+    panic("the tool isn't recalled")
+  }
+
   if api.get_json<Listing>("/tools/{tool}/calibrations?limit=200").items.is_empty() {
     panic("the certificates are lost")
   }
