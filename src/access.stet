@@ -92,11 +92,12 @@ pub fn State.standing_of(self, visible: VisibleTool) -> Standing {
   claim result.is_recalled == @is_tool_recalled(visible.id)
 
   latest = @latest(visible.id)
+  since = @withdrawals_after(visible.id, latest?.visit.date)
   Standing {
     interval_days: @interval_of(visible.id) else panic("a tool is never removed"),
-    is_barred: @has_unfit_withdrawal_after(visible.id, latest?.visit.date),
+    is_barred: since.any(key => @withdrawals.read(key, it => it.left_unfit()) == true),
     is_recalled: (latest is some(it) and @is_recalled(it))
-      or @has_recalled_withdrawal_after(visible.id, latest?.visit.date),
+      or since.any(key => @withdrawals.read(key, it => @is_recalled_visit(it)) == true),
     latest,
   }
 }
@@ -196,12 +197,14 @@ pub fn State.comparisons(
   rows = @calibrations.all_by(it => it.standard).from((standard, from)).through((standard, through))
   for row in rows {
     calibration = row.value()
+    if calibration.assessment.departure is none { continue }
     (tool, number) = row.key()
-    if calibration.assessment.departure is none or @is_tainted(tool, number) { continue }
+    last = @calibrations.get((tool, number - 1)) else panic("a departure is since a calibration")
+    if @is_recalled(last) or @is_recalled(calibration) { continue }
 
     // What's saved doesn't say which points departed, so compare them with the same forecast again.
-    expected = @calibrations.get((tool, number - 1))?.assessment.forecast
-      else panic("a departure is from the last calibration's forecast")
+    expected =
+      last.assessment.forecast else panic("a departure is from the last calibration's forecast")
     span = calibration.assessment.span else panic("a departure is of a span")
     found.push(Comparison {
       tool,

@@ -91,14 +91,6 @@ fn State.latest_sound(self, tool_id: Str) -> Int {
   number
 }
 
-// With no date, any of the tool's withdrawals counts.
-fn State.has_recalled_withdrawal_after(self, tool_id: Str, after: Date?) -> Bool {
-  claim result == any date: Date {
-    @withdrew_recalled_on(tool_id, date) and if after is some(it) { it < date }
-  }
-
-  @withdrawals.keys_in(:under(tool_id)).any(key => {
-    if after is some(last) and key.1 <= last { return false }
-    @withdrawals.read(key, it => not it.no_visit and @is_recalled(it.calibration)) == true
-  })
+fn State.is_recalled_visit(self, withdrawal: Withdrawal) -> Bool {
+  not withdrawal.no_visit and @is_recalled(withdrawal.calibration)
 }

@@ -115,16 +115,18 @@ fn State.skips_visit(self, tool_id: Str, after: Date, before: Date) -> Bool {
     .any(key => after < key.1 < before and @withdrawals.read(key, it => it.no_visit) == false)
 }
 
-// With no date, any of the tool's withdrawals counts.
-fn State.has_unfit_withdrawal_after(self, tool_id: Str, after: Date?) -> Bool {
-  claim result == any date: Date {
-    @withdrew_unfit_on(tool_id, date) and if after is some(it) { it < date }
+// With no date, returns all of the tool's.
+fn State.withdrawals_after(self, tool_id: Str, after: Date?) -> List<WithdrawalKey> {
+  claim every key: WithdrawalKey {
+    result.has(key)
+      == (key.0 == tool_id
+        and @withdrawals.row(key) is not none
+        and if after is some(last) { last < key.1 })
   }
 
-  @withdrawals.keys_in(:under(tool_id)).any(key => {
-    if after is some(last) and key.1 <= last { return false }
-    @withdrawals.read(key, it => it.left_unfit()) == true
-  })
+  var keys = @withdrawals.keys_in(:under(tool_id))
+  if after is some(last) { keys.retain(key => last < key.1) }
+  keys
 }
 
 fn Withdrawal.left_unfit(self) -> Bool {
