@@ -14,8 +14,10 @@ pub fn Role.of_rank(rank: Int) -> Role {
   Role.all.first_where(role => role.rank == rank) else panic("accounts only get these ranks")
 }
 
-pub fn check_is_manager(caller: Staff<Text>) {
-  if caller.role < Role.manager.rank { fail error.forbidden("only a manager may do that") }
+pub fn check_is_manager(caller: Staff<Text>) { check_is_manager_rank(caller.role) }
+
+fn check_is_manager_rank(rank: Int) {
+  if rank < Role.manager.rank { fail error.forbidden("only a manager may do that") }
 }
 
 // ## What a tool's owner sees, and staff too
@@ -88,6 +90,11 @@ pub fn Standing.due(self) -> Date? {
 pub fn State.standing_of(self, visible: VisibleTool) -> Standing {
   claim identical(result.latest, @last_saved(visible.id))
   claim @has_interval(visible.id, result.interval_days)
+  claim match result.latest {
+    some(it) => @is_recalled(it) or result.interval_days == it.assessment.interval.days
+    none => @registered(visible.id)?.first_interval_days == result.interval_days
+  }
+
   claim result.is_barred == @has_unfit_withdrawal(visible.id)
   claim result.is_recalled == @is_tool_recalled(visible.id)
 
@@ -110,6 +117,14 @@ pub fn State.calibrations_of(self, visible: VisibleTool) -> List<Calibration> {
   List.filled_by(@calibrations.count_under(visible.id), at => {
     @calibrations.get((visible.id, at + 1)) else panic("they're numbered without gaps")
   })
+}
+
+// Whether each of those is recalled.
+pub fn State.which_are_recalled(self, visible: VisibleTool) -> List<Bool> {
+  claim result.size == @saved_count(visible.id)
+  claim every at, it in result { it == @has_recall_at(visible.id, at + 1) }
+
+  List.filled_by(@calibrations.count_under(visible.id), at => @is_recalled_at(visible.id, at + 1))
 }
 
 // The latest first.

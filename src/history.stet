@@ -67,7 +67,7 @@ fn history_of(state: State, tool: VisibleTool) -> History {
   }
 
   (its_model, calibrations) = (state.model_of(tool), state.calibrations_of(tool))
-  recalled = calibrations.map(it => state.is_recalled(it))
+  recalled = state.which_are_recalled(tool)
   points = List.filled_by(its_model.points.size, at => {
     point = its_model.points[at]
     PointHistory {

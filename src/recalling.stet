@@ -12,13 +12,16 @@ pub fn State.add_recall(
   reason: Reason,
 ) -> Recall {
   claim identical(self, State { ..old self, recalls: @recalls })
-  claim succeeds == (@standards.row(standard) is not none and from <= through)
+  claim succeeds == (tx.role >= 2 and @standards.row(standard) is not none and from <= through)
   claim if succeeds {
     @recalls.row(id) == result
       and @recalls.differs_only_at(old @recalls, id)
       and result == Recall { standard, from, through, reason, by: tx.user_id, at: tx.now }
   }
 
+  claim if succeeds and old @is_valid() { @is_valid() }
+
+  check_is_manager_rank(tx.role)
   if not @standards.has(standard) {
     fail error.with_field(error.bad_request("no standard has that id"), "standard")
   }
@@ -29,18 +32,22 @@ pub fn State.add_recall(
 
   recall = Recall { standard, from, through, reason, by: tx.user_id, at: tx.now }
   @recalls.insert(id, recall)
+  proof recalling_keeps_valid(old self, self, id)
   recall
 }
 
 pub fn State.lift_recall(edit self, tx: Tx, id: Str, reason: Reason) -> Recall {
   claim identical(self, State { ..old self, recalls: @recalls })
-  claim succeeds == (old @recalls.row(id) is some(it) and it.lifted is none)
+  claim succeeds == (tx.role >= 2 and old @recalls.row(id) is some(it) and it.lifted is none)
   claim if succeeds {
     @recalls.row(id) == result
       and @recalls.differs_only_at(old @recalls, id)
       and result.lifted == Lift { reason, by: tx.user_id, at: tx.now }
   }
 
+  claim if succeeds and old @is_valid() { @is_valid() }
+
+  check_is_manager_rank(tx.role)
   var recall = error.found(@recalls.get(id))
   if recall.lifted is not none {
     fail error.conflict("that recall has already been lifted", code: "already_lifted")
@@ -48,6 +55,7 @@ pub fn State.lift_recall(edit self, tx: Tx, id: Str, reason: Reason) -> Recall {
 
   recall.lifted = Lift { reason, by: tx.user_id, at: tx.now }
   @recalls.put(id, recall)
+  proof recalling_keeps_valid(old self, self, id)
   recall
 }
 
@@ -75,11 +83,18 @@ fn State.is_recalled_at(self, tool_id: Str, number: Int) -> Bool {
 fn State.is_recalled_on(self, standard: Str, date: Date) -> Bool {
   claim result == @has_recall_of(standard, date)
 
-  @recalls
-    .all_by(it => it.in_force)
-    .under(standard)
-    .from((standard, Int(date.day_number())))
-    .any(row => row.read(it => it.from <= date))
+  day = Int(date.day_number())
+  for row in @recalls.all_by(it => it.in_force).under(standard).from((standard, day)) {
+    invariant every id: Text {
+      if @recalls.row(id) is some(it) and it.lifted is none and it.covers(standard, date) {
+        _rest.rows_left().has(id)
+      }
+    }
+
+    if row.read(it => it.from <= date) { return true }
+  }
+
+  false
 }
 
 // Returns the number of the tool's latest sound calibration, or 0 if it has none.

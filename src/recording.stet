@@ -36,6 +36,25 @@ pub fn State.add_calibration(
         or (previous is some(last) and @had_withdrawn_visit(tool_id, last.visit.date, posted.date)))
   }
 
+  // Only a sound calibration changes the tool's interval.
+  claim if succeeds {
+    @interval_of(tool_id)
+      == if @has_recall_of(standard, posted.date) {
+        old @interval_of(tool_id)
+      } else {
+        some(result.assessment.interval.days)
+      }
+  }
+
+  // A tool that has failed only earns a longer interval by a span that isn't tainted.
+  claim if succeeds and old @interval_at_failure(tool_id) is some(at_failure) {
+    days = result.assessment.interval.days
+    (old @interval_of(tool_id) is some(was) and days <= max(was, at_failure))
+      or (result.assessment.span is some(held)
+        and 2 * days <= 3 * held.days
+        and not @has_recall_in_span(tool_id, count_before + 1))
+  }
+
   // A calibration that's in order is never refused.
   claim succeeds
     == (@tools.row(tool_id) is not none
@@ -76,6 +95,7 @@ pub fn State.add_calibration(
 
   @calibrations.insert((tool_id, count + 1), calibration)
   proof adding_keeps_valid(old self, self, tool_id, calibration)
+  proof adding_moves_latest_sound(old self, self, tool_id, calibration)
   calibration
 }
 
@@ -96,6 +116,8 @@ pub fn State.withdraw(
       and @withdrawals.row((tool_id, result.calibration.visit.date, id)) == result
   }
 
+  claim if succeeds and old @is_valid() { @is_valid() }
+
   calibration = error.found(@latest(tool_id))
   if calibration.id != id {
     fail error.conflict("only a tool's latest calibration can be withdrawn", code: "not_latest")
@@ -104,6 +126,7 @@ pub fn State.withdraw(
   withdrawal = Withdrawal { calibration, reason, by: tx.user_id, at: tx.now, no_visit }
   @withdrawals.insert((tool_id, calibration.visit.date, id), withdrawal)
   @calibrations.remove((tool_id, @calibrations.count_under(tool_id)))
+  proof withdrawing_keeps_intervals(old self, self, tool_id)
   withdrawal
 }
 

@@ -308,8 +308,12 @@ test "a tool's calibrations have no gaps and are in order of date" {
 
 // ## Recalls
 
+fn manager_tx(name: Str = "tess") -> Tx {
+  saved_state.fake_tx(name, Moment.epoch(), Role.manager.rank)
+}
+
 fn recall_blocks(edit state: State, from_day: Int, through_day: Int, by: Str = "tess") {
-  tx = saved_state.fake_tx(by, Moment.epoch())
+  tx = manager_tx(by)
   _ = state.add_recall(tx, "recall", "blocks", day(from_day), day(through_day), "dropped")
 }
 
@@ -322,7 +326,7 @@ test "only a manager makes a recall, and under their own name" {
 }
 
 fn lift(edit state: State, by: Str = "tess") {
-  _ = state.lift_recall(saved_state.fake_tx(by, Moment.epoch()), "recall", "a mistake")
+  _ = state.lift_recall(manager_tx(by), "recall", "a mistake")
 }
 
 test "the same goes for lifting one" {
@@ -360,7 +364,7 @@ test "nor is its lift" {
   var after = copy before
   _ = after.recalls.update("recall", it => { it.lifted = none })
   if each(true, false) {
-    _ = after.lift_recall(saved_state.fake_tx("tess", Moment.epoch()), "recall", "another reason")
+    _ = after.lift_recall(manager_tx(), "recall", "another reason")
   }
 
   expect rule_broken_by(:manager, before, after) == "a recall is never lost or rewritten"
@@ -437,7 +441,7 @@ fn busy_state(seed: u64, tool_count: Int) -> State {
 // Short recalls of either standard, which may overlap. Some are lifted.
 fn add_recalls(edit state: State, seed: u64) {
   var rng = random.new(seed)
-  tx = saved_state.fake_tx("tess", Moment.epoch())
+  tx = manager_tx()
   for i in 0..rng.below(6) + 1 {
     (standard, from) = (["blocks", "ring"][rng.below(2)], rng.below(20))
     _ = state.add_recall(tx, "{i}", standard, day(from), day(from + rng.below(6)), "dropped")

@@ -70,11 +70,12 @@ pub spec fn State.has_unfit_withdrawal(self, tool_id: Str) -> Bool {
 // Whether a recall that isn't lifted covers this standard and date.
 pub spec fn State.has_recall_of(self, standard: Str, date: Date) -> Bool {
   any id: Text {
-    @recalls.row(id) is some(it)
-      and it.lifted is none
-      and it.standard == standard
-      and it.from <= date <= it.through
+    @recalls.row(id) is some(it) and it.lifted is none and it.covers(standard, date)
   }
+}
+
+spec fn Recall.covers(self, standard: Str, date: Date) -> Bool {
+  @standard == standard and @from <= date <= @through
 }
 
 spec fn State.has_recall_at(self, tool_id: Str, number: Int) -> Bool {
@@ -218,9 +219,7 @@ spec fn State.may_have_arrived_with(self, tool_id: Str, number: Int, days: Int) 
 
 spec fn State.was_ever_recalled(self, tool_id: Str, number: Int) -> Bool {
   @saved(tool_id, number) is some(saved) and any id: Text {
-    @recalls.row(id) is some(it)
-      and it.standard == saved.standard
-      and it.from <= saved.visit.date <= it.through
+    @recalls.row(id) is some(it) and it.covers(saved.standard, saved.visit.date)
   }
 }
 
@@ -245,4 +244,97 @@ proof fn adding_keeps_valid(before: State, after: State, tool_id: Str, new: Cali
     or before.may_have_arrived_with(tool_id, count + 1, new.assessment.interval.days)
 
   claim if before.is_valid() { after.is_valid() }
+
+  keeps_arrivals(before, after, tool_id, count + 1)
+}
+
+// And when a recall is made or lifted, since what it has covered stays covered.
+proof fn recalling_keeps_valid(before: State, after: State, id: Str) {
+  require identical(after, State { ..before, recalls: after.recalls })
+  require after.recalls.differs_only_at(before.recalls, id)
+  require if before.recalls.row(id) is some(was) {
+    after.recalls.row(id) is some(now) and now == Recall { ..was, lifted: now.lifted }
+  }
+
+  claim if before.is_valid() { after.is_valid() }
+
+  keeps_arrivals(before, after, "", Int.max_value())
+}
+
+// And when a tool's last calibration is withdrawn.
+proof fn withdrawing_keeps_intervals(before: State, after: State, tool_id: Str) {
+  spec count = before.saved_count(tool_id)
+
+  require identical(after, State {
+    ..before,
+    calibrations: after.calibrations,
+    withdrawals: after.withdrawals,
+  })
+
+  require 0 <= count <= Int.max_value()
+  require after.calibrations.differs_only_at(before.calibrations, (tool_id, count))
+  require after.saved(tool_id, count) is none
+
+  claim if before.is_valid() { after.has_no_longer_interval_after_failing() }
+
+  keeps_arrivals(before, after, tool_id, count)
+}
+
+// What a tool arrived with only depends on the calibrations before that one.
+proof fn keeps_arrivals(before: State, after: State, changed_tool: Str, changed_from: Int) {
+  require identical(after.tools, before.tools)
+  require every tool_id: Text {
+    every number: Int {
+      if tool_id != changed_tool or number < changed_from {
+        identical(after.saved(tool_id, number), before.saved(tool_id, number))
+      }
+    }
+  }
+
+  require every id: Text {
+    if before.recalls.row(id) is some(was) {
+      after.recalls.row(id) is some(now) and now == Recall { ..was, lifted: now.lifted }
+    }
+  }
+
+  claim every tool_id: Text {
+    every number: Int {
+      every days: Int {
+        if (tool_id != changed_tool or number <= changed_from)
+            and before.may_have_arrived_with(tool_id, number, days) {
+          after.may_have_arrived_with(tool_id, number, days)
+        }
+      }
+    }
+  }
+}
+
+// A new calibration becomes the latest sound one, unless it's recalled.
+proof fn adding_moves_latest_sound(before: State, after: State, tool_id: Str, new: Calibration) {
+  spec count = before.saved_count(tool_id)
+
+  require identical(after, State { ..before, calibrations: after.calibrations })
+  require 0 <= count < 1000 and after.saved_count(tool_id) == count + 1
+  require after.calibrations.differs_only_at(before.calibrations, (tool_id, count + 1))
+  require after.saved(tool_id, count + 1) == new
+
+  claim after.latest_sound(tool_id)
+    == if after.has_recall_of(new.standard, new.visit.date) {
+      before.latest_sound(tool_id)
+    } else {
+      count + 1
+    }
+
+  prove every number: Int {
+    if number <= count {
+      after.has_recall_at(tool_id, number) == before.has_recall_at(tool_id, number)
+    }
+  }
+
+  prove after.has_recall_at(tool_id, count + 1) == after.has_recall_of(new.standard, new.visit.date)
+  spec was = before.latest_sound(tool_id)
+  spec now = after.latest_sound(tool_id)
+  prove if now < count + 1 { after.has_recall_at(tool_id, count + 1) }
+  prove if now < was { after.has_recall_at(tool_id, was) }
+  prove if was < now <= count { before.has_recall_at(tool_id, now) }
 }
