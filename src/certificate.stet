@@ -165,3 +165,12 @@ spec fn Advice.shows(self, calibration: Calibration) -> Bool {
       time.days_between(calibration.visit.date, due) == @interval_days
     }
 }
+
+// Making or lifting a recall edits no calibration, so it can only reach a certificate through
+// `recalled`. Nothing calls this.
+pub fn recall_changes_nothing_else(its_model: Model, calibration: Calibration) -> ProofOnly<Bool> {
+  claim result
+
+  (sound, recalled) = (of(its_model, calibration, false), of(its_model, calibration, true))
+  proof_only(recalled == Certificate { ..sound, recalled: true })
+}
