@@ -330,11 +330,4 @@ proof fn adding_moves_latest_sound(before: State, after: State, tool_id: Str, ne
       after.has_recall_at(tool_id, number) == before.has_recall_at(tool_id, number)
     }
   }
-
-  prove after.has_recall_at(tool_id, count + 1) == after.has_recall_of(new.standard, new.visit.date)
-  spec was = before.latest_sound(tool_id)
-  spec now = after.latest_sound(tool_id)
-  prove if now < count + 1 { after.has_recall_at(tool_id, count + 1) }
-  prove if now < was { after.has_recall_at(tool_id, was) }
-  prove if was < now <= count { before.has_recall_at(tool_id, now) }
 }
