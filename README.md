@@ -3,7 +3,8 @@
 An HTTP service for one calibration laboratory. Technicians post each tool's errors as it arrived
 and as it left. The service separates wear from adjustment, recommends when the tool should come
 back, says when a failed tool was likely wrong, and reports a standard against which many tools have
-shifted together. NOTES.md has the exact rules.
+shifted together. If that standard proves faulty, a manager recalls it. NOTES.md has the exact
+rules.
 
 ## Running it
 
@@ -52,7 +53,7 @@ Staff are technicians and managers. An owner is the customer whose tool it is.
 | `POST /models` | staff | `name`, `unit`, `points`, `interval_days`, `max_interval_days` |
 | `GET /accounts`, `/standards`, `/models` | staff | Lists |
 | `POST /tools` | staff | `customer`, `model`, `serial`, and optionally its own `interval_days` |
-| `GET /tools`, `/tools/:id` | owner, staff | Interval, due date and `status`. Staff may add `?customer=` |
+| `GET /tools`, `/tools/:id` | owner, staff | Interval, due date and `status`. The list takes any one `?status=`, and staff may add `?customer=` |
 | `POST /tools/:id/calibrations` | staff | `date`, `standard`, `readings`, and optionally `adjusted_between` |
 | `GET /tools/:id/calibrations` | owner, staff | Certificates, latest first, with `recommendation` and `wrong_period` |
 | `GET /tools/:id/drift` | owner, staff | Each point's history, with running totals of drift and adjustment |
@@ -60,11 +61,47 @@ Staff are technicians and managers. An owner is the customer whose tool it is.
 | `GET /tools/:id/withdrawals` | staff | What was withdrawn, by whom and why, with `no_visit` |
 | `GET /shifts` | staff | Suspect standards, among calibrations dated `?from=` to `?through=` |
 | `GET /standards/:id/calibrations` | staff | What was measured against it, `?from=` to `?through=` |
+| `POST /recalls` | manager | `standard`, `from`, `through`, `reason` |
+| `GET /recalls` | staff | Recalls, newest first, with `by`, `at` and `lifted` |
+| `POST /recalls/:id/lift` | manager | `reason`. Undoes a mistaken recall, once |
 | `GET /healthz` | anyone | |
 
 Errors, tolerances and uncertainties are whole numbers of the model's unit, so choose a small one.
 Lists other than `/shifts` come as `items` and `next`, and take `?limit=` and `?cursor=`. A refusal
 has an `error` code and a `message`. A write can be safely retried with an `idempotency-key` header.
+
+## Recalls
+
+A recall says that a standard was faulty `from` one date `through` another. Both are included, and
+may be in the future. Until it's lifted, each calibration against that standard on those dates is
+*recalled*, even one that's posted later. Any other is *sound*, and a span with a recalled
+calibration at either end is *tainted*. Going on from the example above:
+
+```sh
+recall=$(api /recalls '{"standard":'$standard',"from":"2026-01-01","through":"2026-03-31",
+  "reason":"Block 25 was dropped"}' | jq -r .id)
+api '/tools?status=recalled' | jq
+api /recalls/$recall/lift '{"reason":"It was another set"}' | jq
+```
+
+The list shows the tool as `recalled`, with no due date and its earlier interval of 365 days. After
+the lift it has its 234 days and its due date again.
+
+- **What was issued** only gains `recalled`: certificates, visits in drift histories and a
+  standard's list of calibrations. Drift is still shown as measured.
+- **A tool** is `recalled` if its latest calibration is, or a withdrawn visit after that is, unless
+  it's `do_not_use`. Its interval is that of its latest sound calibration, or else its first.
+  Customers see which of their tools and calibrations are recalled, but never the recall or why.
+- **Later calibrations** pass over tainted spans, own or borrowed, and use older ones. A tainted
+  span earns no growth, and a recalled failure doesn't hold an interval back. A failure that ends a
+  tainted span has the basis `recalled`, and is dated from the latest sound calibration.
+- **Shift reports** leave out tainted spans, so the fault and its opposite echo both go.
+- **A lift** undoes all of that, except that certificates issued meanwhile stay as they are.
+
+**The limits:**
+- A sound certificate from before the recall keeps its interval, even if it used tainted spans.
+- A recall discounts real failures along with false ones. A tool that really wore out of tolerance,
+  and was found so against the recalled standard, gets back the interval from before that.
 
 ## Quick rechecks
 
@@ -106,10 +143,13 @@ can't panic.
   is always marked. A withdrawal with `no_visit` isn't such a visit.
 - **Intervals.** A calibration that arrived out of tolerance never has a longer interval than the
   tool had before it. A later one can't lengthen it past what the latest failure gave, except to
-  at most one and a half times the span that has just ended. A withdrawn failure doesn't count.
+  at most one and a half times the span that has just ended, if that isn't tainted. All this goes by
+  what's recalled when it's posted, and a withdrawn or recalled failure doesn't count.
 - **Records.** Only staff record anything, and a calibration or a withdrawal names whoever made it.
   Each reading has its model's tolerance. No route edits a calibration, or removes one without
   keeping it as a withdrawal.
+- **Recalls.** Only a manager makes or lifts one, under their own name. None is removed, or changed
+  except by being lifted once.
 - **Serial numbers.** A new tool's serial number matches no other of its customer and model. That
   the match ignores just the case of A to Z and outer spaces is only tested.
 
@@ -117,12 +157,12 @@ can't panic.
 - **Passing.** A reading passes exactly when its error plus its uncertainty fits within tolerance.
 - **Unknown drift.** It's marked `adjusted_between` only if it was posted so, or its span has a
   withdrawn visit inside it. So a withdrawal with `no_visit` never costs it its drift.
-- **Forecasts.** A forecast is given exactly the tool's latest 8 spans. It borrows only while it has
-  fewer than 3, and then one each from up to 50 other tools of the model, none dated later. Either
-  group is set aside exactly when the rule on quick rechecks says so, and if both are, the interval
-  doesn't fall. If it uses the tool's own spans, its range allows for the latest one's wear. Where
-  all its spans are the tool's own, or all are borrowed, its likely rate is their drift over their
-  time.
+- **Forecasts.** A forecast is given exactly the tool's latest 8 untainted spans. It borrows only
+  while it has fewer than 3, and then one each from up to 50 other tools of the model, none tainted
+  or dated later. Either group is set aside exactly when the rule on quick rechecks says so, and if
+  both are, the interval doesn't fall. If it uses the tool's own spans, its range allows for the
+  latest one's wear. Where all its spans are the tool's own, or all are borrowed, its likely rate is
+  their drift over their time.
 - **Recommendations.** If a tool left in tolerance, has a forecast and gets more than one day, it
   still passes at the end of its interval at both ends of the forecast's range. An interval grows no
   faster than NOTES.md allows, and is only cut short where one more day would be too many.
@@ -135,18 +175,23 @@ can't panic.
 **Of what a customer reads**
 - **Certificates.** Each one that's listed shows a saved calibration of that tool: its readings,
   drift, adjustment, forecast, interval, due date and wrong period. Its two overall verdicts pass
-  exactly when every point does.
-- **Fitness.** A tool's status, interval and due date follow from its latest calibration. It has no
-  due date and is `do_not_use` just when that, or a withdrawn visit that's dated after it, left it
-  out of tolerance. It stays so until a calibration of that date or later leaves it in tolerance.
+  exactly when every point does. It's `recalled` exactly when an unlifted recall covers it, and
+  making or lifting one changes nothing else on it.
+- **Fitness.** A tool's status and due date follow from its latest calibration, and its interval
+  from its latest sound one. It's `do_not_use` just when its latest, or a withdrawn visit that's
+  dated after it, left it out of tolerance. It stays so until a calibration of that date or later
+  leaves it in tolerance. Otherwise it's `recalled` just when one of those is. Neither has a due
+  date, so a tool is never shown as fit on a recalled calibration's word.
 - **Drift histories.** Each point has all of the tool's visits, in order, with the right running
-  totals. Where no span's drift is unknown, the two totals make up the tool's whole change.
+  totals and `recalled`. Where no span's drift is unknown, the two totals make up the tool's whole
+  change.
 - **Privacy.** Other customers' tools make no difference to the reply or the refusal from
-  `/tools/:id` and `/tools/:id/drift`, given the caller's own rows. Every tool that's listed is the
-  caller's own. When a calibration is posted, other tools can only affect its forecast, its
-  recommendation and its departure, and so the tool's interval and when it's due. From its third span
-  they don't affect the forecast, unless its own are set aside. But an interval may still grow from
-  one that borrowed, and that interval decides whether they are.
+  `/tools/:id` and `/tools/:id/drift`, given the caller's own rows. Nor do recalls, except by which
+  of those rows they cover. Every tool that's listed is the caller's own. When a calibration is
+  posted, other tools can only affect its forecast, its recommendation and its departure, and so the
+  tool's interval and when it's due. From its third untainted span they don't affect the forecast,
+  unless its own are set aside. But an interval may still grow from one that borrowed, and that
+  interval decides whether they are.
 
 **Where the proofs stop**
 - They end at the functions that a handler calls. That it passes them the real caller and what was
@@ -154,14 +199,15 @@ can't panic.
   named.
 - That a calibration withdrawn as `no_visit` changes nothing else on a later certificate is only
   tested, against a twin tool without the mistake.
-- That a list is complete and in order is only tested, and so is that its pages and cursors say
-  nothing of other customers. Timing isn't checked at all.
+- That a list is complete and in order is only tested. So are `?status=`, and that its pages and
+  cursors say nothing of other customers or of a recall. Timing isn't checked at all.
 - That the borrowed spans are the latest ones, and that none is passed over, is only tested against a
   plain search. The width of a forecast's range, how own and borrowed spans are blended, and whether
   the advice is any good are only tested too, on examples and simulated tools.
 - Finding shifts, and the points at which their tools departed, is only tested, against a plain
-  search. Nothing limits how often chance alone makes one. The staff's lists, simultaneous
-  requests, and keeping calibrations through crashes and disk faults are only tested too.
+  search. That they leave out tainted spans is only tested, on examples. Nothing limits how often
+  chance alone makes one. The staff's lists, simultaneous requests, and keeping calibrations through
+  crashes and disk faults are only tested too.
 - Accounts are only tested, including who may disable one or set its password, and that one manager
   is always left.
 - The proofs about a whole history start from an empty store. Rows that an earlier release saved
