@@ -1,14 +1,7 @@
 # Notes
 
 ## Open questions
-- **Should a lift take back an interval that was given during the recall?** A calibration that's
-  posted while an earlier failure is recalled can get the interval from before that failure. After a
-  lift it stays as issued, as the owner asked, so the tool keeps that interval without having earned
-  it, and its next calibration starts from there.
-- **Should a tool be `do_not_use` again if the calibration that cleared it is recalled?** It's
-  `recalled`, with no due date, since `do_not_use` still goes by its latest calibration.
-- **Should a standard's list of calibrations hide the `departure` of a tainted span?** It's shown as
-  measured, like drift, even if it was posted during the recall. Only `/shifts` leaves it out.
+None.
 
 ## Rules that must always hold
 1. An adjustment is never counted as drift.
@@ -81,9 +74,15 @@
   is recalled, whether or not its drift is known.
 - A tool is `recalled`, with no due date, if its latest calibration is, or if a withdrawn visit is
   and is dated after every calibration that it still has, if any. `do_not_use` comes first.
+- If the calibration that cleared a `do_not_use` tool is recalled, the tool is `recalled`, and not
+  `do_not_use` again.
 - A calibration is assessed by what's recalled when it's posted, which may include itself.
 - After a lift, all is as if that recall had never been made, except that certificates issued
   meanwhile stay as they are. A second lift gets `already_lifted`.
+- So a lift doesn't take back an interval that was given while an earlier failure was recalled. The
+  tool keeps it without having earned it, and its next calibration starts from there.
+- A standard's list of calibrations shows a tainted span's `departure` as measured, like drift, even
+  if it was posted during the recall. Only `/shifts` leaves it out.
 
 **Forecasts**
 - Tainted spans, own or borrowed, are passed over like those of unknown drift, so older ones take

@@ -102,6 +102,8 @@ the lift it has its 234 days and its due date again.
 - A sound certificate from before the recall keeps its interval, even if it used tainted spans.
 - A recall discounts real failures along with false ones. A tool that really wore out of tolerance,
   and was found so against the recalled standard, gets back the interval from before that.
+- A lift doesn't take back an interval that was given during the recall. So if that tool is
+  calibrated again before a mistaken recall is lifted, it can keep an interval that it didn't earn.
 
 ## Quick rechecks
 
