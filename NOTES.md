@@ -1,15 +1,20 @@
 # Notes
 
 ## Open questions
-None.
+- **May a manager extend a tool that has failed?** The ticket on extensions doesn't mention one, but
+  an extension lengthens the interval, which SPEC.md and rule 3 forbid. So it's refused with
+  `not_extendable` until the tool has earned a longer interval, as "Extensions" below says.
+- **Once it has earned one, should an extension still be held to one and a half times its span?** A
+  calibration's interval is. An extension isn't, since rule 3 only lasts until then, and the tool
+  could otherwise seldom be extended again.
 
 ## Rules that must always hold
 1. An adjustment is never counted as drift.
 2. A reading passes only if its error plus its uncertainty fits within tolerance, compared in whole
    units.
-3. A tool that arrived out of tolerance never has its interval lengthened, then or by a later
-   calibration, until it has earned a longer one by holding in use. A failure doesn't count once
-   it's withdrawn, or while it's recalled.
+3. A tool that arrived out of tolerance never has its interval lengthened, then, by a later
+   calibration or by an extension, until it has earned a longer one by holding in use. A failure
+   doesn't count once it's withdrawn, or while it's recalled.
 4. A tool that really left out of tolerance is never shown as fit for use until a sound calibration
    of that date or later says so.
 5. A customer sees only their own tools. Other customers' tools reach them only through what a
@@ -27,6 +32,8 @@ None.
 14. A customer sees which of their own calibrations and tools are recalled, and never a recall
     itself or its reason.
 15. A recall is never removed, and never changed except by being lifted, once.
+16. An extension changes no certificate, issued or still to come.
+17. Only a manager grants an extension, under their own name.
 
 ## Other rules
 **Accounts and registering**
@@ -100,8 +107,8 @@ None.
 
 **Intervals**
 - An interval is fixed when its calibration is posted. Other tools' later results don't change it.
-- A tool's interval, which is also the one that it next arrives with, is that of its latest sound
-  calibration, or else its first interval.
+- A tool's interval is that of its latest sound calibration, or else its first interval. It next
+  arrives with that one, whatever an extension has added.
 - The interval is the time until any point would stop passing at either end of its range, and at
   least a day.
 - After a pass it may return to the tool's first interval, or grow to one and a half times the span
@@ -109,6 +116,24 @@ None.
   as the interval from its latest failure, and may earn a longer one by growing from there.
 - A recalled failure counts no more than a withdrawn one, and a tainted span earns no growth.
 - It stays as it was if there's no forecast, or if the tool left out of tolerance.
+
+**Extensions**
+- An extension is 1 to 60 days, with a reason like a withdrawal's. It belongs to the tool's latest
+  calibration, which can have one. It can't be changed or taken back, and a calibration that's
+  withdrawn and posted again doesn't inherit it.
+- It's *in force* while that calibration is the tool's latest, the tool has a due date and rule 3
+  allows it. So it comes back when a later calibration is withdrawn, or a recall is lifted.
+- While it's in force, the tool's `interval_days` and `due` grow by its days, even past the model's
+  maximum or 36,500, and the status goes by the new date. An overdue tool may stay overdue.
+- Rule 3 allows an extended interval that's no longer than the one from the tool's latest failure.
+  A longer one needs an untainted span since that failure, of known drift. One and a half times
+  that span has to cover the extended interval, or else the interval that was given at its end, if
+  that was longer than the failure's. So a calibration that arrived out of tolerance is never
+  extended, and a quick recheck doesn't get round that.
+- That goes by what's recalled now. So an extension lapses if a lift makes a failure count again,
+  or a recall taints the span that earned it.
+- A tool with no due date gets `not_extendable`, even if its calibration has an extension. Otherwise
+  `already_extended` comes before the `not_extendable` of rule 3.
 
 **When a failed tool was wrong**
 - `possibly_from` is the calibration before. `likely_from` is the last day before any failed point
