@@ -75,16 +75,22 @@ pub fn State.model_of(self, visible: VisibleTool) -> Model {
 
 // Where a tool stands now. A tool that's never been calibrated has no `latest`.
 pub data Standing {
-  interval_days: IntervalDays,
+  interval_days: IntervalDays,  // This is without any extension.
   latest: Calibration?,
   // It has since left out of tolerance, at a visit that was withdrawn.
   is_barred: Bool,
   // Its latest calibration is recalled, or a withdrawn visit since then is.
   is_recalled: Bool,
+  // The one that's in force.
+  extension: Extension? = none,
 }
 
+pub fn Standing.extra_days(self) -> Int { @extension?.days else 0 }
+
 pub fn Standing.due(self) -> Date? {
-  if @is_barred or @is_recalled { none } else { @latest?.due() }
+  if @is_barred or @is_recalled { return none }
+  issued = try @latest?.due()
+  issued.plus_days(@extra_days()) else panic("a visit isn't in the future")
 }
 
 pub fn State.standing_of(self, visible: VisibleTool) -> Standing {
@@ -100,13 +106,19 @@ pub fn State.standing_of(self, visible: VisibleTool) -> Standing {
 
   latest = @latest(visible.id)
   since = @withdrawals_after(visible.id, latest?.visit.date)
-  Standing {
+  var standing = Standing {
     interval_days: @interval_of(visible.id) else panic("a tool is never removed"),
     is_barred: since.any(key => @withdrawals.read(key, it => it.left_unfit()) == true),
     is_recalled: (latest is some(it) and @is_recalled(it))
       or since.any(key => @withdrawals.read(key, it => @is_recalled_visit(it)) == true),
     latest,
   }
+
+  if standing.due() is not none and standing.latest is some(it) {
+    standing.extension = @extensions.get((visible.id, it.id))
+  }
+
+  standing
 }
 
 // The earliest first.

@@ -1189,6 +1189,183 @@ test "the rule on quick rechecks applies to the spans that are left" with scenar
   })
 }
 
+// ## Extensions
+
+fn extend(by: TestClient, tool: Str, days: Int, reason: Str = "a job is running") -> Reply {
+  by.post("{tool}/extension", json.object().put("days", days).put("reason", reason).finish())
+}
+
+// Its tool has passed twice, and has 547 days.
+fn passing_bench() -> Bench {
+  bench = open_bench()
+  _ = bench.a.calibrate_gauge(bench.tool, "2023-01-01", 0, 0)
+  _ = bench.a.calibrate_gauge(bench.tool, "2024-01-01", 10, 0)
+  expect bench.terms() == "547 days, overdue 2025-07-01"
+  bench
+}
+
+// What its owner sees of the tool's interval, status, due date and any extension.
+fn Bench.terms(self) -> Text {
+  shown = @a.owner.get(@tool)
+  terms = "{shown.int_at("interval_days")} days, {@a.fitness(@tool)}"
+  if shown.json_at("extension") == "null" { return terms }
+  "{terms}, extended by {shown.int_at("extension.days")}"
+}
+
+fn conflict_of(reply: Reply) -> Text {
+  expect reply.status() == 409
+  reply.text_at("error")
+}
+
+test "a manager extends a tool once, and no certificate changes" with scenarios {
+  with_server(() => {
+    bench = passing_bench()
+    Bench { boss, a, tool, .. } = bench
+    ben_id = add_account(boss, "ben", "manager")
+    issued = a.owner.get("{tool}/calibrations")
+    extended = extend(log_in("ben"), tool, 30)
+    expect extended.status() == 200 and extended.text_at("extension.reason") == "a job is running"
+    expect extended.text_at("extension.by") == ben_id
+    expect extended.text_at("extension.at").starts_with("2027-03-01T09")
+    if each(false, true) {
+      kill()
+      start([])
+    }
+
+    expect bench.terms() == "577 days, overdue 2025-07-31, extended by 30"
+    expect a.owner.get("{tool}/calibrations").body == issued.body
+    expect issued.int_at("items.0.recommendation.interval_days") == 547
+    expect issued.text_at("items.0.recommendation.due") == "2025-07-01"
+    expect conflict_of(extend(boss, tool, 1)) == "already_extended"
+    expect a.owner.get(tool).body == extended.body and boss.get(tool).body == extended.body
+  })
+}
+
+test "an extended tool's status goes by its new date" with scenarios {
+  with_server(() => {
+    // Today is 2027-03-01, which is 370 days on.
+    Bench { boss, a, tool, .. } = open_bench()
+    other = a.add_tool("2")
+    for it in [tool, other] { _ = a.calibrate_gauge(it, "2026-02-24", 0, 0) }
+    expect serials(a.owner, "status=overdue") == ["1", "2"]
+
+    expect extend(boss, tool, 5).status() == 200 and extend(boss, other, 4).status() == 200
+    expect a.fitness(tool) == "in_service 2027-03-01" and a.fitness(other) == "overdue 2027-02-28"
+    expect serials(a.owner, "status=in_service") == ["1"]
+    expect serials(a.owner, "status=overdue") == ["2"]
+
+    wait(day)
+    expect a.fitness(tool) == "overdue 2027-03-01"
+  })
+}
+
+test "an extension may go past the model's maximum" with scenarios {
+  with_server(() => {
+    bench = open_bench()
+    tool = "/tools/{bench.a.register("2", 1095).text_at("id")}"
+    _ = bench.a.calibrate_gauge(tool, "2025-01-01", 0, 0)
+    expect extend(bench.boss, tool, 60).int_at("interval_days") == 1155
+  })
+}
+
+test "the next calibration ends an extension, until it's withdrawn" with scenarios {
+  with_server(() => {
+    bench = passing_bench()
+    Bench { boss, a, tool, .. } = bench
+    _ = extend(boss, tool, 30)
+    next = a.calibrate_gauge(tool, "2024-07-01", 5, 0)
+    expect days_of(next) == 547 and next.text_at("recommendation.due") == "2025-12-30"
+    expect bench.terms() == "547 days, overdue 2025-12-30"
+
+    // That one can have its own.
+    if each(false, true) { expect extend(boss, tool, 1).int_at("interval_days") == 548 }
+    _ = a.withdraw(tool, next, no_visit: each(true, false))
+    expect bench.terms() == "577 days, overdue 2025-07-31, extended by 30"
+  })
+}
+
+test "an extension goes with its calibration, and isn't passed to one that's posted again"
+    with scenarios {
+  with_server(() => {
+    bench = passing_bench()
+    Bench { boss, a, tool, .. } = bench
+    _ = extend(boss, tool, 30)
+    a.withdraw_latest(tool)
+    expect bench.terms() == "365 days, overdue 2024-01-01"
+
+    _ = a.calibrate_gauge(tool, "2024-01-01", 10, 0)
+    expect bench.terms() == "547 days, overdue 2025-07-01"
+    expect extend(boss, tool, 60).status() == 200
+    expect bench.terms() == "607 days, overdue 2025-08-30, extended by 60"
+  })
+}
+
+test "an extension isn't in force while its tool is recalled" with scenarios {
+  with_server(() => {
+    bench = passing_bench()
+    Bench { boss, a, tool, .. } = bench
+    _ = extend(boss, tool, 30)
+    recall = boss.post("/recalls", a.recall_body("2024-01-01", "2024-01-01"))
+    expect bench.terms() == "365 days, recalled null"
+    expect conflict_of(extend(boss, tool, 30)) == "not_extendable"
+
+    _ = lift(boss, recall)
+    expect bench.terms() == "577 days, overdue 2025-07-31, extended by 30"
+  })
+}
+
+test "nor while a withdrawn visit keeps it out of use" with scenarios {
+  with_server(() => {
+    bench = passing_bench()
+    Bench { boss, a, b, tool } = bench
+    _ = extend(boss, tool, 30)
+    _ = bench.recall()
+    (as_left, status) = each((200, "do_not_use"), (0, "recalled"))
+    _ = a.withdraw(tool, b.calibrate_gauge(tool, "2025-01-01", 0, as_left))
+    expect bench.terms() == "547 days, {status} null"
+  })
+}
+
+test "an extension is refused unless it's whole and from a manager" with scenarios {
+  with_server(() => {
+    Bench { boss, a, tool, .. } = passing_bench()
+    before = a.owner.get("/tools").body
+    for days in [30, 0] {
+      expect extend(a.tess, tool, days).status() == 403
+      expect extend(a.owner, tool, days).status() == 403
+    }
+
+    for days in [0, 61, -1] { expect extend(boss, tool, days).status() == 400 }
+    for reason in [" ", "x".repeat(1001)] { expect extend(boss, tool, 30, reason).status() == 400 }
+    for body in [`{"days":1.5,"reason":"a job"}`, `{"days":30}`, `{"reason":"a job"}`] {
+      expect boss.post("{tool}/extension", body).status() == 400
+    }
+
+    expect extend(boss, "/tools/nothing", 30).status() == 404
+    expect a.owner.get("/tools").body == before
+  })
+}
+
+test "a tool with no due date can't be extended, and the refusal says why" with scenarios {
+  with_server(() => {
+    bench = open_bench()
+    Bench { boss, a, b, tool } = bench
+    _ = bench.recall()
+    (as_left, why) =
+      each<(Int?, Text)>((none, "no calibration"), (200, "left out of tolerance"), (0, "recalled"))
+
+    if as_left is some(left) {
+      _ = b.calibrate_gauge(tool, "2025-01-01", 0, left)
+      if each(false, true) { a.withdraw_latest(tool) }
+    }
+
+    before = a.owner.get(tool).body
+    refusal = extend(boss, tool, 30)
+    expect conflict_of(refusal) == "not_extendable" and refusal.text_at("message").contains(why)
+    expect a.owner.get(tool).body == before
+  })
+}
+
 // ## Against a plain list
 // The proofs end at the value that a handler returns, and don't say that a list is complete. This
 // follows one tool through the real routes.
@@ -1723,6 +1900,7 @@ fn set_up_customer(name: Str) -> Customer {
   _ = lab.calibrate_repaired(tool, "2026-06-01", 0, 0)
   _ = lab.withdraw(tool, lab.calibrate(tool, "2026-07-01", 0, 0))
   _ = boss.post("/recalls", lab.recall_body("2026-01-01", "2026-01-01"))
+  _ = extend(boss, tool, 30)
   spare = log_in(name)
   owner = log_in(name)
 

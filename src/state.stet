@@ -1,6 +1,6 @@
 // The stored data, and the rules that every change has to follow. The tables are private, so the
 // routes can read them only through access.stet.
-part access, background, recalling, recording, valid
+part access, background, extending, recalling, recording, valid
 
 import error
 import time { Date }
@@ -130,6 +130,14 @@ pub RecallIndexes is store.Indexes<Text, Recall> {
   }
 }
 
+pub type ExtraDays = Int where 1 <= it <= 60
+
+// A manager has let a tool stay in use for longer than its calibration gave it.
+pub data Extension { days: ExtraDays, reason: Reason, by: Text, at: Moment }
+
+// A tool's id, and the calibration's. A withdrawn calibration's number and date can be used again.
+type ExtensionKey = (Text, Text)
+
 pub type State {
   standards: store.Table<Text, Standard, store.InMemory, StandardIndexes> = store.Table(),
   models: store.Table<Text, Model, store.InMemory, ModelIndexes> = store.Table(),
@@ -138,6 +146,7 @@ pub type State {
     store.Table(),
   withdrawals: store.Table<WithdrawalKey, Withdrawal> = store.Table(),
   recalls: store.Table<Text, Recall, store.InMemory, RecallIndexes> = store.Table(),
+  extensions: store.Table<ExtensionKey, Extension> = store.Table(),
 }
 
 pub State is store.Tables
@@ -149,7 +158,7 @@ pub State is saved_state.Stored {
 
   // This runs after every change. If a rule is broken, nothing is saved.
   fn rules(before: State, after: State, edit tx: Tx) {
-    State { standards, models, tools, calibrations, withdrawals, recalls } = after
+    State { standards, models, tools, calibrations, withdrawals, recalls, extensions } = after
 
     is_untouched = standards.all_changes(before.standards, (_, _, _) => false)
       and models.all_changes(before.models, (_, _, _) => false)
@@ -162,6 +171,11 @@ pub State is saved_state.Stored {
     by_manager = recalls.all_changes(before.recalls, (_, _, _) => tx.role >= Role.manager.rank)
     kept_by_manager = tx.keeps_rule("only a manager makes or lifts a recall", by_manager)
     proved require kept_by_manager
+
+    is_granted =
+      extensions.all_changes(before.extensions, (_, _, _) => tx.role >= Role.manager.rank)
+    kept_is_granted = tx.keeps_rule("only a manager grants an extension", is_granted)
+    proved require kept_is_granted
 
     is_fixed = standards.all_old_rows(before.standards, _ => false)
       and models.all_old_rows(before.models, _ => false)
@@ -194,12 +208,17 @@ pub State is saved_state.Stored {
     kept_recall_stays = tx.keeps_rule("a recall is never lost or rewritten", recall_stays)
     proved require kept_recall_stays
 
+    extension_stays = extensions.all_old_rows(before.extensions, _ => false)
+    kept_extension_stays = tx.keeps_rule("an extension is never lost or rewritten", extension_stays)
+    proved require kept_extension_stays
+
     is_signed = calibrations.all_new_values(
       before.calibrations,
       it => it.technician,
       id => id == tx.user_id,
     )
       and withdrawals.all_new_values(before.withdrawals, it => it.by, id => id == tx.user_id)
+      and extensions.all_new_values(before.extensions, it => it.by, id => id == tx.user_id)
       and recalls.all_new_values(before.recalls, it => it.by, id => id == tx.user_id)
       and recalls.all_new_values(
         before.recalls,

@@ -406,6 +406,35 @@ test "a tainted span doesn't earn a failed tool a longer interval" {
     == if is_tainted { some("after a failure, a longer interval has to be earned") } else { none }
 }
 
+// ## Extensions
+
+// Saves an extension of the latest calibration without asking whether it may have one.
+fn put_extension(edit state: State, days: ExtraDays, by: Str = "tess") {
+  id = state.latest("tool")?.id else panic("the sample has a calibration")
+  state.extensions.put(("tool", id), Extension { days, reason: "a job", by, at: Moment.epoch() })
+}
+
+test "only a manager grants an extension, and under their own name" {
+  expect broken_rule(:manager, state => put_extension(edit state, 30)) is none
+  expect broken_rule(each(Role.customer, Role.technician), state => put_extension(edit state, 30))
+    == "only a manager grants an extension"
+  expect broken_rule(:manager, state => put_extension(edit state, 30, by: "boss"))
+    == "a record names whoever made it"
+}
+
+test "an extension is never lost or rewritten" {
+  var before = sample_state()
+  put_extension(edit before, 30)
+  var after = copy before
+  if each(true, false) {
+    after.extensions.remove(before.extensions.all().keys()[0])
+  } else {
+    put_extension(edit after, 31)
+  }
+
+  expect rule_broken_by(:manager, before, after) == "an extension is never lost or rewritten"
+}
+
 // ## Gathering spans
 
 // Tools of two models, with a few calibrations each on days that often tie. Some of those have no

@@ -7,12 +7,15 @@ import server/verbs { Verbs }
 import ./model { IntervalDays, Model, Name }
 import ./paging { Listing, Wanted }
 import ./reading
-import ./state { Calibration, database, Role, Standing, State, Tool, VisibleTool }
+import ./state {
+  Calibration, database, ExtraDays, Reason, Role, Standing, State, Tool, VisibleTool,
+}
 
 pub fn add_routes(edit router: http.Router<Text>) {
   router.write("POST /tools", add)
   router.read("GET /tools", list)
   router.read("GET /tools/:id", show)
+  router.write("POST /tools/:id/extension", extend)
 }
 
 pub type Status = uncalibrated | in_service | overdue | recalled | do_not_use
@@ -26,8 +29,8 @@ fn status(standing: Standing, today: Date) -> Status {
   if standing.is_barred { return :do_not_use }
   calibration = standing.latest
     else return if standing.is_recalled { :recalled } else { :uncalibrated }
-  due = calibration.due() else return :do_not_use
-  if standing.is_recalled { return :recalled }
+  if calibration.due() is none { return :do_not_use }
+  due = standing.due() else return :recalled
   if today <= due { :in_service } else { :overdue }
 }
 
@@ -41,9 +44,12 @@ pub data ToolView {
   interval_days: Int,
   last_calibrated: Date?,
   due: Date?,
+  extension: ExtensionView?,
 }
 
 pub ToolView is Json { writes_null = true }
+
+pub data ExtensionView is Json { days: Int, reason: Text, by: Text, at: Moment }
 
 fn view(state: State, visible: VisibleTool, now: Moment) -> ToolView {
   claim if state.registered(visible.id) == visible.tool {
@@ -63,9 +69,12 @@ fn view_of(visible: VisibleTool, its_model: Model, standing: Standing, now: Mome
     model_name: its_model.name,
     serial,
     status: status(standing, time.date(now)),
-    interval_days: standing.interval_days,
+    interval_days: standing.interval_days + standing.extra_days(),
     last_calibrated: standing.latest?.visit.date,
     due: standing.due(),
+    extension: standing.extension.map(it => {
+      ExtensionView { days: it.days, reason: it.reason, by: it.by, at: it.at }
+    }),
   }
 }
 
@@ -121,6 +130,23 @@ fn add(caller: Staff<Text>, request: Request, new: NewTool) -> Response {
     id = tx.new_id()
     state.add_tool(id, new.customer, new.model, new.serial, new.interval_days)
     Created(view(state, state.tool_for(http.caller_of_staff(caller), id), tx.now)).respond()
+  })
+}
+
+data NewExtension is Json { days: ExtraDays, reason: Reason }
+
+fn extend(
+  caller: Staff<Text>,
+  request: Request,
+  id: Str,
+  later: http.Later<NewExtension>,
+) -> Response {
+  state.check_is_manager(caller)
+  new = later.read()
+  database.write(request, caller, (state, tx) => {
+    tool = state.tool_for(http.caller_of_staff(caller), id)
+    state.extend(tx, tool, new.days, new.reason)
+    http.json_of(200, view(state, tool, tx.now))
   })
 }
 
