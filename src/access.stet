@@ -115,7 +115,7 @@ pub fn State.standing_of(self, visible: VisibleTool) -> Standing {
   }
 
   if standing.due() is not none and standing.latest is some(it) {
-    standing.extension = @extensions.get((visible.id, it.id))
+    standing.extension = @extension_in_force(visible.id, it)
   }
 
   standing

@@ -11,6 +11,13 @@ pub fn State.extend(edit self, tx: Tx, visible: VisibleTool, days: ExtraDays, re
     fail error.conflict("its latest calibration already has an extension", code: "already_extended")
   }
 
+  if not @failure_allows(visible.id, latest.assessment.interval.days + days) {
+    fail error.conflict(
+      "it has arrived out of tolerance, and hasn't since earned so long an interval",
+      code: "not_extendable",
+    )
+  }
+
   @extensions.insert((visible.id, latest.id), Extension {
     days,
     reason,
@@ -27,4 +34,41 @@ fn no_due_date(standing: Standing) -> error.Error {
   } else {
     error.conflict("it has no due date, since it has no calibration", code: "not_extendable")
   }
+}
+
+// The latest calibration's extension, for a tool that has a due date. A failure may have come to
+// count since it was granted, as when a recall is lifted.
+fn State.extension_in_force(self, tool_id: Str, latest: Calibration) -> Extension? {
+  extension = try @extensions.get((tool_id, latest.id))
+  days = latest.assessment.interval.days + extension.days
+  if @failure_allows(tool_id, days) { extension } else { none }
+}
+
+// Whether the tool may be extended to this interval. One that has arrived out of tolerance is held
+// to what that failure gave it, until it has earned more by holding in use.
+fn State.failure_allows(self, tool_id: Str, days: Int) -> Bool {
+  failed = @latest_failure(tool_id)
+  if failed == 0 { return true }
+  at_failure = @calibrations.read((tool_id, failed), it => it.assessment.interval.days)
+    else panic("the failure was just found")
+  if days <= at_failure { return true }
+
+  var number = @calibrations.count_under(tool_id)
+  while number > failed {
+    if @calibrations.read((tool_id, number), it => it.earns(at_failure, days)) == true
+        and not @is_tainted(tool_id, number) {
+      return true
+    }
+
+    number -= 1
+  }
+
+  false
+}
+
+// Whether the span that this ends earns that many days, or has already earned the tool a longer
+// interval than its failure gave it. A span earns one and a half times its length.
+fn Calibration.earns(self, at_failure: IntervalDays, days: Int) -> Bool {
+  earned = (@assessment.span?.days else return false) * 3 / 2
+  days <= earned or at_failure < @assessment.interval.days <= earned
 }

@@ -1366,6 +1366,102 @@ test "a tool with no due date can't be extended, and the refusal says why" with 
   })
 }
 
+fn Bench.is_refused(self, days: Int) -> Bool {
+  before = @terms()
+  reply = extend(@boss, @tool, days)
+  if reply.status() == 200 { return false }
+  expect conflict_of(reply) == "not_extendable" and @terms() == before
+  expect reply.text_at("message").contains("arrived out of tolerance")
+  true
+}
+
+test "a tool that arrived out of tolerance isn't extended, even after a quick recheck"
+    with scenarios {
+  with_server(() => {
+    // Its long span from before the failure, and the one that ended in it, earn it nothing.
+    bench = usual_bench()
+    expect bench.is_refused(1)
+    expect days_of(bench.a.calibrate_gauge(bench.tool, "2025-01-02", 0, 0)) == 111
+    expect bench.is_refused(1)
+  })
+}
+
+test "but is once it has earned a longer interval, until it fails again" with scenarios {
+  with_server(() => {
+    bench = usual_bench()
+    Bench { a, tool, .. } = bench
+
+    // It holds for 74 or 75 days.
+    (date, days) = each(("2025-03-16", 111), ("2025-03-17", 112))
+    expect days_of(a.calibrate_gauge(tool, date, 0, 0)) == days
+    expect bench.is_refused(60) == (days == 111)
+
+    // A recheck doesn't cost it what it has earned.
+    _ = a.calibrate_gauge(tool, "2025-03-18", 0, 0)
+    expect bench.is_refused(60) == (days == 111)
+
+    _ = a.calibrate_gauge(tool, "2026-01-01", 91, 0)
+    expect bench.is_refused(1)
+  })
+}
+
+test "until then, it's extended as far as its failure gave or its span earns" with scenarios {
+  with_server(() => {
+    bench = usual_bench()
+
+    // It holds for 10 or 80 days, and leaves nearer to its limit.
+    (date, most) = each(("2025-01-11", 111), ("2025-03-22", 120))
+    days = days_of(bench.a.calibrate_gauge(bench.tool, date, 0, 30))
+    expect days < 111
+    expect bench.is_refused(most - days + 1) and not bench.is_refused(most - days)
+    expect bench.a.owner.get(bench.tool).int_at("interval_days") == most
+  })
+}
+
+test "a failure doesn't stop an extension once it's withdrawn" with scenarios {
+  with_server(() => {
+    bench = usual_bench()
+    bench.a.withdraw_latest(bench.tool, no_visit: each(true, false))
+    expect not bench.is_refused(30)
+    expect bench.terms() == "577 days, overdue 2025-07-31, extended by 30"
+  })
+}
+
+test "nor while it's recalled, but a lift then ends the extension" with scenarios {
+  with_server(() => {
+    bench = usual_bench()
+    recall = bench.recall()
+    _ = bench.a.calibrate_gauge(bench.tool, "2025-01-02", 0, 0)
+    is_extended = each(true, false)
+    if is_extended {
+      expect not bench.is_refused(30)
+      expect bench.terms() == "577 days, overdue 2026-08-02, extended by 30"
+    }
+
+    // It keeps the interval that it didn't earn, and gets no more.
+    _ = lift(bench.boss, recall)
+    expect bench.terms() == "547 days, overdue 2026-07-03"
+    if not is_extended { expect bench.is_refused(1) }
+  })
+}
+
+test "a tainted span earns no extension" with scenarios {
+  with_server(() => {
+    bench = usual_bench()
+    Bench { boss, a, b, tool } = bench
+    _ = b.calibrate_gauge(tool, "2025-06-01", 0, 0)
+    _ = a.calibrate_gauge(tool, "2025-06-02", 0, 0)
+    recall = bench.recall("2025-06-01", "2025-06-01")
+    expect bench.is_refused(1)
+    _ = lift(boss, recall)
+    plain = bench.terms()
+    expect not bench.is_refused(1) and bench.terms().ends_with("extended by 1")
+
+    _ = bench.recall("2025-06-01", "2025-06-01")
+    expect bench.terms() == plain
+  })
+}
+
 // ## Against a plain list
 // The proofs end at the value that a handler returns, and don't say that a list is complete. This
 // follows one tool through the real routes.

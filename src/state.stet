@@ -265,6 +265,19 @@ pub State is saved_state.Stored {
     kept_is_earned = tx.keeps_rule("after a failure, a longer interval has to be earned", is_earned)
     proved require kept_is_earned
 
+    not_stretched = extensions.all_changes(before.extensions, ((tool_id, id), _, added) => {
+      new = added else return true
+      after.latest(tool_id) is some(last)
+        and last.id == id
+        and after.failure_allows(tool_id, last.assessment.interval.days + new.days)
+    })
+
+    kept_not_stretched = tx.keeps_rule(
+      "an extension is of the latest calibration, and after a failure has to be earned",
+      not_stretched,
+    )
+    proved require kept_not_stretched
+
     only_wear = calibrations.all_changes(before.calibrations, ((tool_id, _), _, added) => {
       new = added else return true
       span = new.assessment.span else return true
@@ -349,24 +362,30 @@ fn State.interval_of(self, tool_id: Str) -> IntervalDays? {
 fn State.interval_at_failure(self, tool_id: Str) -> IntervalDays? {
   claim result == @interval_at_failure_through(tool_id, @saved_count(tool_id))
 
+  number = @latest_failure(tool_id)
+  if number == 0 { return none }
+  @calibrations.read((tool_id, number), it => it.assessment.interval.days)
+}
+
+// Returns that calibration's number, or 0.
+fn State.latest_failure(self, tool_id: Str) -> Int {
+  claim @interval_at_failure_through(tool_id, @saved_count(tool_id))
+    == if result == 0 { none } else { @saved(tool_id, result)?.assessment.interval.days }
+
   var number = @calibrations.count_under(tool_id)
   while number > 0 {
     invariant @interval_at_failure_through(tool_id, number)
       == @interval_at_failure_through(tool_id, @saved_count(tool_id))
 
-    if @calibrations.read((tool_id, number), it => it.interval_if_failed()) is some(some(days))
+    if @calibrations.read((tool_id, number), it => arrived_in_tolerance(it.visit.readings)) == false
         and not @is_recalled_at(tool_id, number) {
-      return days
+      return number
     }
 
     number -= 1
   }
 
-  none
-}
-
-fn Calibration.interval_if_failed(self) -> IntervalDays? {
-  if arrived_in_tolerance(@visit.readings) { none } else { @assessment.interval.days }
+  0
 }
 
 spec fn State.interval_at_failure_through(self, tool_id: Str, number: Int) -> IntervalDays? {

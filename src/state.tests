@@ -435,6 +435,21 @@ test "an extension is never lost or rewritten" {
   expect rule_broken_by(:manager, before, after) == "an extension is never lost or rewritten"
 }
 
+test "an extension is of the latest calibration, and after a failure has to be earned" {
+  rule = "an extension is of the latest calibration, and after a failure has to be earned"
+  var before = sample_state()
+  as_found = each<reading.Deviation>(95, 96)
+  add_tampered(edit before, as_found, _ => {})
+  var after = copy before
+  put_extension(edit after, 1)
+  expect rule_broken_by(:manager, before, after) == if as_found > 95 { some(rule) } else { none }
+
+  expect broken_rule(:manager, state => {
+    put_extension(edit state, 1)
+    withdraw_latest(edit state)
+  }) == rule
+}
+
 // ## Gathering spans
 
 // Tools of two models, with a few calibrations each on days that often tie. Some of those have no
