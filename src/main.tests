@@ -1366,6 +1366,34 @@ test "a tool with no due date can't be extended, and the refusal says why" with 
   })
 }
 
+test "when two managers extend a tool at once, one of them does" with scenarios {
+  with_server(() => {
+    Bench { boss, a, tool, .. } = passing_bench()
+    _ = add_account(boss, "ben", "manager")
+    managers = [boss, log_in("ben")]
+    replies = simulate(only: [], () => tasks.map_index(2, i => extend(managers[i], tool, i + 1)))
+
+    expect replies.map(it => it.status()).sorted() == [200, 409]
+    expect replies.any(it => it.body == a.owner.get(tool).body)
+  })
+}
+
+test "an extension that's granted as a failure is posted doesn't lengthen what that gives"
+    with scenarios {
+  with_server(() => {
+    bench = passing_bench()
+    statuses = simulate(only: [], () => tasks.map_index(2, i => {
+      if i == 0 { return extend(bench.boss, bench.tool, 30).status() }
+      bench.a.calibrate_gauge(bench.tool, "2025-01-01", 200, 0).status()
+    }))
+
+    expect statuses[1] == 201 and bench.terms() == "111 days, overdue 2025-04-22"
+    bench.a.withdraw_latest(bench.tool)
+    expect (statuses[0], bench.terms()) == (200, "577 days, overdue 2025-07-31, extended by 30")
+      or (statuses[0], bench.terms()) == (409, "547 days, overdue 2025-07-01")
+  })
+}
+
 fn Bench.is_refused(self, days: Int) -> Bool {
   before = @terms()
   reply = extend(@boss, @tool, days)
@@ -1484,11 +1512,21 @@ type Action =
   | withdraw_no_visit
   | recall(Gap, Gap)
   | lift_oldest
+  | extend(state.ExtraDays)
   | crash
 
 type Actions = List<Action> where it.size <= 12
 
-data PlainVisit { on_day: Int, as_left: Int, drift: Int?, interval_days: Int, reply: Reply }
+data PlainVisit {
+  on_day: Int,
+  has_failed: Bool,
+  as_left: Int,
+  drift: Int?,
+  interval_days: Int,
+  reply: Reply,
+  extra_days: Int = 0,
+}
+
 data PlainRecall { from_day: Int, through_day: Int, reply: Reply }
 
 data PlainTool {
@@ -1569,7 +1607,46 @@ fn PlainTool.post(
       == json.encode(@last_sound().map(sound => samples.day(sound.on_day)))
   }
 
-  @visits.push(PlainVisit { on_day, as_left: left, drift, interval_days, reply })
+  @visits.push(PlainVisit { on_day, has_failed, as_left: left, drift, interval_days, reply })
+}
+
+// Goes through the history from its start, keeping the longest interval that an extension may give.
+fn PlainTool.may_have(self, days: Int) -> Bool {
+  var at_failure: Int? = none, most = 0
+  for at, it in @visits {
+    if @is_recalled(it.on_day) { continue }
+    if it.has_failed {
+      at_failure = it.interval_days
+      most = it.interval_days
+    } else if at_failure is some(given)
+        and it.drift is not none
+        and not @is_recalled(@visits[at - 1].on_day) {
+      earned = (it.on_day - @visits[at - 1].on_day) * 3 / 2
+      most = max(most, earned)
+      if given < it.interval_days <= earned { at_failure = none }
+    }
+  }
+
+  at_failure is none or days <= most
+}
+
+fn PlainTool.extend(edit self, lab: Lab, tool: Str, days: Int) {
+  has_due_date = lab.owner.get(tool).json_at("due") != "null"
+  reply = extend(log_in("boss"), tool, days)
+  if not has_due_date {
+    expect conflict_of(reply) == "not_extendable"
+    return
+  }
+
+  at = @visits.size - 1
+  if @visits[at].extra_days > 0 {
+    expect conflict_of(reply) == "already_extended"
+  } else if @may_have(@visits[at].interval_days + days) {
+    expect reply.status() == 200 and reply.body == lab.owner.get(tool).body
+    @visits[at].extra_days = days
+  } else {
+    expect conflict_of(reply) == "not_extendable"
+  }
 }
 
 // Reads them two at a time.
@@ -1600,6 +1677,7 @@ fn check_against_plain_list(actions: [Action]) {
       :lift_oldest => if not plain.recalls.is_empty() {
         expect lift(log_in("boss"), plain.recalls.remove(0).reply).status() == 200
       }
+      :extend(days) => plain.extend(lab, tool, days)
       :crash => {
         kill()
         start([])
@@ -1607,7 +1685,6 @@ fn check_against_plain_list(actions: [Action]) {
     }
 
     (last, shown) = (plain.visits.last(), lab.owner.get(tool))
-    expect shown.int_at("interval_days") == (plain.last_sound()?.interval_days else 365)
     is_unfit = (last is some(it) and it.as_left.abs() > 95) or plain.withdrawn_visits.any(gone => {
       gone.as_left.abs() > 95 and plain.visits.all(kept => kept.on_day < gone.on_day)
     })
@@ -1616,6 +1693,16 @@ fn check_against_plain_list(actions: [Action]) {
       or plain.withdrawn_visits.any(gone => {
         plain.is_recalled(gone.on_day) and plain.visits.all(kept => kept.on_day < gone.on_day)
       })
+
+    var extra_days = 0
+    if last is some(it) and not is_unfit and not is_recalled {
+      if plain.may_have(it.interval_days + it.extra_days) { extra_days = it.extra_days }
+      expect shown.text_at("due") == "{samples.day(it.on_day + it.interval_days + extra_days)}"
+    }
+
+    expect shown.int_at("interval_days")
+      == (plain.last_sound()?.interval_days else 365) + extra_days
+    expect (shown.json_at("extension") == "null") == (extra_days == 0)
 
     status = shown.text_at("status")
     expect (status == "do_not_use") == is_unfit
@@ -1671,6 +1758,30 @@ test "and one with recalls that overlap, outlast a withdrawal and are lifted" wi
   ]))
 }
 
+test "and one with extensions around a failure, which is recalled and then counts again"
+    with scenarios {
+  passing = Action.post(3, :small, :small)
+  with_server(() => check_against_plain_list([
+    :extend(1),
+    passing,
+    :extend(60),
+    :extend(1),
+    :post(1, :too_high, :small),
+    :extend(1),
+    :recall(0, 0),
+    :post(1, :small, :small),
+    :extend(30),
+    :lift_oldest,
+    passing,
+    :extend(60),
+    :extend(1),
+    :crash,
+    :withdraw,
+    :withdraw,
+    :withdraw_no_visit,
+  ]))
+}
+
 // How many times 40 days it is after the tool's latest calibration, and how it was found and left.
 type Posting = (Periods, Level, Level)
 type Periods = Int where 1 <= it <= 4
@@ -1709,6 +1820,30 @@ test "what's withdrawn as no visit makes no difference to any later certificate"
         expect lab.withdraw(twin, expected).status() == 201
       } else {
         last_day += 40 * gap
+      }
+    }
+  })
+}
+
+type Postings = List<Posting> where it.size <= 5
+
+// The second tool of each model borrows from the first.
+test "an extension makes no difference to any certificate" (postings: Postings) with scenarios {
+  with_server(() => {
+    (lab, boss) = (open_lab(), log_in("boss"))
+    (extended, twin) = (lab.add_gauge("Extended"), lab.add_gauge("Twin"))
+    pairs = [(extended.1, twin.1), (extended.0.add_tool("2"), twin.0.add_tool("2"))]
+    var on_day = 0
+    for (gap, found, left) in postings {
+      on_day += 100 * gap
+      for (tool, its_twin) in pairs {
+        made = lab.calibrate_gauge(tool, "{samples.day(on_day)}", found.units, left.units)
+        expected = lab.calibrate_gauge(its_twin, "{samples.day(on_day)}", found.units, left.units)
+        _ = extend(boss, tool, 15 * gap)
+        expect lab.owner.get("{tool}/calibrations").json_at("items.0") == made.body
+        for field in ["adjusted_between", "readings", "recommendation", "wrong_period"] {
+          expect made.json_at(field) == expected.json_at(field)
+        }
       }
     }
   })
@@ -1914,7 +2049,7 @@ fn add_bolts_tools(edit worlds: two_worlds.Worlds, bolt: Lab) {
 
 test "a customer can't tell that another has tools which have nothing to lend" with scenarios {
   two_worlds.run(with_server, worlds => {
-    (acme, elsewhere) = (open_lab(), open_lab("cogs"))
+    (acme, elsewhere, boss) = (open_lab(), open_lab("cogs"), log_in("boss"))
     bolt = acme.for_customer("bolt")
     _ = worlds.secretly(owner: acme.owner, outsiders: [bolt.owner, anonymous()], () => {
       // Its spans are unknown, too late or withdrawn.
@@ -1928,6 +2063,7 @@ test "a customer can't tell that another has tools which have nothing to lend" w
       other_model = Lab { ..acme, model: elsewhere.model }.add_tool("1")
       _ = acme.calibrate(other_model, "2021-01-01", 0, 0)
       _ = acme.calibrate(other_model, "2022-01-01", 70, 0)
+      expect extend(boss, other_model, 30).status() == 200
       acme.register("2")
     })
 

@@ -16,10 +16,18 @@ data Made is Json { id: Text }
 
 data Point is Json { name: Text, tolerance: Int }
 data Reading is Json { point: Text, as_found: Int, as_left: Int, uncertainty: Int }
-data Calibration is Json { date: Date, standard: Text, readings: List<Reading> }
+
+data Calibration is Json {
+  date: Date,
+  standard: Text,
+  readings: List<Reading>,
+  adjusted_between: Bool = false,
+}
+
 data Listing is Json { items: List<Made> }
 data Entry is Json { total_drift: Int, recalled: Bool }
 data PointHistory is Json { visits: List<Entry> }
+data Shown is Json { interval_days: Int }
 data History is Json { points: List<PointHistory> }
 
 const password = "a long password"
@@ -29,13 +37,14 @@ const most_units = 1_000_000_000
 
 fn point_name(at: Int) -> Text { at.zero_pad(120) }
 
-// Returns the id of a tool of the largest model.
-fn add_tool(api: web.Client) -> Text {
-  account = json.object().put("name", "acme").put("password", password).put("role", "customer")
+// Returns the id of a tool of the largest model. Its customer and model are new, and have this
+// name.
+fn add_tool(api: web.Client, name: Str) -> Text {
+  account = json.object().put("name", name).put("password", password).put("role", "customer")
   customer = api.post_json<Made>("/accounts", account.finish()).id
   points = List.filled_by(most_points, at => Point { name: point_name(at), tolerance: most_units })
   model = json.object()
-    .put("name", "Largest")
+    .put("name", name)
     .put("unit", "nm")
     .put("points", points)
     .put("interval_days", 36_500)
@@ -65,6 +74,22 @@ fn recall_from(api: web.Client, standard: Str, day: Int) {
   _ = api.post_json<Made>("/recalls", recall.finish())
 }
 
+// The tool passes a whole history of checks, which extending and showing it look through.
+fn extend_longest(api: web.Client, tool: Str) {
+  standard = api.post_json<Made>("/standards", `{"name":"Rings"}`).id
+  for day in 0..most_calibrations {
+    // None has a span, so it keeps its 36,500 days.
+    var passed = Calibration { ..calibration(standard, day), adjusted_between: true }
+    for edit it in passed.readings { it.as_found = 0 }
+    _ = api.post_json<Made>("/tools/{tool}/calibrations", json.encode(passed))
+  }
+
+  extension = json.object().put("days", 60).put("reason", "x".repeat(1000)).finish()
+  if api.post_json<Shown>("/tools/{tool}/extension", extension).interval_days != 36_560 {
+    panic("the longest interval isn't extended")
+  }
+}
+
 // Starts the server, and waits until it says that it's ready.
 fn start() -> exec.Child {
   program = settings.program("PROGRAM") else panic("PROGRAM isn't set")
@@ -89,16 +114,23 @@ fn main() {
   token = api.post_json<Session>("/login", json.encode(Login { name: "boss", password })).token
   api.auth = web.bearer_from_secret(copy token, url)
   standard = api.post_json<Made>("/standards", `{"name":"Blocks"}`).id
-  tool = add_tool(api)
+  tool = add_tool(api, "acme")
   for day in 0..most_calibrations {
     // Each post from here on has to look further back for a sound calibration.
     if day == most_calibrations / 2 { recall_from(api, standard, day) }
     _ = api.post_json<Made>("/tools/{tool}/calibrations", json.encode(calibration(standard, day)))
   }
 
+  extended = add_tool(api, "bolt")
+  extend_longest(api, extended)
+
   // They're really on the disk.
   _ = exec.stop(server, :kill, 0s)
   server = start()
+  if api.get_json<Shown>("/tools/{extended}").interval_days != 36_560 {
+    panic("the extension is lost")
+  }
+
   history = api.get_json<History>("/tools/{tool}/drift")
   total = history.points[most_points - 1].visits[most_calibrations - 1].total_drift
   if total != (most_calibrations - 1) * 2 * most_units { panic("the history is wrong") }
