@@ -103,22 +103,47 @@ pub fn State.standing_of(self, visible: VisibleTool) -> Standing {
 
   claim result.is_barred == @has_unfit_withdrawal(visible.id)
   claim result.is_recalled == @is_tool_recalled(visible.id)
+  claim result.extension == @extension_of(visible.id)
 
-  latest = @latest(visible.id)
-  since = @withdrawals_after(visible.id, latest?.visit.date)
-  var standing = Standing {
-    interval_days: @interval_of(visible.id) else panic("a tool is never removed"),
-    is_barred: since.any(key => @withdrawals.read(key, it => it.left_unfit()) == true),
-    is_recalled: (latest is some(it) and @is_recalled(it))
-      or since.any(key => @withdrawals.read(key, it => @is_recalled_visit(it)) == true),
-    latest,
-  }
-
+  var standing = @standing_unextended(visible.id)
   if standing.due() is not none and standing.latest is some(it) {
     standing.extension = @extension_in_force(visible.id, it)
   }
 
   standing
+}
+
+fn State.standing_unextended(self, tool_id: Str) -> Standing {
+  claim result.is_barred == @has_unfit_withdrawal(tool_id)
+  claim result.is_recalled == @is_tool_recalled(tool_id)
+
+  latest = @latest(tool_id)
+  since = @withdrawals_after(tool_id, latest?.visit.date)
+  Standing {
+    interval_days: @interval_of(tool_id) else panic("a tool is never removed"),
+    is_barred: @any_left_unfit(since),
+    is_recalled: (latest is some(it) and @is_recalled(it)) or @any_recalled_visit(since),
+    latest,
+  }
+}
+
+fn State.any_left_unfit(self, keys: [WithdrawalKey]) -> Bool {
+  claim result == any key: WithdrawalKey {
+    keys.has(key) and @withdrawals.row(key) is some(it) and it.left_unfit()
+  }
+
+  keys.any(key => @withdrawals.read(key, it => it.left_unfit()) == true)
+}
+
+fn State.any_recalled_visit(self, keys: [WithdrawalKey]) -> Bool {
+  claim result == any key: WithdrawalKey {
+    keys.has(key)
+      and @withdrawals.row(key) is some(it)
+      and not it.no_visit
+      and @has_recall_of(it.calibration.standard, it.calibration.visit.date)
+  }
+
+  keys.any(key => @withdrawals.read(key, it => @is_recalled_visit(it)) == true)
 }
 
 // The earliest first.

@@ -3,6 +3,23 @@
 part of state
 
 pub fn State.extend(edit self, tx: Tx, visible: VisibleTool, days: ExtraDays, reason: Reason) {
+  spec id = visible.id
+
+  claim identical(self, State { ..old self, extensions: @extensions })
+  claim succeeds
+    == (tx.role >= 2
+      and old @has_due_date(id)
+      and old @last_saved(id) is some(last)
+      and old @extensions.row((id, last.id)) is none
+      and old @may_be_extended_to(id, last.assessment.interval.days + days))
+  claim if succeeds {
+    @extension_of(id) == Extension { days, reason, by: tx.user_id, at: tx.now }
+      and @last_saved(id) is some(last)
+      and @extensions.differs_only_at(old @extensions, (id, last.id))
+  }
+
+  claim if succeeds and old @is_valid() { @is_valid() }
+
   check_is_manager_rank(tx.role)
   standing = @standing_of(visible)
   if standing.due() is none { fail no_due_date(standing) }
@@ -47,6 +64,8 @@ fn State.extension_in_force(self, tool_id: Str, latest: Calibration) -> Extensio
 // Whether the tool may be extended to this interval. One that has arrived out of tolerance is held
 // to what that failure gave it, until it has earned more by holding in use.
 fn State.failure_allows(self, tool_id: Str, days: Int) -> Bool {
+  claim result == @may_be_extended_to(tool_id, days)
+
   failed = @latest_failure(tool_id)
   if failed == 0 { return true }
   at_failure = @calibrations.read((tool_id, failed), it => it.assessment.interval.days)
@@ -55,6 +74,12 @@ fn State.failure_allows(self, tool_id: Str, days: Int) -> Bool {
 
   var number = @calibrations.count_under(tool_id)
   while number > failed {
+    invariant every later: Int {
+      if number < later <= @saved_count(tool_id) {
+        not @has_earned_at(tool_id, later, at_failure, days)
+      }
+    }
+
     if @calibrations.read((tool_id, number), it => it.earns(at_failure, days)) == true
         and not @is_tainted(tool_id, number) {
       return true
@@ -71,4 +96,20 @@ fn State.failure_allows(self, tool_id: Str, days: Int) -> Bool {
 fn Calibration.earns(self, at_failure: IntervalDays, days: Int) -> Bool {
   earned = (@assessment.span?.days else return false) * 3 / 2
   days <= earned or at_failure < @assessment.interval.days <= earned
+}
+
+// A calibration is assessed from its visit and its background alone, as `add_calibration` claims,
+// and no extension reaches that. Nothing calls this.
+pub fn extensions_change_no_assessment(
+  one: State,
+  other: State,
+  tool_id: Str,
+  standard: Str,
+  date: Date,
+) -> ProofOnly<Bool> {
+  claim if identical(other, State { ..one, extensions: other.extensions }) { result }
+
+  (first, second) =
+    (one.background(tool_id, standard, date), other.background(tool_id, standard, date))
+  proof_only(first == second)
 }

@@ -41,6 +41,7 @@ pub fn others_change_no_tool(
 ) -> ProofOnly<Bool> fails nothing {
   claim if caller.role < 1 and one.agrees_for(other, caller.id) { result }
 
+  proof state.agrees_on_extension(one, other, caller.id, id)
   (first, second) = (tool_outcome(one, caller, id, now), tool_outcome(other, caller, id, now))
   proof_only(identical(first, second))
 }

@@ -369,6 +369,7 @@ fn State.interval_at_failure(self, tool_id: Str) -> IntervalDays? {
 
 // Returns that calibration's number, or 0.
 fn State.latest_failure(self, tool_id: Str) -> Int {
+  claim @is_latest_failure(tool_id, result)
   claim @interval_at_failure_through(tool_id, @saved_count(tool_id))
     == if result == 0 { none } else { @saved(tool_id, result)?.assessment.interval.days }
 

@@ -83,13 +83,22 @@ spec fn ToolView.shows(self, state: State, id: Str, today: Date) -> Bool {
   tool = state.registered(id) else return false
   is_barred = state.has_unfit_withdrawal(id)
   is_recalled = state.is_tool_recalled(id)
+  extra_days = state.extension_of(id)?.days else 0
   @id == id
     and @customer == tool.customer
     and @model == tool.model
     and @serial == tool.serial
-    and state.has_interval(id, @interval_days)
+    and state.has_interval(id, @interval_days - extra_days)
+    and match state.extension_of(id) {
+      none => @extension is none
+      some(granted) => @extension is some(it)
+        and it.days == granted.days
+        and it.reason == granted.reason
+        and it.by == granted.by
+        and it.at == granted.at
+    }
     and match state.last_saved(id) {
-      some(latest) => @follows_from(latest, is_barred, is_recalled, today)
+      some(latest) => @follows_from(latest, is_barred, is_recalled, extra_days, today)
       none => @status
           == (if is_barred { :do_not_use } else if is_recalled { :recalled } else { :uncalibrated })
         and @interval_days == tool.first_interval_days
@@ -103,6 +112,7 @@ spec fn ToolView.follows_from(
   latest: Calibration,
   is_barred: Bool,
   is_recalled: Bool,
+  extra_days: Int,
   today: Date,
 ) -> Bool {
   is_fit = every it in latest.visit.readings { it.as_left.abs() + it.uncertainty <= it.tolerance }
@@ -113,7 +123,7 @@ spec fn ToolView.follows_from(
       @due is none and @status is :recalled
     } else {
       @due is some(due)
-        and @interval_days == latest.assessment.interval.days
+        and @interval_days == latest.assessment.interval.days + extra_days
         and time.days_between(latest.visit.date, due) == @interval_days
         and @status == if today <= due { :in_service } else { :overdue }
     }
@@ -206,6 +216,25 @@ pub fn reply(state: State, caller: SignedIn<Text>, id: Str, now: Moment) -> Tool
   // It's only ever shown as fit, or as fit until some date, on the word of a sound calibration.
   claim if succeeds and (result.status is :in_service | :overdue or result.due is not none) {
     state.last_saved(id) is some(it) and not state.has_recall_of(it.standard, it.visit.date)
+  }
+
+  // One that has just arrived out of tolerance gets not a day more than its certificate says.
+  claim if succeeds and result.due is some(due) and state.last_saved(id) is some(it) {
+    reading.arrived_in_tolerance(it.visit.readings)
+      or time.days_between(it.visit.date, due) == it.assessment.interval.days
+  }
+
+  // Nor is it later extended past that, unless it has since held for long enough to earn more.
+  claim if succeeds and result.extension is not none {
+    every failed: Int {
+      if failed > 0
+          and state.is_latest_failure(id, failed)
+          and state.saved(id, failed) is some(it) {
+        result.interval_days <= it.assessment.interval.days or any later: Int {
+          later > failed and state.has_held_for(id, later, it.assessment.interval.days + 1)
+        }
+      }
+    }
   }
 
   view(state, state.tool_for(caller, id), now)

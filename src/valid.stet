@@ -124,9 +124,65 @@ pub spec fn State.is_tool_recalled(self, tool_id: Str) -> Bool {
     }
 }
 
-// Whether two states have the same models, and the same tools, calibrations and withdrawals for
-// this customer, of which the same are recalled. Anything else may differ, including which other
-// tools exist and what the recalls say.
+spec fn State.has_failure_at(self, tool_id: Str, number: Int) -> Bool {
+  @saved(tool_id, number) is some(it)
+    and not arrived_in_tolerance(it.visit.readings)
+    and not @has_recall_at(tool_id, number)
+}
+
+// Whether this is the number of the tool's latest sound failure, or is 0 and it has none.
+pub spec fn State.is_latest_failure(self, tool_id: Str, number: Int) -> Bool {
+  0 <= number <= @saved_count(tool_id)
+    and (number == 0 or @has_failure_at(tool_id, number))
+    and every later: Int {
+      if number < later <= @saved_count(tool_id) { not @has_failure_at(tool_id, later) }
+    }
+}
+
+// Whether this calibration ends an untainted span of known drift, one and a half times which is at
+// least this many days.
+pub spec fn State.has_held_for(self, tool_id: Str, number: Int, days: Int) -> Bool {
+  @saved(tool_id, number)?.assessment.span is some(held)
+    and 2 * days <= 3 * held.days
+    and not @has_recall_in_span(tool_id, number)
+}
+
+spec fn State.has_earned_at(self, tool_id: Str, number: Int, at_failure: Int, days: Int) -> Bool {
+  given = @saved(tool_id, number)?.assessment.interval.days else return false
+  @has_held_for(tool_id, number, days)
+    or (given > at_failure and @has_held_for(tool_id, number, given))
+}
+
+// Whether the tool's latest failure, if it has one, lets an extension give it this interval.
+spec fn State.may_be_extended_to(self, tool_id: Str, days: Int) -> Bool {
+  every failed: Int {
+    if failed > 0 and @is_latest_failure(tool_id, failed) and @saved(tool_id, failed) is some(it) {
+      days <= it.assessment.interval.days or any later: Int {
+        failed < later <= @saved_count(tool_id)
+          and @has_earned_at(tool_id, later, it.assessment.interval.days, days)
+      }
+    }
+  }
+}
+
+spec fn State.has_due_date(self, tool_id: Str) -> Bool {
+  @last_saved(tool_id) is some(last)
+    and left_in_tolerance(last.visit.readings)
+    and not @has_unfit_withdrawal(tool_id)
+    and not @is_tool_recalled(tool_id)
+}
+
+// The extension that's in force.
+pub spec fn State.extension_of(self, tool_id: Str) -> Extension? {
+  last = @last_saved(tool_id) else return none
+  it = @extensions.row((tool_id, last.id)) else return none
+  days = last.assessment.interval.days + it.days
+  if @has_due_date(tool_id) and @may_be_extended_to(tool_id, days) { it } else { none }
+}
+
+// Whether two states have the same models, and the same tools, calibrations, withdrawals and
+// extensions for this customer, of which the same are recalled. Anything else may differ, including
+// which other tools exist and what the recalls say.
 pub spec fn State.agrees_for(self, other: State, customer: Str) -> Bool {
   identical(@models, other.models) and every id: Text {
     if @registered(id)?.customer == customer or other.registered(id)?.customer == customer {
@@ -135,6 +191,9 @@ pub spec fn State.agrees_for(self, other: State, customer: Str) -> Bool {
         and every number: Int { identical(@saved(id, number), other.saved(id, number)) }
         and every key: WithdrawalKey {
           if key.0 == id { identical(@withdrawals.row(key), other.withdrawals.row(key)) }
+        }
+        and every key: ExtensionKey {
+          if key.0 == id { identical(@extensions.row(key), other.extensions.row(key)) }
         }
         and every number: Int {
           if @saved(id, number) is some(it) { @agrees_on_recall(other, it) }
@@ -150,6 +209,34 @@ pub spec fn State.agrees_for(self, other: State, customer: Str) -> Bool {
 
 spec fn State.agrees_on_recall(self, other: State, it: Calibration) -> Bool {
   @has_recall_of(it.standard, it.visit.date) == other.has_recall_of(it.standard, it.visit.date)
+}
+
+// Which extension is in force only depends on the tool's own rows, and which of them are recalled.
+pub proof fn agrees_on_extension(one: State, other: State, customer: Str, id: Str) {
+  claim if one.agrees_for(other, customer) and one.registered(id)?.customer == customer {
+    one.extension_of(id) == other.extension_of(id)
+  }
+
+  if one.agrees_for(other, customer) and one.registered(id)?.customer == customer {
+    prove every number: Int {
+      one.has_recall_at(id, number) == other.has_recall_at(id, number)
+    }
+
+    prove every number: Int {
+      one.has_failure_at(id, number) == other.has_failure_at(id, number)
+    }
+
+    prove every number: Int {
+      one.is_latest_failure(id, number) == other.is_latest_failure(id, number)
+    }
+
+    prove every days: Int {
+      one.may_be_extended_to(id, days) == other.may_be_extended_to(id, days)
+    }
+
+    prove one.has_unfit_withdrawal(id) == other.has_unfit_withdrawal(id)
+    prove one.is_tool_recalled(id) == other.is_tool_recalled(id)
+  }
 }
 
 // A tool's calibrations are numbered from 1, without gaps.
