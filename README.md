@@ -53,7 +53,8 @@ Staff are technicians and managers. An owner is the customer whose tool it is.
 | `POST /models` | staff | `name`, `unit`, `points`, `interval_days`, `max_interval_days` |
 | `GET /accounts`, `/standards`, `/models` | staff | Lists |
 | `POST /tools` | staff | `customer`, `model`, `serial`, and optionally its own `interval_days` |
-| `GET /tools`, `/tools/:id` | owner, staff | Interval, due date and `status`. The list takes any one `?status=`, and staff may add `?customer=` |
+| `GET /tools`, `/tools/:id` | owner, staff | Interval, due date, `status` and `extension`. The list takes any one `?status=`, and staff may add `?customer=` |
+| `POST /tools/:id/extension` | manager | `days` (1 to 60), `reason`. Gives the tool |
 | `POST /tools/:id/calibrations` | staff | `date`, `standard`, `readings`, and optionally `adjusted_between` |
 | `GET /tools/:id/calibrations` | owner, staff | Certificates, latest first, with `recommendation` and `wrong_period` |
 | `GET /tools/:id/drift` | owner, staff | Each point's history, with running totals of drift and adjustment |
@@ -105,6 +106,22 @@ the lift it has its 234 days and its due date again.
 - A lift doesn't take back an interval that was given during the recall. So if that tool is
   calibrated again before a mistaken recall is lifted, it can keep an interval that it didn't earn.
 
+## Extensions
+
+When a customer can't spare a tool, a manager can put its due date off by 1 to 60 days, even if it's
+already overdue. Its `interval_days` and `due` grow by that much, even past the model's maximum or
+what the forecast allows, and its `status` goes by the new date. Its owner sees the `extension`,
+with `days`, `reason`, `by` and `at`. No certificate changes, and the next calibration is assessed
+as if there had been none.
+
+An extension belongs to the tool's latest calibration, and a second gets `already_extended`. It's in
+force only while that calibration is the latest and the tool has a due date. Otherwise `extension`
+is null.
+
+A tool with no due date gets `not_extendable`. **So does one that arrived out of tolerance,** if the
+extension would take it past the interval from that failure before it has earned more by holding in
+use. An extension also lapses if a recall or a lift leaves it unearned. NOTES.md has the exact rule.
+
 ## Quick rechecks
 
 A few days without wear say little about a year. So the own spans that a forecast would use are set
@@ -152,6 +169,8 @@ can't panic.
   keeping it as a withdrawal.
 - **Recalls.** Only a manager makes or lifts one, under their own name. None is removed, or changed
   except by being lifted once.
+- **Extensions.** Only a manager grants one, under their own name, and for the tool's latest
+  calibration. None is removed or changed.
 - **Serial numbers.** A new tool's serial number matches no other of its customer and model. That
   the match ignores just the case of A to Z and outer spaces is only tested.
 
@@ -166,13 +185,16 @@ can't panic.
   latest one's wear. Where all its spans are the tool's own, or all are borrowed, its likely rate is
   their drift over their time.
 - **Recommendations.** If a tool left in tolerance, has a forecast and gets more than one day, it
-  still passes at the end of its interval at both ends of the forecast's range. An interval grows no
-  faster than NOTES.md allows, and is only cut short where one more day would be too many.
+  still passes at the end of its certificate's interval at both ends of the forecast's range. An
+  interval grows no faster than NOTES.md allows, and is only cut short where one more day would be
+  too many.
 - **Wrong periods.** A visit has one exactly when the tool arrived out of tolerance. Its basis and
   dates are those in NOTES.md, and under steady drift the first of the failed points to cross its
   limit sets `likely_from`.
 - **Departures.** A tool departs exactly when its drift is outside its last forecast by more than the
   uncertainty. So one that wore as forecast, and was measured to within that, never does.
+- **Extensions** make no difference to how any tool's calibration is assessed, and granting one
+  edits no calibration.
 
 **Of what a customer reads**
 - **Certificates.** Each one that's listed shows a saved calibration of that tool: its readings,
@@ -180,10 +202,15 @@ can't panic.
   exactly when every point does. It's `recalled` exactly when an unlifted recall covers it, and
   making or lifting one changes nothing else on it.
 - **Fitness.** A tool's status and due date follow from its latest calibration, and its interval
-  from its latest sound one. It's `do_not_use` just when its latest, or a withdrawn visit that's
-  dated after it, left it out of tolerance. It stays so until a calibration of that date or later
-  leaves it in tolerance. Otherwise it's `recalled` just when one of those is. Neither has a due
-  date, so a tool is never shown as fit on a recalled calibration's word.
+  from its latest sound one, with the days of any extension that's in force. It's `do_not_use` just
+  when its latest, or a withdrawn visit that's dated after it, left it out of tolerance. It stays so
+  until a calibration of that date or later leaves it in tolerance. Otherwise it's `recalled` just
+  when one of those is. Neither has a due date, so a tool is never shown as fit on a recalled
+  calibration's word.
+- **Extensions.** One is granted, and is shown, exactly when NOTES.md says. A tool that arrived out
+  of tolerance at its latest calibration is never due later than that certificate says. Nor is it
+  later extended past the interval from its latest failure, unless it has since held for an
+  untainted span, one and a half times which is longer than that.
 - **Drift histories.** Each point has all of the tool's visits, in order, with the right running
   totals and `recalled`. Where no span's drift is unknown, the two totals make up the tool's whole
   change.
@@ -198,7 +225,7 @@ can't panic.
 **Where the proofs stop**
 - They end at the functions that a handler calls. That it passes them the real caller and what was
   posted, and sends what they return, is only tested. So is that a tool goes to the customer who was
-  named.
+  named, and which code and message a refused extension gets.
 - That a calibration withdrawn as `no_visit` changes nothing else on a later certificate is only
   tested, against a twin tool without the mistake.
 - That a list is complete and in order is only tested. So are `?status=`, and that its pages and
