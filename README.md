@@ -152,7 +152,8 @@ And eight quick rechecks in a row push a tool's longer spans out of its forecast
 ## What's proved
 
 These hold for every input, trusting the store, sign-in and JSON libraries. None says that a request
-can't panic.
+can't panic. A *failure* is a calibration that arrived out of tolerance. The rules on intervals and
+extensions don't count one that's withdrawn or recalled, even if the tool really failed.
 
 **Of what's saved,** whichever route saves it. Each is also checked on every write.
 - **Order.** A tool's calibrations are numbered without gaps and are in order of date, so the one
@@ -160,10 +161,9 @@ can't panic.
 - **Drift.** It's the change from how the tool last left to how it arrived. Every calibration after
   the first has it, unless it's marked `adjusted_between`. One with a withdrawn visit inside its span
   is always marked. A withdrawal with `no_visit` isn't such a visit.
-- **Intervals.** A calibration that arrived out of tolerance never has a longer interval than the
-  tool had before it. A later one can't lengthen it past what the latest failure gave, except to
-  at most one and a half times the span that has just ended, if that isn't tainted. All this goes by
-  what's recalled when it's posted, and a withdrawn or recalled failure doesn't count.
+- **Intervals.** A failure never gives a longer interval than the tool had before it. A later
+  calibration can only lengthen the interval as far as the latest failure's, or to one and a half
+  times the untainted span that has just ended.
 - **Records.** Only staff record anything, and a calibration or a withdrawal names whoever made it.
   Each reading has its model's tolerance. No route edits a calibration, or removes one without
   keeping it as a withdrawal.
@@ -178,16 +178,16 @@ can't panic.
 - **Passing.** A reading passes exactly when its error plus its uncertainty fits within tolerance.
 - **Unknown drift.** It's marked `adjusted_between` only if it was posted so, or its span has a
   withdrawn visit inside it. So a withdrawal with `no_visit` never costs it its drift.
-- **Forecasts.** A forecast is given exactly the tool's latest 8 untainted spans. It borrows only
-  while it has fewer than 3, and then one each from up to 50 other tools of the model, none tainted
-  or dated later. Either group is set aside exactly when the rule on quick rechecks says so, and if
-  both are, the interval doesn't fall. If it uses the tool's own spans, its range allows for the
-  latest one's wear. Where all its spans are the tool's own, or all are borrowed, its likely rate is
-  their drift over their time.
+- **Forecasts.** A forecast starts from the tool's latest 8 untainted spans of known drift. It
+  borrows only if it uses fewer than 3 of those. It then takes one span each from up to 50 other
+  tools of the model, none tainted or dated later. Either group is set aside exactly when the rule
+  on quick rechecks says so, and if both are, the interval doesn't fall.
+- **Rates.** If a forecast uses the tool's own spans, its range allows for the latest one's wear. If
+  its spans are all the tool's own, or all borrowed, its likely rate is their drift over their time.
 - **Recommendations.** If a tool left in tolerance, has a forecast and gets more than one day, it
   still passes at the end of its certificate's interval at both ends of the forecast's range. An
-  interval grows no faster than NOTES.md allows, and is only cut short where one more day would be
-  too many.
+  extension can go past that day. An interval grows no faster than NOTES.md allows, and is only cut
+  short where one more day would be too many.
 - **Wrong periods.** A visit has one exactly when the tool arrived out of tolerance. Its basis and
   dates are those in NOTES.md, and under steady drift the first of the failed points to cross its
   limit sets `likely_from`.
@@ -201,31 +201,39 @@ can't panic.
   drift, adjustment, forecast, interval, due date and wrong period. Its two overall verdicts pass
   exactly when every point does. It's `recalled` exactly when an unlifted recall covers it, and
   making or lifting one changes nothing else on it.
-- **Fitness.** A tool's status and due date follow from its latest calibration, and its interval
-  from its latest sound one, with the days of any extension that's in force. It's `do_not_use` just
-  when its latest, or a withdrawn visit that's dated after it, left it out of tolerance. It stays so
-  until a calibration of that date or later leaves it in tolerance. Otherwise it's `recalled` just
-  when one of those is. Neither has a due date, so a tool is never shown as fit on a recalled
-  calibration's word.
-- **Extensions.** One is granted, and is shown, exactly when NOTES.md says. A tool that arrived out
-  of tolerance at its latest calibration is never due later than that certificate says. Nor is it
-  later extended past the interval from its latest failure, unless it has since held for an
-  untainted span, one and a half times which is longer than that.
-- **Drift histories.** Each point has all of the tool's visits, in order, with the right running
-  totals and `recalled`. Where no span's drift is unknown, the two totals make up the tool's whole
-  change.
-- **Privacy.** Other customers' tools make no difference to the reply or the refusal from
-  `/tools/:id` and `/tools/:id/drift`, given the caller's own rows. Nor do recalls, except by which
-  of those rows they cover. Every tool that's listed is the caller's own. When a calibration is
-  posted, other tools can only affect its forecast, its recommendation and its departure, and so the
-  tool's interval and when it's due. From its third untainted span they don't affect the forecast,
-  unless its own are set aside. But an interval may still grow from one that borrowed, and that
-  interval decides whether they are.
+- **Due dates.** A tool's status and due date follow from its latest calibration, and its interval
+  from its latest sound one. An extension that's in force adds its days.
+- **Fitness.** A tool is `do_not_use` exactly when it left out of tolerance at its latest
+  calibration, or at a withdrawn visit after that. It stays so until a calibration of that date or
+  later leaves it in tolerance, or the one that left it unfit is withdrawn as `no_visit`. Any other
+  tool is `recalled` exactly when its latest calibration, or a withdrawn visit after that, is
+  recalled. With either status it has no due date.
+- **Extensions.** One is granted, and is shown, exactly when NOTES.md says. A tool that failed at
+  its latest calibration is never due later than that certificate says. After that, it isn't
+  extended past the failure's interval until it has held for an untainted span of more than two
+  thirds of that interval. Once it has earned even a day more, it can get the whole 60.
+- **Drift histories.** Each point has all of the tool's calibrations that aren't withdrawn, in
+  order, with the right running totals and `recalled`. Where no span's drift is unknown, the two
+  totals make up the tool's whole change.
+- **Privacy.** Every tool that's listed is the caller's own. What `/tools/:id` and
+  `/tools/:id/drift` say, even in a refusal, depends only on the date, the models, the caller's own
+  records and which of those are recalled.
+- **Borrowing.** Other tools reach those records only as a calibration is posted. They can affect
+  its forecast, recommendation and departure, and so the tool's interval and due date. A forecast
+  that uses 3 or more of the tool's own spans borrows nothing, though the interval may still grow
+  from one that did. Lenders' rates aren't hidden: with just one, a new tool's forecast shows its
+  rate, even if it's another customer's.
 
 **Where the proofs stop**
 - They end at the functions that a handler calls. That it passes them the real caller and what was
   posted, and sends what they return, is only tested. So is that a tool goes to the customer who was
   named, and which code and message a refused extension gets.
+- They take what's posted as true. An adjustment that was made elsewhere counts as drift unless the
+  calibration says `adjusted_between`.
+- A calibration is assessed by what's recalled when it's posted, and is never assessed again. So a
+  due date can still come from readings that were recalled later, or overlook a failure whose recall
+  has since been lifted. The tool's next departure is judged by that certificate's forecast too, so
+  recalled readings can still make a shift or hide one.
 - That a calibration withdrawn as `no_visit` changes nothing else on a later certificate is only
   tested, against a twin tool without the mistake.
 - That a list is complete and in order is only tested. So are `?status=`, and that its pages and
@@ -235,9 +243,11 @@ can't panic.
   the advice is any good are only tested too, on examples and simulated tools.
 - Finding shifts, and the points at which their tools departed, is only tested, against a plain
   search. That they leave out tainted spans is only tested, on examples. Nothing limits how often
-  chance alone makes one. The staff's lists, simultaneous requests, and keeping calibrations through
-  crashes and disk faults are only tested too.
+  chance alone makes one.
+- The staff's lists, and that customers can't read them, are only tested. So are simultaneous
+  requests, and keeping calibrations through crashes and disk faults.
 - Accounts are only tested, including who may disable one or set its password, and that one manager
-  is always left.
+  is always left. A record names the account that was signed in, and the manager who added that
+  account knows its password until it's changed.
 - The proofs about a whole history start from an empty store. Rows that an earlier release saved
   aren't checked again.
