@@ -67,3 +67,63 @@ Each of these follows README.md or NOTES.md, was seen, and could hurt a user. Th
    which stays after the mistake is withdrawn. One that drifted 37 in a year shows as exactly 37.
 9. **Shift reports can be false or missing.** Six tools of six models, each moving at a different
    point, get their standard reported. Five that all jump by 200 at their second calibration don't.
+
+## 2027-01-09, a second look, at 1fabdb4
+
+One new bug, in intervals. The bug above is still there, and reaches further than it says. The model
+and the notation are as above.
+
+### What was tried, on the built server
+- Data saved by five earlier releases, each both stopped and killed. It read the same after the
+  upgrade and took new writes. Going back was refused, and lost nothing.
+- `/shifts` against a separate model of NOTES.md, on 60 random laboratories with withdrawals, recalls
+  and `?from=` to `?through=`. All 106 reports agreed, and none was missed.
+- Accounts: odd names and passwords, other spellings of an id, and restarts with the first manager
+  disabled or with a customer's name as `MANAGER_NAME`. Idempotency keys across callers, tools and a
+  kill. Repeated and misspelled fields, a cursor across withdrawals and a restart, another time zone,
+  and README.md's examples.
+- Files that can't grow, and a full memory. Writes got 507, and just the accepted ones were kept.
+- 100,000 tools of one customer, where `?status=recalled` took 0.3 s, or 6 s with 300 recalls of their
+  standard. Posting while 20 of the longest histories were being read took at most 1 s.
+
+### Bug: a failed tool earns a longer interval while it's `do_not_use`
+**Input.** Post these for one tool.
+1. 2024-01-01 at 80/80.
+2. 2025-01-01 at 92/92. It fails, can't be adjusted, and is `do_not_use`, with 365 days.
+3. 2027-01-01 at 88/0, when it's taken off the shelf, just passes and is adjusted.
+
+**The right answer** is at most 365 days, and `not_extendable`. Rule 3 of NOTES.md lengthens a failed
+tool's interval only once "it has earned a longer one by holding in use", and README.md says the same
+of extensions. This tool was barred from use on every day since its failure.
+
+**The program** gives it 1,095 days, the model's maximum, and it's `in_service` until 2029-12-31. An
+extension of 60 days is then granted, to 1,155. With step 3 dated 2025-01-02, it gets 365 days and
+`not_extendable`. So the time out of use is all that earned the rest.
+
+The rules under "Intervals" and "Extensions" in NOTES.md allow this as they're worded, since they
+count any untainted span of known drift. They need settling along with the code.
+
+### More on the bug above: it reaches tools that never met the faulty standard
+Post 2023-01-01 at 0/0 against B, and 2024-01-01 at 60/0 against A, for one tool. Post five new tools
+on 2024-02-01 at 0/0 against B. Recall A for 2024-01-01, and post the five on 2025-02-01 at 0/0
+against B. There should be no shift, but B is reported `down`, with 5 tools of 5. It's the same if
+the 60/0 is withdrawn as `no_visit` in place of the recall. If it's never posted, nothing is reported.
+
+### For the owner to decide
+Each of these follows README.md or NOTES.md, was seen, and could hurt a user. The worst is first.
+1. **A recall leaves an issued wrong period too short.** Post 2024-01-01 at 0/0 against B, 2025-01-01
+   at 0/0 against A and 2026-01-01 at 150/0 against B, and then recall A for 2025-01-01. The last
+   certificate isn't `recalled`, and still says that the tool was possibly wrong only from 2025-01-01,
+   on the recalled pass's word. Posted after the recall, it says 2024-01-01. Rule 13 requires this,
+   but the customer won't recheck a year's work, and README.md's limits don't warn of it.
+2. **A recheck the next day undoes a cut for sudden wear.** Post 0/0 on each 1 January from 2019 to
+   2026, and 2026-02-01 at 80/0, which gives 46 days. Post 2026-02-02 at 0/0, and it has 365.
+3. **A failed tool that has to be repaired is treated better than one that's adjusted at once.** After
+   those same eight years, post 2027-01-01 at 300/300, the next day at 0/0 with `adjusted_between`,
+   and the day after at 0/0. Its interval goes from 117 days to 173, and can be extended to 233, since
+   its failure's certificate kept the old 549. With 300/0 it stays at 117, and can't be extended.
+4. **A repair on the day of the failure can erase it.** After 2026-01-01 at 0/0 and 2027-01-01 at
+   300/300, that day's 0/0 gets `out_of_order`. Withdraw the failure to make room, and the 0/0 has a
+   drift of 0, no wrong period and 547 days. Only posting the two as one, 300/0, gives the right 102.
+5. **A mistyped year hides wear.** 2026-12-01 at 0/0 and 2027-01-01 at 80/0 give 27 days. With the
+   first typed as 2016, or even 0226, they give 1,095, with no warning.
