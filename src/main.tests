@@ -1490,6 +1490,41 @@ test "a tainted span earns no extension" with scenarios {
   })
 }
 
+// ## Tools that left out of tolerance
+
+test "a failed tool earns nothing on the shelf" with scenarios {
+  with_server(() => {
+    bench = open_bench()
+    Bench { a, tool, .. } = bench
+    _ = a.calibrate_gauge(tool, "2024-01-01", 80, 80)
+    _ = a.calibrate_gauge(tool, "2025-01-01", 92, 92)
+    back = a.calibrate_gauge(tool, "2027-01-01", 88, 0)
+    expect bench.terms() == "365 days, in_service 2028-01-01" and bench.is_refused(1)
+    expect back.json_at("adjusted_between") == "true" and back.json_at("readings.0.drift") == "null"
+  })
+}
+
+test "a repair isn't drift, for its tool or the next, even if nobody mentions it" with scenarios {
+  with_server(() => {
+    Bench { a, tool, .. } = open_bench()
+    _ = a.calibrate_gauge(tool, "2026-12-01", 300, 300)
+    back = a.calibrate_gauge(tool, "2026-12-08", 0, 0)
+    expect back.json_at("adjusted_between") == "true" and back.json_at("readings.0.drift") == "null"
+    expect back.json_at("readings.0.forecast_per_year") == "null" and days_of(back) == 365
+    expect days_of(a.calibrate_gauge(a.add_tool("2"), "2026-12-09", 0, 0)) == 365
+  })
+}
+
+test "a tool that comes back unrepaired has been wrong since it left" with scenarios {
+  with_server(() => {
+    Bench { a, tool, .. } = open_bench()
+    _ = a.calibrate_gauge(tool, "2026-12-01", 300, 300)
+    expect a.calibrate_gauge(tool, "2026-12-08", 305, 0).json_at("wrong_period")
+      == `{"possibly_from":"2026-12-01","likely_from":"2026-12-01","through":"2026-12-08",`
+        + `"basis":"left_out_of_tolerance"}`
+  })
+}
+
 // ## Against a plain list
 // The proofs end at the value that a handler returns, and don't say that a list is complete. This
 // follows one tool through the real routes.
