@@ -1621,6 +1621,7 @@ fn PlainTool.post(
 
   drift: Int? = if last is some(it)
       and not is_repaired
+      and it.as_left.abs() <= 95
       and not @withdrawn_visits.any(other => it.on_day < other.on_day < on_day) {
     found - it.as_left
   } else {

@@ -289,6 +289,16 @@ pub State is saved_state.Stored {
     kept_only_wear = tx.keeps_rule("an adjustment is never counted as drift", only_wear)
     proved require kept_only_wear
 
+    // Forecasts, growth and extensions all go by saved spans, so this keeps that time from each.
+    was_fit = calibrations.all_changes(before.calibrations, ((tool_id, _), _, added) => {
+      new = added else return true
+      new.assessment.span is none
+        or (before.latest(tool_id) is some(last) and left_in_tolerance(last.visit.readings))
+    })
+
+    kept_was_fit = tx.keeps_rule("a tool that's barred from use has no known drift", was_fit)
+    proved require kept_was_fit
+
     all_wear = calibrations.all_changes(before.calibrations, ((tool_id, _), _, added) => {
       new = added else return true
       new.assessment.span is not none

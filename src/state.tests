@@ -276,6 +276,21 @@ test "nor is an adjustment at a withdrawn visit" {
     == if is_inside { some("an adjustment is never counted as drift") } else { none }
 }
 
+test "a tool that's barred from use has no known drift" {
+  var before = sample_state(), tx = saved_state.fake_tx("tess", Moment.epoch())
+  as_left = each<reading.Deviation>(95, 96, -96)
+  left = visit(100, each(0, 96), as_left)
+  _ = before.add_calibration(edit tx, "tool", "blocks", left)
+
+  var after = copy before
+  var back = after.add_calibration(edit tx, "tool", "blocks", visit(200, 0, 0))
+  back.visit.adjusted_between = false
+  back.assessment.span = drift.span_between(left, back.visit)
+  after.calibrations.put(("tool", 3), back)
+  expect rule_broken_by(:technician, before, after)
+    == if as_left == 95 { none } else { some("a tool that's barred from use has no known drift") }
+}
+
 test "drift that can be known is never left out" {
   expect broken_rule(:technician, state => {
     add_tampered(edit state, 30, it => { it.assessment.span = none })
