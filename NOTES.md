@@ -56,6 +56,9 @@
   be as late as tomorrow in UTC, and as early as the year 0.
 - A *span* is the time between two of a tool's calibrations. `adjusted_between` says that the tool
   was or may have been adjusted elsewhere, and that span's drift is then unknown.
+- A span that begins with a calibration that left the tool out of tolerance counts as
+  `adjusted_between`, whatever is posted, and even if that calibration is recalled. Those that an
+  earlier release saved with a drift keep it, and still count for forecasts and extensions.
 - Only the latest calibration can be withdrawn, which restores the interval from before it. Other
   tools' certificates that borrowed from a withdrawn calibration stay as they are.
 - A withdrawal with `no_visit` says that the tool wasn't here on that date. Any other is a

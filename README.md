@@ -122,6 +122,15 @@ A tool with no due date gets `not_extendable`. **So does one that arrived out of
 extension would take it past the interval from that failure before it has earned more by holding in
 use. An extension also lapses if a recall or a lift leaves it unearned. NOTES.md has the exact rule.
 
+## Tools that left out of tolerance
+
+The laboratory can't know what happens to a tool that it has barred from use. So the next
+calibration is marked `adjusted_between`, whatever is posted. A repair isn't taken for drift, and
+time on the shelf earns neither a longer interval nor an extension.
+
+**The limits:** real drift in that time is lost. And such spans that an earlier release saved stay
+as they are, so they still feed forecasts, and can still earn an extension.
+
 ## Quick rechecks
 
 A few days without wear say little about a year. So the own spans that a forecast would use are set
@@ -160,7 +169,8 @@ extensions don't count one that's withdrawn or recalled, even if the tool really
   that's taken as its latest really is.
 - **Drift.** It's the change from how the tool last left to how it arrived. Every calibration after
   the first has it, unless it's marked `adjusted_between`. One with a withdrawn visit inside its span
-  is always marked. A withdrawal with `no_visit` isn't such a visit.
+  is always marked, and so is one that follows a calibration that left the tool out of tolerance. A
+  withdrawal with `no_visit` isn't such a visit.
 - **Intervals.** A failure never gives a longer interval than the tool had before it. A later
   calibration can only lengthen the interval as far as the latest failure's, or to one and a half
   times the untainted span that has just ended.
@@ -176,8 +186,9 @@ extensions don't count one that's withdrawn or recalled, even if the tool really
 
 **Of how a calibration is assessed**
 - **Passing.** A reading passes exactly when its error plus its uncertainty fits within tolerance.
-- **Unknown drift.** It's marked `adjusted_between` only if it was posted so, or its span has a
-  withdrawn visit inside it. So a withdrawal with `no_visit` never costs it its drift.
+- **Unknown drift.** It's marked `adjusted_between` only if it was posted so, the tool last left out
+  of tolerance, or its span has a withdrawn visit inside it. So a withdrawal with `no_visit` never
+  costs it its drift.
 - **Forecasts.** A forecast starts from the tool's latest 8 untainted spans of known drift. It
   borrows only if it uses fewer than 3 of those. It then takes one span each from up to 50 other
   tools of the model, none tainted or dated later. Either group is set aside exactly when the rule
@@ -228,8 +239,8 @@ extensions don't count one that's withdrawn or recalled, even if the tool really
 - They end at the functions that a handler calls. That it passes them the real caller and what was
   posted, and sends what they return, is only tested. So is that a tool goes to the customer who was
   named, and which code and message a refused extension gets.
-- They take what's posted as true. An adjustment that was made elsewhere counts as drift unless the
-  calibration says `adjusted_between`.
+- They take what's posted as true. If a tool that left in tolerance is adjusted elsewhere, that
+  counts as drift unless the calibration says `adjusted_between`.
 - A calibration is assessed by what's recalled when it's posted, and is never assessed again. So a
   due date can still come from readings that were recalled later, or overlook a failure whose recall
   has since been lifted. The tool's next departure is judged by that certificate's forecast too, so

@@ -33,6 +33,7 @@ pub fn State.add_calibration(
   claim if succeeds {
     result.visit.adjusted_between
       == (posted.adjusted_between
+        or (previous is some(last) and not left_in_tolerance(last.visit.readings))
         or (previous is some(last) and @had_withdrawn_visit(tool_id, last.visit.date, posted.date)))
   }
 
@@ -79,9 +80,10 @@ pub fn State.add_calibration(
     fail error.conflict("the tool has too many calibrations", code: "history_full")
   }
 
-  // Whatever was adjusted at a withdrawn visit is now unrecorded.
-  skips_a_visit = last_visit is some(last) and @skips_visit(tool_id, last.date, posted.date)
-  visit = Visit { ..posted, adjusted_between: posted.adjusted_between or skips_a_visit }
+  // Nothing records what's done to a tool that's barred from use, or at a withdrawn visit.
+  is_unrecorded = last_visit is some(last)
+    and (not left_in_tolerance(last.readings) or @skips_visit(tool_id, last.date, posted.date))
+  visit = Visit { ..posted, adjusted_between: posted.adjusted_between or is_unrecorded }
 
   calibration = Calibration {
     id: tx.new_id(),
