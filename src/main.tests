@@ -399,9 +399,17 @@ fn Lab.add_gauge(self, model_name: Str) -> (Lab, Text) {
 data PostedReading is json.Json { point: Text, as_found: Int, as_left: Int, uncertainty: Int }
 
 // A gauge passes up to 90.
-fn Lab.calibrate_gauge(self, tool: Str, date: Str, as_found: Int, as_left: Int) -> Reply {
+fn Lab.calibrate_gauge(
+  self,
+  tool: Str,
+  date: Str,
+  as_found: Int,
+  as_left: Int,
+  adjusted_between: Bool = false,
+) -> Reply {
   readings = [PostedReading { point: "zero", as_found, as_left, uncertainty: 10 }]
-  body = json.object().put("date", date).put("standard", @standard).put("readings", readings)
+  var body = json.object().put("date", date).put("standard", @standard).put("readings", readings)
+  if adjusted_between { body = body.put("adjusted_between", true) }
   @tess.post("{tool}/calibrations", body.finish())
 }
 
@@ -1522,6 +1530,23 @@ test "a tool that comes back unrepaired has been wrong since it left" with scena
     expect a.calibrate_gauge(tool, "2026-12-08", 305, 0).json_at("wrong_period")
       == `{"possibly_from":"2026-12-01","likely_from":"2026-12-01","through":"2026-12-08",`
         + `"basis":"left_out_of_tolerance"}`
+  })
+}
+
+test "a repaired tool is held to the interval that it came back with, until it holds in use"
+    with scenarios {
+  with_server(() => {
+    bench = open_bench()
+    Bench { boss, a, tool, .. } = bench
+    for year in 2018..=2025 { _ = a.calibrate_gauge(tool, "{year}-01-01", 0, 0) }
+    failed = a.calibrate_gauge(tool, "2026-01-01", 300, 300)
+    expect days_of(failed) == 549
+    expect days_of(a.calibrate_gauge(tool, "2026-01-02", 0, 0, adjusted_between: true)) == 117
+    expect bench.is_refused(1)
+    expect days_of(a.calibrate_gauge(tool, "2026-01-03", 0, 0)) == 117 and bench.is_refused(1)
+    expect days_of(a.calibrate_gauge(tool, "2026-04-30", 0, 0)) == 158
+    expect extend(boss, tool, 60).int_at("interval_days") == 218
+    expect a.owner.get("{tool}/calibrations").json_at("items.3") == failed.body
   })
 }
 
