@@ -1673,12 +1673,17 @@ fn PlainTool.post(
 
 // Goes through the history from its start, keeping the longest interval that an extension may give.
 fn PlainTool.may_have(self, days: Int) -> Bool {
-  var at_failure: Int? = none, most = 0
+  var at_failure: Int? = none, most = 0, needs_repair = false
   for at, it in @visits {
     if @is_recalled(it.on_day) { continue }
     if it.has_failed {
       at_failure = it.interval_days
       most = it.interval_days
+      needs_repair = it.as_left.abs() > 95
+    } else if needs_repair and it.as_left.abs() <= 95 {
+      most = min(most, it.interval_days)
+      at_failure = most
+      needs_repair = false
     } else if at_failure is some(given)
         and it.drift is not none
         and not @is_recalled(@visits[at - 1].on_day) {

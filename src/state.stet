@@ -404,7 +404,7 @@ spec fn State.interval_at_failure_through(self, tool_id: Str, number: Int) -> In
   if @saved(tool_id, number) is some(it)
       and not arrived_in_tolerance(it.visit.readings)
       and not @has_recall_at(tool_id, number) {
-    return it.assessment.interval.days
+    return @limit_of_failure(tool_id, number)
   }
 
   @interval_at_failure_through(tool_id, number - 1)

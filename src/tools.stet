@@ -224,15 +224,15 @@ pub fn reply(state: State, caller: SignedIn<Text>, id: Str, now: Moment) -> Tool
       or time.days_between(it.visit.date, due) == it.assessment.interval.days
   }
 
-  // Nor is it later extended past that, unless it has since held for long enough to earn more.
+  // Nor is it later extended past that, or past the interval with which it went back into use,
+  // unless it has since held for long enough to earn more.
   claim if succeeds and result.extension is not none {
     every failed: Int {
       if failed > 0
           and state.is_latest_failure(id, failed)
-          and state.saved(id, failed) is some(it) {
-        result.interval_days <= it.assessment.interval.days or any later: Int {
-          later > failed and state.has_held_for(id, later, it.assessment.interval.days + 1)
-        }
+          and state.limit_of_failure(id, failed) is some(limit) {
+        result.interval_days <= limit
+          or any later: Int { later > failed and state.has_held_for(id, later, limit + 1) }
       }
     }
   }

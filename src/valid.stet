@@ -139,6 +139,28 @@ pub spec fn State.is_latest_failure(self, tool_id: Str, number: Int) -> Bool {
     }
 }
 
+// The interval of the first sound calibration, from this number on, that left the tool in
+// tolerance.
+spec fn State.interval_once_fit(self, tool_id: Str, number: Int) -> IntervalDays? {
+  decreases @saved_count(tool_id) - number
+
+  if not 1 <= number <= @saved_count(tool_id) <= Int.max_value() { return none }
+  if @saved(tool_id, number) is some(it)
+      and left_in_tolerance(it.visit.readings)
+      and not @has_recall_at(tool_id, number) {
+    return it.assessment.interval.days
+  }
+
+  @interval_once_fit(tool_id, number + 1)
+}
+
+// The interval from a failure is its own, or the one with which the tool went back into use if
+// that's shorter.
+pub spec fn State.limit_of_failure(self, tool_id: Str, failed: Int) -> IntervalDays? {
+  own = @saved(tool_id, failed)?.assessment.interval.days else return none
+  min(own, @interval_once_fit(tool_id, failed) else own)
+}
+
 // Whether this calibration ends an untainted span of known drift, one and a half times which is at
 // least this many days.
 pub spec fn State.has_held_for(self, tool_id: Str, number: Int, days: Int) -> Bool {
@@ -156,10 +178,11 @@ spec fn State.has_earned_at(self, tool_id: Str, number: Int, at_failure: Int, da
 // Whether the tool's latest failure, if it has one, lets an extension give it this interval.
 spec fn State.may_be_extended_to(self, tool_id: Str, days: Int) -> Bool {
   every failed: Int {
-    if failed > 0 and @is_latest_failure(tool_id, failed) and @saved(tool_id, failed) is some(it) {
-      days <= it.assessment.interval.days or any later: Int {
-        failed < later <= @saved_count(tool_id)
-          and @has_earned_at(tool_id, later, it.assessment.interval.days, days)
+    if failed > 0
+        and @is_latest_failure(tool_id, failed)
+        and @limit_of_failure(tool_id, failed) is some(limit) {
+      days <= limit or any later: Int {
+        failed < later <= @saved_count(tool_id) and @has_earned_at(tool_id, later, limit, days)
       }
     }
   }
