@@ -117,6 +117,9 @@
 - After a pass it may return to the tool's first interval, or grow to one and a half times the span
   just ended, but not past the model's maximum. A tool that has ever failed can only return as far
   as the interval from its latest failure, and may earn a longer one by growing from there.
+- If a failure left the tool out of tolerance, the *interval from* it, here and for extensions, is
+  the shorter of its own and that of the first sound calibration after it that left the tool in
+  tolerance, if there is one. Otherwise it's just its own.
 - A recalled failure counts no more than a withdrawn one, and a tainted span earns no growth.
 - It stays as it was if there's no forecast, or if the tool left out of tolerance.
 

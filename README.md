@@ -128,8 +128,13 @@ The laboratory can't know what happens to a tool that it has barred from use. So
 calibration is marked `adjusted_between`, whatever is posted. A repair isn't taken for drift, and
 time on the shelf earns neither a longer interval nor an extension.
 
-**The limits:** real drift in that time is lost. And such spans that an earlier release saved stay
-as they are, so they still feed forecasts, and can still earn an extension.
+A failure that leaves its tool out of tolerance keeps the old interval on its certificate. If the
+first sound calibration that leaves the tool in tolerance gives a shorter one, that counts as the
+interval from the failure. Neither a recheck nor an extension gets past it until the tool has held
+in use.
+
+**The limits:** real drift while a tool is barred is lost. And such spans that an earlier release
+saved stay as they are, so they still feed forecasts, and can still earn an extension.
 
 ## Quick rechecks
 

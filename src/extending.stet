@@ -68,8 +68,7 @@ fn State.failure_allows(self, tool_id: Str, days: Int) -> Bool {
 
   failed = @latest_failure(tool_id)
   if failed == 0 { return true }
-  at_failure = @calibrations.read((tool_id, failed), it => it.assessment.interval.days)
-    else panic("the failure was just found")
+  at_failure = @interval_from_failure(tool_id, failed)
   if days <= at_failure { return true }
 
   var number = @calibrations.count_under(tool_id)

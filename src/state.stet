@@ -374,14 +374,36 @@ fn State.interval_at_failure(self, tool_id: Str) -> IntervalDays? {
 
   number = @latest_failure(tool_id)
   if number == 0 { return none }
-  @calibrations.read((tool_id, number), it => it.assessment.interval.days)
+  @interval_from_failure(tool_id, number)
 }
 
-// Returns that calibration's number, or 0.
+// A failure that left the tool out of tolerance just kept the interval that it arrived with, so the
+// cut only shows once the tool is fit again.
+fn State.interval_from_failure(self, tool_id: Str, failed: Int) -> IntervalDays {
+  require failed >= 1
+
+  claim @limit_of_failure(tool_id, failed) == result
+
+  own = @calibrations.read((tool_id, failed), it => it.assessment.interval.days)
+    else panic("the caller has found the failure")
+  for number in failed..@calibrations.count_under(tool_id) + 1 {
+    invariant @interval_once_fit(tool_id, number) == @interval_once_fit(tool_id, failed)
+
+    (is_fit, days) = @calibrations.read((tool_id, number), it => {
+      (left_in_tolerance(it.visit.readings), it.assessment.interval.days)
+    }) else panic("they're numbered without gaps")
+
+    if is_fit and not @is_recalled_at(tool_id, number) { return min(own, days) }
+  }
+
+  own
+}
+
+// Returns the number of the tool's latest sound failure, or 0.
 fn State.latest_failure(self, tool_id: Str) -> Int {
   claim @is_latest_failure(tool_id, result)
   claim @interval_at_failure_through(tool_id, @saved_count(tool_id))
-    == if result == 0 { none } else { @saved(tool_id, result)?.assessment.interval.days }
+    == if result == 0 { none } else { @limit_of_failure(tool_id, result) }
 
   var number = @calibrations.count_under(tool_id)
   while number > 0 {
