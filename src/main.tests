@@ -1171,6 +1171,54 @@ test "a failure with no sound calibration before it may always have been wrong" 
   })
 }
 
+const since_faulty_pass = `{"possibly_from":"2025-01-01","likely_from":"2025-08-08",`
+  + `"through":"2026-01-01","basis":"steady_drift"}`
+
+const since_sound_pass = `{"possibly_from":"2024-01-01","likely_from":"2024-01-01",`
+  + `"through":"2026-01-01","basis":"recalled"}`
+
+// The issued and the revised wrong period that the owner sees on the latest certificate.
+fn Bench.wrong_periods(self) -> (Text, Text) {
+  listed = @a.owner.get("{@tool}/calibrations")
+  expect column(listed, "revised_wrong_period")[1..].all(it => it == "null")
+  (listed.json_at("items.0.wrong_period"), listed.json_at("items.0.revised_wrong_period"))
+}
+
+test "recalling the pass before a failure revises its wrong period, until a lift" with scenarios {
+  with_server(() => {
+    bench = open_bench()
+    Bench { boss, a, b, tool } = bench
+    _ = a.calibrate_gauge(tool, "2024-01-01", 0, 0)
+    _ = b.calibrate_gauge(tool, "2025-01-01", 0, 0)
+    _ = a.calibrate_gauge(tool, "2026-01-01", 150, 0)
+    expect bench.wrong_periods() == (since_faulty_pass, "null")
+
+    recall = bench.recall("2025-01-01", "2025-01-01")
+    expect bench.wrong_periods() == (since_faulty_pass, since_sound_pass)
+    kill()
+    start([])
+    expect bench.wrong_periods() == (since_faulty_pass, since_sound_pass)
+
+    _ = lift(boss, recall)
+    expect bench.wrong_periods() == (since_faulty_pass, "null")
+  })
+}
+
+test "a lift revises a wrong period that was issued during the recall" with scenarios {
+  with_server(() => {
+    bench = open_bench()
+    Bench { boss, a, b, tool } = bench
+    _ = a.calibrate_gauge(tool, "2024-01-01", 0, 0)
+    _ = b.calibrate_gauge(tool, "2025-01-01", 0, 0)
+    recall = bench.recall("2025-01-01", "2025-01-01")
+    _ = a.calibrate_gauge(tool, "2026-01-01", 150, 0)
+    expect bench.wrong_periods() == (since_sound_pass, "null")
+
+    _ = lift(boss, recall)
+    expect bench.wrong_periods() == (since_sound_pass, since_faulty_pass)
+  })
+}
+
 test "a new tool borrows an older span in place of a tainted one" with scenarios {
   with_server(() => {
     bench = usual_bench()
