@@ -8,6 +8,7 @@ import server/scenarios { Reply, TestClient, anonymous, as_user, day, kill, star
 import server/two_worlds
 import ./model
 import ./samples
+import ./failure
 
 fn with_server(scenario: fn()) {
   scenarios.run(main, settings: ["MANAGER_NAME=boss", "MANAGER_PASSWORD=boss password"], scenario)
@@ -1632,6 +1633,7 @@ data PlainVisit {
   drift: Int?,
   interval_days: Int,
   reply: Reply,
+  earlier: List<(Int, Int)>,  // The day of each calibration that it followed, and how that left.
   extra_days: Int = 0,
 }
 
@@ -1640,7 +1642,7 @@ data PlainRecall { from_day: Int, through_day: Int, reply: Reply }
 data PlainTool {
   visits: List<PlainVisit> = [],
   withdrawn_visits: List<PlainVisit> = [],  // These really happened.
-  withdrawal_count: Int = 0,
+  withdrawals: List<PlainVisit> = [],
   recalls: List<PlainRecall> = [],  // These aren't lifted.
 }
 
@@ -1662,12 +1664,44 @@ fn PlainTool.recall(edit self, lab: Lab, before: Gap, after: Gap) {
   if from_day <= through_day { @recalls.push(PlainRecall { from_day, through_day, reply }) }
 }
 
-// It's as it was issued, but for `recalled`.
+// This goes by what's recalled now.
+fn PlainTool.wrong_period(self, visit: PlainVisit) -> Text {
+  if not visit.has_failed { return "null" }
+  (last_day, left) =
+    visit.earlier.last() else return visit.wrong_since(none, none, :no_earlier_calibration)
+  if @is_recalled(last_day) or @is_recalled(visit.on_day) {
+    sound_day = visit.earlier.last_where(it => not @is_recalled(it.0))?.0
+    return visit.wrong_since(sound_day, sound_day, :recalled)
+  }
+
+  if left.abs() > 95 {
+    return visit.wrong_since(last_day, last_day, :left_out_of_tolerance)
+  }
+
+  drift = visit.drift else return visit.wrong_since(last_day, last_day, :adjusted_between)
+  good_days = (95 * drift.sign() - left) * (visit.on_day - last_day) / drift
+  visit.wrong_since(last_day, last_day + good_days, :steady_drift)
+}
+
+fn PlainVisit.wrong_since(self, possibly: Int?, likely: Int?, basis: failure.Basis) -> Text {
+  json.encode(failure.WrongPeriod {
+    possibly_from: possibly.map(it => samples.day(it)),
+    likely_from: likely.map(it => samples.day(it)),
+    through: samples.day(@on_day),
+    basis,
+  })
+}
+
+// It's as it was issued, but for `recalled` and `revised_wrong_period`.
 fn PlainTool.certificate(self, visit: PlainVisit) -> Text {
-  visit.reply.body.replace(
-    `"recalled":` + visit.reply.json_at("recalled"),
-    `"recalled":` + "{@is_recalled(visit.on_day)}",
-  )
+  now = @wrong_period(visit)
+  revised: Text = if now == visit.reply.json_at("wrong_period") { "null" } else { now }
+  visit.reply.body
+    .replace(
+      `"recalled":` + visit.reply.json_at("recalled"),
+      `"recalled":` + "{@is_recalled(visit.on_day)}",
+    )
+    .replace(`"revised_wrong_period":null`, `"revised_wrong_period":` + revised)
 }
 
 fn PlainTool.post(
@@ -1707,6 +1741,7 @@ fn PlainTool.post(
   expect reply.json_at("arrived_in_tolerance") == "{not has_failed}"
   expect reply.json_at("left_in_tolerance") == "{left.abs() <= 95}"
   expect (reply.json_at("wrong_period") != "null") == has_failed
+  expect reply.json_at("revised_wrong_period") == "null"
   expect not has_failed or interval_days <= (@last_sound()?.interval_days else 365)
   expect reply.json_at("recalled") == "{@is_recalled(on_day)}"
   if has_failed and last is some(it) {
@@ -1716,7 +1751,16 @@ fn PlainTool.post(
       == json.encode(@last_sound().map(sound => samples.day(sound.on_day)))
   }
 
-  @visits.push(PlainVisit { on_day, has_failed, as_left: left, drift, interval_days, reply })
+  earlier = @visits.map(it => (it.on_day, it.as_left))
+  @visits.push(PlainVisit {
+    on_day,
+    has_failed,
+    as_left: left,
+    drift,
+    interval_days,
+    reply,
+    earlier,
+  })
 }
 
 // Goes through the history from its start, keeping the longest interval that an extension may give.
@@ -1783,8 +1827,9 @@ fn check_against_plain_list(actions: [Action]) {
       :post(gap, found, left) => plain.post(lab, tool, gap, found.units, left.units, false)
       :post_repaired(gap, found, left) => plain.post(lab, tool, gap, found.units, left.units, true)
       :withdraw | :withdraw_no_visit => if plain.visits.pop() is some(last) {
-        expect lab.withdraw(tool, last.reply, action is :withdraw_no_visit).status() == 201
-        plain.withdrawal_count += 1
+        reply = lab.withdraw(tool, last.reply, action is :withdraw_no_visit)
+        expect reply.status() == 201 and reply.json_at("calibration") == plain.certificate(last)
+        plain.withdrawals.push(last)
         if action is :withdraw { plain.withdrawn_visits.push(last) }
       }
       :recall(before, after) => plain.recall(lab, before, after)
@@ -1826,7 +1871,8 @@ fn check_against_plain_list(actions: [Action]) {
     expect lab.all_certificates(tool) == plain.visits.reversed().map(it => plain.certificate(it))
     expect lab.history(tool, "recalled") == plain.visits.map(it => "{plain.is_recalled(it.on_day)}")
     expect lab.history(tool, "drift") == plain.visits.map(it => json.encode(it.drift))
-    expect lab.tess.get("{tool}/withdrawals").int_at("items.size") == plain.withdrawal_count
+    expect column(lab.tess.get("{tool}/withdrawals"), "calibration")
+      == plain.withdrawals.sorted_by(it => it.on_day).map(it => plain.certificate(it))
   }
 }
 
@@ -1893,6 +1939,29 @@ test "and one with extensions around a failure, which is recalled and then count
     :withdraw,
     :withdraw,
     :withdraw_no_visit,
+  ]))
+}
+
+test "and one whose failures are withdrawn, and replaced, before what they followed is recalled"
+    with scenarios {
+  step = Action.post(3, :too_high, :small)
+  with_server(() => check_against_plain_list([
+    step,
+    step,
+    step,
+    step,
+    :withdraw,
+    :withdraw_no_visit,
+    :withdraw,
+    :post(2, :small, :small),
+    step,
+    :withdraw,
+    step,
+    :recall(-1, 1),
+    :recall(2, -1),
+    :withdraw,
+    :recall(2, 0),
+    :lift_oldest,
   ]))
 }
 
