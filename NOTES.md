@@ -28,7 +28,8 @@
 11. One manager is always enabled, even if two disable each other at once.
 12. Nothing rests on a recalled calibration: no tool is shown as fit for use on its word, and no
     later forecast, for any tool, uses its readings.
-13. Making or lifting a recall changes nothing on an issued certificate but `recalled`.
+13. Making or lifting a recall changes nothing on an issued certificate but `recalled` and
+    `revised_wrong_period`.
 14. A customer sees which of their own calibrations and tools are recalled, and never a recall
     itself or its reason.
 15. A recall is never removed, and never changed except by being lifted, once.
@@ -149,6 +150,9 @@
   `adjusted_between`. Both are null if there was none.
 - Before any of that, a failure that ends a tainted span has the basis `recalled`, and both are the
   latest sound calibration before it, or null. A tool's first calibration ends no span.
+- `revised_wrong_period` is what these rules give under the recalls in force now, or null if that's
+  what was issued. A withdrawn certificate goes by the calibrations that it followed, even if they've
+  been withdrawn since. Which of those it followed is told from the times of the withdrawals.
 
 **Shifts**
 - A shift is only reported to the laboratory, and by itself changes no result.

@@ -56,7 +56,7 @@ Staff are technicians and managers. An owner is the customer whose tool it is.
 | `GET /tools`, `/tools/:id` | owner, staff | Interval, due date, `status` and `extension`. The list takes any one `?status=`, and staff may add `?customer=` |
 | `POST /tools/:id/extension` | manager | `days` (1 to 60), `reason`. Gives the tool |
 | `POST /tools/:id/calibrations` | staff | `date`, `standard`, `readings`, and optionally `adjusted_between` |
-| `GET /tools/:id/calibrations` | owner, staff | Certificates, latest first, with `recommendation` and `wrong_period` |
+| `GET /tools/:id/calibrations` | owner, staff | Certificates, latest first, with `recommendation`, `wrong_period` and `revised_wrong_period` |
 | `GET /tools/:id/drift` | owner, staff | Each point's history, with running totals of drift and adjustment |
 | `POST /tools/:id/withdrawals` | staff | The latest `calibration`'s id, a `reason`, and `no_visit` if the tool wasn't here on that date |
 | `GET /tools/:id/withdrawals` | staff | What was withdrawn, by whom and why, with `no_visit` |
@@ -88,8 +88,11 @@ api /recalls/$recall/lift '{"reason":"It was another set"}' | jq
 The list shows the tool as `recalled`, with no due date and its earlier interval of 365 days. After
 the lift it has its 234 days and its due date again.
 
-- **What was issued** only gains `recalled`: certificates, visits in drift histories and a
+- **What was issued** stays, and is marked `recalled`: certificates, visits in drift histories and a
   standard's list of calibrations. Drift is still shown as measured.
+- **A failure's certificate** has a `revised_wrong_period` whenever the recalls in force now would
+  give it another `wrong_period`, as when the pass before it is recalled. That's the one to recheck
+  work by. Otherwise it's null.
 - **A tool** is `recalled` if its latest calibration is, or a withdrawn visit after that is, unless
   it's `do_not_use`. Its interval is that of its latest sound calibration, or else its first.
   Customers see which of their tools and calibrations are recalled, but never the recall or why.
@@ -97,7 +100,8 @@ the lift it has its 234 days and its due date again.
   span earns no growth, and a recalled failure doesn't hold an interval back. A failure that ends a
   tainted span has the basis `recalled`, and is dated from the latest sound calibration.
 - **Shift reports** leave out tainted spans, so the fault and its opposite echo both go.
-- **A lift** undoes all of that, except that certificates issued meanwhile stay as they are.
+- **A lift** undoes all of that, except that certificates issued meanwhile stay as they are. Their
+  wrong periods are revised in the same way.
 
 **The limits:**
 - A sound certificate from before the recall keeps its interval, even if it used tainted spans.

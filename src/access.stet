@@ -164,18 +164,18 @@ pub fn State.which_are_recalled(self, visible: VisibleTool) -> List<Bool> {
   List.filled_by(@calibrations.count_under(visible.id), at => @is_recalled_at(visible.id, at + 1))
 }
 
-// The latest first.
+// The latest first, each with its number.
 pub fn State.calibrations_page(
   self,
   visible: VisibleTool,
   wanted: Wanted,
-) -> store.Page<Calibration> {
-  claim every item in result.items { @is_saved_for(visible.id, item) }
+) -> store.Page<(Int, Calibration)> {
+  claim every item in result.items { identical(@saved(visible.id, item.0), some(item.1)) }
 
   rows = @calibrations.all().under(visible.id).reversed()
 
   // Each becomes a certificate, which can be several times as large.
-  rows.page(wanted.cursor, wanted.limit, (_, calibration) => calibration, max_bytes: 256 << 10)
+  rows.page(wanted.cursor, wanted.limit, (key, it) => (key.1, it), max_bytes: 256 << 10)
 }
 
 // ## What staff see

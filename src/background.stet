@@ -32,12 +32,6 @@ fn State.background(self, tool_id: Str, standard: Str, date: Date) -> Background
 
   tool = @tools.get(tool_id) else panic("the caller has found the tool")
   latest = @latest(tool_id)
-  taint: Taint? = if latest is some(it) and (@is_recalled(it) or @is_recalled_on(standard, date)) {
-    Taint { last_sound: @calibrations.get((tool_id, @latest_sound(tool_id)))?.visit.date }
-  } else {
-    none
-  }
-
   Background {
     intervals: Intervals {
       current: @interval_of(tool_id) else panic("the tool was just found"),
@@ -51,7 +45,7 @@ fn State.background(self, tool_id: Str, standard: Str, date: Date) -> Background
     others_spans: @lenders(tool_id, tool.model, date).map(key => {
       @span_at(key) else panic("the index only has rows with a span")
     }),
-    taint,
+    taint: @taint_after(tool_id, @calibrations.count_under(tool_id), standard, date),
   }
 }
 

@@ -45,12 +45,10 @@ fn post(caller: Staff<Text>, request: Request, id: Str, new: NewCalibration) -> 
     its_model = state.model_of(tool)
     visit = visit_of(its_model, new)
     added = state.add_calibration(edit tx, id, new.standard, visit)
-    Created(certificate_of(state, its_model, added)).respond()
-  })
-}
 
-fn certificate_of(state: State, its_model: Model, calibration: Calibration) -> Certificate {
-  certificate.of(its_model, calibration, state.is_recalled(calibration))
+    // It has just been assessed under the recalls in force, so there's nothing to revise.
+    Created(certificate.of(its_model, added, state.is_recalled(added), none)).respond()
+  })
 }
 
 fn visit_of(its_model: Model, new: NewCalibration) -> Visit {
@@ -109,16 +107,21 @@ fn list(caller: SignedIn<Text>, request: Request, id: Str, wanted: Wanted) -> Li
 
 fn certificates(state: State, tool: VisibleTool, wanted: Wanted) -> Listing<Certificate> {
   claim every item in result.items {
-    any saved: Calibration {
-      state.is_saved_for(tool.id, saved)
+    any number: Size {
+      state.saved(tool.id, number) is some(saved)
         and item.shows(state.model_of(tool), saved)
         and item.recalled == state.has_recall_of(saved.standard, saved.visit.date)
+        and item.revised_wrong_period == state.revised_wrong_period(tool, number)
     }
   }
 
   its_model = state.model_of(tool)
   page = state.calibrations_page(tool, wanted)
-  Listing { items: page.items.map(it => certificate_of(state, its_model, it)), next: page.next }
+  items = page.items.map(((number, it)) => {
+    certificate.of(its_model, it, state.is_recalled(it), state.revised_wrong_period(tool, number))
+  })
+
+  Listing { items, next: page.next }
 }
 
 data NewWithdrawal is Json { calibration: Text, reason: Reason, no_visit: Bool = false }
@@ -131,17 +134,24 @@ data WithdrawalView is Json {
   calibration: Certificate,
 }
 
-fn withdrawal_view(state: State, its_model: Model, withdrawal: Withdrawal) -> WithdrawalView {
+fn withdrawal_view(
+  state: State,
+  caller: Staff<Text>,
+  tool: VisibleTool,
+  its_model: Model,
+  withdrawal: Withdrawal,
+) -> WithdrawalView {
   Withdrawal { reason, no_visit, by, at, calibration } = withdrawal
-  shown = certificate_of(state, its_model, calibration)
+  revised = state.revised_for_withdrawn(caller, tool, withdrawal)
+  shown = certificate.of(its_model, calibration, state.is_recalled(calibration), revised)
   WithdrawalView { reason, no_visit, by, at, calibration: shown }
 }
 
 fn withdraw(caller: Staff<Text>, request: Request, id: Str, new: NewWithdrawal) -> Response {
   database.write(request, caller, (state, tx) => {
-    its_model = state.model_of(state.tool_for(http.caller_of_staff(caller), id))
+    tool = state.tool_for(http.caller_of_staff(caller), id)
     withdrawal = state.withdraw(tx, id, new.calibration, new.reason, new.no_visit)
-    Created(withdrawal_view(state, its_model, withdrawal)).respond()
+    Created(withdrawal_view(state, caller, tool, state.model_of(tool), withdrawal)).respond()
   })
 }
 
@@ -155,7 +165,12 @@ fn list_withdrawals(
     tool = state.tool_for(http.caller_of_staff(caller), id)
     its_model = state.model_of(tool)
     paging.listing(
-      state.withdrawals_page(caller, tool, wanted, it => withdrawal_view(state, its_model, it))
+      state.withdrawals_page(
+        caller,
+        tool,
+        wanted,
+        it => withdrawal_view(state, caller, tool, its_model, it),
+      )
     )
   })
 }

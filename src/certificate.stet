@@ -22,6 +22,7 @@ pub data Certificate {
   readings: List<Line>,
   recommendation: Advice,
   wrong_period: WrongPeriod?,
+  revised_wrong_period: WrongPeriod?,
 }
 
 pub Certificate is Json { writes_null = true }
@@ -54,8 +55,14 @@ pub data Advice {
 
 pub Advice is Json { writes_null = true }
 
-pub fn of(its_model: Model, calibration: Calibration, recalled: Bool) -> Certificate {
-  claim result.shows(its_model, calibration) and result.recalled == recalled
+pub fn of(
+  its_model: Model,
+  calibration: Calibration,
+  recalled: Bool,
+  revised_wrong_period: WrongPeriod?,
+) -> Certificate {
+  claim result.shows(its_model, calibration)
+  claim result.recalled == recalled and result.revised_wrong_period == revised_wrong_period
 
   // Going by the certificate alone, no point that fails is hidden under an overall pass, and a tool
   // that left out of tolerance has no date to be used until.
@@ -84,6 +91,7 @@ pub fn of(its_model: Model, calibration: Calibration, recalled: Bool) -> Certifi
       borrowed_tools: assessment.forecast?.borrowed_tools else 0,
     },
     wrong_period: assessment.wrong_period,
+    revised_wrong_period,
   }
 }
 
@@ -167,10 +175,16 @@ spec fn Advice.shows(self, calibration: Calibration) -> Bool {
 }
 
 // Making or lifting a recall edits no calibration, so it can only reach a certificate through
-// `recalled`. Nothing calls this.
-pub fn recall_changes_nothing_else(its_model: Model, calibration: Calibration) -> ProofOnly<Bool> {
+// `recalled` and `revised_wrong_period`. Nothing calls this.
+pub fn recall_changes_nothing_else(
+  its_model: Model,
+  calibration: Calibration,
+  recalled: Bool,
+  revised_wrong_period: WrongPeriod?,
+) -> ProofOnly<Bool> {
   claim result
 
-  (sound, recalled) = (of(its_model, calibration, false), of(its_model, calibration, true))
-  proof_only(recalled == Certificate { ..sound, recalled: true })
+  plain = of(its_model, calibration, false, none)
+  shown = of(its_model, calibration, recalled, revised_wrong_period)
+  proof_only(shown == Certificate { ..plain, recalled, revised_wrong_period })
 }

@@ -933,18 +933,27 @@ fn column(list: Reply, field: Str) -> List<Text> {
   List.filled_by(list.int_at("items.size"), i => list.json_at("items.{i}.{field}").trim_chars("\""))
 }
 
-test "a recall marks what was issued, and changes nothing else on it" with scenarios {
+// The text of a reply as it would be without this revised wrong period.
+fn unrevised(body: Str, period: Str) -> Text {
+  body.replace(`"revised_wrong_period":` + period, `"revised_wrong_period":null`)
+}
+
+test "a recall marks what was issued, revises its wrong period, and changes nothing else"
+    with scenarios {
   with_server(() => {
     bench = usual_bench()
     Bench { boss, a, b, tool } = bench
     paths = ["{tool}/calibrations", "{tool}/drift", "/standards/{b.standard}/calibrations"]
     issued = paths.map(path => a.tess.get(path).body)
     recall = bench.recall()
+    revised = since_sound_pass.replace("2026", "2025")
     for i, path in paths {
-      expect a.tess.get(path).body.replace(`"recalled":true`, `"recalled":false`) == issued[i]
+      shown = unrevised(a.tess.get(path).body, revised)
+      expect shown.replace(`"recalled":true`, `"recalled":false`) == issued[i]
     }
 
     listed = a.owner.get("{tool}/calibrations")
+    expect listed.json_at("items.0.revised_wrong_period") == revised
     expect column(listed, "recalled") == ["true", "false", "false"]
     expect listed.int_at("items.0.readings.0.drift") == 200
     expect listed.int_at("items.0.recommendation.interval_days") == 111
@@ -1126,9 +1135,12 @@ test "the next calibration goes by the tool's sound history" with scenarios {
         + `"basis":"recalled"}`
     expect a.fitness(tool) == "overdue 2026-10-30"
 
-    // It stays as it was issued.
+    // It stays as it was issued, but for its revised wrong period.
     _ = lift(boss, recall)
-    expect a.owner.get("{tool}/calibrations").json_at("items.0") == next.body
+    shown = a.owner.get("{tool}/calibrations").json_at("items.0")
+    revised = `{"possibly_from":"2025-01-01","likely_from":"2025-02-26","through":"2025-05-01",`
+      + `"basis":"steady_drift"}`
+    expect shown.contains(revised) and unrevised(shown, revised) == next.body
   })
 }
 

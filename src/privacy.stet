@@ -9,6 +9,7 @@ import server/http { SignedIn }
 import ./assessment { Background }
 import ./certificate { Certificate }
 import ./drift { Visit }
+import ./failure { WrongPeriod }
 import ./history
 import ./model { Model }
 import ./state { Calibration, State }
@@ -67,6 +68,7 @@ pub fn borrowing_changes_only_advice(
   its_model: Model,
   posted: Calibration,
   recalled: Bool,
+  revised: WrongPeriod?,
   known: Background,
   other: Background,
 ) -> ProofOnly<Bool> {
@@ -74,8 +76,8 @@ pub fn borrowing_changes_only_advice(
 
   first = Calibration { ..posted, assessment: assessment.assess(posted.visit, known) }
   second = Calibration { ..posted, assessment: assessment.assess(posted.visit, other) }
-  shown = certificate.of(its_model, first, recalled)
-  other_shown = certificate.of(its_model, second, recalled)
+  shown = certificate.of(its_model, first, recalled, revised)
+  other_shown = certificate.of(its_model, second, recalled, revised)
 
   // The span is all of an assessment that a drift history shows.
   proof_only(

@@ -101,9 +101,37 @@ fn State.is_recalled_on(self, standard: Str, date: Date) -> Bool {
 fn State.latest_sound(self, tool_id: Str) -> Int {
   claim @is_latest_sound(tool_id, result)
 
-  var number = @calibrations.count_under(tool_id)
+  @latest_sound_through(tool_id, @calibrations.count_under(tool_id))
+}
+
+// The same, among those up to number `last`.
+fn State.latest_sound_through(self, tool_id: Str, last: Size) -> Int {
+  claim 0 <= result <= last and (result == 0 or not @has_recall_at(tool_id, result))
+  claim every later: Int {
+    if result < later <= last { @has_recall_at(tool_id, later) }
+  }
+
+  var number: Int = last
   while number > 0 and @is_recalled_at(tool_id, number) { number -= 1 }
   number
+}
+
+fn State.last_sound_date(self, tool_id: Str, last: Size) -> Date? {
+  @calibrations.read((tool_id, @latest_sound_through(tool_id, last)), it => it.visit.date)
+}
+
+// The taint of the span from the calibration with this number to one with this standard and date.
+fn State.taint_after(self, tool_id: Str, number: Size, standard: Str, date: Date) -> Taint? {
+  claim (result is not none)
+    == (@saved(tool_id, number) is not none
+      and (@has_recall_at(tool_id, number) or @has_recall_of(standard, date)))
+  claim if result is some(it) {
+    it.last_sound == @saved(tool_id, @latest_sound_through(tool_id, number))?.visit.date
+  }
+
+  starts_recalled = try @calibrations.read((tool_id, number), it => @is_recalled(it))
+  if not starts_recalled and not @is_recalled_on(standard, date) { return none }
+  Taint { last_sound: @last_sound_date(tool_id, number) }
 }
 
 fn State.is_recalled_visit(self, withdrawal: Withdrawal) -> Bool {

@@ -1,6 +1,6 @@
 // The stored data, and the rules that every change has to follow. The tables are private, so the
 // routes can read them only through access.stet.
-part access, background, extending, recalling, recording, valid
+part access, background, extending, recalling, recording, revising, valid
 
 import error
 import time { Date }
@@ -9,7 +9,7 @@ import server/saved_state { Tx }
 import server/store
 import ./assessment { Assessment, Background }
 import ./drift { Span, Visit }
-import ./failure { Taint }
+import ./failure { Taint, WrongPeriod }
 import ./forecast { max_borrowed_tools, max_own_spans }
 import ./interval { Intervals }
 import ./model { IntervalDays, Model, Name }

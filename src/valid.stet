@@ -25,12 +25,6 @@ pub spec fn State.last_saved(self, tool_id: Str) -> Calibration? {
   if 0 <= count <= Int.max_value() { @saved(tool_id, count) } else { none }
 }
 
-pub spec fn State.is_saved_for(self, tool_id: Str, calibration: Calibration) -> Bool {
-  any key: CalibrationKey {
-    @calibrations.row(key) is some(it) and key.0 == tool_id and identical(it, calibration)
-  }
-}
-
 // Whether the tool was here between these dates, for a calibration that has been withdrawn.
 pub spec fn State.had_withdrawn_visit(self, tool_id: Str, after: Date, before: Date) -> Bool {
   any date: Date {
