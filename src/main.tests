@@ -2103,7 +2103,7 @@ fn Lab.shifts(self) -> List<Text> {
 
 // Gives five tools the usual tool's history, and then the opposite failure against A.
 fn Bench.add_fault_and_echo(self) {
-  paths = List.filled_by(5, i => @a.add_tool("serial {i}"))
+  paths = @a.add_five_tools()
   for (lab, date, as_found) in [
     (@a, "2023-01-01", 0),
     (@a, "2024-01-01", 10),
@@ -2151,6 +2151,72 @@ test "tools with tainted spans don't hide a shift among the others" with scenari
 
     _ = bench.recall()
     expect a.shifts() == ["Blocks acme up 2026-01-01 2026-01-01 5 5"]
+  })
+}
+
+fn Lab.add_five_tools(self) -> List<Text> { List.filled_by(5, i => @add_tool("serial {i}")) }
+
+// Each is found and left with this error.
+fn Lab.calibrate_all(self, paths: [Text], date: Str, error: Int) {
+  for tool in paths {
+    expect @calibrate_gauge(tool, date, error, error).status() == 201
+  }
+}
+
+test "recalled readings don't make a good standard suspect" with scenarios {
+  with_server(() => {
+    bench = open_bench()
+    Bench { boss, a, b, .. } = bench
+    paths = a.add_five_tools()
+    b.calibrate_all(paths, "2024-01-01", 60)
+    a.calibrate_all(paths, "2025-01-01", 0)
+    is_recalled_last = each(false, true)
+    if is_recalled_last { a.calibrate_all(paths, "2026-01-01", 0) }
+    recall = bench.recall("2024-01-01", "2024-01-01")
+    if not is_recalled_last { a.calibrate_all(paths, "2026-01-01", 0) }
+    expect a.shifts().is_empty()
+
+    uses = a.tess.get("/standards/{a.standard}/calibrations?from=2026-01-01")
+    expect column(uses, "departure.up") == ["true", "true", "true", "true", "true"]
+    kill()
+    start([])
+    expect a.shifts().is_empty()
+
+    _ = lift(boss, recall)
+    expect a.shifts() == ["Blocks acme up 2026-01-01 2026-01-01 5 5"]
+  })
+}
+
+test "recalled readings don't hide a real shift" with scenarios {
+  with_server(() => {
+    bench = open_bench()
+    Bench { a, b, .. } = bench
+    paths = a.add_five_tools()
+    for date in ["2022-01-01", "2023-01-01"] { a.calibrate_all(paths, date, 0) }
+    b.calibrate_all(paths, "2024-01-01", 60)
+    a.calibrate_all(paths, "2025-01-01", 0)
+    _ = bench.recall("2024-01-01", "2024-01-01")
+    a.calibrate_all(paths, "2026-01-01", 70)
+    expect a.shifts() == ["Blocks acme up 2026-01-01 2026-01-01 5 5"]
+  })
+}
+
+test "a lender's withdrawn or recalled readings make no shift among its borrowers" with scenarios {
+  with_server(() => {
+    bench = open_bench()
+    Bench { a, b, tool, .. } = bench
+    _ = a.calibrate_gauge(tool, "2023-01-01", 0, 0)
+    _ = b.calibrate_gauge(tool, "2024-01-01", 60, 0)
+    paths = a.add_five_tools()
+    a.calibrate_all(paths, "2024-02-01", 0)
+    if each(true, false) {
+      _ = bench.recall("2024-01-01", "2024-01-01")
+    } else {
+      a.withdraw_latest(tool, no_visit: each(false, true))
+    }
+
+    a.calibrate_all(paths, "2025-02-01", 0)
+    expect a.shifts().is_empty()
   })
 }
 
