@@ -1,6 +1,6 @@
 // The stored data, and the rules that every change has to follow. The tables are private, so the
 // routes can read them only through access.stet.
-part access, background, extending, recalling, recording, revising, valid
+part access, background, comparing, extending, recalling, recording, revising, valid
 
 import error
 import time { Date }

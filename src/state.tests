@@ -536,33 +536,40 @@ fn add_recalls(edit state: State, seed: u64) {
   }
 }
 
-// A tool's calibrations that end an untainted span of known drift, the earliest first.
-fn with_good_spans(state: State, tool_id: Str) -> List<Calibration> {
-  history = state.calibrations.all().under(tool_id).values()
-  in_force = state.recalls.all().values().filter(it => it.lifted is none)
-  is_sound = history.map(it => not in_force.any(recall => {
-    recall.standard == it.standard and recall.from <= it.visit.date <= recall.through
-  }))
+fn is_sound(state: State, it: Calibration) -> Bool {
+  not state.recalls.all().values().any(recall => {
+    recall.lifted is none
+      and recall.standard == it.standard
+      and recall.from <= it.visit.date <= recall.through
+  })
+}
 
-  var found = List<Calibration>()
-  for at, it in history {
-    if it.assessment.span is not none and is_sound[at - 1] and is_sound[at] { found.push(it) }
+data PlainSpan { tool: Text, start: Calibration, end: Calibration, span: Span }
+
+// A tool's untainted spans of known drift, up to this date, the latest first.
+fn good_spans(state: State, tool: Str, date: Date) -> List<PlainSpan> {
+  history = state.calibrations.all().under(tool).values().filter(it => it.visit.date <= date)
+  var found = List<PlainSpan>()
+  for at, end in reverse history {
+    span = end.assessment.span else continue
+    start = history[at - 1]
+    if is_sound(state, start) and is_sound(state, end) {
+      found.push(PlainSpan { tool, start, end, span })
+    }
   }
 
   found
 }
 
-// The latest such span up to this date from each other tool of the model, the latest first.
-fn all_on_offer(state: State, tool_id: Str, date: Date) -> List<Span> {
-  var found = List<(Date, Text, Span)>()
+// The latest such span from each other tool of the model, the latest first.
+fn all_on_offer(state: State, tool_id: Str, date: Date) -> List<PlainSpan> {
+  var found = List<PlainSpan>()
   for (id, tool) in state.tools.all().to_list() {
     if id == tool_id or tool.model != state.tools.get(tool_id)?.model { continue }
-    history = with_good_spans(state, id)
-    last = history.last_where(it => it.visit.date <= date) else continue
-    found.push((last.visit.date, id, last.assessment.span else panic("it has one")))
+    found.extend(good_spans(state, id, date).first_items(1))
   }
 
-  found.sorted_by(it => (it.0, it.1[..])).reversed().map(it => it.2)
+  found.sorted_by(it => (it.end.visit.date, it.tool[..])).reversed()
 }
 
 test "a tool borrows the spans that a plain search finds" (seed: u64) {
@@ -570,7 +577,7 @@ test "a tool borrows the spans that a plain search finds" (seed: u64) {
   if each(false, true) { add_recalls(edit state, seed) }
   for on_day in [0, 7, 12, 20] {
     expect state.background("tool 0", "blocks", day(on_day)).others_spans
-      == all_on_offer(state, "tool 0", day(on_day))
+      == all_on_offer(state, "tool 0", day(on_day)).map(it => it.span)
   }
 }
 
@@ -578,7 +585,7 @@ test "of more than fifty tools, it borrows from those that were calibrated last"
   var state = busy_state(1, 100)
   if each(false, true) { recall_blocks(edit state, 11, 12) }
   date = day(each(12, 20))
-  on_offer = all_on_offer(state, "tool", date)
+  on_offer = all_on_offer(state, "tool", date).map(it => it.span)
   expect on_offer.size > 50
   expect state.background("tool", "blocks", date).others_spans == on_offer[..50]
 }
@@ -621,4 +628,124 @@ fn sound_conclusions(
 
 test "what a recalled standard read makes no difference to any tool's advice" (seed: u64) {
   expect sound_conclusions(seed, 1) == sound_conclusions(seed, 2)
+}
+
+// ## Comparing spans with forecasts
+
+// `used` has both ends of each span that went into it.
+data PlainForecast { made: forecast.Forecast?, used: List<Calibration> }
+
+fn unless_quick(spans: [PlainSpan], interval_days: Int) -> List<PlainSpan> {
+  shows_wear = spans.any(it => it.span.points[0].drift.abs() > 10)
+  if shows_wear or 4 * spans.sum(it => it.span.days) >= interval_days { spans } else { [] }
+}
+
+// What NOTES.md gives for a tool's calibration of this date, going by the state as it is now.
+fn plain_forecast(state: State, tool: Str, date: Date) -> PlainForecast {
+  history = state.calibrations.all().under(tool).values()
+  arrived_with = history.last_where(
+    it => it.visit.date < date and is_sound(state, it)
+  )?.assessment.interval.days else 100
+  own = unless_quick(good_spans(state, tool, date).first_items(8), arrived_with)
+  others = unless_quick(
+    all_on_offer(state, tool, date).first_items(if own.size < 3 { 50 } else { 0 }),
+    arrived_with,
+  )
+  PlainForecast {
+    made: forecast.forecast(own.map(it => it.span), others.map(it => it.span)),
+    used: (own + others).flat_map(it => [it.start, it.end]),
+  }
+}
+
+// `issued` has each calibration's forecast, by its id.
+data PlainLab { state: State, issued: Map<Text, PlainForecast> }
+
+// Each tool keeps its own dates, so a lender's span is often posted after a forecast of a later
+// date. Withdrawals, recalls and lifts come in between.
+fn eventful_lab(seed: u64, tool_count: Int, steps: Int) -> PlainLab {
+  var state = sample_state(), issued = Map<Text, PlainForecast>(), rng = random.new(seed)
+  state.add_model("twin", Model { ..gauge, name: "Twin" })
+  state.add_standard("ring", Standard { name: "Ring" })
+  for i in 0..tool_count {
+    state.add_tool("{i}", "acme", if rng.below(8) == 0 { "twin" } else { "gauge" }, "no. {i}", none)
+  }
+
+  for step in 0..steps {
+    var tx = saved_state.fake_tx("tess", Moment.from_ms(step + 1), Role.manager.rank)
+    (tool, standard) = ("{rng.below(tool_count)}", ["blocks", "blocks", "ring"][rng.below(3)])
+    last = state.latest(tool)
+    last_day = time.days_between(day(0), last?.visit.date else day(0))
+    match rng.below(20) {
+      0 | 1 => if last is some(it) {
+        _ = state.withdraw(tx, tool, it.id, "a mistake", rng.below(2) == 0)
+      }
+      2 | 3 => {
+        from = last_day - 10 * rng.below(8)
+        _ = state.add_recall(tx, "{step}", "ring", day(from), day(from + rng.below(50)), "dropped")
+      }
+      4 => if state.recalls.all().to_list().first_where(it => it.1.lifted is none)
+          is some((id, _)) {
+        _ = state.lift_recall(tx, id, "a mistake")
+      }
+      else => {
+        on_day = last_day + [10, 10, 30, 60][rng.below(4)]
+        posted = Visit {
+          ..visit(on_day, rng.below(21) - 10 + [0, 0, 0, 25, -25][rng.below(5)], 0),
+          adjusted_between: rng.below(10) == 0,
+        }
+
+        added = state.add_calibration(edit tx, tool, standard, posted)
+        issued[added.id] = plain_forecast(state, tool, posted.date)
+        expect issued[added.id].made == added.assessment.forecast
+      }
+    }
+  }
+
+  PlainLab { state, issued }
+}
+
+fn PlainLab.has_lost_any(self, used: [Calibration]) -> Bool {
+  withdrawn = @state.withdrawals.all().values().map(it => it.calibration.id)
+  used.any(it => withdrawn.has(it.id) or not is_sound(@state, it))
+}
+
+fn PlainSpan.compared_with(self, expected: PlainForecast) -> Comparison? {
+  made = try expected.made
+  Comparison {
+    tool: @tool,
+    model: @end.model,
+    date: @end.visit.date,
+    up: shift.departed_points(made, @span, :up),
+    down: shift.departed_points(made, @span, :down),
+  }
+}
+
+fn check_comparisons(lab: PlainLab) {
+  state = lab.state
+  var expected = List<Comparison>()
+  for it in state.tools.all().keys().flat_map(tool => good_spans(state, tool, day(9999))) {
+    if it.end.standard != "blocks" { continue }
+    issued = lab.issued[it.start.id]
+    goes_by = if lab.has_lost_any(issued.used) {
+      plain_forecast(state, it.tool, it.start.visit.date)
+    } else {
+      issued
+    }
+
+    expected.push(it.compared_with(goes_by) else continue)
+  }
+
+  found = compare_all(state)
+  expect found.map(it => it.date).is_sorted()
+  expect found.sorted_by(it => it.tool) == expected.sorted_by(it => (it.tool[..], it.date))
+}
+
+fn compare_all(state: State) -> List<Comparison> { state.compare("blocks", day(0), day(9999)) }
+
+test "a forecast is made again just if it used what's now recalled or withdrawn" (seed: u64) {
+  check_comparisons(eventful_lab(seed, each(2, 6), 50))
+}
+
+test "and is made again from the latest fifty lenders, where there are more" {
+  check_comparisons(eventful_lab(1, 90, 400))
 }
