@@ -7,6 +7,7 @@ import ./interval { Intervals, Recommendation }
 import ./model { IntervalDays }
 import ./reading { arrived_in_tolerance }
 import ./shift { Departure }
+import ./sources { SpanId }
 
 pub data Assessment {
   span: Span?,
@@ -24,6 +25,16 @@ pub data Background {
   own_spans: List<Span>,
   others_spans: List<Span>,
   taint: Taint? = none,
+  own_ids: List<SpanId> = [],
+  others_ids: List<SpanId> = [],
+}
+
+// The spans that went into the forecast. `ended` is the id of the one that the visit ends.
+pub fn Background.used_by(self, made: Assessment, ended: SpanId) -> List<SpanId> {
+  expected = made.forecast else return []
+  var own = copy @own_ids
+  if made.span is not none and @taint is none { own.insert(0, ended) }
+  own[..expected.own_spans] + @others_ids[..expected.borrowed_tools]
 }
 
 pub fn assess(visit: Visit, known: Background) -> Assessment {

@@ -24,14 +24,13 @@ fn State.background(self, tool_id: Str, standard: Str, date: Date) -> Background
   }
 
   claim if @registered(tool_id) is some(tool) {
-    keys = @lenders(tool_id, tool.model, date)
-    result.others_spans.size == keys.size and every at, key in keys {
-      @calibrations.row(key)?.assessment.span == result.others_spans[at]
-    }
+    @are_ends_of(@lenders(tool_id, tool.model, date), result.others_spans)
   }
 
   tool = @tools.get(tool_id) else panic("the caller has found the tool")
   latest = @latest(tool_id)
+  own = @own_keys(tool_id, @calibrations.count_under(tool_id))
+  others = @lenders(tool_id, tool.model, date)
   Background {
     intervals: Intervals {
       current: @interval_of(tool_id) else panic("the tool was just found"),
@@ -41,12 +40,22 @@ fn State.background(self, tool_id: Str, standard: Str, date: Date) -> Background
     },
     last_visit: latest?.visit,
     last_forecast: latest?.assessment.forecast,
-    own_spans: @own_spans(tool_id),
-    others_spans: @lenders(tool_id, tool.model, date).map(key => {
-      @span_at(key) else panic("the index only has rows with a span")
-    }),
+    own_spans: @spans_at(own),
+    others_spans: @spans_at(others),
     taint: @taint_after(tool_id, @calibrations.count_under(tool_id), standard, date),
+    own_ids: @span_ids(own),
+    others_ids: @span_ids(others),
   }
+}
+
+fn State.spans_at(self, keys: [CalibrationKey]) -> List<Span> {
+  keys.map(key => @span_at(key) else panic("each was found by its span"))
+}
+
+fn State.span_ids(self, keys: [CalibrationKey]) -> List<SpanId> {
+  keys.map(
+    key => @calibrations.read(key, it => sources.span_id(it.id)) else panic("each was just found")
+  )
 }
 
 // This doesn't copy the rest of the calibration.
@@ -64,22 +73,30 @@ spec fn State.spans_through(self, tool_id: Str, number: Int) -> [Span] {
   if @has_recall_in_span(tool_id, number) { earlier } else { [span] + earlier }
 }
 
-fn State.own_spans(self, tool_id: Str) -> List<Span> {
-  claim result == @spans_through(tool_id, @saved_count(tool_id)).first_items(8)
+// The calibrations that end the first eight of those.
+fn State.own_keys(self, tool_id: Str, last: Size) -> List<CalibrationKey> {
+  claim @are_ends_of(result, @spans_through(tool_id, last).first_items(8))
 
-  var spans = List<Span>(), number = @calibrations.count_under(tool_id)
-  while number > 0 and spans.size < max_own_spans {
-    invariant spans + @spans_through(tool_id, number)
-      == @spans_through(tool_id, @saved_count(tool_id))
+  var keys = List<CalibrationKey>(), number: Int = last
+  while number > 0 and keys.size < max_own_spans {
+    invariant @are_ends_of(keys, @spans_through(tool_id, last).first_items(keys.size))
+    invariant @spans_through(tool_id, last).first_items(keys.size) + @spans_through(tool_id, number)
+      == @spans_through(tool_id, last)
 
-    if not @is_tainted(tool_id, number) and @span_at((tool_id, number)) is some(span) {
-      spans.push(span)
+    if @calibrations.read((tool_id, number), it => it.assessment.span is not none) == true
+        and not @is_tainted(tool_id, number) {
+      keys.push((tool_id, number))
     }
 
     number -= 1
   }
 
-  spans
+  keys
+}
+
+spec fn State.are_ends_of(self, keys: [CalibrationKey], spans: [Span]) -> Bool {
+  keys.size == spans.size
+    and every at, key in keys { @calibrations.row(key)?.assessment.span == spans[at] }
 }
 
 // The calibrations to borrow a span from: one for each of the model's other tools that were

@@ -85,14 +85,17 @@ pub fn State.add_calibration(
     and (not left_in_tolerance(last.readings) or @skips_visit(tool_id, last.date, posted.date))
   visit = Visit { ..posted, adjusted_between: posted.adjusted_between or is_unrecorded }
 
+  (id, known) = (tx.new_id(), @background(tool_id, standard, visit.date))
+  made = assessment.assess(visit, known)
   calibration = Calibration {
-    id: tx.new_id(),
+    id,
     model: tool.model,
     standard,
     technician: tx.user_id,
     posted_at: tx.now,
     visit,
-    assessment: assessment.assess(visit, @background(tool_id, standard, visit.date)),
+    used: known.used_by(made, sources.span_id(id)),
+    assessment: made,
   }
 
   @calibrations.insert((tool_id, count + 1), calibration)

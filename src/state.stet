@@ -16,6 +16,7 @@ import ./model { IntervalDays, Model, Name }
 import ./paging { Wanted }
 import ./reading { arrived_in_tolerance, left_in_tolerance }
 import ./shift { Comparison }
+import ./sources { SpanId }
 
 // A reference that the laboratory measures tools against.
 pub data Standard { name: Name }
@@ -58,6 +59,8 @@ pub data Calibration {
   posted_at: Moment,
   visit: Visit,
   assessment: Assessment,
+  // The spans that its forecast used. An earlier release didn't save these.
+  used: List<SpanId>? = none,
 }
 
 // A tool that left out of tolerance mustn't be used, so it has no date to be used until.

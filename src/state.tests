@@ -632,8 +632,7 @@ test "what a recalled standard read makes no difference to any tool's advice" (s
 
 // ## Comparing spans with forecasts
 
-// `used` has both ends of each span that went into it.
-data PlainForecast { made: forecast.Forecast?, used: List<Calibration> }
+data PlainForecast { made: forecast.Forecast?, used: List<PlainSpan> }
 
 fn unless_quick(spans: [PlainSpan], interval_days: Int) -> List<PlainSpan> {
   shows_wear = spans.any(it => it.span.points[0].drift.abs() > 10)
@@ -653,7 +652,7 @@ fn plain_forecast(state: State, tool: Str, date: Date) -> PlainForecast {
   )
   PlainForecast {
     made: forecast.forecast(own.map(it => it.span), others.map(it => it.span)),
-    used: (own + others).flat_map(it => [it.start, it.end]),
+    used: own + others,
   }
 }
 
@@ -697,6 +696,7 @@ fn eventful_lab(seed: u64, tool_count: Int, steps: Int) -> PlainLab {
         added = state.add_calibration(edit tx, tool, standard, posted)
         issued[added.id] = plain_forecast(state, tool, posted.date)
         expect issued[added.id].made == added.assessment.forecast
+        expect added.used == issued[added.id].used.map(it => sources.span_id(it.end.id))
       }
     }
   }
@@ -704,9 +704,11 @@ fn eventful_lab(seed: u64, tool_count: Int, steps: Int) -> PlainLab {
   PlainLab { state, issued }
 }
 
-fn PlainLab.has_lost_any(self, used: [Calibration]) -> Bool {
+fn PlainLab.has_lost_any(self, used: [PlainSpan]) -> Bool {
   withdrawn = @state.withdrawals.all().values().map(it => it.calibration.id)
-  used.any(it => withdrawn.has(it.id) or not is_sound(@state, it))
+  used
+    .flat_map(it => [it.start, it.end])
+    .any(it => withdrawn.has(it.id) or not is_sound(@state, it))
 }
 
 fn PlainSpan.compared_with(self, expected: PlainForecast) -> Comparison? {
