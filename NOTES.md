@@ -35,6 +35,7 @@
 15. A recall is never removed, and never changed except by being lifted, once.
 16. An extension changes no certificate, issued or still to come.
 17. Only a manager grants an extension, under their own name.
+18. No shift report goes by a forecast that used a recalled or withdrawn calibration.
 
 ## Other rules
 **Accounts and registering**
@@ -93,7 +94,7 @@
 - So a lift doesn't take back an interval that was given while an earlier failure was recalled. The
   tool keeps it without having earned it, and its next calibration starts from there.
 - A standard's list of calibrations shows a tainted span's `departure` as measured, like drift, even
-  if it was posted during the recall. Only `/shifts` leaves it out.
+  if it was posted during the recall. Only `/shifts` leaves it out, or makes a forecast again.
 
 **Forecasts**
 - Tainted spans, own or borrowed, are passed over like those of unknown drift, so older ones take
@@ -159,6 +160,16 @@
 - A tool *departs* up or down if, at any point, its drift is outside the forecast from its last
   calibration by more than the two readings' uncertainty. With no such forecast, it isn't compared.
 - Nor is a span that's tainted now, whenever it was posted.
+- If that forecast used a span, own or borrowed, that's now tainted or withdrawn, `/shifts` makes it
+  again from the spans that are untainted now and had ended by its date, whenever they were posted.
+  The rule on quick rechecks then goes by the interval of the tool's latest earlier calibration that's
+  sound now. If that gives no forecast, the tool isn't compared.
+- A span that was set aside or passed over wasn't used. Every other forecast stays as
+  it was issued, and a calibration that had none doesn't gain one.
+- An earlier release didn't save which spans a forecast used. So one of those is taken to have used
+  any span of its tool, if it used some of its own, or of its model, if it borrowed. That leaves out a
+  span that's dated after it, or that by the saved times was posted after it, or was already withdrawn
+  or recalled. One recall's spans are taken together, from their earliest date and posting.
 - A shift is up to 90 days, beginning and ending with a departure, in which at least 5 tools measured
   against one standard departed the same way, and they're at least two thirds of those compared.
   Overlapping shifts are joined, so the period may be wider than the fault, and its share lower.

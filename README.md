@@ -99,7 +99,9 @@ the lift it has its 234 days and its due date again.
 - **Later calibrations** pass over tainted spans, own or borrowed, and use older ones. A tainted
   span earns no growth, and a recalled failure doesn't hold an interval back. A failure that ends a
   tainted span has the basis `recalled`, and is dated from the latest sound calibration.
-- **Shift reports** leave out tainted spans, so the fault and its opposite echo both go.
+- **Shift reports** leave out tainted spans, so the fault and its opposite echo both go. If a forecast
+  used a calibration that's now recalled or withdrawn, even a lender's, they go by the one that the
+  untainted spans up to its date give, if any. A standard's list keeps each `departure` as issued.
 - **A lift** undoes all of that, except that certificates issued meanwhile stay as they are. Their
   wrong periods are revised in the same way.
 
@@ -166,6 +168,8 @@ And eight quick rechecks in a row push a tool's longer spans out of its forecast
 - **No comparison without an earlier forecast.** A tool only counts if its last calibration had one.
   So a faulty standard goes unnoticed while a model's first tools are having their second
   calibrations, or after a quick recheck that left a tool with no forecast.
+- **Forecasts from earlier releases** don't say which spans they used. Each is made again if a
+  calibration that it could have used is recalled or withdrawn, going by dates and the server's clock.
 
 ## What's proved
 

@@ -237,13 +237,16 @@ pub fn State.uses_page<T: Owned>(
   rows.page(wanted.cursor, wanted.limit, ((tool, _), calibration) => view(tool, calibration))
 }
 
-// Those of them that could be compared with a forecast, and whose spans aren't tainted.
+pub fn State.spoiled_spans(self, _: Staff<Text>) -> Spoiled { @find_spoiled() }
+
+// A standard's calibrations that can be compared with a forecast, and whose spans aren't tainted.
 pub fn State.comparisons(
   self,
   _: Staff<Text>,
   standard: Str,
   from: Date,
   through: Date,
+  spoiled: Spoiled,
 ) -> List<Comparison> {
-  @compare(standard, from, through)
+  @compare(standard, from, through, spoiled)
 }

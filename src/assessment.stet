@@ -81,10 +81,7 @@ pub fn assess(visit: Visit, known: Background) -> Assessment {
   trusted = if known.taint is none { span } else { none }
   var own = copy known.own_spans
   if trusted is some(latest) { own.insert(0, latest) }
-  expected = forecast.forecast(
-    usable(own.first_items(max_own_spans), known.intervals.current),
-    usable(known.others_spans, known.intervals.current),
-  )
+  expected = forecast_from(own, known.others_spans, known.intervals.current)
 
   departure: Departure? = if known.last_forecast is some(last) and span is some(seen) {
     shift.departure(last, seen)
@@ -99,6 +96,14 @@ pub fn assess(visit: Visit, known: Background) -> Assessment {
     wrong_period: failure.wrong_period(known.last_visit, visit, known.taint),
     departure,
   }
+}
+
+// `own` has the latest first, and `interval_days` is what the tool arrived with.
+pub fn forecast_from(own: [Span], others: [Span], interval_days: IntervalDays) -> Forecast? {
+  forecast.forecast(
+    usable(own.first_items(max_own_spans), interval_days),
+    usable(others, interval_days),
+  )
 }
 
 // Returns all of the spans or none. A few days without wear say little about a whole interval, and

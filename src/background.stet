@@ -25,6 +25,7 @@ fn State.background(self, tool_id: Str, standard: Str, date: Date) -> Background
 
   claim if @registered(tool_id) is some(tool) {
     @are_ends_of(@lenders(tool_id, tool.model, date), result.others_spans)
+      and result.others_spans.size <= 50
   }
 
   tool = @tools.get(tool_id) else panic("the caller has found the tool")
@@ -101,24 +102,35 @@ spec fn State.are_ends_of(self, keys: [CalibrationKey], spans: [Span]) -> Bool {
 
 // The calibrations to borrow a span from: one for each of the model's other tools that were
 // calibrated most recently, up to `date`, passing over tainted spans. Taking only one keeps a tool
-// that's checked often from speaking for the whole model.
-fn State.lenders(self, tool_id: Str, model_id: Str, date: Date) -> List<CalibrationKey> {
+// that's checked often from speaking for the whole model. `after` leaves out that date and those
+// before.
+fn State.lenders(
+  self,
+  borrower: Text?,
+  model_id: Str,
+  date: Date,
+  after: Date? = none,
+  most: Size = max_borrowed_tools,
+) -> List<CalibrationKey> {
   // That they're the latest, and that none is passed over, is only tested.
-  claim result.size <= 50 and are_of_different_tools(result)
-  claim every key in result { key.0 != tool_id and @can_lend(key, model_id, date) }
+  claim result.size <= most and are_of_different_tools(result)
+  claim every key in result { key.0 != borrower and @can_lend(key, model_id, date) }
 
   var keys = List<CalibrationKey>(), seen = Set<Text>()
-  seen.add(tool_id)
+  if borrower is some(id) { seen.add(id) }
+  first_day = if after is some(it) { Int(it.day_number()) + 1 } else { Int.min_value() }
   for row in @calibrations
       .all_by(it => it.with_span)
       .under(model_id)
+      .from((model_id, first_day))
       .through((model_id, Int(date.day_number())))
       .reversed() {
-    invariant seen.has(tool_id) and are_of_different_tools(keys)
-    invariant every it in keys { seen.has(it.0) and it.0 != tool_id }
+    invariant if borrower is some(id) { seen.has(id) }
+    invariant are_of_different_tools(keys)
+    invariant every it in keys { seen.has(it.0) and it.0 != borrower }
     invariant every it in keys { @can_lend(it, model_id, date) }
 
-    if keys.size == max_borrowed_tools { break }
+    if keys.size == most { break }
     key = row.key()
     if seen.has(key.0) or @is_tainted(key.0, key.1) { continue }
     seen.add(key.0)

@@ -33,8 +33,10 @@ data Shifts is Json { items: List<ShiftView> }
 fn list_shifts(caller: Staff<Text>, request: Request, dates: Dates) -> Shifts {
   database.read(request, state => {
     var items = List<ShiftView>()
+    spoiled = state.spoiled_spans(caller)
     for (id, standard) in state.all_standards(caller) {
-      for found in shift.find_shifts(state.comparisons(caller, id, dates.from, dates.through)) {
+      comparisons = state.comparisons(caller, id, dates.from, dates.through, spoiled)
+      for found in shift.find_shifts(comparisons) {
         Shift { direction, from, through, tools_shifted, tools_compared } = found
         items.push(ShiftView {
           standard: id,

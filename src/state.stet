@@ -10,13 +10,13 @@ import server/store
 import ./assessment { Assessment, Background }
 import ./drift { Span, Visit }
 import ./failure { Taint, WrongPeriod }
-import ./forecast { max_borrowed_tools, max_own_spans }
+import ./forecast { Forecast, max_borrowed_tools, max_own_spans }
 import ./interval { Intervals }
 import ./model { IntervalDays, Model, Name }
 import ./paging { Wanted }
 import ./reading { arrived_in_tolerance, left_in_tolerance }
 import ./shift { Comparison }
-import ./sources { SpanId }
+import ./sources { Offer, SpanId, Spoiled }
 
 // A reference that the laboratory measures tools against.
 pub data Standard { name: Name }
@@ -366,8 +366,15 @@ fn State.latest(self, tool_id: Str) -> Calibration? {
 fn State.interval_of(self, tool_id: Str) -> IntervalDays? {
   claim result == @interval_from(tool_id, @latest_sound(tool_id))
 
-  @calibrations.read((tool_id, @latest_sound(tool_id)), it => it.assessment.interval.days)
-    else @tools.get(tool_id)?.first_interval_days
+  @interval_through(tool_id, @calibrations.count_under(tool_id))
+}
+
+// The same, going only by the calibrations up to number `last`.
+fn State.interval_through(self, tool_id: Str, last: Size) -> IntervalDays? {
+  @calibrations.read(
+    (tool_id, @latest_sound_through(tool_id, last)),
+    it => it.assessment.interval.days,
+  ) else @tools.get(tool_id)?.first_interval_days
 }
 
 // The interval from the latest sound calibration that arrived out of tolerance, or none if none

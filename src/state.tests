@@ -670,7 +670,7 @@ fn eventful_lab(seed: u64, tool_count: Int, steps: Int) -> PlainLab {
   }
 
   for step in 0..steps {
-    var tx = saved_state.fake_tx("tess", Moment.from_ms(step + 1), Role.manager.rank)
+    var tx = tx_at(step + 1)
     (tool, standard) = ("{rng.below(tool_count)}", ["blocks", "blocks", "ring"][rng.below(3)])
     last = state.latest(tool)
     last_day = time.days_between(day(0), last?.visit.date else day(0))
@@ -742,7 +742,9 @@ fn check_comparisons(lab: PlainLab) {
   expect found.sorted_by(it => it.tool) == expected.sorted_by(it => (it.tool[..], it.date))
 }
 
-fn compare_all(state: State) -> List<Comparison> { state.compare("blocks", day(0), day(9999)) }
+fn compare_all(state: State) -> List<Comparison> {
+  state.compare("blocks", day(0), day(9999), state.find_spoiled())
+}
 
 test "a forecast is made again just if it used what's now recalled or withdrawn" (seed: u64) {
   check_comparisons(eventful_lab(seed, each(2, 6), 50))
@@ -750,4 +752,75 @@ test "a forecast is made again just if it used what's now recalled or withdrawn"
 
 test "and is made again from the latest fifty lenders, where there are more" {
   check_comparisons(eventful_lab(1, 90, 400))
+}
+
+// As an earlier release saved it.
+fn without_sources(take state: State) -> State {
+  for key in state.calibrations.all().keys() {
+    _ = state.calibrations.update(key, it => { it.used = none })
+  }
+
+  state
+}
+
+test "so is one that an earlier release saved, without what it used" (seed: u64) {
+  lab = eventful_lab(seed, each(2, 6), 50)
+  found = compare_all(without_sources(copy lab.state))
+  for it in lab.state.tools.all().keys().flat_map(tool => good_spans(lab.state, tool, day(9999))) {
+    if it.end.standard != "blocks" { continue }
+    issued = lab.issued[it.start.id]
+    got = found.filter(one => one.tool == it.tool and one.date == it.end.visit.date).first()
+    expect got == it.compared_with(plain_forecast(lab.state, it.tool, it.start.visit.date))
+      or (got == it.compared_with(issued) and not lab.has_lost_any(issued.used))
+  }
+}
+
+fn tx_at(ms: Int) -> Tx {
+  saved_state.fake_tx("tess", Moment.from_ms(ms), Role.manager.rank)
+}
+
+fn post_at(
+  edit state: State,
+  ms: Int,
+  tool: Str,
+  on_day: Int,
+  as_found: reading.Deviation,
+  standard: Str = "blocks",
+) -> Text {
+  var tx = tx_at(ms)
+  state.add_calibration(edit tx, tool, standard, visit(on_day, as_found, 0)).id
+}
+
+test "but not for a span of another model or a later date, or that wasn't on offer at the time" {
+  // The forecast is dated day 100, and is made at 50 ms.
+  (model_id, on_day, posted_at, spoiled_at, is_remade) = each(
+    ("gauge", 100, 40, 60, true),
+    ("gauge", 100, 40, 50, true),
+    ("twin", 100, 40, 60, false),
+    ("gauge", 101, 40, 60, false),
+    ("gauge", 100, 51, 60, false),
+    ("gauge", 100, 40, 49, false),
+  )
+
+  var state = sample_state()
+  state.add_model("twin", Model { ..gauge, name: "Twin" })
+  state.add_standard("ring", Standard { name: "Ring" })
+  for id in ["borrower", "late"] { state.add_tool(id, "acme", "gauge", id, none) }
+  _ = post_at(edit state, 1, "tool", 100, 70)
+  _ = post_at(edit state, 50, "borrower", 100, 0)
+  _ = post_at(edit state, 70, "borrower", 200, 0)
+
+  // A forecast that's made again borrows this steady tool's span too, and then expects no wear.
+  for it in [0, 100] { _ = post_at(edit state, 80 + it, "late", it, 0) }
+
+  state.add_tool("spoiled", "acme", model_id, "spoiled", none)
+  _ = post_at(edit state, 2, "spoiled", 0, 0)
+  id = post_at(edit state, posted_at, "spoiled", on_day, 0, "ring")
+  if each(true, false) {
+    _ = state.withdraw(tx_at(spoiled_at), "spoiled", id, "a mistake", false)
+  } else {
+    _ = state.add_recall(tx_at(spoiled_at), "recall", "ring", day(0), day(999), "dropped")
+  }
+
+  expect compare_all(without_sources(state)).map(it => it.down.is_empty()) == [is_remade]
 }
