@@ -20,7 +20,7 @@ fn State.background(self, tool_id: Str, standard: Str, date: Date) -> Background
     == (@saved(tool_id, count) is not none
       and (@has_recall_at(tool_id, count) or @has_recall_of(standard, date)))
   claim if result.taint is some(it) {
-    it.last_sound == @saved(tool_id, @latest_sound(tool_id))?.visit.date
+    it.last_sound == @saved(tool_id, @latest_sound(tool_id, count))?.visit.date
   }
 
   claim if @registered(tool_id) is some(tool) {
@@ -118,11 +118,9 @@ fn State.lenders(
 
   var keys = List<CalibrationKey>(), seen = Set<Text>()
   if borrower is some(id) { seen.add(id) }
-  first_day = if after is some(it) { Int(it.day_number()) + 1 } else { Int.min_value() }
   for row in @calibrations
       .all_by(it => it.with_span)
       .under(model_id)
-      .from((model_id, first_day))
       .through((model_id, Int(date.day_number())))
       .reversed() {
     invariant if borrower is some(id) { seen.has(id) }
@@ -131,6 +129,7 @@ fn State.lenders(
     invariant every it in keys { @can_lend(it, model_id, date) }
 
     if keys.size == most { break }
+    if after is some(last) and row.read(it => it.visit.date <= last) { break }
     key = row.key()
     if seen.has(key.0) or @is_tainted(key.0, key.1) { continue }
     seen.add(key.0)

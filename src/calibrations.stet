@@ -108,7 +108,8 @@ fn list(caller: SignedIn<Text>, request: Request, id: Str, wanted: Wanted) -> Li
 fn certificates(state: State, tool: VisibleTool, wanted: Wanted) -> Listing<Certificate> {
   claim every item in result.items {
     any number: Size {
-      state.saved(tool.id, number) is some(saved)
+      number >= 1
+        and state.saved(tool.id, number) is some(saved)
         and item.shows(state.model_of(tool), saved)
         and item.recalled == state.has_recall_of(saved.standard, saved.visit.date)
         and item.revised_wrong_period == state.revised_wrong_period(tool, number)

@@ -97,19 +97,10 @@ fn State.is_recalled_on(self, standard: Str, date: Date) -> Bool {
   false
 }
 
-// Returns the number of the tool's latest sound calibration, or 0 if it has none.
-fn State.latest_sound(self, tool_id: Str) -> Int {
-  claim @is_latest_sound(tool_id, result)
-
-  @latest_sound_through(tool_id, @calibrations.count_under(tool_id))
-}
-
-// The same, among those up to number `last`.
-fn State.latest_sound_through(self, tool_id: Str, last: Size) -> Int {
-  claim 0 <= result <= last and (result == 0 or not @has_recall_at(tool_id, result))
-  claim every later: Int {
-    if result < later <= last { @has_recall_at(tool_id, later) }
-  }
+// Returns the number of the tool's latest sound calibration up to number `last`, or 0 if it has
+// none.
+fn State.latest_sound(self, tool_id: Str, last: Size) -> Int {
+  claim @is_latest_sound(tool_id, last, result)
 
   var number: Int = last
   while number > 0 and @is_recalled_at(tool_id, number) { number -= 1 }
@@ -117,7 +108,7 @@ fn State.latest_sound_through(self, tool_id: Str, last: Size) -> Int {
 }
 
 fn State.last_sound_date(self, tool_id: Str, last: Size) -> Date? {
-  @calibrations.read((tool_id, @latest_sound_through(tool_id, last)), it => it.visit.date)
+  @calibrations.read((tool_id, @latest_sound(tool_id, last)), it => it.visit.date)
 }
 
 // The taint of the span from the calibration with this number to one with this standard and date.
@@ -126,7 +117,7 @@ fn State.taint_after(self, tool_id: Str, number: Size, standard: Str, date: Date
     == (@saved(tool_id, number) is not none
       and (@has_recall_at(tool_id, number) or @has_recall_of(standard, date)))
   claim if result is some(it) {
-    it.last_sound == @saved(tool_id, @latest_sound_through(tool_id, number))?.visit.date
+    it.last_sound == @saved(tool_id, @latest_sound(tool_id, number))?.visit.date
   }
 
   starts_recalled = try @calibrations.read((tool_id, number), it => @is_recalled(it))

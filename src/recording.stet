@@ -17,9 +17,12 @@ pub fn State.add_calibration(
   // What's saved is what was posted, and what's returned.
   claim identical(self, State { ..old self, calibrations: @calibrations })
   claim if succeeds {
-    @saved(tool_id, count_before + 1) == result
+    old @saved(tool_id, count_before + 1) is none
+      and @saved(tool_id, count_before + 1) == result
       and @calibrations.differs_only_at(old @calibrations, (tool_id, count_before + 1))
       and result.standard == standard
+      and result.technician == tx.user_id
+      and @registered(tool_id)?.model == result.model
       and result.visit.date == posted.date
       and result.visit.readings == posted.readings
   }

@@ -3,7 +3,9 @@
 part of state
 
 // Returns none if it's the same as the issued one, or the tool didn't fail.
-pub fn State.revised_wrong_period(self, visible: VisibleTool, number: Int) -> WrongPeriod? {
+pub fn State.revised_wrong_period(self, visible: VisibleTool, number: Size) -> WrongPeriod? {
+  require number >= 1
+
   claim @saved(visible.id, number) is some(it)
     and result == it.revised(
       @saved(visible.id, number - 1)?.visit,
@@ -15,20 +17,22 @@ pub fn State.revised_wrong_period(self, visible: VisibleTool, number: Int) -> Wr
   claim if @saved(visible.id, number) is some(it)
       and not arrived_in_tolerance(it.visit.readings)
       and @is_valid() {
-    (result else it.assessment.wrong_period) is some(period)
-      and period.possibly_from
-        == @saved(visible.id, @latest_sound_through(visible.id, number - 1))?.visit.date
+    (result else it.assessment.wrong_period) is some(period) and every sound: Int {
+      if @is_latest_sound(visible.id, number - 1, sound) {
+        period.possibly_from == @saved(visible.id, sound)?.visit.date
+      }
+    }
   }
 
-  @calibrations.read((visible.id, number), it => @revised_after(visible.id, number - 1, it))
-    else panic("the caller has found the calibration")
+  calibration = @calibrations.get((visible.id, number)) else panic("the caller has found it")
+  @revised_after(visible.id, number - 1, calibration)
 }
 
 // The same for a calibration that followed the one with this number.
-fn State.revised_after(self, tool_id: Str, number: Int, calibration: Calibration) -> WrongPeriod? {
+fn State.revised_after(self, tool_id: Str, number: Size, calibration: Calibration) -> WrongPeriod? {
   if arrived_in_tolerance(calibration.visit.readings) { return none }
   calibration.revised(
-    @calibrations.read((tool_id, number), it => copy it.visit),
+    @calibrations.get((tool_id, number))?.visit,
     @taint_after(tool_id, number, calibration.standard, calibration.visit.date),
   )
 }

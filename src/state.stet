@@ -364,17 +364,18 @@ fn State.latest(self, tool_id: Str) -> Calibration? {
 
 // The interval that's in force, or none if there's no such tool.
 fn State.interval_of(self, tool_id: Str) -> IntervalDays? {
-  claim result == @interval_from(tool_id, @latest_sound(tool_id))
+  claim result == @interval_from(tool_id, @latest_sound(tool_id, @saved_count(tool_id)))
+  claim if result is some(days) { @has_interval(tool_id, days) }
 
   @interval_through(tool_id, @calibrations.count_under(tool_id))
 }
 
 // The same, going only by the calibrations up to number `last`.
 fn State.interval_through(self, tool_id: Str, last: Size) -> IntervalDays? {
-  @calibrations.read(
-    (tool_id, @latest_sound_through(tool_id, last)),
-    it => it.assessment.interval.days,
-  ) else @tools.get(tool_id)?.first_interval_days
+  claim result == @interval_from(tool_id, @latest_sound(tool_id, last))
+
+  @calibrations.read((tool_id, @latest_sound(tool_id, last)), it => it.assessment.interval.days)
+    else @tools.get(tool_id)?.first_interval_days
 }
 
 // The interval from the latest sound calibration that arrived out of tolerance, or none if none

@@ -80,12 +80,13 @@ spec fn State.has_recall_in_span(self, tool_id: Str, number: Int) -> Bool {
   number > 1 and (@has_recall_at(tool_id, number - 1) or @has_recall_at(tool_id, number))
 }
 
-// Whether this is the number of the tool's latest sound calibration, or is 0 and it has none.
-spec fn State.is_latest_sound(self, tool_id: Str, number: Int) -> Bool {
-  0 <= number <= @saved_count(tool_id)
+// Whether this is the number of the tool's latest sound calibration up to number `last`, or is 0
+// and it has none.
+spec fn State.is_latest_sound(self, tool_id: Str, last: Int, number: Int) -> Bool {
+  0 <= number <= last
     and (number == 0 or not @has_recall_at(tool_id, number))
     and every later: Int {
-      if number < later <= @saved_count(tool_id) { @has_recall_at(tool_id, later) }
+      if number < later <= last { @has_recall_at(tool_id, later) }
     }
 }
 
@@ -97,7 +98,8 @@ spec fn State.interval_from(self, tool_id: Str, number: Int) -> IntervalDays? {
 // Whether this is the interval that's in force.
 pub spec fn State.has_interval(self, tool_id: Str, days: Int) -> Bool {
   any number: Int {
-    @is_latest_sound(tool_id, number) and @interval_from(tool_id, number) == days
+    @is_latest_sound(tool_id, @saved_count(tool_id), number)
+      and @interval_from(tool_id, number) == days
   }
 }
 
@@ -247,12 +249,35 @@ pub proof fn agrees_on_extension(one: State, other: State, customer: Str, id: St
       one.is_latest_failure(id, number) == other.is_latest_failure(id, number)
     }
 
+    prove every number: Int {
+      one.interval_once_fit(id, number) == other.interval_once_fit(id, number)
+    } by {
+      agrees_on_interval_once_fit(one, other, customer, id, number)
+    }
+
     prove every days: Int {
       one.may_be_extended_to(id, days) == other.may_be_extended_to(id, days)
     }
 
     prove one.has_unfit_withdrawal(id) == other.has_unfit_withdrawal(id)
     prove one.is_tool_recalled(id) == other.is_tool_recalled(id)
+  }
+}
+
+proof fn agrees_on_interval_once_fit(
+  one: State,
+  other: State,
+  customer: Str,
+  id: Str,
+  number: Int,
+) {
+  require one.agrees_for(other, customer) and one.registered(id)?.customer == customer
+  decreases one.saved_count(id) - number
+
+  claim one.interval_once_fit(id, number) == other.interval_once_fit(id, number)
+
+  if 1 <= number <= one.saved_count(id) {
+    agrees_on_interval_once_fit(one, other, customer, id, number + 1)
   }
 }
 
@@ -422,9 +447,9 @@ proof fn adding_moves_latest_sound(before: State, after: State, tool_id: Str, ne
   require after.calibrations.differs_only_at(before.calibrations, (tool_id, count + 1))
   require after.saved(tool_id, count + 1) == new
 
-  claim after.latest_sound(tool_id)
+  claim after.latest_sound(tool_id, count + 1)
     == if after.has_recall_of(new.standard, new.visit.date) {
-      before.latest_sound(tool_id)
+      before.latest_sound(tool_id, count)
     } else {
       count + 1
     }
