@@ -242,10 +242,6 @@ pub proof fn agrees_on_extension(one: State, other: State, customer: Str, id: St
     }
 
     prove every number: Int {
-      one.has_failure_at(id, number) == other.has_failure_at(id, number)
-    }
-
-    prove every number: Int {
       one.is_latest_failure(id, number) == other.is_latest_failure(id, number)
     }
 
