@@ -2220,6 +2220,22 @@ test "a lender's withdrawn or recalled readings make no shift among its borrower
   })
 }
 
+test "nor if they're withdrawn just as the borrowers are posted" with scenarios {
+  with_server(() => {
+    Bench { a, tool, .. } = open_bench()
+    _ = a.calibrate_gauge(tool, "2023-01-01", 0, 0)
+    mistake = a.calibrate_gauge(tool, "2024-01-01", 60, 0)
+    paths = a.add_five_tools()
+    statuses = simulate(only: [], () => tasks.map_index(6, i => {
+      if i == 5 { return a.withdraw(tool, mistake).status() }
+      a.calibrate_gauge(paths[i], "2024-02-01", 0, 0).status()
+    }))
+
+    a.calibrate_all(paths, "2025-02-01", 0)
+    expect statuses.all(it => it == 201) and a.shifts().is_empty()
+  })
+}
+
 // Returns the laboratory with a new model, which has five test points.
 fn Lab.with_five_points(self, name: Str) -> Lab {
   body = json.object()

@@ -752,6 +752,17 @@ test "a forecast is made again just if it used what's now recalled or withdrawn"
 
 test "and is made again from the latest fifty lenders, where there are more" {
   check_comparisons(eventful_lab(1, 90, 400))
+
+  // One lender more or less seldom changes a departure, so compare the forecasts themselves.
+  state = busy_state(1, 100)
+  var most_borrowed = 0
+  for ((tool, number), it) in state.calibrations.all().to_list() {
+    made = state.forecast_afresh(tool, number, state.pool_on(it.model, it.visit.date, Pool {}))
+    expect made == plain_forecast(state, tool, it.visit.date).made
+    most_borrowed = max(most_borrowed, made?.borrowed_tools else 0)
+  }
+
+  expect most_borrowed == 50
 }
 
 // As an earlier release saved it.

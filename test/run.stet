@@ -25,6 +25,9 @@ data Calibration is Json {
 }
 
 data Listing is Json { items: List<Made> }
+data WrongPeriod is Json { possibly_from: Date }
+data Certificate is Json { revised_wrong_period: WrongPeriod? }
+data Certificates is Json { items: List<Certificate> }
 data Entry is Json { total_drift: Int, recalled: Bool }
 data PointHistory is Json { visits: List<Entry> }
 data Shown is Json { interval_days: Int }
@@ -87,6 +90,23 @@ fn extend_longest(api: web.Client, tool: Str) {
   extension = json.object().put("days", 60).put("reason", "x".repeat(1000)).finish()
   if api.post_json<Shown>("/tools/{tool}/extension", extension).interval_days != 36_560 {
     panic("the longest interval isn't extended")
+  }
+}
+
+// The tool fails a whole history of checks, and all but the first are then recalled. So each
+// certificate has to look back to that one.
+fn revise_longest(api: web.Client, tool: Str) {
+  standard = api.post_json<Made>("/standards", `{"name":"Pins"}`).id
+  for day in 0..most_calibrations {
+    var failed = calibration(standard, day)
+    for edit it in failed.readings { it.uncertainty = 1 }
+    _ = api.post_json<Made>("/tools/{tool}/calibrations", json.encode(failed))
+  }
+
+  recall_from(api, standard, 1)
+  latest = api.get_json<Certificates>("/tools/{tool}/calibrations?limit=200").items[0]
+  if latest.revised_wrong_period?.possibly_from != calibration(standard, 0).date {
+    panic("the wrong period isn't revised")
   }
 }
 
@@ -153,6 +173,8 @@ fn main() {
   if api.send("/tools/{tool}/calibrations", request).status() != 409 {
     panic("a full history took another calibration")
   }
+
+  revise_longest(api, add_tool(api, "cogs"))
 
   // On Windows, :term is a kill.
   stopped = exec.stop(server, :term, 10s)
