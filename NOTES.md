@@ -1,13 +1,5 @@
 # Notes
 
-## Open questions
-- **May a manager extend a tool that has failed?** The ticket on extensions doesn't mention one, but
-  an extension lengthens the interval, which SPEC.md and rule 3 forbid. So it's refused with
-  `not_extendable` until the tool has earned a longer interval, as "Extensions" below says.
-- **Once it has earned one, should an extension still be held to one and a half times its span?** A
-  calibration's interval is. An extension isn't, since rule 3 only lasts until then, and the tool
-  could otherwise seldom be extended again.
-
 ## Rules that must always hold
 1. An adjustment is never counted as drift.
 2. A reading passes only if its error plus its uncertainty fits within tolerance, compared in whole
@@ -54,8 +46,8 @@
 - A calibration has one reading for each point. Its uncertainty applies both as found and as left.
 - A doubtful reading, whose error is inside the tolerance while error plus uncertainty isn't, is out
   of tolerance.
-- A tool's calibrations are posted in order of date, at most one a day and 1,000 in all. The date may
-  be as late as tomorrow in UTC, and as early as the year 0.
+- A tool's calibrations are posted in order of date, at most one a day and 1,000 in all. The date
+  may be as late as tomorrow in UTC, and as early as the year 0.
 - A *span* is the time between two of a tool's calibrations. `adjusted_between` says that the tool
   was or may have been adjusted elsewhere, and that span's drift is then unknown.
 - A span that begins with a calibration that left the tool out of tolerance counts as
@@ -103,12 +95,14 @@
   range around it is twice the spans' mean distance from that rate, or what their uncertainty leaves
   open if that's more.
 - A tool with fewer than 3 spans borrows the latest span, up to its own date, from each of up to 50
-  other tools of its model. They weigh as much as the spans that it lacks, and one span each at most.
+  other tools of its model. They weigh as much as the spans that it lacks, and one span each at
+  most.
 - Those tools may be other customers'. A certificate shows their number and the resulting rates, but
   not which they are. One lender is enough, so a new tool's forecast can show that one tool's rate.
 - Spans that README.md's rule on quick rechecks sets aside aren't replaced by older ones, or by
   other lenders'. A tool whose own are set aside borrows as if it had none.
-- The range is widened to include the tool's own rate, and the wear that its latest span certainly had.
+- The range is widened to include the tool's own rate, and the wear that its latest span certainly
+  had.
 
 **Intervals**
 - An interval is fixed when its calibration is posted. Other tools' later results don't change it.
@@ -137,7 +131,8 @@
   A longer one needs an untainted span since that failure, of known drift. One and a half times
   that span has to cover the extended interval, or else the interval that was given at its end, if
   that was longer than the failure's. So a calibration that arrived out of tolerance is never
-  extended, and a quick recheck doesn't get round that.
+  extended, and a quick recheck doesn't get round that. Once it has earned even a day more, it can
+  have the whole 60.
 - That goes by what's recalled now. So an extension lapses if a lift makes a failure count again,
   or a recall taints the span that earned it.
 - A tool with no due date gets `not_extendable`, even if its calibration has an extension. Otherwise
@@ -152,27 +147,30 @@
 - Before any of that, a failure that ends a tainted span has the basis `recalled`, and both are the
   latest sound calibration before it, or null. A tool's first calibration ends no span.
 - `revised_wrong_period` is what these rules give under the recalls in force now, or null if that's
-  what was issued. A withdrawn certificate goes by the calibrations that it followed, even if they've
-  been withdrawn since. Which of those it followed is told from the times of the withdrawals.
+  what was issued. A withdrawn certificate goes by the calibrations that it followed, even if
+  they've been withdrawn since. Which of those it followed is told from the times of the
+  withdrawals.
 
 **Shifts**
 - A shift is only reported to the laboratory, and by itself changes no result.
 - A tool *departs* up or down if, at any point, its drift is outside the forecast from its last
   calibration by more than the two readings' uncertainty. With no such forecast, it isn't compared.
 - Nor is a span that's tainted now, whenever it was posted.
-- If that forecast used a span, own or borrowed, that's now tainted or withdrawn, `/shifts` makes it
+- If the forecast used a span, own or borrowed, that's now tainted or withdrawn, `/shifts` makes it
   again from the spans that are untainted now and had ended by its date, whenever they were posted.
-  The rule on quick rechecks then goes by the interval of the tool's latest earlier calibration that's
-  sound now. If that gives no forecast, the tool isn't compared.
-- A span that was set aside or passed over wasn't used. Every other forecast stays as
-  it was issued, and a calibration that had none doesn't gain one.
+  The rule on quick rechecks then goes by the interval of the tool's latest earlier calibration
+  that's sound now. If that gives no forecast, the tool isn't compared.
+- Any other forecast stays as it was issued, and a calibration that had none doesn't gain one. A
+  span that was set aside or passed over wasn't used.
 - An earlier release didn't save which spans a forecast used. So one of those is taken to have used
-  any span of its tool, if it used some of its own, or of its model, if it borrowed. That leaves out a
-  span that's dated after it, or that by the saved times was posted after it, or was already withdrawn
-  or recalled. One recall's spans are taken together, from their earliest date and posting.
-- A shift is up to 90 days, beginning and ending with a departure, in which at least 5 tools measured
-  against one standard departed the same way, and they're at least two thirds of those compared.
-  Overlapping shifts are joined, so the period may be wider than the fault, and its share lower.
+  any span of its tool, if it used some of its own, or of its model, if it borrowed. That leaves out
+  a span that's dated after it, or that by the saved times was posted after it, or was already
+  withdrawn or recalled. One recall's spans are taken together, from their earliest date and
+  posting.
+- A shift is up to 90 days, beginning and ending with a departure, in which at least 5 tools
+  measured against one standard departed the same way, and they're at least two thirds of those
+  compared. Overlapping shifts are joined, so the period may be wider than the fault, and its share
+  lower.
 - Of one model's tools, only those that departed at the same test point count, taking the point that
   has the most. Different models' counts are added.
 - Tools that were measured against a faulty standard can show as an opposite shift when they're next

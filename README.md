@@ -99,9 +99,10 @@ the lift it has its 234 days and its due date again.
 - **Later calibrations** pass over tainted spans, own or borrowed, and use older ones. A tainted
   span earns no growth, and a recalled failure doesn't hold an interval back. A failure that ends a
   tainted span has the basis `recalled`, and is dated from the latest sound calibration.
-- **Shift reports** leave out tainted spans, so the fault and its opposite echo both go. If a forecast
-  used a calibration that's now recalled or withdrawn, even a lender's, they go by the one that the
-  untainted spans up to its date give, if any. A standard's list keeps each `departure` as issued.
+- **Shift reports** leave out tainted spans, so the fault and its opposite echo both go. If a
+  forecast used a calibration that's now recalled or withdrawn, even a lender's, they go by the one
+  that the untainted spans up to its date give, if any. A standard's list keeps each `departure` as
+  issued.
 - **A lift** undoes all of that, except that certificates issued meanwhile stay as they are. Their
   wrong periods are revised in the same way.
 
@@ -169,7 +170,8 @@ And eight quick rechecks in a row push a tool's longer spans out of its forecast
   So a faulty standard goes unnoticed while a model's first tools are having their second
   calibrations, or after a quick recheck that left a tool with no forecast.
 - **Forecasts from earlier releases** don't say which spans they used. Each is made again if a
-  calibration that it could have used is recalled or withdrawn, going by dates and the server's clock.
+  calibration that it could have used is recalled or withdrawn, going by dates and the server's
+  clock.
 
 ## What's proved
 
@@ -181,12 +183,13 @@ extensions don't count one that's withdrawn or recalled, even if the tool really
 - **Order.** A tool's calibrations are numbered without gaps and are in order of date, so the one
   that's taken as its latest really is.
 - **Drift.** It's the change from how the tool last left to how it arrived. Every calibration after
-  the first has it, unless it's marked `adjusted_between`. One with a withdrawn visit inside its span
-  is always marked, and so is one that follows a calibration that left the tool out of tolerance. A
-  withdrawal with `no_visit` isn't such a visit.
+  the first has it, unless it's marked `adjusted_between`. One with a withdrawn visit inside its
+  span is always marked, and so is one that follows a calibration that left the tool out of
+  tolerance. A withdrawal with `no_visit` isn't such a visit.
 - **Intervals.** A failure never gives a longer interval than the tool had before it. A later
-  calibration can only lengthen the interval as far as the latest failure's, or to one and a half
-  times the untainted span that has just ended.
+  calibration can only lengthen the interval as far as the one from the latest failure, or to one
+  and a half times the untainted span of known drift that has just ended. If that failure needed a
+  repair, the one from it is no longer than the one with which the tool went back into use.
 - **Records.** Only staff record anything, and a calibration or a withdrawal names whoever made it.
   Each reading has its model's tolerance. No route edits a calibration, or removes one without
   keeping it as a withdrawal.
@@ -215,16 +218,18 @@ extensions don't count one that's withdrawn or recalled, even if the tool really
 - **Wrong periods.** A visit has one exactly when the tool arrived out of tolerance. Its basis and
   dates are those in NOTES.md, and under steady drift the first of the failed points to cross its
   limit sets `likely_from`.
-- **Departures.** A tool departs exactly when its drift is outside its last forecast by more than the
-  uncertainty. So one that wore as forecast, and was measured to within that, never does.
+- **Departures.** A tool departs exactly when its drift is outside its last forecast by more than
+  the uncertainty. So one that wore as forecast, and was measured to within that, never does.
 - **Extensions** make no difference to how any tool's calibration is assessed, and granting one
   edits no calibration.
 
 **Of what a customer reads**
 - **Certificates.** Each one that's listed shows a saved calibration of that tool: its readings,
   drift, adjustment, forecast, interval, due date and wrong period. Its two overall verdicts pass
-  exactly when every point does. It's `recalled` exactly when an unlifted recall covers it, and
-  making or lifting one changes nothing else on it.
+  exactly when every point does. It's `recalled` exactly when an unlifted recall covers it. Its
+  `revised_wrong_period` is the wrong period under the recalls in force, unless that was issued. So
+  a failed tool's period, revised if need be, always goes back to the latest earlier calibration
+  that's sound now. Making or lifting a recall changes nothing on it but those two fields.
 - **Due dates.** A tool's status and due date follow from its latest calibration, and its interval
   from its latest sound one. An extension that's in force adds its days.
 - **Fitness.** A tool is `do_not_use` exactly when it left out of tolerance at its latest
@@ -234,8 +239,8 @@ extensions don't count one that's withdrawn or recalled, even if the tool really
   recalled. With either status it has no due date.
 - **Extensions.** One is granted, and is shown, exactly when NOTES.md says. A tool that failed at
   its latest calibration is never due later than that certificate says. After that, it isn't
-  extended past the failure's interval until it has held for an untainted span of more than two
-  thirds of that interval. Once it has earned even a day more, it can get the whole 60.
+  extended past the interval from that failure until it has held for an untainted span of more than
+  two thirds of it. Once it has earned even a day more, it can get the whole 60.
 - **Drift histories.** Each point has all of the tool's calibrations that aren't withdrawn, in
   order, with the right running totals and `recalled`. Where no span's drift is unknown, the two
   totals make up the tool's whole change.
@@ -256,20 +261,21 @@ extensions don't count one that's withdrawn or recalled, even if the tool really
   counts as drift unless the calibration says `adjusted_between`.
 - A calibration is assessed by what's recalled when it's posted, and is never assessed again. So a
   due date can still come from readings that were recalled later, or overlook a failure whose recall
-  has since been lifted. The tool's next departure is judged by that certificate's forecast too, so
-  recalled readings can still make a shift or hide one.
+  has since been lifted. The `departure` in a standard's list goes by the issued forecast too.
 - That a calibration withdrawn as `no_visit` changes nothing else on a later certificate is only
   tested, against a twin tool without the mistake.
 - That a list is complete and in order is only tested. So are `?status=`, and that its pages and
   cursors say nothing of other customers or of a recall. Timing isn't checked at all.
-- That the borrowed spans are the latest ones, and that none is passed over, is only tested against a
-  plain search. The width of a forecast's range, how own and borrowed spans are blended, and whether
-  the advice is any good are only tested too, on examples and simulated tools.
+- That the borrowed spans are the latest ones, and that none is passed over, is only tested against
+  a plain search. The width of a forecast's range, how own and borrowed spans are blended, and
+  whether the advice is any good are only tested too, on examples and simulated tools.
 - Finding shifts, and the points at which their tools departed, is only tested, against a plain
-  search. That they leave out tainted spans is only tested, on examples. Nothing limits how often
-  chance alone makes one.
-- The staff's lists, and that customers can't read them, are only tested. So are simultaneous
-  requests, and keeping calibrations through crashes and disk faults.
+  search. That they leave out tainted spans is only tested, against a plain model. So is that they
+  go by no forecast that used a recalled or withdrawn calibration, and which one takes its place.
+  Nothing limits how often chance alone makes a shift.
+- The staff's lists, and that customers can't read them, are only tested. So are a withdrawn
+  certificate's `revised_wrong_period`, simultaneous requests, and keeping calibrations through
+  crashes and disk faults.
 - Accounts are only tested, including who may disable one or set its password, and that one manager
   is always left. A record names the account that was signed in, and the manager who added that
   account knows its password until it's changed.

@@ -127,3 +127,9 @@ Each of these follows README.md or NOTES.md, was seen, and could hurt a user. Th
    drift of 0, no wrong period and 547 days. Only posting the two as one, 300/0, gives the right 102.
 5. **A mistyped year hides wear.** 2026-12-01 at 0/0 and 2027-01-01 at 80/0 give 27 days. With the
    first typed as 2016, or even 0226, they give 1,095, with no warning.
+
+## Since those two reviews
+
+The ticket "Five faults with repaired tools and recalled readings" mended both bugs, point 7 of the
+first review, and points 1 and 3 of the second. The owner settled the other points as the program
+behaves.
