@@ -237,5 +237,14 @@ pub fn reply(state: State, caller: SignedIn<Text>, id: Str, now: Moment) -> Tool
     }
   }
 
+  // A sound failure at the latest calibration is the one that limits an extension.
+  prove if state.last_saved(id) is some(it)
+      and not reading.arrived_in_tolerance(it.visit.readings)
+      and not state.has_recall_of(it.standard, it.visit.date) {
+    state.is_latest_failure(id, state.saved_count(id))
+      and state.limit_of_failure(id, state.saved_count(id)) is some(limit)
+      and limit <= it.assessment.interval.days
+  }
+
   view(state, state.tool_for(caller, id), now)
 }
