@@ -241,12 +241,36 @@ test "a standard needs a login and a name of its own, and survives a crash" with
   })
 }
 
-const micrometer = `{"name":"Micrometer","unit":"um","interval_days":365,"max_interval_days":1000,`
-  + `"points":[{"name":"5 mm","tolerance":100},{"name":"25 mm","tolerance":200}]}`
+// A model as it's posted, and the uncertainty with which its tools are measured.
+data Kind { posted: model.Model, uncertainty: Int }
+
+fn Kind.new(
+  name: Str,
+  tolerances: [(Str, Int)],
+  max_interval_days: Int,
+  uncertainty: Int,
+  unit: Str = "um",
+) -> Kind {
+  points = tolerances.map(((point, tolerance)) => model.TestPoint { name: point, tolerance })
+  Kind {
+    posted: model.Model { name, unit, points, interval_days: 365, max_interval_days },
+    uncertainty,
+  }
+}
+
+// It passes up to 95 at its first point.
+fn micrometer(name: Str = "Micrometer", unit: Str = "um") -> Kind {
+  Kind(name, [("5 mm", 100), ("25 mm", 200)], max_interval_days: 1000, uncertainty: 5, unit: unit)
+}
+
+// It has one point, and passes up to 90.
+fn gauge(name: Str = "Gauge") -> Kind {
+  Kind(name, [("zero", 100)], max_interval_days: 1095, uncertainty: 10)
+}
 
 test "a model has distinct points, whole tolerances and intervals that agree" with scenarios {
   with_server(() => {
-    boss = log_in("boss")
+    (boss, body) = (log_in("boss"), json.encode(micrometer().posted))
     for (good, bad) in [
       ("25 mm", "5 mm"),
       (":200", ":0"),
@@ -254,20 +278,36 @@ test "a model has distinct points, whole tolerances and intervals that agree" wi
       (":365", ":1001"),
       (`{"name":"5 mm","tolerance":100},{"name":"25 mm","tolerance":200}`, ""),
     ] {
-      expect boss.post("/models", micrometer.replace(good, bad)).status() == 400
+      expect boss.post("/models", body.replace(good, bad)).status() == 400
     }
 
-    expect boss.post("/models", micrometer).status() == 201
-    expect boss.post("/models", micrometer).text_at("error") == "taken"
+    expect boss.post("/models", body).status() == 201
+    expect boss.post("/models", body).text_at("error") == "taken"
     expect boss.get("/models").int_at("items.0.points.1.tolerance") == 200
   })
 }
 
 // ## Tools
 
-// A laboratory with a technician, one customer, one standard and the micrometer's model.
-data Lab { tess: TestClient, owner: TestClient, customer: Text, standard: Text, model: Text }
+// A laboratory with a technician, and the customer, standard and model that it's working with.
+data Lab {
+  tess: TestClient,
+  owner: TestClient,
+  customer: Text,
+  standard: Text,
+  model: Text,
+  kind: Kind,
+}
 
+fn add_standard(by: TestClient, name: Str) -> Text {
+  by.post("/standards", json.object().put("name", name).finish()).text_at("id")
+}
+
+fn add_model(by: TestClient, kind: Kind) -> Text {
+  by.post("/models", json.encode(kind.posted)).text_at("id")
+}
+
+// It starts out working with micrometers.
 fn open_lab(customer_name: Str = "acme") -> Lab {
   boss = log_in("boss")
   _ = add_account(boss, "tess-{customer_name}", "technician")
@@ -275,17 +315,19 @@ fn open_lab(customer_name: Str = "acme") -> Lab {
   tess = log_in("tess-{customer_name}")
 
   // The access test knows a customer's data by their name in it, and a history only has the unit.
-  its_model = micrometer
-    .replace("Micrometer", "Micrometer {customer_name}")
-    .replace(`"um"`, "\"um of {customer_name}\"")
+  kind = micrometer("Micrometer {customer_name}", "um of {customer_name}")
   Lab {
     tess,
     owner: log_in(customer_name),
     customer,
-    standard: tess.post("/standards", "\{\"name\":\"Blocks {customer_name}\"}").text_at("id"),
-    model: tess.post("/models", its_model).text_at("id"),
+    standard: add_standard(tess, "Blocks {customer_name}"),
+    model: add_model(tess, kind),
+    kind,
   }
 }
+
+// The same laboratory, working with a new model.
+fn Lab.with_model(self, kind: Kind) -> Lab { Lab { ..self, model: add_model(@tess, kind), kind } }
 
 fn Lab.register(self, serial: Str, interval_days: Int? = none) -> Reply {
   body = json.object().put("customer", @customer).put("model", @model).put("serial", serial)
@@ -325,7 +367,7 @@ test "a serial number isn't new for its case or outer spaces, and is kept as typ
 
     bolt = lab.for_customer("bolt")
     expect bolt.owner.get(bolt.add_tool("a-17 ")).text_at("serial") == "a-17 "
-    expect lab.add_gauge("Gauge").0.register("a-17 ").status() == 201
+    expect lab.add_gauge().0.register("a-17 ").status() == 201
   })
 }
 
@@ -358,60 +400,56 @@ test "a customer sees their own tools, and staff see everyone's" with scenarios 
 
 // ## Calibrations
 
-// The tool is off by these amounts at 5 mm, where it passes up to 95, and is exact at 25 mm.
-fn Lab.body(self, date: Str, as_found: Int, as_left: Int) -> Text {
-  `{"date":"`
-    + date
-    + `","standard":"`
-    + @standard
-    + `","adjusted_between":false,"readings":[`
-    + `{"point":"25 mm","as_found":0,"as_left":0,"uncertainty":5},`
-    + `{"point":"5 mm","as_found":`
-    + "{as_found}"
-    + `,"as_left":`
-    + "{as_left}"
-    + `,"uncertainty":5}]}`
-}
-
-fn Lab.calibrate(self, tool: Str, date: Str, as_found: Int, as_left: Int) -> Reply {
-  @tess.post("{tool}/calibrations", @body(date, as_found, as_left))
-}
-
-// The tool was adjusted somewhere else since its last visit.
-fn Lab.calibrate_repaired(self, tool: Str, date: Str, as_found: Int, as_left: Int) -> Reply {
-  body = @body(date, as_found, as_left).replace("false", "true")
-  @tess.post("{tool}/calibrations", body)
-}
-
-// Registers a tool of a new model with one point, so that it has no other tool to borrow from.
-// Returns the laboratory with that model, and the tool's path.
-fn Lab.add_gauge(self, model_name: Str) -> (Lab, Text) {
-  body = json.object()
-    .put("name", model_name)
-    .put("unit", "um")
-    .put("points", [model.TestPoint { name: "zero", tolerance: 100 }])
-    .put("interval_days", 365)
-    .put("max_interval_days", 1095)
-  lab = Lab { ..self, model: @tess.post("/models", body.finish()).text_at("id") }
-  tool = lab.add_tool("1")
-  (lab, tool)
-}
-
 data PostedReading is json.Json { point: Text, as_found: Int, as_left: Int, uncertainty: Int }
 
-// A gauge passes up to 90.
-fn Lab.calibrate_gauge(
+data PostedCalibration is json.Json {
+  date: Text,
+  standard: Text,
+  adjusted_between: Bool?,  // None leaves it out.
+  readings: List<PostedReading>,
+}
+
+// `errors` is how the tool was found and left at its first points, and it's exact at any others.
+// The readings are sent in reverse, since their order mustn't matter.
+fn Lab.calibration_body(
+  self,
+  date: Str,
+  errors: [(Int, Int)],
+  adjusted_between: Bool? = none,
+) -> Text {
+  points = @kind.posted.points
+  readings = List.filled_by(points.size, at => {
+    (as_found, as_left) = errors.get(at) else (0, 0)
+    PostedReading { point: points[at].name, as_found, as_left, uncertainty: @kind.uncertainty }
+  })
+
+  json.encode(PostedCalibration {
+    date,
+    standard: @standard,
+    adjusted_between,
+    readings: readings.reversed(),
+  })
+}
+
+// The tool is off by these amounts at its first point.
+fn Lab.calibrate(
   self,
   tool: Str,
   date: Str,
   as_found: Int,
   as_left: Int,
-  adjusted_between: Bool = false,
+  adjusted_between: Bool? = none,
 ) -> Reply {
-  readings = [PostedReading { point: "zero", as_found, as_left, uncertainty: 10 }]
-  var body = json.object().put("date", date).put("standard", @standard).put("readings", readings)
-  if adjusted_between { body = body.put("adjusted_between", true) }
-  @tess.post("{tool}/calibrations", body.finish())
+  body = @calibration_body(date, [(as_found, as_left)], adjusted_between)
+  @tess.post("{tool}/calibrations", body)
+}
+
+// Registers a gauge of a new model, so that it has no other tool to borrow from. Returns the
+// laboratory with that model, and the tool's path.
+fn Lab.add_gauge(self, model_name: Str = "Gauge") -> (Lab, Text) {
+  lab = @with_model(gauge(model_name))
+  tool = lab.add_tool("1")
+  (lab, tool)
 }
 
 test "a certificate separates drift from adjustment, and recommends an interval" with scenarios {
@@ -437,7 +475,7 @@ test "a calibration is refused unless it's whole, in order and from staff" with 
   with_server(() => {
     lab = open_lab()
     tool = lab.add_tool("1")
-    body = lab.body("2027-03-02", 7, 8)
+    body = lab.calibration_body("2027-03-02", [(7, 8)])
     for (good, bad) in [
       (":7,", ":7.5,"),
       (":7,", ":1000000001,"),
@@ -486,21 +524,21 @@ test "a new tool borrows one span from each tool of its model, and none from the
 test "a quick recheck that shows no wear cuts neither its tool's interval nor the next tool's"
     with scenarios {
   with_server(() => {
-    (lab, tool) = open_lab().add_gauge("Gauge")
-    _ = lab.calibrate_gauge(tool, "2025-01-01", 0, 0)
-    again = lab.calibrate_gauge(tool, "2025-01-02", 0, 0)
+    (lab, tool) = open_lab().add_gauge()
+    _ = lab.calibrate(tool, "2025-01-01", 0, 0)
+    again = lab.calibrate(tool, "2025-01-02", 0, 0)
     expect again.int_at("recommendation.interval_days") == 365
     expect again.text_at("recommendation.limited_by") == "no_history"
     expect again.int_at("recommendation.own_spans") == 0
     expect again.json_at("readings.0.forecast_per_year") == "null"
     expect again.json_at("readings.0.drift") == "0" and lab.history(tool, "drift") == ["null", "0"]
 
-    new = lab.calibrate_gauge(lab.add_tool("2"), "2025-06-01", 0, 0)
+    new = lab.calibrate(lab.add_tool("2"), "2025-06-01", 0, 0)
     expect new.int_at("recommendation.borrowed_tools") == 0
     expect new.int_at("recommendation.interval_days") == 365
 
     // A later forecast tests the same span afresh.
-    expect lab.calibrate_gauge(tool, "2026-01-01", 0, 0).int_at("recommendation.own_spans") == 2
+    expect lab.calibrate(tool, "2026-01-01", 0, 0).int_at("recommendation.own_spans") == 2
   })
 }
 
@@ -516,9 +554,9 @@ test "a span counts from a quarter of the interval, or once its drift is over it
       ("2025-01-02", -20, 0, 365),
       ("2025-01-02", -21, 1, 2),
     ] {
-      tool = lab.add_gauge("{as_found} on {date}").1
-      _ = lab.calibrate_gauge(tool, "2025-01-01", 0, 0)
-      second = lab.calibrate_gauge(tool, date, as_found, 0)
+      (of_gauge, tool) = lab.add_gauge("{as_found} on {date}")
+      _ = of_gauge.calibrate(tool, "2025-01-01", 0, 0)
+      second = of_gauge.calibrate(tool, date, as_found, 0)
       expect second.int_at("recommendation.own_spans") == own_spans
       expect second.int_at("recommendation.interval_days") == days
     }
@@ -585,12 +623,7 @@ test "nor by checking it again the next day, but only once it has held for long 
     expect failed.int_at("recommendation.interval_days") == 91
 
     // It passes again, straight after its adjustment or a repair.
-    again = if each(true, false) {
-      lab.calibrate(tool, "2025-03-17", 0, 0)
-    } else {
-      lab.calibrate_repaired(tool, "2025-03-17", 0, 0)
-    }
-
+    again = lab.calibrate(tool, "2025-03-17", 0, 0, adjusted_between: each(false, true))
     expect again.int_at("recommendation.interval_days") == 91
     expect lab.calibrate(tool, "2025-03-18", 0, 0).int_at("recommendation.interval_days") == 91
     expect lab.calibrate(tool, "2025-06-16", 20, 0).int_at("recommendation.interval_days") == 135
@@ -601,9 +634,9 @@ test "when two technicians post the same visit at once, it's saved once" with sc
   with_server(() => {
     lab = open_lab()
     tool = lab.add_tool("1")
-    posters = [lab.tess, log_in("boss")]
+    labs = [lab, Lab { ..lab, tess: log_in("boss") }]
     statuses = simulate(only: [], () => tasks.map_index(2, i => {
-      posters[i].post("{tool}/calibrations", lab.body("2026-01-01", i, 0)).status()
+      labs[i].calibrate(tool, "2026-01-01", i, 0).status()
     }))
 
     expect statuses.sorted() == [201, 409]
@@ -612,7 +645,8 @@ test "when two technicians post the same visit at once, it's saved once" with sc
 }
 
 fn Lab.calibrate_with_key(self, tool: Str) -> Reply {
-  @tess.with_header("idempotency-key", tool).post("{tool}/calibrations", @body("2026-01-01", 9, 0))
+  body = @calibration_body("2026-01-01", [(9, 0)])
+  @tess.with_header("idempotency-key", tool).post("{tool}/calibrations", body)
 }
 
 // This runs many times, each with a different crash, power loss or disk fault.
@@ -654,7 +688,7 @@ test "a history adds up wear and adjustment separately" with scenarios {
     _ = lab.calibrate(tool, "2022-01-01", 50, 0)
     _ = lab.calibrate(tool, "2023-01-01", 20, 20)
     _ = lab.calibrate(tool, "2024-01-01", 45, -5)
-    _ = lab.calibrate_repaired(tool, "2025-01-01", -80, 0)
+    _ = lab.calibrate(tool, "2025-01-01", -80, 0, adjusted_between: true)
     _ = lab.calibrate(tool, "2026-01-01", 15, 15)
     expect lab.history(tool, "drift") == ["null", "20", "25", "null", "15"]
     expect lab.history(tool, "total_drift") == ["0", "20", "45", "45", "60"]
@@ -703,13 +737,13 @@ test "an adjustment at a withdrawn calibration isn't counted as drift" with scen
 
 test "correcting a date keeps the tool's wear, if it wasn't here on the wrong one" with scenarios {
   with_server(() => {
-    (lab, tool) = open_lab().add_gauge("Gauge")
-    _ = lab.calibrate_gauge(tool, "2025-01-01", 0, 0)
-    withdrawal = lab.withdraw(tool, lab.calibrate_gauge(tool, "2025-12-31", 400, 0), no_visit: true)
+    (lab, tool) = open_lab().add_gauge()
+    _ = lab.calibrate(tool, "2025-01-01", 0, 0)
+    withdrawal = lab.withdraw(tool, lab.calibrate(tool, "2025-12-31", 400, 0), no_visit: true)
     expect withdrawal.status() == 201 and withdrawal.json_at("no_visit") == "true"
     expect lab.tess.get("{tool}/withdrawals").json_at("items.0") == withdrawal.body
 
-    corrected = lab.calibrate_gauge(tool, "2026-01-01", 400, 0)
+    corrected = lab.calibrate(tool, "2026-01-01", 400, 0)
     expect corrected.json_at("readings.0.drift") == "400"
     expect corrected.json_at("adjusted_between") == "false"
     expect corrected.int_at("recommendation.interval_days") == 78
@@ -719,11 +753,11 @@ test "correcting a date keeps the tool's wear, if it wasn't here on the wrong on
 
 test "a withdrawal that doesn't say so is taken for a real visit" with scenarios {
   with_server(() => {
-    (lab, tool) = open_lab().add_gauge("Gauge")
-    _ = lab.calibrate_gauge(tool, "2025-01-01", 0, 0)
-    _ = lab.withdraw(tool, lab.calibrate_gauge(tool, "2025-12-31", 400, 0))
+    (lab, tool) = open_lab().add_gauge()
+    _ = lab.calibrate(tool, "2025-01-01", 0, 0)
+    _ = lab.withdraw(tool, lab.calibrate(tool, "2025-12-31", 400, 0))
 
-    next = lab.calibrate_gauge(tool, "2026-01-01", 400, 0)
+    next = lab.calibrate(tool, "2026-01-01", 400, 0)
     expect next.json_at("readings.0.drift") == "null" and next.json_at("adjusted_between") == "true"
     expect next.int_at("recommendation.interval_days") == 365
     expect lab.tess.get("{tool}/withdrawals").json_at("items.0.no_visit") == "false"
@@ -740,38 +774,38 @@ fn Lab.fitness(self, tool: Str) -> Text {
 test "a withdrawal doesn't put a tool that left out of tolerance back in service" with scenarios {
   with_server(() => {
     // Today is 2027-03-01.
-    (lab, tool) = open_lab().add_gauge("Gauge")
-    _ = lab.calibrate_gauge(tool, "2027-01-30", 0, 0)
-    _ = lab.withdraw(tool, lab.calibrate_gauge(tool, "2027-03-01", 400, 400))
+    (lab, tool) = open_lab().add_gauge()
+    _ = lab.calibrate(tool, "2027-01-30", 0, 0)
+    _ = lab.withdraw(tool, lab.calibrate(tool, "2027-03-01", 400, 400))
     expect lab.fitness(tool) == "do_not_use null"
 
     kill()
     start([])
     expect lab.fitness(tool) == "do_not_use null"
-    expect lab.calibrate_gauge(tool, "2027-02-28", 0, 0).status() == 201
+    expect lab.calibrate(tool, "2027-02-28", 0, 0).status() == 201
     expect lab.fitness(tool) == "do_not_use null"
-    expect lab.calibrate_gauge(tool, "2027-03-01", 0, 0).status() == 201
+    expect lab.calibrate(tool, "2027-03-01", 0, 0).status() == 201
     expect lab.fitness(tool) == "in_service 2028-02-29"
   })
 }
 
 test "unless the tool wasn't here on that date" with scenarios {
   with_server(() => {
-    (lab, tool) = open_lab().add_gauge("Gauge")
-    _ = lab.calibrate_gauge(tool, "2027-01-30", 0, 0)
-    _ = lab.withdraw(tool, lab.calibrate_gauge(tool, "2027-03-01", 400, 400), no_visit: true)
+    (lab, tool) = open_lab().add_gauge()
+    _ = lab.calibrate(tool, "2027-01-30", 0, 0)
+    _ = lab.withdraw(tool, lab.calibrate(tool, "2027-03-01", 400, 400), no_visit: true)
     expect lab.fitness(tool) == "in_service 2028-01-30"
   })
 }
 
 test "nor does withdrawing its only calibration, or the one that cleared it" with scenarios {
   with_server(() => {
-    (lab, tool) = open_lab().add_gauge("Gauge")
+    (lab, tool) = open_lab().add_gauge()
     other = lab.add_tool("2")
-    _ = lab.withdraw(tool, lab.calibrate_gauge(tool, "2027-01-30", 400, 400))
+    _ = lab.withdraw(tool, lab.calibrate(tool, "2027-01-30", 400, 400))
     expect lab.fitness(tool) == "do_not_use null" and lab.fitness(other) == "uncalibrated null"
 
-    cleared = lab.calibrate_gauge(tool, each("2027-01-30", "2027-02-10"), 0, 0)
+    cleared = lab.calibrate(tool, each("2027-01-30", "2027-02-10"), 0, 0)
     expect lab.fitness(tool).starts_with("in_service")
     expect lab.withdraw(tool, cleared, no_visit: each(true, false)).status() == 201
     expect lab.fitness(tool) == "do_not_use null"
@@ -806,10 +840,7 @@ test "a withdrawal and the next calibration at once leave no drift from the with
 // ## Recalls
 
 // The same laboratory, working with a new standard.
-fn Lab.with_standard(self, name: Str) -> Lab {
-  body = json.object().put("name", name).finish()
-  Lab { ..self, standard: @tess.post("/standards", body).text_at("id") }
-}
+fn Lab.with_standard(self, name: Str) -> Lab { Lab { ..self, standard: add_standard(@tess, name) } }
 
 fn Lab.recall_body(self, from: Str = "2025-01-01", through: Str = "2025-03-31") -> Text {
   json.object()
@@ -908,7 +939,7 @@ test "when two managers lift a recall at once, one of them does" with scenarios 
 data Bench { boss: TestClient, a: Lab, b: Lab, tool: Text }
 
 fn open_bench() -> Bench {
-  (a, tool) = open_lab().add_gauge("Gauge")
+  (a, tool) = open_lab().add_gauge()
   Bench { boss: log_in("boss"), b: a.with_standard("B"), a, tool }
 }
 
@@ -916,9 +947,9 @@ fn open_bench() -> Bench {
 fn usual_bench() -> Bench {
   bench = open_bench()
   Bench { a, b, tool, .. } = bench
-  _ = a.calibrate_gauge(tool, "2023-01-01", 0, 0)
-  expect days_of(a.calibrate_gauge(tool, "2024-01-01", 10, 0)) == 547
-  expect days_of(b.calibrate_gauge(tool, "2025-01-01", 200, 0)) == 111
+  _ = a.calibrate(tool, "2023-01-01", 0, 0)
+  expect days_of(a.calibrate(tool, "2024-01-01", 10, 0)) == 547
+  expect days_of(b.calibrate(tool, "2025-01-01", 200, 0)) == 111
   bench
 }
 
@@ -978,7 +1009,7 @@ test "a recall covers its own standard and dates, even in what's posted afterwar
       (bench.a, "2025-02-01", false),
     ] {
       tool = lab.add_tool(date)
-      posted = lab.calibrate_gauge(tool, date, 0, 0)
+      posted = lab.calibrate(tool, date, 0, 0)
       expect posted.status() == 201 and posted.json_at("recalled") == "{is_recalled}"
       expect lab.owner.get(tool).text_at("status")
         == if is_recalled { "recalled" } else { "overdue" }
@@ -986,7 +1017,7 @@ test "a recall covers its own standard and dates, even in what's posted afterwar
       expect lab.fitness(tool) == if is_recalled { "recalled null" } else { "uncalibrated null" }
     }
 
-    unfit = bench.b.calibrate_gauge(bench.tool, "2025-02-01", 200, 200)
+    unfit = bench.b.calibrate(bench.tool, "2025-02-01", 200, 200)
     expect unfit.json_at("recalled") == "true" and bench.a.fitness(bench.tool) == "do_not_use null"
     _ = bench.b.withdraw(bench.tool, unfit)
     expect bench.a.fitness(bench.tool) == "do_not_use null"
@@ -1050,10 +1081,10 @@ test "tools are listed by any one status, with a customer and in pages" with sce
     for (lab, name) in [(acme, "A1"), (bolt, "B1"), (acme, "A2")] {
       faulty = Lab { ..lab, standard: bench.b.standard }
       _ = lab.add_tool("{name} uncalibrated")
-      _ = lab.calibrate_gauge(lab.add_tool("{name} in_service"), "2027-01-01", 0, 0)
-      _ = lab.calibrate_gauge(lab.add_tool("{name} overdue"), "2025-01-01", 0, 0)
-      _ = faulty.calibrate_gauge(lab.add_tool("{name} recalled"), "2025-01-01", 0, 0)
-      _ = faulty.calibrate_gauge(lab.add_tool("{name} do_not_use"), "2025-01-01", 200, 200)
+      _ = lab.calibrate(lab.add_tool("{name} in_service"), "2027-01-01", 0, 0)
+      _ = lab.calibrate(lab.add_tool("{name} overdue"), "2025-01-01", 0, 0)
+      _ = faulty.calibrate(lab.add_tool("{name} recalled"), "2025-01-01", 0, 0)
+      _ = faulty.calibrate(lab.add_tool("{name} do_not_use"), "2025-01-01", 200, 200)
     }
 
     for status in tools.Status.all.map(it => it.name) {
@@ -1102,9 +1133,9 @@ test "withdrawing a recalled calibration doesn't clear its tool, unless it was n
     expect a.fitness(tool) == if no_visit { "overdue 2025-07-01" } else { "recalled null" }
 
     // It takes a sound calibration of that date or later.
-    _ = a.calibrate_gauge(tool, "2024-12-31", 0, 0)
+    _ = a.calibrate(tool, "2024-12-31", 0, 0)
     expect (a.fitness(tool) == "recalled null") == not no_visit
-    _ = a.calibrate_gauge(tool, "2025-01-01", 0, 0)
+    _ = a.calibrate(tool, "2025-01-01", 0, 0)
     expect a.fitness(tool) == "overdue 2026-07-02"
   })
 }
@@ -1114,7 +1145,7 @@ test "a calibration that's posted as the recall is made is recalled" with scenar
     bench = open_bench()
     statuses = simulate(only: [], () => tasks.map_index(2, i => {
       if i == 0 { return bench.recall().status() }
-      bench.b.calibrate_gauge(bench.tool, "2025-02-01", 0, 0).status()
+      bench.b.calibrate(bench.tool, "2025-02-01", 0, 0).status()
     }))
 
     expect statuses == [201, 201] and bench.a.fitness(bench.tool) == "recalled null"
@@ -1126,7 +1157,7 @@ test "the next calibration goes by the tool's sound history" with scenarios {
     bench = usual_bench()
     Bench { boss, a, tool, .. } = bench
     recall = bench.recall()
-    next = a.calibrate_gauge(tool, "2025-05-01", -190, 0)
+    next = a.calibrate(tool, "2025-05-01", -190, 0)
     expect next.int_at("readings.0.drift") == -190 and next.int_at("recommendation.own_spans") == 1
     expect next.json_at("readings.0.forecast_per_year.likely") == "10.000" and days_of(next) == 547
     expect next.text_at("recommendation.limited_by") == "arrived_out_of_tolerance"
@@ -1148,7 +1179,7 @@ test "but by all of it, if there's no recall or it was lifted" with scenarios {
   with_server(() => {
     bench = usual_bench()
     if each(false, true) { _ = lift(bench.boss, bench.recall()) }
-    next = bench.a.calibrate_gauge(bench.tool, "2025-05-01", -190, 0)
+    next = bench.a.calibrate(bench.tool, "2025-05-01", -190, 0)
     expect next.int_at("recommendation.own_spans") == 3 and days_of(next) == 63
     expect next.text_at("wrong_period.basis") == "steady_drift"
   })
@@ -1167,7 +1198,7 @@ test "a tainted span earns no growth, whichever end is recalled" with scenarios 
       b
     }
 
-    next = lab.calibrate_gauge(tool, "2026-06-01", -50, 0)
+    next = lab.calibrate(tool, "2026-06-01", -50, 0)
     expect days_of(next) == 547 and next.text_at("recommendation.limited_by") == "gradual_growth"
     expect next.int_at("recommendation.own_spans") == 1
   })
@@ -1177,9 +1208,9 @@ test "a failure with no sound calibration before it may always have been wrong" 
   with_server(() => {
     bench = open_bench()
     _ = bench.recall()
-    first = bench.b.calibrate_gauge(bench.tool, "2025-01-01", 200, 0)
+    first = bench.b.calibrate(bench.tool, "2025-01-01", 200, 0)
     expect first.text_at("wrong_period.basis") == "no_earlier_calibration"
-    expect bench.a.calibrate_gauge(bench.tool, "2025-05-01", 200, 0).json_at("wrong_period")
+    expect bench.a.calibrate(bench.tool, "2025-05-01", 200, 0).json_at("wrong_period")
       == `{"possibly_from":null,"likely_from":null,"through":"2025-05-01","basis":"recalled"}`
   })
 }
@@ -1201,9 +1232,9 @@ test "recalling the pass before a failure revises its wrong period, until a lift
   with_server(() => {
     bench = open_bench()
     Bench { boss, a, b, tool } = bench
-    _ = a.calibrate_gauge(tool, "2024-01-01", 0, 0)
-    _ = b.calibrate_gauge(tool, "2025-01-01", 0, 0)
-    _ = a.calibrate_gauge(tool, "2026-01-01", 150, 0)
+    _ = a.calibrate(tool, "2024-01-01", 0, 0)
+    _ = b.calibrate(tool, "2025-01-01", 0, 0)
+    _ = a.calibrate(tool, "2026-01-01", 150, 0)
     expect bench.wrong_periods() == (since_faulty_pass, "null")
 
     recall = bench.recall("2025-01-01", "2025-01-01")
@@ -1221,10 +1252,10 @@ test "a lift revises a wrong period that was issued during the recall" with scen
   with_server(() => {
     bench = open_bench()
     Bench { boss, a, b, tool } = bench
-    _ = a.calibrate_gauge(tool, "2024-01-01", 0, 0)
-    _ = b.calibrate_gauge(tool, "2025-01-01", 0, 0)
+    _ = a.calibrate(tool, "2024-01-01", 0, 0)
+    _ = b.calibrate(tool, "2025-01-01", 0, 0)
     recall = bench.recall("2025-01-01", "2025-01-01")
-    _ = a.calibrate_gauge(tool, "2026-01-01", 150, 0)
+    _ = a.calibrate(tool, "2026-01-01", 150, 0)
     expect bench.wrong_periods() == (since_sound_pass, "null")
 
     _ = lift(boss, recall)
@@ -1237,7 +1268,7 @@ test "a new tool borrows an older span in place of a tainted one" with scenarios
     bench = usual_bench()
     (is_recalled, likely, days) = each((true, "10.000", 365), (false, "199.453", 149))
     if is_recalled { _ = bench.recall() }
-    new = bench.a.calibrate_gauge(bench.a.add_tool("2"), "2025-05-01", 0, 0)
+    new = bench.a.calibrate(bench.a.add_tool("2"), "2025-05-01", 0, 0)
     expect new.int_at("recommendation.borrowed_tools") == 1 and days_of(new) == days
     expect new.json_at("readings.0.forecast_per_year.likely") == likely
   })
@@ -1247,12 +1278,12 @@ test "the rule on quick rechecks applies to the spans that are left" with scenar
   with_server(() => {
     bench = open_bench()
     Bench { a, b, tool, .. } = bench
-    _ = a.calibrate_gauge(tool, "2024-01-01", 0, 0)
-    _ = a.calibrate_gauge(tool, "2024-01-02", 0, 0)
-    _ = b.calibrate_gauge(tool, "2025-01-01", 80, 0)
+    _ = a.calibrate(tool, "2024-01-01", 0, 0)
+    _ = a.calibrate(tool, "2024-01-02", 0, 0)
+    _ = b.calibrate(tool, "2025-01-01", 80, 0)
     _ = bench.recall()
     for it in [tool, a.add_tool("2")] {
-      next = a.calibrate_gauge(it, "2025-05-01", 0, 0)
+      next = a.calibrate(it, "2025-05-01", 0, 0)
       expect next.text_at("recommendation.limited_by") == "no_history" and days_of(next) == 365
     }
   })
@@ -1267,8 +1298,8 @@ fn extend(by: TestClient, tool: Str, days: Int, reason: Str = "a job is running"
 // Its tool has passed twice, and has 547 days.
 fn passing_bench() -> Bench {
   bench = open_bench()
-  _ = bench.a.calibrate_gauge(bench.tool, "2023-01-01", 0, 0)
-  _ = bench.a.calibrate_gauge(bench.tool, "2024-01-01", 10, 0)
+  _ = bench.a.calibrate(bench.tool, "2023-01-01", 0, 0)
+  _ = bench.a.calibrate(bench.tool, "2024-01-01", 10, 0)
   expect bench.terms() == "547 days, overdue 2025-07-01"
   bench
 }
@@ -1315,7 +1346,7 @@ test "an extended tool's status goes by its new date" with scenarios {
     // Today is 2027-03-01, which is 370 days on.
     Bench { boss, a, tool, .. } = open_bench()
     other = a.add_tool("2")
-    for it in [tool, other] { _ = a.calibrate_gauge(it, "2026-02-24", 0, 0) }
+    for it in [tool, other] { _ = a.calibrate(it, "2026-02-24", 0, 0) }
     expect serials(a.owner, "status=overdue") == ["1", "2"]
 
     expect extend(boss, tool, 5).status() == 200 and extend(boss, other, 4).status() == 200
@@ -1332,7 +1363,7 @@ test "an extension may go past the model's maximum" with scenarios {
   with_server(() => {
     bench = open_bench()
     tool = "/tools/{bench.a.register("2", 1095).text_at("id")}"
-    _ = bench.a.calibrate_gauge(tool, "2025-01-01", 0, 0)
+    _ = bench.a.calibrate(tool, "2025-01-01", 0, 0)
     expect extend(bench.boss, tool, 60).int_at("interval_days") == 1155
   })
 }
@@ -1342,7 +1373,7 @@ test "the next calibration ends an extension, until it's withdrawn" with scenari
     bench = passing_bench()
     Bench { boss, a, tool, .. } = bench
     _ = extend(boss, tool, 30)
-    next = a.calibrate_gauge(tool, "2024-07-01", 5, 0)
+    next = a.calibrate(tool, "2024-07-01", 5, 0)
     expect days_of(next) == 547 and next.text_at("recommendation.due") == "2025-12-30"
     expect bench.terms() == "547 days, overdue 2025-12-30"
 
@@ -1362,7 +1393,7 @@ test "an extension goes with its calibration, and isn't passed to one that's pos
     a.withdraw_latest(tool)
     expect bench.terms() == "365 days, overdue 2024-01-01"
 
-    _ = a.calibrate_gauge(tool, "2024-01-01", 10, 0)
+    _ = a.calibrate(tool, "2024-01-01", 10, 0)
     expect bench.terms() == "547 days, overdue 2025-07-01"
     expect extend(boss, tool, 60).status() == 200
     expect bench.terms() == "607 days, overdue 2025-08-30, extended by 60"
@@ -1390,7 +1421,7 @@ test "nor while a withdrawn visit keeps it out of use" with scenarios {
     _ = extend(boss, tool, 30)
     _ = bench.recall()
     (as_left, status) = each((200, "do_not_use"), (0, "recalled"))
-    _ = a.withdraw(tool, b.calibrate_gauge(tool, "2025-01-01", 0, as_left))
+    _ = a.withdraw(tool, b.calibrate(tool, "2025-01-01", 0, as_left))
     expect bench.terms() == "547 days, {status} null"
   })
 }
@@ -1424,7 +1455,7 @@ test "a tool with no due date can't be extended, and the refusal says why" with 
       each<(Int?, Text)>((none, "no calibration"), (200, "left out of tolerance"), (0, "recalled"))
 
     if as_left is some(left) {
-      _ = b.calibrate_gauge(tool, "2025-01-01", 0, left)
+      _ = b.calibrate(tool, "2025-01-01", 0, left)
       if each(false, true) { a.withdraw_latest(tool) }
     }
 
@@ -1453,7 +1484,7 @@ test "an extension that's granted as a failure is posted doesn't lengthen what t
     bench = passing_bench()
     statuses = simulate(only: [], () => tasks.map_index(2, i => {
       if i == 0 { return extend(bench.boss, bench.tool, 30).status() }
-      bench.a.calibrate_gauge(bench.tool, "2025-01-01", 200, 0).status()
+      bench.a.calibrate(bench.tool, "2025-01-01", 200, 0).status()
     }))
 
     expect statuses[1] == 201 and bench.terms() == "111 days, overdue 2025-04-22"
@@ -1478,7 +1509,7 @@ test "a tool that arrived out of tolerance isn't extended, even after a quick re
     // Its long span from before the failure, and the one that ended in it, earn it nothing.
     bench = usual_bench()
     expect bench.is_refused(1)
-    expect days_of(bench.a.calibrate_gauge(bench.tool, "2025-01-02", 0, 0)) == 111
+    expect days_of(bench.a.calibrate(bench.tool, "2025-01-02", 0, 0)) == 111
     expect bench.is_refused(1)
   })
 }
@@ -1490,14 +1521,14 @@ test "but is once it has earned a longer interval, until it fails again" with sc
 
     // It holds for 74 or 75 days.
     (date, days) = each(("2025-03-16", 111), ("2025-03-17", 112))
-    expect days_of(a.calibrate_gauge(tool, date, 0, 0)) == days
+    expect days_of(a.calibrate(tool, date, 0, 0)) == days
     expect bench.is_refused(60) == (days == 111)
 
     // A recheck doesn't cost it what it has earned.
-    _ = a.calibrate_gauge(tool, "2025-03-18", 0, 0)
+    _ = a.calibrate(tool, "2025-03-18", 0, 0)
     expect bench.is_refused(60) == (days == 111)
 
-    _ = a.calibrate_gauge(tool, "2026-01-01", 91, 0)
+    _ = a.calibrate(tool, "2026-01-01", 91, 0)
     expect bench.is_refused(1)
   })
 }
@@ -1508,7 +1539,7 @@ test "until then, it's extended as far as its failure gave or its span earns" wi
 
     // It holds for 10 or 80 days, and leaves nearer to its limit.
     (date, most) = each(("2025-01-11", 111), ("2025-03-22", 120))
-    days = days_of(bench.a.calibrate_gauge(bench.tool, date, 0, 30))
+    days = days_of(bench.a.calibrate(bench.tool, date, 0, 30))
     expect days < 111
     expect bench.is_refused(most - days + 1) and not bench.is_refused(most - days)
     expect bench.a.owner.get(bench.tool).int_at("interval_days") == most
@@ -1528,7 +1559,7 @@ test "nor while it's recalled, but a lift then ends the extension" with scenario
   with_server(() => {
     bench = usual_bench()
     recall = bench.recall()
-    _ = bench.a.calibrate_gauge(bench.tool, "2025-01-02", 0, 0)
+    _ = bench.a.calibrate(bench.tool, "2025-01-02", 0, 0)
     is_extended = each(true, false)
     if is_extended {
       expect not bench.is_refused(30)
@@ -1546,8 +1577,8 @@ test "a tainted span earns no extension" with scenarios {
   with_server(() => {
     bench = usual_bench()
     Bench { boss, a, b, tool } = bench
-    _ = b.calibrate_gauge(tool, "2025-06-01", 0, 0)
-    _ = a.calibrate_gauge(tool, "2025-06-02", 0, 0)
+    _ = b.calibrate(tool, "2025-06-01", 0, 0)
+    _ = a.calibrate(tool, "2025-06-02", 0, 0)
     recall = bench.recall("2025-06-01", "2025-06-01")
     expect bench.is_refused(1)
     _ = lift(boss, recall)
@@ -1565,9 +1596,9 @@ test "a failed tool earns nothing on the shelf" with scenarios {
   with_server(() => {
     bench = open_bench()
     Bench { a, tool, .. } = bench
-    _ = a.calibrate_gauge(tool, "2024-01-01", 80, 80)
-    _ = a.calibrate_gauge(tool, "2025-01-01", 92, 92)
-    back = a.calibrate_gauge(tool, "2027-01-01", 88, 0)
+    _ = a.calibrate(tool, "2024-01-01", 80, 80)
+    _ = a.calibrate(tool, "2025-01-01", 92, 92)
+    back = a.calibrate(tool, "2027-01-01", 88, 0)
     expect bench.terms() == "365 days, in_service 2028-01-01" and bench.is_refused(1)
     expect back.json_at("adjusted_between") == "true" and back.json_at("readings.0.drift") == "null"
   })
@@ -1576,19 +1607,19 @@ test "a failed tool earns nothing on the shelf" with scenarios {
 test "a repair isn't drift, for its tool or the next, even if nobody mentions it" with scenarios {
   with_server(() => {
     Bench { a, tool, .. } = open_bench()
-    _ = a.calibrate_gauge(tool, "2026-12-01", 300, 300)
-    back = a.calibrate_gauge(tool, "2026-12-08", 0, 0)
+    _ = a.calibrate(tool, "2026-12-01", 300, 300)
+    back = a.calibrate(tool, "2026-12-08", 0, 0)
     expect back.json_at("adjusted_between") == "true" and back.json_at("readings.0.drift") == "null"
     expect back.json_at("readings.0.forecast_per_year") == "null" and days_of(back) == 365
-    expect days_of(a.calibrate_gauge(a.add_tool("2"), "2026-12-09", 0, 0)) == 365
+    expect days_of(a.calibrate(a.add_tool("2"), "2026-12-09", 0, 0)) == 365
   })
 }
 
 test "a tool that comes back unrepaired has been wrong since it left" with scenarios {
   with_server(() => {
     Bench { a, tool, .. } = open_bench()
-    _ = a.calibrate_gauge(tool, "2026-12-01", 300, 300)
-    expect a.calibrate_gauge(tool, "2026-12-08", 305, 0).json_at("wrong_period")
+    _ = a.calibrate(tool, "2026-12-01", 300, 300)
+    expect a.calibrate(tool, "2026-12-08", 305, 0).json_at("wrong_period")
       == `{"possibly_from":"2026-12-01","likely_from":"2026-12-01","through":"2026-12-08",`
         + `"basis":"left_out_of_tolerance"}`
   })
@@ -1599,13 +1630,13 @@ test "a repaired tool is held to the interval that it came back with, until it h
   with_server(() => {
     bench = open_bench()
     Bench { boss, a, tool, .. } = bench
-    for year in 2018..=2025 { _ = a.calibrate_gauge(tool, "{year}-01-01", 0, 0) }
-    failed = a.calibrate_gauge(tool, "2026-01-01", 300, 300)
+    for year in 2018..=2025 { _ = a.calibrate(tool, "{year}-01-01", 0, 0) }
+    failed = a.calibrate(tool, "2026-01-01", 300, 300)
     expect days_of(failed) == 549
-    expect days_of(a.calibrate_gauge(tool, "2026-01-02", 0, 0, adjusted_between: true)) == 117
+    expect days_of(a.calibrate(tool, "2026-01-02", 0, 0, adjusted_between: true)) == 117
     expect bench.is_refused(1)
-    expect days_of(a.calibrate_gauge(tool, "2026-01-03", 0, 0)) == 117 and bench.is_refused(1)
-    expect days_of(a.calibrate_gauge(tool, "2026-04-30", 0, 0)) == 158
+    expect days_of(a.calibrate(tool, "2026-01-03", 0, 0)) == 117 and bench.is_refused(1)
+    expect days_of(a.calibrate(tool, "2026-04-30", 0, 0)) == 158
     expect extend(boss, tool, 60).int_at("interval_days") == 218
     expect a.owner.get("{tool}/calibrations").json_at("items.3") == failed.body
   })
@@ -1728,11 +1759,7 @@ fn PlainTool.post(
   last = @visits.last()
   on_day = (last?.on_day else 0) + gap
   date = "{samples.day(on_day)}"
-  reply = if is_repaired {
-    lab.calibrate_repaired(tool, date, found, left)
-  } else {
-    lab.calibrate(tool, date, found, left)
-  }
+  reply = lab.calibrate(tool, date, found, left, adjusted_between: is_repaired)
 
   is_in_order = last is none or gap > 0
   expect reply.status() == if is_in_order { 201 } else { 409 }
@@ -1986,16 +2013,14 @@ type Rounds = List<Round> where it.size <= 6
 test "what's withdrawn as no visit makes no difference to any later certificate" (rounds: Rounds)
     with scenarios {
   with_server(() => {
-    lab = open_lab()
-    (tool, twin) = (lab.add_gauge("Mistaken").1, lab.add_gauge("Twin").1)
+    (lab, tool) = open_lab().add_gauge("Mistaken")
+    twin = lab.add_gauge("Twin").1
     var last_day = 0
     for round in rounds {
       var mistaken_day = last_day, posted = List<Reply>()
       for (gap, found, left) in round.mistakes {
         mistaken_day += 40 * gap
-        posted.push(
-          lab.calibrate_gauge(tool, "{samples.day(mistaken_day)}", found.units, left.units)
-        )
+        posted.push(lab.calibrate(tool, "{samples.day(mistaken_day)}", found.units, left.units))
       }
 
       for it in reverse posted {
@@ -2004,8 +2029,8 @@ test "what's withdrawn as no visit makes no difference to any later certificate"
 
       (gap, found, left) = round.real
       date = "{samples.day(last_day + 40 * gap)}"
-      made = lab.calibrate_gauge(tool, date, found.units, left.units)
-      expected = lab.calibrate_gauge(twin, date, found.units, left.units)
+      made = lab.calibrate(tool, date, found.units, left.units)
+      expected = lab.calibrate(twin, date, found.units, left.units)
       for field in ["adjusted_between", "readings", "recommendation", "wrong_period"] {
         expect made.json_at(field) == expected.json_at(field)
       }
@@ -2025,15 +2050,16 @@ type Postings = List<Posting> where it.size <= 5
 // The second tool of each model borrows from the first.
 test "an extension makes no difference to any certificate" (postings: Postings) with scenarios {
   with_server(() => {
-    (lab, boss) = (open_lab(), log_in("boss"))
-    (extended, twin) = (lab.add_gauge("Extended"), lab.add_gauge("Twin"))
-    pairs = [(extended.1, twin.1), (extended.0.add_tool("2"), twin.0.add_tool("2"))]
+    (lab, extended) = open_lab().add_gauge("Extended")
+    (twins_lab, twin) = lab.add_gauge("Twin")
+    pairs = [(extended, twin), (lab.add_tool("2"), twins_lab.add_tool("2"))]
+    boss = log_in("boss")
     var on_day = 0
     for (gap, found, left) in postings {
       on_day += 100 * gap
       for (tool, its_twin) in pairs {
-        made = lab.calibrate_gauge(tool, "{samples.day(on_day)}", found.units, left.units)
-        expected = lab.calibrate_gauge(its_twin, "{samples.day(on_day)}", found.units, left.units)
+        made = lab.calibrate(tool, "{samples.day(on_day)}", found.units, left.units)
+        expected = lab.calibrate(its_twin, "{samples.day(on_day)}", found.units, left.units)
         _ = extend(boss, tool, 15 * gap)
         expect lab.owner.get("{tool}/calibrations").json_at("items.0") == made.body
         for field in ["adjusted_between", "readings", "recommendation", "wrong_period"] {
@@ -2111,7 +2137,7 @@ fn Bench.add_fault_and_echo(self) {
     (@a, "2025-05-01", -190),
   ] {
     for tool in paths {
-      expect lab.calibrate_gauge(tool, date, as_found, 0).status() == 201
+      expect lab.calibrate(tool, date, as_found, 0).status() == 201
     }
   }
 }
@@ -2144,9 +2170,9 @@ test "tools with tainted spans don't hide a shift among the others" with scenari
     bench = open_bench()
     Bench { a, b, .. } = bench
     paths = List.filled_by(8, i => a.add_tool("serial {i}"))
-    for tool in paths { _ = a.calibrate_gauge(tool, "2024-01-01", 0, 0) }
-    for i, tool in paths { _ = [a, b][i / 5].calibrate_gauge(tool, "2025-01-01", 0, 0) }
-    for i, tool in paths { _ = a.calibrate_gauge(tool, "2026-01-01", [80, 0][i / 5], 0) }
+    for tool in paths { _ = a.calibrate(tool, "2024-01-01", 0, 0) }
+    for i, tool in paths { _ = [a, b][i / 5].calibrate(tool, "2025-01-01", 0, 0) }
+    for i, tool in paths { _ = a.calibrate(tool, "2026-01-01", [80, 0][i / 5], 0) }
     expect a.shifts().is_empty()
 
     _ = bench.recall()
@@ -2158,9 +2184,7 @@ fn Lab.add_five_tools(self) -> List<Text> { List.filled_by(5, i => @add_tool("se
 
 // Each is found and left with this error.
 fn Lab.calibrate_all(self, paths: [Text], date: Str, error: Int) {
-  for tool in paths {
-    expect @calibrate_gauge(tool, date, error, error).status() == 201
-  }
+  for tool in paths { expect @calibrate(tool, date, error, error).status() == 201 }
 }
 
 test "recalled readings don't make a good standard suspect" with scenarios {
@@ -2205,8 +2229,8 @@ test "a lender's withdrawn or recalled readings make no shift among its borrower
   with_server(() => {
     bench = open_bench()
     Bench { a, b, tool, .. } = bench
-    _ = a.calibrate_gauge(tool, "2023-01-01", 0, 0)
-    _ = b.calibrate_gauge(tool, "2024-01-01", 60, 0)
+    _ = a.calibrate(tool, "2023-01-01", 0, 0)
+    _ = b.calibrate(tool, "2024-01-01", 60, 0)
     paths = a.add_five_tools()
     a.calibrate_all(paths, "2024-02-01", 0)
     if each(true, false) {
@@ -2223,12 +2247,12 @@ test "a lender's withdrawn or recalled readings make no shift among its borrower
 test "nor if they're withdrawn just as the borrowers are posted" with scenarios {
   with_server(() => {
     Bench { a, tool, .. } = open_bench()
-    _ = a.calibrate_gauge(tool, "2023-01-01", 0, 0)
-    mistake = a.calibrate_gauge(tool, "2024-01-01", 60, 0)
+    _ = a.calibrate(tool, "2023-01-01", 0, 0)
+    mistake = a.calibrate(tool, "2024-01-01", 60, 0)
     paths = a.add_five_tools()
     statuses = simulate(only: [], () => tasks.map_index(6, i => {
       if i == 5 { return a.withdraw(tool, mistake).status() }
-      a.calibrate_gauge(paths[i], "2024-02-01", 0, 0).status()
+      a.calibrate(paths[i], "2024-02-01", 0, 0).status()
     }))
 
     a.calibrate_all(paths, "2025-02-01", 0)
@@ -2236,36 +2260,23 @@ test "nor if they're withdrawn just as the borrowers are posted" with scenarios 
   })
 }
 
-// Returns the laboratory with a new model, which has five test points.
-fn Lab.with_five_points(self, name: Str) -> Lab {
-  body = json.object()
-    .put("name", name)
-    .put("unit", "um")
-    .put("points", List.filled_by(5, at => model.TestPoint { name: "{at}", tolerance: 100 }))
-    .put("interval_days", 365)
-    .put("max_interval_days", 1000)
-  Lab { ..self, model: @tess.post("/models", body.finish()).text_at("id") }
+fn five_points(name: Str) -> Kind {
+  tolerances = ["0", "1", "2", "3", "4"].map(point => (point, 100))
+  Kind(name, tolerances, max_interval_days: 1000, uncertainty: 5)
 }
 
-// Adds a tool that holds still for a year, and then moves by these amounts at its five points.
+// Adds a tool that holds still for a year, and then moves by these amounts at its points.
 fn Lab.add_moved_tool(self, serial: Str, moves: [Int]) {
   tool = @add_tool(serial)
-  for year in 2024..=2026 {
-    readings = List.filled_by(5, at => {
-      as_found = if year == 2026 { moves[at] } else { 0 }
-      PostedReading { point: "{at}", as_found, as_left: 0, uncertainty: 5 }
-    })
-
-    body = json.object().put("date", "{year}-01-01").put("standard", @standard)
-    expect @tess.post("{tool}/calibrations", body.put("readings", readings).finish()).status()
-      == 201
-  }
+  for date in ["2024-01-01", "2025-01-01"] { expect @calibrate(tool, date, 0, 0).status() == 201 }
+  moved = @calibration_body("2026-01-01", moves.map(by => (by, 0)))
+  expect @tess.post("{tool}/calibrations", moved).status() == 201
 }
 
 test "tools of a model that each move at a different point haven't shifted together"
     with scenarios {
   with_server(() => {
-    lab = open_lab().with_five_points("Caliper")
+    lab = open_lab().with_model(five_points("Caliper"))
     for i in 0..5 {
       lab.add_moved_tool("{i}", List.filled_by(5, at => if at == i { 50 } else { 0 }))
     }
@@ -2282,7 +2293,7 @@ test "a shift is reported just when enough tools moved with the others of their 
     lab = open_lab()
     (fault, chance) = (50 * rng.below(3) - 50, 2 + rng.below(2))
     for name in ["Caliper", "Dial"] {
-      (of_model, faulty_point) = (lab.with_five_points(name), rng.below(5))
+      (of_model, faulty_point) = (lab.with_model(five_points(name)), rng.below(5))
       var moved = List<List<Int>>()
       for i in 0..4 {
         var moves = List.filled(5, 0)
@@ -2332,9 +2343,9 @@ test "a customer can't tell that another has tools which have nothing to lend" w
       // Its spans are unknown, too late or withdrawn.
       tool = acme.add_tool("1")
       _ = acme.calibrate(tool, "2021-01-01", 0, 0)
-      _ = acme.calibrate_repaired(tool, "2022-01-01", 70, 0)
+      _ = acme.calibrate(tool, "2022-01-01", 70, 0, adjusted_between: true)
       _ = acme.withdraw(tool, acme.calibrate(tool, "2023-01-01", 70, 0))
-      _ = acme.calibrate_repaired(tool, "2023-01-01", 0, 0)
+      _ = acme.calibrate(tool, "2023-01-01", 0, 0, adjusted_between: true)
       _ = acme.calibrate(tool, "2025-01-02", 70, 0)
 
       other_model = Lab { ..acme, model: elsewhere.model }.add_tool("1")
@@ -2405,8 +2416,8 @@ fn set_up_customer(name: Str) -> Customer {
 
   tool = lab.add_tool("{name}'s tool")
   _ = lab.calibrate(tool, "2025-01-01", 0, 0)
-  _ = lab.calibrate(tool, "2026-01-01", 120, 0)
-  _ = lab.calibrate_repaired(tool, "2026-06-01", 0, 0)
+  _ = lab.calibrate(tool, "2026-01-01", 120, 0, adjusted_between: false)
+  _ = lab.calibrate(tool, "2026-06-01", 0, 0, adjusted_between: true)
   _ = lab.withdraw(tool, lab.calibrate(tool, "2026-07-01", 0, 0))
   _ = boss.post("/recalls", lab.recall_body("2026-01-01", "2026-01-01"))
   _ = extend(boss, tool, 30)
