@@ -699,11 +699,18 @@ test "a history adds up wear and adjustment separately" with scenarios {
 
 // ## Withdrawals
 
-fn Lab.withdraw(self, tool: Str, posted: Reply, no_visit: Bool = false) -> Reply {
-  var body =
-    json.object().put("calibration", posted.text_at("id")).put("reason", "a typing mistake")
-  if no_visit { body = body.put("no_visit", true) }
-  @tess.post("{tool}/withdrawals", body.finish())
+fn id_of(reply: Reply) -> Text { reply.text_at("id") }
+
+data PostedWithdrawal is json.Json { calibration: Text, reason: Text, no_visit: Bool? }
+
+fn Lab.withdraw(self, tool: Str, calibration: Str, no_visit: Bool? = none) -> Reply {
+  posted = PostedWithdrawal { calibration, reason: "a typing mistake", no_visit }
+  @tess.post("{tool}/withdrawals", json.encode(posted))
+}
+
+fn Lab.withdraw_latest(self, tool: Str, no_visit: Bool? = none) {
+  latest = @tess.get("{tool}/calibrations").text_at("items.0.id")
+  expect @withdraw(tool, latest, no_visit).status() == 201
 }
 
 test "a mistake is withdrawn, kept on record, and posted again" with scenarios {
@@ -712,12 +719,12 @@ test "a mistake is withdrawn, kept on record, and posted again" with scenarios {
     tool = lab.add_tool("1")
     first = lab.calibrate(tool, "2025-01-01", 0, 0)
     mistake = lab.calibrate(tool, "2026-01-01", 900, 0)
-    expect lab.withdraw(tool, first).text_at("error") == "not_latest"
-    expect lab.withdraw(tool, mistake).status() == 201
+    expect lab.withdraw(tool, id_of(first)).text_at("error") == "not_latest"
+    expect lab.withdraw(tool, id_of(mistake)).status() == 201
     expect lab.owner.get(tool).text_at("due") == "2026-01-01"
 
     expect lab.calibrate(tool, "2026-01-01", 90, 0).int_at("readings.0.drift") == 90
-    expect lab.withdraw(tool, mistake).text_at("error") == "not_latest"
+    expect lab.withdraw(tool, id_of(mistake)).text_at("error") == "not_latest"
     expect lab.calibrate(tool, "2027-01-01", 80, 0).int_at("readings.0.drift") == 80
     expect lab.tess.get("{tool}/withdrawals").json_at("items.0.calibration") == mistake.body
   })
@@ -728,7 +735,7 @@ test "an adjustment at a withdrawn calibration isn't counted as drift" with scen
     lab = open_lab()
     tool = lab.add_tool("1")
     _ = lab.calibrate(tool, "2024-01-01", 0, 0)
-    _ = lab.withdraw(tool, lab.calibrate(tool, "2025-01-01", 10, -60))
+    _ = lab.withdraw(tool, id_of(lab.calibrate(tool, "2025-01-01", 10, -60)))
     _ = lab.calibrate(tool, "2026-01-01", -50, 0)
     _ = lab.calibrate(tool, "2027-01-01", 10, 0)
     expect lab.history(tool, "drift") == ["null", "null", "10"]
@@ -739,7 +746,8 @@ test "correcting a date keeps the tool's wear, if it wasn't here on the wrong on
   with_server(() => {
     (lab, tool) = open_lab().add_gauge()
     _ = lab.calibrate(tool, "2025-01-01", 0, 0)
-    withdrawal = lab.withdraw(tool, lab.calibrate(tool, "2025-12-31", 400, 0), no_visit: true)
+    withdrawal =
+      lab.withdraw(tool, id_of(lab.calibrate(tool, "2025-12-31", 400, 0)), no_visit: true)
     expect withdrawal.status() == 201 and withdrawal.json_at("no_visit") == "true"
     expect lab.tess.get("{tool}/withdrawals").json_at("items.0") == withdrawal.body
 
@@ -755,7 +763,7 @@ test "a withdrawal that doesn't say so is taken for a real visit" with scenarios
   with_server(() => {
     (lab, tool) = open_lab().add_gauge()
     _ = lab.calibrate(tool, "2025-01-01", 0, 0)
-    _ = lab.withdraw(tool, lab.calibrate(tool, "2025-12-31", 400, 0))
+    _ = lab.withdraw(tool, id_of(lab.calibrate(tool, "2025-12-31", 400, 0)))
 
     next = lab.calibrate(tool, "2026-01-01", 400, 0)
     expect next.json_at("readings.0.drift") == "null" and next.json_at("adjusted_between") == "true"
@@ -776,7 +784,7 @@ test "a withdrawal doesn't put a tool that left out of tolerance back in service
     // Today is 2027-03-01.
     (lab, tool) = open_lab().add_gauge()
     _ = lab.calibrate(tool, "2027-01-30", 0, 0)
-    _ = lab.withdraw(tool, lab.calibrate(tool, "2027-03-01", 400, 400))
+    _ = lab.withdraw(tool, id_of(lab.calibrate(tool, "2027-03-01", 400, 400)))
     expect lab.fitness(tool) == "do_not_use null"
 
     kill()
@@ -793,7 +801,7 @@ test "unless the tool wasn't here on that date" with scenarios {
   with_server(() => {
     (lab, tool) = open_lab().add_gauge()
     _ = lab.calibrate(tool, "2027-01-30", 0, 0)
-    _ = lab.withdraw(tool, lab.calibrate(tool, "2027-03-01", 400, 400), no_visit: true)
+    _ = lab.withdraw(tool, id_of(lab.calibrate(tool, "2027-03-01", 400, 400)), no_visit: true)
     expect lab.fitness(tool) == "in_service 2028-01-30"
   })
 }
@@ -802,12 +810,12 @@ test "nor does withdrawing its only calibration, or the one that cleared it" wit
   with_server(() => {
     (lab, tool) = open_lab().add_gauge()
     other = lab.add_tool("2")
-    _ = lab.withdraw(tool, lab.calibrate(tool, "2027-01-30", 400, 400))
+    _ = lab.withdraw(tool, id_of(lab.calibrate(tool, "2027-01-30", 400, 400)))
     expect lab.fitness(tool) == "do_not_use null" and lab.fitness(other) == "uncalibrated null"
 
     cleared = lab.calibrate(tool, each("2027-01-30", "2027-02-10"), 0, 0)
     expect lab.fitness(tool).starts_with("in_service")
-    expect lab.withdraw(tool, cleared, no_visit: each(true, false)).status() == 201
+    expect lab.withdraw(tool, id_of(cleared), no_visit: each(true, false)).status() == 201
     expect lab.fitness(tool) == "do_not_use null"
   })
 }
@@ -821,7 +829,7 @@ test "a withdrawal and the next calibration at once leave no drift from the with
     doubtful = lab.calibrate(tool, "2025-01-01", 10, -60)
     statuses = simulate(only: [], () => tasks.map_index(2, i => {
       reply = if i == 0 {
-        boss.withdraw(tool, doubtful)
+        boss.withdraw(tool, id_of(doubtful))
       } else {
         lab.calibrate(tool, "2026-01-01", -50, 0)
       }
@@ -1013,13 +1021,13 @@ test "a recall covers its own standard and dates, even in what's posted afterwar
       expect posted.status() == 201 and posted.json_at("recalled") == "{is_recalled}"
       expect lab.owner.get(tool).text_at("status")
         == if is_recalled { "recalled" } else { "overdue" }
-      expect lab.withdraw(tool, posted).json_at("calibration") == posted.body
+      expect lab.withdraw(tool, id_of(posted)).json_at("calibration") == posted.body
       expect lab.fitness(tool) == if is_recalled { "recalled null" } else { "uncalibrated null" }
     }
 
     unfit = bench.b.calibrate(bench.tool, "2025-02-01", 200, 200)
     expect unfit.json_at("recalled") == "true" and bench.a.fitness(bench.tool) == "do_not_use null"
-    _ = bench.b.withdraw(bench.tool, unfit)
+    _ = bench.b.withdraw(bench.tool, id_of(unfit))
     expect bench.a.fitness(bench.tool) == "do_not_use null"
   })
 }
@@ -1062,15 +1070,20 @@ test "a customer finds their own recalled tools, and nobody else's" with scenari
   })
 }
 
-// Reads the tools one at a time, and expects no page to be empty.
-fn serials(client: TestClient, query: Str) -> List<Text> {
-  var found = List<Text>(), cursor = ""
+// Follows a list to its end. `path` has a query already.
+fn all_pages(client: TestClient, path: Str) -> List<Reply> {
+  var pages = List<Reply>(), cursor = ""
   loop {
-    page = client.get("/tools?{query}&limit=1&cursor={cursor}")
-    found.push(page.text_at("items.0.serial"))
-    if page.json_at("next") == "null" { return found }
+    page = client.get("{path}&cursor={cursor}")
+    pages.push(page)
+    if page.json_at("next") == "null" { return pages }
     cursor = page.text_at("next")
   }
+}
+
+// Reads the tools one at a time, and expects no page to be empty.
+fn serials(client: TestClient, query: Str) -> List<Text> {
+  all_pages(client, "/tools?{query}&limit=1").map(page => page.text_at("items.0.serial"))
 }
 
 test "tools are listed by any one status, with a customer and in pages" with scenarios {
@@ -1114,12 +1127,6 @@ test "a tool is recalled until the last recall that covers it is lifted" with sc
     expect lift(boss, first).status() == 409 and lift(boss, second).status() == 409
     expect a.tess.get("/recalls").json_at("items") == "[{second_lifted.body},{first_lifted.body}]"
   })
-}
-
-fn Lab.withdraw_latest(self, tool: Str, no_visit: Bool = false) {
-  id = @tess.get("{tool}/calibrations").text_at("items.0.id")
-  body = json.object().put("calibration", id).put("reason", "a mistake").put("no_visit", no_visit)
-  expect @tess.post("{tool}/withdrawals", body.finish()).status() == 201
 }
 
 test "withdrawing a recalled calibration doesn't clear its tool, unless it was no visit"
@@ -1379,7 +1386,7 @@ test "the next calibration ends an extension, until it's withdrawn" with scenari
 
     // That one can have its own.
     if each(false, true) { expect extend(boss, tool, 1).int_at("interval_days") == 548 }
-    _ = a.withdraw(tool, next, no_visit: each(true, false))
+    _ = a.withdraw(tool, id_of(next), no_visit: each(true, false))
     expect bench.terms() == "577 days, overdue 2025-07-31, extended by 30"
   })
 }
@@ -1421,7 +1428,7 @@ test "nor while a withdrawn visit keeps it out of use" with scenarios {
     _ = extend(boss, tool, 30)
     _ = bench.recall()
     (as_left, status) = each((200, "do_not_use"), (0, "recalled"))
-    _ = a.withdraw(tool, b.calibrate(tool, "2025-01-01", 0, as_left))
+    _ = a.withdraw(tool, id_of(b.calibrate(tool, "2025-01-01", 0, as_left)))
     expect bench.terms() == "547 days, {status} null"
   })
 }
@@ -1848,13 +1855,8 @@ fn PlainTool.extend(edit self, lab: Lab, tool: Str, days: Int) {
 
 // Reads them two at a time.
 fn Lab.all_certificates(self, tool: Str) -> List<Text> {
-  var found = List<Text>(), cursor = ""
-  loop {
-    page = @owner.get("{tool}/calibrations?limit=2&cursor={cursor}")
-    for i in 0..page.int_at("items.size") { found.push(page.json_at("items.{i}")) }
-    if page.json_at("next") == "null" { return found }
-    cursor = page.text_at("next")
-  }
+  all_pages(@owner, "{tool}/calibrations?limit=2")
+    .flat_map(page => List.filled_by(page.int_at("items.size"), i => page.json_at("items.{i}")))
 }
 
 fn check_against_plain_list(actions: [Action]) {
@@ -1866,7 +1868,7 @@ fn check_against_plain_list(actions: [Action]) {
       :post(gap, found, left) => plain.post(lab, tool, gap, found.units, left.units, false)
       :post_repaired(gap, found, left) => plain.post(lab, tool, gap, found.units, left.units, true)
       :withdraw | :withdraw_no_visit => if plain.visits.pop() is some(last) {
-        reply = lab.withdraw(tool, last.reply, action is :withdraw_no_visit)
+        reply = lab.withdraw(tool, id_of(last.reply), action is :withdraw_no_visit)
         expect reply.status() == 201 and reply.json_at("calibration") == plain.certificate(last)
         plain.withdrawals.push(last)
         if action is :withdraw { plain.withdrawn_visits.push(last) }
@@ -2024,7 +2026,7 @@ test "what's withdrawn as no visit makes no difference to any later certificate"
       }
 
       for it in reverse posted {
-        expect lab.withdraw(tool, it, no_visit: true).status() == 201
+        expect lab.withdraw(tool, id_of(it), no_visit: true).status() == 201
       }
 
       (gap, found, left) = round.real
@@ -2036,8 +2038,8 @@ test "what's withdrawn as no visit makes no difference to any later certificate"
       }
 
       if round.is_withdrawn {
-        expect lab.withdraw(tool, made).status() == 201
-        expect lab.withdraw(twin, expected).status() == 201
+        expect lab.withdraw(tool, id_of(made)).status() == 201
+        expect lab.withdraw(twin, id_of(expected)).status() == 201
       } else {
         last_day += 40 * gap
       }
@@ -2101,7 +2103,7 @@ test "tools that jump together point to their standard, and tools that wear toge
       and uses.text_at("items.0.calibration") == jumps[3].text_at("id")
     expect lab.tess.get("/standards/nothing/calibrations").status() == 404
 
-    _ = lab.withdraw(paths[5], jumps[0])
+    _ = lab.withdraw(paths[5], id_of(jumps[0]))
     expect lab.tess.get("/shifts").int_at("items.size") == 0
   })
 }
@@ -2251,7 +2253,7 @@ test "nor if they're withdrawn just as the borrowers are posted" with scenarios 
     mistake = a.calibrate(tool, "2024-01-01", 60, 0)
     paths = a.add_five_tools()
     statuses = simulate(only: [], () => tasks.map_index(6, i => {
-      if i == 5 { return a.withdraw(tool, mistake).status() }
+      if i == 5 { return a.withdraw(tool, id_of(mistake)).status() }
       a.calibrate(paths[i], "2024-02-01", 0, 0).status()
     }))
 
@@ -2344,7 +2346,7 @@ test "a customer can't tell that another has tools which have nothing to lend" w
       tool = acme.add_tool("1")
       _ = acme.calibrate(tool, "2021-01-01", 0, 0)
       _ = acme.calibrate(tool, "2022-01-01", 70, 0, adjusted_between: true)
-      _ = acme.withdraw(tool, acme.calibrate(tool, "2023-01-01", 70, 0))
+      _ = acme.withdraw(tool, id_of(acme.calibrate(tool, "2023-01-01", 70, 0)))
       _ = acme.calibrate(tool, "2023-01-01", 0, 0, adjusted_between: true)
       _ = acme.calibrate(tool, "2025-01-02", 70, 0)
 
@@ -2418,7 +2420,7 @@ fn set_up_customer(name: Str) -> Customer {
   _ = lab.calibrate(tool, "2025-01-01", 0, 0)
   _ = lab.calibrate(tool, "2026-01-01", 120, 0, adjusted_between: false)
   _ = lab.calibrate(tool, "2026-06-01", 0, 0, adjusted_between: true)
-  _ = lab.withdraw(tool, lab.calibrate(tool, "2026-07-01", 0, 0))
+  _ = lab.withdraw(tool, id_of(lab.calibrate(tool, "2026-07-01", 0, 0)))
   _ = boss.post("/recalls", lab.recall_body("2026-01-01", "2026-01-01"))
   _ = extend(boss, tool, 30)
   spare = log_in(name)
