@@ -6,26 +6,19 @@ import server/access_test { Customer }
 import server/request_search
 import server/scenarios { Reply, TestClient, anonymous, as_user, day, kill, start, wait }
 import server/two_worlds
-import ./model
 import ./samples
 import ./failure
+import ./scenes/benches { Bench, open_bench, passing_bench, usual_bench }
+import ./scenes/laboratory {
+  Kind, Lab, add_account, all_pages, column, conflict_of, days_of, extend, first_account, id_of,
+  lift, log_in, micrometer, open_lab, serials, set_password,
+}
 
 fn with_server(scenario: fn()) {
   scenarios.run(main, settings: ["MANAGER_NAME=boss", "MANAGER_PASSWORD=boss password"], scenario)
 }
 
-fn log_in(name: Str) -> TestClient {
-  as_user(name)
-    .with_login(anonymous().post("/login", "name={name}&password={name}+password", :form))
-}
-
 // ## Accounts
-
-// Has the manager add an account, and returns its id.
-fn add_account(boss: TestClient, name: Str, role: Str) -> Text {
-  body = json.object().put("name", name).put("password", "{name} password").put("role", role)
-  boss.post("/accounts", body.finish()).text_at("id")
-}
 
 test "only a manager adds accounts, and only staff list them" with scenarios {
   with_server(() => {
@@ -79,12 +72,6 @@ fn try_password(name: Str, password: Str) -> Int {
 fn set_disabled(by: TestClient, id: Str, disabled: Bool) -> Int {
   by.put("/accounts/{id}/disabled", json.object().put("disabled", disabled).finish()).status()
 }
-
-fn set_password(by: TestClient, id: Str, password: Str) -> Int {
-  by.put("/accounts/{id}/password", json.object().put("password", password).finish()).status()
-}
-
-fn first_account(boss: TestClient) -> Text { boss.get("/accounts").text_at("items.0.id") }
 
 test "a manager shuts out another, but not themselves" with scenarios {
   with_server(() => {
@@ -241,33 +228,6 @@ test "a standard needs a login and a name of its own, and survives a crash" with
   })
 }
 
-// A model as it's posted, and the uncertainty with which its tools are measured.
-data Kind { posted: model.Model, uncertainty: Int }
-
-fn Kind.new(
-  name: Str,
-  tolerances: [(Str, Int)],
-  max_interval_days: Int,
-  uncertainty: Int,
-  unit: Str = "um",
-) -> Kind {
-  points = tolerances.map(((point, tolerance)) => model.TestPoint { name: point, tolerance })
-  Kind {
-    posted: model.Model { name, unit, points, interval_days: 365, max_interval_days },
-    uncertainty,
-  }
-}
-
-// It passes up to 95 at its first point.
-fn micrometer(name: Str = "Micrometer", unit: Str = "um") -> Kind {
-  Kind(name, [("5 mm", 100), ("25 mm", 200)], max_interval_days: 1000, uncertainty: 5, unit: unit)
-}
-
-// It has one point, and passes up to 90.
-fn gauge(name: Str = "Gauge") -> Kind {
-  Kind(name, [("zero", 100)], max_interval_days: 1095, uncertainty: 10)
-}
-
 test "a model has distinct points, whole tolerances and intervals that agree" with scenarios {
   with_server(() => {
     (boss, body) = (log_in("boss"), json.encode(micrometer().posted))
@@ -289,54 +249,6 @@ test "a model has distinct points, whole tolerances and intervals that agree" wi
 
 // ## Tools
 
-// A laboratory with a technician, and the customer, standard and model that it's working with.
-data Lab {
-  tess: TestClient,
-  owner: TestClient,
-  customer: Text,
-  standard: Text,
-  model: Text,
-  kind: Kind,
-}
-
-fn add_standard(by: TestClient, name: Str) -> Text {
-  by.post("/standards", json.object().put("name", name).finish()).text_at("id")
-}
-
-fn add_model(by: TestClient, kind: Kind) -> Text {
-  by.post("/models", json.encode(kind.posted)).text_at("id")
-}
-
-// It starts out working with micrometers.
-fn open_lab(customer_name: Str = "acme") -> Lab {
-  boss = log_in("boss")
-  _ = add_account(boss, "tess-{customer_name}", "technician")
-  customer = add_account(boss, customer_name, "customer")
-  tess = log_in("tess-{customer_name}")
-
-  // The access test knows a customer's data by their name in it, and a history only has the unit.
-  kind = micrometer("Micrometer {customer_name}", "um of {customer_name}")
-  Lab {
-    tess,
-    owner: log_in(customer_name),
-    customer,
-    standard: add_standard(tess, "Blocks {customer_name}"),
-    model: add_model(tess, kind),
-    kind,
-  }
-}
-
-// The same laboratory, working with a new model.
-fn Lab.with_model(self, kind: Kind) -> Lab { Lab { ..self, model: add_model(@tess, kind), kind } }
-
-fn Lab.register(self, serial: Str, interval_days: Int? = none) -> Reply {
-  body = json.object().put("customer", @customer).put("model", @model).put("serial", serial)
-  @tess.post("/tools", body.put("interval_days", interval_days).finish())
-}
-
-// Registers a tool, and returns its path.
-fn Lab.add_tool(self, serial: Str) -> Text { "/tools/{@register(serial).text_at("id")}" }
-
 test "a tool is registered once, to a customer and a model that exist" with scenarios {
   with_server(() => {
     lab = open_lab()
@@ -349,12 +261,6 @@ test "a tool is registered once, to a customer and a model that exist" with scen
     manager = lab.tess.get("/accounts").text_at("items.0.id")
     expect Lab { ..lab, customer: manager }.register("3").text_at("field") == "customer"
   })
-}
-
-// A second customer of the same laboratory, with the same model and standard.
-fn Lab.for_customer(self, name: Str) -> Lab {
-  customer = add_account(log_in("boss"), name, "customer")
-  Lab { ..self, customer, owner: log_in(name) }
 }
 
 test "a serial number isn't new for its case or outer spaces, and is kept as typed" with scenarios {
@@ -399,58 +305,6 @@ test "a customer sees their own tools, and staff see everyone's" with scenarios 
 }
 
 // ## Calibrations
-
-data PostedReading is json.Json { point: Text, as_found: Int, as_left: Int, uncertainty: Int }
-
-data PostedCalibration is json.Json {
-  date: Text,
-  standard: Text,
-  adjusted_between: Bool?,  // None leaves it out.
-  readings: List<PostedReading>,
-}
-
-// `errors` is how the tool was found and left at its first points, and it's exact at any others.
-// The readings are sent in reverse, since their order mustn't matter.
-fn Lab.calibration_body(
-  self,
-  date: Str,
-  errors: [(Int, Int)],
-  adjusted_between: Bool? = none,
-) -> Text {
-  points = @kind.posted.points
-  readings = List.filled_by(points.size, at => {
-    (as_found, as_left) = errors.get(at) else (0, 0)
-    PostedReading { point: points[at].name, as_found, as_left, uncertainty: @kind.uncertainty }
-  })
-
-  json.encode(PostedCalibration {
-    date,
-    standard: @standard,
-    adjusted_between,
-    readings: readings.reversed(),
-  })
-}
-
-// The tool is off by these amounts at its first point.
-fn Lab.calibrate(
-  self,
-  tool: Str,
-  date: Str,
-  as_found: Int,
-  as_left: Int,
-  adjusted_between: Bool? = none,
-) -> Reply {
-  body = @calibration_body(date, [(as_found, as_left)], adjusted_between)
-  @tess.post("{tool}/calibrations", body)
-}
-
-// Registers a gauge of a new model, so that it has no other tool to borrow from. Returns the
-// laboratory with that model, and the tool's path.
-fn Lab.add_gauge(self, model_name: Str = "Gauge") -> (Lab, Text) {
-  lab = @with_model(gauge(model_name))
-  tool = lab.add_tool("1")
-  (lab, tool)
-}
 
 test "a certificate separates drift from adjustment, and recommends an interval" with scenarios {
   with_server(() => {
@@ -670,15 +524,6 @@ test "whatever fails, an accepted calibration is kept and a retry doesn't repeat
 
 // ## Drift histories
 
-// One field from each visit in the tool's history at 5 mm.
-fn Lab.history(self, tool: Str, field: Str) -> List<Text> {
-  reply = @owner.get("{tool}/drift")
-  List.filled_by(
-    reply.int_at("points.0.visits.size"),
-    i => reply.json_at("points.0.visits.{i}.{field}"),
-  )
-}
-
 test "a history adds up wear and adjustment separately" with scenarios {
   with_server(() => {
     lab = open_lab()
@@ -698,20 +543,6 @@ test "a history adds up wear and adjustment separately" with scenarios {
 }
 
 // ## Withdrawals
-
-fn id_of(reply: Reply) -> Text { reply.text_at("id") }
-
-data PostedWithdrawal is json.Json { calibration: Text, reason: Text, no_visit: Bool? }
-
-fn Lab.withdraw(self, tool: Str, calibration: Str, no_visit: Bool? = none) -> Reply {
-  posted = PostedWithdrawal { calibration, reason: "a typing mistake", no_visit }
-  @tess.post("{tool}/withdrawals", json.encode(posted))
-}
-
-fn Lab.withdraw_latest(self, tool: Str, no_visit: Bool? = none) {
-  latest = @tess.get("{tool}/calibrations").text_at("items.0.id")
-  expect @withdraw(tool, latest, no_visit).status() == 201
-}
 
 test "a mistake is withdrawn, kept on record, and posted again" with scenarios {
   with_server(() => {
@@ -770,13 +601,6 @@ test "a withdrawal that doesn't say so is taken for a real visit" with scenarios
     expect next.int_at("recommendation.interval_days") == 365
     expect lab.tess.get("{tool}/withdrawals").json_at("items.0.no_visit") == "false"
   })
-}
-
-// The status and the due date that its owner sees, which are the same alone and in the list.
-fn Lab.fitness(self, tool: Str) -> Text {
-  shown = @owner.get(tool)
-  expect @owner.get("/tools").contains(shown.body)
-  "{shown.text_at("status")} {shown.json_at("due").trim_chars("\"")}"
 }
 
 test "a withdrawal doesn't put a tool that left out of tolerance back in service" with scenarios {
@@ -847,18 +671,6 @@ test "a withdrawal and the next calibration at once leave no drift from the with
 
 // ## Recalls
 
-// The same laboratory, working with a new standard.
-fn Lab.with_standard(self, name: Str) -> Lab { Lab { ..self, standard: add_standard(@tess, name) } }
-
-fn Lab.recall_body(self, from: Str = "2025-01-01", through: Str = "2025-03-31") -> Text {
-  json.object()
-    .put("standard", @standard)
-    .put("from", from)
-    .put("through", through)
-    .put("reason", "it was dropped")
-    .finish()
-}
-
 test "a manager recalls a standard, and staff list the recalls, newest first" with scenarios {
   with_server(() => {
     (lab, boss) = (open_lab(), log_in("boss"))
@@ -903,10 +715,6 @@ test "a recall is refused unless it's whole, in order and from a manager" with s
   })
 }
 
-fn lift(by: TestClient, recall: Reply, reason: Str = "it was fine") -> Reply {
-  by.post("/recalls/{recall.text_at("id")}/lift", json.object().put("reason", reason).finish())
-}
-
 test "a manager lifts a recall once, and it's kept with who did and why" with scenarios {
   with_server(() => {
     (lab, boss) = (open_lab(), log_in("boss"))
@@ -940,36 +748,6 @@ test "when two managers lift a recall at once, one of them does" with scenarios 
     expect replies.map(it => it.status()).sorted() == [200, 409]
     expect replies.any(it => it.body == lab.tess.get("/recalls").json_at("items.0"))
   })
-}
-
-// A laboratory with a gauge's model and two standards. It's `a` with the first, and `b` with the
-// second, which is the one that gets recalled.
-data Bench { boss: TestClient, a: Lab, b: Lab, tool: Text }
-
-fn open_bench() -> Bench {
-  (a, tool) = open_lab().add_gauge()
-  Bench { boss: log_in("boss"), b: a.with_standard("B"), a, tool }
-}
-
-// Its tool has had two calibrations against A, and then failed against B.
-fn usual_bench() -> Bench {
-  bench = open_bench()
-  Bench { a, b, tool, .. } = bench
-  _ = a.calibrate(tool, "2023-01-01", 0, 0)
-  expect days_of(a.calibrate(tool, "2024-01-01", 10, 0)) == 547
-  expect days_of(b.calibrate(tool, "2025-01-01", 200, 0)) == 111
-  bench
-}
-
-fn days_of(certificate: Reply) -> Int { certificate.int_at("recommendation.interval_days") }
-
-fn Bench.recall(self, from: Str = "2025-01-01", through: Str = "2025-03-31") -> Reply {
-  @boss.post("/recalls", @b.recall_body(from, through))
-}
-
-// One field from each item of a list.
-fn column(list: Reply, field: Str) -> List<Text> {
-  List.filled_by(list.int_at("items.size"), i => list.json_at("items.{i}.{field}").trim_chars("\""))
 }
 
 // The text of a reply as it would be without this revised wrong period.
@@ -1068,22 +846,6 @@ test "a customer finds their own recalled tools, and nobody else's" with scenari
       expect a.owner.get("/tools?{query}").status() == 400
     }
   })
-}
-
-// Follows a list to its end. `path` has a query already.
-fn all_pages(client: TestClient, path: Str) -> List<Reply> {
-  var pages = List<Reply>(), cursor = ""
-  loop {
-    page = client.get("{path}&cursor={cursor}")
-    pages.push(page)
-    if page.json_at("next") == "null" { return pages }
-    cursor = page.text_at("next")
-  }
-}
-
-// Reads the tools one at a time, and expects no page to be empty.
-fn serials(client: TestClient, query: Str) -> List<Text> {
-  all_pages(client, "/tools?{query}&limit=1").map(page => page.text_at("items.0.serial"))
 }
 
 test "tools are listed by any one status, with a customer and in pages" with scenarios {
@@ -1298,32 +1060,6 @@ test "the rule on quick rechecks applies to the spans that are left" with scenar
 
 // ## Extensions
 
-fn extend(by: TestClient, tool: Str, days: Int, reason: Str = "a job is running") -> Reply {
-  by.post("{tool}/extension", json.object().put("days", days).put("reason", reason).finish())
-}
-
-// Its tool has passed twice, and has 547 days.
-fn passing_bench() -> Bench {
-  bench = open_bench()
-  _ = bench.a.calibrate(bench.tool, "2023-01-01", 0, 0)
-  _ = bench.a.calibrate(bench.tool, "2024-01-01", 10, 0)
-  expect bench.terms() == "547 days, overdue 2025-07-01"
-  bench
-}
-
-// What its owner sees of the tool's interval, status, due date and any extension.
-fn Bench.terms(self) -> Text {
-  shown = @a.owner.get(@tool)
-  terms = "{shown.int_at("interval_days")} days, {@a.fitness(@tool)}"
-  if shown.json_at("extension") == "null" { return terms }
-  "{terms}, extended by {shown.int_at("extension.days")}"
-}
-
-fn conflict_of(reply: Reply) -> Text {
-  expect reply.status() == 409
-  reply.text_at("error")
-}
-
 test "a manager extends a tool once, and no certificate changes" with scenarios {
   with_server(() => {
     bench = passing_bench()
@@ -1499,15 +1235,6 @@ test "an extension that's granted as a failure is posted doesn't lengthen what t
     expect (statuses[0], bench.terms()) == (200, "577 days, overdue 2025-07-31, extended by 30")
       or (statuses[0], bench.terms()) == (409, "547 days, overdue 2025-07-01")
   })
-}
-
-fn Bench.is_refused(self, days: Int) -> Bool {
-  before = @terms()
-  reply = extend(@boss, @tool, days)
-  if reply.status() == 200 { return false }
-  expect conflict_of(reply) == "not_extendable" and @terms() == before
-  expect reply.text_at("message").contains("arrived out of tolerance")
-  true
 }
 
 test "a tool that arrived out of tolerance isn't extended, even after a quick recheck"
