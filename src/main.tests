@@ -466,7 +466,7 @@ test "a failed tool's interval isn't lengthened, then or by other tools' results
   })
 }
 
-test "nor by checking it again the next day, but only once it has held for long enough"
+test "a failed tool's interval grows once it has held for long enough, and not by a recheck"
     with scenarios {
   with_server(() => {
     lab = open_lab()
@@ -621,7 +621,7 @@ test "a withdrawal doesn't put a tool that left out of tolerance back in service
   })
 }
 
-test "unless the tool wasn't here on that date" with scenarios {
+test "a failure that's withdrawn as no visit doesn't keep its tool out of use" with scenarios {
   with_server(() => {
     (lab, tool) = open_lab().add_gauge()
     _ = lab.calibrate(tool, "2027-01-30", 0, 0)
@@ -630,7 +630,8 @@ test "unless the tool wasn't here on that date" with scenarios {
   })
 }
 
-test "nor does withdrawing its only calibration, or the one that cleared it" with scenarios {
+test "a barred tool stays so if its only calibration, or the one that cleared it, is withdrawn"
+    with scenarios {
   with_server(() => {
     (lab, tool) = open_lab().add_gauge()
     other = lab.add_tool("2")
@@ -944,7 +945,8 @@ test "the next calibration goes by the tool's sound history" with scenarios {
   })
 }
 
-test "but by all of it, if there's no recall or it was lifted" with scenarios {
+test "the next calibration goes by the whole history if there's no recall, or it was lifted"
+    with scenarios {
   with_server(() => {
     bench = usual_bench()
     if each(false, true) { _ = lift(bench.boss, bench.recall()) }
@@ -1157,7 +1159,8 @@ test "an extension isn't in force while its tool is recalled" with scenarios {
   })
 }
 
-test "nor while a withdrawn visit keeps it out of use" with scenarios {
+test "an extension isn't in force while a withdrawn visit keeps its tool out of use"
+    with scenarios {
   with_server(() => {
     bench = passing_bench()
     Bench { boss, a, b, tool } = bench
@@ -1248,7 +1251,8 @@ test "a tool that arrived out of tolerance isn't extended, even after a quick re
   })
 }
 
-test "but is once it has earned a longer interval, until it fails again" with scenarios {
+test "a failed tool is extended once it has earned a longer interval, until it fails again"
+    with scenarios {
   with_server(() => {
     bench = usual_bench()
     Bench { a, tool, .. } = bench
@@ -1267,7 +1271,8 @@ test "but is once it has earned a longer interval, until it fails again" with sc
   })
 }
 
-test "until then, it's extended as far as its failure gave or its span earns" with scenarios {
+test "a failed tool that's below its failure's interval is extended to that, or what it earned"
+    with scenarios {
   with_server(() => {
     bench = usual_bench()
 
@@ -1289,7 +1294,8 @@ test "a failure doesn't stop an extension once it's withdrawn" with scenarios {
   })
 }
 
-test "nor while it's recalled, but a lift then ends the extension" with scenarios {
+test "a failure doesn't stop an extension while it's recalled, but a lift then ends that"
+    with scenarios {
   with_server(() => {
     bench = usual_bench()
     recall = bench.recall()
@@ -1648,7 +1654,8 @@ test "a tool's history agrees with a plain list" (actions: Actions) with scenari
   with_server(() => check_against_plain_list(actions))
 }
 
-test "so does one with withdrawals inside a span, at its ends and after it" with scenarios {
+test "a history with withdrawals inside a span, at its ends and after it agrees with a plain list"
+    with scenarios {
   step = Action.post(2, :too_high, :small)
   with_server(() => check_against_plain_list([
     step,
@@ -1667,7 +1674,8 @@ test "so does one with withdrawals inside a span, at its ends and after it" with
   ]))
 }
 
-test "and one with recalls that overlap, outlast a withdrawal and are lifted" with scenarios {
+test "a history whose recalls overlap, outlast a withdrawal and are lifted agrees with a plain list"
+    with scenarios {
   step = Action.post(2, :too_high, :small)
   with_server(() => check_against_plain_list([
     step,
@@ -1686,7 +1694,7 @@ test "and one with recalls that overlap, outlast a withdrawal and are lifted" wi
   ]))
 }
 
-test "and one with extensions around a failure, which is recalled and then counts again"
+test "a history with extensions around a failure, recalled and lifted, agrees with a plain list"
     with scenarios {
   passing = Action.post(3, :small, :small)
   with_server(() => check_against_plain_list([
@@ -1710,7 +1718,7 @@ test "and one with extensions around a failure, which is recalled and then count
   ]))
 }
 
-test "and one whose failures are withdrawn, and replaced, before what they followed is recalled"
+test "a history whose withdrawn failures followed what's later recalled agrees with a plain list"
     with scenarios {
   step = Action.post(3, :too_high, :small)
   with_server(() => check_against_plain_list([
@@ -1973,7 +1981,8 @@ test "a lender's withdrawn or recalled readings make no shift among its borrower
   })
 }
 
-test "nor if they're withdrawn just as the borrowers are posted" with scenarios {
+test "a lender's readings make no shift if they're withdrawn just as its borrowers are posted"
+    with scenarios {
   with_server(() => {
     Bench { a, tool, .. } = open_bench()
     _ = a.calibrate(tool, "2023-01-01", 0, 0)

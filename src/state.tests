@@ -157,7 +157,7 @@ test "a calibration is never lost or rewritten" {
   }) == rule
 }
 
-test "nor is one that was withdrawn" {
+test "a withdrawal is never lost or rewritten" {
   var before = sample_state()
   withdraw_latest(edit before)
   var after = copy before
@@ -252,7 +252,7 @@ test "an adjustment is never counted as drift" {
   }) == rule
 }
 
-test "nor is an adjustment at a withdrawn visit" {
+test "an adjustment at a withdrawn visit is never counted as drift" {
   (withdrawn_on, no_visit, is_inside) = each(
     (1, false, true),
     (99, false, true),
@@ -344,7 +344,7 @@ fn lift(edit state: State, by: Str = "tess") {
   _ = state.lift_recall(manager_tx(by), "recall", "a mistake")
 }
 
-test "the same goes for lifting one" {
+test "only a manager lifts a recall, and under their own name" {
   (role, by, rule) = each<(Role, Text, Text?)>(
     (Role.manager, "tess", none),
     (Role.manager, "boss", "a record names whoever made it"),
@@ -372,7 +372,7 @@ test "a recall is never lost or rewritten" {
   expect rule_broken_by(:manager, before, after) == "a recall is never lost or rewritten"
 }
 
-test "nor is its lift" {
+test "a recall's lift is never lost or rewritten" {
   var before = sample_state()
   recall_blocks(edit before, 0, 9)
   lift(edit before)
@@ -750,7 +750,7 @@ test "a forecast is made again just if it used what's now recalled or withdrawn"
   check_comparisons(eventful_lab(seed, each(2, 6), 50))
 }
 
-test "and is made again from the latest fifty lenders, where there are more" {
+test "a forecast is made again from the latest fifty lenders, where there are more" {
   check_comparisons(eventful_lab(1, 90, 400))
 
   // One lender more or less seldom changes a departure, so compare the forecasts themselves.
@@ -774,7 +774,9 @@ fn without_sources(take state: State) -> State {
   state
 }
 
-test "so is one that an earlier release saved, without what it used" (seed: u64) {
+test "an earlier release's forecast is made again if it used what's now recalled or withdrawn" (
+  seed: u64,
+) {
   lab = eventful_lab(seed, each(2, 6), 50)
   found = compare_all(without_sources(copy lab.state))
   for it in lab.state.tools.all().keys().flat_map(tool => good_spans(lab.state, tool, day(9999))) {
@@ -802,7 +804,7 @@ fn post_at(
   state.add_calibration(edit tx, tool, standard, visit(on_day, as_found, 0)).id
 }
 
-test "but not for a span of another model or a later date, or that wasn't on offer at the time" {
+test "an earlier release's forecast isn't made again for a span that it couldn't have used" {
   // The forecast is dated day 100, and is made at 50 ms.
   (model_id, on_day, posted_at, spoiled_at, is_remade) = each(
     ("gauge", 100, 40, 60, true),
