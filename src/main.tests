@@ -18,372 +18,6 @@ pub fn with_server(scenario: fn()) {
   scenarios.run(main, settings: ["MANAGER_NAME=boss", "MANAGER_PASSWORD=boss password"], scenario)
 }
 
-// ## Calibrations
-
-test "a certificate separates drift from adjustment, and recommends an interval" with scenarios {
-  with_server(() => {
-    lab = open_lab()
-    tool = lab.add_tool("1")
-    first = lab.calibrate(tool, "2025-01-01", 80, -10)
-    expect first.json_at("readings.0.drift") == "null"
-      and first.int_at("readings.0.adjustment") == -90
-    expect first.text_at("recommendation.limited_by") == "no_history"
-
-    second = lab.calibrate(tool, "2026-01-01", 60, 15)
-    expect second.int_at("readings.0.drift") == 70 and second.int_at("readings.0.adjustment") == -45
-    expect second.json_at("readings.0.forecast_per_year.high") == "80.000"
-    expect second.text_at("recommendation.due") == "2027-01-01"
-
-    listed = lab.owner.get("{tool}/calibrations")
-    expect listed.json_at("items.0") == second.body and listed.json_at("items.1") == first.body
-  })
-}
-
-test "a calibration is refused unless it's whole, in order and from staff" with scenarios {
-  with_server(() => {
-    lab = open_lab()
-    tool = lab.add_tool("1")
-    body = lab.calibration_body("2027-03-02", [(7, 8)])
-    for (good, bad) in [
-      (":7,", ":7.5,"),
-      (":7,", ":1000000001,"),
-      (`"as_left":8,`, ""),
-      (`"uncertainty":5`, `"uncertainty":-5`),
-      ("25 mm", "5 mm"),
-      ("25 mm", "50 mm"),
-      (`{"point":"25 mm","as_found":0,"as_left":0,"uncertainty":5},`, ""),
-      (lab.standard, "nothing"),
-      ("2027-03-02", "2027-03-03"),
-    ] {
-      expect lab.tess.post("{tool}/calibrations", body.replace(good, bad)).status() == 400
-    }
-
-    expect lab.owner.post("{tool}/calibrations", body).status() == 403
-    expect lab.tess.post("/tools/nothing/calibrations", body).status() == 404
-    expect lab.tess.post("{tool}/calibrations", body).status() == 201
-    for date in ["2027-03-01", "2027-03-02"] {
-      expect lab.calibrate(tool, date, 0, 0).text_at("error") == "out_of_order"
-    }
-  })
-}
-
-test "a new tool borrows one span from each tool of its model, and none from the future"
-    with scenarios {
-  with_server(() => {
-    (lab, elsewhere) = (open_lab(), open_lab("bolt"))
-    (worn, other_model) = (lab.add_tool("1"), elsewhere.add_tool("1"))
-    for (date, as_found) in [
-      ("2021-01-01", 0),
-      ("2022-01-01", 20),
-      ("2023-01-01", 180),
-      ("2026-01-01", 0),
-    ] {
-      _ = lab.calibrate(worn, date, as_found, 0)
-      _ = elsewhere.calibrate(other_model, date, 0, 0)
-    }
-
-    new = lab.calibrate(lab.add_tool("2"), "2025-01-01", 0, 0)
-    expect new.int_at("recommendation.borrowed_tools") == 1
-    expect new.json_at("readings.0.forecast_per_year.likely") == "180.000"
-    expect new.int_at("recommendation.interval_days") == 182
-  })
-}
-
-test "a quick recheck that shows no wear cuts neither its tool's interval nor the next tool's"
-    with scenarios {
-  with_server(() => {
-    (lab, tool) = open_lab().add_gauge()
-    _ = lab.calibrate(tool, "2025-01-01", 0, 0)
-    again = lab.calibrate(tool, "2025-01-02", 0, 0)
-    expect again.int_at("recommendation.interval_days") == 365
-    expect again.text_at("recommendation.limited_by") == "no_history"
-    expect again.int_at("recommendation.own_spans") == 0
-    expect again.json_at("readings.0.forecast_per_year") == "null"
-    expect again.json_at("readings.0.drift") == "0" and lab.history(tool, "drift") == ["null", "0"]
-
-    new = lab.calibrate(lab.add_tool("2"), "2025-06-01", 0, 0)
-    expect new.int_at("recommendation.borrowed_tools") == 0
-    expect new.int_at("recommendation.interval_days") == 365
-
-    // A later forecast tests the same span afresh.
-    expect lab.calibrate(tool, "2026-01-01", 0, 0).int_at("recommendation.own_spans") == 2
-  })
-}
-
-test "a span counts from a quarter of the interval, or once its drift is over its uncertainty"
-    with scenarios {
-  with_server(() => {
-    lab = open_lab()
-    for (date, as_found, own_spans, days) in [
-      ("2025-04-02", 0, 0, 365),
-      ("2025-04-03", 0, 1, 365),
-      ("2025-01-02", 20, 0, 365),
-      ("2025-01-02", 21, 1, 2),
-      ("2025-01-02", -20, 0, 365),
-      ("2025-01-02", -21, 1, 2),
-    ] {
-      (of_gauge, tool) = lab.add_gauge("{as_found} on {date}")
-      _ = of_gauge.calibrate(tool, "2025-01-01", 0, 0)
-      second = of_gauge.calibrate(tool, date, as_found, 0)
-      expect second.int_at("recommendation.own_spans") == own_spans
-      expect second.int_at("recommendation.interval_days") == days
-    }
-  })
-}
-
-test "a tool is in service through its due date, unless it left out of tolerance" with scenarios {
-  with_server(() => {
-    lab = open_lab()
-    (tool, broken) = (lab.add_tool("1"), lab.add_tool("2"))
-    expect lab.owner.get(tool).text_at("status") == "uncalibrated"
-
-    _ = lab.calibrate(tool, "2026-03-01", 0, 95)
-    _ = lab.calibrate(broken, "2026-03-01", 0, 96)
-    expect lab.owner.get(tool).text_at("due") == "2027-03-01"
-    expect lab.owner.get(tool).text_at("status") == "in_service"
-    expect lab.owner.get(broken).json_at("due") == "null"
-    expect lab.owner.get(broken).text_at("status") == "do_not_use"
-
-    wait(day)
-    expect lab.owner.get(tool).text_at("status") == "overdue"
-  })
-}
-
-test "a customer is told when their failed tool was likely wrong" with scenarios {
-  with_server(() => {
-    lab = open_lab()
-    tool = lab.add_tool("1")
-    _ = lab.calibrate(tool, "2025-01-01", 0, 0)
-    _ = lab.calibrate(tool, "2026-01-01", 190, 0)
-
-    listed = lab.owner.get("{tool}/calibrations")
-    expect listed.json_at("items.0.wrong_period")
-      == `{"possibly_from":"2025-01-01","likely_from":"2025-07-02","through":"2026-01-01",`
-        + `"basis":"steady_drift"}`
-    expect listed.json_at("items.1.wrong_period") == "null"
-  })
-}
-
-test "a failed tool's interval isn't lengthened, then or by other tools' results" with scenarios {
-  with_server(() => {
-    lab = open_lab()
-    (failed, passed) = (lab.add_tool("1"), lab.add_tool("2"))
-
-    // Both wear by one unit in four years, which takes the first over the limit.
-    for (tool, at_first) in [(failed, 95), (passed, 94)] {
-      _ = lab.calibrate(tool, "2020-01-01", 0, at_first)
-      _ = lab.calibrate(tool, "2024-01-01", at_first + 1, 0)
-    }
-
-    expect lab.owner.get(failed).int_at("interval_days") == 365
-    expect lab.owner.get(passed).int_at("interval_days") == 1000
-  })
-}
-
-test "a failed tool's interval grows once it has held for long enough, and not by a recheck"
-    with scenarios {
-  with_server(() => {
-    lab = open_lab()
-    tool = lab.add_tool("1")
-    _ = lab.calibrate(tool, "2024-01-01", 0, 0)
-    _ = lab.calibrate(tool, "2024-12-31", 90, 70)
-    failed = lab.calibrate(tool, "2025-03-16", 96, 0)
-    expect failed.int_at("recommendation.interval_days") == 91
-
-    // It passes again, straight after its adjustment or a repair.
-    again = lab.calibrate(tool, "2025-03-17", 0, 0, adjusted_between: each(false, true))
-    expect again.int_at("recommendation.interval_days") == 91
-    expect lab.calibrate(tool, "2025-03-18", 0, 0).int_at("recommendation.interval_days") == 91
-    expect lab.calibrate(tool, "2025-06-16", 20, 0).int_at("recommendation.interval_days") == 135
-  })
-}
-
-test "when two technicians post the same visit at once, it's saved once" with scenarios {
-  with_server(() => {
-    lab = open_lab()
-    tool = lab.add_tool("1")
-    labs = [lab, Lab { ..lab, tess: log_in("boss") }]
-    statuses = simulate(only: [], () => tasks.map_index(2, i => {
-      labs[i].calibrate(tool, "2026-01-01", i, 0).status()
-    }))
-
-    expect statuses.sorted() == [201, 409]
-    expect lab.owner.get("{tool}/calibrations").int_at("items.size") == 1
-  })
-}
-
-fn Lab.calibrate_with_key(self, tool: Str) -> Reply {
-  body = @calibration_body("2026-01-01", [(9, 0)])
-  @tess.with_header("idempotency-key", tool).post("{tool}/calibrations", body)
-}
-
-// This runs many times, each with a different crash, power loss or disk fault.
-test "whatever fails, an accepted calibration is kept and a retry doesn't repeat it"
-    with scenarios {
-  with_server(() => {
-    lab = open_lab()
-    paths = [lab.add_tool("1"), lab.add_tool("2")]
-    replies = simulate(() => tasks.map_index(2, i => lab.calibrate_with_key(paths[i])))
-
-    for i, tool in paths {
-      if replies[i].end is :status(201) {
-        expect lab.owner.get("{tool}/calibrations").json_at("items.0") == replies[i].body
-      }
-
-      expect lab.calibrate_with_key(tool).status() == 201
-      expect lab.owner.get("{tool}/calibrations").int_at("items.size") == 1
-    }
-  })
-}
-
-// ## Drift histories
-
-test "a history adds up wear and adjustment separately" with scenarios {
-  with_server(() => {
-    lab = open_lab()
-    tool = lab.add_tool("1")
-    expect lab.history(tool, "drift").is_empty()
-
-    _ = lab.calibrate(tool, "2022-01-01", 50, 0)
-    _ = lab.calibrate(tool, "2023-01-01", 20, 20)
-    _ = lab.calibrate(tool, "2024-01-01", 45, -5)
-    _ = lab.calibrate(tool, "2025-01-01", -80, 0, adjusted_between: true)
-    _ = lab.calibrate(tool, "2026-01-01", 15, 15)
-    expect lab.history(tool, "drift") == ["null", "20", "25", "null", "15"]
-    expect lab.history(tool, "total_drift") == ["0", "20", "45", "45", "60"]
-    expect lab.history(tool, "total_adjustment") == ["-50", "-50", "-100", "-20", "-20"]
-    expect lab.owner.get("{tool}/drift").int_at("points.1.visits.4.total_drift") == 0
-  })
-}
-
-// ## Withdrawals
-
-test "a mistake is withdrawn, kept on record, and posted again" with scenarios {
-  with_server(() => {
-    lab = open_lab()
-    tool = lab.add_tool("1")
-    first = lab.calibrate(tool, "2025-01-01", 0, 0)
-    mistake = lab.calibrate(tool, "2026-01-01", 900, 0)
-    expect lab.withdraw(tool, id_of(first)).text_at("error") == "not_latest"
-    expect lab.withdraw(tool, id_of(mistake)).status() == 201
-    expect lab.owner.get(tool).text_at("due") == "2026-01-01"
-
-    expect lab.calibrate(tool, "2026-01-01", 90, 0).int_at("readings.0.drift") == 90
-    expect lab.withdraw(tool, id_of(mistake)).text_at("error") == "not_latest"
-    expect lab.calibrate(tool, "2027-01-01", 80, 0).int_at("readings.0.drift") == 80
-    expect lab.tess.get("{tool}/withdrawals").json_at("items.0.calibration") == mistake.body
-  })
-}
-
-test "an adjustment at a withdrawn calibration isn't counted as drift" with scenarios {
-  with_server(() => {
-    lab = open_lab()
-    tool = lab.add_tool("1")
-    _ = lab.calibrate(tool, "2024-01-01", 0, 0)
-    _ = lab.withdraw(tool, id_of(lab.calibrate(tool, "2025-01-01", 10, -60)))
-    _ = lab.calibrate(tool, "2026-01-01", -50, 0)
-    _ = lab.calibrate(tool, "2027-01-01", 10, 0)
-    expect lab.history(tool, "drift") == ["null", "null", "10"]
-  })
-}
-
-test "correcting a date keeps the tool's wear, if it wasn't here on the wrong one" with scenarios {
-  with_server(() => {
-    (lab, tool) = open_lab().add_gauge()
-    _ = lab.calibrate(tool, "2025-01-01", 0, 0)
-    withdrawal =
-      lab.withdraw(tool, id_of(lab.calibrate(tool, "2025-12-31", 400, 0)), no_visit: true)
-    expect withdrawal.status() == 201 and withdrawal.json_at("no_visit") == "true"
-    expect lab.tess.get("{tool}/withdrawals").json_at("items.0") == withdrawal.body
-
-    corrected = lab.calibrate(tool, "2026-01-01", 400, 0)
-    expect corrected.json_at("readings.0.drift") == "400"
-    expect corrected.json_at("adjusted_between") == "false"
-    expect corrected.int_at("recommendation.interval_days") == 78
-    expect corrected.text_at("wrong_period.likely_from") == "2025-03-24"
-  })
-}
-
-test "a withdrawal that doesn't say so is taken for a real visit" with scenarios {
-  with_server(() => {
-    (lab, tool) = open_lab().add_gauge()
-    _ = lab.calibrate(tool, "2025-01-01", 0, 0)
-    _ = lab.withdraw(tool, id_of(lab.calibrate(tool, "2025-12-31", 400, 0)))
-
-    next = lab.calibrate(tool, "2026-01-01", 400, 0)
-    expect next.json_at("readings.0.drift") == "null" and next.json_at("adjusted_between") == "true"
-    expect next.int_at("recommendation.interval_days") == 365
-    expect lab.tess.get("{tool}/withdrawals").json_at("items.0.no_visit") == "false"
-  })
-}
-
-test "a withdrawal doesn't put a tool that left out of tolerance back in service" with scenarios {
-  with_server(() => {
-    // Today is 2027-03-01.
-    (lab, tool) = open_lab().add_gauge()
-    _ = lab.calibrate(tool, "2027-01-30", 0, 0)
-    _ = lab.withdraw(tool, id_of(lab.calibrate(tool, "2027-03-01", 400, 400)))
-    expect lab.fitness(tool) == "do_not_use null"
-
-    kill()
-    start([])
-    expect lab.fitness(tool) == "do_not_use null"
-    expect lab.calibrate(tool, "2027-02-28", 0, 0).status() == 201
-    expect lab.fitness(tool) == "do_not_use null"
-    expect lab.calibrate(tool, "2027-03-01", 0, 0).status() == 201
-    expect lab.fitness(tool) == "in_service 2028-02-29"
-  })
-}
-
-test "a failure that's withdrawn as no visit doesn't keep its tool out of use" with scenarios {
-  with_server(() => {
-    (lab, tool) = open_lab().add_gauge()
-    _ = lab.calibrate(tool, "2027-01-30", 0, 0)
-    _ = lab.withdraw(tool, id_of(lab.calibrate(tool, "2027-03-01", 400, 400)), no_visit: true)
-    expect lab.fitness(tool) == "in_service 2028-01-30"
-  })
-}
-
-test "a barred tool stays so if its only calibration, or the one that cleared it, is withdrawn"
-    with scenarios {
-  with_server(() => {
-    (lab, tool) = open_lab().add_gauge()
-    other = lab.add_tool("2")
-    _ = lab.withdraw(tool, id_of(lab.calibrate(tool, "2027-01-30", 400, 400)))
-    expect lab.fitness(tool) == "do_not_use null" and lab.fitness(other) == "uncalibrated null"
-
-    cleared = lab.calibrate(tool, each("2027-01-30", "2027-02-10"), 0, 0)
-    expect lab.fitness(tool).starts_with("in_service")
-    expect lab.withdraw(tool, id_of(cleared), no_visit: each(true, false)).status() == 201
-    expect lab.fitness(tool) == "do_not_use null"
-  })
-}
-
-test "a withdrawal and the next calibration at once leave no drift from the withdrawn one"
-    with scenarios {
-  with_server(() => {
-    lab = open_lab()
-    (tool, boss) = (lab.add_tool("1"), Lab { ..lab, tess: log_in("boss") })
-    _ = lab.calibrate(tool, "2024-01-01", 0, 0)
-    doubtful = lab.calibrate(tool, "2025-01-01", 10, -60)
-    statuses = simulate(only: [], () => tasks.map_index(2, i => {
-      reply = if i == 0 {
-        boss.withdraw(tool, id_of(doubtful))
-      } else {
-        lab.calibrate(tool, "2026-01-01", -50, 0)
-      }
-
-      reply.status()
-    }))
-
-    if statuses[0] == 201 {
-      expect statuses[1] == 201 and lab.history(tool, "drift") == ["null", "null"]
-    } else {
-      expect statuses == [409, 201] and lab.history(tool, "drift") == ["null", "10", "10"]
-    }
-  })
-}
-
 // ## Recalls
 
 test "a manager recalls a standard, and staff list the recalls, newest first" with scenarios {
@@ -1041,58 +675,6 @@ test "a tainted span earns no extension" with scenarios {
 
     _ = bench.recall("2025-06-01", "2025-06-01")
     expect bench.terms() == plain
-  })
-}
-
-// ## Tools that left out of tolerance
-
-test "a failed tool earns nothing on the shelf" with scenarios {
-  with_server(() => {
-    bench = open_bench()
-    Bench { a, tool, .. } = bench
-    _ = a.calibrate(tool, "2024-01-01", 80, 80)
-    _ = a.calibrate(tool, "2025-01-01", 92, 92)
-    back = a.calibrate(tool, "2027-01-01", 88, 0)
-    expect bench.terms() == "365 days, in_service 2028-01-01" and bench.is_refused(1)
-    expect back.json_at("adjusted_between") == "true" and back.json_at("readings.0.drift") == "null"
-  })
-}
-
-test "a repair isn't drift, for its tool or the next, even if nobody mentions it" with scenarios {
-  with_server(() => {
-    Bench { a, tool, .. } = open_bench()
-    _ = a.calibrate(tool, "2026-12-01", 300, 300)
-    back = a.calibrate(tool, "2026-12-08", 0, 0)
-    expect back.json_at("adjusted_between") == "true" and back.json_at("readings.0.drift") == "null"
-    expect back.json_at("readings.0.forecast_per_year") == "null" and days_of(back) == 365
-    expect days_of(a.calibrate(a.add_tool("2"), "2026-12-09", 0, 0)) == 365
-  })
-}
-
-test "a tool that comes back unrepaired has been wrong since it left" with scenarios {
-  with_server(() => {
-    Bench { a, tool, .. } = open_bench()
-    _ = a.calibrate(tool, "2026-12-01", 300, 300)
-    expect a.calibrate(tool, "2026-12-08", 305, 0).json_at("wrong_period")
-      == `{"possibly_from":"2026-12-01","likely_from":"2026-12-01","through":"2026-12-08",`
-        + `"basis":"left_out_of_tolerance"}`
-  })
-}
-
-test "a repaired tool is held to the interval that it came back with, until it holds in use"
-    with scenarios {
-  with_server(() => {
-    bench = open_bench()
-    Bench { boss, a, tool, .. } = bench
-    for year in 2018..=2025 { _ = a.calibrate(tool, "{year}-01-01", 0, 0) }
-    failed = a.calibrate(tool, "2026-01-01", 300, 300)
-    expect days_of(failed) == 549
-    expect days_of(a.calibrate(tool, "2026-01-02", 0, 0, adjusted_between: true)) == 117
-    expect bench.is_refused(1)
-    expect days_of(a.calibrate(tool, "2026-01-03", 0, 0)) == 117 and bench.is_refused(1)
-    expect days_of(a.calibrate(tool, "2026-04-30", 0, 0)) == 158
-    expect extend(boss, tool, 60).int_at("interval_days") == 218
-    expect a.owner.get("{tool}/calibrations").json_at("items.3") == failed.body
   })
 }
 

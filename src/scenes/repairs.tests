@@ -1,0 +1,56 @@
+// Tools that left out of tolerance, and so were barred from use.
+import server/scenarios
+import ../main { with_server }
+import ./benches { Bench, open_bench }
+import ./laboratory { days_of, extend }
+
+with scenarios
+
+test "a failed tool earns nothing on the shelf" {
+  with_server(() => {
+    bench = open_bench()
+    Bench { a, tool, .. } = bench
+    _ = a.calibrate(tool, "2024-01-01", 80, 80)
+    _ = a.calibrate(tool, "2025-01-01", 92, 92)
+    back = a.calibrate(tool, "2027-01-01", 88, 0)
+    expect bench.terms() == "365 days, in_service 2028-01-01" and bench.is_refused(1)
+    expect back.json_at("adjusted_between") == "true" and back.json_at("readings.0.drift") == "null"
+  })
+}
+
+test "a repair isn't drift, for its tool or the next, even if nobody mentions it" {
+  with_server(() => {
+    Bench { a, tool, .. } = open_bench()
+    _ = a.calibrate(tool, "2026-12-01", 300, 300)
+    back = a.calibrate(tool, "2026-12-08", 0, 0)
+    expect back.json_at("adjusted_between") == "true" and back.json_at("readings.0.drift") == "null"
+    expect back.json_at("readings.0.forecast_per_year") == "null" and days_of(back) == 365
+    expect days_of(a.calibrate(a.add_tool("2"), "2026-12-09", 0, 0)) == 365
+  })
+}
+
+test "a tool that comes back unrepaired has been wrong since it left" {
+  with_server(() => {
+    Bench { a, tool, .. } = open_bench()
+    _ = a.calibrate(tool, "2026-12-01", 300, 300)
+    expect a.calibrate(tool, "2026-12-08", 305, 0).json_at("wrong_period")
+      == `{"possibly_from":"2026-12-01","likely_from":"2026-12-01","through":"2026-12-08",`
+        + `"basis":"left_out_of_tolerance"}`
+  })
+}
+
+test "a repaired tool is held to the interval that it came back with, until it holds in use" {
+  with_server(() => {
+    bench = open_bench()
+    Bench { boss, a, tool, .. } = bench
+    for year in 2018..=2025 { _ = a.calibrate(tool, "{year}-01-01", 0, 0) }
+    failed = a.calibrate(tool, "2026-01-01", 300, 300)
+    expect days_of(failed) == 549
+    expect days_of(a.calibrate(tool, "2026-01-02", 0, 0, adjusted_between: true)) == 117
+    expect bench.is_refused(1)
+    expect days_of(a.calibrate(tool, "2026-01-03", 0, 0)) == 117 and bench.is_refused(1)
+    expect days_of(a.calibrate(tool, "2026-04-30", 0, 0)) == 158
+    expect extend(boss, tool, 60).int_at("interval_days") == 218
+    expect a.owner.get("{tool}/calibrations").json_at("items.3") == failed.body
+  })
+}
