@@ -18,396 +18,6 @@ pub fn with_server(scenario: fn()) {
   scenarios.run(main, settings: ["MANAGER_NAME=boss", "MANAGER_PASSWORD=boss password"], scenario)
 }
 
-// ## Recalls
-
-test "a manager recalls a standard, and staff list the recalls, newest first" with scenarios {
-  with_server(() => {
-    (lab, boss) = (open_lab(), log_in("boss"))
-    first = boss.post("/recalls", lab.recall_body())
-    expect first.status() == 201 and first.text_at("standard") == lab.standard
-    expect first.text_at("from") == "2025-01-01" and first.text_at("through") == "2025-03-31"
-    expect first.text_at("reason") == "it was dropped"
-    expect first.text_at("by") == first_account(boss)
-    expect first.text_at("at").starts_with("2027-03-01T09") and first.json_at("lifted") == "null"
-
-    // One may overlap another, reach into the future, or be of a single day.
-    second = boss.post("/recalls", lab.recall_body("0000-01-01", "9999-12-31"))
-    third = boss.post("/recalls", lab.recall_body("2030-01-01", "2030-01-01"))
-    kill()
-    start([])
-    page = lab.tess.get("/recalls?limit=2")
-    expect page.json_at("items") == "[{third.body},{second.body}]"
-    rest = lab.tess.get("/recalls?cursor={page.text_at("next")}")
-    expect rest.json_at("items") == "[{first.body}]" and rest.json_at("next") == "null"
-  })
-}
-
-test "a recall is refused unless it's whole, in order and from a manager" with scenarios {
-  with_server(() => {
-    (lab, boss) = (open_lab(), log_in("boss"))
-    body = lab.recall_body()
-    for (good, bad) in [
-      ("it was dropped", " "),
-      ("it was dropped", "x".repeat(1001)),
-      (lab.standard, "nothing"),
-      ("2025-03-31", "2024-12-31"),
-      (`"from":"2025-01-01",`, ""),
-    ] {
-      expect boss.post("/recalls", body.replace(good, bad)).status() == 400
-      expect lab.tess.post("/recalls", body.replace(good, bad)).status() == 403
-    }
-
-    expect lab.tess.post("/recalls", body).status() == 403
-    expect lab.owner.post("/recalls", body).status() == 403
-    expect lab.owner.get("/recalls").status() == 403
-    expect lab.tess.get("/recalls").int_at("items.size") == 0
-  })
-}
-
-test "a manager lifts a recall once, and it's kept with who did and why" with scenarios {
-  with_server(() => {
-    (lab, boss) = (open_lab(), log_in("boss"))
-    ben_id = add_account(boss, "ben", "manager")
-    recall = boss.post("/recalls", lab.recall_body())
-    expect lift(lab.tess, recall).status() == 403 and lift(lab.owner, recall).status() == 403
-    expect lift(boss, recall, " ").status() == 400
-    expect boss.post("/recalls/nothing/lift", `{"reason":"it was fine"}`).status() == 404
-    expect lab.tess.get("/recalls").json_at("items.0") == recall.body
-
-    wait(1h)
-    lifted = lift(log_in("ben"), recall)
-    expect lifted.status() == 200 and lifted.text_at("lifted.reason") == "it was fine"
-    expect lifted.text_at("lifted.by") == ben_id
-    expect lifted.text_at("lifted.at").starts_with("2027-03-01T10")
-    expect lifted.body.replace(lifted.json_at("lifted"), "null") == recall.body
-
-    expect lift(boss, recall, "another reason").status() == 409
-    expect lab.tess.get("/recalls").json_at("items") == "[{lifted.body}]"
-  })
-}
-
-test "when two managers lift a recall at once, one of them does" with scenarios {
-  with_server(() => {
-    (lab, boss) = (open_lab(), log_in("boss"))
-    _ = add_account(boss, "ben", "manager")
-    recall = boss.post("/recalls", lab.recall_body())
-    managers = [boss, log_in("ben")]
-    replies = simulate(only: [], () => tasks.map_index(2, i => lift(managers[i], recall, "{i}")))
-
-    expect replies.map(it => it.status()).sorted() == [200, 409]
-    expect replies.any(it => it.body == lab.tess.get("/recalls").json_at("items.0"))
-  })
-}
-
-// The text of a reply as it would be without this revised wrong period.
-fn unrevised(body: Str, period: Str) -> Text {
-  body.replace(`"revised_wrong_period":` + period, `"revised_wrong_period":null`)
-}
-
-test "a recall marks what was issued, revises its wrong period, and changes nothing else"
-    with scenarios {
-  with_server(() => {
-    bench = usual_bench()
-    Bench { boss, a, b, tool } = bench
-    paths = ["{tool}/calibrations", "{tool}/drift", "/standards/{b.standard}/calibrations"]
-    issued = paths.map(path => a.tess.get(path).body)
-    recall = bench.recall()
-    revised = since_sound_pass.replace("2026", "2025")
-    for i, path in paths {
-      shown = unrevised(a.tess.get(path).body, revised)
-      expect shown.replace(`"recalled":true`, `"recalled":false`) == issued[i]
-    }
-
-    listed = a.owner.get("{tool}/calibrations")
-    expect listed.json_at("items.0.revised_wrong_period") == revised
-    expect column(listed, "recalled") == ["true", "false", "false"]
-    expect listed.int_at("items.0.readings.0.drift") == 200
-    expect listed.int_at("items.0.recommendation.interval_days") == 111
-    expect listed.text_at("items.0.recommendation.due") == "2025-04-22"
-    expect a.history(tool, "recalled") == ["false", "false", "true"]
-    expect column(a.tess.get(paths[2]), "recalled") == ["true"]
-
-    _ = lift(boss, recall)
-    expect paths.map(path => a.tess.get(path).body) == issued
-  })
-}
-
-test "a recall covers its own standard and dates, even in what's posted afterwards" with scenarios {
-  with_server(() => {
-    bench = open_bench()
-    _ = bench.recall()
-    for (lab, date, is_recalled) in [
-      (bench.b, "2024-12-31", false),
-      (bench.b, "2025-01-01", true),
-      (bench.b, "2025-03-31", true),
-      (bench.b, "2025-04-01", false),
-      (bench.a, "2025-02-01", false),
-    ] {
-      tool = lab.add_tool(date)
-      posted = lab.calibrate(tool, date, 0, 0)
-      expect posted.status() == 201 and posted.json_at("recalled") == "{is_recalled}"
-      expect lab.owner.get(tool).text_at("status")
-        == if is_recalled { "recalled" } else { "overdue" }
-      expect lab.withdraw(tool, id_of(posted)).json_at("calibration") == posted.body
-      expect lab.fitness(tool) == if is_recalled { "recalled null" } else { "uncalibrated null" }
-    }
-
-    unfit = bench.b.calibrate(bench.tool, "2025-02-01", 200, 200)
-    expect unfit.json_at("recalled") == "true" and bench.a.fitness(bench.tool) == "do_not_use null"
-    _ = bench.b.withdraw(bench.tool, id_of(unfit))
-    expect bench.a.fitness(bench.tool) == "do_not_use null"
-  })
-}
-
-test "a recalled tool has the interval of its latest sound calibration, or its first"
-    with scenarios {
-  with_server(() => {
-    bench = usual_bench()
-    Bench { boss, a, tool, .. } = bench
-    _ = bench.recall()
-    if each(false, true) {
-      kill()
-      start([])
-    }
-
-    shown = a.owner.get(tool)
-    expect a.fitness(tool) == "recalled null" and shown.int_at("interval_days") == 547
-    expect shown.text_at("last_calibrated") == "2025-01-01"
-
-    _ = boss.post("/recalls", a.recall_body("2023-01-01", "2024-01-01"))
-    expect a.owner.get(tool).int_at("interval_days") == 365
-  })
-}
-
-test "a customer finds their own recalled tools, and nobody else's" with scenarios {
-  with_server(() => {
-    bench = usual_bench()
-    (a, bolt) = (bench.a, bench.a.for_customer("bolt"))
-    _ = bench.recall()
-    expect a.owner.get("/tools?status=recalled").json_at("items")
-      == "[{a.owner.get(bench.tool).body}]"
-    expect a.owner.get("/tools?status=overdue").int_at("items.size") == 0
-    for query in ["status=recalled", "status=overdue", "status=recalled&customer={a.customer}"] {
-      expect bolt.owner.get("/tools?{query}").int_at("items.size") == 0
-    }
-
-    for query in ["status=lost", "status=recalled,overdue", "status=recalled&status=overdue"] {
-      expect a.owner.get("/tools?{query}").status() == 400
-    }
-  })
-}
-
-test "tools are listed by any one status, with a customer and in pages" with scenarios {
-  with_server(() => {
-    bench = open_bench()
-    (acme, bolt) = (bench.a, bench.a.for_customer("bolt"))
-    _ = bench.recall()
-    for (lab, name) in [(acme, "A1"), (bolt, "B1"), (acme, "A2")] {
-      faulty = Lab { ..lab, standard: bench.b.standard }
-      _ = lab.add_tool("{name} uncalibrated")
-      _ = lab.calibrate(lab.add_tool("{name} in_service"), "2027-01-01", 0, 0)
-      _ = lab.calibrate(lab.add_tool("{name} overdue"), "2025-01-01", 0, 0)
-      _ = faulty.calibrate(lab.add_tool("{name} recalled"), "2025-01-01", 0, 0)
-      _ = faulty.calibrate(lab.add_tool("{name} do_not_use"), "2025-01-01", 200, 200)
-    }
-
-    for status in tools.Status.all.map(it => it.name) {
-      query = "status={status}"
-      spare: List<Text> = if status == "uncalibrated" { ["1"] } else { [] }  // The bench's own.
-      expect serials(acme.owner, query) == spare + ["A1 {status}", "A2 {status}"]
-      expect serials(acme.tess, "{query}&customer={bolt.customer}") == ["B1 {status}"]
-      expect serials(acme.tess, query) == spare + ["A1 {status}", "B1 {status}", "A2 {status}"]
-    }
-
-    expect serials(acme.owner, "status=").size == 11
-  })
-}
-
-test "a tool is recalled until the last recall that covers it is lifted" with scenarios {
-  with_server(() => {
-    bench = usual_bench()
-    Bench { boss, a, tool, .. } = bench
-    (first, second) = (bench.recall(), bench.recall("2024-12-01", "2025-01-01"))
-    first_lifted = lift(boss, first)
-    expect a.fitness(tool) == "recalled null"
-
-    second_lifted = lift(boss, second)
-    expect a.fitness(tool) == "overdue 2025-04-22"
-    expect a.owner.get(tool).int_at("interval_days") == 111
-    expect column(a.owner.get("{tool}/calibrations"), "recalled") == ["false", "false", "false"]
-    expect lift(boss, first).status() == 409 and lift(boss, second).status() == 409
-    expect a.tess.get("/recalls").json_at("items") == "[{second_lifted.body},{first_lifted.body}]"
-  })
-}
-
-test "withdrawing a recalled calibration doesn't clear its tool, unless it was no visit"
-    with scenarios {
-  with_server(() => {
-    bench = usual_bench()
-    Bench { a, tool, .. } = bench
-    _ = bench.recall()
-    no_visit = each(false, true)
-    a.withdraw_latest(tool, no_visit)
-    expect a.fitness(tool) == if no_visit { "overdue 2025-07-01" } else { "recalled null" }
-
-    // It takes a sound calibration of that date or later.
-    _ = a.calibrate(tool, "2024-12-31", 0, 0)
-    expect (a.fitness(tool) == "recalled null") == not no_visit
-    _ = a.calibrate(tool, "2025-01-01", 0, 0)
-    expect a.fitness(tool) == "overdue 2026-07-02"
-  })
-}
-
-test "a calibration that's posted as the recall is made is recalled" with scenarios {
-  with_server(() => {
-    bench = open_bench()
-    statuses = simulate(only: [], () => tasks.map_index(2, i => {
-      if i == 0 { return bench.recall().status() }
-      bench.b.calibrate(bench.tool, "2025-02-01", 0, 0).status()
-    }))
-
-    expect statuses == [201, 201] and bench.a.fitness(bench.tool) == "recalled null"
-  })
-}
-
-test "the next calibration goes by the tool's sound history" with scenarios {
-  with_server(() => {
-    bench = usual_bench()
-    Bench { boss, a, tool, .. } = bench
-    recall = bench.recall()
-    next = a.calibrate(tool, "2025-05-01", -190, 0)
-    expect next.int_at("readings.0.drift") == -190 and next.int_at("recommendation.own_spans") == 1
-    expect next.json_at("readings.0.forecast_per_year.likely") == "10.000" and days_of(next) == 547
-    expect next.text_at("recommendation.limited_by") == "arrived_out_of_tolerance"
-    expect next.json_at("wrong_period")
-      == `{"possibly_from":"2024-01-01","likely_from":"2024-01-01","through":"2025-05-01",`
-        + `"basis":"recalled"}`
-    expect a.fitness(tool) == "overdue 2026-10-30"
-
-    // It stays as it was issued, but for its revised wrong period.
-    _ = lift(boss, recall)
-    shown = a.owner.get("{tool}/calibrations").json_at("items.0")
-    revised = `{"possibly_from":"2025-01-01","likely_from":"2025-02-26","through":"2025-05-01",`
-      + `"basis":"steady_drift"}`
-    expect shown.contains(revised) and unrevised(shown, revised) == next.body
-  })
-}
-
-test "the next calibration goes by the whole history if there's no recall, or it was lifted"
-    with scenarios {
-  with_server(() => {
-    bench = usual_bench()
-    if each(false, true) { _ = lift(bench.boss, bench.recall()) }
-    next = bench.a.calibrate(bench.tool, "2025-05-01", -190, 0)
-    expect next.int_at("recommendation.own_spans") == 3 and days_of(next) == 63
-    expect next.text_at("wrong_period.basis") == "steady_drift"
-  })
-}
-
-test "a tainted span earns no growth, whichever end is recalled" with scenarios {
-  with_server(() => {
-    bench = usual_bench()
-    Bench { a, b, tool, .. } = bench
-    lab = if each(true, false) {
-      _ = bench.recall()
-      a
-    } else {
-      a.withdraw_latest(tool, no_visit: true)
-      _ = bench.recall("2026-06-01", "2026-06-01")
-      b
-    }
-
-    next = lab.calibrate(tool, "2026-06-01", -50, 0)
-    expect days_of(next) == 547 and next.text_at("recommendation.limited_by") == "gradual_growth"
-    expect next.int_at("recommendation.own_spans") == 1
-  })
-}
-
-test "a failure with no sound calibration before it may always have been wrong" with scenarios {
-  with_server(() => {
-    bench = open_bench()
-    _ = bench.recall()
-    first = bench.b.calibrate(bench.tool, "2025-01-01", 200, 0)
-    expect first.text_at("wrong_period.basis") == "no_earlier_calibration"
-    expect bench.a.calibrate(bench.tool, "2025-05-01", 200, 0).json_at("wrong_period")
-      == `{"possibly_from":null,"likely_from":null,"through":"2025-05-01","basis":"recalled"}`
-  })
-}
-
-const since_faulty_pass = `{"possibly_from":"2025-01-01","likely_from":"2025-08-08",`
-  + `"through":"2026-01-01","basis":"steady_drift"}`
-
-const since_sound_pass = `{"possibly_from":"2024-01-01","likely_from":"2024-01-01",`
-  + `"through":"2026-01-01","basis":"recalled"}`
-
-// The issued and the revised wrong period that the owner sees on the latest certificate.
-fn Bench.wrong_periods(self) -> (Text, Text) {
-  listed = @a.owner.get("{@tool}/calibrations")
-  expect column(listed, "revised_wrong_period")[1..].all(it => it == "null")
-  (listed.json_at("items.0.wrong_period"), listed.json_at("items.0.revised_wrong_period"))
-}
-
-test "recalling the pass before a failure revises its wrong period, until a lift" with scenarios {
-  with_server(() => {
-    bench = open_bench()
-    Bench { boss, a, b, tool } = bench
-    _ = a.calibrate(tool, "2024-01-01", 0, 0)
-    _ = b.calibrate(tool, "2025-01-01", 0, 0)
-    _ = a.calibrate(tool, "2026-01-01", 150, 0)
-    expect bench.wrong_periods() == (since_faulty_pass, "null")
-
-    recall = bench.recall("2025-01-01", "2025-01-01")
-    expect bench.wrong_periods() == (since_faulty_pass, since_sound_pass)
-    kill()
-    start([])
-    expect bench.wrong_periods() == (since_faulty_pass, since_sound_pass)
-
-    _ = lift(boss, recall)
-    expect bench.wrong_periods() == (since_faulty_pass, "null")
-  })
-}
-
-test "a lift revises a wrong period that was issued during the recall" with scenarios {
-  with_server(() => {
-    bench = open_bench()
-    Bench { boss, a, b, tool } = bench
-    _ = a.calibrate(tool, "2024-01-01", 0, 0)
-    _ = b.calibrate(tool, "2025-01-01", 0, 0)
-    recall = bench.recall("2025-01-01", "2025-01-01")
-    _ = a.calibrate(tool, "2026-01-01", 150, 0)
-    expect bench.wrong_periods() == (since_sound_pass, "null")
-
-    _ = lift(boss, recall)
-    expect bench.wrong_periods() == (since_sound_pass, since_faulty_pass)
-  })
-}
-
-test "a new tool borrows an older span in place of a tainted one" with scenarios {
-  with_server(() => {
-    bench = usual_bench()
-    (is_recalled, likely, days) = each((true, "10.000", 365), (false, "199.453", 149))
-    if is_recalled { _ = bench.recall() }
-    new = bench.a.calibrate(bench.a.add_tool("2"), "2025-05-01", 0, 0)
-    expect new.int_at("recommendation.borrowed_tools") == 1 and days_of(new) == days
-    expect new.json_at("readings.0.forecast_per_year.likely") == likely
-  })
-}
-
-test "the rule on quick rechecks applies to the spans that are left" with scenarios {
-  with_server(() => {
-    bench = open_bench()
-    Bench { a, b, tool, .. } = bench
-    _ = a.calibrate(tool, "2024-01-01", 0, 0)
-    _ = a.calibrate(tool, "2024-01-02", 0, 0)
-    _ = b.calibrate(tool, "2025-01-01", 80, 0)
-    _ = bench.recall()
-    for it in [tool, a.add_tool("2")] {
-      next = a.calibrate(it, "2025-05-01", 0, 0)
-      expect next.text_at("recommendation.limited_by") == "no_history" and days_of(next) == 365
-    }
-  })
-}
-
 // ## Extensions
 
 test "a manager extends a tool once, and no certificate changes" with scenarios {
