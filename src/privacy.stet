@@ -3,7 +3,7 @@
 // customer's own calibrations they cover. Nothing calls this code.
 //
 // A proof can't compare two runs of a list, so `tools.listing` and `calibrations.certificates`
-// claim that each item shows the caller's own rows, and main.tests compares whole pages.
+// claim that each item shows the caller's own rows, and scenes/privacy.tests compares whole pages.
 import error
 import server/http { SignedIn }
 import ./assessment { Background }
