@@ -1,7 +1,7 @@
 // The interval that a certificate recommends, and the spans that it goes by.
 import server/scenarios
 import ../main { with_server }
-import ./laboratory { open_lab }
+import ./laboratory { days_of, open_lab }
 
 with scenarios
 
@@ -96,5 +96,15 @@ test "a failed tool's interval grows once it has held for long enough, and not b
     expect again.int_at("recommendation.interval_days") == 91
     expect lab.calibrate(tool, "2025-03-18", 0, 0).int_at("recommendation.interval_days") == 91
     expect lab.calibrate(tool, "2025-06-16", 20, 0).int_at("recommendation.interval_days") == 135
+  })
+}
+
+// README.md lists this among the limits.
+test "a recheck the next day undoes a cut for sudden wear, if the tool passed" {
+  with_server(() => {
+    (lab, tool) = open_lab().add_gauge()
+    for year in 2019..=2026 { _ = lab.calibrate(tool, "{year}-01-01", 0, 0) }
+    expect days_of(lab.calibrate(tool, "2026-02-01", 80, 0)) == 46
+    expect days_of(lab.calibrate(tool, "2026-02-02", 0, 0)) == 365
   })
 }

@@ -3,7 +3,7 @@ import json
 import tasks
 import server/scenarios { anonymous, kill, start }
 import ../main { with_server }
-import ./laboratory { Lab, log_in, micrometer, open_lab }
+import ./laboratory { Lab, conflict_of, log_in, micrometer, open_lab }
 
 with scenarios
 
@@ -18,6 +18,26 @@ test "a standard needs a login and a name of its own, and survives a crash" {
     start([])
     expect boss.get("/standards").text_at("items.0.name") == "Blocks"
     expect boss.post("/standards", `{"name":"Blocks"}`).text_at("error") == "taken"
+  })
+}
+
+test "standards' names are compared exactly" {
+  with_server(() => {
+    boss = log_in("boss")
+    for body in [`{"name":"A"}`, `{"name":"a"}`, `{"name":"A "}`] {
+      expect boss.post("/standards", body).status() == 201
+    }
+
+    expect conflict_of(boss.post("/standards", `{"name":"A"}`)) == "taken"
+  })
+}
+
+test "a page of standards has a limit from 1 to 200" {
+  with_server(() => {
+    lab = open_lab()
+    for (limit, status) in [(0, 400), (1, 200), (200, 200), (201, 400)] {
+      expect lab.tess.get("/standards?limit={limit}").status() == status
+    }
   })
 }
 

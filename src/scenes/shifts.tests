@@ -4,9 +4,25 @@ import tasks
 import server/scenarios { kill, start }
 import ../main { with_server }
 import ./benches { Bench, open_bench }
-import ./laboratory { Kind, Lab, column, id_of, lift, open_lab }
+import ./laboratory { Kind, Lab, column, gauge, id_of, lift, open_lab }
 
 with scenarios
+
+fn Lab.shifts(self, query: Str = "") -> List<Text> {
+  found = @tess.get("/shifts{query}")
+  List.filled_by(found.int_at("items.size"), i => {
+    ["standard_name", "direction", "from", "through", "tools_shifted", "tools_compared"]
+      .map(field => found.json_at("items.{i}.{field}").replace("\"", ""))
+      .join(" ")
+  })
+}
+
+fn Lab.add_five_tools(self) -> List<Text> { List.filled_by(5, i => @add_tool("serial {i}")) }
+
+// Each is found and left with this error.
+fn Lab.calibrate_all(self, paths: [Text], date: Str, error: Int) {
+  for tool in paths { expect @calibrate(tool, date, error, error).status() == 201 }
+}
 
 test "tools that jump together point to their standard, and tools that wear together don't" {
   with_server(() => {
@@ -53,23 +69,23 @@ test "one tool that keeps leaving its forecast doesn't make a standard suspect" 
   })
 }
 
-// ## After a recall or a withdrawal
+test "a report only covers the dates that are asked for, which may be none" {
+  with_server(() => {
+    lab = open_lab().with_model(gauge()).with_standard("B")
+    paths = lab.add_five_tools()
+    for (date, error) in [("2024-01-01", 0), ("2025-01-01", 0), ("2026-01-01", 70)] {
+      lab.calibrate_all(paths, date, error)
+    }
 
-fn Lab.shifts(self) -> List<Text> {
-  found = @tess.get("/shifts")
-  List.filled_by(found.int_at("items.size"), i => {
-    ["standard_name", "direction", "from", "through", "tools_shifted", "tools_compared"]
-      .map(field => found.json_at("items.{i}.{field}").replace("\"", ""))
-      .join(" ")
+    expect lab.shifts("?through=2026-01-01") == ["B up 2026-01-01 2026-01-01 5 5"]
+    for query in ["?through=2025-12-31", "?from=2026-01-02&through=2025-12-31"] {
+      found = lab.tess.get("/shifts{query}")
+      expect found.status() == 200 and found.json_at("items") == "[]"
+    }
   })
 }
 
-fn Lab.add_five_tools(self) -> List<Text> { List.filled_by(5, i => @add_tool("serial {i}")) }
-
-// Each is found and left with this error.
-fn Lab.calibrate_all(self, paths: [Text], date: Str, error: Int) {
-  for tool in paths { expect @calibrate(tool, date, error, error).status() == 201 }
-}
+// ## After a recall or a withdrawal
 
 // Gives five tools the usual tool's history, and then the opposite failure against A.
 fn Bench.add_fault_and_echo(self) {

@@ -65,6 +65,22 @@ test "a withdrawal that doesn't say so is taken for a real visit" {
   })
 }
 
+test "a date that's withdrawn twice counts as a visit, unless both times it was no visit" {
+  with_server(() => {
+    (lab, tool) = open_lab().add_gauge()
+    _ = lab.calibrate(tool, "2025-01-01", 0, 0)
+    (first, second) = (each(false, true), each(false, true))
+    for no_visit in [first, second] {
+      _ = lab.calibrate(tool, "2025-06-01", 0, 0)
+      lab.withdraw_latest(tool, no_visit)
+    }
+
+    next = lab.calibrate(tool, "2026-01-01", 10, 0)
+    expect (next.json_at("adjusted_between"), next.json_at("readings.0.drift"))
+      == if first and second { ("false", "10") } else { ("true", "null") }
+  })
+}
+
 test "a withdrawal doesn't put a tool that left out of tolerance back in service" {
   with_server(() => {
     // Today is 2027-03-01.
