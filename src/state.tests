@@ -12,12 +12,16 @@ const gauge: Model = Model {
   max_interval_days: 1000,
 }
 
+fn new_tx(by: Str = "tess", role: Role = Role.manager, at_ms: Int = 0) -> Tx {
+  saved_state.fake_tx(by, Moment.from_ms(at_ms), role.rank)
+}
+
 fn sample_state() -> State {
   var state = State {}
   state.add_standard("blocks", Standard { name: "Blocks" })
   state.add_model("gauge", gauge)
   state.add_tool("tool", "acme", "gauge", "1", none)
-  var tx = saved_state.fake_tx("tess", Moment.epoch())
+  var tx = new_tx()
   _ = state.add_calibration(edit tx, "tool", "blocks", visit(0, 50, 10))
   state
 }
@@ -31,7 +35,7 @@ fn broken_rule(role: Role, make_edit: fn(edit State)) -> Text? {
 }
 
 fn rule_broken_by(role: Role, before: State, after: State) -> Text? {
-  var tx = saved_state.fake_tx("tess", Moment.epoch(), role.rank)
+  var tx = new_tx(role: role)
   saved_state.run_rules(before, after, edit tx)
   tx.broken_rule.map(rule => "{rule}")
 }
@@ -81,7 +85,7 @@ test "a tool is registered only once" {
 }
 
 test "tools that were registered twice before that rule still work" {
-  var before = sample_state(), tx = saved_state.fake_tx("tess", Moment.epoch())
+  var before = sample_state(), tx = new_tx()
   put_tool(edit before, "twin", "1 ")
 
   var after = copy before
@@ -138,7 +142,7 @@ test "a serial number is taken just when its customer has it for that model" (se
 
 fn withdraw_latest(edit state: State, no_visit: Bool = false) {
   id = state.latest("tool")?.id else panic("the sample has a calibration")
-  _ = state.withdraw(saved_state.fake_tx("tess", Moment.epoch()), "tool", id, "a mistake", no_visit)
+  _ = state.withdraw(new_tx(), "tool", id, "a mistake", no_visit)
 }
 
 test "a calibration is never lost or rewritten" {
@@ -179,13 +183,13 @@ test "a record names whoever made it" {
 
   expect broken_rule(:technician, state => {
     id = state.latest("tool")?.id else panic("the sample has a calibration")
-    _ = state.withdraw(saved_state.fake_tx("boss", Moment.epoch()), "tool", id, "a mistake", false)
+    _ = state.withdraw(new_tx("boss"), "tool", id, "a mistake", false)
   }) == rule
 }
 
 // Adds a second calibration as the routes would, and then tampers with it.
 fn add_tampered(edit state: State, as_found: reading.Deviation, tamper: fn(edit Calibration)) {
-  var tx = saved_state.fake_tx("tess", Moment.epoch())
+  var tx = new_tx()
   var added = state.add_calibration(edit tx, "tool", "blocks", visit(100, as_found, 0))
   tamper(edit added)
   state.calibrations.put(("tool", 2), added)
@@ -215,7 +219,7 @@ test "a tool that failed never gets a longer interval" {
 }
 
 test "after a failure, a longer interval has to be earned" {
-  var before = sample_state(), tx = saved_state.fake_tx("tess", Moment.epoch())
+  var before = sample_state(), tx = new_tx()
   add_tampered(edit before, 96, it => { it.assessment.interval.days = 60 })
 
   // A pass in between doesn't clear the failure, whether it had a shorter interval or a longer one.
@@ -261,7 +265,7 @@ test "an adjustment at a withdrawn visit is never counted as drift" {
     (50, true, false),
   )
 
-  var before = sample_state(), tx = saved_state.fake_tx("tess", Moment.epoch())
+  var before = sample_state(), tx = new_tx()
   _ = before.add_calibration(edit tx, "tool", "blocks", visit(withdrawn_on, 20, -60))
   withdraw_latest(edit before, no_visit)
 
@@ -277,7 +281,7 @@ test "an adjustment at a withdrawn visit is never counted as drift" {
 }
 
 test "a tool that's barred from use has no known drift" {
-  var before = sample_state(), tx = saved_state.fake_tx("tess", Moment.epoch())
+  var before = sample_state(), tx = new_tx()
   as_left = each<reading.Deviation>(95, 96, -96)
   left = visit(100, each(0, 96), as_left)
   _ = before.add_calibration(edit tx, "tool", "blocks", left)
@@ -323,12 +327,8 @@ test "a tool's calibrations have no gaps and are in order of date" {
 
 // ## Recalls
 
-fn manager_tx(name: Str = "tess") -> Tx {
-  saved_state.fake_tx(name, Moment.epoch(), Role.manager.rank)
-}
-
 fn recall_blocks(edit state: State, from_day: Int, through_day: Int, by: Str = "tess") {
-  tx = manager_tx(by)
+  tx = new_tx(by)
   _ = state.add_recall(tx, "recall", "blocks", day(from_day), day(through_day), "dropped")
 }
 
@@ -341,7 +341,7 @@ test "only a manager makes a recall, and under their own name" {
 }
 
 fn lift(edit state: State, by: Str = "tess") {
-  _ = state.lift_recall(manager_tx(by), "recall", "a mistake")
+  _ = state.lift_recall(new_tx(by), "recall", "a mistake")
 }
 
 test "only a manager lifts a recall, and under their own name" {
@@ -378,9 +378,7 @@ test "a recall's lift is never lost or rewritten" {
   lift(edit before)
   var after = copy before
   _ = after.recalls.update("recall", it => { it.lifted = none })
-  if each(true, false) {
-    _ = after.lift_recall(manager_tx(), "recall", "another reason")
-  }
+  if each(true, false) { _ = after.lift_recall(new_tx(), "recall", "another reason") }
 
   expect rule_broken_by(:manager, before, after) == "a recall is never lost or rewritten"
 }
@@ -395,7 +393,7 @@ test "a failure is held to the interval that it arrived with, even if it's recal
 }
 
 test "a recalled failure no longer holds an interval back, and a sound one before it does" {
-  var state = sample_state(), tx = saved_state.fake_tx("tess", Moment.epoch())
+  var state = sample_state(), tx = new_tx()
   sound = state.add_calibration(edit tx, "tool", "blocks", visit(100, 120, 0)).assessment.interval
   later = state.add_calibration(edit tx, "tool", "blocks", visit(200, 300, 0)).assessment.interval
   expect later.days < sound.days < 100
@@ -408,7 +406,7 @@ test "a recalled failure no longer holds an interval back, and a sound one befor
 }
 
 test "a tainted span doesn't earn a failed tool a longer interval" {
-  var before = sample_state(), tx = saved_state.fake_tx("tess", Moment.epoch())
+  var before = sample_state(), tx = new_tx()
   add_tampered(edit before, 96, it => { it.assessment.interval.days = 60 })
   is_tainted = each(false, true)
   if is_tainted { recall_blocks(edit before, 200, 200) }
@@ -468,7 +466,7 @@ test "an extension is of the latest calibration, and after a failure has to be e
 // It fails after some steady years, and may need several tries at a repair. It's then checked every
 // day that it's fit for use, so only time on the shelf is ever long.
 test "a failed tool that never holds in use gets no more than it first came back with" (seed: u64) {
-  var state = sample_state(), tx = manager_tx(), rng = random.new(seed)
+  var state = sample_state(), tx = new_tx(), rng = random.new(seed)
   state.add_standard("ring", Standard { name: "Ring" })
   _ = state.add_recall(tx, "recall", "ring", day(0), day(9999), "dropped")
   for i in 1..=8 {
@@ -498,9 +496,7 @@ test "a failed tool that never holds in use gets no more than it first came back
 // Tools of two models, with a few calibrations each on days that often tie. Some of those have no
 // span, some are withdrawn, and a few are against a second standard.
 fn busy_state(seed: u64, tool_count: Int) -> State {
-  var state = sample_state()
-  var rng = random.new(seed)
-  var tx = saved_state.fake_tx("tess", Moment.epoch())
+  var state = sample_state(), rng = random.new(seed), tx = new_tx()
   state.add_model("twin", Model { ..gauge, name: "Twin" })
   state.add_standard("ring", Standard { name: "Ring" })
   for i in 0..tool_count {
@@ -528,7 +524,7 @@ fn busy_state(seed: u64, tool_count: Int) -> State {
 // Short recalls of either standard, which may overlap. Some are lifted.
 fn add_recalls(edit state: State, seed: u64) {
   var rng = random.new(seed)
-  tx = manager_tx()
+  tx = new_tx()
   for i in 0..rng.below(6) + 1 {
     (standard, from) = (["blocks", "ring"][rng.below(2)], rng.below(20))
     _ = state.add_recall(tx, "{i}", standard, day(from), day(from + rng.below(6)), "dropped")
@@ -591,7 +587,7 @@ test "of more than fifty tools, it borrows from those that were calibrated last"
 }
 
 test "older spans take the place of tainted ones, up to eight" {
-  var state = sample_state(), tx = saved_state.fake_tx("tess", Moment.epoch())
+  var state = sample_state(), tx = new_tx()
   for i in 1..=14 {
     _ = state.add_calibration(edit tx, "tool", "blocks", visit(100 * i, i, 0))
   }
@@ -607,7 +603,7 @@ fn sound_conclusions(
   seed: u64,
   fault_seed: u64,
 ) -> List<(forecast.Forecast?, interval.Recommendation, failure.WrongPeriod?)> {
-  var state = sample_state(), tx = saved_state.fake_tx("tess", Moment.epoch())
+  var state = sample_state(), tx = new_tx()
   var rng = random.new(seed), fault = random.new(fault_seed), sound = List<Assessment>()
   state.add_standard("ring", Standard { name: "Ring" })
   recall_blocks(edit state, 0, 9999)
@@ -670,7 +666,7 @@ fn eventful_lab(seed: u64, tool_count: Int, steps: Int) -> PlainLab {
   }
 
   for step in 0..steps {
-    var tx = tx_at(step + 1)
+    var tx = new_tx(at_ms: step + 1)
     (tool, standard) = ("{rng.below(tool_count)}", ["blocks", "blocks", "ring"][rng.below(3)])
     last = state.latest(tool)
     last_day = time.days_between(day(0), last?.visit.date else day(0))
@@ -788,10 +784,6 @@ test "an earlier release's forecast is made again if it used what's now recalled
   }
 }
 
-fn tx_at(ms: Int) -> Tx {
-  saved_state.fake_tx("tess", Moment.from_ms(ms), Role.manager.rank)
-}
-
 fn post_at(
   edit state: State,
   ms: Int,
@@ -800,7 +792,7 @@ fn post_at(
   as_found: reading.Deviation,
   standard: Str = "blocks",
 ) -> Text {
-  var tx = tx_at(ms)
+  var tx = new_tx(at_ms: ms)
   state.add_calibration(edit tx, tool, standard, visit(on_day, as_found, 0)).id
 }
 
@@ -830,9 +822,9 @@ test "an earlier release's forecast isn't made again for a span that it couldn't
   _ = post_at(edit state, 2, "spoiled", 0, 0)
   id = post_at(edit state, posted_at, "spoiled", on_day, 0, "ring")
   if each(true, false) {
-    _ = state.withdraw(tx_at(spoiled_at), "spoiled", id, "a mistake", false)
+    _ = state.withdraw(new_tx(at_ms: spoiled_at), "spoiled", id, "a mistake", false)
   } else {
-    _ = state.add_recall(tx_at(spoiled_at), "recall", "ring", day(0), day(999), "dropped")
+    _ = state.add_recall(new_tx(at_ms: spoiled_at), "recall", "ring", day(0), day(999), "dropped")
   }
 
   expect compare_all(without_sources(state)).map(it => it.down.is_empty()) == [is_remade]
