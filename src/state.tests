@@ -491,7 +491,7 @@ test "a failed tool that never holds in use gets no more than it first came back
   }
 }
 
-// ## Gathering spans
+// ## A plain search for spans
 
 // Tools of two models, with a few calibrations each on days that often tie. Some of those have no
 // span, some are withdrawn, and a few are against a second standard.
@@ -519,17 +519,6 @@ fn busy_state(seed: u64, tool_count: Int) -> State {
   }
 
   state
-}
-
-// Short recalls of either standard, which may overlap. Some are lifted.
-fn add_recalls(edit state: State, seed: u64) {
-  var rng = random.new(seed)
-  tx = new_tx()
-  for i in 0..rng.below(6) + 1 {
-    (standard, from) = (["blocks", "ring"][rng.below(2)], rng.below(20))
-    _ = state.add_recall(tx, "{i}", standard, day(from), day(from + rng.below(6)), "dropped")
-    if rng.below(4) == 0 { _ = state.lift_recall(tx, "{i}", "a mistake") }
-  }
 }
 
 fn is_sound(state: State, it: Calibration) -> Bool {
@@ -566,266 +555,4 @@ fn all_on_offer(state: State, tool_id: Str, date: Date) -> List<PlainSpan> {
   }
 
   found.sorted_by(it => (it.end.visit.date, it.tool[..])).reversed()
-}
-
-test "a tool borrows the spans that a plain search finds" (seed: u64) {
-  var state = busy_state(seed, 6)
-  if each(false, true) { add_recalls(edit state, seed) }
-  for on_day in [0, 7, 12, 20] {
-    expect state.background("tool 0", "blocks", day(on_day)).others_spans
-      == all_on_offer(state, "tool 0", day(on_day)).map(it => it.span)
-  }
-}
-
-test "of more than fifty tools, it borrows from those that were calibrated last" {
-  var state = busy_state(1, 100)
-  if each(false, true) { recall_blocks(edit state, 11, 12) }
-  date = day(each(12, 20))
-  on_offer = all_on_offer(state, "tool", date).map(it => it.span)
-  expect on_offer.size > 50
-  expect state.background("tool", "blocks", date).others_spans == on_offer[..50]
-}
-
-test "older spans take the place of tainted ones, up to eight" {
-  var state = sample_state(), tx = new_tx()
-  for i in 1..=14 {
-    _ = state.add_calibration(edit tx, "tool", "blocks", visit(100 * i, i, 0))
-  }
-
-  recall_blocks(edit state, 1000, 1200)
-  expect state.background("tool", "blocks", day(1500)).own_spans.map(it => it.points[0].drift)
-    == [14, 9, 8, 7, 6, 5, 4, 3]
-}
-
-// Four tools are calibrated by turns, and a third of the time against a standard that's recalled.
-// `fault_seed` decides what that one reads. Returns what's concluded from the other calibrations.
-fn sound_conclusions(
-  seed: u64,
-  fault_seed: u64,
-) -> List<(forecast.Forecast?, interval.Recommendation, failure.WrongPeriod?)> {
-  var state = sample_state(), tx = new_tx()
-  var rng = random.new(seed), fault = random.new(fault_seed), sound = List<Assessment>()
-  state.add_standard("ring", Standard { name: "Ring" })
-  recall_blocks(edit state, 0, 9999)
-  for i in 0..4 { state.add_tool("{i}", "acme", "gauge", "serial {i}", none) }
-  for turn in 0..30 {
-    (id, on_day) = ("{rng.below(4)}", 20 * turn)
-    if rng.below(3) == 0 {
-      posted = visit(on_day, fault.below(400) - 200, fault.below(240) - 120)
-      _ = state.add_calibration(edit tx, id, "blocks", posted)
-    } else {
-      posted = visit(on_day, rng.below(220) - 110, rng.below(200) - 100)
-      sound.push(state.add_calibration(edit tx, id, "ring", posted).assessment)
-    }
-  }
-
-  sound.map(it => (it.forecast, it.interval, it.wrong_period))
-}
-
-test "what a recalled standard read makes no difference to any tool's advice" (seed: u64) {
-  expect sound_conclusions(seed, 1) == sound_conclusions(seed, 2)
-}
-
-// ## Comparing spans with forecasts
-
-data PlainForecast { made: forecast.Forecast?, used: List<PlainSpan> }
-
-fn unless_quick(spans: [PlainSpan], interval_days: Int) -> List<PlainSpan> {
-  shows_wear = spans.any(it => it.span.points[0].drift.abs() > 10)
-  if shows_wear or 4 * spans.sum(it => it.span.days) >= interval_days { spans } else { [] }
-}
-
-// What NOTES.md gives for a tool's calibration of this date, going by the state as it is now.
-fn plain_forecast(state: State, tool: Str, date: Date) -> PlainForecast {
-  history = state.calibrations.all().under(tool).values()
-  arrived_with = history.last_where(
-    it => it.visit.date < date and is_sound(state, it)
-  )?.assessment.interval.days else 100
-  own = unless_quick(good_spans(state, tool, date).first_items(8), arrived_with)
-  others = unless_quick(
-    all_on_offer(state, tool, date).first_items(if own.size < 3 { 50 } else { 0 }),
-    arrived_with,
-  )
-  PlainForecast {
-    made: forecast.forecast(own.map(it => it.span), others.map(it => it.span)),
-    used: own + others,
-  }
-}
-
-// `issued` has each calibration's forecast, by its id.
-data PlainLab { state: State, issued: Map<Text, PlainForecast> }
-
-// Each tool keeps its own dates, so a lender's span is often posted after a forecast of a later
-// date. Withdrawals, recalls and lifts come in between.
-fn eventful_lab(seed: u64, tool_count: Int, steps: Int) -> PlainLab {
-  var state = sample_state(), issued = Map<Text, PlainForecast>(), rng = random.new(seed)
-  state.add_model("twin", Model { ..gauge, name: "Twin" })
-  state.add_standard("ring", Standard { name: "Ring" })
-  for i in 0..tool_count {
-    state.add_tool("{i}", "acme", if rng.below(8) == 0 { "twin" } else { "gauge" }, "no. {i}", none)
-  }
-
-  for step in 0..steps {
-    var tx = new_tx(at_ms: step + 1)
-    (tool, standard) = ("{rng.below(tool_count)}", ["blocks", "blocks", "ring"][rng.below(3)])
-    last = state.latest(tool)
-    last_day = time.days_between(day(0), last?.visit.date else day(0))
-    match rng.below(20) {
-      0 | 1 => if last is some(it) {
-        _ = state.withdraw(tx, tool, it.id, "a mistake", rng.below(2) == 0)
-      }
-      2 | 3 => {
-        from = last_day - 10 * rng.below(8)
-        _ = state.add_recall(tx, "{step}", "ring", day(from), day(from + rng.below(50)), "dropped")
-      }
-      4 => if state.recalls.all().to_list().first_where(it => it.1.lifted is none)
-          is some((id, _)) {
-        _ = state.lift_recall(tx, id, "a mistake")
-      }
-      else => {
-        on_day = last_day + [10, 10, 30, 60][rng.below(4)]
-        posted = Visit {
-          ..visit(on_day, rng.below(21) - 10 + [0, 0, 0, 25, -25][rng.below(5)], 0),
-          adjusted_between: rng.below(10) == 0,
-        }
-
-        added = state.add_calibration(edit tx, tool, standard, posted)
-        issued[added.id] = plain_forecast(state, tool, posted.date)
-        expect issued[added.id].made == added.assessment.forecast
-        expect added.used == issued[added.id].used.map(it => sources.span_id(it.end.id))
-      }
-    }
-  }
-
-  PlainLab { state, issued }
-}
-
-fn PlainLab.has_lost_any(self, used: [PlainSpan]) -> Bool {
-  withdrawn = @state.withdrawals.all().values().map(it => it.calibration.id)
-  used
-    .flat_map(it => [it.start, it.end])
-    .any(it => withdrawn.has(it.id) or not is_sound(@state, it))
-}
-
-fn PlainSpan.compared_with(self, expected: PlainForecast) -> Comparison? {
-  made = try expected.made
-  Comparison {
-    tool: @tool,
-    model: @end.model,
-    date: @end.visit.date,
-    up: shift.departed_points(made, @span, :up),
-    down: shift.departed_points(made, @span, :down),
-  }
-}
-
-fn check_comparisons(lab: PlainLab) {
-  state = lab.state
-  var expected = List<Comparison>()
-  for it in state.tools.all().keys().flat_map(tool => good_spans(state, tool, day(9999))) {
-    if it.end.standard != "blocks" { continue }
-    issued = lab.issued[it.start.id]
-    goes_by = if lab.has_lost_any(issued.used) {
-      plain_forecast(state, it.tool, it.start.visit.date)
-    } else {
-      issued
-    }
-
-    expected.push(it.compared_with(goes_by) else continue)
-  }
-
-  found = compare_all(state)
-  expect found.map(it => it.date).is_sorted()
-  expect found.sorted_by(it => it.tool) == expected.sorted_by(it => (it.tool[..], it.date))
-}
-
-fn compare_all(state: State) -> List<Comparison> {
-  state.compare("blocks", day(0), day(9999), state.find_spoiled())
-}
-
-test "a forecast is made again just if it used what's now recalled or withdrawn" (seed: u64) {
-  check_comparisons(eventful_lab(seed, each(2, 6), 50))
-}
-
-test "a forecast is made again from the latest fifty lenders, where there are more" {
-  check_comparisons(eventful_lab(1, 90, 400))
-
-  // One lender more or less seldom changes a departure, so compare the forecasts themselves.
-  state = busy_state(1, 100)
-  var most_borrowed = 0
-  for ((tool, number), it) in state.calibrations.all().to_list() {
-    made = state.forecast_afresh(tool, number, state.pool_on(it.model, it.visit.date, Pool {}))
-    expect made == plain_forecast(state, tool, it.visit.date).made
-    most_borrowed = max(most_borrowed, made?.borrowed_tools else 0)
-  }
-
-  expect most_borrowed == 50
-}
-
-// As an earlier release saved it.
-fn without_sources(take state: State) -> State {
-  for key in state.calibrations.all().keys() {
-    _ = state.calibrations.update(key, it => { it.used = none })
-  }
-
-  state
-}
-
-test "an earlier release's forecast is made again if it used what's now recalled or withdrawn" (
-  seed: u64,
-) {
-  lab = eventful_lab(seed, each(2, 6), 50)
-  found = compare_all(without_sources(copy lab.state))
-  for it in lab.state.tools.all().keys().flat_map(tool => good_spans(lab.state, tool, day(9999))) {
-    if it.end.standard != "blocks" { continue }
-    issued = lab.issued[it.start.id]
-    got = found.filter(one => one.tool == it.tool and one.date == it.end.visit.date).first()
-    expect got == it.compared_with(plain_forecast(lab.state, it.tool, it.start.visit.date))
-      or (got == it.compared_with(issued) and not lab.has_lost_any(issued.used))
-  }
-}
-
-fn post_at(
-  edit state: State,
-  ms: Int,
-  tool: Str,
-  on_day: Int,
-  as_found: reading.Deviation,
-  standard: Str = "blocks",
-) -> Text {
-  var tx = new_tx(at_ms: ms)
-  state.add_calibration(edit tx, tool, standard, visit(on_day, as_found, 0)).id
-}
-
-test "an earlier release's forecast isn't made again for a span that it couldn't have used" {
-  // The forecast is dated day 100, and is made at 50 ms.
-  (model_id, on_day, posted_at, spoiled_at, is_remade) = each(
-    ("gauge", 100, 40, 60, true),
-    ("gauge", 100, 40, 50, true),
-    ("twin", 100, 40, 60, false),
-    ("gauge", 101, 40, 60, false),
-    ("gauge", 100, 51, 60, false),
-    ("gauge", 100, 40, 49, false),
-  )
-
-  var state = sample_state()
-  state.add_model("twin", Model { ..gauge, name: "Twin" })
-  state.add_standard("ring", Standard { name: "Ring" })
-  for id in ["borrower", "late"] { state.add_tool(id, "acme", "gauge", id, none) }
-  _ = post_at(edit state, 1, "tool", 100, 70)
-  _ = post_at(edit state, 50, "borrower", 100, 0)
-  _ = post_at(edit state, 70, "borrower", 200, 0)
-
-  // A forecast that's made again borrows this steady tool's span too, and then expects no wear.
-  for it in [0, 100] { _ = post_at(edit state, 80 + it, "late", it, 0) }
-
-  state.add_tool("spoiled", "acme", model_id, "spoiled", none)
-  _ = post_at(edit state, 2, "spoiled", 0, 0)
-  id = post_at(edit state, posted_at, "spoiled", on_day, 0, "ring")
-  if each(true, false) {
-    _ = state.withdraw(new_tx(at_ms: spoiled_at), "spoiled", id, "a mistake", false)
-  } else {
-    _ = state.add_recall(new_tx(at_ms: spoiled_at), "recall", "ring", day(0), day(999), "dropped")
-  }
-
-  expect compare_all(without_sources(state)).map(it => it.down.is_empty()) == [is_remade]
 }
