@@ -1,6 +1,15 @@
 // The stored data, and the rules that every change has to follow. The tables are private, so the
 // routes can read them only through access.stet.
-part access, background, comparing, extending, recalling, recording, registering, revising, valid
+part access
+part background
+part comparing
+part extending
+part recalling
+part recording
+part registering
+part revising
+part rules
+part valid
 
 import error
 import time { Date }
@@ -155,197 +164,6 @@ pub type State {
 pub State is store.Tables
 
 pub const database = saved_state.Database<State>.new()
-
-pub State is saved_state.Stored {
-  keeps_members = true
-
-  // This runs after every change. If a rule is broken, nothing is saved.
-  fn rules(before: State, after: State, edit tx: Tx) {
-    State { standards, models, tools, calibrations, withdrawals, recalls, extensions } = after
-
-    is_untouched = standards.all_changes(before.standards, (_, _, _) => false)
-      and models.all_changes(before.models, (_, _, _) => false)
-      and tools.all_changes(before.tools, (_, _, _) => false)
-      and calibrations.all_changes(before.calibrations, (_, _, _) => false)
-      and withdrawals.all_changes(before.withdrawals, (_, _, _) => false)
-    kept_only_staff = tx.keeps_rule("only staff record anything", is_staff(tx.role) or is_untouched)
-    proved require kept_only_staff
-
-    by_manager = recalls.all_changes(before.recalls, (_, _, _) => tx.role >= Role.manager.rank)
-    kept_by_manager = tx.keeps_rule("only a manager makes or lifts a recall", by_manager)
-    proved require kept_by_manager
-
-    is_granted =
-      extensions.all_changes(before.extensions, (_, _, _) => tx.role >= Role.manager.rank)
-    kept_is_granted = tx.keeps_rule("only a manager grants an extension", is_granted)
-    proved require kept_is_granted
-
-    is_fixed = standards.all_old_rows(before.standards, _ => false)
-      and models.all_old_rows(before.models, _ => false)
-      and tools.all_old_rows(before.tools, _ => false)
-    kept_is_fixed = tx.keeps_rule("what is registered never changes", is_fixed)
-    proved require kept_is_fixed
-
-    is_new = tools.all_changes(before.tools, (_, _, added) => {
-      new = added else return true
-      tools.count_by(it => it.identity, new.identity()) == 1
-    })
-
-    kept_is_new = tx.keeps_rule("a tool is registered only once", is_new)
-    proved require kept_is_new
-
-    is_kept = withdrawals.all_old_rows(before.withdrawals, _ => false)
-      and calibrations.all_changes(before.calibrations, ((tool_id, _), had, has) => {
-        was = had else return true
-        has is none and withdrawals.get((tool_id, was.visit.date, was.id))?.calibration == was
-      })
-
-    kept_is_kept = tx.keeps_rule("a calibration is never lost or rewritten", is_kept)
-    proved require kept_is_kept
-
-    recall_stays = recalls.all_changes(before.recalls, (_, had, has) => {
-      was = had else return true
-      was.lifted is none and has is some(now) and now == Recall { ..was, lifted: now.lifted }
-    })
-
-    kept_recall_stays = tx.keeps_rule("a recall is never lost or rewritten", recall_stays)
-    proved require kept_recall_stays
-
-    extension_stays = extensions.all_old_rows(before.extensions, _ => false)
-    kept_extension_stays = tx.keeps_rule("an extension is never lost or rewritten", extension_stays)
-    proved require kept_extension_stays
-
-    is_signed = calibrations.all_new_values(
-      before.calibrations,
-      it => it.technician,
-      id => id == tx.user_id,
-    )
-      and withdrawals.all_new_values(before.withdrawals, it => it.by, id => id == tx.user_id)
-      and extensions.all_new_values(before.extensions, it => it.by, id => id == tx.user_id)
-      and recalls.all_new_values(before.recalls, it => it.by, id => id == tx.user_id)
-      and recalls.all_new_values(
-        before.recalls,
-        it => it.lifted,
-        lifted => { (lifted else return true).by == tx.user_id },
-      )
-    kept_is_signed = tx.keeps_rule("a record names whoever made it", is_signed)
-    proved require kept_is_signed
-
-    fits_model = calibrations.all_changes(before.calibrations, ((tool_id, _), _, added) => {
-      new = added else return true
-      tools.get(tool_id)?.model == new.model
-        and models.get(new.model) is some(its_model)
-        and has_tolerances_of(new.visit, its_model)
-    })
-
-    kept_fits_model = tx.keeps_rule("a tool is judged by its own model's tolerances", fits_model)
-    proved require kept_fits_model
-
-    not_lengthened = calibrations.all_changes(before.calibrations, ((tool_id, _), _, added) => {
-      new = added else return true
-      arrived_in_tolerance(new.visit.readings)
-        or (before.interval_of(tool_id) is some(was)
-          and after.interval_of(tool_id) is some(now)
-          and now <= was
-          and new.assessment.interval.days <= was)
-    })
-
-    kept_not_lengthened =
-      tx.keeps_rule("a tool that failed never gets a longer interval", not_lengthened)
-    proved require kept_not_lengthened
-
-    is_earned = calibrations.all_changes(before.calibrations, ((tool_id, number), _, added) => {
-      new = added else return true
-      at_failure = before.interval_at_failure(tool_id) else return true
-      days = new.assessment.interval.days
-      days <= at_failure
-        or (before.interval_of(tool_id) is some(was) and days <= was)
-        or (new.assessment.span is some(held)
-          and 2 * days <= 3 * held.days
-          and not after.is_tainted(tool_id, number))
-    })
-
-    kept_is_earned = tx.keeps_rule("after a failure, a longer interval has to be earned", is_earned)
-    proved require kept_is_earned
-
-    not_stretched = extensions.all_changes(before.extensions, ((tool_id, id), _, added) => {
-      new = added else return true
-      after.latest(tool_id) is some(last)
-        and last.id == id
-        and after.failure_allows(tool_id, last.assessment.interval.days + new.days)
-    })
-
-    kept_not_stretched = tx.keeps_rule(
-      "an extension is of the latest calibration, and after a failure has to be earned",
-      not_stretched,
-    )
-    proved require kept_not_stretched
-
-    only_wear = calibrations.all_changes(before.calibrations, ((tool_id, _), _, added) => {
-      new = added else return true
-      span = new.assessment.span else return true
-      before.latest(tool_id) is some(last)
-        and is_only_wear(span, last.visit, new.visit)
-        and not before.skips_visit(tool_id, last.visit.date, new.visit.date)
-    })
-
-    kept_only_wear = tx.keeps_rule("an adjustment is never counted as drift", only_wear)
-    proved require kept_only_wear
-
-    // Forecasts, growth and extensions all go by saved spans, so this keeps that time from each.
-    was_fit = calibrations.all_changes(before.calibrations, ((tool_id, _), _, added) => {
-      new = added else return true
-      new.assessment.span is none
-        or (before.latest(tool_id) is some(last) and left_in_tolerance(last.visit.readings))
-    })
-
-    kept_was_fit = tx.keeps_rule("a tool that's barred from use has no known drift", was_fit)
-    proved require kept_was_fit
-
-    all_wear = calibrations.all_changes(before.calibrations, ((tool_id, _), _, added) => {
-      new = added else return true
-      new.assessment.span is not none
-        or new.visit.adjusted_between
-        or before.latest(tool_id) is none
-    })
-
-    kept_all_wear = tx.keeps_rule("drift that can be known is never left out", all_wear)
-    proved require kept_all_wear
-
-    in_order = calibrations.all_changes(before.calibrations, ((tool_id, number), _, added) => {
-      new = added else return not calibrations.has((tool_id, number + 1))
-      number == 1
-        or (number > 1
-          and calibrations.get((tool_id, number - 1)) is some(last)
-          and last.visit.date < new.visit.date)
-    })
-
-    tx.guard_rule("a tool's calibrations have no gaps and are in order of date", in_order)
-
-    if not tx.skips_proof {
-      proved require if before.is_valid() { after.is_valid() }
-      proved require if before.is_valid() { in_order }
-    }
-  }
-}
-
-fn has_tolerances_of(visit: Visit, its_model: Model) -> Bool {
-  visit.readings.size == its_model.points.size
-    and every at, reading in visit.readings { reading.tolerance == its_model.points[at].tolerance }
-}
-
-// Whether the drift accounts for just what the recorded adjustment doesn't, from one arrival to the
-// next. This is kept apart from drift.stet, which it checks.
-fn is_only_wear(span: Span, earlier: Visit, later: Visit) -> Bool {
-  not later.adjusted_between
-    and span.days == time.days_between(earlier.date, later.date)
-    and span.points.size == earlier.readings.size
-    and span.points.size == later.readings.size
-    and every at, point in span.points {
-      was = earlier.readings[at]
-      was.as_found + (was.as_left - was.as_found) + point.drift == later.readings[at].as_found
-    }
-}
 
 fn State.latest(self, tool_id: Str) -> Calibration? {
   claim result == @saved(tool_id, @saved_count(tool_id))

@@ -318,7 +318,7 @@ spec fn State.has_true_spans(self) -> Bool {
   }
 }
 
-// Unlike the rule in state.stet, this doesn't go through `latest` or `interval_of`.
+// Unlike the rule in rules.stet, this doesn't go through `latest` or `interval_of`.
 spec fn State.has_no_longer_interval_after_failing(self) -> Bool {
   every tool_id: Text {
     every number: Int {
