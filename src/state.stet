@@ -1,15 +1,7 @@
 // The stored data, and the rules that every change has to follow. The tables are private, so the
 // routes can read them only through access.stet.
-part access
-part background
-part comparing
-part extending
-part recalling
-part recording
-part registering
-part revising
-part rules
-part valid
+part access, background, comparing, extending, recalling, recording, registering, revising, rules
+part valid, vocabulary
 
 import error
 import time { Date }
@@ -248,15 +240,4 @@ fn State.latest_failure(self, tool_id: Str) -> Int {
   }
 
   0
-}
-
-spec fn State.interval_at_failure_through(self, tool_id: Str, number: Int) -> IntervalDays? {
-  if not 1 <= number <= Int.max_value() { return none }
-  if @saved(tool_id, number) is some(it)
-      and not arrived_in_tolerance(it.visit.readings)
-      and not @has_recall_at(tool_id, number) {
-    return @limit_of_failure(tool_id, number)
-  }
-
-  @interval_at_failure_through(tool_id, number - 1)
 }
