@@ -1,7 +1,7 @@
 // The stored data, and the rules that every change has to follow. The tables are private, so the
 // routes can read them only through access.stet.
-part access, background, comparing, extending, recalling, recording, registering, revising, rules
-part valid, vocabulary
+part access, agreement, background, comparing, extending, recalling, recording, registering
+part revising, rules, valid, vocabulary
 
 import error
 import time { Date }

@@ -11,84 +11,6 @@ pub spec fn State.is_valid(self) -> Bool {
 
 pub proof fn new_state_is_valid() { claim State {}.is_valid() }
 
-// Whether two states have the same models, and the same tools, calibrations, withdrawals and
-// extensions for this customer, of which the same are recalled. Anything else may differ, including
-// which other tools exist and what the recalls say.
-pub spec fn State.agrees_for(self, other: State, customer: Str) -> Bool {
-  identical(@models, other.models) and every id: Text {
-    if @registered(id)?.customer == customer or other.registered(id)?.customer == customer {
-      identical(@registered(id), other.registered(id))
-        and @saved_count(id) == other.saved_count(id)
-        and every number: Int { identical(@saved(id, number), other.saved(id, number)) }
-        and every key: WithdrawalKey {
-          if key.0 == id { identical(@withdrawals.row(key), other.withdrawals.row(key)) }
-        }
-        and every key: ExtensionKey {
-          if key.0 == id { identical(@extensions.row(key), other.extensions.row(key)) }
-        }
-        and every number: Int {
-          if @saved(id, number) is some(it) { @agrees_on_recall(other, it) }
-        }
-        and every key: WithdrawalKey {
-          if key.0 == id and @withdrawals.row(key) is some(it) {
-            @agrees_on_recall(other, it.calibration)
-          }
-        }
-    }
-  }
-}
-
-spec fn State.agrees_on_recall(self, other: State, it: Calibration) -> Bool {
-  @has_recall_of(it.standard, it.visit.date) == other.has_recall_of(it.standard, it.visit.date)
-}
-
-// Which extension is in force only depends on the tool's own rows, and which of them are recalled.
-pub proof fn agrees_on_extension(one: State, other: State, customer: Str, id: Str) {
-  claim if one.agrees_for(other, customer) and one.registered(id)?.customer == customer {
-    one.extension_of(id) == other.extension_of(id)
-  }
-
-  if one.agrees_for(other, customer) and one.registered(id)?.customer == customer {
-    prove every number: Int {
-      one.has_recall_at(id, number) == other.has_recall_at(id, number)
-    }
-
-    prove every number: Int {
-      one.is_latest_failure(id, number) == other.is_latest_failure(id, number)
-    }
-
-    prove every number: Int {
-      one.interval_once_fit(id, number) == other.interval_once_fit(id, number)
-    } by {
-      agrees_on_interval_once_fit(one, other, customer, id, number)
-    }
-
-    prove every days: Int {
-      one.may_be_extended_to(id, days) == other.may_be_extended_to(id, days)
-    }
-
-    prove one.has_unfit_withdrawal(id) == other.has_unfit_withdrawal(id)
-    prove one.is_tool_recalled(id) == other.is_tool_recalled(id)
-  }
-}
-
-proof fn agrees_on_interval_once_fit(
-  one: State,
-  other: State,
-  customer: Str,
-  id: Str,
-  number: Int,
-) {
-  require one.agrees_for(other, customer) and one.registered(id)?.customer == customer
-  decreases one.saved_count(id) - number
-
-  claim one.interval_once_fit(id, number) == other.interval_once_fit(id, number)
-
-  if 1 <= number <= one.saved_count(id) {
-    agrees_on_interval_once_fit(one, other, customer, id, number + 1)
-  }
-}
-
 // A tool's calibrations are numbered from 1, without gaps.
 spec fn State.is_numbered(self) -> Bool {
   every tool_id: Text {
@@ -160,6 +82,8 @@ spec fn State.was_ever_recalled(self, tool_id: Str, number: Int) -> Bool {
   }
 }
 
+// ## Each change keeps it true
+
 // All of the above stays true when a calibration that follows on from a tool's last one is added.
 proof fn adding_keeps_valid(before: State, after: State, tool_id: Str, new: Calibration) {
   spec count = before.saved_count(tool_id)
@@ -182,7 +106,7 @@ proof fn adding_keeps_valid(before: State, after: State, tool_id: Str, new: Cali
 
   claim if before.is_valid() { after.is_valid() }
 
-  keeps_arrivals(before, after, tool_id, count + 1)
+  keeps_arrivals(before, after, changed: (tool_id, count + 1))
 }
 
 // And when a recall is made or lifted, since what it has covered stays covered.
@@ -195,7 +119,7 @@ proof fn recalling_keeps_valid(before: State, after: State, id: Str) {
 
   claim if before.is_valid() { after.is_valid() }
 
-  keeps_arrivals(before, after, "", Int.max_value())
+  keeps_arrivals(before, after, changed: none)
 }
 
 // And when a tool's last calibration is withdrawn.
@@ -214,15 +138,16 @@ proof fn withdrawing_keeps_intervals(before: State, after: State, tool_id: Str) 
 
   claim if before.is_valid() { after.has_no_longer_interval_after_failing() }
 
-  keeps_arrivals(before, after, tool_id, count)
+  keeps_arrivals(before, after, changed: (tool_id, count))
 }
 
-// What a tool arrived with only depends on the calibrations before that one.
-proof fn keeps_arrivals(before: State, after: State, changed_tool: Str, changed_from: Int) {
+// What a tool arrived with only depends on the calibrations before that one. So it stays the same,
+// except after the calibration that was added or removed, if there is one.
+proof fn keeps_arrivals(before: State, after: State, changed: CalibrationKey?) {
   require identical(after.tools, before.tools)
   require every tool_id: Text {
     every number: Int {
-      if tool_id != changed_tool or number < changed_from {
+      if not (changed is some(key) and key.0 == tool_id and key.1 <= number) {
         identical(after.saved(tool_id, number), before.saved(tool_id, number))
       }
     }
@@ -237,7 +162,7 @@ proof fn keeps_arrivals(before: State, after: State, changed_tool: Str, changed_
   claim every tool_id: Text {
     every number: Int {
       every days: Int {
-        if (tool_id != changed_tool or number <= changed_from)
+        if not (changed is some(key) and key.0 == tool_id and key.1 < number)
             and before.may_have_arrived_with(tool_id, number, days) {
           after.may_have_arrived_with(tool_id, number, days)
         }
