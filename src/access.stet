@@ -120,7 +120,7 @@ fn State.standing_unextended(self, tool_id: Str) -> Standing {
   latest = @latest(tool_id)
   since = @withdrawals_after(tool_id, latest?.visit.date)
   Standing {
-    interval_days: @interval_of(tool_id) else panic("a tool is never removed"),
+    interval_days: @current_interval(tool_id) else panic("a tool is never removed"),
     is_barred: @any_left_unfit(since),
     is_recalled: (latest is some(it) and @is_recalled(it)) or @any_recalled_visit(since),
     latest,

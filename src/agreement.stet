@@ -49,7 +49,7 @@ pub proof fn agrees_on_extension(one: State, other: State, customer: Str, id: St
     }
 
     prove every number: Int {
-      one.interval_once_fit(id, number) == other.interval_once_fit(id, number)
+      one.spec_interval_once_fit(id, number) == other.spec_interval_once_fit(id, number)
     } by {
       agrees_on_interval_once_fit(one, other, customer, id, number)
     }
@@ -73,7 +73,7 @@ proof fn agrees_on_interval_once_fit(
   require one.agrees_for(other, customer) and one.registered(id)?.customer == customer
   decreases one.saved_count(id) - number
 
-  claim one.interval_once_fit(id, number) == other.interval_once_fit(id, number)
+  claim one.spec_interval_once_fit(id, number) == other.spec_interval_once_fit(id, number)
 
   if 1 <= number <= one.saved_count(id) {
     agrees_on_interval_once_fit(one, other, customer, id, number + 1)

@@ -23,7 +23,7 @@ fn follow(wear: Int, noise: [Int], others: [Span] = []) -> (List<Bool>, Int) {
     if made.span is some(span) { known.own_spans.insert(0, span) }
     known.last_visit = now
     known.intervals.current = made.interval.days
-    if not arrived_in_tolerance(now.readings) { known.intervals.at_failure = made.interval.days }
+    if not arrived_in_tolerance(now.readings) { known.intervals.failure_cap = made.interval.days }
     today += made.interval.days
     true_error = wear * made.interval.days / 1000
   }

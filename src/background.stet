@@ -11,10 +11,10 @@ fn State.background(self, tool_id: Str, standard: Str, date: Date) -> Background
   claim result.last_forecast == @saved(tool_id, count)?.assessment.forecast
   claim result.own_spans == @spans_through(tool_id, count).first_items(8)
   claim @registered(tool_id) is some(tool)
-    and @interval_of(tool_id) == result.intervals.current
+    and @current_interval(tool_id) == result.intervals.current
     and result.intervals.first == tool.first_interval_days
     and @models.row(tool.model)?.max_interval_days == result.intervals.longest
-    and result.intervals.at_failure == @interval_at_failure(tool_id)
+    and result.intervals.failure_cap == @latest_failure_cap(tool_id)
 
   claim (result.taint is not none)
     == (@saved(tool_id, count) is not none
@@ -34,10 +34,10 @@ fn State.background(self, tool_id: Str, standard: Str, date: Date) -> Background
   others = @lenders(tool_id, tool.model, date)
   Background {
     intervals: Intervals {
-      current: @interval_of(tool_id) else panic("the tool was just found"),
+      current: @current_interval(tool_id) else panic("the tool was just found"),
       first: tool.first_interval_days,
       longest: @models.get(tool.model)?.max_interval_days else panic("a model is never removed"),
-      at_failure: @interval_at_failure(tool_id),
+      failure_cap: @latest_failure_cap(tool_id),
     },
     last_visit: latest?.visit,
     last_forecast: latest?.assessment.forecast,

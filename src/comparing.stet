@@ -121,7 +121,7 @@ fn State.pool_on(self, model_id: Str, date: Date, earlier: Pool) -> Pool {
 
 // The forecast that this calibration would get from the spans that are untainted now.
 fn State.forecast_afresh(self, tool_id: Str, number: Size, pool: Pool) -> Forecast? {
-  arrived_with = @interval_through(tool_id, number - 1) else panic("a tool is never removed")
+  arrived_with = @interval_as_of(tool_id, number - 1) else panic("a tool is never removed")
   own = @spans_at(@own_keys(tool_id, number))
   lenders = pool.keys.filter(key => key.0 != tool_id)
   assessment.forecast_from(own, @spans_at(lenders.first_items(max_borrowed_tools)), arrived_with)

@@ -61,42 +61,6 @@ fn State.extension_in_force(self, tool_id: Str, latest: Calibration) -> Extensio
   if @failure_allows(tool_id, days) { extension } else { none }
 }
 
-// Whether the tool may be extended to this interval. One that has arrived out of tolerance is held
-// to what that failure gave it, until it has earned more by holding in use.
-fn State.failure_allows(self, tool_id: Str, days: Int) -> Bool {
-  claim result == @may_be_extended_to(tool_id, days)
-
-  failed = @latest_failure(tool_id)
-  if failed == 0 { return true }
-  at_failure = @interval_from_failure(tool_id, failed)
-  if days <= at_failure { return true }
-
-  var number = @calibrations.count_under(tool_id)
-  while number > failed {
-    invariant every later: Int {
-      if number < later <= @saved_count(tool_id) {
-        not @has_earned_at(tool_id, later, at_failure, days)
-      }
-    }
-
-    if @calibrations.read((tool_id, number), it => it.earns(at_failure, days)) == true
-        and not @is_tainted(tool_id, number) {
-      return true
-    }
-
-    number -= 1
-  }
-
-  false
-}
-
-// Whether the span that this ends earns that many days, or has already earned the tool a longer
-// interval than its failure gave it. A span earns one and a half times its length.
-fn Calibration.earns(self, at_failure: IntervalDays, days: Int) -> Bool {
-  earned = (@assessment.span?.days else return false) * 3 / 2
-  days <= earned or at_failure < @assessment.interval.days <= earned
-}
-
 // A calibration is assessed from its visit and its background alone, as `add_calibration` claims,
 // and no extension reaches that. Nothing calls this.
 pub fn extensions_change_no_assessment(

@@ -10,8 +10,9 @@ pub data Intervals {
   current: IntervalDays,
   first: IntervalDays,
   longest: IntervalDays,
-  // The one that it was given when it last arrived out of tolerance, if it ever has.
-  at_failure: IntervalDays? = none,
+  // The cap from its latest sound failure, if it has one. That's the interval that the failure
+  // gave, or after a repair the one with which the tool went back into use, if that's shorter.
+  failure_cap: IntervalDays? = none,
 }
 
 // What kept an interval from being longer.
@@ -49,7 +50,7 @@ pub fn recommend(
   }
 
   // It grows no faster than the tool has earned, and only the forecast holds it below that.
-  spec restored = min(intervals.first, intervals.at_failure else intervals.first)
+  spec restored = min(intervals.first, intervals.failure_cap else intervals.first)
   spec grown = max(max(intervals.current, restored), (observed_days else 0) * 3 / 2)
   spec allowed = if arrived_in_tolerance(readings) {
     min(grown, intervals.longest)
@@ -78,7 +79,7 @@ pub fn recommend(
   Recommendation { days: max(days, 1), limited_by: :forecast_drift }
 }
 
-// An interval may return to what it first was, though not past what a failure left it at, or grow
+// An interval may return to what it first was, though not past a failure's cap, or grow
 // to half as much again as the tool has just been seen to hold for. So checking a tool often
 // doesn't earn it a long interval.
 fn longest_allowed(
@@ -86,13 +87,13 @@ fn longest_allowed(
   arrived_well: Bool,
   observed_days: SpanDays?,
 ) -> Recommendation {
-  Intervals { current, first, longest, at_failure } = intervals
+  Intervals { current, first, longest, failure_cap } = intervals
   if not arrived_well {
     return Recommendation { days: current, limited_by: :arrived_out_of_tolerance }
   }
 
   earned = if observed_days is some(days) { days * 3 / 2 } else { 0 }
-  restored = if at_failure is some(days) { min(first, days) } else { first }
+  restored = if failure_cap is some(days) { min(first, days) } else { first }
   grown = max(max(current, restored), earned)
   if grown >= longest {
     return Recommendation { days: longest, limited_by: :model_maximum }

@@ -50,10 +50,10 @@ test "a tool that arrived out of tolerance keeps its interval or gets a shorter 
 }
 
 test "after a failure, it only returns to what that failure left it at" {
-  (steady, failed) = (wearing(-1, 1), Intervals { ..yearly, current: 10, at_failure: 90 })
+  (steady, failed) = (wearing(-1, 1), Intervals { ..yearly, current: 10, failure_cap: 90 })
   expect advice(0, 0, steady, failed, each(some(1), none)) == (90, :gradual_growth)
   expect advice(0, 0, steady, failed, 90) == (135, :gradual_growth)
-  expect advice(0, 0, steady, Intervals { ..failed, at_failure: 500 }, 1).0 == 365
+  expect advice(0, 0, steady, Intervals { ..failed, failure_cap: 500 }, 1).0 == 365
 }
 
 test "the interval stays as it was with no forecast, or for a tool that can't be used" {

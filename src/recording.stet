@@ -42,18 +42,18 @@ pub fn State.add_calibration(
 
   // Only a sound calibration changes the tool's interval.
   claim if succeeds {
-    @interval_of(tool_id)
+    @current_interval(tool_id)
       == if @has_recall_of(standard, posted.date) {
-        old @interval_of(tool_id)
+        old @current_interval(tool_id)
       } else {
         some(result.assessment.interval.days)
       }
   }
 
   // A tool that has failed only earns a longer interval by a span that isn't tainted.
-  claim if succeeds and old @interval_at_failure(tool_id) is some(at_failure) {
+  claim if succeeds and old @latest_failure_cap(tool_id) is some(cap) {
     days = result.assessment.interval.days
-    (old @interval_of(tool_id) is some(was) and days <= max(was, at_failure))
+    (old @current_interval(tool_id) is some(was) and days <= max(was, cap))
       or (result.assessment.span is some(held)
         and 2 * days <= 3 * held.days
         and not @has_recall_in_span(tool_id, count_before + 1))

@@ -191,8 +191,8 @@ fn failures_get_no_longer(before: State, after: State) -> Bool {
   after.calibrations.all_changes(before.calibrations, ((tool_id, _), _, added) => {
     new = added else return true
     arrived_in_tolerance(new.visit.readings)
-      or (before.interval_of(tool_id) is some(was)
-        and after.interval_of(tool_id) is some(now)
+      or (before.current_interval(tool_id) is some(was)
+        and after.current_interval(tool_id) is some(now)
         and now <= was
         and new.assessment.interval.days <= was)
   })
@@ -201,10 +201,10 @@ fn failures_get_no_longer(before: State, after: State) -> Bool {
 fn growth_is_earned(before: State, after: State) -> Bool {
   after.calibrations.all_changes(before.calibrations, ((tool_id, number), _, added) => {
     new = added else return true
-    at_failure = before.interval_at_failure(tool_id) else return true
+    cap = before.latest_failure_cap(tool_id) else return true
     days = new.assessment.interval.days
-    days <= at_failure
-      or (before.interval_of(tool_id) is some(was) and days <= was)
+    days <= cap
+      or (before.current_interval(tool_id) is some(was) and days <= was)
       or (new.assessment.span is some(held)
         and 2 * days <= 3 * held.days
         and not after.is_tainted(tool_id, number))

@@ -1,7 +1,7 @@
-// The stored data, and the rules that every change has to follow. The tables are private, so the
-// routes can read them only through access.stet.
-part access, agreement, background, comparing, extending, recalling, recording, registering
-part revising, rules, valid, vocabulary
+// The stored data. The tables are private, so only this module's parts can read or change them.
+// Every change has to pass rules.stet, and access.stet says who may see a row.
+part access, agreement, background, capping, comparing, extending, recalling, recording
+part registering, revising, rules, valid, vocabulary
 
 import error
 import time { Date }
@@ -173,71 +173,17 @@ fn State.latest(self, tool_id: Str) -> Calibration? {
 }
 
 // The interval that's in force, or none if there's no such tool.
-fn State.interval_of(self, tool_id: Str) -> IntervalDays? {
-  claim result == @interval_from(tool_id, @latest_sound(tool_id, @saved_count(tool_id)))
+fn State.current_interval(self, tool_id: Str) -> IntervalDays? {
+  claim result == @spec_issued_interval(tool_id, @latest_sound(tool_id, @saved_count(tool_id)))
   claim if result is some(days) { @has_interval(tool_id, days) }
 
-  @interval_through(tool_id, @calibrations.count_under(tool_id))
+  @interval_as_of(tool_id, @calibrations.count_under(tool_id))
 }
 
 // The same, going only by the calibrations up to number `last`.
-fn State.interval_through(self, tool_id: Str, last: Size) -> IntervalDays? {
-  claim result == @interval_from(tool_id, @latest_sound(tool_id, last))
+fn State.interval_as_of(self, tool_id: Str, last: Size) -> IntervalDays? {
+  claim result == @spec_issued_interval(tool_id, @latest_sound(tool_id, last))
 
   @calibrations.read((tool_id, @latest_sound(tool_id, last)), it => it.assessment.interval.days)
     else @tools.get(tool_id)?.first_interval_days
-}
-
-// The interval from the latest sound calibration that arrived out of tolerance, or none if none
-// did.
-fn State.interval_at_failure(self, tool_id: Str) -> IntervalDays? {
-  claim result == @interval_at_failure_through(tool_id, @saved_count(tool_id))
-
-  number = @latest_failure(tool_id)
-  if number == 0 { return none }
-  @interval_from_failure(tool_id, number)
-}
-
-// A failure that left the tool out of tolerance just kept the interval that it arrived with, so the
-// cut only shows once the tool is fit again.
-fn State.interval_from_failure(self, tool_id: Str, failed: Int) -> IntervalDays {
-  require failed >= 1
-
-  claim @limit_of_failure(tool_id, failed) == result
-
-  own = @calibrations.read((tool_id, failed), it => it.assessment.interval.days)
-    else panic("the caller has found the failure")
-  for number in failed..@calibrations.count_under(tool_id) + 1 {
-    invariant @interval_once_fit(tool_id, number) == @interval_once_fit(tool_id, failed)
-
-    (is_fit, days) = @calibrations.read((tool_id, number), it => {
-      (left_in_tolerance(it.visit.readings), it.assessment.interval.days)
-    }) else panic("they're numbered without gaps")
-
-    if is_fit and not @is_recalled_at(tool_id, number) { return min(own, days) }
-  }
-
-  own
-}
-
-// Returns the number of the tool's latest sound failure, or 0.
-fn State.latest_failure(self, tool_id: Str) -> Int {
-  claim @is_latest_failure(tool_id, result)
-  claim @interval_at_failure_through(tool_id, @saved_count(tool_id))
-    == if result == 0 { none } else { @limit_of_failure(tool_id, result) }
-
-  var number = @calibrations.count_under(tool_id)
-  while number > 0 {
-    invariant @interval_at_failure_through(tool_id, number)
-      == @interval_at_failure_through(tool_id, @saved_count(tool_id))
-
-    if @calibrations.read((tool_id, number), it => arrived_in_tolerance(it.visit.readings)) == false
-        and not @is_recalled_at(tool_id, number) {
-      return number
-    }
-
-    number -= 1
-  }
-
-  0
 }

@@ -230,9 +230,9 @@ pub fn reply(state: State, caller: SignedIn<Text>, id: Str, now: Moment) -> Tool
     every failed: Int {
       if failed > 0
           and state.is_latest_failure(id, failed)
-          and state.limit_of_failure(id, failed) is some(limit) {
-        result.interval_days <= limit
-          or any later: Int { later > failed and state.has_held_for(id, later, limit + 1) }
+          and state.spec_failure_cap(id, failed) is some(cap) {
+        result.interval_days <= cap
+          or any later: Int { later > failed and state.has_held_for(id, later, cap + 1) }
       }
     }
   }
@@ -242,8 +242,8 @@ pub fn reply(state: State, caller: SignedIn<Text>, id: Str, now: Moment) -> Tool
       and not reading.arrived_in_tolerance(it.visit.readings)
       and not state.has_recall_of(it.standard, it.visit.date) {
     state.is_latest_failure(id, state.saved_count(id))
-      and state.limit_of_failure(id, state.saved_count(id)) is some(limit)
-      and limit <= it.assessment.interval.days
+      and state.spec_failure_cap(id, state.saved_count(id)) is some(cap)
+      and cap <= it.assessment.interval.days
   }
 
   view(state, state.tool_for(caller, id), now)

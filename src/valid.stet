@@ -52,7 +52,7 @@ spec fn State.has_true_spans(self) -> Bool {
   }
 }
 
-// Unlike the rule in rules.stet, this doesn't go through `latest` or `interval_of`.
+// Unlike the rule in rules.stet, this doesn't go through `latest` or `current_interval`.
 spec fn State.has_no_longer_interval_after_failing(self) -> Bool {
   every tool_id: Text {
     every number: Int {
@@ -68,7 +68,7 @@ spec fn State.has_no_longer_interval_after_failing(self) -> Bool {
 spec fn State.may_have_arrived_with(self, tool_id: Str, number: Int, days: Int) -> Bool {
   any earlier: Int {
     0 <= earlier < number
-      and @interval_from(tool_id, earlier) is some(had)
+      and @spec_issued_interval(tool_id, earlier) is some(had)
       and days <= had
       and every between: Int {
         if earlier < between < number { @was_ever_recalled(tool_id, between) }

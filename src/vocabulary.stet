@@ -1,5 +1,6 @@
 // The terms in which claims speak of the saved rows. None of this runs. Each term is worked out
-// apart from the code that it checks, so that one slip can't change both.
+// apart from the code that it checks, so that one slip can't change both. Those that give an
+// interval begin with `spec_`, to tell them from the code that gives the same one.
 part of state
 
 // ## Rows
@@ -113,8 +114,8 @@ spec fn State.has_due_date(self, tool_id: Str) -> Bool {
 
 // ## Intervals
 
-// The interval from this calibration, or for number 0 the tool's first.
-spec fn State.interval_from(self, tool_id: Str, number: Int) -> IntervalDays? {
+// The interval that this calibration gave, or for number 0 the tool's first.
+spec fn State.spec_issued_interval(self, tool_id: Str, number: Int) -> IntervalDays? {
   @saved(tool_id, number)?.assessment.interval.days else @registered(tool_id)?.first_interval_days
 }
 
@@ -122,7 +123,7 @@ spec fn State.interval_from(self, tool_id: Str, number: Int) -> IntervalDays? {
 pub spec fn State.has_interval(self, tool_id: Str, days: Int) -> Bool {
   any number: Int {
     @is_latest_sound(tool_id, @saved_count(tool_id), number)
-      and @interval_from(tool_id, number) == days
+      and @spec_issued_interval(tool_id, number) == days
   }
 }
 
@@ -145,7 +146,7 @@ pub spec fn State.is_latest_failure(self, tool_id: Str, number: Int) -> Bool {
 
 // The interval of the first sound calibration, from this number on, that left the tool in
 // tolerance.
-spec fn State.interval_once_fit(self, tool_id: Str, number: Int) -> IntervalDays? {
+spec fn State.spec_interval_once_fit(self, tool_id: Str, number: Int) -> IntervalDays? {
   decreases @saved_count(tool_id) - number
 
   if not 1 <= number <= @saved_count(tool_id) <= Int.max_value() { return none }
@@ -155,25 +156,26 @@ spec fn State.interval_once_fit(self, tool_id: Str, number: Int) -> IntervalDays
     return it.assessment.interval.days
   }
 
-  @interval_once_fit(tool_id, number + 1)
+  @spec_interval_once_fit(tool_id, number + 1)
 }
 
-// The interval from a failure is its own, or the one with which the tool went back into use if
-// that's shorter.
-pub spec fn State.limit_of_failure(self, tool_id: Str, failed: Int) -> IntervalDays? {
+// A failure's cap is its own interval, or the one with which the tool went back into use if that's
+// shorter.
+pub spec fn State.spec_failure_cap(self, tool_id: Str, failed: Int) -> IntervalDays? {
   own = @saved(tool_id, failed)?.assessment.interval.days else return none
-  min(own, @interval_once_fit(tool_id, failed) else own)
+  min(own, @spec_interval_once_fit(tool_id, failed) else own)
 }
 
-spec fn State.interval_at_failure_through(self, tool_id: Str, number: Int) -> IntervalDays? {
+// The cap from the latest sound failure among the calibrations up to this number.
+spec fn State.spec_latest_failure_cap(self, tool_id: Str, number: Int) -> IntervalDays? {
   if not 1 <= number <= Int.max_value() { return none }
   if @saved(tool_id, number) is some(it)
       and not arrived_in_tolerance(it.visit.readings)
       and not @has_recall_at(tool_id, number) {
-    return @limit_of_failure(tool_id, number)
+    return @spec_failure_cap(tool_id, number)
   }
 
-  @interval_at_failure_through(tool_id, number - 1)
+  @spec_latest_failure_cap(tool_id, number - 1)
 }
 
 // Whether this calibration ends an untainted span of known drift, one and a half times which is at
@@ -184,10 +186,9 @@ pub spec fn State.has_held_for(self, tool_id: Str, number: Int, days: Int) -> Bo
     and not @has_recall_in_span(tool_id, number)
 }
 
-spec fn State.has_earned_at(self, tool_id: Str, number: Int, at_failure: Int, days: Int) -> Bool {
+spec fn State.has_earned_at(self, tool_id: Str, number: Int, cap: Int, days: Int) -> Bool {
   given = @saved(tool_id, number)?.assessment.interval.days else return false
-  @has_held_for(tool_id, number, days)
-    or (given > at_failure and @has_held_for(tool_id, number, given))
+  @has_held_for(tool_id, number, days) or (given > cap and @has_held_for(tool_id, number, given))
 }
 
 // ## Extensions
@@ -197,9 +198,9 @@ spec fn State.may_be_extended_to(self, tool_id: Str, days: Int) -> Bool {
   every failed: Int {
     if failed > 0
         and @is_latest_failure(tool_id, failed)
-        and @limit_of_failure(tool_id, failed) is some(limit) {
-      days <= limit or any later: Int {
-        failed < later <= @saved_count(tool_id) and @has_earned_at(tool_id, later, limit, days)
+        and @spec_failure_cap(tool_id, failed) is some(cap) {
+      days <= cap or any later: Int {
+        failed < later <= @saved_count(tool_id) and @has_earned_at(tool_id, later, cap, days)
       }
     }
   }
