@@ -73,79 +73,6 @@ pub fn State.model_of(self, visible: VisibleTool) -> Model {
   @models.get(visible.tool.model) else panic("a tool's model is never removed")
 }
 
-// Where a tool stands now. A tool that's never been calibrated has no `latest`.
-pub data Standing {
-  interval_days: IntervalDays,  // This is without any extension.
-  latest: Calibration?,
-  // It has since left out of tolerance, at a visit that was withdrawn.
-  is_barred: Bool,
-  // Its latest calibration is recalled, or a withdrawn visit since then is.
-  is_recalled: Bool,
-  // The one that's in force.
-  extension: Extension? = none,
-}
-
-pub fn Standing.extra_days(self) -> Int { @extension?.days else 0 }
-
-pub fn Standing.due(self) -> Date? {
-  if @is_barred or @is_recalled { return none }
-  issued = try @latest?.due()
-  issued.plus_days(@extra_days()) else panic("a visit isn't in the future")
-}
-
-pub fn State.standing_of(self, visible: VisibleTool) -> Standing {
-  claim identical(result.latest, @last_saved(visible.id))
-  claim @has_interval(visible.id, result.interval_days)
-  claim match result.latest {
-    some(it) => @is_recalled(it) or result.interval_days == it.assessment.interval.days
-    none => @registered(visible.id)?.first_interval_days == result.interval_days
-  }
-
-  claim result.is_barred == @has_unfit_withdrawal(visible.id)
-  claim result.is_recalled == @is_tool_recalled(visible.id)
-  claim result.extension == @extension_of(visible.id)
-
-  var standing = @standing_unextended(visible.id)
-  if standing.due() is not none and standing.latest is some(it) {
-    standing.extension = @extension_in_force(visible.id, it)
-  }
-
-  standing
-}
-
-fn State.standing_unextended(self, tool_id: Str) -> Standing {
-  claim result.is_barred == @has_unfit_withdrawal(tool_id)
-  claim result.is_recalled == @is_tool_recalled(tool_id)
-
-  latest = @latest(tool_id)
-  since = @withdrawals_after(tool_id, latest?.visit.date)
-  Standing {
-    interval_days: @current_interval(tool_id) else panic("a tool is never removed"),
-    is_barred: @any_left_unfit(since),
-    is_recalled: (latest is some(it) and @is_recalled(it)) or @any_recalled_visit(since),
-    latest,
-  }
-}
-
-fn State.any_left_unfit(self, keys: [WithdrawalKey]) -> Bool {
-  claim result == any key: WithdrawalKey {
-    keys.has(key) and @withdrawals.row(key) is some(it) and it.left_unfit()
-  }
-
-  keys.any(key => @withdrawals.read(key, it => it.left_unfit()) == true)
-}
-
-fn State.any_recalled_visit(self, keys: [WithdrawalKey]) -> Bool {
-  claim result == any key: WithdrawalKey {
-    keys.has(key)
-      and @withdrawals.row(key) is some(it)
-      and not it.no_visit
-      and @has_recall_of(it.calibration.standard, it.calibration.visit.date)
-  }
-
-  keys.any(key => @withdrawals.read(key, it => @is_recalled_visit(it)) == true)
-}
-
 // The earliest first.
 pub fn State.calibrations_of(self, visible: VisibleTool) -> List<Calibration> {
   claim result.size == @saved_count(visible.id)

@@ -22,7 +22,10 @@ pub fn State.extend(edit self, tx: Tx, visible: VisibleTool, days: ExtraDays, re
 
   check_is_manager_rank(tx.role)
   standing = @standing_of(visible)
-  if standing.due() is none { fail no_due_date(standing) }
+  if standing.why_no_due_date() is some(why) {
+    fail error.conflict(refusal_for(why), code: "not_extendable")
+  }
+
   latest = standing.latest else panic("a due date comes from a calibration")
   if @extensions.has((visible.id, latest.id)) {
     fail error.conflict("its latest calibration already has an extension", code: "already_extended")
@@ -43,22 +46,10 @@ pub fn State.extend(edit self, tx: Tx, visible: VisibleTool, days: ExtraDays, re
   })
 }
 
-fn no_due_date(standing: Standing) -> error.Error {
-  if standing.is_barred or (standing.latest is some(it) and it.due() is none) {
-    error.conflict("it has no due date, since it left out of tolerance", code: "not_extendable")
-  } else if standing.is_recalled {
-    error.conflict("it has no due date, since it's recalled", code: "not_extendable")
-  } else {
-    error.conflict("it has no due date, since it has no calibration", code: "not_extendable")
-  }
-}
-
-// The latest calibration's extension, for a tool that has a due date. A failure may have come to
-// count since it was granted, as when a recall is lifted.
-fn State.extension_in_force(self, tool_id: Str, latest: Calibration) -> Extension? {
-  extension = try @extensions.get((tool_id, latest.id))
-  days = latest.assessment.interval.days + extension.days
-  if @failure_allows(tool_id, days) { extension } else { none }
+table refusal_for(why: NoDueDate) -> error.Sentence {
+  :barred       => "it has no due date, since it left out of tolerance"
+  :recalled     => "it has no due date, since it's recalled"
+  :uncalibrated => "it has no due date, since it has no calibration"
 }
 
 // A calibration is assessed from its visit and its background alone, as `add_calibration` claims,

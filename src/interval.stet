@@ -79,9 +79,9 @@ pub fn recommend(
   Recommendation { days: max(days, 1), limited_by: :forecast_drift }
 }
 
-// An interval may return to what it first was, though not past a failure's cap, or grow
-// to half as much again as the tool has just been seen to hold for. So checking a tool often
-// doesn't earn it a long interval.
+// An interval may return to what it first was, though not past a failure's cap, or grow to half as
+// much again as the tool has just been seen to hold for. So checking a tool often doesn't earn it a
+// long interval.
 fn longest_allowed(
   intervals: Intervals,
   arrived_well: Bool,

@@ -124,7 +124,3 @@ fn State.taint_after(self, tool_id: Str, number: Size, standard: Str, date: Date
   if not starts_recalled and not @is_recalled_on(standard, date) { return none }
   Taint { last_sound: @last_sound_date(tool_id, number) }
 }
-
-fn State.is_recalled_visit(self, withdrawal: Withdrawal) -> Bool {
-  not withdrawal.no_visit and @is_recalled(withdrawal.calibration)
-}

@@ -145,21 +145,3 @@ fn State.skips_visit(self, tool_id: Str, after: Date, before: Date) -> Bool {
   @withdrawals.keys_in(:under(tool_id))
     .any(key => after < key.1 < before and @withdrawals.read(key, it => it.no_visit) == false)
 }
-
-// With no date, returns all of the tool's.
-fn State.withdrawals_after(self, tool_id: Str, after: Date?) -> List<WithdrawalKey> {
-  claim every key: WithdrawalKey {
-    result.has(key)
-      == (key.0 == tool_id
-        and @withdrawals.row(key) is not none
-        and if after is some(last) { last < key.1 })
-  }
-
-  var keys = @withdrawals.keys_in(:under(tool_id))
-  if after is some(last) { keys.retain(key => last < key.1) }
-  keys
-}
-
-fn Withdrawal.left_unfit(self) -> Bool {
-  not @no_visit and not left_in_tolerance(@calibration.visit.readings)
-}

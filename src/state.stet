@@ -1,7 +1,7 @@
 // The stored data. The tables are private, so only this module's parts can read or change them.
 // Every change has to pass rules.stet, and access.stet says who may see a row.
 part access, agreement, background, capping, comparing, extending, recalling, recording
-part registering, revising, rules, valid, vocabulary
+part registering, revising, rules, standing, valid, vocabulary
 
 import error
 import time { Date }
@@ -170,20 +170,4 @@ fn State.latest(self, tool_id: Str) -> Calibration? {
   }
 
   @calibrations.get((tool_id, @calibrations.count_under(tool_id)))
-}
-
-// The interval that's in force, or none if there's no such tool.
-fn State.current_interval(self, tool_id: Str) -> IntervalDays? {
-  claim result == @spec_issued_interval(tool_id, @latest_sound(tool_id, @saved_count(tool_id)))
-  claim if result is some(days) { @has_interval(tool_id, days) }
-
-  @interval_as_of(tool_id, @calibrations.count_under(tool_id))
-}
-
-// The same, going only by the calibrations up to number `last`.
-fn State.interval_as_of(self, tool_id: Str, last: Size) -> IntervalDays? {
-  claim result == @spec_issued_interval(tool_id, @latest_sound(tool_id, last))
-
-  @calibrations.read((tool_id, @latest_sound(tool_id, last)), it => it.assessment.interval.days)
-    else @tools.get(tool_id)?.first_interval_days
 }

@@ -8,7 +8,7 @@ import ./model { IntervalDays, Model, Name }
 import ./paging { Listing, Wanted }
 import ./reading
 import ./state {
-  Calibration, database, ExtraDays, Reason, Role, Standing, State, Tool, VisibleTool,
+  Calibration, database, ExtraDays, Reason, Role, Standing, State, Status, Tool, VisibleTool,
 }
 
 pub fn add_routes(edit router: http.Router<Text>) {
@@ -16,22 +16,6 @@ pub fn add_routes(edit router: http.Router<Text>) {
   router.read("GET /tools", list)
   router.read("GET /tools/:id", show)
   router.write("POST /tools/:id/extension", extend)
-}
-
-pub type Status = uncalibrated | in_service | overdue | recalled | do_not_use
-
-fn status(standing: Standing, today: Date) -> Status {
-  claim (result is :do_not_use)
-    == (standing.is_barred
-      or (standing.latest is some(it) and not reading.left_in_tolerance(it.visit.readings)))
-  claim (result is :in_service) == (standing.due() is some(due) and today <= due)
-
-  if standing.is_barred { return :do_not_use }
-  calibration = standing.latest
-    else return if standing.is_recalled { :recalled } else { :uncalibrated }
-  if calibration.due() is none { return :do_not_use }
-  due = standing.due() else return :recalled
-  if today <= due { :in_service } else { :overdue }
 }
 
 pub data ToolView {
@@ -68,7 +52,7 @@ fn view_of(visible: VisibleTool, its_model: Model, standing: Standing, now: Mome
     model,
     model_name: its_model.name,
     serial,
-    status: status(standing, time.date(now)),
+    status: standing.status(time.date(now)),
     interval_days: standing.interval_days + standing.extra_days(),
     last_calibrated: standing.latest?.visit.date,
     due: standing.due(),
@@ -81,7 +65,7 @@ fn view_of(visible: VisibleTool, its_model: Model, standing: Standing, now: Mome
 // Whether this is how the tool stands today, going by its own saved rows.
 spec fn ToolView.shows(self, state: State, id: Str, today: Date) -> Bool {
   tool = state.registered(id) else return false
-  is_barred = state.has_unfit_withdrawal(id)
+  withdrew_unfit = state.has_unfit_withdrawal(id)
   is_recalled = state.is_tool_recalled(id)
   extra_days = state.extension_of(id)?.days else 0
   @id == id
@@ -98,9 +82,15 @@ spec fn ToolView.shows(self, state: State, id: Str, today: Date) -> Bool {
         and it.at == granted.at
     }
     and match state.last_saved(id) {
-      some(latest) => @follows_from(latest, is_barred, is_recalled, extra_days, today)
+      some(latest) => @follows_from(latest, withdrew_unfit, is_recalled, extra_days, today)
       none => @status
-          == (if is_barred { :do_not_use } else if is_recalled { :recalled } else { :uncalibrated })
+          == (if withdrew_unfit {
+            :do_not_use
+          } else if is_recalled {
+            :recalled
+          } else {
+            :uncalibrated
+          })
         and @interval_days == tool.first_interval_days
         and @last_calibrated is none
         and @due is none
@@ -110,14 +100,14 @@ spec fn ToolView.shows(self, state: State, id: Str, today: Date) -> Bool {
 spec fn ToolView.follows_from(
   self,
   latest: Calibration,
-  is_barred: Bool,
+  withdrew_unfit: Bool,
   is_recalled: Bool,
   extra_days: Int,
   today: Date,
 ) -> Bool {
   is_fit = every it in latest.visit.readings { it.as_left.abs() + it.uncertainty <= it.tolerance }
   @last_calibrated == latest.visit.date
-    and if is_barred or not is_fit {
+    and if withdrew_unfit or not is_fit {
       @due is none and @status is :do_not_use
     } else if is_recalled {
       @due is none and @status is :recalled
@@ -186,7 +176,7 @@ fn listing(
   }
 
   page = state.tool_ids_page(caller, filter.customer, wanted, tool => {
-    filter.status is none or filter.status == status(state.standing_of(tool), time.date(now))
+    filter.status is none or filter.status == state.standing_of(tool).status(time.date(now))
   })
 
   Listing { items: page.items.map(id => reply(state, caller, id, now)), next: page.next }

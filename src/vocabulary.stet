@@ -88,6 +88,12 @@ pub spec fn State.has_unfit_withdrawal(self, tool_id: Str) -> Bool {
   }
 }
 
+// Whether the tool left out of tolerance at such a visit, or at its latest calibration.
+pub spec fn State.is_tool_barred(self, tool_id: Str) -> Bool {
+  @has_unfit_withdrawal(tool_id)
+    or (@last_saved(tool_id) is some(last) and not left_in_tolerance(last.visit.readings))
+}
+
 spec fn State.withdrew_recalled_on(self, tool_id: Str, date: Date) -> Bool {
   any id: Text {
     @withdrawals.row((tool_id, date, id)) is some(it)

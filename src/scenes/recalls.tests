@@ -2,7 +2,7 @@
 import tasks
 import server/scenarios { kill, start, wait }
 import ../main { with_server }
-import ../tools
+import ../state
 import ./benches { Bench, open_bench, usual_bench }
 import ./laboratory {
   Lab, add_account, column, first_account, id_of, lift, log_in, open_lab, serials,
@@ -167,7 +167,7 @@ test "tools are listed by any one status, with a customer and in pages" {
       _ = faulty.calibrate(lab.add_tool("{name} do_not_use"), "2025-01-01", 200, 200)
     }
 
-    for status in tools.Status.all.map(it => it.name) {
+    for status in state.Status.all.map(it => it.name) {
       query = "status={status}"
       spare: List<Text> = if status == "uncalibrated" { ["1"] } else { [] }  // The bench's own.
       expect serials(acme.owner, query) == spare + ["A1 {status}", "A2 {status}"]
