@@ -22,7 +22,7 @@ fn State.compare(
       last.assessment.forecast else panic("a departure is from the last calibration's forecast")
     is_spoiled = match last.used {
       some(used) => spoiled.has_any(used)
-      none => spoiled.may_be_in(issued, tool, last.model, last.visit.date, last.posted_at)
+      none => spoiled.guess.may_have_used(issued, tool, last.model, last.visit.date, last.posted_at)
     }
 
     if is_spoiled {
@@ -49,11 +49,28 @@ fn Calibration.compared_with(self, expected: Forecast, tool: Str) -> Comparison 
   }
 }
 
+// ## Spoiled spans
+
+// The spans that are now tainted or withdrawn. `guess` is only for an earlier release's forecasts.
+pub type Spoiled { ids: Set<SpanId> = Set(), guess: Guess = Guess() }
+
+fn Spoiled.has_any(self, used: [SpanId]) -> Bool {
+  not @ids.is_empty() and used.any(id => @ids.has(id))
+}
+
+// Adds the span that this calibration ends, if it has one.
+fn Spoiled.add(edit self, tool: Str, end: Calibration, spoiled_at: Moment) {
+  if end.assessment.span is none { return }
+  @ids.add(sources.span_id(end.id))
+  available = Availability { ended: end.visit.date, from: end.posted_at, until: spoiled_at }
+  @guess.add(tool, end.model, available)
+}
+
 // This only reads what's withdrawn or recalled, and the calibration after each that's recalled.
 fn State.find_spoiled(self) -> Spoiled {
-  var spoiled = Spoiled()
+  var spoiled = Spoiled {}
   for row in @withdrawals.all() {
-    row.read(it => it.calibration.add_to(edit spoiled, row.key().0, it.at))
+    row.read(it => spoiled.add(row.key().0, it.calibration, it.at))
   }
 
   // `done` keeps recalls that overlap from reading the same rows again.
@@ -65,7 +82,7 @@ fn State.find_spoiled(self) -> Spoiled {
     for row in @calibrations.all_by(it => it.standard).from(first).through(last).after(done) {
       (tool, number) = row.key()
       for end in [number, number + 1] {
-        _ = @calibrations.read((tool, end), it => it.add_to(edit spoiled, tool, recall.at))
+        _ = @calibrations.read((tool, end), it => spoiled.add(tool, it, recall.at))
       }
     }
 
@@ -73,11 +90,6 @@ fn State.find_spoiled(self) -> Spoiled {
   }
 
   spoiled
-}
-
-fn Calibration.add_to(self, edit spoiled: Spoiled, tool: Str, since: Moment) {
-  if @assessment.span is none { return }
-  spoiled.add(@id, tool, @model, Offer { ended: @visit.date, from: @posted_at, until: since })
 }
 
 // ## Making a forecast again

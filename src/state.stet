@@ -14,10 +14,11 @@ import ./failure { Taint, WrongPeriod }
 import ./forecast { Forecast, max_borrowed_tools, max_own_spans }
 import ./interval { Intervals }
 import ./model { IntervalDays, Model, Name }
+import ./older_forecasts { Availability, Guess }
 import ./paging { Wanted }
 import ./reading { arrived_in_tolerance, left_in_tolerance }
 import ./shift { Comparison }
-import ./sources { Offer, SpanId, Spoiled }
+import ./sources { SpanId }
 
 // A reference that the laboratory measures tools against.
 pub data Standard { name: Name }
