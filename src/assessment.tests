@@ -3,6 +3,11 @@ import ./drift { Movement }
 import ./reading { Deviation }
 import ./samples { visit }
 
+// No test here looks at which span is which.
+const any_id: SpanId = SpanId { high: 0, low: 0 }
+
+fn as_sources(spans: [Span]) -> List<Source> { spans.map(span => Source { id: any_id, span }) }
+
 // Brings a tool back each time that it's due, and adjusts it to zero. It wears by `wear` units in a
 // thousand days, and each of `noise` is the measuring error of one visit. Returns whether each
 // visit passed on arrival, and the last interval.
@@ -12,15 +17,15 @@ fn follow(wear: Int, noise: [Int], others: [Span] = []) -> (List<Bool>, Int) {
     last_visit: none,
     last_forecast: none,
     own_spans: [],
-    others_spans: others,
+    others_spans: as_sources(others),
   }
 
   var today = 0, true_error = 0, verdicts = List<Bool>()
   for off_by in noise {
     now = visit(today, true_error + off_by, off_by)
     verdicts.push(arrived_in_tolerance(now.readings))
-    made = assess(now, known)
-    if made.span is some(span) { known.own_spans.insert(0, span) }
+    made = assess(any_id, now, known).assessment
+    if made.span is some(span) { known.own_spans.insert(0, Source { id: any_id, span }) }
     known.last_visit = now
     known.intervals.current = made.interval.days
     if not arrived_in_tolerance(now.readings) { known.intervals.failure_cap = made.interval.days }
@@ -71,12 +76,13 @@ fn spans_used(own_spans: [Span], others_spans: [Span]) -> (Int, Int) {
     intervals: Intervals { current: 100, first: 365, longest: 1000 },
     last_visit: none,
     last_forecast: none,
-    own_spans,
-    others_spans,
+    own_spans: as_sources(own_spans),
+    others_spans: as_sources(others_spans),
   }
 
   one_point = visit(0, 0, 0)
-  made = assess(Visit { ..one_point, readings: one_point.readings + one_point.readings }, known)
+  two_points = Visit { ..one_point, readings: one_point.readings + one_point.readings }
+  made = assess(any_id, two_points, known).assessment
   (made.forecast?.own_spans else 0, made.forecast?.borrowed_tools else 0)
 }
 

@@ -9,7 +9,7 @@ fn State.background(self, tool_id: Str, standard: Str, date: Date) -> Background
   // model.
   claim result.last_visit == @saved(tool_id, count)?.visit
   claim result.last_forecast == @saved(tool_id, count)?.assessment.forecast
-  claim result.own_spans == @spans_through(tool_id, count).first_items(8)
+  claim result.own_spans.map(it => it.span) == @spans_through(tool_id, count).first_items(8)
   claim @registered(tool_id) is some(tool)
     and @current_interval(tool_id) == result.intervals.current
     and result.intervals.first == tool.first_interval_days
@@ -24,14 +24,12 @@ fn State.background(self, tool_id: Str, standard: Str, date: Date) -> Background
   }
 
   claim if @registered(tool_id) is some(tool) {
-    @are_ends_of(@lenders(tool_id, tool.model, date), result.others_spans)
+    @are_ends_of(@lenders(tool_id, tool.model, date), result.others_spans.map(it => it.span))
       and result.others_spans.size <= 50
   }
 
   tool = @tools.get(tool_id) else panic("the caller has found the tool")
   latest = @latest(tool_id)
-  own = @own_keys(tool_id, @calibrations.count_under(tool_id))
-  others = @lenders(tool_id, tool.model, date)
   Background {
     intervals: Intervals {
       current: @current_interval(tool_id) else panic("the tool was just found"),
@@ -41,29 +39,24 @@ fn State.background(self, tool_id: Str, standard: Str, date: Date) -> Background
     },
     last_visit: latest?.visit,
     last_forecast: latest?.assessment.forecast,
-    own_spans: @spans_at(own),
-    others_spans: @spans_at(others),
+    own_spans: @sources_at(@own_keys(tool_id, @calibrations.count_under(tool_id))),
+    others_spans: @sources_at(@lenders(tool_id, tool.model, date)),
     taint: @taint_after(tool_id, @calibrations.count_under(tool_id), standard, date),
-    own_ids: @span_ids(own),
-    others_ids: @span_ids(others),
   }
 }
 
-fn State.spans_at(self, keys: [CalibrationKey]) -> List<Span> {
-  keys.map(key => @span_at(key) else panic("each was found by its span"))
-}
-
-fn State.span_ids(self, keys: [CalibrationKey]) -> List<SpanId> {
-  keys.map(
-    key => @calibrations.read(key, it => sources.span_id(it.id)) else panic("each was just found")
-  )
+fn State.sources_at(self, keys: [CalibrationKey]) -> List<Source> {
+  keys.map(key => @source_at(key))
 }
 
 // This doesn't copy the rest of the calibration.
-fn State.span_at(self, key: CalibrationKey) -> Span? {
-  claim result == @calibrations.row(key)?.assessment.span
+fn State.source_at(self, key: CalibrationKey) -> Source {
+  claim @calibrations.row(key)?.assessment.span == result.span
 
-  try @calibrations.read(key, it => copy it.assessment.span)
+  @calibrations.read(key, it => Source {
+    id: sources.span_id(it.id),
+    span: it.assessment.span else panic("it was found by its span"),
+  }) else panic("it was just found")
 }
 
 // The untainted spans of a tool's calibrations up to this number, the latest first.

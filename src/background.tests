@@ -17,7 +17,7 @@ test "a tool borrows the spans that a plain search finds" (seed: u64) {
   var state = busy_state(seed, 6)
   if each(false, true) { add_recalls(edit state, seed) }
   for on_day in [0, 7, 12, 20] {
-    expect state.background("tool 0", "blocks", day(on_day)).others_spans
+    expect state.background("tool 0", "blocks", day(on_day)).others_spans.map(it => it.span)
       == all_on_offer(state, "tool 0", day(on_day)).map(it => it.span)
   }
 }
@@ -28,7 +28,7 @@ test "of more than fifty tools, it borrows from those that were calibrated last"
   date = day(each(12, 20))
   on_offer = all_on_offer(state, "tool", date).map(it => it.span)
   expect on_offer.size > 50
-  expect state.background("tool", "blocks", date).others_spans == on_offer[..50]
+  expect state.background("tool", "blocks", date).others_spans.map(it => it.span) == on_offer[..50]
 }
 
 test "older spans take the place of tainted ones, up to eight" {
@@ -38,8 +38,8 @@ test "older spans take the place of tainted ones, up to eight" {
   }
 
   recall_blocks(edit state, 1000, 1200)
-  expect state.background("tool", "blocks", day(1500)).own_spans.map(it => it.points[0].drift)
-    == [14, 9, 8, 7, 6, 5, 4, 3]
+  own = state.background("tool", "blocks", day(1500)).own_spans
+  expect own.map(it => it.span.points[0].drift) == [14, 9, 8, 7, 6, 5, 4, 3]
 }
 
 // Four tools are calibrated by turns, and a third of the time against a standard that's recalled.

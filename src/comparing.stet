@@ -115,26 +115,27 @@ fn State.compare_afresh(self, take wanted: List<Remake>) -> List<Comparison> {
   found
 }
 
-// What a model's tools can borrow on a date, the latest first. It has one more than a forecast
-// takes, since one may be the borrower's own.
-data Pool { date: Date? = none, keys: List<CalibrationKey> = [] }
+// What a model's tools can borrow on a date, by lender and with the latest first. It has one more
+// than a forecast takes, since one may be the borrower's own.
+data Pool { date: Date? = none, by_lender: Map<Text, Source> = Map() }
 
 // Goes on from the pool of an earlier date, so that a long run of tainted spans is passed over
 // once, and not for every forecast.
-fn State.pool_on(self, model_id: Str, date: Date, earlier: Pool) -> Pool {
+fn State.pool_on(self, model_id: Str, date: Date, take earlier: Pool) -> Pool {
   most = max_borrowed_tools + 1
-  var keys = @lenders(none, model_id, date, after: earlier.date, most: most)
-  for key in earlier.keys {
-    if keys.size < most and keys.all(it => it.0 != key.0) { keys.push(key) }
+  newer = @lenders(none, model_id, date, after: earlier.date, most: most)
+  var by_lender = Map.of(newer, key => (key.0, @source_at(key)))
+  for lender, source in take earlier.by_lender {
+    if by_lender.size < most and not by_lender.has(lender) { by_lender[lender] = source }
   }
 
-  Pool { date, keys }
+  Pool { date, by_lender }
 }
 
 // The forecast that this calibration would get from the spans that are untainted now.
 fn State.forecast_afresh(self, tool_id: Str, number: Size, pool: Pool) -> Forecast? {
   arrived_with = @interval_as_of(tool_id, number - 1) else panic("a tool is never removed")
-  own = @spans_at(@own_keys(tool_id, number))
-  lenders = pool.keys.filter(key => key.0 != tool_id)
-  assessment.forecast_from(own, @spans_at(lenders.first_items(max_borrowed_tools)), arrived_with)
+  own = @sources_at(@own_keys(tool_id, number))
+  others = pool.by_lender.filter_map((lender, it) => if lender != tool_id { it } else { none })
+  sources.choose(own, others.first_items(max_borrowed_tools), arrived_with).forecast()
 }

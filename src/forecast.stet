@@ -17,15 +17,14 @@ pub data Trend { low: Int, likely: Int, high: Int }
 
 pub data Forecast { own_spans: Size, borrowed_tools: Size, points: List<Trend> }
 
-// `own` is the tool's spans, latest first, and `others` has one span from each of some other tools
-// of its model. Returns none if there's nothing to go on.
-pub fn forecast(own: [Span], others: [Span]) -> Forecast? {
-  require own.size <= max_own_spans, others.size <= max_borrowed_tools
+// `own` is the tool's spans, latest first, and `borrowed` has one span from each of some other
+// tools of its model, as sources.stet chose them. Returns none if there's nothing to go on.
+pub fn forecast(own: [Span], borrowed: [Span]) -> Forecast? {
+  require own.size <= max_own_spans, borrowed.size <= max_borrowed_tools
 
-  claim (result is none) == (own.is_empty() and others.is_empty())
+  claim (result is none) == (own.is_empty() and borrowed.is_empty())
   claim if result is some(it) {
-    it.own_spans == own.size
-      and it.borrowed_tools == if own.size < enough_spans { others.size } else { 0 }
+    it.own_spans == own.size and it.borrowed_tools == borrowed.size
   }
 
   // However well the other tools hold, they don't hide the wear that this one has just shown.
@@ -38,11 +37,10 @@ pub fn forecast(own: [Span], others: [Span]) -> Forecast? {
   // no spans of its own, it's the other tools'.
   claim if result is some(it) and (it.borrowed_tools == 0 or own.is_empty()) {
     every at, trend in it.points {
-      trend.likely == mean_rate(at, if own.is_empty() { others } else { own })
+      trend.likely == mean_rate(at, if own.is_empty() { borrowed } else { own })
     }
   }
 
-  borrowed = if own.size < enough_spans { others } else { others[..0] }
   point_count = try (own.first()?.points.size else borrowed.first()?.points.size)
   Forecast {
     own_spans: own.size,

@@ -6,12 +6,13 @@
 // claim that each item shows the caller's own rows, and scenes/privacy.tests compares whole pages.
 import error
 import server/http { SignedIn }
-import ./assessment { Background }
+import ./assessment { assess, Background }
 import ./certificate { Certificate }
 import ./drift { Visit }
 import ./failure { WrongPeriod }
 import ./history
 import ./model { Model }
+import ./sources { SpanId }
 import ./state { Calibration, State }
 import ./tools
 
@@ -67,6 +68,7 @@ pub fn others_change_no_history(
 pub fn borrowing_changes_only_advice(
   its_model: Model,
   posted: Calibration,
+  id: SpanId,
   recalled: Bool,
   revised: WrongPeriod?,
   known: Background,
@@ -74,8 +76,8 @@ pub fn borrowing_changes_only_advice(
 ) -> ProofOnly<Bool> {
   claim if known.last_visit == other.last_visit and known.taint == other.taint { result }
 
-  first = Calibration { ..posted, assessment: assessment.assess(posted.visit, known) }
-  second = Calibration { ..posted, assessment: assessment.assess(posted.visit, other) }
+  first = Calibration { ..posted, assessment: assess(id, posted.visit, known).assessment }
+  second = Calibration { ..posted, assessment: assess(id, posted.visit, other).assessment }
   shown = certificate.of(its_model, first, recalled, revised)
   other_shown = certificate.of(its_model, second, recalled, revised)
 
@@ -94,14 +96,19 @@ spec fn agree_but_for_advice(first: Certificate, second: Certificate) -> Bool {
     }
 }
 
-pub fn long_history_borrows_nothing(visit: Visit, known: Background, other: Background) -> Bool {
+pub fn long_history_borrows_nothing(
+  id: SpanId,
+  visit: Visit,
+  known: Background,
+  other: Background,
+) -> Bool {
   claim if known.last_visit == other.last_visit
       and known.own_spans == other.own_spans
       and known.taint == other.taint {
     result
   }
 
-  (first, second) = (assessment.assess(visit, known), assessment.assess(visit, other))
+  (first, second) = (assess(id, visit, known).assessment, assess(id, visit, other).assessment)
   made = first.forecast else return true
 
   // Whether its own spans are set aside depends on its interval, which may have borrowed.

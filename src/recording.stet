@@ -28,8 +28,21 @@ pub fn State.add_calibration(
   }
 
   claim if succeeds {
-    result.assessment
-      == assessment.assess(result.visit, old @background(tool_id, standard, posted.date))
+    known = old @background(tool_id, standard, posted.date)
+    made = assessment.assess(sources.span_id(result.id), result.visit, known)
+    result.assessment == made.assessment and result.used == made.used
+  }
+
+  // The store's rules need these two of the assessment.
+  claim if succeeds {
+    match previous {
+      some(last) => drift.is_span_of(result.assessment.span, last.visit, result.visit)
+      none => result.assessment.span is none
+    }
+  }
+
+  claim if succeeds and not arrived_in_tolerance(posted.readings) {
+    old @current_interval(tool_id) is some(was) and result.assessment.interval.days <= was
   }
 
   // Its drift is only given up for a reason.
@@ -89,7 +102,7 @@ pub fn State.add_calibration(
   visit = Visit { ..posted, adjusted_between: posted.adjusted_between or is_unrecorded }
 
   (id, known) = (tx.new_id(), @background(tool_id, standard, visit.date))
-  made = assessment.assess(visit, known)
+  made = assessment.assess(sources.span_id(id), visit, known)
   calibration = Calibration {
     id,
     model: tool.model,
@@ -97,8 +110,8 @@ pub fn State.add_calibration(
     technician: tx.user_id,
     posted_at: tx.now,
     visit,
-    used: known.used_by(made, sources.span_id(id)),
-    assessment: made,
+    assessment: made.assessment,
+    used: made.used,
   }
 
   @calibrations.insert((tool_id, count + 1), calibration)

@@ -18,7 +18,7 @@ import ./older_forecasts { Availability, Guess }
 import ./paging { Wanted }
 import ./reading { arrived_in_tolerance, left_in_tolerance }
 import ./shift { Comparison }
-import ./sources { SpanId }
+import ./sources { Source, SpanId }
 
 // A reference that the laboratory measures tools against.
 pub data Standard { name: Name }
