@@ -45,9 +45,8 @@ fn post(caller: Staff<Text>, request: Request, id: Str, new: NewCalibration) -> 
     its_model = state.model_of(tool)
     visit = visit_of(its_model, new)
     added = state.add_calibration(edit tx, id, new.standard, visit)
-
-    // It has just been assessed under the recalls in force, so there's nothing to revise.
-    Created(certificate.of(its_model, added, state.is_recalled(added), none)).respond()
+    effect = state.recall_effect(tool, added, :just_posted)
+    Created(certificate.of(its_model, added, effect)).respond()
   })
 }
 
@@ -119,7 +118,7 @@ fn certificates(state: State, tool: VisibleTool, wanted: Wanted) -> Listing<Cert
   its_model = state.model_of(tool)
   page = state.calibrations_page(tool, wanted)
   items = page.items.map(((number, it)) => {
-    certificate.of(its_model, it, state.is_recalled(it), state.revised_wrong_period(tool, number))
+    certificate.of(its_model, it, state.recall_effect(tool, it, :numbered(number)))
   })
 
   Listing { items, next: page.next }
@@ -143,8 +142,8 @@ fn withdrawal_view(
   withdrawal: Withdrawal,
 ) -> WithdrawalView {
   Withdrawal { reason, no_visit, by, at, calibration } = withdrawal
-  revised = state.revised_for_withdrawn(caller, tool, withdrawal)
-  shown = certificate.of(its_model, calibration, state.is_recalled(calibration), revised)
+  effect = state.recall_effect(tool, calibration, :withdrawn(caller, at))
+  shown = certificate.of(its_model, calibration, effect)
   WithdrawalView { reason, no_visit, by, at, calibration: shown }
 }
 

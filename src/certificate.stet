@@ -6,7 +6,7 @@ import ./forecast { Trend }
 import ./interval { Limit }
 import ./model { Model }
 import ./reading { arrived_in_tolerance, left_in_tolerance }
-import ./state { Calibration }
+import ./state { Calibration, RecallEffect }
 
 pub data Certificate {
   id: Text,
@@ -55,14 +55,10 @@ pub data Advice {
 
 pub Advice is Json { writes_null = true }
 
-pub fn of(
-  its_model: Model,
-  calibration: Calibration,
-  recalled: Bool,
-  revised_wrong_period: WrongPeriod?,
-) -> Certificate {
+pub fn of(its_model: Model, calibration: Calibration, effect: RecallEffect) -> Certificate {
   claim result.shows(its_model, calibration)
-  claim result.recalled == recalled and result.revised_wrong_period == revised_wrong_period
+  claim result.recalled == effect.recalled
+  claim result.revised_wrong_period == effect.revised_wrong_period
 
   // Going by the certificate alone, no point that fails is hidden under an overall pass, and a tool
   // that left out of tolerance has no date to be used until.
@@ -77,7 +73,7 @@ pub fn of(
     standard,
     technician,
     posted_at,
-    recalled,
+    recalled: effect.recalled,
     unit: its_model.unit,
     arrived_in_tolerance: arrived_in_tolerance(visit.readings),
     left_in_tolerance: left_in_tolerance(visit.readings),
@@ -91,7 +87,7 @@ pub fn of(
       borrowed_tools: assessment.forecast?.borrowed_tools else 0,
     },
     wrong_period: assessment.wrong_period,
-    revised_wrong_period,
+    revised_wrong_period: effect.revised_wrong_period,
   }
 }
 
@@ -179,12 +175,12 @@ spec fn Advice.shows(self, calibration: Calibration) -> Bool {
 pub fn recall_changes_nothing_else(
   its_model: Model,
   calibration: Calibration,
-  recalled: Bool,
-  revised_wrong_period: WrongPeriod?,
+  effect: RecallEffect,
 ) -> ProofOnly<Bool> {
   claim result
 
-  plain = of(its_model, calibration, false, none)
-  shown = of(its_model, calibration, recalled, revised_wrong_period)
+  plain = of(its_model, calibration, RecallEffect { recalled: false, revised_wrong_period: none })
+  shown = of(its_model, calibration, effect)
+  RecallEffect { recalled, revised_wrong_period } = effect
   proof_only(shown == Certificate { ..plain, recalled, revised_wrong_period })
 }

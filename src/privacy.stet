@@ -9,11 +9,10 @@ import server/http { SignedIn }
 import ./assessment { assess, Background }
 import ./certificate { Certificate }
 import ./drift { Visit }
-import ./failure { WrongPeriod }
 import ./history
 import ./model { Model }
 import ./sources { SpanId }
-import ./state { Calibration, State }
+import ./state { Calibration, RecallEffect, State }
 import ./tools
 
 // ## Reading
@@ -69,8 +68,7 @@ pub fn borrowing_changes_only_advice(
   its_model: Model,
   posted: Calibration,
   id: SpanId,
-  recalled: Bool,
-  revised: WrongPeriod?,
+  effect: RecallEffect,
   known: Background,
   other: Background,
 ) -> ProofOnly<Bool> {
@@ -78,8 +76,8 @@ pub fn borrowing_changes_only_advice(
 
   first = Calibration { ..posted, assessment: assess(id, posted.visit, known).assessment }
   second = Calibration { ..posted, assessment: assess(id, posted.visit, other).assessment }
-  shown = certificate.of(its_model, first, recalled, revised)
-  other_shown = certificate.of(its_model, second, recalled, revised)
+  shown = certificate.of(its_model, first, effect)
+  other_shown = certificate.of(its_model, second, effect)
 
   // The span is all of an assessment that a drift history shows.
   proof_only(

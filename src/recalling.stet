@@ -120,7 +120,19 @@ fn State.taint_after(self, tool_id: Str, number: Size, standard: Str, date: Date
     it.last_sound == @saved(tool_id, @latest_sound(tool_id, number))?.visit.date
   }
 
-  starts_recalled = try @calibrations.read((tool_id, number), it => @is_recalled(it))
-  if not starts_recalled and not @is_recalled_on(standard, date) { return none }
-  Taint { last_sound: @last_sound_date(tool_id, number) }
+  try @calibrations.read((tool_id, number), start => {
+    @taint_from(start, standard, date, () => @last_sound_date(tool_id, number))
+  })
+}
+
+// The same from any calibration. `last_sound` may search far back, so it's only asked if need be.
+fn State.taint_from(
+  self,
+  start: Calibration,
+  standard: Str,
+  date: Date,
+  last_sound: fn() -> Date?,
+) -> Taint? {
+  if not @is_recalled(start) and not @is_recalled_on(standard, date) { return none }
+  Taint { last_sound: last_sound() }
 }

@@ -1,8 +1,35 @@
-// The wrong period that a failure would get under the recalls in force now. It's worked out as a
-// certificate is read, so the issued one stays, and a lift has nothing to undo.
+// What the recalls in force now do to a certificate. It's worked out as the certificate is read, so
+// the issued one stays, and a lift has nothing to undo.
 part of state
 
-// Returns none if it's the same as the issued one, or the tool didn't fail.
+// `revised_wrong_period` is none if it's the same as the issued one, or the tool didn't fail.
+pub data RecallEffect { recalled: Bool, revised_wrong_period: WrongPeriod? }
+
+// Where a calibration is in its tool's history, which says what it followed. Only staff may see one
+// that's withdrawn.
+pub type Place = just_posted | numbered(Size) | withdrawn(read Staff<Text>, Moment)
+
+pub fn State.recall_effect(
+  self,
+  visible: VisibleTool,
+  calibration: Calibration,
+  place: Place,
+) -> RecallEffect {
+  claim result.recalled == @has_recall_of(calibration.standard, calibration.visit.date)
+  claim if place is :numbered(number) {
+    number >= 1 and result.revised_wrong_period == @revised_wrong_period(visible, number)
+  }
+
+  RecallEffect {
+    recalled: @is_recalled(calibration),
+    revised_wrong_period: match place {
+      :just_posted => none  // It was assessed under these same recalls.
+      :numbered(number) => @revised_wrong_period(visible, number)
+      :withdrawn(_, at) => @revised_for_withdrawn(visible.id, calibration, at)
+    },
+  }
+}
+
 pub fn State.revised_wrong_period(self, visible: VisibleTool, number: Size) -> WrongPeriod? {
   require number >= 1
 
@@ -37,25 +64,62 @@ fn State.revised_after(self, tool_id: Str, number: Size, calibration: Calibratio
   )
 }
 
-// A withdrawn calibration goes by those that it followed, some of which may be withdrawn too.
-pub fn State.revised_for_withdrawn(
+fn Calibration.revised(self, last: Visit?, taint: Taint?) -> WrongPeriod? {
+  now = failure.wrong_period(last, @visit, taint)
+  if now == @assessment.wrong_period { none } else { now }
+}
+
+// ## Withdrawn calibrations
+// One goes by the calibrations that it followed. The earlier of those are still in the tool's
+// history, and the later ones may have been withdrawn too.
+
+fn State.revised_for_withdrawn(
   self,
-  _: Staff<Text>,
-  visible: VisibleTool,
-  withdrawal: Withdrawal,
+  tool_id: Str,
+  calibration: Calibration,
+  withdrawn_at: Moment,
 ) -> WrongPeriod? {
-  (tool_id, calibration) = (visible.id, withdrawal.calibration)
   if arrived_in_tolerance(calibration.visit.readings) { return none }
 
-  var kept = @calibrations.count_under(tool_id)
-  while @calibrations.read((tool_id, kept), it => it.id > calibration.id) == true { kept -= 1 }
+  kept = @count_kept_before(tool_id, calibration)
+  gone = @withdrawn_predecessors(tool_id, calibration, withdrawn_at)
+    else return @revised_after(tool_id, kept, calibration)
+  taint = @taint_from(gone.last, calibration.standard, calibration.visit.date, () => {
+    gone.last_sound else @last_sound_date(tool_id, kept)
+  })
 
+  calibration.revised(gone.last.visit, taint)
+}
+
+// Ids are in order of posting. Dates aren't, since what's posted after a withdrawal may be earlier.
+fn Calibration.was_posted_before(self, other: Calibration) -> Bool { @id < other.id }
+
+// How many of the calibrations in the tool's history were posted before this withdrawn one.
+fn State.count_kept_before(self, tool_id: Str, withdrawn: Calibration) -> Size {
+  var count = @calibrations.count_under(tool_id)
+  while @calibrations.read((tool_id, count), it => withdrawn.was_posted_before(it)) == true {
+    count -= 1
+  }
+
+  count
+}
+
+// Of the calibrations that one followed and that are withdrawn too, the latest, and the date of the
+// latest that's sound.
+data WithdrawnPredecessors { last: Calibration, last_sound: Date? }
+
+fn State.withdrawn_predecessors(
+  self,
+  tool_id: Str,
+  calibration: Calibration,
+  withdrawn_at: Moment,
+) -> WithdrawnPredecessors? {
   var last: Calibration? = none, last_sound: Date? = none
   for row in @withdrawals.all()
       .under(tool_id)
       .before((tool_id, calibration.visit.date))
       .reversed() {
-    if not row.read(it => withdrawal.followed(it)) { continue }
+    if not row.read(it => it.preceded(calibration, withdrawn_at)) { continue }
     if last is none { last = row.value().calibration }
     if row.read(it => not @is_recalled(it.calibration)) {
       last_sound = row.key().1
@@ -63,23 +127,11 @@ pub fn State.revised_for_withdrawn(
     }
   }
 
-  previous = last else return @revised_after(tool_id, kept, calibration)
-  taint: Taint? = if @is_recalled(previous) or @is_recalled(calibration) {
-    Taint { last_sound: last_sound else @last_sound_date(tool_id, kept) }
-  } else {
-    none
-  }
-
-  calibration.revised(previous.visit, taint)
+  WithdrawnPredecessors { last: try last, last_sound }
 }
 
-// Whether the other calibration was still in the tool's history when this one was posted. Ids are
-// in order of posting, and only the latest can be withdrawn, so it then outlasted this one.
-fn Withdrawal.followed(self, other: Withdrawal) -> Bool {
-  other.calibration.id < @calibration.id and other.at >= @at
-}
-
-fn Calibration.revised(self, last: Visit?, taint: Taint?) -> WrongPeriod? {
-  now = failure.wrong_period(last, @visit, taint)
-  if now == @assessment.wrong_period { none } else { now }
+// Whether this was still in the tool's history when the later one was posted. Only the latest can
+// be withdrawn, so it then outlasted that one.
+fn Withdrawal.preceded(self, later: Calibration, later_withdrawn_at: Moment) -> Bool {
+  @calibration.was_posted_before(later) and @at >= later_withdrawn_at
 }
