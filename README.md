@@ -1,20 +1,54 @@
 # Gauge Drift Histories
 
-An HTTP service for one calibration laboratory. Technicians post each tool's errors as it arrived
-and as it left. The service separates wear from adjustment, recommends when the tool should come
-back, says when a failed tool was likely wrong, and reports a standard against which many tools have
-shifted together. If that standard proves faulty, a manager recalls it. NOTES.md has the exact
-rules.
+This is an HTTP service for one laboratory that calibrates its customers' measuring tools.
+Technicians post each tool's errors as it arrived and as it left. The service separates wear from
+adjustment, recommends when the tool should come back, and says when a failed tool was likely wrong.
+It also warns when one of the laboratory's own references seems faulty.
+
+## How it works
+
+**Calibrations.** Each tool is of a *model*, which has *test points*. Each point has a *tolerance*,
+which is the largest error that's allowed there. A *calibration* measures a tool against a
+*standard*, which is one of the laboratory's references, and gives its owner a *certificate*. It has
+a *reading* for each point: the error as found, the error as left, and their uncertainty. A reading
+passes only if its error plus its uncertainty fits within tolerance. A calibration is a *failure* if
+the tool arrived out of tolerance. If the tool left out of tolerance, it's *barred* from use.
+
+**Drift.** A *span* is the time from one of a tool's calibrations to the next. Its *drift*, or wear,
+is the change from how the tool left to how it next arrived, so an adjustment is never part of it.
+If the tool may have been adjusted elsewhere, post the calibration as `adjusted_between`, and that
+span's drift is unknown. A failure's certificate has a *wrong period*, which says since when the
+tool was possibly wrong, and since when it likely was.
+
+**Intervals.** Each calibration makes a *forecast*, which is a range for the tool's rate of wear,
+from its latest 8 spans. A tool with fewer than 3 *borrows* spans from other tools of its model. Its
+*interval* is the number of days that it should keep passing for, which sets its due date. A failure
+sets a *cap*, which the interval can't pass until the tool has *held*, or stayed within tolerance in
+use, for long enough. A manager can grant an *extension*, which puts off the due date and changes no
+certificate.
+
+**Mistakes.** Staff, who are technicians and managers, can *withdraw* a tool's latest calibration.
+It still counts as a *withdrawn visit*, unless `no_visit` says that the tool wasn't here that day.
+
+**Faulty standards.** A tool *departs* if it drifts outside its last forecast. When many tools
+depart the same way against one standard, that's reported as a *shift*. A manager can then *recall*
+the standard for a range of dates. Until the recall is *lifted*, every calibration against it on
+those dates is *recalled*, and any other is *sound*. A span with a recalled end is *tainted*, and
+later forecasts and shift reports pass over it. If the recalls in force would give a failure another
+wrong period, its certificate shows that as `revised_wrong_period`, which is the one to recheck work
+by.
+
+NOTES.md has the exact rules.
 
 ## Running it
 
     stet build
     MANAGER_NAME=boss MANAGER_PASSWORD='a long password' tmp/main
 
-The first start adds that manager. It listens on `HOST`:`PORT` (127.0.0.1:8080), and keeps its data
-in `DATA` (data/). To serve it under a domain name, list that in `HOSTS`.
+The first start adds that manager. The service listens on `HOST`:`PORT` (127.0.0.1:8080), and keeps
+its data in `DATA` (data/). To serve it under a domain name, list that in `HOSTS`.
 
-In another shell, with curl and jq:
+In another shell, this registers a tool and posts two calibrations. It needs curl and jq.
 
 ```sh
 url=127.0.0.1:8080
@@ -39,7 +73,7 @@ wrong from 2025-09-16, and its interval falls from 365 days to 234.
 
 ## Routes
 
-Staff are technicians and managers. An owner is the customer whose tool it is.
+An owner is the customer whose tool it is.
 
 | Route | Who | What it takes or gives |
 |-|-|-|
@@ -67,217 +101,101 @@ Staff are technicians and managers. An owner is the customer whose tool it is.
 | `POST /recalls/:id/lift` | manager | `reason`. Undoes a mistaken recall, once |
 | `GET /healthz` | anyone | |
 
-Errors, tolerances and uncertainties are whole numbers of the model's unit, so choose a small one.
-Lists other than `/shifts` come as `items` and `next`, and take `?limit=` and `?cursor=`. A refusal
-has an `error` code and a `message`. A write can be safely retried with an `idempotency-key` header.
+A tool's `status` is `uncalibrated`, `in_service`, `overdue`, `recalled` or `do_not_use`. Errors,
+tolerances and uncertainties are whole numbers of the model's unit, so choose a small one. Lists
+other than `/shifts` come as `items` and `next`, and take `?limit=` (1 to 200) and `?cursor=`. A
+refusal has an `error` code and a `message`. To retry a write safely, send an `idempotency-key`.
 
-## Recalls
+## Limits
 
-A recall says that a standard was faulty `from` one date `through` another. Both are included, and
-may be in the future. Until it's lifted, each calibration against that standard on those dates is
-*recalled*, even one that's posted later. Any other is *sound*, and a span with a recalled
-calibration at either end is *tainted*. Going on from the example above:
+**What's posted is taken as true.**
+- Damage counts as wear, and other tools of the model borrow it, unless it's posted as
+  `adjusted_between`. So does an adjustment that was made elsewhere.
+- A mistyped year on a first calibration, such as 2016 for 2026, is accepted, and hides wear.
+- Withdrawing a real failure brings back the earlier interval and its extension. So a failure and a
+  repair on one day must be posted as one calibration.
+- The laboratory can't know what happens to a barred tool, so any real drift in that time is lost.
 
-```sh
-recall=$(api /recalls '{"standard":'$standard',"from":"2026-01-01","through":"2026-03-31",
-  "reason":"Block 25 was dropped"}' | jq -r .id)
-api '/tools?status=recalled' | jq
-api /recalls/$recall/lift '{"reason":"It was another set"}' | jq
-```
+**Short spans can mislead.**
+- A recheck the next day can undo a cut for sudden wear, if the tool passed.
+- Short spans count as soon as one shows wear. With a tolerance of 100 and uncertainties of 10, a
+  tool that moves by 20 overnight keeps its 365 days. One that moves by 21 gets 2 days, and so does
+  a new tool that has only that span to borrow.
+- Many short spans without wear can shorten an interval too, and eight in a row push a tool's longer
+  spans out of its forecast.
+- With just one tool to borrow from, a forecast shows that tool's rate, even to another customer.
 
-The list shows the tool as `recalled`, with no due date and its earlier interval of 365 days. After
-the lift it has its 234 days and its due date again.
+**A calibration is never assessed again.**
+- A sound certificate keeps its interval, even if that came from spans which are now tainted.
+- A recall discounts real failures along with false ones, so a worn tool gets back its earlier
+  interval. If it's calibrated again before the recall is lifted, it keeps an interval that it
+  didn't earn.
 
-- **What was issued** stays, and is marked `recalled`: certificates, visits in drift histories and a
-  standard's list of calibrations. Drift is still shown as measured.
-- **A failure's certificate** has a `revised_wrong_period` whenever the recalls in force now would
-  give it another `wrong_period`, as when the pass before it is recalled. That's the one to recheck
-  work by. Otherwise it's null.
-- **A tool** is `recalled` if its latest calibration is, or a withdrawn visit after that is, unless
-  it's `do_not_use`. Its interval is that of its latest sound calibration, or else its first.
-  Customers see which of their tools and calibrations are recalled, but never the recall or why.
-- **Later calibrations** pass over tainted spans, own or borrowed, and use older ones. A tainted
-  span earns no growth, and a recalled failure doesn't hold an interval back. A failure that ends a
-  tainted span has the basis `recalled`, and is dated from the latest sound calibration.
-- **Shift reports** leave out tainted spans, so the fault and its opposite echo both go. If a
-  forecast used a calibration that's now recalled or withdrawn, even a lender's, they go by the one
-  that the untainted spans up to its date give, if any. A standard's list keeps each `departure` as
-  issued.
-- **A lift** undoes all of that, except that certificates issued meanwhile stay as they are. Their
-  wrong periods are revised in the same way.
+**Shift reports can be false or missing.**
+- A standard that serves many models, each with many points and few tools, can be reported by
+  chance.
+- A tool only counts if its last calibration had a forecast. So a faulty standard goes unnoticed
+  while a model's first tools are having their second calibrations.
 
-**The limits:**
-- A sound certificate from before the recall keeps its interval, even if it used tainted spans.
-- A recall discounts real failures along with false ones. A tool that really wore out of tolerance,
-  and was found so against the recalled standard, gets back the interval from before that.
-- A lift doesn't take back an interval that was given during the recall. So if that tool is
-  calibrated again before a mistaken recall is lifted, it can keep an interval that it didn't earn.
+**Hundreds of unlifted recalls of one standard make some reads slow.** A page of 200 failures, on a
+tool with 999 recalled calibrations, took 5 seconds with 300 more recalls in force, and 8 on another
+machine.
 
-## Extensions
-
-When a customer can't spare a tool, a manager can put its due date off by 1 to 60 days, even if it's
-already overdue. Its `interval_days` and `due` grow by that much, even past the model's maximum or
-what the forecast allows, and its `status` goes by the new date. Its owner sees the `extension`,
-with `days`, `reason`, `by` and `at`. No certificate changes, and the next calibration is assessed
-as if there had been none.
-
-An extension belongs to the tool's latest calibration, and a second gets `already_extended`. It's in
-force only while that calibration is the latest and the tool has a due date. Otherwise `extension`
-is null.
-
-A tool with no due date gets `not_extendable`. **So does one that arrived out of tolerance,** if the
-extension would take it past the interval from that failure before it has earned more by holding in
-use. An extension also lapses if a recall or a lift leaves it unearned. NOTES.md has the exact rule.
-
-## Tools that left out of tolerance
-
-The laboratory can't know what happens to a tool that it has barred from use. So the next
-calibration is marked `adjusted_between`, whatever is posted. A repair isn't taken for drift, and
-time on the shelf earns neither a longer interval nor an extension.
-
-A failure that leaves its tool out of tolerance keeps the old interval on its certificate. If the
-first sound calibration that leaves the tool in tolerance gives a shorter one, that counts as the
-interval from the failure. Neither a recheck nor an extension gets past it until the tool has held
-in use.
-
-**The limits:** real drift while a tool is barred is lost. And such spans that an earlier release
-saved stay as they are, so they still feed forecasts, and can still earn an extension.
-
-## Quick rechecks
-
-A few days without wear say little about a year. So the own spans that a forecast would use are set
-aside if both of these hold:
-- Together they come to less than a quarter of the interval that the tool arrived with.
-- None has a drift, at any point, that's larger in size than its two readings' uncertainties added.
-
-The spans that it would borrow get the same test, separately. The forecast is made as if spans set
-aside weren't there, so `own_spans` or `borrowed_tools` is 0, and with neither the interval stays as
-it was. Their drift still shows on certificates and in histories, and later forecasts test them
-afresh.
-
-**The limit:** spans that miss either test are all used, however little they say. With a tolerance
-of 100 and uncertainties of 10, a tool that moves by 20 overnight keeps its 365 days, and one that
-moves by 21 gets 2. A new tool that has only that span to borrow gets 2 as well. Spans without
-wear that add up to a quarter, such as fifty lenders' two-day rechecks, can shorten an interval too.
-And eight quick rechecks in a row push a tool's longer spans out of its forecast.
-
-## Limits of shift reports
-
-- **False reports with many models.** Nothing says which part of a standard a test point uses, so
-  different models' departures are added together. A standard that serves many models, each with
-  many points and few tools, can be reported through chance alone.
-- **No comparison without an earlier forecast.** A tool only counts if its last calibration had one.
-  So a faulty standard goes unnoticed while a model's first tools are having their second
-  calibrations, or after a quick recheck that left a tool with no forecast.
-- **Forecasts from earlier releases** don't say which spans they used. Each is made again if a
-  calibration that it could have used is recalled or withdrawn, going by dates and the server's
-  clock.
+**An earlier release refuses this one's data, so back it up before upgrading.** What an earlier
+release saved isn't checked again. Its drift for a barred tool still feeds forecasts and can earn an
+extension, its withdrawals may lack `no_visit` and so count as visits, and a tool that it registered
+twice is two tools. Shift reports have to guess which spans its forecasts used, going by dates and
+the server's clock.
 
 ## What's proved
 
-These hold for every input, trusting the store, sign-in and JSON libraries. None says that a request
-can't panic. A *failure* is a calibration that arrived out of tolerance. The rules on intervals and
-extensions don't count one that's withdrawn or recalled, even if the tool really failed.
+These hold for every input, starting from an empty store and trusting the store, sign-in and JSON
+libraries. None says that a request can't panic. The rules on intervals and extensions don't count a
+failure that's withdrawn or recalled.
 
-**Of what's saved,** whichever route saves it. Each is also checked on every write.
-- **Order.** A tool's calibrations are numbered without gaps and are in order of date, so the one
-  that's taken as its latest really is.
-- **Drift.** It's the change from how the tool last left to how it arrived. Every calibration after
-  the first has it, unless it's marked `adjusted_between`. One with a withdrawn visit inside its
-  span is always marked, and so is one that follows a calibration that left the tool out of
-  tolerance. A withdrawal with `no_visit` isn't such a visit.
-- **Intervals.** A failure never gives a longer interval than the tool had before it. A later
-  calibration can only lengthen the interval as far as the one from the latest failure, or to one
-  and a half times the untainted span of known drift that has just ended. If that failure needed a
-  repair, the one from it is no longer than the one with which the tool went back into use.
-- **Records.** Only staff record anything, and a calibration or a withdrawal names whoever made it.
-  Each reading has its model's tolerance. No route edits a calibration, or removes one without
-  keeping it as a withdrawal.
-- **Recalls.** Only a manager makes or lifts one, under their own name. None is removed, or changed
-  except by being lifted once.
-- **Extensions.** Only a manager grants one, under their own name, and for the tool's latest
-  calibration. None is removed or changed.
-- **Serial numbers.** A new tool's serial number matches no other of its customer and model. That
-  the match ignores just the case of A to Z and outer spaces is only tested.
-
-**Of how a calibration is assessed**
-- **Passing.** A reading passes exactly when its error plus its uncertainty fits within tolerance.
-- **Unknown drift.** It's marked `adjusted_between` only if it was posted so, the tool last left out
-  of tolerance, or its span has a withdrawn visit inside it. So a withdrawal with `no_visit` never
-  costs it its drift.
-- **Forecasts.** A forecast starts from the tool's latest 8 untainted spans of known drift. It
-  borrows only if it uses fewer than 3 of those. It then takes one span each from up to 50 other
-  tools of the model, none tainted or dated later. Either group is set aside exactly when the rule
-  on quick rechecks says so, and if both are, the interval doesn't fall.
-- **Rates.** If a forecast uses the tool's own spans, its range allows for the latest one's wear. If
-  its spans are all the tool's own, or all borrowed, its likely rate is their drift over their time.
+- **Passing.** A reading passes exactly when its error plus its uncertainty fits within its model's
+  tolerance.
+- **Drift.** It's the change from how the tool last left to how it arrived. After a tool's first
+  calibration, it's unknown exactly when it's posted as `adjusted_between`, the tool last left out
+  of tolerance, or the span has a withdrawn visit inside it.
+- **Failures.** A failure never gives a longer interval than the tool had. A later calibration can
+  only lengthen it as far as the cap, or to one and a half times the untainted span that has just
+  ended. No extension passes the cap until the tool has held for more than two thirds of the cap.
+- **Forecasts.** One uses no tainted span, borrows only if it has fewer than 3 of its own, and
+  borrows nothing that's dated later. If it uses the tool's own spans, its range allows for the
+  latest one's wear.
 - **Recommendations.** If a tool left in tolerance, has a forecast and gets more than one day, it
-  still passes at the end of its certificate's interval at both ends of the forecast's range. An
-  extension can go past that day. An interval grows no faster than NOTES.md allows, and is only cut
-  short where one more day would be too many.
-- **Wrong periods.** A visit has one exactly when the tool arrived out of tolerance. Its basis and
-  dates are those in NOTES.md, and under steady drift the first of the failed points to cross its
-  limit sets `likely_from`.
-- **Departures.** A tool departs exactly when its drift is outside its last forecast by more than
-  the uncertainty. So one that wore as forecast, and was measured to within that, never does.
-- **Extensions** make no difference to how any tool's calibration is assessed, and granting one
-  edits no calibration.
+  still passes at the end of its certificate's interval, at both ends of the forecast's range.
+- **Wrong periods.** A calibration has one exactly when it's a failure. Revised if need be, it goes
+  back to the latest earlier calibration that's sound now.
+- **Departures.** A tool that wore as forecast, and was measured to within its uncertainty, never
+  departs.
+- **Records.** Only staff record anything, and only a manager makes or lifts a recall or grants an
+  extension. Calibrations, withdrawals, recalls and extensions name who made them, and are never
+  lost or rewritten, except to lift a recall. A tool's calibrations are in order of date, and a new
+  tool's serial number matches no other of its customer and model.
+- **What a customer reads.** Certificates and drift histories show the saved calibrations, with the
+  right totals. A recall changes only `recalled` and `revised_wrong_period` on a certificate. A
+  tool's status, due date and extension follow NOTES.md, so one that's barred, or whose latest
+  calibration is recalled, is never shown as fit for use.
+- **Privacy.** A customer's list has only their own tools. What `/tools/:id` and its drift history
+  say depends only on the date, the models, their own records and which of those are recalled. Other
+  tools can affect only a calibration's forecast, recommendation and departure, and so its tool's
+  interval and due date.
 
-**Of what a customer reads**
-- **Certificates.** Each one that's listed shows a saved calibration of that tool: its readings,
-  drift, adjustment, forecast, interval, due date and wrong period. Its two overall verdicts pass
-  exactly when every point does. It's `recalled` exactly when an unlifted recall covers it. Its
-  `revised_wrong_period` is the wrong period under the recalls in force, unless that was issued. So
-  a failed tool's period, revised if need be, always goes back to the latest earlier calibration
-  that's sound now. Making or lifting a recall changes nothing on it but those two fields.
-- **Due dates.** A tool's status and due date follow from its latest calibration, and its interval
-  from its latest sound one. An extension that's in force adds its days.
-- **Fitness.** A tool is `do_not_use` exactly when it left out of tolerance at its latest
-  calibration, or at a withdrawn visit after that. It stays so until a calibration of that date or
-  later leaves it in tolerance, or the one that left it unfit is withdrawn as `no_visit`. Any other
-  tool is `recalled` exactly when its latest calibration, or a withdrawn visit after that, is
-  recalled. With either status it has no due date.
-- **Extensions.** One is granted, and is shown, exactly when NOTES.md says. A tool that failed at
-  its latest calibration is never due later than that certificate says. After that, it isn't
-  extended past the interval from that failure until it has held for an untainted span of more than
-  two thirds of it. Once it has earned even a day more, it can get the whole 60.
-- **Drift histories.** Each point has all of the tool's calibrations that aren't withdrawn, in
-  order, with the right running totals and `recalled`. Where no span's drift is unknown, the two
-  totals make up the tool's whole change.
-- **Privacy.** Every tool that's listed is the caller's own. What `/tools/:id` and
-  `/tools/:id/drift` say, even in a refusal, depends only on the date, the models, the caller's own
-  records and which of those are recalled.
-- **Borrowing.** Other tools reach those records only as a calibration is posted. They can affect
-  its forecast, recommendation and departure, and so the tool's interval and due date. A forecast
-  that uses 3 or more of the tool's own spans borrows nothing, though the interval may still grow
-  from one that did. Lenders' rates aren't hidden: with just one, a new tool's forecast shows its
-  rate, even if it's another customer's.
+## What's only tested
 
-**Where the proofs stop**
-- They end at the functions that a handler calls. That it passes them the real caller and what was
-  posted, and sends what they return, is only tested. So is that a tool goes to the customer who was
-  named, and which code and message a refused extension gets.
-- They take what's posted as true. If a tool that left in tolerance is adjusted elsewhere, that
-  counts as drift unless the calibration says `adjusted_between`.
-- A calibration is assessed by what's recalled when it's posted, and is never assessed again. So a
-  due date can still come from readings that were recalled later, or overlook a failure whose recall
-  has since been lifted. The `departure` in a standard's list goes by the issued forecast too.
-- That a calibration withdrawn as `no_visit` changes nothing else on a later certificate is only
-  tested, against a twin tool without the mistake.
-- That a list is complete and in order is only tested. So are `?status=`, and that its pages and
-  cursors say nothing of other customers or of a recall. Timing isn't checked at all.
-- That the borrowed spans are the latest ones, and that none is passed over, is only tested against
-  a plain search. The width of a forecast's range, how own and borrowed spans are blended, and
-  whether the advice is any good are only tested too, on examples and simulated tools.
-- Finding shifts, and the points at which their tools departed, is only tested, against a plain
-  search. That they leave out tainted spans is only tested, against a plain model. So is that they
-  go by no forecast that used a recalled or withdrawn calibration, and which one takes its place.
-  Nothing limits how often chance alone makes a shift.
-- The staff's lists, and that customers can't read them, are only tested. So are a withdrawn
-  certificate's `revised_wrong_period`, simultaneous requests, and keeping calibrations through
-  crashes and disk faults.
-- Accounts are only tested, including who may disable one or set its password, and that one manager
-  is always left. A record names the account that was signed in, and the manager who added that
-  account knows its password until it's changed.
-- The proofs about a whole history start from an empty store. Rows that an earlier release saved
-  aren't checked again.
+- Each handler passes the real caller and what was posted to the proved code, and sends its answer
+  or refusal. A tool goes to the customer who was named.
+- Lists are complete, in order and rightly filtered, their pages give nothing away, and customers
+  can't read the staff's.
+- The borrowed spans are the latest ones, and they're blended and given a range as NOTES.md says.
+  Whether the advice is any good is only tried on examples and simulated tools.
+- Shifts are found as NOTES.md says, by no forecast that used a recalled or withdrawn calibration.
+- A calibration that's withdrawn as `no_visit` changes no later certificate of its tool, and a
+  withdrawn certificate has the right `revised_wrong_period`.
+- Accounts, and the matching of serial numbers, follow NOTES.md.
+- Simultaneous requests, crashes and disk faults lose and repeat no calibration.
+
+Nothing checks what a reply's timing gives away. To check the rest, run `stet prove --thorough` and
+`stet test --thorough --scripts`.
