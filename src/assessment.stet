@@ -46,24 +46,22 @@ pub fn assess(id: SpanId, visit: Visit, known: Background) -> Assessed {
 
   // The forecast is from the span that has just ended, and those before it, up to 8 in all. These
   // and the other tools' are each set aside if they say too little, and with 3 it borrows nothing.
-  spec all_own = if ended is some(span) {
-    [Source { id, span }] + known.own_spans
-  } else {
-    known.own_spans
-  }
-
+  spec earlier = sources.spans_of(known.own_spans)
+  spec others = sources.spans_of(known.others_spans)
+  spec all_own = if ended is some(span) { [span] + earlier } else { earlier }
   spec recent = all_own.first_items(8)
   spec uses_own = sources.says_enough(recent, known.intervals.current)
-  spec uses_others = sources.says_enough(known.others_spans, known.intervals.current)
+  spec uses_others = sources.says_enough(others, known.intervals.current)
   spec mine = if uses_own { recent } else { recent[..0] }
-  spec borrowed = if uses_others and mine.size < 3 {
-    known.others_spans
-  } else {
-    known.others_spans[..0]
-  }
+  spec borrowed = if uses_others and mine.size < 3 { others } else { others[..0] }
+  claim made.forecast == forecast.forecast(mine, borrowed)
 
-  claim made.forecast == forecast.forecast(mine.map(it => it.span), borrowed.map(it => it.span))
-  claim result.used == mine.map(it => it.id) + borrowed.map(it => it.id)
+  // What's saved as used is just those spans.
+  spec earlier_ids = known.own_spans.map(it => it.id)
+  spec all_own_ids = if ended is none { earlier_ids } else { [id] + earlier_ids }
+  claim result.used
+    == all_own_ids.first_items(mine.size)
+      + known.others_spans.map(it => it.id).first_items(borrowed.size)
 
   claim made.interval
     == interval.recommend(known.intervals, visit.readings, ended?.days, made.forecast)

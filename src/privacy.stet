@@ -101,7 +101,7 @@ pub fn long_history_borrows_nothing(
   other: Background,
 ) -> Bool {
   claim if known.last_visit == other.last_visit
-      and known.own_spans == other.own_spans
+      and sources.spans_of(known.own_spans) == sources.spans_of(other.own_spans)
       and known.taint == other.taint {
     result
   }

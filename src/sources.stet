@@ -31,9 +31,14 @@ pub fn choose(own: [Source], others: [Source], interval_days: IntervalDays) -> C
   // It uses the tool's latest 8, and borrows if that comes to fewer than 3. Each group is set aside
   // if it says too little.
   spec recent = own.first_items(8)
-  claim result.own == if says_enough(recent, interval_days) { recent } else { recent[..0] }
+  claim result.own
+    == if says_enough(spans_of(recent), interval_days) { recent } else { recent[..0] }
   claim result.borrowed
-    == if result.own.size < 3 and says_enough(others, interval_days) { others } else { others[..0] }
+    == if result.own.size < 3 and says_enough(spans_of(others), interval_days) {
+      others
+    } else {
+      others[..0]
+    }
 
   mine = usable(own.first_items(max_own_spans), interval_days)
   borrowed = if mine.size < enough_spans { usable(others, interval_days) } else { others[..0] }
@@ -49,16 +54,18 @@ pub fn Chosen.ids(self) -> List<SpanId> { @own.map(it => it.id) + @borrowed.map(
 // Returns all of the spans or none. A few days without wear say little about a whole interval, and
 // their uncertainty would be taken for a fast rate.
 fn usable(sources: [Source], interval_days: IntervalDays) -> [Source] {
-  claim result == if says_enough(sources, interval_days) { sources } else { sources[..0] }
+  claim result == if says_enough(spans_of(sources), interval_days) { sources } else { sources[..0] }
 
   is_brief = 4 * sources.sum(it => it.span.days) < interval_days
   is_still = sources.all(it => it.span.points.all(point => point.drift.abs() <= point.uncertainty))
   if is_brief and is_still { sources[..0] } else { sources }
 }
 
+pub spec fn spans_of(sources: [Source]) -> [Span] { sources.map(it => it.span) }
+
 // Whether the spans cover a quarter of the interval, or show wear that measuring can't account for.
-pub spec fn says_enough(sources: [Source], interval_days: Int) -> Bool {
-  4 * sources.sum(it => it.span.days) >= interval_days or any it in sources {
-    any point in it.span.points { not -point.uncertainty <= point.drift <= point.uncertainty }
+pub spec fn says_enough(spans: [Span], interval_days: Int) -> Bool {
+  4 * spans.sum(span => span.days) >= interval_days or any span in spans {
+    any point in span.points { not -point.uncertainty <= point.drift <= point.uncertainty }
   }
 }
