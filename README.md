@@ -118,9 +118,9 @@ refusal has an `error` code and a `message`. To retry a write safely, send an `i
 
 **Short spans can mislead.**
 - A recheck the next day can undo a cut for sudden wear, if the tool passed.
-- Short spans count as soon as one shows wear. With a tolerance of 100 and uncertainties of 10, a
-  tool that moves by 20 overnight keeps its 365 days. One that moves by 21 gets 2 days, and so does
-  a new tool that has only that span to borrow.
+- Short spans count as soon as one shows more wear than its uncertainty explains. With a tolerance
+  of 100 and uncertainties of 10, a tool that moves by 20 overnight keeps its 365 days. One that
+  moves by 21 gets 2 days, and so does a new tool that has only that span to borrow.
 - Many short spans without wear can shorten an interval too, and eight in a row push a tool's longer
   spans out of its forecast.
 - With just one tool to borrow from, a forecast shows that tool's rate, even to another customer.
@@ -128,7 +128,7 @@ refusal has an `error` code and a `message`. To retry a write safely, send an `i
 **A calibration is never assessed again.**
 - A sound certificate keeps its interval, even if that came from spans which are now tainted.
 - A recall discounts real failures along with false ones, so a worn tool gets back its earlier
-  interval. If it's calibrated again before the recall is lifted, it keeps an interval that it
+  interval. If it's calibrated again before the recall is lifted, it can keep an interval that it
   didn't earn.
 
 **Shift reports can be false or missing.**
