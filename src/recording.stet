@@ -117,6 +117,15 @@ pub fn State.add_calibration(
   @calibrations.insert((tool_id, count + 1), calibration)
   proof adding_keeps_valid(old self, self, tool_id, calibration)
   proof adding_moves_latest_sound(old self, self, tool_id, calibration)
+
+  // This keeps the proof about the tool's interval quick.
+  prove @spec_issued_interval(tool_id, @latest_sound(tool_id, count + 1))
+    == if @has_recall_of(standard, posted.date) {
+      (old self).spec_issued_interval(tool_id, (old self).latest_sound(tool_id, count))
+    } else {
+      some(calibration.assessment.interval.days)
+    }
+
   calibration
 }
 

@@ -187,6 +187,13 @@ proof fn adding_moves_latest_sound(before: State, after: State, tool_id: Str, ne
       count + 1
     }
 
+  // The earlier ones still give the intervals that they did.
+  claim every number: Int {
+    if number <= count {
+      after.spec_issued_interval(tool_id, number) == before.spec_issued_interval(tool_id, number)
+    }
+  }
+
   prove every number: Int {
     if number <= count {
       after.has_recall_at(tool_id, number) == before.has_recall_at(tool_id, number)
